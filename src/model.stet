@@ -1,0 +1,67 @@
+// The model as it's written in JSON, and what can be wrong with one. Lengths are in millimeters.
+import json { Json }
+import system
+
+// A kilometer is far beyond any yacht, and keeps every sum of lengths far from overflow.
+pub type Coordinate = F64 where -1e6 <= it <= 1e6, "must be from -1000000 to 1000000"
+pub type Triple = [Coordinate; 3]
+pub type Thickness = F64 where 0.01 <= it <= 1000.0, "must be from 0.01 to 1000"
+pub type Allowance = F64 where 0.0 <= it <= 1000.0, "must be from 0 to 1000"
+pub type GoodFaces = Int where 1 <= it <= 2
+
+// The list separates ids with semicolons.
+pub type Id = Text where not it.is_blank() and not it.has(';'), "can't be blank or have a semicolon"
+
+pub data Model { materials: Map<Text, Material>, panels: List<Panel> }
+
+pub data Material {
+  good_faces: GoodFaces,
+  trim: Allowance,  // The thickness of the lipping on an edge that shows.
+}
+
+pub data Panel {
+  id: Id,
+  material: Text,
+  thickness: Thickness,
+  outline: List<Triple>,  // The good face's corners, in order around it.
+  facing: Triple,         // Points out of the good face. The thickness lies behind it.
+  grain: Triple,
+}
+
+Model is Json
+
+pub type Problem = repeated_id | unknown_material(Text)
+
+pub data BadPanel { id: Text, problem: Problem }
+
+fn Problem.message(self) -> Text {
+  match self {
+    :repeated_id => "another panel has the same id"
+    :unknown_material(name) => "its material, {json.quote(name)}, isn't in materials"
+  }
+}
+
+pub BadPanel is Shown {
+  fn text(self) -> LogLine {
+    system.unquoted_line("panel {json.quote(@id)}: {@problem.message()}")
+  }
+}
+
+// An unknown field is refused, since a misspelled one would silently change the list.
+pub fn read(source: [u8]) -> Model {
+  model = json.decode_strict<Model>(source, accepts_non_finite: false)
+  var ids = Set<Text>()
+  for panel in model.panels {
+    if ids.has(panel.id) { panel.refuse(:repeated_id) }
+    ids.add(panel.id)
+    _ = model.material_of(panel)
+  }
+
+  model
+}
+
+pub fn Model.material_of(self, panel: Panel) -> Material {
+  @materials.get(panel.material) else panel.refuse(:unknown_material(panel.material))
+}
+
+pub fn Panel.refuse(self, take problem: Problem) -> never { fail BadPanel { id: @id, problem } }
