@@ -2,6 +2,7 @@
 import cli
 import io
 import ./model
+import ./slab
 
 // Turns a model of yacht furniture into a list of blanks to cut.
 data Options {
@@ -12,13 +13,21 @@ Options is cli.Cli { model as "MODEL" }
 
 fn read_input(file: cli.FileOrDash) -> List<u8> { io.reader_or_stdin(file.path()).read_all() }
 
+fn sizes(source: [u8]) -> Text {
+  var text = ""
+  for panel in model.read(source).panels {
+    size = slab.lay_flat(panel).size()
+    text.add("{panel.id}: {size.x.to_fixed(1)} x {size.y.to_fixed(1)}\n")
+  }
+
+  text
+}
+
 fn main() -> u8 {
   options = cli.read<Options>("cutlist") catch e { return cli.report(e) }
   source = read_input(options.model) catch e { return io.report(2, "cutlist: {e}") }
-  cabinet = model.read(source) catch e { return io.report(1, "cutlist: {e}") }
-  io.write_stdout(cabinet.panels.map(panel => "{panel.id}\n").join("")) catch e {
-    return io.report(3, "cutlist: the list is incomplete: {e}")
-  }
+  list = sizes(source) catch e { return io.report(1, "cutlist: {e}") }
+  io.write_stdout(list) catch e { return io.report(3, "cutlist: the list is incomplete: {e}") }
 
   0
 }

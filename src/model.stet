@@ -30,7 +30,15 @@ pub data Panel {
 
 Model is Json
 
-pub type Problem = repeated_id | unknown_material(Text)
+pub type Problem =
+  | repeated_id
+  | unknown_material(Text)
+  | no_area
+  | not_flat
+  | empty_edge(Int)
+  | crosses_itself
+  | unclear_facing
+  | unclear_grain
 
 pub data BadPanel { id: Text, problem: Problem }
 
@@ -38,6 +46,12 @@ fn Problem.message(self) -> Text {
   match self {
     :repeated_id => "another panel has the same id"
     :unknown_material(name) => "its material, {json.quote(name)}, isn't in materials"
+    :no_area => "its outline encloses no area, or crosses itself"
+    :not_flat => "its corners aren't in one plane"
+    :empty_edge(number) => "edge {number} has no length"
+    :crosses_itself => "its outline crosses or touches itself"
+    :unclear_facing => "facing has to point out of one of its faces"
+    :unclear_grain => "grain has to run along its face"
   }
 }
 

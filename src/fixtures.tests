@@ -1,0 +1,55 @@
+// Panels, and ways to move them, for every module's tests.
+import vectors { vec3 }
+import ./model { Panel, Triple }
+import ./slab { Spatial, spatial }
+
+pub fn triple(point: Spatial) -> Triple { [point.x, point.y, point.z] }
+
+// An 18 mm panel that lies good face up at a height of 0, with its grain along x.
+pub fn level(id: Str, corners: [(F64, F64)]) -> Panel {
+  Panel {
+    id,
+    material: "teak",
+    thickness: 18.0,
+    outline: corners.map(((x, y)) => triple(vec3(x, y, 0.0))),
+    facing: [0.0, 0.0, 1.0],
+    grain: [1.0, 0.0, 0.0],
+  }
+}
+
+pub fn rectangle(id: Str, length: F64, width: F64) -> Panel {
+  level(id, [(0.0, 0.0), (length, 0.0), (length, width), (0.0, width)])
+}
+
+fn transformed(panel: Panel, change: fn(Spatial) -> Spatial) -> Panel {
+  Panel {
+    ..panel,
+    outline: panel.outline.map(corner => triple(change(spatial(corner)))),
+    facing: triple(change(spatial(panel.facing))),
+    grain: triple(change(spatial(panel.grain))),
+  }
+}
+
+pub fn moved(panel: Panel, by: Spatial) -> Panel {
+  Panel { ..panel, outline: panel.outline.map(corner => triple(spatial(corner) + by)) }
+}
+
+// Turns a panel about the origin, counterclockwise as seen from the tip of a unit axis.
+pub fn turned(panel: Panel, axis: Spatial, degrees: F64) -> Panel {
+  (cos, sin) = (degrees.to_radians().cos(), degrees.to_radians().sin())
+  transformed(panel, v => v * cos + axis.cross(v) * sin + axis * (axis.dot(v) * (1.0 - cos)))
+}
+
+// Anywhere in a boat, at any angle.
+pub data Placement { roll: u8, pitch: u8, yaw: u8, x: i16, y: i16, z: i16 }
+
+// Rounds the corners to 0.01 mm, as a program that exports a model might.
+pub fn Placement.of(self, panel: Panel) -> Panel {
+  rolled = turned(panel, vec3(1.0, 0.0, 0.0), F64(@roll) * 1.5)
+  pitched = turned(rolled, vec3(0.0, 1.0, 0.0), F64(@pitch) * 1.5)
+  yawed = turned(pitched, vec3(0.0, 0.0, 1.0), F64(@yaw) * 1.5)
+  placed = moved(yawed, vec3(F64(@x), F64(@y), F64(@z)))
+  rounded =
+    placed.outline.map(corner => triple(spatial(corner).map(n => (n * 100.0).round() / 100.0)))
+  Panel { ..placed, outline: rounded }
+}

@@ -1,0 +1,58 @@
+// Polygons in a plane, in millimeters.
+import vectors { Vec2, vec2 }
+
+pub type Flat = Vec2<F64>
+
+pub data Segment { start: Flat, end: Flat }
+pub data Bounds { low: Flat, high: Flat }
+
+// Points that are closer than this are the same point.
+pub const negligible = 1e-4
+
+pub fn Segment.length(self) -> F64 { (@end - @start).length() }
+
+pub fn Segment.direction(self) -> Flat { (@end - @start) / @length() }
+
+// Points away from the panel, whose outline runs counterclockwise.
+pub fn Segment.outward(self) -> Flat {
+  direction = @direction()
+  vec2(direction.y, -direction.x)
+}
+
+pub fn bounds(points: [Flat]) -> Bounds {
+  require not points.is_empty()
+
+  var low = points[0], high = points[0]
+  for point in points {
+    low = low.min(point)
+    high = high.max(point)
+  }
+
+  Bounds { low, high }
+}
+
+fn Segment.touches(self, point: Flat) -> Bool {
+  along = (point - @start).dot(@direction())
+  -negligible <= along <= @length() + negligible and @side_of(point).abs() <= negligible
+}
+
+// How far a point is outside the line through this segment. It's negative on the inside.
+fn Segment.side_of(self, point: Flat) -> F64 { (point - @start).dot(@outward()) }
+
+fn Segment.separates_ends_of(self, other: Segment) -> Bool {
+  (a, b) = (@side_of(other.start), @side_of(other.end))
+  min(a, b) < -negligible and max(a, b) > negligible
+}
+
+// Whether a closed outline crosses or touches itself.
+pub fn meets_itself(sides: [Segment]) -> Bool {
+  for i, side in sides {
+    for j, other in sides {
+      if i == j { continue }
+      if side.separates_ends_of(other) and other.separates_ends_of(side) { return true }
+      if j != (i + 1) % sides.size and side.touches(other.start) { return true }
+    }
+  }
+
+  false
+}
