@@ -53,3 +53,20 @@ pub fn Placement.of(self, panel: Panel) -> Panel {
     placed.outline.map(corner => triple(spatial(corner).map(n => (n * 100.0).round() / 100.0)))
   Panel { ..placed, outline: rounded }
 }
+
+// A panel that fills a box along the axes. Its good face is the one at the high end of `thin`.
+pub fn block(id: Str, low: Spatial, high: Spatial, thin: vectors.Axis) -> Panel {
+  axes = [vec3(1.0, 0.0, 0.0), vec3(0.0, 1.0, 0.0), vec3(0.0, 0.0, 1.0)]
+  (along, across, facing) = (axes[(thin + 1) % 3], axes[(thin + 2) % 3], axes[thin])
+  (length, width) = (along * (high - low), across * (high - low))
+  start = low + facing * (high - low)
+  corners = [start, start + length, start + length + width, start + width]
+  Panel {
+    id,
+    material: "teak",
+    thickness: facing.dot(high - low),
+    outline: corners.map(corner => triple(corner)),
+    facing: triple(facing),
+    grain: triple(along),
+  }
+}

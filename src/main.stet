@@ -1,6 +1,7 @@
 // The command: reads a model, and prints its cut list.
 import cli
 import io
+import ./edges
 import ./model
 import ./slab
 
@@ -14,10 +15,12 @@ Options is cli.Cli { model as "MODEL" }
 fn read_input(file: cli.FileOrDash) -> List<u8> { io.reader_or_stdin(file.path()).read_all() }
 
 fn sizes(source: [u8]) -> Text {
+  cabinet = model.read(source)
+  slabs = cabinet.panels.map(panel => slab.lay_flat(panel))
   var text = ""
-  for panel in model.read(source).panels {
-    size = slab.lay_flat(panel).size()
-    text.add("{panel.id}: {size.x.to_fixed(1)} x {size.y.to_fixed(1)}\n")
+  for at, finishes in edges.survey(slabs) {
+    size = slabs[at].size()
+    text.add("{slabs[at].panel.id}: {size.x.to_fixed(1)} x {size.y.to_fixed(1)} {finishes}\n")
   }
 
   text

@@ -25,7 +25,7 @@ fn run_changed(from: Str, to: Str) -> CommandResult {
 
 test "a model is read from a file or from standard input" with scenarios {
   with_tool(() => {
-    expected = CommandResult { stdout: "shelf: 600.0 x 300.0\n" }
+    expected = CommandResult { stdout: "shelf: 600.0 x 300.0 [shown, shown, shown, shown]\n" }
     expect run_command("shelf.json") == expected
     expect run_command("-", input: model_of(shelf)) == expected
   })
@@ -51,7 +51,8 @@ test "a mistake in the model is named, and nothing is listed" with scenarios {
     expect run_changed("600", "1e300")
       == refusal(`"panels[0].outline[1][0]": must be from -1000000 to 1000000`)
     expect run_changed(`"grain": [1, 0, 0],`, "") == refusal(`"panels[0].grain": is needed`)
-    expect run_changed(`"id"`, `"hull": [1], "id"`)
-      == refusal(`"panels[0]": line 1: the name at column 67 isn't allowed here`)
+    expect run_changed(`"id"`, `"hull": [1], "id"`) == refusal(
+      `"panels[0]": line 1: the name at column 67 isn't allowed here. Did you mean hull_edges?`
+    )
   })
 }

@@ -26,6 +26,9 @@ pub data Panel {
   outline: List<Triple>,  // The good face's corners, in order around it.
   facing: Triple,         // Points out of the good face. The thickness lies behind it.
   grain: Triple,
+  hull_edges: List<Int> = [],
+  hidden_edges: List<Int> = [],  // These stand against something that isn't modeled.
+  opens: Bool = false,           // A door or a lid, which hides nothing once it's open.
 }
 
 Model is Json
@@ -39,6 +42,7 @@ pub type Problem =
   | crosses_itself
   | unclear_facing
   | unclear_grain
+  | no_such_edge(Int)
 
 pub data BadPanel { id: Text, problem: Problem }
 
@@ -52,6 +56,7 @@ fn Problem.message(self) -> Text {
     :crosses_itself => "its outline crosses or touches itself"
     :unclear_facing => "facing has to point out of one of its faces"
     :unclear_grain => "grain has to run along its face"
+    :no_such_edge(number) => "it has no edge {number}"
   }
 }
 

@@ -92,6 +92,24 @@ fn Slab.check_outline(self) {
 
   if outline.meets_itself(@sides) { @panel.refuse(:crosses_itself) }
   if min(@size().x, @size().y) < 0.1 { @panel.refuse(:no_area) }
+  for number in @panel.hull_edges + @panel.hidden_edges {
+    if not (1 <= number <= @sides.size) { @panel.refuse(:no_such_edge(number)) }
+  }
+}
+
+pub fn Slab.thickness(self) -> F64 { @panel.thickness }
+
+pub fn Slab.point_in_space(self, point: Flat, depth: F64) -> Spatial {
+  @origin + @direction_in_space(point) - @facing * depth
+}
+
+pub fn Slab.direction_in_space(self, direction: Flat) -> Spatial {
+  @along * direction.x + @across * direction.y
+}
+
+// A direction's x, y and depth.
+pub fn Slab.local(self, direction: Spatial) -> Spatial {
+  vec3(direction.dot(@along), direction.dot(@across), -direction.dot(@facing))
 }
 
 // The length along the grain, and the width across it.

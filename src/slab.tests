@@ -53,4 +53,6 @@ test "a panel that can't be laid flat is refused" {
   expect problem_of(Panel { ..shelf, facing: [0.0, 0.0, 0.0] }) == :unclear_facing
   expect problem_of(Panel { ..shelf, grain: [0.1, 0.0, 1.0] }) == :unclear_grain
   expect problem_of(Panel { ..shelf, grain: [0.0, 0.0, 0.0] }) == :unclear_grain
+  expect problem_of(Panel { ..shelf, hull_edges: [5] }) == :no_such_edge(5)
+  expect problem_of(Panel { ..shelf, hidden_edges: [0] }) == :no_such_edge(0)
 }

@@ -1,0 +1,118 @@
+import random
+import vectors { vec3 }
+import ./fixtures { Placement, block, level, moved, rectangle }
+import ./model { Panel }
+
+// The finishes of the first panel's edges, by their numbers in the model.
+fn finishes(panels: [Panel]) -> List<Finish> {
+  slabs = panels.map(panel => slab.lay_flat(panel))
+  found = survey(slabs).swap_remove(0)
+  if slabs[0].is_reversed { found.reversed() } else { found }
+}
+
+// It fills x from 0 to 600, y from 0 to 300 and z from -18 to 0. Its edge 2 is at x = 600.
+const shelf: Panel = rectangle("shelf", 600.0, 300.0)
+
+fn upright(x: F64, y: (F64, F64), z: (F64, F64)) -> Panel {
+  block("upright", vec3(x, y.0, z.0), vec3(x + 18.0, y.1, z.1), 0)
+}
+
+fn full_upright(x: F64) -> Panel { upright(x, (0.0, 300.0), (-200.0, 200.0)) }
+
+fn end_against(others: [Panel]) -> Finish { finishes([shelf] + others)[1] }
+
+test "a shelf between two sides and a back shows only its front" (placement: Placement) {
+  back = block("back", vec3(-18.0, 300.0, -200.0), vec3(618.0, 306.0, 200.0), 1)
+  panels = [shelf, full_upright(-18.0), full_upright(600.0), back]
+  expect finishes(panels.map(panel => placement.of(panel))) == [:shown, :hidden, :hidden, :hidden]
+}
+
+test "a hairline gap hides an edge, a wider one doesn't, and a groove does" {
+  expect end_against([full_upright(600.5)]) == :hidden
+  expect end_against([full_upright(600.6)]) == :shown
+  expect end_against([full_upright(594.0)]) == :hidden
+}
+
+test "an edge shows if any of its length or thickness does" {
+  front_half = upright(600.0, (0.0, 150.0), (-200.0, 200.0))
+  back_half = upright(600.0, (150.0, 300.0), (-200.0, 200.0))
+  lower_half = upright(600.0, (0.0, 300.0), (-200.0, -9.0))
+  upper_half = upright(600.0, (0.0, 300.0), (-9.0, 200.0))
+  for half in [front_half, back_half, lower_half, upper_half] {
+    expect end_against([half]) == :shown
+  }
+
+  expect end_against([front_half, back_half]) == :hidden
+  expect end_against([lower_half, upper_half]) == :hidden
+  expect end_against([front_half, moved(back_half, vec3(0.0, 2.0, 0.0))]) == :shown
+}
+
+test "a seam along the middle of an edge doesn't make it show" {
+  below = upright(600.0, (0.0, 300.0), (-200.0, -9.1))
+  above = upright(600.0, (0.0, 300.0), (-8.9, 200.0))
+  expect end_against([below, above]) == :hidden
+}
+
+test "an edge shows through a notch in its neighbor" {
+  notched = level("notched", [
+    (600.0, 0.0),
+    (900.0, 0.0),
+    (900.0, 300.0),
+    (600.0, 300.0),
+    (600.0, 200.0),
+    (700.0, 200.0),
+    (700.0, 100.0),
+    (600.0, 100.0),
+  ])
+  expect end_against([notched]) == :shown
+  expect end_against([moved(shelf, vec3(600.0, 0.0, 0.0))]) == :hidden
+}
+
+test "a panel that lies on another hides none of its edges" {
+  expect finishes([shelf, moved(rectangle("top", 800.0, 500.0), vec3(-100.0, -100.0, 18.0))])
+    == [:shown, :shown, :shown, :shown]
+}
+
+test "a door hides nothing, and its own edges show" {
+  expect end_against([Panel { ..full_upright(600.0), opens: true }]) == :shown
+  expect finishes([Panel { ..shelf, opens: true }, full_upright(600.0)])[1] == :shown
+}
+
+test "marked edges keep their marks, whichever way the outline runs" {
+  marked = Panel {
+    ..shelf,
+    facing: [0.0, 0.0, each(1.0, -1.0)],
+    hull_edges: [2],
+    hidden_edges: [1, 2],
+  }
+
+  expect finishes([marked, full_upright(600.0)]) == [:hidden, :hull, :shown, :shown]
+}
+
+// The model is a grid of 6 mm cells. An edge is hidden if every cell next to it is full.
+test "blocks on a grid hide what counting cells says" (seed: u32, placement: Placement) {
+  var rng = random.new(seed), full = Set<(Int, Int, Int)>()
+  var panels: List<Panel> = [block("first", vec3(0.0, 0.0, 0.0), vec3(24.0, 18.0, 12.0), 2)]
+  for _ in 0..rng.below(14) {
+    (x, y, z) = (rng.below(8) - 3, rng.below(7) - 3, rng.below(4) - 2)
+    (dx, dy, dz) = (1 + rng.below(7), 1 + rng.below(7), 1 + rng.below(4))
+    low = vec3(F64(x), F64(y), F64(z)) * 6.0
+    panels.push(block("other", low, low + vec3(F64(dx), F64(dy), F64(dz)) * 6.0, rng.below(3)))
+    for cell in 0..dx * dy * dz {
+      full.add((x + cell % dx, y + cell / dx % dy, z + cell / dx / dy))
+    }
+  }
+
+  next_to_edges: List<List<(Int, Int)>> = [
+    [(0, -1), (1, -1), (2, -1), (3, -1)],
+    [(4, 0), (4, 1), (4, 2)],
+    [(0, 3), (1, 3), (2, 3), (3, 3)],
+    [(-1, 0), (-1, 1), (-1, 2)],
+  ]
+  expected = next_to_edges.map(cells => {
+    is_hidden = cells.all(((x, y)) => full.has((x, y, 0)) and full.has((x, y, 1)))
+    if is_hidden { Finish.hidden } else { Finish.shown }
+  })
+
+  expect finishes(panels.map(panel => placement.of(panel))) == expected
+}

@@ -1,0 +1,89 @@
+// A probe is a straight line in space, which finds out where there's wood along it.
+import vectors { vec2 }
+import ./outline { Flat, Segment, negligible }
+import ./slab { Slab, Spatial, touch }
+
+pub data Probe { start: Spatial, direction: Spatial, length: F64 }
+
+// A part of a probe or of an edge, as distances from its start.
+pub data Stretch { from: F64, to: F64 }
+
+pub fn Stretch.length(self) -> F64 { @to - @from }
+
+pub fn Stretch.overlap(self, other: Stretch) -> Stretch? {
+  common = Stretch { from: max(@from, other.from), to: min(@to, other.to) }
+  if common.length() > 0.0 { common } else { none }
+}
+
+// The part of this stretch where `value + rate * distance` isn't negative.
+pub fn Stretch.where_positive(self, value: F64, rate: F64) -> Stretch? {
+  if rate == 0.0 {
+    return if value >= 0.0 { self } else { none }
+  }
+
+  zero = -value / rate
+  @overlap(
+    if rate > 0.0 { Stretch { from: zero, to: @to } } else { Stretch { from: @from, to: zero } }
+  )
+}
+
+// A probe that runs beside one of a slab's edges, `reach` beyond it and `depth` below the good
+// face.
+pub fn beside(slab: Slab, side: Segment, reach: F64, depth: F64) -> Probe {
+  Probe {
+    start: slab.point_in_space(side.start + side.outward() * reach, depth),
+    direction: slab.direction_in_space(side.direction()),
+    length: side.length(),
+  }
+}
+
+pub fn Probe.whole(self) -> Stretch { Stretch { from: 0.0, to: @length } }
+
+// Where this probe is inside a slab, taking the slab's edges as square.
+pub fn Probe.inside(self, slab: Slab) -> List<Stretch> {
+  start = slab.local(@start - slab.origin)
+  direction = slab.local(@direction)
+  below_face = @whole().where_positive(start.z, direction.z) else return []
+  between_faces = below_face.where_positive(slab.thickness() - start.z, -direction.z) else return []
+
+  speed = direction.xy().length()
+  if speed < negligible * negligible {
+    // The probe goes straight through, so seen from the face it stays at one point.
+    is_inside =
+      chords(slab.sides, start.xy(), vec2(1.0, 0.0)).any(chord => chord.from <= 0.0 <= chord.to)
+    return if is_inside { [between_faces] } else { [] }
+  }
+
+  chords(slab.sides, start.xy(), direction.xy() / speed).filter_map(chord => {
+    between_faces.overlap(Stretch { from: chord.from / speed, to: chord.to / speed })
+  })
+}
+
+// Where an endless line is inside an outline. A corner that's exactly on the line counts as being
+// to its right, so the line always leaves as often as it enters.
+fn chords(sides: [Segment], start: Flat, direction: Flat) -> List<Stretch> {
+  var crossings = List<F64>()
+  for side in sides {
+    (a, b) = (direction.cross(side.start - start), direction.cross(side.end - start))
+    if (a > 0.0) != (b > 0.0) {
+      crossings.push((side.start.mix(side.end, a / (a - b)) - start).dot(direction))
+    }
+  }
+
+  crossings.sort_by(distance => distance)
+  List.filled_by(crossings.size / 2, i => Stretch {
+    from: crossings[2 * i],
+    to: crossings[2 * i + 1],
+  })
+}
+
+// Whether the stretches leave no gap along the probe that's wide enough to see.
+pub fn Probe.is_covered_by(self, stretches: [Stretch]) -> Bool {
+  var reached = 0.0
+  for stretch in stretches.sorted_by(each => each.from) {
+    if stretch.from > reached + touch { return false }
+    reached = max(reached, stretch.to)
+  }
+
+  not stretches.is_empty() and reached + touch >= @length
+}
