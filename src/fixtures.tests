@@ -70,3 +70,8 @@ pub fn block(id: Str, low: Spatial, high: Spatial, thin: vectors.Axis) -> Panel 
     grain: triple(along),
   }
 }
+
+// The panel's reflection in a plane through the origin.
+pub fn mirrored(panel: Panel, axis: Spatial) -> Panel {
+  transformed(panel, v => v - axis * (2.0 * axis.dot(v)))
+}

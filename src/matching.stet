@@ -1,0 +1,126 @@
+// Decides whether two parts are identical, or mirror images.
+import ./part { Edge, Part, Point, Tenths }
+
+// Two measurements may differ by 0.2 mm, since a model's numbers are rounded.
+const tolerance = 2
+
+// The ways to lay a part down that keep its grain along x.
+table Pose        | reverses_x: Bool | reverses_y: Bool {
+  as_it_lies      | false            | false
+  half_turn       | true             | true
+  mirrored_along  | true             | false
+  mirrored_across | false            | true
+}
+
+// Whether one can be cut and finished, and then fitted in the other's place.
+pub fn is_identical(a: Part, b: Part) -> Bool {
+  claim if result { can_replace(a, b) }
+
+  // Mirror images with one good face are kept apart, unless they have no hand at all.
+  claim if result and a.stock.good_faces == 1 and is_mirror_image(a, b) {
+    lies_on(a, b, false, false)
+  }
+
+  if not is_same_size_and_stock(a, b) { return false }
+  if fits(a, b, :as_it_lies) { return true }
+
+  // A half turn makes some mirror images fit, but then their figure would run opposite ways.
+  if a.stock.good_faces == 1 { return fits(a, b, :half_turn) and not is_mirror_image(a, b) }
+
+  fits(a, b, :half_turn) or is_mirror_image(a, b)
+}
+
+pub fn is_mirror_image(a: Part, b: Part) -> Bool {
+  is_same_size_and_stock(a, b) and (fits(a, b, :mirrored_along) or fits(a, b, :mirrored_across))
+}
+
+fn is_near(a: Int, b: Int) -> Bool { b - tolerance <= a <= b + tolerance }
+
+fn is_same_size_and_stock(a: Part, b: Part) -> Bool {
+  is_near(a.length, b.length)
+    and is_near(a.width, b.width)
+    and a.edges.size == b.edges.size
+    and a.stock == b.stock
+}
+
+// Whether b, in this pose, has a's edges. Its outline may start at any corner.
+fn fits(a: Part, b: Part, pose: Pose) -> Bool {
+  require a.edges.size == b.edges.size
+  claim if result { lies_on(a, b, pose.reverses_x, pose.reverses_y) }
+
+  for first in 0..b.edges.size {
+    if fits_from(a, b, pose, first) { return true }
+  }
+
+  false
+}
+
+fn fits_from(a: Part, b: Part, pose: Pose, first: Size) -> Bool {
+  require a.edges.size == b.edges.size, first < b.edges.size
+  claim if result { lies_on(a, b, pose.reverses_x, pose.reverses_y) }
+
+  count = b.edges.size
+  for at, edge in a.edges {
+    partner = if pose.is_mirrored() { (first + count - at) % count } else { (first + at) % count }
+    if not edge_fits(edge, b.edges[partner], b, pose) { return false }
+  }
+
+  true
+}
+
+fn Pose.is_mirrored(self) -> Bool { @reverses_x != @reverses_y }
+
+// `other` is one of b's edges. In a mirror, it runs the other way around the outline.
+fn edge_fits(edge: Edge, other: Edge, b: Part, pose: Pose) -> Bool {
+  (start, end) = if pose.is_mirrored() {
+    (other.end, other.start)
+  } else {
+    (other.start, other.end)
+  }
+
+  edge.finish == other.finish
+    and point_fits(edge.start, start, b, pose)
+    and point_fits(edge.end, end, b, pose)
+}
+
+fn point_fits(point: Point, other: Point, b: Part, pose: Pose) -> Bool {
+  is_near(point.x, if pose.reverses_x { b.length - other.x } else { other.x })
+    and is_near(point.y, if pose.reverses_y { b.width - other.y } else { other.y })
+}
+
+// The rest of this file says what "identical" has to mean, without the code above.
+
+// b is the same stock and size, with its grain the same way, and can be laid exactly on a. It's
+// turned over to do that only if it has two good faces.
+pub spec fn can_replace(a: Part, b: Part) -> Bool {
+  fits_face_up = lies_on(a, b, false, false) or lies_on(a, b, true, true)
+  fits_face_down = lies_on(a, b, true, false) or lies_on(a, b, false, true)
+  a.stock == b.stock
+    and (a.length - b.length).abs() <= 2
+    and (a.width - b.width).abs() <= 2
+    and (fits_face_up or (a.stock.good_faces == 2 and fits_face_down))
+}
+
+// With b's length or width reversed as given, each of a's edges has one of b's on top of it.
+spec fn lies_on(a: Part, b: Part, reverse_x: Bool, reverse_y: Bool) -> Bool {
+  a.edges.size == b.edges.size and every edge in a.edges {
+    any other in b.edges { edge_lies_on(edge, other, b, reverse_x, reverse_y) }
+  }
+}
+
+spec fn edge_lies_on(edge: Edge, other: Edge, b: Part, reverse_x: Bool, reverse_y: Bool) -> Bool {
+  edge.finish == other.finish
+    and if reverse_x == reverse_y {
+      lands_on(edge.start, other.start, b, reverse_x, reverse_y)
+        and lands_on(edge.end, other.end, b, reverse_x, reverse_y)
+    } else {
+      lands_on(edge.start, other.end, b, reverse_x, reverse_y)
+        and lands_on(edge.end, other.start, b, reverse_x, reverse_y)
+    }
+}
+
+spec fn lands_on(point: Point, other: Point, b: Part, reverse_x: Bool, reverse_y: Bool) -> Bool {
+  off_x = if reverse_x { point.x + other.x - b.length } else { point.x - other.x }
+  off_y = if reverse_y { point.y + other.y - b.width } else { point.y - other.y }
+  off_x.abs() <= 2 and off_y.abs() <= 2
+}

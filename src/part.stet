@@ -1,0 +1,66 @@
+// A part is a panel as the workshop sees it: flat, measured, and no longer anywhere in the boat.
+import ./edges { Finish }
+import ./model
+import ./outline { Flat }
+import ./slab { Slab }
+
+// Tenths of a millimeter. The range is well beyond what the model's own limits can reach.
+pub type Tenths = Int where -100_000_000 <= it <= 100_000_000
+
+pub type Hundredths = Decimal(2)
+
+pub data Point { x: Tenths, y: Tenths }
+pub data Edge { start: Point, end: Point, finish: Finish }
+
+// What a part is cut from.
+pub data Stock { material: Text, thickness: Hundredths, good_faces: model.GoodFaces }
+
+// As in a slab, the good face is up, x runs along the grain and the edges run counterclockwise.
+pub data Part { stock: Stock, length: Tenths, width: Tenths, edges: List<Edge> }
+
+pub fn tenths(millimeters: F64) -> Tenths {
+  (millimeters * 10.0).round().to_int(-100_000_000, 100_000_000)
+    else panic("the model's limits keep a length in range")
+}
+
+pub fn point(flat: Flat) -> Point { Point { x: tenths(flat.x), y: tenths(flat.y) } }
+
+pub fn measure(slab: Slab, material: model.Material, finishes: [Finish]) -> Part {
+  thickness =
+    Hundredths.from_float(slab.thickness(), :half_up) else panic("a thickness is in range")
+  edges = List.filled_by(slab.sides.size, index => {
+    side = slab.sides[index]
+    Edge { start: point(side.start), end: point(side.end), finish: finishes[index] }
+  })
+
+  Part {
+    stock: Stock { material: slab.panel.material, thickness, good_faces: material.good_faces },
+    length: tenths(slab.size().x),
+    width: tenths(slab.size().y),
+    edges: without_false_corners(edges),
+  }
+}
+
+// A model may have a corner partway along a straight edge, which makes no difference to the part.
+fn without_false_corners(edges: [Edge]) -> List<Edge> {
+  var joined = List<Edge>()
+  for edge in edges {
+    if joined.last() is some(last) and last.runs_on_into(edge) {
+      joined[joined.size - 1].end = edge.end
+    } else {
+      joined.push(edge)
+    }
+  }
+
+  if joined.size > 1 and joined[joined.size - 1].runs_on_into(joined[0]) {
+    joined[0].start = joined.remove(joined.size - 1).start
+  }
+
+  joined
+}
+
+fn Edge.runs_on_into(self, next: Edge) -> Bool {
+  (x, y) = (@end.x - @start.x, @end.y - @start.y)
+  (next_x, next_y) = (next.end.x - next.start.x, next.end.y - next.start.y)
+  @finish == next.finish and x * next_y == y * next_x and x * next_x + y * next_y > 0
+}
