@@ -43,6 +43,7 @@ pub type Problem =
   | unclear_facing
   | unclear_grain
   | no_such_edge(Int)
+  | all_trim
 
 pub data BadPanel { id: Text, problem: Problem }
 
@@ -57,6 +58,7 @@ fn Problem.message(self) -> Text {
     :unclear_facing => "facing has to point out of one of its faces"
     :unclear_grain => "grain has to run along its face"
     :no_such_edge(number) => "it has no edge {number}"
+    :all_trim => "its trim leaves no wood"
   }
 }
 

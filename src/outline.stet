@@ -56,3 +56,10 @@ pub fn meets_itself(sides: [Segment]) -> Bool {
 
   false
 }
+
+// The result is negative if the corners run clockwise.
+pub fn area(corners: [Flat]) -> F64 {
+  var twice_area = 0.0
+  for at, corner in corners { twice_area += corner.cross(corners[(at + 1) % corners.size]) }
+  twice_area / 2.0
+}

@@ -1,0 +1,112 @@
+import math { tau }
+import random
+import vectors { vec2 }
+import ./blank { Blank }
+import ./fixtures { level, rectangle }
+import ./model { BadPanel, Panel }
+import ./part
+
+const usual = Allowances { trim: 3.0, hull: 20.0 }
+
+fn blank_for(panel: Panel, finishes: [Finish]) -> (Int, Int) {
+  wood = usual.wood_for(slab.lay_flat(panel), finishes)
+  Blank { length, width } = blank.around(wood.map(corner => part.point(corner)), 0)
+  (length, width)
+}
+
+test "each side of a rectangle adds its own allowance" {
+  finishes = [each(Finish.all), each(Finish.all), each(Finish.all), each(Finish.all)]
+  added = finishes.map(finish => match finish {
+    :shown => -3
+    :hidden => 0
+    :hull => 20
+  })
+
+  expect blank_for(rectangle("a", 600.0, 300.0), finishes)
+    == (600 + added[1] + added[3], 300 + added[0] + added[2])
+}
+
+test "a sloping hull edge gets its full allowance, measured square to it" {
+  // The slope is that of a 3-4-5 triangle, so 20 mm square to the edge is 25 mm along the grain.
+  panel = level("a", [(0.0, 0.0), (600.0, 0.0), (375.0, 300.0), (0.0, 300.0)])
+  expect blank_for(panel, [:hidden, :hull, :hidden, :hidden]) == (625, 300)
+}
+
+test "a curved hull edge gets its allowance at the bulge" {
+  panel = level("a", [(0.0, 0.0), (580.0, 0.0), (600.0, 150.0), (580.0, 300.0), (0.0, 300.0)])
+  expect blank_for(panel, [:hidden, :hull, :hull, :hidden, :hidden]) == (621, 300)
+}
+
+test "a sharp tip against the hull doesn't run away" {
+  panel = level("a", [(0.0, 0.0), (1000.0, 0.0), (0.0, 10.0)])
+  expect blank_for(panel, [:hidden, :hull, :hidden]) == (1021, 30)
+}
+
+test "a part that would be all trim is refused" {
+  all_shown: List<Finish> = [:shown, :shown, :shown, :shown]
+  (length, width) = each((600.0, 6.0), (600.0, 4.0), (4.0, 4.0))
+  expect blank_for(rectangle("a", length, width), all_shown) fails BadPanel {
+    problem: :all_trim,
+    ..,
+  }
+
+  expect blank_for(rectangle("a", 600.0, 7.0), all_shown) == (594, 1)
+}
+
+// How far a point is along a side, and how far outside it.
+fn relative_to(side: Segment, point: Flat) -> (F64, F64) {
+  ((point - side.start).dot(side.direction()), (point - side.start).dot(side.outward()))
+}
+
+// Trim runs on past the end of its edge, to meet a neighbor that slopes away.
+fn may_be_trim(point: Flat, sides: [Segment], finishes: [Finish]) -> Bool {
+  for at, side in sides {
+    (along, outside) = relative_to(side, point)
+    if finishes[at] == :shown and outside.abs() <= 3.01 and -6.0 <= along <= side.length() + 6.0 {
+      return true
+    }
+  }
+
+  false
+}
+
+// Samples points that have to be wood. The outline is a star around (0, 0), with many inside
+// corners.
+test "any shape's wood includes all but its trim, and the hull's allowance" (seed: u32) {
+  var rng = random.new(seed)
+  count = 4 + rng.below(12)
+  corners = List.filled_by(count, at => {
+    angle = tau * (F64(at) + 0.8 * rng.float()) / F64(count)
+    radius = 100.0 + 900.0 * rng.float()
+    (radius * angle.cos(), radius * angle.sin())
+  })
+
+  finishes = List.filled_by(count, _ => Finish.all[rng.below(3)])
+  panel = level("a", corners)
+  star = slab.lay_flat(panel)
+  center = -star.origin.xy()
+  wood = outline.bounds(usual.wood_for(star, finishes))
+
+  var needed = List<Flat>()
+  for at, side in star.sides {
+    for step in 0..=20 {
+      on_edge = side.start.mix(side.end, F64(step) / 20.0)
+      for inset in [0.0, 1.0, 3.1, 5.0, 10.0] {
+        point = on_edge + (center - on_edge).normalize_or_zero() * inset
+        if not may_be_trim(point, star.sides, finishes) { needed.push(point) }
+      }
+
+      // Near an end, the extra wood stops at the line of the next edge.
+      is_clear_of_ends = 45.0 <= relative_to(side, on_edge).0 <= side.length() - 45.0
+      if finishes[at] == :hull and is_clear_of_ends { needed.push(on_edge + side.outward() * 20.0) }
+    }
+  }
+
+  for point in needed {
+    expect (point.max(wood.low).min(wood.high) - point).length() < 0.001
+  }
+
+  // Nor is any wood added far from the part.
+  expect wood.low.min(vec2(-80.0, -80.0)) == vec2(-80.0, -80.0)
+  expect wood.high.max(star.size() + 80.0) == star.size() + 80.0
+}
