@@ -1,9 +1,9 @@
 // The command: reads a model, and prints its cut list.
 import cli
 import io
-import ./edges
+import ./cut_list
 import ./model
-import ./slab
+import ./takeoff
 
 // Turns a model of yacht furniture into a list of blanks to cut.
 data Options {
@@ -15,15 +15,10 @@ Options is cli.Cli { model as "MODEL" }
 fn read_input(file: cli.FileOrDash) -> List<u8> { io.reader_or_stdin(file.path()).read_all() }
 
 fn sizes(source: [u8]) -> Text {
-  cabinet = model.read(source)
-  slabs = cabinet.panels.map(panel => slab.lay_flat(panel))
-  var text = ""
-  for at, finishes in edges.survey(slabs) {
-    size = slabs[at].size()
-    text.add("{slabs[at].panel.id}: {size.x.to_fixed(1)} x {size.y.to_fixed(1)} {finishes}\n")
-  }
-
-  text
+  items = takeoff.items_of(model.read(source), 20.0)
+  cut_list.make(items, 0)
+    .map(line => "{line.quantity()} of {line.blank.length} x {line.blank.width}\n")
+    .join("")
 }
 
 fn main() -> u8 {

@@ -25,7 +25,7 @@ fn run_changed(from: Str, to: Str) -> CommandResult {
 
 test "a model is read from a file or from standard input" with scenarios {
   with_tool(() => {
-    expected = CommandResult { stdout: "shelf: 600.0 x 300.0 [shown, shown, shown, shown]\n" }
+    expected = CommandResult { stdout: "1 of 594 x 294\n" }
     expect run_command("shelf.json") == expected
     expect run_command("-", input: model_of(shelf)) == expected
   })

@@ -1,0 +1,51 @@
+import vectors { vec3 }
+import ./fixtures { level, mirrored, moved, rectangle }
+import ./model { Material, Model, Panel }
+import ./takeoff
+
+// Stacks the panels well apart, so that every edge shows.
+fn lines_of(panels: [Panel], good_faces: model.GoodFaces = 1) -> List<Line> {
+  apart = List.filled_by(panels.size, at => moved(panels[at], vec3(0.0, 0.0, 100.0 * F64(at))))
+  materials = Map<Text, Material>.of_pairs([("teak", Material { good_faces, trim: 0.0 })])
+  make(takeoff.items_of(Model { materials, panels: apart }, 20.0), 0)
+}
+
+type Kind = shelf | left_wedge | right_wedge | cross_grained_shelf
+
+fn Kind.panel(self) -> Panel {
+  wedge = level("wedge", [(0.0, 0.0), (500.0, 0.0), (0.0, 200.0)])
+  match self {
+    :shelf => rectangle("shelf", 600.0, 300.0)
+    :left_wedge => wedge
+    :right_wedge => mirrored(wedge, vec3(0.0, 1.0, 0.0))
+    :cross_grained_shelf => rectangle("shelf", 300.0, 600.0)
+  }
+}
+
+test "each kind of panel gets one line, in the model's order" (kinds: List<Kind>) {
+  distinct = Set.of(kinds).keys()
+  lines = lines_of(kinds.map(kind => kind.panel()))
+  expect lines.map(line => kinds[line.members[0]]) == distinct
+  for at, kind in distinct {
+    (length, width, image): (Int, Int, Kind?) = match kind {
+      :shelf => (600, 300, none)
+      :left_wedge => (500, 200, :right_wedge)
+      :right_wedge => (500, 200, :left_wedge)
+      :cross_grained_shelf => (300, 600, none)
+    }
+
+    expect lines[at].quantity() == kinds.count(other => other == kind)
+    expect lines[at].blank == Blank { length, width }
+    expect lines[at].mirror == distinct.find_where(other => other == image)
+  }
+}
+
+test "with two good faces, a mirrored pair is one line" {
+  expect lines_of([Kind.left_wedge.panel(), Kind.right_wedge.panel()], 2)
+    == [Line { members: [0, 1], blank: Blank { length: 500, width: 200 }, mirror: none }]
+}
+
+test "a blank suits the largest on its line, and small differences don't add up" {
+  lines = lines_of([600.0, 600.2, 600.4].map(length => rectangle("shelf", length, 300.0)))
+  expect lines.map(line => (line.quantity(), line.blank.length)) == [(2, 601), (1, 601)]
+}

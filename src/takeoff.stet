@@ -1,0 +1,29 @@
+// Takes each of a model's panels through laying flat, finding its edges and adding allowances.
+import ./allowances { Allowances }
+import ./cut_list { Item }
+import ./edges
+import ./model { Allowance, Model }
+import ./part
+import ./slab
+
+pub fn items_of(cabinet: Model, hull_allowance: Allowance) -> List<Item> {
+  claim if succeeds {
+    result.size == cabinet.panels.size
+      and every at in 0..result.size { result[at].id == cabinet.panels[at].id }
+  }
+
+  slabs = cabinet.panels.map(panel => slab.lay_flat(panel))
+  finishes = edges.survey(slabs)
+  var items = List<Item>()
+  for at, panel in cabinet.panels {
+    material = cabinet.material_of(panel)
+    allowed = Allowances { trim: material.trim, hull: hull_allowance }
+    items.push(Item {
+      id: panel.id,
+      part: part.measure(slabs[at], material, finishes[at]),
+      wood: allowed.wood_for(slabs[at], finishes[at]).map(corner => part.point(corner)),
+    })
+  }
+
+  items
+}
