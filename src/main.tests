@@ -1,10 +1,18 @@
 // These tests run the real main on a simulated machine.
-import server/scenarios { CommandResult, run_command }
+import server/scenarios { CommandResult, run_command, write_file }
 
 const shelf = """
   \{"id": "shelf", "material": "teak", "thickness": 18, "facing": [0, 0, 1], "grain": [1, 0, 0],
    "outline": [[0, 0, 0], [600, 0, 0], [600, 300, 0], [0, 300, 0]]}
   """
+
+const locker: [u8] = embed "../examples/locker.json"
+
+fn listed(rows: [Str]) -> CommandResult {
+  header = "label,quantity,material,thickness,blank_length,blank_width,finished_length,"
+    + "finished_width,shape,shown_edges,hull_edges,mirror_of,panels\n"
+  CommandResult { stdout: header + rows.map(row => "{row}\n").join("") }
+}
 
 fn model_of(panels: Str) -> Text {
   `{"materials": {"teak": {"good_faces": 1, "trim": 3}}, "panels": [` + panels + "]}"
@@ -25,7 +33,7 @@ fn run_changed(from: Str, to: Str) -> CommandResult {
 
 test "a model is read from a file or from standard input" with scenarios {
   with_tool(() => {
-    expected = CommandResult { stdout: "1 of 594 x 294\n" }
+    expected = listed(["P1,1,teak,18,594,294,600,300,rectangle,bottom right top left,,,shelf"])
     expect run_command("shelf.json") == expected
     expect run_command("-", input: model_of(shelf)) == expected
   })
@@ -46,8 +54,7 @@ test "a mistake in the model is named, and nothing is listed" with scenarios {
     expect run_changed(`"material": "teak"`, `"material": "oak"`)
       == refusal(`panel "shelf": its material, "oak", isn't in materials`)
     expect run_changed("18", "0") == refusal(`"panels[0].thickness": must be from 0.01 to 1000`)
-    expect run_changed("shelf", "a;b")
-      == refusal(`"panels[0].id": can't be blank or have a semicolon`)
+    expect run_changed("shelf", "a|b") == refusal(`"panels[0].id": can't be blank or contain |`)
     expect run_changed("600", "1e300")
       == refusal(`"panels[0].outline[1][0]": must be from -1000000 to 1000000`)
     expect run_changed(`"grain": [1, 0, 0],`, "") == refusal(`"panels[0].grain": is needed`)
@@ -55,4 +62,44 @@ test "a mistake in the model is named, and nothing is listed" with scenarios {
       `"panels[0]": line 1: the name at column 67 isn't allowed here. Did you mean hull_edges?`
     )
   })
+}
+
+test "the locker has a mirrored pair, two identical pairs and a top" with scenarios {
+  with_tool(() => {
+    write_file("locker.json", locker)
+    expect run_command("locker.json") == listed([
+      "P1,1,teak ply,18,600,468,600,450,shaped,bottom,top,P2,aft end",
+      "P2,1,teak ply,18,600,468,600,450,shaped,top,bottom,P1,forward end",
+      "P3,1,teak ply,18,794,490,800,473,rectangle,bottom right left,top,,top",
+      "P4,2,okoume ply,12,764,274,764,280,rectangle,bottom top,,,lower shelf | upper shelf",
+      "P5,2,teak ply,18,587,393,593,399,rectangle,bottom right top left,,,aft door | forward door",
+    ])
+  })
+}
+
+test "the options set the allowances" with scenarios {
+  with_tool(() => {
+    input = model_of(shelf).replace(`"id"`, `"hull_edges": [3], "id"`)
+    expect run_command("- --hull-allowance 35 --margin 2.5", input: input)
+      == listed(["P1,1,teak,18,599,337,600,300,rectangle,bottom right left,top,,shelf"])
+    expect run_command("shelf.json --margin=-1").exit_code == 2
+    expect run_command("shelf.json --hull-allowance nan").exit_code == 2
+  })
+}
+
+test "odd names and empty models make valid CSV" with scenarios {
+  with_tool(() => {
+    expect run_command("-", input: model_of("")) == listed([])
+    expect run_changed("shelf", `a, \"b\"`).stdout.ends_with(`,"a, ""b"""` + "\n")
+    expect run_changed("shelf", "=1+1").stdout.contains("'=1+1")
+  })
+}
+
+// A damaged model may still be a valid one, but it must never cause a panic.
+test "a damaged model is listed or refused" (position: u16, new_byte: u8?) {
+  var source = copy locker
+  at = Int(position) % source.size
+  if new_byte is some(byte) { source[at] = byte } else { _ = source.remove(at) }
+  items = takeoff.items_of(model.read(source), 20.0) catch _ { return }
+  expect report.list(items, cut_list.make(items, 0)).starts_with("label,")
 }

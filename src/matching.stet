@@ -1,8 +1,5 @@
 // Decides whether two parts are identical, or mirror images.
-import ./part { Edge, Part, Point, Tenths }
-
-// Two measurements may differ by 0.2 mm, since a model's numbers are rounded.
-const tolerance = 2
+import ./part { Edge, Part, Point, tolerance }
 
 // The ways to lay a part down that keep its grain along x.
 table Pose        | reverses_x: Bool | reverses_y: Bool {

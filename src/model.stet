@@ -9,8 +9,8 @@ pub type Thickness = F64 where 0.01 <= it <= 1000.0, "must be from 0.01 to 1000"
 pub type Allowance = F64 where 0.0 <= it <= 1000.0, "must be from 0 to 1000"
 pub type GoodFaces = Int where 1 <= it <= 2
 
-// The list separates ids with semicolons.
-pub type Id = Text where not it.is_blank() and not it.has(';'), "can't be blank or have a semicolon"
+// The list separates ids with bars.
+pub type Id = Text where not it.is_blank() and not it.has('|'), "can't be blank or contain |"
 
 pub data Model { materials: Map<Text, Material>, panels: List<Panel> }
 

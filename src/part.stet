@@ -9,6 +9,9 @@ pub type Tenths = Int where -100_000_000 <= it <= 100_000_000
 
 pub type Hundredths = Decimal(2)
 
+// Two measurements may differ by 0.2 mm, since a model's numbers are rounded.
+pub const tolerance = 2
+
 pub data Point { x: Tenths, y: Tenths }
 pub data Edge { start: Point, end: Point, finish: Finish }
 

@@ -1,0 +1,74 @@
+// Writes the cut list as CSV.
+import csv
+import ./cut_list { Item, Line }
+import ./part { Edge, Part, Tenths }
+
+// The sides of a blank that lies good face up, with its grain pointing to the right.
+type Side = bottom | right | top | left
+
+const list_columns: List<Text> = [
+  "label", "quantity", "material", "thickness", "blank_length", "blank_width", "finished_length",
+  "finished_width", "shape", "shown_edges", "hull_edges", "mirror_of", "panels",
+]
+
+// The model comes from someone else, so none of its names may run as a spreadsheet's formula.
+fn new_writer() -> csv.Writer { csv.Writer.for_people(',', line_ending: :lf) }
+
+pub fn list(items: [Item], lines: [Line]) -> Text {
+  var writer = new_writer()
+  writer.write_row(list_columns)
+  for at, line in lines {
+    first = items[line.members[0]].part
+    writer.write_row([
+      label(at),
+      "{line.quantity()}",
+      first.stock.material,
+      first.stock.thickness.text().without_trailing_zeros(),
+      "{line.blank.length}",
+      "{line.blank.width}",
+      millimeters(first.length),
+      millimeters(first.width),
+      if is_rectangle(first) { "rectangle" } else { "shaped" },
+      sides_where(first, edge => edge.finish == :shown),
+      sides_where(first, edge => edge.finish == :hull),
+      line.mirror.map(other => label(other)) else "",
+      line.members.map(member => items[member].id).join(" | "),
+    ])
+  }
+
+  writer.take_text()
+}
+
+fn label(line: Size) -> Text { "P{line + 1}" }
+
+fn millimeters(length: Tenths) -> Text { (F64(length) / 10.0).to_fixed(1).without_trailing_zeros() }
+
+// Whether the part fills its length and width, so that it needs no shaping.
+fn is_rectangle(measured: Part) -> Bool {
+  measured.edges.all(edge => {
+    (start, end) = (edge.start, edge.end)
+    match side_of(edge) {
+      :bottom => max(start.y, end.y) <= part.tolerance
+      :right => min(start.x, end.x) >= measured.length - part.tolerance
+      :top => min(start.y, end.y) >= measured.width - part.tolerance
+      :left => max(start.x, end.x) <= part.tolerance
+    }
+  })
+}
+
+// The side that an edge most nearly faces.
+fn side_of(edge: Edge) -> Side {
+  (x, y) = (edge.end.x - edge.start.x, edge.end.y - edge.start.y)
+  if x.abs() >= y.abs() {
+    if x > 0 { :bottom } else { :top }
+  } else {
+    if y > 0 { :right } else { :left }
+  }
+}
+
+fn sides_where(measured: Part, is_wanted: fn(Edge) -> Bool) -> Text {
+  sides = measured.edges
+    .filter(edge => edge.start != edge.end and is_wanted(edge))
+    .map(edge => side_of(edge))
+  Side.all.filter(side => sides.has(side)).map(side => side.name).join(" ")
+}
