@@ -1,5 +1,5 @@
 // Works out the wood that a part needs, by moving each of its edges in or out.
-import ./edges { Finish }
+import ./edges { Treatment }
 import ./outline { Flat, Segment }
 import ./slab { Slab }
 
@@ -10,8 +10,11 @@ pub data Allowances { trim: F64, hull: F64 }
 const nearly_parallel = 0.866
 
 // The model gives the finished size, so trim takes the place of some of the panel.
-fn Allowances.offset(self, finish: Finish) -> F64 {
-  match finish {
+fn Allowances.offset(self, treatment: Treatment) -> F64 {
+  // A beveled edge has to be shaped by hand, so it keeps all its wood even if part of it shows.
+  if treatment.bevels.max_by(bevel => bevel.overhang()) is some(widest) { return widest.overhang() }
+
+  match treatment.finish {
     :shown => -@trim
     :hidden => 0.0
     :hull => @hull
@@ -19,8 +22,8 @@ fn Allowances.offset(self, finish: Finish) -> F64 {
 }
 
 // Returns the corners of the wood that the blank has to hold.
-pub fn Allowances.wood_for(self, slab: Slab, finishes: [Finish]) -> List<Flat> {
-  offsets = finishes.map(finish => @offset(finish))
+pub fn Allowances.wood_for(self, slab: Slab, treatments: [Treatment]) -> List<Flat> {
+  offsets = treatments.map(treatment => @offset(treatment))
   corners = List.filled_by(slab.sides.size, at => {
     before = (at + slab.sides.size - 1) % slab.sides.size
     moved_corner(slab.sides[before], offsets[before], slab.sides[at], offsets[at])

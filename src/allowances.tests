@@ -2,14 +2,19 @@ import math { tau }
 import random
 import vectors { vec2 }
 import ./blank { Blank }
+import ./edges { Finish }
 import ./fixtures { level, rectangle }
 import ./model { BadPanel, Panel }
 import ./part
 
 const usual = Allowances { trim: 3.0, hull: 20.0 }
 
+fn square(finishes: [Finish]) -> List<Treatment> {
+  finishes.map(finish => Treatment { finish, bevels: [] })
+}
+
 fn blank_for(panel: Panel, finishes: [Finish]) -> (Int, Int) {
-  wood = usual.wood_for(slab.lay_flat(panel), finishes)
+  wood = usual.wood_for(slab.lay_flat(panel), square(finishes))
   Blank { length, width } = blank.around(wood.map(corner => part.point(corner)), 0)
   (length, width)
 }
@@ -85,7 +90,7 @@ test "any shape's wood includes all but its trim, and the hull's allowance" (see
   panel = level("a", corners)
   star = slab.lay_flat(panel)
   center = -star.origin.xy()
-  wood = outline.bounds(usual.wood_for(star, finishes))
+  wood = outline.bounds(usual.wood_for(star, square(finishes)))
 
   var needed = List<Flat>()
   for at, side in star.sides {

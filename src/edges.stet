@@ -1,43 +1,88 @@
 // Decides which edges show, by looking at what each one stands against.
-import ./outline { Segment, negligible }
-import ./probe
+import ./bevels { Bevel }
+import ./outline { negligible }
+import ./probe { Probe, Stretch }
 import ./slab { Slab, Spatial, touch }
 
 pub type Finish = shown | hidden | hull
 
+pub data Treatment { finish: Finish, bevels: List<Bevel> }
+
 // An edge is probed at this many depths, spread evenly from one face to the other.
 const depths_per_edge = 9
 
-// Returns the finish of each side of each slab.
-pub fn survey(slabs: [Slab]) -> List<List<Finish>> {
+// The lists have an entry for each slab, and `bevels` then has one for each of its sides.
+data Assembly { slabs: [Slab], neighbors: [List<Size>], bevels: [List<List<Bevel>>] }
+
+// Returns the treatment of each side of each slab.
+pub fn survey(slabs: [Slab]) -> List<List<Treatment>> {
   neighbors = find_neighbors(slabs)
+
+  // Bevels come first, since the wood that they add can hide another panel's edge.
+  found = List.filled_by(slabs.size, at => bevels_of(slabs[at], slabs, neighbors[at]))
+  assembly = Assembly { slabs, neighbors, bevels: found }
   List.filled_by(slabs.size, at => {
-    List.filled_by(slabs[at].sides.size, index => finish_of(slabs[at], index, slabs, neighbors[at]))
+    List.filled_by(slabs[at].sides.size, index => {
+      Treatment { finish: assembly.finish_of(at, index), bevels: found[at][index] }
+    })
   })
 }
 
-fn finish_of(slab: Slab, index: Size, slabs: [Slab], neighbors: [Size]) -> Finish {
-  number = slab.edge_number(index)
-  if slab.panel.hull_edges.has(number) { return :hull }
-  if slab.panel.hidden_edges.has(number) { return :hidden }
-  if slab.panel.opens { return :shown }
-  fixed = neighbors.filter(other => not slabs[other].panel.opens)
-  if is_covered(slab, slab.sides[index], slabs, fixed) { :hidden } else { :shown }
+fn is_on_hull(slab: Slab, index: Size) -> Bool {
+  slab.panel.hull_edges.has(slab.edge_number(index))
+}
+
+// An edge that meets the hull takes its shape and its angle from the boat.
+fn bevels_of(slab: Slab, slabs: [Slab], neighbors: [Size]) -> List<List<Bevel>> {
+  List.filled_by(slab.sides.size, index => {
+    if is_on_hull(slab, index) {
+      List<Bevel>()
+    } else {
+      bevels.find(slab, slab.sides[index], slabs, neighbors)
+    }
+  })
+}
+
+fn Assembly.finish_of(self, at: Size, index: Size) -> Finish {
+  slab = @slabs[at]
+  if is_on_hull(slab, index) { return :hull }
+  if slab.panel.hidden_edges.has(slab.edge_number(index)) { return :hidden }
+  if not slab.panel.opens and @is_covered(at, index) { :hidden } else { :shown }
 }
 
 // Several panels may each cover a part of the edge's length or of its thickness.
-fn is_covered(slab: Slab, side: Segment, slabs: [Slab], neighbors: [Size]) -> Bool {
+fn Assembly.is_covered(self, at: Size, index: Size) -> Bool {
+  slab = @slabs[at]
+  side = slab.sides[index]
+  fixed = @neighbors[at].filter(other => not @slabs[other].panel.opens)
+  beveled = @bevels[at][index].filter(bevel => fixed.has(bevel.other)).map(bevel => bevel.stretch)
+
   // Probes go in pairs, so that they can't both fall into a seam between two neighbors.
   seam = min(touch, slab.thickness() / 2.0)
   spacing = (slab.thickness() - seam) / F64(depths_per_edge - 1)
   for step in 0..depths_per_edge {
     upper = probe.beside(slab, side, touch + negligible, spacing * F64(step))
     lower = probe.beside(slab, side, touch + negligible, spacing * F64(step) + seam)
-    wood = neighbors.flat_map(other => upper.inside(slabs[other]) + lower.inside(slabs[other]))
+    var wood = fixed.flat_map(other => @wood_along(upper, other) + @wood_along(lower, other))
+    wood.extend(beveled)
     if not upper.is_covered_by(wood) { return false }
   }
 
   true
+}
+
+// Where a probe is inside one slab, including what its bevels add.
+fn Assembly.wood_along(self, line: Probe, at: Size) -> List<Stretch> {
+  var wood = line.inside(@slabs[at])
+  for index, on_side in @bevels[at] {
+    for bevel in on_side {
+      if bevel.wedge_along(line, @slabs[at], @slabs[at].sides[index]) is some(wedge) {
+        wood.push(wedge)
+      }
+    }
+  }
+
+  wood
 }
 
 // A box along the model's axes.

@@ -6,7 +6,7 @@ import ./model { Panel }
 // The finishes of the first panel's edges, by their numbers in the model.
 fn finishes(panels: [Panel]) -> List<Finish> {
   slabs = panels.map(panel => slab.lay_flat(panel))
-  found = survey(slabs).swap_remove(0)
+  found = survey(slabs)[0].map(treatment => treatment.finish)
   if slabs[0].is_reversed { found.reversed() } else { found }
 }
 

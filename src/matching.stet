@@ -1,5 +1,5 @@
 // Decides whether two parts are identical, or mirror images.
-import ./part { Edge, Part, Point, tolerance }
+import ./part { Edge, Part, Point, Slope, tolerance }
 
 // The ways to lay a part down that keep its grain along x.
 table Pose        | reverses_x: Bool | reverses_y: Bool {
@@ -24,7 +24,8 @@ pub fn is_identical(a: Part, b: Part) -> Bool {
   // A half turn makes some mirror images fit, but then their figure would run opposite ways.
   if a.stock.good_faces == 1 { return fits(a, b, :half_turn) and not is_mirror_image(a, b) }
 
-  fits(a, b, :half_turn) or is_mirror_image(a, b)
+  // Turning a part over would make its bevels slope the wrong way.
+  fits(a, b, :half_turn) or (a.edges.all(edge => edge.bevels.is_empty()) and is_mirror_image(a, b))
 }
 
 pub fn is_mirror_image(a: Part, b: Part) -> Bool {
@@ -69,15 +70,25 @@ fn Pose.is_mirrored(self) -> Bool { @reverses_x != @reverses_y }
 
 // `other` is one of b's edges. In a mirror, it runs the other way around the outline.
 fn edge_fits(edge: Edge, other: Edge, b: Part, pose: Pose) -> Bool {
-  (start, end) = if pose.is_mirrored() {
-    (other.end, other.start)
-  } else {
-    (other.start, other.end)
+  claim if result {
+    edge_lies_on(edge, other, b, pose.reverses_x, pose.reverses_y)
   }
 
   edge.finish == other.finish
-    and point_fits(edge.start, start, b, pose)
-    and point_fits(edge.end, end, b, pose)
+    and ends_fit((edge.start, edge.end), (other.start, other.end), b, pose)
+    and edge.bevels.size == other.bevels.size
+    and edge.bevels.all(slope => other.bevels.any(partner => slope_fits(slope, partner, b, pose)))
+}
+
+fn slope_fits(slope: Slope, other: Slope, b: Part, pose: Pose) -> Bool {
+  is_near(slope.front, other.front)
+    and is_near(slope.back, other.back)
+    and ends_fit((slope.start, slope.end), (other.start, other.end), b, pose)
+}
+
+fn ends_fit(ends: (Point, Point), other: (Point, Point), b: Part, pose: Pose) -> Bool {
+  (start, end) = if pose.is_mirrored() { (other.1, other.0) } else { other }
+  point_fits(ends.0, start, b, pose) and point_fits(ends.1, end, b, pose)
 }
 
 fn point_fits(point: Point, other: Point, b: Part, pose: Pose) -> Bool {
@@ -88,14 +99,15 @@ fn point_fits(point: Point, other: Point, b: Part, pose: Pose) -> Bool {
 // The rest of this file says what "identical" has to mean, without the code above.
 
 // b is the same stock and size, with its grain the same way, and can be laid exactly on a. It's
-// turned over to do that only if it has two good faces.
+// turned over to do that only if it has two good faces and square edges.
 pub spec fn can_replace(a: Part, b: Part) -> Bool {
   fits_face_up = lies_on(a, b, false, false) or lies_on(a, b, true, true)
+  can_turn_over = a.stock.good_faces == 2 and every edge in a.edges { edge.bevels.size == 0 }
   fits_face_down = lies_on(a, b, true, false) or lies_on(a, b, false, true)
   a.stock == b.stock
     and (a.length - b.length).abs() <= 2
     and (a.width - b.width).abs() <= 2
-    and (fits_face_up or (a.stock.good_faces == 2 and fits_face_down))
+    and (fits_face_up or (can_turn_over and fits_face_down))
 }
 
 // With b's length or width reversed as given, each of a's edges has one of b's on top of it.
@@ -106,14 +118,33 @@ spec fn lies_on(a: Part, b: Part, reverse_x: Bool, reverse_y: Bool) -> Bool {
 }
 
 spec fn edge_lies_on(edge: Edge, other: Edge, b: Part, reverse_x: Bool, reverse_y: Bool) -> Bool {
-  edge.finish == other.finish
-    and if reverse_x == reverse_y {
-      lands_on(edge.start, other.start, b, reverse_x, reverse_y)
-        and lands_on(edge.end, other.end, b, reverse_x, reverse_y)
-    } else {
-      lands_on(edge.start, other.end, b, reverse_x, reverse_y)
-        and lands_on(edge.end, other.start, b, reverse_x, reverse_y)
+  has_same_bevels = edge.bevels.size == other.bevels.size and every own in edge.bevels {
+    any partner in other.bevels {
+      (own.front - partner.front).abs() <= 2
+        and (own.back - partner.back).abs() <= 2
+        and runs_along((own.start, own.end), (partner.start, partner.end), b, reverse_x, reverse_y)
     }
+  }
+
+  edge.finish == other.finish
+    and has_same_bevels
+    and runs_along((edge.start, edge.end), (other.start, other.end), b, reverse_x, reverse_y)
+}
+
+spec fn runs_along(
+  own: (Point, Point),
+  other: (Point, Point),
+  b: Part,
+  reverse_x: Bool,
+  reverse_y: Bool,
+) -> Bool {
+  if reverse_x == reverse_y {
+    lands_on(own.0, other.0, b, reverse_x, reverse_y)
+      and lands_on(own.1, other.1, b, reverse_x, reverse_y)
+  } else {
+    lands_on(own.0, other.1, b, reverse_x, reverse_y)
+      and lands_on(own.1, other.0, b, reverse_x, reverse_y)
+  }
 }
 
 spec fn lands_on(point: Point, other: Point, b: Part, reverse_x: Bool, reverse_y: Bool) -> Bool {

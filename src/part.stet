@@ -1,7 +1,7 @@
 // A part is a panel as the workshop sees it: flat, measured, and no longer anywhere in the boat.
-import ./edges { Finish }
+import ./edges { Finish, Treatment }
 import ./model
-import ./outline { Flat }
+import ./outline { Flat, Segment }
 import ./slab { Slab }
 
 // Tenths of a millimeter. The range is well beyond what the model's own limits can reach.
@@ -13,7 +13,10 @@ pub type Hundredths = Decimal(2)
 pub const tolerance = 2
 
 pub data Point { x: Tenths, y: Tenths }
-pub data Edge { start: Point, end: Point, finish: Finish }
+pub data Edge { start: Point, end: Point, finish: Finish, bevels: List<Slope> }
+
+// A stretch of an edge that's beveled, and how far each face reaches beyond the edge there.
+pub data Slope { start: Point, end: Point, front: Tenths, back: Tenths }
 
 // What a part is cut from.
 pub data Stock { material: Text, thickness: Hundredths, good_faces: model.GoodFaces }
@@ -28,20 +31,27 @@ pub fn tenths(millimeters: F64) -> Tenths {
 
 pub fn point(flat: Flat) -> Point { Point { x: tenths(flat.x), y: tenths(flat.y) } }
 
-pub fn measure(slab: Slab, material: model.Material, finishes: [Finish]) -> Part {
+pub fn measure(slab: Slab, material: model.Material, treatments: [Treatment]) -> Part {
   thickness =
     Hundredths.from_float(slab.thickness(), :half_up) else panic("a thickness is in range")
-  edges = List.filled_by(slab.sides.size, index => {
-    side = slab.sides[index]
-    Edge { start: point(side.start), end: point(side.end), finish: finishes[index] }
-  })
-
+  edges = List.filled_by(slab.sides.size, index => edge_of(slab.sides[index], treatments[index]))
   Part {
     stock: Stock { material: slab.panel.material, thickness, good_faces: material.good_faces },
     length: tenths(slab.size().x),
     width: tenths(slab.size().y),
     edges: without_false_corners(edges),
   }
+}
+
+fn edge_of(side: Segment, treatment: Treatment) -> Edge {
+  bevels = treatment.bevels.map(bevel => Slope {
+    start: point(side.start + side.direction() * bevel.stretch.from),
+    end: point(side.start + side.direction() * bevel.stretch.to),
+    front: tenths(bevel.front),
+    back: tenths(bevel.back),
+  })
+
+  Edge { start: point(side.start), end: point(side.end), finish: treatment.finish, bevels }
 }
 
 // A model may have a corner partway along a straight edge, which makes no difference to the part.
@@ -65,5 +75,6 @@ fn without_false_corners(edges: [Edge]) -> List<Edge> {
 fn Edge.runs_on_into(self, next: Edge) -> Bool {
   (x, y) = (@end.x - @start.x, @end.y - @start.y)
   (next_x, next_y) = (next.end.x - next.start.x, next.end.y - next.start.y)
-  @finish == next.finish and x * next_y == y * next_x and x * next_x + y * next_y > 0
+  is_straight = x * next_y == y * next_x and x * next_x + y * next_y > 0
+  is_straight and @finish == next.finish and @bevels.is_empty() and next.bevels.is_empty()
 }

@@ -13,15 +13,15 @@ pub fn items_of(cabinet: Model, hull_allowance: Allowance) -> List<Item> {
   }
 
   slabs = cabinet.panels.map(panel => slab.lay_flat(panel))
-  finishes = edges.survey(slabs)
+  treatments = edges.survey(slabs)
   var items = List<Item>()
   for at, panel in cabinet.panels {
     material = cabinet.material_of(panel)
     allowed = Allowances { trim: material.trim, hull: hull_allowance }
     items.push(Item {
       id: panel.id,
-      part: part.measure(slabs[at], material, finishes[at]),
-      wood: allowed.wood_for(slabs[at], finishes[at]).map(corner => part.point(corner)),
+      part: part.measure(slabs[at], material, treatments[at]),
+      wood: allowed.wood_for(slabs[at], treatments[at]).map(corner => part.point(corner)),
     })
   }
 

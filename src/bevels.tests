@@ -1,0 +1,96 @@
+import vectors { vec3 }
+import ./blank
+import ./edges { Finish }
+import ./fixtures { Placement, block, mirrored, moved, rectangle, turned }
+import ./matching
+import ./model { Material, Model, Panel }
+import ./part
+import ./takeoff
+
+// It fills x from 0 to 600, y from 0 to 300 and z from -18 to 0. Its edge 2 is at x = 600.
+const shelf: Panel = rectangle("shelf", 600.0, 300.0)
+
+// A wall whose face passes through (x, 0, 0). At a positive angle, its foot swings away from the
+// shelf.
+fn leaning(x: F64, degrees: F64, width: F64 = 300.0) -> Panel {
+  wall = block("wall", vec3(0.0, 0.0, -300.0), vec3(12.0, width, 300.0), 0)
+  moved(turned(wall, vec3(0.0, 1.0, 0.0), -degrees), vec3(x, 0.0, 0.0))
+}
+
+// The finish of one edge of one panel, and its bevels' angles in whole degrees.
+fn edge_of(panels: [Panel], at: Size, index: Size) -> (Finish, List<F64>) {
+  slabs = panels.map(panel => slab.lay_flat(panel))
+  treatment = edges.survey(slabs)[at][index]
+  (treatment.finish, treatment.bevels.map(bevel => bevel.angle(slabs[at]).round()))
+}
+
+fn cabinet_of(panels: [Panel]) -> Model {
+  Model { materials: Map.of_pairs([("teak", Material { good_faces: 2, trim: 0.0 })]), panels }
+}
+
+fn first_length(panels: [Panel]) -> Int {
+  blank.around(takeoff.items_of(cabinet_of(panels), 20.0)[0].wood, 0).length
+}
+
+fn first_part(panels: [Panel]) -> part.Part { takeoff.items_of(cabinet_of(panels), 20.0)[0].part }
+
+test "an edge against a leaning wall is hidden and beveled" (placement: Placement) {
+  degrees = each(-60.0, -15.0, 1.0, 15.0, 80.0)
+  panels = [shelf, leaning(600.0, degrees)].map(panel => placement.of(panel))
+  expect edge_of(panels, 0, 1) == (:hidden, [degrees])
+  for index in [0, 2, 3] { expect edge_of(panels, 0, index) == (:shown, []) }
+  for index in 0..4 { expect edge_of(panels, 1, index) == (:shown, []) }
+}
+
+test "a square joint, a gap and a groove need no bevel" (placement: Placement) {
+  (wall, finish) = each(
+    (leaning(600.0, 0.0), Finish.hidden),
+    (leaning(601.0, 15.0), Finish.shown),
+    (leaning(592.0, 15.0), Finish.hidden),
+  )
+  expect edge_of([placement.of(shelf), placement.of(wall)], 0, 1) == (finish, [])
+}
+
+test "the blank reaches the wall on both faces" {
+  // At 45 degrees, one face is longer than the other by the shelf's thickness.
+  expect first_length([shelf, leaning(600.0, 45.0)]) == 618
+  expect first_length([shelf, leaning(600.0, -45.0)]) == 600
+  expect first_length([shelf, leaning(618.0, -45.0)]) == 618
+  expect first_length([shelf, leaning(609.0, -45.0)]) == 609
+}
+
+test "a bevel is found on an edge that shows in part, or that meets a door" {
+  expect edge_of([shelf, leaning(600.0, 15.0, 100.0)], 0, 1) == (:shown, [15.0])
+  expect edge_of([shelf, Panel { ..leaning(600.0, 15.0), opens: true }], 0, 1) == (:shown, [15.0])
+}
+
+test "the wood that a bevel adds hides the edge below it" {
+  // This runs up to the wall beneath the shelf, so its top edge passes under the wedge.
+  support = Panel {
+    ..block("support", vec3(0.0, 100.0, -100.0), vec3(600.0, 118.0, -18.0), 1),
+    outline: [
+      [0.0, 118.0, -18.0],
+      [618.0, 118.0, -18.0],
+      [700.0, 118.0, -100.0],
+      [0.0, 118.0, -100.0],
+    ],
+  }
+
+  expect edge_of([support, shelf, leaning(600.0, 45.0)], 0, 0) == (:hidden, [])
+  expect edge_of([support, shelf], 0, 0) == (:shown, [])
+}
+
+test "parts are identical only if their bevels are" {
+  beveled = first_part([shelf, leaning(600.0, 15.0)])
+  expect matching.is_identical(beveled, beveled)
+  for degrees in [0.0, 20.0, -15.0] {
+    expect not matching.is_identical(beveled, first_part([shelf, leaning(600.0, degrees)]))
+  }
+}
+
+test "beveled mirror images are a pair, even with two good faces" {
+  panels = [shelf, leaning(600.0, 15.0, 100.0)]
+  image = first_part(panels.map(panel => mirrored(panel, vec3(0.0, 1.0, 0.0))))
+  expect matching.is_mirror_image(first_part(panels), image)
+  expect not matching.is_identical(first_part(panels), image)
+}
