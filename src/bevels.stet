@@ -1,12 +1,15 @@
 // Finds the edges that can't be cut square, because they meet another panel at a slant.
 import ./outline { Segment }
 import ./probe { Probe, Stretch }
-import ./slab { Slab, touch }
+import ./slab { Slab, Spatial, touch }
+
+pub type Joint = butt | miter
 
 // `front` and `back` are how far the good face and the back face have to reach beyond the modeled
 // edge. They're negative where a face has to stop short of it.
 pub data Bevel {
   other: Size,  // The slab that it's cut against.
+  joint: Joint,
   stretch: Stretch,
   front: F64,
   back: F64,
@@ -26,7 +29,15 @@ pub fn Bevel.overhang(self) -> F64 { max(max(@front, @back), 0.0) }
 
 // Returns the bevels on one side of a slab, in order along it.
 pub fn find(slab: Slab, side: Segment, slabs: [Slab], neighbors: [Size]) -> List<Bevel> {
-  var found = neighbors.flat_map(other => butting(slab, side, slabs, other))
+  var found = List<Bevel>()
+  for other in neighbors {
+    miters = mitered(slab, side, slabs, other).filter(miter => {
+      miter.overhang() == 0.0 or not is_notch_filled(slab, side, miter, slabs, neighbors)
+    })
+
+    found.append(if miters.is_empty() { butting(slab, side, slabs, other) } else { miters })
+  }
+
   found.retain(bevel => bevel.angle(slab).abs() >= least_angle and bevel.stretch.length() > touch)
   found.sort_by(bevel => bevel.stretch.from)
   found
@@ -53,7 +64,90 @@ fn butting(slab: Slab, side: Segment, slabs: [Slab], other: Size) -> List<Bevel>
 
   just_inside = (front + back) / 2.0 + min(touch, target.thickness() / 2.0)
   line = probe.beside(slab, side, just_inside, slab.thickness() / 2.0)
-  line.inside(target).map(stretch => Bevel { other, stretch, front, back })
+  line.inside(target).map(stretch => Bevel { other, joint: :butt, stretch, front, back })
+}
+
+// The line where one of a slab's sides meets one of its faces. `normal` points out of that face.
+data Arris { start: Spatial, end: Spatial, normal: Spatial, outward: Spatial, is_good_face: Bool }
+
+fn arris(slab: Slab, side: Segment, is_good_face: Bool) -> Arris {
+  depth = if is_good_face { 0.0 } else { slab.thickness() }
+  Arris {
+    start: slab.point_in_space(side.start, depth),
+    end: slab.point_in_space(side.end, depth),
+    normal: if is_good_face { slab.facing } else { -slab.facing },
+    outward: slab.direction_in_space(side.outward()),
+    is_good_face,
+  }
+}
+
+// Where the side and one of another slab's sides make a corner, with neither running past the
+// other.
+fn mitered(slab: Slab, side: Segment, slabs: [Slab], other: Size) -> List<Bevel> {
+  var miters = List<Bevel>()
+  for partner in slabs[other].sides {
+    for (own_face, other_face) in [(true, true), (true, false), (false, true), (false, false)] {
+      own = arris(slab, side, own_face)
+      theirs = arris(slabs[other], partner, other_face)
+      stretch = own.shared_with(theirs) else continue
+      turn = own.miter_turn(theirs) else continue
+
+      // The miter halves the corner, and pivots on the line that the two slabs share.
+      far = -slab.thickness() * (turn / 2.0).tan()
+      (front, back) = if own_face { (0.0, far) } else { (far, 0.0) }
+      miters.push(Bevel { other, joint: :miter, stretch, front, back })
+      break
+    }
+  }
+
+  miters
+}
+
+// The part of this line that the other one runs along.
+fn Arris.shared_with(self, other: Arris) -> Stretch? {
+  length = (@end - @start).length()
+  direction = (@end - @start) / length
+  (a, b) = ((other.start - @start).dot(direction), (other.end - @start).dot(direction))
+  shared = try Stretch { from: 0.0, to: length }.overlap(Stretch { from: min(a, b), to: max(a, b) })
+  for distance in [shared.from, shared.to] {
+    theirs = other.start.mix(other.end, (distance - a) / (b - a))
+    if (theirs - @start - direction * distance).length() > touch { return none }
+  }
+
+  if shared.length() > touch { shared } else { none }
+}
+
+// The angle in radians through which this face folds to become the other. It's positive around an
+// outside corner. Returns none if the two don't make a miter.
+fn Arris.miter_turn(self, other: Arris) -> F64? {
+  // Where two faces meet at a flush butt joint, they're on opposite sides of the corner.
+  is_one_surface = @normal.cross(@outward).dot(other.normal.cross(other.outward)) < 0.0
+  turn = other.normal.dot(@outward).atan2(other.normal.dot(@normal))
+  if not is_one_surface or turn.abs().to_degrees() > 2.0 * most_angle { return none }
+
+  // Around an inside corner the slabs touch only along this line, as unrelated ones may. So that's
+  // taken as a joint only if the model's own outlines meet there.
+  if turn < 0.0 and not (@is_good_face and other.is_good_face) { none } else { turn }
+}
+
+// Two slabs that meet at an inside corner leave a notch behind it. If a post or another panel
+// stands there, they butt against that, and aren't mitered.
+fn is_notch_filled(
+  slab: Slab,
+  side: Segment,
+  miter: Bevel,
+  slabs: [Slab],
+  neighbors: [Size],
+) -> Bool {
+  line = probe.beside(slab, side, touch, slab.thickness() / 2.0)
+  neighbors.any(third => {
+    third != miter.other
+      and not slabs[third].panel.opens
+      and line.inside(slabs[third]).any(wood => {
+        wood.overlap(miter.stretch) is some(filled)
+          and filled.length() > miter.stretch.length() / 2.0
+      })
+  })
 }
 
 // Where a probe passes through the wedge of wood that this bevel adds to one of a slab's sides.

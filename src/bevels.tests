@@ -94,3 +94,52 @@ test "beveled mirror images are a pair, even with two good faces" {
   expect matching.is_mirror_image(first_part(panels), image)
   expect not matching.is_identical(first_part(panels), image)
 }
+
+// The shelf's surface carries on from its edge 2, folded down by this angle.
+fn folded(degrees: F64) -> Panel {
+  moved(
+    turned(rectangle("fold", 200.0, 300.0), vec3(0.0, 1.0, 0.0), degrees),
+    vec3(600.0, 0.0, 0.0),
+  )
+}
+
+// The same wood, described by its other face.
+fn from_behind(panel: Panel) -> Panel {
+  facing = slab.spatial(panel.facing)
+  Panel { ..moved(panel, -facing * panel.thickness), facing: fixtures.triple(-facing) }
+}
+
+test "outlines that meet at a corner are mitered at half its angle" (placement: Placement) {
+  degrees = each(-120.0, -90.0, -30.0, 4.0, 30.0, 90.0, 120.0)
+  panels = [shelf, folded(degrees)].map(panel => placement.of(panel))
+  expect edge_of(panels, 0, 1) == (:hidden, [-degrees / 2.0])
+  expect edge_of(panels, 1, 3) == (:hidden, [-degrees / 2.0])
+  for index in [0, 2, 3] { expect edge_of(panels, 0, index) == (:shown, []) }
+}
+
+test "an inside miter needs more wood, and an outside one doesn't" {
+  expect first_length([shelf, folded(90.0)]) == 600
+  expect first_length([shelf, folded(-90.0)]) == 618
+}
+
+test "panels that overlap at a corner are mitered, whichever face is the good one" {
+  expect edge_of([shelf, from_behind(folded(90.0))], 0, 1) == (:hidden, [-45.0])
+  expect edge_of([from_behind(shelf), folded(90.0)], 0, 2) == (:hidden, [45.0])
+}
+
+test "a flush butt joint isn't a miter, whichever face is the good one" (placement: Placement) {
+  side = block("side", vec3(600.0, 0.0, -200.0), vec3(618.0, 300.0, 0.0), 0)
+  panels = [each(shelf, from_behind(shelf)), each(side, from_behind(side))].map(
+    panel => placement.of(panel)
+  )
+  treatments = edges.survey(panels.map(panel => slab.lay_flat(panel))).join([])
+  expect treatments.all(treatment => treatment.bevels.is_empty())
+  expect treatments.count(treatment => treatment.finish == :hidden) == 1
+}
+
+test "panels in one plane, glued face to face or joined by a post aren't mitered" {
+  expect edge_of([shelf, folded(0.0)], 0, 1) == (:hidden, [])
+  expect edge_of([shelf, moved(shelf, vec3(0.0, 0.0, 18.0))], 0, 1) == (:shown, [])
+  post = block("post", vec3(600.0, 0.0, -18.0), vec3(618.0, 300.0, 0.0), 2)
+  expect edge_of([shelf, folded(-90.0), post], 0, 1) == (:hidden, [])
+}

@@ -89,7 +89,7 @@ test "marked edges keep their marks, whichever way the outline runs" {
   expect finishes([marked, full_upright(600.0)]) == [:hidden, :hull, :shown, :shown]
 }
 
-// The model is a grid of 6 mm cells. An edge is hidden if every cell next to it is full.
+// The model is a grid of 6 mm cells. A square edge is hidden if every cell next to it is full.
 test "blocks on a grid hide what counting cells says" (seed: u32, placement: Placement) {
   var rng = random.new(seed), full = Set<(Int, Int, Int)>()
   var panels: List<Panel> = [block("first", vec3(0.0, 0.0, 0.0), vec3(24.0, 18.0, 12.0), 2)]
@@ -114,5 +114,17 @@ test "blocks on a grid hide what counting cells says" (seed: u32, placement: Pla
     if is_hidden { Finish.hidden } else { Finish.shown }
   })
 
-  expect finishes(panels.map(panel => placement.of(panel))) == expected
+  placed = panels.map(panel => placement.of(panel))
+  slabs = placed.map(panel => slab.lay_flat(panel))
+  neighbors = find_neighbors(slabs)
+  no_bevels = List.filled(slabs.size, List.filled(4, List<Bevel>()))
+  square = Assembly { slabs, neighbors, bevels: no_bevels }
+  expect List.filled_by(4, index => square.finish_of(0, index)) == expected
+
+  // Blocks that overlap at a corner are mitered, and that's the only bevel that a grid can have.
+  for treatment in survey(slabs)[0] {
+    for bevel in treatment.bevels {
+      expect bevel.joint == :miter and bevel.angle(slabs[0]).abs().round() == 45.0
+    }
+  }
 }
