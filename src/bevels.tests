@@ -29,10 +29,10 @@ fn cabinet_of(panels: [Panel]) -> Model {
 }
 
 fn first_length(panels: [Panel]) -> Int {
-  blank.around(takeoff.items_of(cabinet_of(panels), 20.0)[0].wood, 0).length
+  blank.around(takeoff.of(cabinet_of(panels), 20.0).items[0].wood, 0).length
 }
 
-fn first_part(panels: [Panel]) -> part.Part { takeoff.items_of(cabinet_of(panels), 20.0)[0].part }
+fn first_part(panels: [Panel]) -> part.Part { takeoff.of(cabinet_of(panels), 20.0).items[0].part }
 
 test "an edge against a leaning wall is hidden and beveled" (placement: Placement) {
   degrees = each(-60.0, -15.0, 1.0, 15.0, 80.0)

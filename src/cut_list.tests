@@ -7,7 +7,7 @@ import ./takeoff
 fn lines_of(panels: [Panel], good_faces: model.GoodFaces = 1) -> List<Line> {
   apart = List.filled_by(panels.size, at => moved(panels[at], vec3(0.0, 0.0, 100.0 * F64(at))))
   materials = Map<Text, Material>.of_pairs([("teak", Material { good_faces, trim: 0.0 })])
-  make(takeoff.items_of(Model { materials, panels: apart }, 20.0), 0)
+  make(takeoff.of(Model { materials, panels: apart }, 20.0).items, 0)
 }
 
 type Kind = shelf | left_wedge | right_wedge | cross_grained_shelf

@@ -1,6 +1,7 @@
 // The command: reads a model, and prints its cut list.
 import cli
 import io
+import system
 import ./cut_list
 import ./model { Allowance }
 import ./part
@@ -20,16 +21,23 @@ Options is cli.Cli {
 
 fn read_input(file: cli.FileOrDash) -> List<u8> { io.reader_or_stdin(file.path()).read_all() }
 
-fn convert(source: [u8], options: Options) -> Text {
-  items = takeoff.items_of(model.read(source), options.hull_allowance)
-  report.list(items, cut_list.make(items, part.tenths(options.margin)))
+data Output { csv: Text, bevels: List<Text> }
+
+fn convert(source: [u8], options: Options) -> Output {
+  cabinet = model.read(source)
+  found = takeoff.of(cabinet, options.hull_allowance)
+  lines = cut_list.make(found.items, part.tenths(options.margin))
+  Output { csv: report.list(found.items, lines), bevels: report.bevel_notes(found, lines) }
 }
 
 fn main() -> u8 {
   options = cli.read<Options>("cutlist") catch e { return cli.report(e) }
   source = read_input(options.model) catch e { return io.report(2, "cutlist: {e}") }
-  list = convert(source, options) catch e { return io.report(1, "cutlist: {e}") }
-  io.write_stdout(list) catch e { return io.report(3, "cutlist: the list is incomplete: {e}") }
+  output = convert(source, options) catch e { return io.report(1, "cutlist: {e}") }
+  for note in output.bevels { Log.line("cutlist: bevel: {system.unquoted_line(note)}") }
+  io.write_stdout(output.csv) catch e {
+    return io.report(3, "cutlist: the list is incomplete: {e}")
+  }
 
   0
 }

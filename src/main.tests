@@ -7,10 +7,11 @@ const shelf = """
   """
 
 const locker: [u8] = embed "../examples/locker.json"
+const step: [u8] = embed "../examples/step.json"
 
 fn listed(rows: [Str]) -> CommandResult {
   header = "label,quantity,material,thickness,blank_length,blank_width,finished_length,"
-    + "finished_width,shape,shown_edges,hull_edges,mirror_of,panels\n"
+    + "finished_width,shape,shown_edges,hull_edges,beveled_edges,mirror_of,panels\n"
   CommandResult { stdout: header + rows.map(row => "{row}\n").join("") }
 }
 
@@ -33,7 +34,7 @@ fn run_changed(from: Str, to: Str) -> CommandResult {
 
 test "a model is read from a file or from standard input" with scenarios {
   with_tool(() => {
-    expected = listed(["P1,1,teak,18,594,294,600,300,rectangle,bottom right top left,,,shelf"])
+    expected = listed(["P1,1,teak,18,594,294,600,300,rectangle,bottom right top left,,,,shelf"])
     expect run_command("shelf.json") == expected
     expect run_command("-", input: model_of(shelf)) == expected
   })
@@ -68,12 +69,33 @@ test "the locker has a mirrored pair, two identical pairs and a top" with scenar
   with_tool(() => {
     write_file("locker.json", locker)
     expect run_command("locker.json") == listed([
-      "P1,1,teak ply,18,600,468,600,450,shaped,bottom,top,P2,aft end",
-      "P2,1,teak ply,18,600,468,600,450,shaped,top,bottom,P1,forward end",
-      "P3,1,teak ply,18,794,490,800,473,rectangle,bottom right left,top,,top",
-      "P4,2,okoume ply,12,764,274,764,280,rectangle,bottom top,,,lower shelf | upper shelf",
-      "P5,2,teak ply,18,587,393,593,399,rectangle,bottom right top left,,,aft door | forward door",
+      "P1,1,teak ply,18,600,468,600,450,shaped,bottom,top,,P2,aft end",
+      "P2,1,teak ply,18,600,468,600,450,shaped,top,bottom,,P1,forward end",
+      "P3,1,teak ply,18,794,490,800,473,rectangle,bottom right left,top,,,top",
+      "P4,2,okoume ply,12,764,274,764,280,rectangle,bottom top,,,,lower shelf | upper shelf",
+      "P5,2,teak ply,18,587,393,593,399,rectangle,bottom right top left,,,,aft door | forward door",
     ])
+  })
+}
+
+test "bevels are flagged in the list, and described on standard error" with scenarios {
+  with_tool(() => {
+    write_file("step.json", step)
+    list = listed([
+      "P1,1,teak,20,500,265,500,250,rectangle,right top left,,bottom top,,tread",
+      "P2,1,teak,20,500,200,500,200,rectangle,right left,,top,,riser",
+      "P3,1,teak,12,400,520,400,500,rectangle,right top left,bottom,,,sloping back",
+    ])
+    notes = [
+      `P1 "tread" edge 1 is mitered to "riser" at 45 degrees from square, `
+        + "with the good face 20 mm longer",
+      `P1 "tread" edge 3 butts against "sloping back" at 36.9 degrees from square, `
+        + "from 100 to 500 mm along it, with the back face 15 mm longer",
+      `P2 "riser" edge 3 is mitered to "tread" at 45 degrees from square, `
+        + "with the good face 20 mm longer",
+    ]
+    stderr = notes.map(note => "cutlist: bevel: {note}\n").join("")
+    expect run_command("step.json") == CommandResult { ..list, stderr }
   })
 }
 
@@ -81,7 +103,7 @@ test "the options set the allowances" with scenarios {
   with_tool(() => {
     input = model_of(shelf).replace(`"id"`, `"hull_edges": [3], "id"`)
     expect run_command("- --hull-allowance 35 --margin 2.5", input: input)
-      == listed(["P1,1,teak,18,599,337,600,300,rectangle,bottom right left,top,,shelf"])
+      == listed(["P1,1,teak,18,599,337,600,300,rectangle,bottom right left,top,,,shelf"])
     expect run_command("shelf.json --margin=-1").exit_code == 2
     expect run_command("shelf.json --hull-allowance nan").exit_code == 2
   })
@@ -100,6 +122,9 @@ test "a damaged model is listed or refused" (position: u16, new_byte: u8?) {
   var source = copy locker
   at = Int(position) % source.size
   if new_byte is some(byte) { source[at] = byte } else { _ = source.remove(at) }
-  items = takeoff.items_of(model.read(source), 20.0) catch _ { return }
-  expect report.list(items, cut_list.make(items, 0)).starts_with("label,")
+  cabinet = model.read(source) catch _ { return }
+  found = takeoff.of(cabinet, 20.0) catch _ { return }
+  lines = cut_list.make(found.items, 0)
+  _ = report.bevel_notes(found, lines)
+  expect report.list(found.items, lines).starts_with("label,")
 }

@@ -1,14 +1,18 @@
-// Writes the cut list as CSV.
+// Writes the cut list as CSV, and the report of its bevels.
 import csv
+import json
+import ./bevels { Bevel }
 import ./cut_list { Item, Line }
 import ./part { Edge, Part, Tenths }
+import ./slab { touch }
+import ./takeoff { Takeoff }
 
 // The sides of a blank that lies good face up, with its grain pointing to the right.
 type Side = bottom | right | top | left
 
 const list_columns: List<Text> = [
   "label", "quantity", "material", "thickness", "blank_length", "blank_width", "finished_length",
-  "finished_width", "shape", "shown_edges", "hull_edges", "mirror_of", "panels",
+  "finished_width", "shape", "shown_edges", "hull_edges", "beveled_edges", "mirror_of", "panels",
 ]
 
 // The model comes from someone else, so none of its names may run as a spreadsheet's formula.
@@ -31,6 +35,7 @@ pub fn list(items: [Item], lines: [Line]) -> Text {
       if is_rectangle(first) { "rectangle" } else { "shaped" },
       sides_where(first, edge => edge.finish == :shown),
       sides_where(first, edge => edge.finish == :hull),
+      sides_where(first, edge => not edge.bevels.is_empty()),
       line.mirror.map(other => label(other)) else "",
       line.members.map(member => items[member].id).join(" | "),
     ])
@@ -38,6 +43,52 @@ pub fn list(items: [Item], lines: [Line]) -> Text {
 
   writer.take_text()
 }
+
+// The list gives every edge as square, so this has a sentence for each bevel.
+pub fn bevel_notes(found: Takeoff, lines: [Line]) -> List<Text> {
+  var notes = List<Text>()
+  for at, line in lines {
+    for member in line.members {
+      for index in found.slabs[member].sides_in_model_order() {
+        for bevel in found.treatments[member][index].bevels {
+          notes.push("{label(at)} {describe_bevel(found, member, index, bevel)}")
+        }
+      }
+    }
+  }
+
+  notes
+}
+
+fn describe_bevel(found: Takeoff, at: Size, index: Size, bevel: Bevel) -> Text {
+  slab = found.slabs[at]
+  angle = bevel.angle(slab)
+  joint = match bevel.joint {
+    :butt => "butts against"
+    :miter => "is mitered to"
+  }
+
+  longer = if angle > 0.0 { "back" } else { "good" }
+  var text = "{json.quote(slab.panel.id)} edge {slab.edge_number(index)} {joint} "
+  text.add(
+    "{json.quote(found.slabs[bevel.other].panel.id)} at {rounded(angle.abs())} degrees from square"
+  )
+
+  length = slab.sides[index].length()
+  (from, to) = if slab.is_reversed {
+    (length - bevel.stretch.to, length - bevel.stretch.from)
+  } else {
+    (bevel.stretch.from, bevel.stretch.to)
+  }
+
+  if from > touch or to < length - touch {
+    text.add(", from {rounded(from)} to {rounded(to)} mm along it")
+  }
+
+  text + ", with the {longer} face {rounded((bevel.back - bevel.front).abs())} mm longer"
+}
+
+fn rounded(number: F64) -> Text { millimeters(part.tenths(number)) }
 
 fn label(line: Size) -> Text { "P{line + 1}" }
 

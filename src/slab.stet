@@ -119,3 +119,8 @@ pub fn Slab.size(self) -> Flat { outline.bounds(@sides.map(side => side.start)).
 pub fn Slab.edge_number(self, index: Int) -> Int {
   if @is_reversed { @sides.size - index } else { index + 1 }
 }
+
+// The positions in `sides` of the model's edges 1, 2, 3 and so on.
+pub fn Slab.sides_in_model_order(self) -> List<Size> {
+  List.filled_by(@sides.size, at => if @is_reversed { @sides.size - 1 - at } else { at })
+}

@@ -1,15 +1,18 @@
 // Takes each of a model's panels through laying flat, finding its edges and adding allowances.
 import ./allowances { Allowances }
 import ./cut_list { Item }
-import ./edges
+import ./edges { Treatment }
 import ./model { Allowance, Model }
 import ./part
-import ./slab
+import ./slab { Slab }
 
-pub fn items_of(cabinet: Model, hull_allowance: Allowance) -> List<Item> {
+// Each list has an entry for each panel, in the model's order.
+pub data Takeoff { slabs: List<Slab>, treatments: List<List<Treatment>>, items: List<Item> }
+
+pub fn of(cabinet: Model, hull_allowance: Allowance) -> Takeoff {
   claim if succeeds {
-    result.size == cabinet.panels.size
-      and every at in 0..result.size { result[at].id == cabinet.panels[at].id }
+    result.items.size == cabinet.panels.size
+      and every at in 0..result.items.size { result.items[at].id == cabinet.panels[at].id }
   }
 
   slabs = cabinet.panels.map(panel => slab.lay_flat(panel))
@@ -25,5 +28,5 @@ pub fn items_of(cabinet: Model, hull_allowance: Allowance) -> List<Item> {
     })
   }
 
-  items
+  Takeoff { slabs, treatments, items }
 }
