@@ -13,6 +13,7 @@ data Options {
   model: cli.FileOrDash,             // the model in JSON, or - for standard input
   hull_allowance: Allowance = 20.0,  // extra wood on each edge that meets the hull
   margin: Allowance = 0.0,           // extra wood on all four sides of every blank
+  edges: Bool,                       // list every panel's edges, in place of the blanks
 }
 
 Options is cli.Cli {
@@ -27,7 +28,13 @@ fn convert(source: [u8], options: Options) -> Output {
   cabinet = model.read(source)
   found = takeoff.of(cabinet, options.hull_allowance)
   lines = cut_list.make(found.items, part.tenths(options.margin))
-  Output { csv: report.list(found.items, lines), bevels: report.bevel_notes(found, lines) }
+  csv = if options.edges {
+    report.edge_table(found, lines)
+  } else {
+    report.list(found.items, lines)
+  }
+
+  Output { csv, bevels: report.bevel_notes(found, lines) }
 }
 
 fn main() -> u8 {

@@ -99,6 +99,22 @@ test "bevels are flagged in the list, and described on standard error" with scen
   })
 }
 
+test "--edges gives each edge as the model numbers it, seen from the good face" with scenarios {
+  with_tool(() => {
+    input =
+      model_of(shelf).replace(`"id"`, `"hull_edges": [3], "id"`).replace("[0, 0, 1]", "[0, 0, -1]")
+    stdout = """
+      label,panel,edge,from_x,from_y,to_x,to_y,finish,beveled
+      P1,shelf,1,0,300,600,300,shown,no
+      P1,shelf,2,600,300,600,0,shown,no
+      P1,shelf,3,600,0,0,0,hull,no
+      P1,shelf,4,0,0,0,300,shown,no
+
+      """
+    expect run_command("- --edges", input: input) == CommandResult { stdout }
+  })
+}
+
 test "the options set the allowances" with scenarios {
   with_tool(() => {
     input = model_of(shelf).replace(`"id"`, `"hull_edges": [3], "id"`)

@@ -44,6 +44,39 @@ pub fn list(items: [Item], lines: [Line]) -> Text {
   writer.take_text()
 }
 
+const edge_columns: List<Text> = [
+  "label", "panel", "edge", "from_x", "from_y", "to_x", "to_y", "finish", "beveled",
+]
+
+// Every edge of every panel as it lies flat, which is what's needed to mark out a shaped part.
+pub fn edge_table(found: Takeoff, lines: [Line]) -> Text {
+  var writer = new_writer()
+  writer.write_row(edge_columns)
+  for at, line in lines {
+    for member in line.members {
+      slab = found.slabs[member]
+      for index in slab.sides_in_model_order() {
+        side = slab.sides[index]
+        (from, to) = if slab.is_reversed { (side.end, side.start) } else { (side.start, side.end) }
+        treatment = found.treatments[member][index]
+        writer.write_row([
+          label(at),
+          slab.panel.id,
+          "{slab.edge_number(index)}",
+          rounded(from.x),
+          rounded(from.y),
+          rounded(to.x),
+          rounded(to.y),
+          treatment.finish.name,
+          if treatment.bevels.is_empty() { "no" } else { "yes" },
+        ])
+      }
+    }
+  }
+
+  writer.take_text()
+}
+
 // The list gives every edge as square, so this has a sentence for each bevel.
 pub fn bevel_notes(found: Takeoff, lines: [Line]) -> List<Text> {
   var notes = List<Text>()
