@@ -1,6 +1,6 @@
 // Groups panels into the lines of a cut list.
 import ./blank { Blank }
-import ./matching { can_replace, is_identical, is_mirror_image }
+import ./matching { can_replace, is_handed_pair, is_identical, is_mirror_image }
 import ./part { Part, Point, Tenths }
 
 // One of the model's panels, with the corners of the wood that it needs.
@@ -41,9 +41,10 @@ pub fn make(items: [Item], margin: Tenths) -> List<Line> {
 }
 
 spec fn is_uniform(items: [Item], members: [Size]) -> Bool {
-  members.size > 0
-    and (every at in members { at < items.size })
-    and every i in 1..members.size { can_replace(items[members[0]].part, items[members[i]].part) }
+  members.size > 0 and (every at in members { at < items.size }) and every i in 1..members.size {
+    (first, other) = (items[members[0]].part, items[members[i]].part)
+    can_replace(first, other) and not is_handed_pair(first, other)
+  }
 }
 
 // Each panel is compared with a group's first, so small differences can't add up along a chain.

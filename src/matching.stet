@@ -11,12 +11,7 @@ table Pose        | reverses_x: Bool | reverses_y: Bool {
 
 // Whether one can be cut and finished, and then fitted in the other's place.
 pub fn is_identical(a: Part, b: Part) -> Bool {
-  claim if result { can_replace(a, b) }
-
-  // Mirror images with one good face are kept apart, unless they have no hand at all.
-  claim if result and a.stock.good_faces == 1 and is_mirror_image(a, b) {
-    lies_on(a, b, false, false)
-  }
+  claim if result { can_replace(a, b) and not is_handed_pair(a, b) }
 
   if not is_same_size_and_stock(a, b) { return false }
   if fits(a, b, :as_it_lies) { return true }
@@ -96,7 +91,8 @@ fn point_fits(point: Point, other: Point, b: Part, pose: Pose) -> Bool {
     and is_near(point.y, if pose.reverses_y { b.width - other.y } else { other.y })
 }
 
-// The rest of this file says what "identical" has to mean, without the code above.
+// The rest of this file says what "identical" has to mean. It shares no code with the above,
+// apart from `is_mirror_image`.
 
 // b is the same stock and size, with its grain the same way, and can be laid exactly on a. It's
 // turned over to do that only if it has two good faces and square edges.
@@ -108,6 +104,11 @@ pub spec fn can_replace(a: Part, b: Part) -> Bool {
     and (a.length - b.length).abs() <= 2
     and (a.width - b.width).abs() <= 2
     and (fits_face_up or (can_turn_over and fits_face_down))
+}
+
+// Mirror images with one good face, unless they have no hand at all.
+pub spec fn is_handed_pair(a: Part, b: Part) -> Bool {
+  a.stock.good_faces == 1 and is_mirror_image(a, b) and not lies_on(a, b, false, false)
 }
 
 // With b's length or width reversed as given, each of a's edges has one of b's on top of it.
