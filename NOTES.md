@@ -18,3 +18,30 @@
 5. Panels share a line only if their material, thickness, shape and edges are the same.
 6. An edge that will show gets its trim.
 7. I'm told about a bevel, so that I don't cut that edge square.
+
+## Other rules
+- Parts are measured to the nearest 0.1 mm, and blanks are then rounded up to whole millimeters.
+- A part joins the first line whose first panel it matches to within 0.2 mm, and the blank suits the
+  largest on the line. A difference or a hand that's smaller than that isn't noticed.
+- A part may be turned end for end to match another, unless they're mirror images with one good face.
+- A beveled part is never turned over, so give identical ones the same good face.
+- Lines are in the order of their first panels in the model.
+- Surfaces within 0.5 mm touch. An edge is hidden if fixed panels cover all of its length, at each
+  of nine depths through its thickness. An edge in a groove is hidden, and the groove isn't reported.
+- An edge that shows in part is trimmed along all of it. To trim less, split it with another corner.
+- An edge that's marked as both hull and hidden counts as hull. A hull edge gets no trim, and no
+  bevel is looked for on it, so the hull allowance has to cover the hull's slope too.
+- An allowance is measured square to its edge. At a tip that's sharper than 30 degrees, no trim
+  comes off, and extra wood is squared off.
+- A bevel is found where an edge runs along another panel's face, 0.5 to 85 degrees from square.
+- A miter is found where two panels overlap up to a shared outside corner, or where their outlines
+  meet at an inside corner with nothing in the notch behind. It halves the corner's angle. Other
+  slanted joints between two edges aren't found.
+- A blank includes the longer face of a bevel, and no trim comes off a beveled edge.
+- `grain` is projected onto the panel. It's refused if it's over 60 degrees out of the face, and so
+  is a `facing` that's over 60 degrees from square to it.
+- An outline has to be flat to within 0.5 mm, and can't cross or touch itself. Holes aren't modeled.
+- Coordinates are within a kilometer of the origin, and a thickness or an allowance is at most a
+  meter. Ids are unique, and can't contain `|`. An unknown field is refused.
+- The first mistake in a model stops the run, and nothing is listed.
+- A name that a spreadsheet would run as a formula gets a `'` before it in the CSV.
