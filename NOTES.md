@@ -34,9 +34,10 @@
 - An allowance is measured square to its edge. At a tip that's sharper than 30 degrees, no trim
   comes off, and extra wood is squared off.
 - A bevel is found where an edge runs along another panel's face, 0.5 to 85 degrees from square.
-- A miter is found where two panels overlap up to a shared outside corner, or where their outlines
-  meet at an inside corner with nothing in the notch behind. It halves the corner's angle. Other
-  slanted joints between two edges aren't found.
+- A miter is found where two panels overlap up to a shared outside corner, or where they touch along
+  an inside corner and nothing fills the notch behind it. At a right angle, that touch has to be
+  between their good faces. A miter halves the corner's angle. Other slanted joints between two
+  edges aren't found.
 - A blank includes the longer face of a bevel, and no trim comes off a beveled edge.
 - `grain` is projected onto the panel. It's refused if it's over 60 degrees out of the face, and so
   is a `facing` that's over 60 degrees from square to it.

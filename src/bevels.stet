@@ -125,9 +125,10 @@ fn Arris.miter_turn(self, other: Arris) -> F64? {
   turn = other.normal.dot(@outward).atan2(other.normal.dot(@normal))
   if not is_one_surface or turn.abs().to_degrees() > 2.0 * most_angle { return none }
 
-  // Around an inside corner the slabs touch only along this line, as unrelated ones may. So that's
-  // taken as a joint only if the model's own outlines meet there.
-  if turn < 0.0 and not (@is_good_face and other.is_good_face) { none } else { turn }
+  // Around an inside corner the slabs touch only along this line, as unrelated ones may. That's
+  // common at a right angle, so there it's a joint only if the model's own outlines meet.
+  is_square_inside_corner = (turn.to_degrees() + 90.0).abs() < least_angle
+  if is_square_inside_corner and not (@is_good_face and other.is_good_face) { none } else { turn }
 }
 
 // Two slabs that meet at an inside corner leave a notch behind it. If a post or another panel

@@ -143,3 +143,13 @@ test "panels in one plane, glued face to face or joined by a post aren't mitered
   post = block("post", vec3(600.0, 0.0, -18.0), vec3(618.0, 300.0, 0.0), 2)
   expect edge_of([shelf, folded(-90.0), post], 0, 1) == (:hidden, [])
 }
+
+test "panels that leave a V open between their good faces are mitered" (placement: Placement) {
+  panels = [shelf, folded(-30.0)].map(panel => placement.of(from_behind(panel)))
+  expect edge_of(panels, 0, 2) == (:hidden, [-15.0])
+  expect first_length(panels) == 605  // 18 mm of thickness at 15 degrees adds 4.8 mm.
+}
+
+test "a back face that only touches another panel's corner at a right angle isn't mitered" {
+  expect edge_of([shelf, from_behind(folded(-90.0))], 0, 1) == (:shown, [])
+}
