@@ -13,8 +13,8 @@ fn square(finishes: [Finish]) -> List<Treatment> {
   finishes.map(finish => Treatment { finish, bevels: [] })
 }
 
-fn blank_for(panel: Panel, finishes: [Finish]) -> (Int, Int) {
-  wood = usual.wood_for(slab.lay_flat(panel), square(finishes))
+fn blank_for(panel: Panel, finishes: [Finish], allowed: Allowances = usual) -> (Int, Int) {
+  wood = allowed.wood_for(slab.lay_flat(panel), square(finishes))
   Blank { length, width } = blank.around(wood.map(corner => part.point(corner)), 0)
   (length, width)
 }
@@ -40,6 +40,19 @@ test "a sloping hull edge gets its full allowance, measured square to it" {
 test "a curved hull edge gets its allowance at the bulge" {
   panel = level("a", [(0.0, 0.0), (580.0, 0.0), (600.0, 150.0), (580.0, 300.0), (0.0, 300.0)])
   expect blank_for(panel, [:hidden, :hull, :hull, :hidden, :hidden]) == (621, 300)
+}
+
+test "a hull edge partway along a straight side gets its allowance" {
+  panel =
+    level("a", [(0.0, 0.0), (200.0, 0.0), (400.0, 0.0), (600.0, 0.0), (600.0, 300.0), (0.0, 300.0)])
+  expect blank_for(panel, [:shown, :hull, :shown, :shown, :shown, :shown]) == (594, 317)
+}
+
+test "a shallow corner takes the larger of its edges' allowances" {
+  panel = level("a", [(0.0, 0.0), (300.0, -60.0), (600.0, 0.0), (600.0, 300.0), (0.0, 300.0)])
+  (first, second): (Finish, Finish) = each((Finish.hull, Finish.shown), (Finish.shown, Finish.hull))
+  no_trim = Allowances { trim: 0.0, hull: 20.0 }
+  expect blank_for(panel, [first, second, :shown, :shown, :shown], no_trim) == (600, 381)
 }
 
 test "a sharp tip against the hull doesn't run away" {

@@ -1,7 +1,7 @@
 import vectors { vec3 }
 import ./blank
 import ./edges { Finish }
-import ./fixtures { Placement, block, mirrored, moved, rectangle, turned }
+import ./fixtures { Placement, block, level, mirrored, moved, rectangle, turned }
 import ./matching
 import ./model { Material, Model, Panel }
 import ./part
@@ -57,6 +57,32 @@ test "the blank reaches the wall on both faces" {
   expect first_length([shelf, leaning(600.0, -45.0)]) == 600
   expect first_length([shelf, leaning(618.0, -45.0)]) == 618
   expect first_length([shelf, leaning(609.0, -45.0)]) == 609
+}
+
+test "an edge against two walls reaches the one that leans more" {
+  // 18 mm of thickness adds 0.9 mm at 3 degrees, and 14.6 mm at 39.
+  (near, far) = each((3.0, 39.0), (39.0, 3.0))
+  walls = [leaning(600.0, near, 150.0), moved(leaning(600.0, far, 150.0), vec3(0.0, 150.0, 0.0))]
+  expect edge_of([shelf] + walls, 0, 1) == (:hidden, [near, far])
+  expect first_length([shelf] + walls) == 615
+}
+
+test "half of a straight side keeps its bevel, wherever the outline starts" {
+  corners: List<(F64, F64)> = [
+    (0.0, 0.0),
+    (600.0, 0.0),
+    (600.0, 150.0),
+    (600.0, 300.0),
+    (0.0, 300.0),
+  ]
+  first = each(0..5)
+  split = level("shelf", corners[first..] + corners[..first])
+  (near, far) = each((0.0, 15.0), (15.0, 0.0))
+  walls = [leaning(600.0, near, 150.0), moved(leaning(600.0, far, 150.0), vec3(0.0, 150.0, 0.0))]
+  measured = first_part([split] + walls)
+  expect measured.edges.count(edge => edge.finish == :hidden) == 2
+  expect measured.edges.filter(edge => not edge.bevels.is_empty()).map(edge => edge.start.y)
+    == [if near > 0.0 { 0 } else { 1500 }]
 }
 
 test "a bevel is found on an edge that shows in part, or that meets a door" {
