@@ -73,6 +73,7 @@ fn edge_fits(edge: Edge, other: Edge, b: Part, pose: Pose) -> Bool {
     and ends_fit((edge.start, edge.end), (other.start, other.end), b, pose)
     and edge.bevels.size == other.bevels.size
     and edge.bevels.all(slope => other.bevels.any(partner => slope_fits(slope, partner, b, pose)))
+    and other.bevels.all(partner => edge.bevels.any(slope => slope_fits(slope, partner, b, pose)))
 }
 
 fn slope_fits(slope: Slope, other: Slope, b: Part, pose: Pose) -> Bool {
@@ -119,17 +120,25 @@ spec fn lies_on(a: Part, b: Part, reverse_x: Bool, reverse_y: Bool) -> Bool {
 }
 
 spec fn edge_lies_on(edge: Edge, other: Edge, b: Part, reverse_x: Bool, reverse_y: Bool) -> Bool {
-  has_same_bevels = edge.bevels.size == other.bevels.size and every own in edge.bevels {
-    any partner in other.bevels {
-      (own.front - partner.front).abs() <= 2
-        and (own.back - partner.back).abs() <= 2
-        and runs_along((own.start, own.end), (partner.start, partner.end), b, reverse_x, reverse_y)
-    }
+  has_no_extra_bevel = every own in edge.bevels {
+    any partner in other.bevels { slope_lies_on(own, partner, b, reverse_x, reverse_y) }
+  }
+
+  lacks_no_bevel = every partner in other.bevels {
+    any own in edge.bevels { slope_lies_on(own, partner, b, reverse_x, reverse_y) }
   }
 
   edge.finish == other.finish
-    and has_same_bevels
+    and edge.bevels.size == other.bevels.size
+    and has_no_extra_bevel
+    and lacks_no_bevel
     and runs_along((edge.start, edge.end), (other.start, other.end), b, reverse_x, reverse_y)
+}
+
+spec fn slope_lies_on(own: Slope, other: Slope, b: Part, reverse_x: Bool, reverse_y: Bool) -> Bool {
+  (own.front - other.front).abs() <= 2
+    and (own.back - other.back).abs() <= 2
+    and runs_along((own.start, own.end), (other.start, other.end), b, reverse_x, reverse_y)
 }
 
 spec fn runs_along(

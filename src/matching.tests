@@ -68,6 +68,16 @@ test "material, thickness, size and edges all have to agree" {
   expect not are_identical(Panel { ..shelf, hidden_edges: [1] }, Panel { ..shelf, hull_edges: [1] })
 }
 
+// Two panels that lie in one place give an edge the same bevel twice.
+test "a bevel that's found twice doesn't stand in for a different one" {
+  var twice = part_of(shelf, 1), different = part_of(shelf, 1)
+  edge = twice.edges[0]
+  slope = Slope { start: edge.start, end: edge.end, front: 0, back: 50 }
+  twice.edges[0].bevels = [slope, slope]
+  different.edges[0].bevels = [slope, Slope { ..slope, back: 150 }]
+  expect not is_identical(twice, different) and not is_identical(different, twice)
+}
+
 test "a corner partway along a straight edge is ignored, unless the finish changes there" {
   split = level("b", [
     (250.0, 0.0),
