@@ -11,7 +11,7 @@ table Pose        | reverses_x: Bool | reverses_y: Bool {
 
 // Whether one can be cut and finished, and then fitted in the other's place.
 pub fn is_identical(a: Part, b: Part) -> Bool {
-  claim if result { can_replace(a, b) and not is_handed_pair(a, b) }
+  claim result == (can_replace(a, b) and not is_handed_pair(a, b))
 
   if not is_same_size_and_stock(a, b) { return false }
   if fits(a, b, :as_it_lies) { return true }
@@ -24,6 +24,8 @@ pub fn is_identical(a: Part, b: Part) -> Bool {
 }
 
 pub fn is_mirror_image(a: Part, b: Part) -> Bool {
+  claim result == mirrors(a, b)
+
   is_same_size_and_stock(a, b) and (fits(a, b, :mirrored_along) or fits(a, b, :mirrored_across))
 }
 
@@ -39,7 +41,7 @@ fn is_same_size_and_stock(a: Part, b: Part) -> Bool {
 // Whether b, in this pose, has a's edges. Its outline may start at any corner.
 fn fits(a: Part, b: Part, pose: Pose) -> Bool {
   require a.edges.size == b.edges.size
-  claim if result { lies_on(a, b, pose.reverses_x, pose.reverses_y) }
+  claim result == lies_on(a, b, pose.reverses_x, pose.reverses_y)
 
   for first in 0..b.edges.size {
     if fits_from(a, b, pose, first) { return true }
@@ -50,7 +52,7 @@ fn fits(a: Part, b: Part, pose: Pose) -> Bool {
 
 fn fits_from(a: Part, b: Part, pose: Pose, first: Size) -> Bool {
   require a.edges.size == b.edges.size, first < b.edges.size
-  claim if result { lies_on(a, b, pose.reverses_x, pose.reverses_y) }
+  claim result == lies_on_from(a, b, pose.reverses_x, pose.reverses_y, first)
 
   count = b.edges.size
   for at, edge in a.edges {
@@ -65,9 +67,7 @@ fn Pose.is_mirrored(self) -> Bool { @reverses_x != @reverses_y }
 
 // `other` is one of b's edges. In a mirror, it runs the other way around the outline.
 fn edge_fits(edge: Edge, other: Edge, b: Part, pose: Pose) -> Bool {
-  claim if result {
-    edge_lies_on(edge, other, b, pose.reverses_x, pose.reverses_y)
-  }
+  claim result == edge_lies_on(edge, other, b, pose.reverses_x, pose.reverses_y)
 
   edge.finish == other.finish
     and ends_fit((edge.start, edge.end), (other.start, other.end), b, pose)
@@ -92,30 +92,52 @@ fn point_fits(point: Point, other: Point, b: Part, pose: Pose) -> Bool {
     and is_near(point.y, if pose.reverses_y { b.width - other.y } else { other.y })
 }
 
-// The rest of this file says what "identical" has to mean. It shares no code with the above,
-// apart from `is_mirror_image`.
+// The rest of this file says what "identical" and "mirror image" have to mean. It shares no code
+// with the above.
 
 // b is the same stock and size, with its grain the same way, and can be laid exactly on a. It's
 // turned over to do that only if it has two good faces and square edges.
 pub spec fn can_replace(a: Part, b: Part) -> Bool {
   fits_face_up = lies_on(a, b, false, false) or lies_on(a, b, true, true)
   can_turn_over = a.stock.good_faces == 2 and every edge in a.edges { edge.bevels.size == 0 }
-  fits_face_down = lies_on(a, b, true, false) or lies_on(a, b, false, true)
-  a.stock == b.stock
-    and (a.length - b.length).abs() <= 2
-    and (a.width - b.width).abs() <= 2
-    and (fits_face_up or (can_turn_over and fits_face_down))
+  (is_cut_alike(a, b) and fits_face_up) or (can_turn_over and mirrors(a, b))
+}
+
+// b is the same stock and size, and lies on a once it's reflected along or across the grain.
+pub spec fn mirrors(a: Part, b: Part) -> Bool {
+  is_cut_alike(a, b) and (lies_on(a, b, true, false) or lies_on(a, b, false, true))
 }
 
 // Mirror images with one good face, unless they have no hand at all.
 pub spec fn is_handed_pair(a: Part, b: Part) -> Bool {
-  a.stock.good_faces == 1 and is_mirror_image(a, b) and not lies_on(a, b, false, false)
+  a.stock.good_faces == 1 and mirrors(a, b) and not lies_on(a, b, false, false)
 }
 
-// With b's length or width reversed as given, each of a's edges has one of b's on top of it.
+spec fn is_cut_alike(a: Part, b: Part) -> Bool {
+  a.stock == b.stock and (a.length - b.length).abs() <= 2 and (a.width - b.width).abs() <= 2
+}
+
+// With b's length or width reversed as given, their edges pair off all the way around.
 spec fn lies_on(a: Part, b: Part, reverse_x: Bool, reverse_y: Bool) -> Bool {
-  a.edges.size == b.edges.size and every edge in a.edges {
-    any other in b.edges { edge_lies_on(edge, other, b, reverse_x, reverse_y) }
+  any first in 0..b.edges.size { lies_on_from(a, b, reverse_x, reverse_y, first) }
+}
+
+// `first` is the edge of b that lies on a's first. In a mirror, the rest follow in reverse.
+spec fn lies_on_from(a: Part, b: Part, reverse_x: Bool, reverse_y: Bool, first: Int) -> Bool {
+  count = b.edges.size
+  a.edges.size == count and 0 <= first < count and every at in 0..count {
+    partner = wrapped(if reverse_x == reverse_y { first + at } else { first - at }, count)
+    edge_lies_on(a.edges[at], b.edges[partner], b, reverse_x, reverse_y)
+  }
+}
+
+spec fn wrapped(position: Int, count: Int) -> Int {
+  if position < 0 {
+    position + count
+  } else if position >= count {
+    position - count
+  } else {
+    position
   }
 }
 
@@ -161,4 +183,42 @@ spec fn lands_on(point: Point, other: Point, b: Part, reverse_x: Bool, reverse_y
   off_x = if reverse_x { point.x + other.x - b.length } else { point.x - other.x }
   off_y = if reverse_y { point.y + other.y - b.width } else { point.y - other.y }
   off_x.abs() <= 2 and off_y.abs() <= 2
+}
+
+// However a part is reflected, and at whichever corner the image's outline starts, the image is
+// recognized. With one good face, it then passes for the part only if the part has no hand.
+pub proof fn every_mirror_image_is_recognized(a: Part, b: Part, is_end_for_end: Bool, start: Size) {
+  require a.stock == b.stock, a.length == b.length, a.width == b.width
+  require start < a.edges.size, b.edges.size == a.edges.size
+  require every at, edge in (b.edges[start..] + b.edges[..start]).reversed() {
+    is_image_of(edge, a.edges[at], a, is_end_for_end)
+  }
+
+  claim is_mirror_image(a, b)
+  claim if a.stock.good_faces == 1 and is_identical(a, b) { lies_on(a, b, false, false) }
+
+  spec first = if start == 0 { b.edges.size - 1 } else { start - 1 }
+  prove lies_on_from(a, b, is_end_for_end, not is_end_for_end, first)
+}
+
+// An outline runs counterclockwise, so a reflection swaps each edge's ends and its bevels' order.
+spec fn is_image_of(image: Edge, edge: Edge, whole: Part, is_end_for_end: Bool) -> Bool {
+  image.finish == edge.finish
+    and is_opposite(image.start, edge.end, whole, is_end_for_end)
+    and is_opposite(image.end, edge.start, whole, is_end_for_end)
+    and image.bevels.size == edge.bevels.size
+    and every at, slope in image.bevels {
+      own = edge.bevels[edge.bevels.size - 1 - at]
+      (slope.front, slope.back) == (own.front, own.back)
+        and is_opposite(slope.start, own.end, whole, is_end_for_end)
+        and is_opposite(slope.end, own.start, whole, is_end_for_end)
+    }
+}
+
+spec fn is_opposite(image: Point, point: Point, whole: Part, is_end_for_end: Bool) -> Bool {
+  if is_end_for_end {
+    image.x == whole.length - point.x and image.y == point.y
+  } else {
+    image.x == point.x and image.y == whole.width - point.y
+  }
 }
