@@ -21,8 +21,9 @@
 
 ## Other rules
 - Parts are measured to the nearest 0.1 mm, and blanks are then rounded up to whole millimeters.
-- A part joins the first line whose first panel it matches to within 0.2 mm, and the blank suits the
-  largest on the line. A difference or a hand that's smaller than that isn't noticed.
+- A part joins the first line whose first panel it matches to within 0.2 mm, unless it has one good
+  face and is the opposite hand of any panel there. The blank suits the largest on the line. Mirror
+  images that match to within 0.2 mm as they lie have no hand.
 - A part may be turned end for end to match another, unless they're mirror images with one good face.
 - A beveled part is never turned over, so give identical ones the same good face.
 - Lines are in the order of their first panels in the model.

@@ -1,6 +1,6 @@
 // Groups panels into the lines of a cut list.
 import ./blank { Blank }
-import ./matching { can_replace, is_handed_pair, is_identical, is_mirror_image }
+import ./matching { are_opposite_hands, can_replace, is_handed_pair, is_identical, is_mirror_image }
 import ./part { Part, Point, Tenths }
 
 // One of the model's panels, with the corners of the wood that it needs.
@@ -30,6 +30,9 @@ pub fn make(items: [Item], margin: Tenths) -> List<Line> {
 
   claim every line in result { is_uniform(items, line.members) }
 
+  // No two panels on a line are a mirrored pair with one good face.
+  claim every line in result { has_one_hand(items, line.members) }
+
   groups = group(items)
   groups.map(members => Line {
     members,
@@ -47,21 +50,59 @@ spec fn is_uniform(items: [Item], members: [Size]) -> Bool {
   }
 }
 
-// Each panel is compared with a group's first, so small differences can't add up along a chain.
+spec fn has_one_hand(items: [Item], members: [Size]) -> Bool {
+  (every at in members { at < items.size }) and every one in members {
+    every other in members { not is_handed_pair(items[one].part, items[other].part) }
+  }
+}
+
 fn group(items: [Item]) -> List<Members> {
   claim every at in 0..items.size { result.sum(members => members.count_of(at)) == 1 }
   claim result.sum(members => members.size) == items.size
   claim every members in result { is_uniform(items, members) }
+  claim every members in result { has_one_hand(items, members) }
 
   var groups = List<Members>()
   for at, item in items {
-    match groups.find_where(members => is_identical(items[members[0]].part, item.part)) {
+    invariant every other in 0..items.size {
+      groups.sum(members => members.count_of(other)) == if other < at { 1 } else { 0 }
+    }
+
+    invariant groups.sum(members => members.size) == at
+    invariant every members in groups {
+      is_uniform(items, members) and has_one_hand(items, members)
+    }
+
+    proof matching.is_not_its_own_opposite(item.part)
+    match groups.find_where(members => can_join(items, members, item.part)) {
       some(found) => groups[found].push(at)
       none => groups.push([at])
     }
   }
 
   groups
+}
+
+// A part is compared with a group's first, so small differences can't add up along a chain. But a
+// left and a right can both be that close to the first, so its hand is compared with every
+// member's.
+fn can_join(items: [Item], members: Members, joining: Part) -> Bool {
+  proved require is_uniform(items, members), has_one_hand(items, members)
+  claim result
+    == (can_replace(items[members[0]].part, joining) and every at in members {
+      not is_handed_pair(items[at].part, joining) and not is_handed_pair(joining, items[at].part)
+    })
+
+  if not is_identical(items[members[0]].part, joining) { return false }
+  if joining.stock.good_faces == 2 { return true }
+
+  // An exact copy has been through those comparisons already, which keeps a long line quick.
+  if members.find_last_where(at => items[at].part == joining) is not none { return true }
+
+  members.all(at => {
+    not are_opposite_hands(items[at].part, joining)
+      and not are_opposite_hands(joining, items[at].part)
+  })
 }
 
 // Identical parts may differ by a hair, so the blank is sized for the largest.

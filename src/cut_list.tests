@@ -49,3 +49,20 @@ test "a blank suits the largest on its line, and small differences don't add up"
   lines = lines_of([600.0, 600.2, 600.4].map(length => rectangle("shelf", length, 300.0)))
   expect lines.map(line => (line.quantity(), line.blank.length)) == [(2, 601), (1, 601)]
 }
+
+// Its top edge is off center by `skew`, so its mirror image is the one with the opposite skew.
+fn trapezoid(skew: F64, is_end_for_end: Bool = false) -> Panel {
+  Panel {
+    ..level("a", [(0.0, 0.0), (600.0, 0.0), (500.0 + skew, 300.0), (100.0 + skew, 300.0)]),
+    grain: [if is_end_for_end { -1.0 } else { 1.0 }, 0.0, 0.0],
+  }
+}
+
+test "a mirrored pair doesn't share a line just because each is close to its first panel" {
+  panels = each(
+    [trapezoid(0.0), trapezoid(0.2), trapezoid(-0.2)],
+    [trapezoid(0.2), trapezoid(0.0), trapezoid(0.1, is_end_for_end: true)],
+  )
+  expect lines_of(panels).map(line => line.quantity()) == [2, 1]
+  expect lines_of(panels, 2).map(line => line.quantity()) == [3]
+}

@@ -29,6 +29,16 @@ pub fn is_mirror_image(a: Part, b: Part) -> Bool {
   is_same_size_and_stock(a, b) and (fits(a, b, :mirrored_along) or fits(a, b, :mirrored_across))
 }
 
+// Whether they're a left and a right that each have only one good face.
+pub fn are_opposite_hands(a: Part, b: Part) -> Bool {
+  claim result == is_handed_pair(a, b)
+
+  a.stock.good_faces == 1
+    and is_same_size_and_stock(a, b)
+    and not fits(a, b, :as_it_lies)
+    and is_mirror_image(a, b)
+}
+
 fn is_near(a: Int, b: Int) -> Bool { b - tolerance <= a <= b + tolerance }
 
 fn is_same_size_and_stock(a: Part, b: Part) -> Bool {
@@ -98,6 +108,10 @@ fn point_fits(point: Point, other: Point, b: Part, pose: Pose) -> Bool {
 // b is the same stock and size, with its grain the same way, and can be laid exactly on a. It's
 // turned over to do that only if it has two good faces and square edges.
 pub spec fn can_replace(a: Part, b: Part) -> Bool {
+  opaque
+
+  claim if result { a.stock == b.stock }
+
   fits_face_up = lies_on(a, b, false, false) or lies_on(a, b, true, true)
   can_turn_over = a.stock.good_faces == 2 and every edge in a.edges { edge.bevels.size == 0 }
   (is_cut_alike(a, b) and fits_face_up) or (can_turn_over and mirrors(a, b))
@@ -110,6 +124,10 @@ pub spec fn mirrors(a: Part, b: Part) -> Bool {
 
 // Mirror images with one good face, unless they have no hand at all.
 pub spec fn is_handed_pair(a: Part, b: Part) -> Bool {
+  opaque
+
+  claim if result { a.stock == b.stock and a.stock.good_faces == 1 }
+
   a.stock.good_faces == 1 and mirrors(a, b) and not lies_on(a, b, false, false)
 }
 
@@ -183,6 +201,12 @@ spec fn lands_on(point: Point, other: Point, b: Part, reverse_x: Bool, reverse_y
   off_x = if reverse_x { point.x + other.x - b.length } else { point.x - other.x }
   off_y = if reverse_y { point.y + other.y - b.width } else { point.y - other.y }
   off_x.abs() <= 2 and off_y.abs() <= 2
+}
+
+pub proof fn is_not_its_own_opposite(a: Part) {
+  claim not is_handed_pair(a, a)
+
+  prove if a.edges.size > 0 { lies_on_from(a, a, false, false, 0) }
 }
 
 // However a part is reflected, and at whichever corner the image's outline starts, the image is
