@@ -1,6 +1,8 @@
 // Groups panels into the lines of a cut list.
 import ./blank { Blank }
-import ./matching { are_opposite_hands, can_replace, is_handed_pair, is_identical, is_mirror_image }
+import ./matching {
+  are_opposite_hands, can_replace, is_handed_pair, is_identical, is_mirror_image, mirrors,
+}
 import ./part { Part, Point, Tenths }
 
 // One of the model's panels, with the corners of the wood that it needs.
@@ -33,6 +35,24 @@ pub fn make(items: [Item], margin: Tenths) -> List<Line> {
   // No two panels on a line are a mirrored pair with one good face.
   claim every line in result { has_one_hand(items, line.members) }
 
+  // Lines aren't split without a reason, or one for each panel would meet the claims above.
+  claim every later in 0..result.size {
+    every earlier in 0..later {
+      is_kept_off(items, result[earlier].members, result[later].members[0])
+    }
+  }
+
+  // A line names another that has its mirror image, if there is one.
+  claim every at, line in result {
+    match line.mirror {
+      some(other) =>
+        other < result.size and other != at and are_mirrored(items, line, result[other])
+      none => every other in 0..result.size {
+        other == at or not are_mirrored(items, line, result[other])
+      }
+    }
+  }
+
   groups = group(items)
   groups.map(members => Line {
     members,
@@ -56,11 +76,33 @@ spec fn has_one_hand(items: [Item], members: [Size]) -> Bool {
   }
 }
 
+// Whether there's a reason for the panel at `outsider` not to be among these.
+spec fn is_kept_off(items: [Item], members: [Size], outsider: Int) -> Bool {
+  members.size > 0
+    and 0 <= outsider < items.size
+    and (every at in members { at < items.size })
+    and (not can_replace(items[members[0]].part, items[outsider].part) or any at in members {
+      is_handed_pair(items[at].part, items[outsider].part)
+        or is_handed_pair(items[outsider].part, items[at].part)
+    })
+}
+
+spec fn are_mirrored(items: [Item], line: Line, other: Line) -> Bool {
+  (a, b) = (line.members[0], other.members[0])
+  a < items.size and b < items.size and mirrors(items[a].part, items[b].part)
+}
+
 fn group(items: [Item]) -> List<Members> {
   claim every at in 0..items.size { result.sum(members => members.count_of(at)) == 1 }
   claim result.sum(members => members.size) == items.size
   claim every members in result { is_uniform(items, members) }
   claim every members in result { has_one_hand(items, members) }
+  claim every later in 0..result.size {
+    every earlier in 0..later {
+      result[earlier][0] < result[later][0]
+        and is_kept_off(items, result[earlier], result[later][0])
+    }
+  }
 
   var groups = List<Members>()
   for at, item in items {
@@ -71,6 +113,14 @@ fn group(items: [Item]) -> List<Members> {
     invariant groups.sum(members => members.size) == at
     invariant every members in groups {
       is_uniform(items, members) and has_one_hand(items, members)
+    }
+
+    invariant every members in groups { members[0] < at }
+    invariant every later in 0..groups.size {
+      every earlier in 0..later {
+        groups[earlier][0] < groups[later][0]
+          and is_kept_off(items, groups[earlier], groups[later][0])
+      }
     }
 
     proof matching.is_not_its_own_opposite(item.part)

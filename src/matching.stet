@@ -119,6 +119,8 @@ pub spec fn can_replace(a: Part, b: Part) -> Bool {
 
 // b is the same stock and size, and lies on a once it's reflected along or across the grain.
 pub spec fn mirrors(a: Part, b: Part) -> Bool {
+  opaque
+
   is_cut_alike(a, b) and (lies_on(a, b, true, false) or lies_on(a, b, false, true))
 }
 
