@@ -41,7 +41,7 @@
   edges aren't found.
 - A blank includes the longer face of a bevel, and no trim comes off a beveled edge.
 - `grain` is projected onto the panel. It's refused if it's over 60 degrees out of the face, and so
-  is a `facing` that's over 60 degrees from square to it.
+  is a `facing` that's over 60 degrees from square to it. Either is refused if it's shorter than 1e-20.
 - An outline has to be flat to within 0.5 mm, and can't cross or touch itself. Holes aren't modeled.
 - Coordinates are within a kilometer of the origin, and a thickness or an allowance is at most a
   meter. Ids are unique, and can't contain `|`. An unknown field is refused.

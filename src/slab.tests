@@ -37,6 +37,21 @@ fn problem_of(panel: Panel) -> model.Problem? {
   none
 }
 
+test "grain and facing may lean by up to 60 degrees, whatever their length" {
+  (length, degrees) = (each(1e-15, 1.0, 1e6), each(59.0, 61.0))
+  (cos, sin) = (length * degrees.to_radians().cos(), length * degrees.to_radians().sin())
+  shelf = rectangle("a", 600.0, 300.0)
+  leaning_grain = Panel { ..shelf, grain: [0.0, cos, sin] }
+  leaning_facing = Panel { ..shelf, facing: [sin, 0.0, cos] }
+  if degrees < 60.0 {
+    expect is_near(lay_flat(leaning_grain).size(), 300.0, 600.0)
+    expect is_near(lay_flat(leaning_facing).size(), 600.0, 300.0)
+  } else {
+    expect problem_of(leaning_grain) == :unclear_grain
+    expect problem_of(leaning_facing) == :unclear_facing
+  }
+}
+
 test "a panel that can't be laid flat is refused" {
   expect problem_of(level("a", [])) == :no_area
   expect problem_of(level("a", [(0.0, 0.0), (1.0, 1.0), (2.0, 2.0)])) == :no_area
@@ -53,6 +68,7 @@ test "a panel that can't be laid flat is refused" {
   expect problem_of(Panel { ..shelf, facing: [0.0, 0.0, 0.0] }) == :unclear_facing
   expect problem_of(Panel { ..shelf, grain: [0.1, 0.0, 1.0] }) == :unclear_grain
   expect problem_of(Panel { ..shelf, grain: [0.0, 0.0, 0.0] }) == :unclear_grain
+  expect problem_of(Panel { ..shelf, grain: [2e-162, 0.0, 0.0] }) == :unclear_grain
   expect problem_of(Panel { ..shelf, hull_edges: [5] }) == :no_such_edge(5)
   expect problem_of(Panel { ..shelf, hidden_edges: [0] }) == :no_such_edge(0)
 }
