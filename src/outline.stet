@@ -9,6 +9,14 @@ pub data Bounds { low: Flat, high: Flat }
 // Points that are closer than this are the same point.
 pub const negligible = 1e-4
 
+// The model's own limits keep every corner well within this.
+pub spec fn is_in_range(point: Flat) -> Bool { point.x.abs() <= 2e7 and point.y.abs() <= 2e7 }
+
+// It's in range, and long enough to have a direction.
+pub spec fn Segment.is_sound(self) -> Bool {
+  is_in_range(@start) and is_in_range(@end) and @length() >= 0.001
+}
+
 pub fn Segment.length(self) -> F64 { (@end - @start).length() }
 
 pub fn Segment.direction(self) -> Flat { (@end - @start) / @length() }
@@ -21,14 +29,30 @@ pub fn Segment.outward(self) -> Flat {
 
 pub fn bounds(points: [Flat]) -> Bounds {
   require not points.is_empty()
+  claim if every point in points { is_in_range(point) } { result.is_around(points) }
 
   var low = points[0], high = points[0]
-  for point in points {
+  for at, point in points {
+    invariant if every each in points { is_in_range(each) } {
+      Bounds { low, high }.is_around(points[..max(at, 1)])
+    }
+
     low = low.min(point)
     high = high.max(point)
   }
 
   Bounds { low, high }
+}
+
+// Every point is inside, and each of the four sides has one on it.
+pub spec fn Bounds.is_around(self, points: [Flat]) -> Bool {
+  (every point in points {
+    @low.x <= point.x <= @high.x and @low.y <= point.y <= @high.y
+  })
+    and (any point in points { point.x == @low.x })
+    and (any point in points { point.y == @low.y })
+    and (any point in points { point.x == @high.x })
+    and (any point in points { point.y == @high.y })
 }
 
 fn Segment.touches(self, point: Flat) -> Bool {

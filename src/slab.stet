@@ -1,7 +1,9 @@
 // A panel that has been checked and laid flat, and that remembers where it was in space.
+part proofs/slab
+
 import vectors { Vec3, vec2, vec3 }
 import ./model { Panel }
-import ./outline { Flat, Segment }
+import ./outline { Flat, Segment, is_in_range }
 
 pub type Spatial = Vec3<F64>
 
@@ -28,6 +30,9 @@ pub fn spatial(triple: model.Triple) -> Spatial { vec3(triple[0], triple[1], tri
 // The direction of x comes from the grain alone. The outline has no say in it.
 pub fn lay_flat(panel: Panel) -> Slab {
   claim if succeeds { identical(result.panel, panel) and result.follows_grain() }
+  claim if succeeds {
+    result.is_good_face_up() and result.has_outline_of_panel() and result.is_sound()
+  }
 
   var corners = corners_of(panel)
   normal = normal_of(corners) else panel.refuse(:no_area)
@@ -37,6 +42,10 @@ pub fn lay_flat(panel: Panel) -> Slab {
   if lean.abs() < least_alignment { panel.refuse(:unclear_facing) }
   is_reversed = lean < 0.0
   facing = if is_reversed { -normal } else { normal }
+  prove every corner in corners { is_level(corner - corners[0], facing) } by {
+    is_level_from_behind(corner, corners[0], normal)
+  }
+
   if is_reversed { corners[1..].reverse() }
 
   proof reverses_unit(normal)
@@ -45,18 +54,50 @@ pub fn lay_flat(panel: Panel) -> Slab {
   across = facing.cross(along)
   proof completes_axes(along, facing)
 
+  (origin, sides) = projected(corners, along, across)
+  slab = Slab { panel, origin, along, across, facing, sides, is_reversed }
+  slab.check_outline()
+  spec count = corners.size
+  prove every at in 0..count {
+    identical(
+      corners[at],
+      position(panel.outline[if is_reversed and at > 0 { count - at } else { at }]),
+    )
+  }
+
+  prove every corner in corners { is_level(corner - corners[0], facing) }
+  slab
+}
+
+// The outline in these axes, and the point in space that they start from.
+fn projected(corners: [Spatial], along: Spatial, across: Spatial) -> (Spatial, List<Segment>) {
+  proved require corners.size > 0, every corner in corners { is_within(corner, 1e6) }
+  proved require is_within(along, 1.001), is_within(across, 1.001)
+  claim result.1.size == corners.size and is_closed(result.1)
+  claim every at, side in result.1 {
+    is_in_range(side.start)
+      and is_in_range(side.end)
+      and is_seen_as(corners[at] - corners[0], side.start - result.1[0].start, along, across)
+  }
+
   points =
     corners.map(corner => vec2((corner - corners[0]).dot(along), (corner - corners[0]).dot(across)))
+  prove every point in points { point.x.abs() <= 7e6 and point.y.abs() <= 7e6 }
   low = outline.bounds(points).low
-  origin = corners[0] + along * low.x + across * low.y
+  prove low.x.abs() <= 7e6 and low.y.abs() <= 7e6
   sides = List.filled_by(points.size, i => Segment {
     start: points[i] - low,
     end: points[(i + 1) % points.size] - low,
   })
 
-  slab = Slab { panel, origin, along, across, facing, sides, is_reversed }
-  slab.check_outline()
-  slab
+  prove every at, corner in corners {
+    is_in_range(points[at] - low)
+      and is_seen_as(corner - corners[0], (points[at] - low) - (points[0] - low), along, across)
+  } by {
+    shift_keeps_steps(corner, corners[0], low, along, across)
+  }
+
+  (corners[0] + along * low.x + across * low.y, sides)
 }
 
 // Returns none for a vector that's too short to point anywhere, since its square could underflow.
@@ -82,6 +123,8 @@ fn grain_axis(grain: Spatial, facing: Spatial) -> Spatial? {
 // Many programs close an outline by repeating its first corner.
 fn corners_of(panel: Panel) -> List<Spatial> {
   claim every corner in result { is_within(corner, 1e6) }
+  claim is_corner_count(panel, result.size)
+  claim every at, corner in result { identical(corner, position(panel.outline[at])) }
 
   var corners = panel.outline.map(corner => spatial(corner))
   if corners.size > 1 and corners.first() == corners.last() { _ = corners.pop() }
@@ -91,11 +134,12 @@ fn corners_of(panel: Panel) -> List<Spatial> {
 // The corners run counterclockwise around the result.
 fn normal_of(corners: [Spatial]) -> Spatial? {
   proved require every corner in corners { is_within(corner, 1e6) }
-  claim if result is some(normal) { is_unit(normal, 1e-14) }
+  claim if result is some(normal) { corners.size >= 3 and is_unit(normal, 1e-14) }
 
   var twice_area = vec3(0.0, 0.0, 0.0)
   for i in 2..corners.size {
     invariant is_within(twice_area, F64(i) * 2e13)
+    invariant if corners.size < 3 { is_within(twice_area, 0.0) }
 
     twice_area += (corners[i - 1] - corners[0]).cross(corners[i] - corners[0])
   }
@@ -105,8 +149,16 @@ fn normal_of(corners: [Spatial]) -> Spatial? {
 }
 
 fn is_flat(corners: [Spatial], normal: Spatial) -> Bool {
+  proved require is_within(normal, 1.001), every corner in corners { is_within(corner, 1e6) }
+  claim if result {
+    every corner in corners { (corner - corners[0]).dot(normal).abs() <= 0.501 }
+  }
+
   var lowest = 0.0, highest = 0.0
-  for corner in corners {
+  for at, corner in corners {
+    invariant -1e7 <= lowest <= 0.0 <= highest <= 1e7
+    invariant every done in corners[..at] { lowest <= (done - corners[0]).dot(normal) <= highest }
+
     height = (corner - corners[0]).dot(normal)
     lowest = min(lowest, height)
     highest = max(highest, height)
@@ -116,6 +168,10 @@ fn is_flat(corners: [Spatial], normal: Spatial) -> Bool {
 }
 
 fn Slab.check_outline(self) {
+  claim if succeeds {
+    every side in @sides { not side.length() < 0.001 }
+  }
+
   for index, side in @sides {
     if side.length() < 10.0 * outline.negligible { @panel.refuse(:empty_edge(@edge_number(index))) }
   }
@@ -167,10 +223,53 @@ spec fn runs_with(grain: Spatial, along: Spatial, across: Spatial) -> Bool {
   across.dot(grain).abs() <= 1e-9 and along.dot(grain) >= 0.49
 }
 
-spec fn heading(triple: model.Triple) -> Spatial {
-  vector = vec3(triple[0], triple[1], triple[2])
-  vector / vector.length()
+pub spec fn Slab.is_good_face_up(self) -> Bool { heading(@panel.facing).dot(@facing) >= 0.49 }
+
+// Each of the panel's corners is in the slab's face, and starts a side at the same place there.
+pub spec fn Slab.has_outline_of_panel(self) -> Bool {
+  count = @sides.size
+  is_corner_count(@panel, count) and is_closed(@sides) and every at, side in @sides {
+    corner = @panel.outline[if @is_reversed and at > 0 { count - at } else { at }]
+    step = position(corner) - position(@panel.outline[0])
+    is_level(step, @facing) and is_seen_as(step, side.start - @sides[0].start, @along, @across)
+  }
 }
+
+pub spec fn Slab.is_sound(self) -> Bool {
+  @sides.size >= 3 and every side in @sides { side.is_sound() }
+}
+
+// No corner is left out, unless it's the last and repeats the first.
+spec fn is_corner_count(panel: Panel, count: Int) -> Bool {
+  corners = panel.outline
+  count == corners.size
+    or (count > 0
+      and count == corners.size - 1
+      and position(corners[0]) == position(corners[count]))
+}
+
+spec fn is_closed(sides: [Segment]) -> Bool {
+  every at, side in sides {
+    identical(side.end, sides[if at + 1 == sides.size { 0 } else { at + 1 }].start)
+  }
+}
+
+// Whether a step in space is this step on the flat.
+spec fn is_seen_as(step: Spatial, flat: Flat, along: Spatial, across: Spatial) -> Bool {
+  opaque
+
+  (flat.x - step.dot(along)).abs() <= 1e-6 and (flat.y - step.dot(across)).abs() <= 1e-6
+}
+
+spec fn is_level(step: Spatial, facing: Spatial) -> Bool {
+  opaque
+
+  step.dot(facing).abs() <= 0.51
+}
+
+spec fn position(triple: model.Triple) -> Spatial { vec3(triple[0], triple[1], triple[2]) }
+
+spec fn heading(triple: model.Triple) -> Spatial { position(triple) / position(triple).length() }
 
 spec fn are_axes(along: Spatial, across: Spatial, facing: Spatial) -> Bool {
   is_unit(along, 1e-9)
@@ -188,22 +287,4 @@ spec fn is_unit(direction: Spatial, tolerance: F64) -> Bool {
 
 spec fn is_within(point: Spatial, limit: F64) -> Bool {
   point.x.abs() <= limit and point.y.abs() <= limit and point.z.abs() <= limit
-}
-
-proof fn completes_axes(along: Spatial, facing: Spatial) {
-  require is_unit(along, 1e-14), is_unit(facing, 2e-14), along.dot(facing).abs() <= 1e-12
-  claim are_axes(along, facing.cross(along), facing)
-
-  // This is Lagrange's identity.
-  spec across = facing.cross(along)
-  spec squares = facing.dot(facing) * along.dot(along)
-  spec skew = along.dot(facing) * along.dot(facing)
-  prove (across.dot(across) - (squares - skew)).abs() <= 1e-12
-  prove (squares - 1.0).abs() <= 1e-12
-  prove skew.abs() <= 1e-12
-}
-
-proof fn reverses_unit(direction: Spatial) {
-  require is_unit(direction, 1e-14)
-  claim is_unit(-direction, 2e-14)
 }
