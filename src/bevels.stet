@@ -5,14 +5,17 @@ import ./slab { Slab, Spatial, touch }
 
 pub type Joint = butt | miter
 
+// The thickest panel at the steepest angle reaches about 11.5 meters.
+pub type Reach = F64 where -2e4 <= it <= 2e4
+
 // `front` and `back` are how far the good face and the back face have to reach beyond the modeled
 // edge. They're negative where a face has to stop short of it.
 pub data Bevel {
   other: Size,  // The slab that it's cut against.
   joint: Joint,
   stretch: Stretch,
-  front: F64,
-  back: F64,
+  front: Reach,
+  back: Reach,
 }
 
 // In degrees from square. Less than the least is rounding in the model, and beyond the most, one

@@ -19,7 +19,19 @@ pub spec fn Segment.is_sound(self) -> Bool {
 
 pub fn Segment.length(self) -> F64 { (@end - @start).length() }
 
-pub fn Segment.direction(self) -> Flat { (@end - @start) / @length() }
+pub spec fn is_direction(direction: Flat) -> Bool {
+  direction.x.abs() <= 1.001
+    and direction.y.abs() <= 1.001
+    and (direction.dot(direction) - 1.0).abs() <= 1e-12
+}
+
+pub fn Segment.direction(self) -> Flat {
+  claim if @is_sound() { is_direction(result) }
+  claim if @is_sound() { (result.x * @length() - (@end.x - @start.x)).abs() <= 1e-6 }
+  claim if @is_sound() { (result.y * @length() - (@end.y - @start.y)).abs() <= 1e-6 }
+
+  (@end - @start) / @length()
+}
 
 // Points away from the panel, whose outline runs counterclockwise.
 pub fn Segment.outward(self) -> Flat {
