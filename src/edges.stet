@@ -16,6 +16,9 @@ data Assembly { slabs: [Slab], neighbors: [List<Size>], bevels: [List<List<Bevel
 
 // Returns the treatment of each side of each slab.
 pub fn survey(slabs: [Slab]) -> List<List<Treatment>> {
+  claim result.size == slabs.size
+  claim every at, slab in slabs { keeps_marks(slab, result[at]) }
+
   neighbors = find_neighbors(slabs)
 
   // Bevels come first, since the wood that they add can hide another panel's edge.
@@ -26,6 +29,21 @@ pub fn survey(slabs: [Slab]) -> List<List<Treatment>> {
       Treatment { finish: assembly.finish_of(at, index), bevels: found[at][index] }
     })
   })
+}
+
+// Each side is treated as the model marks its edge. What's left to the geometry is whether a fixed
+// panel's unmarked edge is hidden or shown, and the bevels of an edge that isn't on the hull.
+pub spec fn keeps_marks(slab: Slab, treatments: [Treatment]) -> Bool {
+  treatments.size == slab.sides.size and every index, treatment in treatments {
+    number = if slab.is_reversed { slab.sides.size - index } else { index + 1 }
+    if slab.panel.hull_edges.has(number) {
+      treatment.finish == :hull and treatment.bevels.size == 0
+    } else if slab.panel.hidden_edges.has(number) {
+      treatment.finish == :hidden
+    } else {
+      treatment.finish == :shown or (treatment.finish == :hidden and not slab.panel.opens)
+    }
+  }
 }
 
 fn is_on_hull(slab: Slab, index: Size) -> Bool {

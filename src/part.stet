@@ -25,13 +25,21 @@ pub data Stock { material: Text, thickness: Hundredths, good_faces: model.GoodFa
 pub data Part { stock: Stock, length: Tenths, width: Tenths, edges: List<Edge> }
 
 pub fn tenths(millimeters: F64) -> Tenths {
+  claim is_nearest(result, millimeters)
+
   (millimeters * 10.0).round().to_int(-100_000_000, 100_000_000)
     else panic("the model's limits keep a length in range")
 }
 
-pub fn point(flat: Flat) -> Point { Point { x: tenths(flat.x), y: tenths(flat.y) } }
+pub fn point(flat: Flat) -> Point {
+  claim result.is_at(flat)
+
+  Point { x: tenths(flat.x), y: tenths(flat.y) }
+}
 
 pub fn measure(slab: Slab, material: model.Material, treatments: [Treatment]) -> Part {
+  claim result.stock.is_for(slab.panel, material)
+
   thickness =
     Hundredths.from_float(slab.thickness(), :half_up) else panic("a thickness is in range")
   edges = List.filled_by(slab.sides.size, index => edge_of(slab.sides[index], treatments[index]))
@@ -77,4 +85,22 @@ fn Edge.runs_on_into(self, next: Edge) -> Bool {
   (next_x, next_y) = (next.end.x - next.start.x, next.end.y - next.start.y)
   is_straight = x * next_y == y * next_x and x * next_x + y * next_y > 0
   is_straight and @finish == next.finish and @bevels.is_empty() and next.bevels.is_empty()
+}
+
+// The rest of this file says what measuring has to mean.
+
+pub spec fn Stock.is_for(self, panel: model.Panel, material: model.Material) -> Bool {
+  @material == panel.material
+    and @good_faces == material.good_faces
+    and Hundredths.from_float(panel.thickness, :half_up) == @thickness
+}
+
+pub spec fn Point.is_at(self, flat: Flat) -> Bool {
+  is_nearest(@x, flat.x) and is_nearest(@y, flat.y)
+}
+
+spec fn is_nearest(measured: Tenths, millimeters: F64) -> Bool {
+  opaque
+
+  (F64(measured) - millimeters * 10.0).abs() <= 0.501
 }

@@ -2,7 +2,8 @@
 import ./allowances { Allowances }
 import ./cut_list { Item }
 import ./edges { Treatment }
-import ./model { Allowance, Model }
+import ./model { Allowance, Material, Model, Panel }
+import ./outline { Flat }
 import ./part
 import ./slab { Slab }
 
@@ -15,18 +16,63 @@ pub fn of(cabinet: Model, hull_allowance: Allowance) -> Takeoff {
       and every at in 0..result.items.size { result.items[at].id == cabinet.panels[at].id }
   }
 
+  // Each entry comes from its own panel and that panel's material.
+  claim if succeeds {
+    result.slabs.size == cabinet.panels.size
+      and result.treatments.size == cabinet.panels.size
+      and every at, panel in cabinet.panels {
+        (flat, treatments) = (result.slabs[at], result.treatments[at])
+        is_laid_flat(flat, panel)
+          and edges.keeps_marks(flat, treatments)
+          and cabinet.materials.get(panel.material) is some(material)
+          and is_taken_from(result.items[at], flat, treatments, material, hull_allowance)
+      }
+  }
+
   slabs = cabinet.panels.map(panel => slab.lay_flat(panel))
   treatments = edges.survey(slabs)
   var items = List<Item>()
   for at, panel in cabinet.panels {
-    material = cabinet.material_of(panel)
-    allowed = Allowances { trim: material.trim, hull: hull_allowance }
-    items.push(Item {
-      id: panel.id,
-      part: part.measure(slabs[at], material, treatments[at]),
-      wood: allowed.wood_for(slabs[at], treatments[at]).map(corner => part.point(corner)),
-    })
+    items.push(item_of(slabs[at], treatments[at], cabinet.material_of(panel), hull_allowance))
   }
 
   Takeoff { slabs, treatments, items }
+}
+
+fn item_of(flat: Slab, treatments: [Treatment], material: Material, hull: Allowance) -> Item {
+  proved require flat.is_sound(), treatments.size == flat.sides.size
+  claim if succeeds {
+    result.id == flat.panel.id and is_taken_from(result, flat, treatments, material, hull)
+  }
+
+  wood = Allowances { trim: material.trim, hull }.wood_for(flat, treatments)
+  Item {
+    id: flat.panel.id,
+    part: part.measure(flat, material, treatments),
+    wood: wood.map(corner => part.point(corner)),
+  }
+}
+
+spec fn is_laid_flat(flat: Slab, panel: Panel) -> Bool {
+  identical(flat.panel, panel)
+    and flat.follows_grain()
+    and flat.is_good_face_up()
+    and flat.has_outline_of_panel()
+}
+
+// The item has the panel's stock, and enough wood for its material's trim and for the hull.
+spec fn is_taken_from(
+  item: Item,
+  flat: Slab,
+  treatments: [Treatment],
+  material: Material,
+  hull: Allowance,
+) -> Bool {
+  opaque
+
+  item.part.stock.is_for(flat.panel, material) and any exact: List<Flat> {
+    Allowances { trim: material.trim, hull }.is_enough(exact, flat, treatments)
+      and exact.size == item.wood.size
+      and every at, corner in item.wood { corner.is_at(exact[at]) }
+  }
 }
