@@ -38,7 +38,9 @@ pub fn point(flat: Flat) -> Point {
 }
 
 pub fn measure(slab: Slab, material: model.Material, treatments: [Treatment]) -> Part {
+  proved require treatments.size == slab.sides.size
   claim result.stock.is_for(slab.panel, material)
+  claim result.is_treated_as(treatments)
 
   thickness =
     Hundredths.from_float(slab.thickness(), :half_up) else panic("a thickness is in range")
@@ -52,6 +54,8 @@ pub fn measure(slab: Slab, material: model.Material, treatments: [Treatment]) ->
 }
 
 fn edge_of(side: Segment, treatment: Treatment) -> Edge {
+  claim result.is_treated_as(treatment)
+
   bevels = treatment.bevels.map(bevel => Slope {
     start: point(side.start + side.direction() * bevel.stretch.from),
     end: point(side.start + side.direction() * bevel.stretch.to),
@@ -64,8 +68,17 @@ fn edge_of(side: Segment, treatment: Treatment) -> Edge {
 
 // A model may have a corner partway along a straight edge, which makes no difference to the part.
 fn without_false_corners(edges: [Edge]) -> List<Edge> {
+  claim has_work_of(result, edges) and has_work_of(edges, result)
+
+  // A beveled edge is never joined to another.
+  claim result.filter(edge => edge.bevels.size > 0) == edges.filter(edge => edge.bevels.size > 0)
+
   var joined = List<Edge>()
-  for edge in edges {
+  for at, edge in edges {
+    invariant has_work_of(joined, edges[..at]) and has_work_of(edges, joined)
+    invariant joined.filter(each => each.bevels.size > 0)
+      == edges[..at].filter(each => each.bevels.size > 0)
+
     if joined.last() is some(last) and last.runs_on_into(edge) {
       joined[joined.size - 1].end = edge.end
     } else {
@@ -93,6 +106,31 @@ pub spec fn Stock.is_for(self, panel: model.Panel, material: model.Material) -> 
   @material == panel.material
     and @good_faces == material.good_faces
     and Hundredths.from_float(panel.thickness, :half_up) == @thickness
+}
+
+// No side's finish or bevel is lost, and none is made up.
+pub spec fn Part.is_treated_as(self, treatments: [Treatment]) -> Bool {
+  (every treatment in treatments {
+    any edge in @edges { edge.is_treated_as(treatment) }
+  })
+    and every edge in @edges {
+      any treatment in treatments { edge.is_treated_as(treatment) }
+    }
+}
+
+spec fn Edge.is_treated_as(self, treatment: Treatment) -> Bool {
+  @finish == treatment.finish
+    and @bevels.size == treatment.bevels.size
+    and every at, bevel in treatment.bevels {
+      is_nearest(@bevels[at].front, bevel.front) and is_nearest(@bevels[at].back, bevel.back)
+    }
+}
+
+// Each of the others has an edge here with its finish and its bevels.
+spec fn has_work_of(edges: [Edge], others: [Edge]) -> Bool {
+  every other in others {
+    any edge in edges { edge.finish == other.finish and edge.bevels == other.bevels }
+  }
 }
 
 pub spec fn Point.is_at(self, flat: Flat) -> Bool {

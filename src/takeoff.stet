@@ -60,7 +60,7 @@ spec fn is_laid_flat(flat: Slab, panel: Panel) -> Bool {
     and flat.has_outline_of_panel()
 }
 
-// The item has the panel's stock, and enough wood for its material's trim and for the hull.
+// The item has the panel's stock and edges, and enough wood for its material's trim and the hull.
 spec fn is_taken_from(
   item: Item,
   flat: Slab,
@@ -70,9 +70,11 @@ spec fn is_taken_from(
 ) -> Bool {
   opaque
 
-  item.part.stock.is_for(flat.panel, material) and any exact: List<Flat> {
-    Allowances { trim: material.trim, hull }.is_enough(exact, flat, treatments)
-      and exact.size == item.wood.size
-      and every at, corner in item.wood { corner.is_at(exact[at]) }
-  }
+  item.part.stock.is_for(flat.panel, material)
+    and item.part.is_treated_as(treatments)
+    and any exact: List<Flat> {
+      Allowances { trim: material.trim, hull }.is_enough(exact, flat, treatments)
+        and exact.size == item.wood.size
+        and every at, corner in item.wood { corner.is_at(exact[at]) }
+    }
 }
