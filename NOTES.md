@@ -29,6 +29,7 @@
 - Lines are in the order of their first panels in the model.
 - Surfaces within 0.5 mm touch. An edge is hidden if fixed panels cover all of its length, at each
   of nine depths through its thickness. An edge in a groove is hidden, and the groove isn't reported.
+  The same goes for a beveled edge, so a miter shows if its partner is over 0.5 mm thinner.
 - An edge that shows in part is trimmed along all of it. To trim less, split it with another corner.
 - An edge that's marked as both hull and hidden counts as hull. A hull edge gets no trim, and no
   bevel is looked for on it, so the hull allowance has to cover the hull's slope too.

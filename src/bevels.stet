@@ -154,6 +154,18 @@ fn is_notch_filled(
   })
 }
 
+// A probe that runs `distance` clear of this bevel's face, opposite the given depth.
+pub fn Bevel.probe_beyond(self, slab: Slab, side: Segment, distance: F64, depth: F64) -> Probe {
+  slope = (@back - @front) / slab.thickness()
+  out = distance / (1.0 + slope * slope).sqrt()
+  beveled = Segment {
+    start: side.start + side.direction() * @stretch.from,
+    end: side.start + side.direction() * @stretch.to,
+  }
+
+  probe.beside(slab, beveled, @front + slope * depth + out, depth - slope * out)
+}
+
 // Where a probe passes through the wedge of wood that this bevel adds to one of a slab's sides.
 pub fn Bevel.wedge_along(self, line: Probe, slab: Slab, side: Segment) -> Stretch? {
   start = slab.local(line.start - slab.point_in_space(side.start, 0.0))

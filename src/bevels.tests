@@ -179,3 +179,30 @@ test "panels that leave a V open between their good faces are mitered" (placemen
 test "a back face that only touches another panel's corner at a right angle isn't mitered" {
   expect edge_of([shelf, from_behind(folded(-90.0))], 0, 1) == (:shown, [])
 }
+
+// A leaning wall whose face crosses the middle of the shelf's edge, and runs between these heights.
+fn leaning_between(degrees: F64, low: F64, high: F64) -> Panel {
+  stretch = 1.0 / degrees.to_radians().cos()
+  (foot, top) = ((low + 9.0) * stretch, (high + 9.0) * stretch)
+  wall = block("wall", vec3(0.0, 0.0, foot), vec3(12.0, 300.0, top), 0)
+  moved(turned(wall, vec3(0.0, 1.0, 0.0), -degrees), vec3(600.0, 0.0, -9.0))
+}
+
+test "a beveled edge shows if the wall stops partway through its thickness" (placement: Placement) {
+  degrees = each(-60.0, -15.0, 15.0, 60.0)
+  (low, high, finish) = each(
+    (-200.0, -6.0, Finish.shown),
+    (-12.0, 200.0, Finish.shown),
+    (-200.0, 0.0, Finish.hidden),
+    (-18.0, 200.0, Finish.hidden),
+  )
+  panels = [shelf, leaning_between(degrees, low, high)].map(panel => placement.of(panel))
+  expect edge_of(panels, 0, 1) == (finish, [degrees])
+}
+
+test "a miter shows where it's wider than its partner" (placement: Placement) {
+  degrees = each(-90.0, -30.0, 30.0, 90.0)
+  panels = [shelf, Panel { ..folded(degrees), thickness: 6.0 }].map(panel => placement.of(panel))
+  expect edge_of(panels, 0, 1) == (:shown, [-degrees / 2.0])
+  expect edge_of(panels, 1, 3) == (:hidden, [-degrees / 2.0])
+}

@@ -1,6 +1,6 @@
 // Decides which edges show, by looking at what each one stands against.
 import ./bevels { Bevel }
-import ./outline { negligible }
+import ./outline { Segment, negligible }
 import ./probe { Probe, Stretch }
 import ./slab { Slab, Spatial, touch }
 
@@ -73,16 +73,41 @@ fn Assembly.is_covered(self, at: Size, index: Size) -> Bool {
   slab = @slabs[at]
   side = slab.sides[index]
   fixed = @neighbors[at].filter(other => not @slabs[other].panel.opens)
-  beveled = @bevels[at][index].filter(bevel => fixed.has(bevel.other)).map(bevel => bevel.stretch)
+  beveled = @bevels[at][index].filter(bevel => fixed.has(bevel.other))
+  if not beveled.all(bevel => @is_bevel_covered(bevel, slab, side, fixed)) { return false }
 
+  @is_covered_throughout(slab, fixed, beveled.map(bevel => bevel.stretch), depth => {
+    probe.beside(slab, side, touch + negligible, depth)
+  })
+}
+
+fn Assembly.is_bevel_covered(self, bevel: Bevel, slab: Slab, side: Segment, fixed: [Size]) -> Bool {
+  partner = @slabs[bevel.other]
+  match bevel.joint {
+    // Both are cut at one angle, so the thicker has the wider face.
+    :miter => slab.thickness() <= partner.thickness() + touch
+    :butt => @is_covered_throughout(slab, fixed, [], depth => {
+      bevel.probe_beyond(slab, side, min(touch, partner.thickness() / 2.0), depth)
+    })
+  }
+}
+
+// Whether a probe is in wood at every depth, apart from the stretches that are known to be covered.
+fn Assembly.is_covered_throughout(
+  self,
+  slab: Slab,
+  fixed: [Size],
+  known: [Stretch],
+  probe_at: fn(F64) -> Probe,
+) -> Bool {
   // Probes go in pairs, so that they can't both fall into a seam between two neighbors.
   seam = min(touch, slab.thickness() / 2.0)
   spacing = (slab.thickness() - seam) / F64(depths_per_edge - 1)
   for step in 0..depths_per_edge {
-    upper = probe.beside(slab, side, touch + negligible, spacing * F64(step))
-    lower = probe.beside(slab, side, touch + negligible, spacing * F64(step) + seam)
+    upper = probe_at(spacing * F64(step))
+    lower = probe_at(spacing * F64(step) + seam)
     var wood = fixed.flat_map(other => @wood_along(upper, other) + @wood_along(lower, other))
-    wood.extend(beveled)
+    wood.extend(known)
     if not upper.is_covered_by(wood) { return false }
   }
 
