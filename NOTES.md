@@ -36,6 +36,8 @@
 - An allowance is measured square to its edge. At a tip that's sharper than 30 degrees, no trim
   comes off, and extra wood is squared off.
 - A bevel is found where an edge runs along another panel's face, 0.5 to 85 degrees from square.
+  That face has to be opposite a quarter, a half or three quarters of the way through the edge. If
+  its panel doesn't touch the edge at all, the bevel may not be found.
 - A miter is found where two panels overlap up to a shared outside corner, or where they touch along
   an inside corner and nothing fills the notch behind it. At a right angle, that touch has to be
   between their good faces. A miter halves the corner's angle. Other slanted joints between two

@@ -65,9 +65,16 @@ fn butting(slab: Slab, side: Segment, slabs: [Slab], other: Size) -> List<Bevel>
   back = front + gaps[2] - gaps[0]
   if min(front, back) > touch or max(front, back) < -touch { return [] }
 
-  just_inside = (front + back) / 2.0 + min(touch, target.thickness() / 2.0)
-  line = probe.beside(slab, side, just_inside, slab.thickness() / 2.0)
-  line.inside(target).map(stretch => Bevel { other, joint: :butt, stretch, front, back })
+  // The face may stop short of the middle of the edge, or have a seam there.
+  for fraction in [0.5, 0.25, 0.75] {
+    just_inside = front + (back - front) * fraction + min(touch, target.thickness() / 2.0)
+    met = probe.beside(slab, side, just_inside, slab.thickness() * fraction).inside(target)
+    if not met.is_empty() {
+      return met.map(stretch => Bevel { other, joint: :butt, stretch, front, back })
+    }
+  }
+
+  []
 }
 
 // The line where one of a slab's sides meets one of its faces. `normal` points out of that face.

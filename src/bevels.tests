@@ -206,3 +206,15 @@ test "a miter shows where it's wider than its partner" (placement: Placement) {
   expect edge_of(panels, 0, 1) == (:shown, [-degrees / 2.0])
   expect edge_of(panels, 1, 3) == (:hidden, [-degrees / 2.0])
 }
+
+test "a bevel is found though the middle of the edge meets a seam" (placement: Placement) {
+  degrees = each(-15.0, 15.0)
+  (below, above) = (leaning_between(degrees, -200.0, -9.1), leaning_between(degrees, -8.9, 200.0))
+  panels = [shelf, below, above].map(panel => placement.of(panel))
+  expect edge_of(panels, 0, 1) == (:hidden, [degrees, degrees])
+}
+
+test "a bevel is found against a wall that meets a third of the edge's thickness" {
+  (degrees, low, high) = each((-15.0, -200.0, -12.0), (15.0, -6.0, 200.0))
+  expect edge_of([shelf, leaning_between(degrees, low, high)], 0, 1) == (:shown, [degrees])
+}
