@@ -65,6 +65,9 @@ fn butting(slab: Slab, side: Segment, slabs: [Slab], other: Size) -> List<Bevel>
   back = front + gaps[2] - gaps[0]
   if min(front, back) > touch or max(front, back) < -touch { return [] }
 
+  // Most joints are square, so this saves looking for their faces.
+  if (back - front).abs() < slab.thickness() * (least_angle / 2.0).to_radians() { return [] }
+
   // The face may stop short of the middle of the edge, or have a seam there.
   for fraction in [0.5, 0.25, 0.75] {
     just_inside = front + (back - front) * fraction + min(touch, target.thickness() / 2.0)

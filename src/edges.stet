@@ -100,6 +100,8 @@ fn Assembly.is_covered_throughout(
   known: [Stretch],
   probe_at: fn(F64) -> Probe,
 ) -> Bool {
+  if probe_at(0.0).is_covered_by(known) { return true }
+
   // Probes go in pairs, so that they can't both fall into a seam between two neighbors.
   seam = min(touch, slab.thickness() / 2.0)
   spacing = (slab.thickness() - seam) / F64(depths_per_edge - 1)
