@@ -128,3 +128,62 @@ test "any shape's wood includes all but its trim, and the hull's allowance" (see
   expect wood.low.min(vec2(-80.0, -80.0)) == vec2(-80.0, -80.0)
   expect wood.high.max(star.size() + 80.0) == star.size() + 80.0
 }
+
+// What's left of a convex outline after one straight cut, `offset` outside the line of a side.
+fn cut_along(corners: [Flat], start: Flat, end: Flat, offset: F64) -> List<Flat> {
+  direction = (end - start).normalize_or_zero()
+  var kept = List<Flat>()
+  for at, corner in corners {
+    next = corners[(at + 1) % corners.size]
+    here = (corner - start).cross(direction) - offset
+    there = (next - start).cross(direction) - offset
+    if here <= 0.0 { kept.push(corner) }
+    if (here <= 0.0) != (there <= 0.0) { kept.push(corner.mix(next, here / (here - there))) }
+  }
+
+  kept
+}
+
+// The model saws the part out of a large sheet, with one cut for each edge.
+test "a convex part's wood is what sawing along its moved edges leaves" (seed: u32) {
+  var rng = random.new(seed)
+  for _ in 0..20 {
+    count = 4 + rng.below(9)
+    (phase, width) = (tau * rng.float(), 600.0 + 400.0 * rng.float())
+    corners = List.filled_by(count, at => {
+      angle = phase + tau * (F64(at) + 0.5 * rng.float()) / F64(count)
+      (1000.0 * angle.cos(), width * angle.sin())
+    })
+
+    panel = level("a", corners)
+    flat = slab.lay_flat(panel)
+    finishes = List.filled_by(count, _ => Finish.all[rng.below(3)])
+    var sheet: List<Flat> = [vec2(-1e4, -1e4), vec2(1e4, -1e4), vec2(1e4, 1e4), vec2(-1e4, 1e4)]
+    var is_any_shallow = false
+    for at, side in flat.sides {
+      offset = match finishes[at] {
+        :shown => -3.0
+        :hidden => 0.0
+        :hull => 20.0
+      }
+
+      sheet = cut_along(sheet, side.start, side.end, offset)
+      if side.direction().dot(flat.sides[(at + 1) % count].direction()) > 0.86 {
+        is_any_shallow = true
+      }
+    }
+
+    (sawn, wood) = (outline.bounds(sheet), outline.bounds(usual.wood_for(flat, square(finishes))))
+    for spare in [
+      sawn.low.x - wood.low.x,
+      sawn.low.y - wood.low.y,
+      wood.high.x - sawn.high.x,
+      wood.high.y - sawn.high.y,
+    ] {
+      expect spare >= -0.001
+
+      // A shallow corner may give one edge the other's allowance, which is up to 23 mm more.
+      expect spare <= if is_any_shallow { 24.0 } else { 0.001 }
+    }
+  }
+}
