@@ -1,5 +1,13 @@
 // These tests run the real main on a simulated machine.
+import csv
+import json
+import math { tau }
+import random
+import vectors { vec3 }
 import server/scenarios { CommandResult, run_command, write_file }
+import ./fixtures { Placement, level, mirrored, moved }
+import ./model { Material, Model, Panel }
+import ./slab { spatial }
 
 const shelf = """
   \{"id": "shelf", "material": "teak", "thickness": 18, "facing": [0, 0, 1], "grain": [1, 0, 0],
@@ -144,3 +152,103 @@ test "a damaged model is listed or refused" (position: u16, new_byte: u8?) {
   _ = report.bevel_notes(found, lines)
   expect report.list(found.items, lines).starts_with("label,")
 }
+
+// A lopsided star of up to a meter, with its grain at any angle and one edge hidden.
+fn any_design(edit rng: random.Rng) -> Panel {
+  count = 4 + rng.below(6)
+  corners = List.filled_by(count, at => {
+    angle = tau * (F64(at) + 0.8 * rng.float()) / F64(count)
+    radius = 100.0 + 400.0 * rng.float()
+    (radius * angle.cos(), radius * angle.sin())
+  })
+
+  grain = tau * rng.float()
+  Panel {
+    ..level("design", corners),
+    material: if rng.below(2) == 0 { "one face" } else { "two faces" },
+    grain: [grain.cos(), grain.sin(), 0.0],
+    hidden_edges: [1 + rng.below(count)],
+  }
+}
+
+// How far a panel's corners spread in a direction.
+fn spread(panel: Panel, direction: slab.Spatial) -> F64 {
+  distances = panel.outline.map(corner => spatial(corner).dot(direction))
+  (distances.max() else panic("it has corners")) - (distances.min() else panic("it has corners"))
+}
+
+type Design = Int where 0 <= it <= 1
+data Instance { design: Design, is_mirrored: Bool, placement: Placement }
+type Copies = List<Instance> where it.size <= 12
+
+// This goes from JSON to CSV, and works out what to expect from the panels as they lie in space.
+test "the written list keeps the spec's rules, for any shapes" (seed: u32, copies: Copies)
+    with scenarios {
+  var rng = random.new(seed)
+  designs = [any_design(edit rng), any_design(edit rng)]
+  panels = List.filled_by(copies.size, at => {
+    design = Panel { ..designs[copies[at].design], id: "{at}" }
+    handed = if copies[at].is_mirrored { mirrored(design, vec3(0.6, 0.0, 0.8)) } else { design }
+    moved(copies[at].placement.of(handed), vec3(70_000.0 * F64(at), 0.0, 0.0))
+  })
+
+  materials = Map<Text, Material>.of_pairs([
+    ("one face", Material { good_faces: 1, trim: 0.0 }),
+    ("two faces", Material { good_faces: 2, trim: 0.0 }),
+  ])
+  rows = rows_for(Model { materials, panels })
+  expect rows.flat_map(row => row.panels).sorted() == List.filled_by(panels.size, at => at)
+  for row in rows {
+    expect row.quantity == row.panels.size
+    for at in row.panels {
+      (panel, grain) = (panels[at], spatial(panels[at].grain))
+      (length, width) = (spread(panel, grain), spread(panel, spatial(panel.facing).cross(grain)))
+      expect row.material == panel.material
+      expect length - 0.15 <= row.length <= length + 1.25
+      expect width - 0.15 <= row.width <= width + 1.25
+
+      is_handed = panel.material == "one face"
+      for other in rows {
+        for partner in other.panels {
+          is_same_design = copies[at].design == copies[partner].design
+          is_pair =
+            is_same_design and is_handed and copies[at].is_mirrored != copies[partner].is_mirrored
+          expect (row.label == other.label) == (is_same_design and not is_pair)
+          expect (row.mirror_of == other.label) == is_pair
+        }
+      }
+    }
+  }
+}
+
+data Row {
+  label: Text,
+  quantity: Int,
+  material: Text,
+  length: F64,
+  width: F64,
+  mirror_of: Text,
+  panels: List<Int>,
+}
+
+// Reads back the list for a model whose ids are numbers.
+fn rows_for(cabinet: Model) -> List<Row> {
+  var rows = List<Row>()
+  with_tool(() => {
+    result = run_command("-", input: json.encode(cabinet))
+    expect result == CommandResult { stdout: result.stdout }
+    rows = csv.rows(result.stdout, ',')[1..].map(cells => Row {
+      label: cells[0],
+      quantity: whole(cells[1]),
+      material: cells[2],
+      length: F64(whole(cells[4])),
+      width: F64(whole(cells[5])),
+      mirror_of: cells[12],
+      panels: cells[13].split('|').map(id => whole(id.trim())),
+    })
+  })
+
+  rows
+}
+
+fn whole(text: Str) -> Int { text.to_int() else panic("it's a whole number") }
