@@ -68,6 +68,11 @@ test "a part that would be all trim is refused" {
     ..,
   }
 
+  expect blank_for(rectangle("a", 600.0, 3.0), [:shown, :hidden, :hidden, :hidden]) fails BadPanel {
+    problem: :all_trim,
+    ..,
+  }
+
   expect blank_for(rectangle("a", 600.0, 7.0), all_shown) == (594, 1)
 }
 

@@ -1,3 +1,4 @@
+import random
 import vectors { vec3 }
 import ./blank
 import ./edges { Finish }
@@ -47,6 +48,7 @@ test "a square joint, a gap and a groove need no bevel" (placement: Placement) {
     (leaning(600.0, 0.0), Finish.hidden),
     (leaning(601.0, 15.0), Finish.shown),
     (leaning(592.0, 15.0), Finish.hidden),
+    (leaning(599.0, -15.0), Finish.hidden),
   )
   expect edge_of([placement.of(shelf), placement.of(wall)], 0, 1) == (finish, [])
 }
@@ -217,4 +219,64 @@ test "a bevel is found though the middle of the edge meets a seam" (placement: P
 test "a bevel is found against a wall that meets a third of the edge's thickness" {
   (degrees, low, high) = each((-15.0, -200.0, -12.0), (15.0, -6.0, 200.0))
   expect edge_of([shelf, leaning_between(degrees, low, high)], 0, 1) == (:shown, [degrees])
+}
+
+test "a miter's partner may be up to half a millimeter thinner" {
+  (thickness, finish) = each((17.6, Finish.hidden), (17.4, Finish.shown))
+  expect edge_of([shelf, Panel { ..folded(30.0), thickness }], 0, 1) == (finish, [-15.0])
+}
+
+test "a wall that the edge doesn't run along gives it no bevel" {
+  // Seen from above, one end of the wall's face is a millimeter off the line of the edge.
+  skewed = turned(leaning(0.0, 15.0), vec3(0.0, 0.0, 1.0), each(-0.2, 0.2))
+  expect edge_of([shelf, moved(skewed, vec3(600.0, 0.0, 0.0))], 0, 1).1 == []
+}
+
+test "bevels are in order along their edge, and may be a millimeter long" {
+  far = moved(leaning(600.0, 30.0, 100.0), vec3(0.0, 200.0, 0.0))
+  expect edge_of([shelf, far, leaning(600.0, 15.0, 1.0)], 0, 1) == (:shown, [15.0, 30.0])
+}
+
+test "outlines make a miter only if they're within half a millimeter" {
+  expect edge_of([shelf, moved(folded(30.0), vec3(0.4, 0.0, 0.0))], 0, 1).1 == [-15.0]
+  expect edge_of([shelf, moved(folded(30.0), vec3(0.0, 0.0, 0.7))], 0, 1).1 == []
+}
+
+test "back faces that touch at a sharp inside corner are mitered" {
+  expect edge_of([from_behind(shelf), from_behind(folded(-120.0))], 0, 2) == (:hidden, [-60.0])
+}
+
+test "only a fixed panel that fills most of the notch takes a miter's place" {
+  post = block("post", vec3(600.0, 0.0, -18.0), vec3(618.0, 300.0, 0.0), 2)
+  third = each(
+    Panel { ..post, opens: true },
+    block("short post", vec3(600.0, 0.0, -18.0), vec3(618.0, 100.0, 0.0), 2),
+    moved(post, vec3(1.0, 0.0, 0.0)),
+    moved(shelf, vec3(0.0, 0.0, -18.0)),
+  )
+  expect edge_of([shelf, folded(-90.0), third], 0, 1).1 == [45.0]
+}
+
+// The wedge is on the shelf's edge 2, so the model can test a point in the model's own axes.
+test "a probe is in a bevel's wedge just where its points are" (seed: u32) {
+  var rng = random.new(seed)
+  flat = slab.lay_flat(shelf)
+  (front, back) = (40.0 * rng.float() - 10.0, 40.0 * rng.float() - 10.0)
+  bevel = Bevel { other: 1, joint: :butt, stretch: Stretch { from: 10.0, to: 30.0 }, front, back }
+  for _ in 0..20 {
+    ends = List.filled_by(2, _ => {
+      vec3(590.0 + 40.0 * rng.float(), 40.0 * rng.float(), 10.0 - 38.0 * rng.float())
+    })
+
+    length = (ends[1] - ends[0]).length()
+    line = Probe { start: ends[0], direction: (ends[1] - ends[0]) / length, length }
+    found = bevel.wedge_along(line, flat, flat.sides[1])
+    for step in 1..20 {
+      distance = length * F64(step) / 20.0
+      point = line.start + line.direction * distance
+      face = 600.0 + front + (back - front) * -point.z / 18.0
+      is_in_wedge = 600.0 <= point.x <= face and 10.0 <= point.y <= 30.0 and -18.0 <= point.z <= 0.0
+      expect (found is some(inside) and inside.from <= distance <= inside.to) == is_in_wedge
+    }
+  }
 }

@@ -53,6 +53,15 @@ test "a seam along the middle of an edge doesn't make it show" {
   expect end_against([below, above]) == :hidden
 }
 
+test "a millimeter that's left uncovered makes an edge show" {
+  expect end_against([upright(600.0, each((1.0, 300.0), (0.0, 299.0)), (-200.0, 200.0))]) == :shown
+  expect end_against([upright(600.0, (0.0, 300.0), each((-17.0, 200.0), (-200.0, -1.0)))]) == :shown
+
+  below = upright(600.0, (0.0, 300.0), (-200.0, -9.5))
+  above = upright(600.0, (0.0, 300.0), (-8.5, 200.0))
+  expect end_against([below, above]) == :shown
+}
+
 test "an edge shows through a notch in its neighbor" {
   notched = level("notched", [
     (600.0, 0.0),

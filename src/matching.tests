@@ -90,3 +90,12 @@ test "a corner partway along a straight edge is ignored, unless the finish chang
   expect are_identical(shelf, split)
   expect not are_identical(shelf, Panel { ..split, hidden_edges: [3] })
 }
+
+test "a corner partway along any side of a shaped part is ignored" {
+  corners: List<(F64, F64)> = [(0.0, 0.0), (600.0, 100.0), (400.0, 300.0), (0.0, 300.0)]
+  at = each(0..4)
+  (start, end) = (corners[at], corners[(at + 1) % 4])
+  var split = copy corners
+  split.insert(at + 1, ((start.0 + end.0) / 2.0, (start.1 + end.1) / 2.0))
+  expect are_identical(level("a", corners), level("b", split))
+}

@@ -64,6 +64,13 @@ test "a panel that can't be laid flat is refused" {
   var warped = copy shelf
   warped.outline[2][2] = 5.0
   expect problem_of(warped) == :not_flat
+
+  // Lifting one corner puts the four half as far apart, measured from the plane that fits them
+  // best.
+  warped.outline[2][2] = 1.1
+  expect problem_of(warped) == :not_flat
+  warped.outline[2][2] = 0.9
+  expect problem_of(warped) is none
   expect problem_of(Panel { ..shelf, facing: [1.0, 0.0, 0.1] }) == :unclear_facing
   expect problem_of(Panel { ..shelf, facing: [0.0, 0.0, 0.0] }) == :unclear_facing
   expect problem_of(Panel { ..shelf, grain: [0.1, 0.0, 1.0] }) == :unclear_grain
