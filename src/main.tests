@@ -5,7 +5,7 @@ import math { tau }
 import random
 import vectors { vec3 }
 import server/scenarios { CommandResult, run_command, write_file }
-import ./fixtures { Placement, level, mirrored, moved }
+import ./fixtures { Placement, block, level, mirrored, moved, rectangle, turned }
 import ./model { Material, Model, Panel }
 import ./slab { spatial }
 
@@ -70,6 +70,89 @@ test "a mistake in the model is named, and nothing is listed" with scenarios {
     expect run_changed(`"id"`, `"hull": [1], "id"`) == refusal(
       `"panels[0]": line 1: the name at column 67 isn't allowed here. Did you mean hull_edges?`
     )
+  })
+}
+
+fn run_on(panels: [Panel], arguments: Str = "-") -> CommandResult {
+  materials = Map<Text, Material>.of_pairs([("teak", Material { good_faces: 1, trim: 3.0 })])
+  run_command(arguments, input: json.encode(Model { materials, panels }))
+}
+
+test "a panel that can't be cut is named, with the reason" with scenarios {
+  with_tool(() => {
+    plain = rectangle("a", 600.0, 300.0)
+    var warped = copy plain
+    warped.outline[2][2] = 5.0
+    for (panel, reason) in [
+      (level("a", []), "its outline encloses no area, or crosses itself"),
+      (warped, "its corners aren't in one plane"),
+      (level("a", [(0.0, 0.0), (9.0, 0.0), (9.0, 0.0), (0.0, 9.0)]), "edge 2 has no length"),
+      (
+        level("a", [(0.0, 0.0), (9.0, 0.0), (0.0, 5.0), (5.0, 5.0)]),
+        "its outline crosses or touches itself",
+      ),
+      (Panel { ..plain, facing: [1.0, 0.0, 0.0] }, "facing has to point out of one of its faces"),
+      (Panel { ..plain, grain: [0.0, 0.0, 1.0] }, "grain has to run along its face"),
+      (Panel { ..plain, hull_edges: [5] }, "it has no edge 5"),
+      (rectangle("a", 600.0, 5.0), "its trim leaves no wood"),
+    ] {
+      expect run_on([rectangle("good", 90.0, 90.0), panel]) == refusal("panel \"a\": {reason}")
+    }
+  })
+}
+
+test "one sloping side makes a part shaped, whichever it is" with scenarios {
+  with_tool(() => {
+    for at in 0..4 {
+      for axis in 0..2 {
+        var panel = rectangle("a", 600.0, 300.0)
+        panel.outline[at][axis] = (panel.outline[at][axis] - 1.0).abs()
+        expect run_on([panel]).stdout.contains(",600,300,shaped,")
+      }
+    }
+  })
+}
+
+// A 12 mm wall whose face passes through x = 600 at a height of 0, and that runs between two ys.
+fn wall(id: Str, degrees: F64, from: F64, to: F64) -> Panel {
+  upright = block(id, vec3(0.0, from, -300.0), vec3(12.0, to, 300.0), 0)
+  moved(turned(upright, vec3(0.0, 1.0, 0.0), -degrees), vec3(600.0, 0.0, 0.0))
+}
+
+test "a bevel on half of a side is in both tables" with scenarios {
+  with_tool(() => {
+    split = level("a", [(0.0, 0.0), (600.0, 0.0), (600.0, 150.0), (600.0, 300.0), (0.0, 300.0)])
+    panels = [split, wall("upright", 0.0, 0.0, 150.0), wall("leaning", 15.0, 150.0, 300.0)]
+    expect run_on(panels).stdout.lines()[1]
+      == "P1,1,teak,18,602,294,600,300,rectangle,bottom top left,,right,,a"
+    expect run_on(panels, "- --edges").stdout.lines()[2..4].join("\n")
+      == "P1,a,2,600,0,600,150,hidden,no\nP1,a,3,600,150,600,300,hidden,yes"
+  })
+}
+
+test "each panel's bevel is placed from the start of its edge, as the model runs" with scenarios {
+  with_tool(() => {
+    counterclockwise = rectangle("a", 600.0, 300.0)
+    clockwise = Panel { ..counterclockwise, outline: counterclockwise.outline.reversed() }
+    for (panel, from, to, place) in [
+      (counterclockwise, 1.0, 300.0, "1 to 300"),
+      (counterclockwise, 0.0, 299.0, "0 to 299"),
+      (clockwise, 50.0, 200.0, "100 to 250"),
+    ] {
+      panels = [
+        panel,
+        Panel { ..moved(panel, vec3(0.0, 1000.0, 0.0)), id: "b" },
+        wall("w", 45.0, from, to),
+        wall("x", 45.0, from + 1000.0, to + 1000.0),
+      ]
+      expect run_on(panels).stderr
+        == [("a", "w"), ("b", "x")]
+          .map(((id, other)) => {
+            "cutlist: bevel: P1 \"{id}\" edge 2 butts against \"{other}\" at 45 degrees from square, "
+              + "from {place} mm along it, with the back face 18 mm longer\n"
+          })
+          .join("")
+    }
   })
 }
 

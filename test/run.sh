@@ -10,3 +10,11 @@ code=0
 "$PROGRAM" missing.json 2> error || code=$?
 test "$code" = 2
 grep -q 'no such file or folder' error
+
+# A list that can't be written isn't passed off as complete.
+if [ -w /dev/full ]; then
+  code=0
+  "$PROGRAM" empty.json > /dev/full 2> error || code=$?
+  test "$code" = 3
+  grep -q 'the list is incomplete' error
+fi
