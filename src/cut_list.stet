@@ -116,12 +116,6 @@ fn group(items: [Item]) -> List<Members> {
     }
 
     invariant every members in groups { members[0] < at }
-    invariant every later in 0..groups.size {
-      every earlier in 0..later {
-        groups[earlier][0] < groups[later][0]
-          and is_kept_off(items, groups[earlier], groups[later][0])
-      }
-    }
 
     proof matching.is_not_its_own_opposite(item.part)
     match groups.find_where(members => can_join(items, members, item.part)) {

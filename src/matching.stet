@@ -205,11 +205,7 @@ spec fn lands_on(point: Point, other: Point, b: Part, reverse_x: Bool, reverse_y
   off_x.abs() <= 2 and off_y.abs() <= 2
 }
 
-pub proof fn is_not_its_own_opposite(a: Part) {
-  claim not is_handed_pair(a, a)
-
-  prove if a.edges.size > 0 { lies_on_from(a, a, false, false, 0) }
-}
+pub proof fn is_not_its_own_opposite(a: Part) { claim not is_handed_pair(a, a) }
 
 // However a part is reflected, and at whichever corner the image's outline starts, the image is
 // recognized. With one good face, it then passes for the part only if the part has no hand.

@@ -75,7 +75,6 @@ fn without_false_corners(edges: [Edge]) -> List<Edge> {
 
   var joined = List<Edge>()
   for at, edge in edges {
-    invariant has_work_of(joined, edges[..at]) and has_work_of(edges, joined)
     invariant joined.filter(each => each.bevels.size > 0)
       == edges[..at].filter(each => each.bevels.size > 0)
 

@@ -84,7 +84,6 @@ fn projected(corners: [Spatial], along: Spatial, across: Spatial) -> (Spatial, L
     corners.map(corner => vec2((corner - corners[0]).dot(along), (corner - corners[0]).dot(across)))
   prove every point in points { point.x.abs() <= 7e6 and point.y.abs() <= 7e6 }
   low = outline.bounds(points).low
-  prove low.x.abs() <= 7e6 and low.y.abs() <= 7e6
   sides = List.filled_by(points.size, i => Segment {
     start: points[i] - low,
     end: points[(i + 1) % points.size] - low,

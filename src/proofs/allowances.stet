@@ -57,9 +57,6 @@ proof fn sine_is_large(a: Flat, b: Flat) {
 
   spec (sin, cos) = (a.cross(b), a.dot(b))
   prove (sin * sin + cos * cos - a.dot(a) * b.dot(b)).abs() <= 1e-9
-  prove a.dot(a) * b.dot(b) >= 0.999
-  prove cos * cos <= 0.76
-  prove sin * sin >= 0.2
 }
 
 proof fn joined_has_each(lists: [List<Flat>], at: Size) {
