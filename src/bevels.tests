@@ -229,7 +229,19 @@ test "a miter's partner may be up to half a millimeter thinner" {
 test "a wall that the edge doesn't run along gives it no bevel" {
   // Seen from above, one end of the wall's face is a millimeter off the line of the edge.
   skewed = turned(leaning(0.0, 15.0), vec3(0.0, 0.0, 1.0), each(-0.2, 0.2))
-  expect edge_of([shelf, moved(skewed, vec3(600.0, 0.0, 0.0))], 0, 1).1 == []
+  expect edge_of([shelf, moved(skewed, vec3(each(599.0, 600.0), 0.0, 0.0))], 0, 1).1 == []
+}
+
+test "the blank reaches the far end of a wall that's slightly out of line" {
+  // The bevel adds 4.8 mm, and one end of the wall is 0.4 mm farther away.
+  skewed = turned(leaning(0.0, 15.0), vec3(0.0, 0.0, 1.0), -0.08)
+  expect first_length([shelf, moved(skewed, vec3(600.0, 0.0, 0.0))]) == 606
+}
+
+test "a leaning wall as thin as a veneer still bevels and hides an edge" {
+  veneer = block("wall", vec3(0.0, 0.0, -300.0), vec3(0.4, 300.0, 300.0), 0)
+  wall = moved(turned(veneer, vec3(0.0, 1.0, 0.0), -15.0), vec3(600.0, 0.0, 0.0))
+  expect edge_of([shelf, wall], 0, 1) == (:hidden, [15.0])
 }
 
 test "bevels are in order along their edge, and may be a millimeter long" {
