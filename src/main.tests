@@ -190,6 +190,180 @@ test "bevels are flagged in the list, and described on standard error" with scen
   })
 }
 
+// A panel of teak, whose facing, grain and outline are written in JSON.
+fn teak(id: Str, thickness: Int, facing: Str, grain: Str, outline: Str) -> Text {
+  """
+    \{"id": "{id}", "material": "teak", "thickness": {thickness}, "facing": {facing},
+     "grain": {grain}, "outline": [{outline}]}
+    """
+}
+
+fn expect_joint(panels: [Str], rows: [Str], notes: [Str]) {
+  stderr = notes.map(note => "cutlist: bevel: {note}\n").join("")
+  with_tool(() => {
+    expect run_command("-", input: model_of(panels.join(", ")))
+      == CommandResult { ..listed(rows), stderr }
+  })
+}
+
+test "a top that's flush with a leaning front is square, and lipped all around" with scenarios {
+  expect_joint(
+    [
+      teak("front", 12, "[0,-1,-1]", "[1,0,0]", "[0,0,0], [500,0,0], [500,-300,300], [0,-300,300]"),
+      teak("top", 18, "[0,0,1]", "[1,0,0]", "[0,-300,318], [500,-300,318], [500,0,318], [0,0,318]"),
+    ],
+    [
+      "P1,1,teak,12,494,422,500,424.3,rectangle,bottom right left,,top,,front",
+      "P2,1,teak,18,494,294,500,300,rectangle,bottom right top left,,,,top",
+    ],
+    [
+      `P1 "front" edge 3 butts against "top" at 45 degrees from square, `
+        + "with the good face 12 mm longer",
+    ],
+  )
+}
+
+test "a top with its good face down is square over a thin, flared back" with scenarios {
+  expect_joint(
+    [
+      teak(
+        "top",
+        18,
+        "[0,0,-1]",
+        "[1,0,0]",
+        "[0,-300,400], [500,-300,400], [500,100,400], [0,100,400]",
+      ),
+      teak("back", 9, "[0,-4,-3]", "[1,0,0]", "[0,0,0], [500,0,0], [500,-300,400], [0,-300,400]"),
+    ],
+    [
+      "P1,1,teak,18,494,394,500,400,rectangle,bottom right top left,,,,top",
+      "P2,1,teak,9,494,497,500,500,rectangle,bottom right left,,top,,back",
+    ],
+    [
+      `P2 "back" edge 3 butts against "top" at 36.9 degrees from square, `
+        + "with the good face 6.7 mm longer",
+    ],
+  )
+}
+
+test "a corner cupboard's sides are square, and its front is beveled to both" with scenarios {
+  expect_joint(
+    [
+      teak("long side", 18, "[1,0,0]", "[0,0,1]", "[0,-18,0], [0,400,0], [0,400,600], [0,-18,600]"),
+      teak("short side", 18, "[0,1,0]", "[0,0,1]", "[0,0,0], [400,0,0], [400,0,600], [0,0,600]"),
+      teak("front", 12, "[1,1,0]", "[0,0,1]", "[400,0,0], [0,400,0], [0,400,600], [400,0,600]"),
+    ],
+    [
+      "P1,1,teak,18,594,412,600,418,rectangle,bottom right top left,,,,long side",
+      "P2,1,teak,18,594,397,600,400,rectangle,right top left,,,,short side",
+      "P3,1,teak,12,594,566,600,565.7,rectangle,right left,,bottom top,,front",
+    ],
+    [
+      `P3 "front" edge 2 butts against "long side" at 45 degrees from square, `
+        + "with the good face 12 mm longer",
+      `P3 "front" edge 4 butts against "short side" at 45 degrees from square, `
+        + "with the good face 12 mm longer",
+    ],
+  )
+}
+
+test "a top is square over a front that leans by 53 degrees" with scenarios {
+  expect_joint(
+    [
+      teak("front", 12, "[0,-3,-4]", "[1,0,0]", "[0,0,0], [500,0,0], [500,-400,300], [0,-400,300]"),
+      teak(
+        "top",
+        18,
+        "[0,0,1]",
+        "[1,0,0]",
+        "[0,-400,318], [500,-400,318], [500,-100,318], [0,-100,318]",
+      ),
+    ],
+    [
+      "P1,1,teak,12,494,497,500,500,rectangle,bottom right left,,top,,front",
+      "P2,1,teak,18,494,294,500,300,rectangle,bottom right top left,,,,top",
+    ],
+    [
+      `P1 "front" edge 3 butts against "top" at 53.1 degrees from square, `
+        + "with the good face 16 mm longer",
+    ],
+  )
+}
+
+test "a top that overhangs a leaning front a little is square" with scenarios {
+  expect_joint(
+    [
+      teak("front", 12, "[0,-1,-1]", "[1,0,0]", "[0,0,0], [500,0,0], [500,-300,300], [0,-300,300]"),
+      teak("top", 25, "[0,0,1]", "[1,0,0]", "[0,-305,325], [500,-305,325], [500,0,325], [0,0,325]"),
+    ],
+    [
+      "P1,1,teak,12,494,422,500,424.3,rectangle,bottom right left,,top,,front",
+      "P2,1,teak,25,494,299,500,305,rectangle,bottom right top left,,,,top",
+    ],
+    [
+      `P1 "front" edge 3 butts against "top" at 45 degrees from square, `
+        + "with the good face 12 mm longer",
+    ],
+  )
+}
+
+test "a shelf is beveled against a wall that meets only part of its thickness" with scenarios {
+  expect_joint(
+    [
+      teak("shelf", 18, "[0,0,1]", "[1,0,0]", "[0,0,0], [500,0,0], [500,300,0], [0,300,0]"),
+      teak(
+        "wall",
+        12,
+        "[0,4,3]",
+        "[1,0,0]",
+        "[0,150,-218], [500,150,-218], [500,-4.5,-12], [0,-4.5,-12]",
+      ),
+    ],
+    [
+      "P1,1,teak,18,494,311,500,300,rectangle,bottom right top left,,bottom,,shelf",
+      "P2,1,teak,12,494,252,500,257.5,rectangle,bottom right top left,,,,wall",
+    ],
+    [
+      `P1 "shelf" edge 1 butts against "wall" at 36.9 degrees from square, `
+        + "with the good face 13.5 mm longer",
+    ],
+  )
+}
+
+test "both slots of a slanted halving joint are beveled" with scenarios {
+  expect_joint(
+    [
+      teak(
+        "rib",
+        12,
+        "[0,-1,0]",
+        "[1,0,0]",
+        "[-200,0,0], [215,0,0], [215,0,200], [15,0,200], "
+          + "[15,0,100], [0,0,100], [0,0,200], [-200,0,200]",
+      ),
+      teak(
+        "rail",
+        12,
+        "[-4,3,0]",
+        "[3,4,0]",
+        "[-120,-160,200], [129,172,200], [129,172,0], [9,12,0], "
+          + "[9,12,100], [0,0,100], [0,0,0], [-120,-160,0]",
+      ),
+    ],
+    ["P1,2,teak,12,409,194,415,200,shaped,bottom right top left,,right left,,rib | rail"],
+    [
+      `P1 "rib" edge 4 butts against "rail" at 36.9 degrees from square, `
+        + "with the good face 9 mm longer",
+      `P1 "rib" edge 6 butts against "rail" at 36.9 degrees from square, `
+        + "with the back face 9 mm longer",
+      `P1 "rail" edge 4 butts against "rib" at 36.9 degrees from square, `
+        + "with the good face 9 mm longer",
+      `P1 "rail" edge 6 butts against "rib" at 36.9 degrees from square, `
+        + "with the back face 9 mm longer",
+    ],
+  )
+}
+
 test "--edges gives each edge as the model numbers it, seen from the good face" with scenarios {
   with_tool(() => {
     input =
