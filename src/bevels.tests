@@ -1,5 +1,5 @@
 import random
-import vectors { vec3 }
+import vectors { vec2, vec3 }
 import ./blank
 import ./edges { Finish }
 import ./fixtures { Placement, block, level, mirrored, moved, rectangle, turned }
@@ -291,4 +291,173 @@ test "a probe is in a bevel's wedge just where its points are" (seed: u32) {
       expect (found is some(inside) and inside.from <= distance <= inside.to) == is_in_wedge
     }
   }
+}
+
+type Millimeters = Int where 3 <= it <= 40
+type Eighths = Int where 0 <= it <= 8
+
+// A top and a front that make a corner along the y axis, with this angle between their inner faces.
+// A reach is how far a panel is drawn beyond the line where those faces meet.
+data Corner { degrees: F64, top: F64, front: F64 }
+
+// The reach at which an edge touches the other panel's inner face with its outer face alone.
+fn Corner.deepest(self, thickness: F64) -> F64 { thickness / @degrees.to_radians().tan() }
+
+// The reach at which a panel is flush with the outer face of one this thick that stops against it.
+fn Corner.flush_with(self, thickness: F64) -> F64 { thickness / @degrees.to_radians().sin() }
+
+// The top and then the front. Each has a reach for each 100 mm of the corner.
+fn Corner.panels(self, top_reaches: [F64], front_reaches: [F64]) -> List<Panel> {
+  [
+    mirrored(stepped("top", @top, top_reaches), vec3(0.0, 0.0, 1.0)),
+    turned(stepped("front", @front, front_reaches), vec3(0.0, 1.0, 0.0), -@degrees),
+  ]
+}
+
+// Its sides spread out toward its foot, so it's wider behind its edge than along it.
+fn stepped(id: Str, thickness: F64, reaches: [F64]) -> Panel {
+  var corners: List<(F64, F64)> = [(-900.0, -200.0)]
+  for bay, reach in reaches {
+    if reaches.get(bay - 1) != reach { corners.push((reach, 100.0 * F64(bay))) }
+    if reaches.get(bay + 1) != reach { corners.push((reach, 100.0 * F64(bay + 1))) }
+  }
+
+  corners.push((-900.0, 100.0 * F64(reaches.size) + 200.0))
+  Panel { ..level(id, corners), thickness }
+}
+
+// The ways to model two panels that make no difference to the joint.
+data Drawing { placement: Placement, is_behind: [Bool; 2], is_swapped: Bool }
+
+data Surveyed { slab: Slab, treatments: List<edges.Treatment> }
+
+// Gives `check` the first panel and then the second, whichever order they were modeled in.
+fn Drawing.survey(self, pair: [Panel], check: fn(Surveyed, Surveyed)) {
+  drawn = List.filled_by(2, at => {
+    @placement.of(if @is_behind[at] { from_behind(pair[at]) } else { pair[at] })
+  })
+
+  panels = if @is_swapped { drawn.reversed() } else { drawn }
+  slabs = panels.map(panel => slab.lay_flat(panel))
+  treatments = edges.survey(slabs)
+  found = List.filled_by(2, at => Surveyed { slab: slabs[at], treatments: treatments[at] })
+  if @is_swapped { check(found[1], found[0]) } else { check(found[0], found[1]) }
+}
+
+// This leaves out the sliver of a miter that's found where two sloping sides cross at their tips.
+fn Surveyed.bevels(self) -> List<Bevel> {
+  @treatments
+    .flat_map(edge => edge.bevels)
+    .filter(bevel => bevel.joint == :butt or bevel.stretch.length() > 5.0)
+}
+
+// Where a bevel is along the corner, and where its whole edge is, as ranges of y.
+data Span { bevel: Stretch, edge: Stretch }
+
+fn Surveyed.spans(self, drawing: Drawing) -> List<Span> {
+  ruler = drawing.placement.of(level("ruler", [(0.0, 0.0), (0.0, 1e4)])).outline
+  (zero, axis) = (slab.spatial(ruler[0]), (slab.spatial(ruler[1]) - slab.spatial(ruler[0])) / 1e4)
+  var spans = List<Span>()
+  for index, side in @slab.sides {
+    for bevel in @treatments[index].bevels {
+      ranges = [bevel.stretch, Stretch { from: 0.0, to: side.length() }].map(stretch => {
+        ends = [stretch.from, stretch.to].map(distance => {
+          (@slab.point_in_space(side.start + side.direction() * distance, 0.0) - zero).dot(axis)
+        })
+
+        Stretch { from: min(ends[0], ends[1]), to: max(ends[0], ends[1]) }
+      })
+
+      spans.push(Span { bevel: ranges[0], edge: ranges[1] })
+    }
+  }
+
+  spans
+}
+
+fn is_in_bay(stretch: Stretch, bay: Int) -> Bool {
+  stretch.from < 100.0 * F64(bay) + 50.0 < stretch.to
+}
+
+type Slant = Int where 1 <= it <= 84
+
+test "only the panel that stops at the other's face is beveled" (
+  slant: Slant,
+  top: Millimeters,
+  front: Millimeters,
+  depth: Eighths,
+  drawing: Drawing,
+) {
+  corner = Corner { degrees: 90.0 + each(-1.0, 1.0) * F64(slant), top: F64(top), front: F64(front) }
+  top_reach = corner.flush_with(corner.front) + each(0.0, 1.0, 5.0, 50.0)
+  front_reach = corner.deepest(corner.front) * F64(each(depth, 8)) / 8.0
+
+  // Outer corners that meet are a miter, as when a thick front pokes right through a thin top.
+  (cos, sin) = (corner.degrees.to_radians().cos(), corner.degrees.to_radians().sin())
+  front_corner = vec2(cos, sin) * front_reach + vec2(sin, -cos) * corner.front
+  if (front_corner - vec2(top_reach, corner.top)).length() < 0.55 { return }
+
+  // A wider top has one of the front's sloping sides under it too.
+  pair = corner.panels(List.filled(each(1, 3), top_reach), [front_reach])
+  drawing.survey(pair, (passing, stopping) => {
+    expect passing.treatments.all(edge => edge.finish == :shown)
+    expect passing.bevels().is_empty()
+    found = stopping.bevels()
+    expect found.map(bevel => (bevel.joint, bevel.angle(stopping.slab).abs().round()))
+      == [(Joint.butt, F64(slant))]
+    expect found[0].stretch.length().round() == 100.0
+  })
+}
+
+// Up to 8, a panel is drawn to touch the other's inner face. At 9 it runs well past the other.
+type Step = Int where 1 <= it <= 9
+type SharpAngle = Int where 6 <= it <= 60
+type Board = Int where 9 <= it <= 25
+
+fn Corner.reach(self, step: Step, thickness: F64, other: F64) -> F64 {
+  if step == 9 { return @deepest(thickness) + @flush_with(other) + 20.0 }
+  @deepest(thickness) * F64(step) / 8.0
+}
+
+test "no stretch of a joint is beveled on both panels, and no joint is left without" (
+  degrees: SharpAngle,
+  top: Board,
+  front: Board,
+  steps: [(Step, Step); 3],
+  drawing: Drawing,
+) {
+  corner = Corner { degrees: F64(degrees), top: F64(top), front: F64(each(front, top)) }
+  is_top_straight = each(false, true)
+  top_steps = steps.map(step => if is_top_straight { steps[0].0 } else { step.0 })
+  top_reaches = top_steps.map(step => corner.reach(step, corner.top, corner.front))
+  front_reaches = steps.map(step => corner.reach(step.1, corner.front, corner.top))
+  drawing.survey(corner.panels(top_reaches, front_reaches), (first, second) => {
+    (on_top, on_front) = (first.spans(drawing), second.spans(drawing))
+    for span in on_top {
+      expect on_front.all(other => {
+        min(span.bevel.to, other.bevel.to) - max(span.bevel.from, other.bevel.from) <= 0.5
+      })
+    }
+
+    for bay in 0..3 {
+      // The share of each panel's end that the other's face is opposite, if it stops there at all.
+      top_met = if top_steps[bay] == 9 {
+        0.0
+      } else {
+        front_reaches[bay] / corner.flush_with(corner.top)
+      }
+
+      front_met = if steps[bay].1 == 9 {
+        0.0
+      } else {
+        top_reaches[bay] / corner.flush_with(corner.front)
+      }
+
+      if top_met >= 1.0 { expect on_top.any(span => is_in_bay(span.bevel, bay)) }
+      if front_met >= 1.0 { expect on_front.any(span => is_in_bay(span.bevel, bay)) }
+      if max(top_met, front_met) > 0.3 {
+        expect (on_top + on_front).any(span => is_in_bay(span.edge, bay))
+      }
+    }
+  })
 }
