@@ -461,3 +461,14 @@ test "no stretch of a joint is beveled on both panels, and no joint is left with
     }
   })
 }
+
+test "a wall that meets a third of an edge bevels it, though it steps up at the edge's end" (
+  drawing: Drawing,
+) {
+  corner = Corner { degrees: 75.0, top: 18.0, front: 12.0 }
+  pair = corner.panels([0.0], [6.0, 50.0])
+  drawing.survey([moved(pair[0], vec3(0.0, each(0.0, 0.2), 0.0)), pair[1]], (top, wall) => {
+    expect top.bevels().map(bevel => bevel.stretch.length().round()) == [100.0]
+    expect wall.bevels().is_empty()
+  })
+}
