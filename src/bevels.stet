@@ -71,7 +71,8 @@ fn butting(slab: Slab, side: Segment, slabs: [Slab], other: Size) -> List<Bevel>
   // The face may stop short of the middle of the edge, or have a seam there.
   for fraction in [0.5, 0.25, 0.75] {
     just_inside = front + (back - front) * fraction + min(touch, target.thickness() / 2.0)
-    met = probe.beside(slab, side, just_inside, slab.thickness() * fraction).inside(target)
+    line = probe.beside(slab, side, just_inside, slab.thickness() * fraction)
+    met = line.inside(target).filter(stretch => stretch.length() > touch)
     if not met.is_empty() {
       return met.map(stretch => Bevel { other, joint: :butt, stretch, front, back })
     }
