@@ -1,14 +1,9 @@
 # Notes
 
 ## Open questions
-- **Does "allows for edge trim" make a blank smaller or larger?** It's read as lipping. The model
-  gives the finished size, so the trim's thickness comes off each edge that shows. A workshop that
-  wants spare wood to trim away sets the material's `trim` to 0 and passes `--margin`.
-- **Is a panel with no hand "mirrored"?** Two plain rectangles, port and starboard, match exactly
-  when both lie good face up with the grain pointing the same way. They're counted as identical.
-  Mirror images that would match only if one were turned end for end are kept apart.
-- **What does the model look like?** The spec names no format, so README.md defines one in JSON.
-  The hull isn't modeled: each panel lists the edges that meet it.
+- **Is a slanted panel that pokes too far into a flush top housed in it?** An edge that's drawn over
+  0.5 mm beyond a face doesn't stop at that face, so it gets no bevel. The top's edge may then be
+  beveled against it, since that's the same shape as a wall that meets part of an edge's thickness.
 
 ## Rules that must always hold
 1. Every panel in my model is counted once, and only once.
@@ -17,9 +12,12 @@
 4. A blank's length runs along the grain, even if turning the part would save wood.
 5. Panels share a line only if their material, thickness, shape and edges are the same.
 6. An edge that will show gets its trim.
-7. I'm told about a bevel, so that I don't cut that edge square.
+7. I'm told about every edge that needs a bevel, so that I don't cut it square.
+8. Two edges are never each said to butt against the other's panel along the same stretch of a joint.
 
 ## Other rules
+- Mirror images with no hand, such as two plain rectangles, are identical. Those that would match
+  only if one were turned end for end are kept apart.
 - Parts are measured to the nearest 0.1 mm, and blanks are then rounded up to whole millimeters.
 - A part joins the first line whose first panel it matches to within 0.2 mm, unless it has one good
   face and is the opposite hand of any panel there. The blank suits the largest on the line. Mirror
@@ -37,7 +35,10 @@
   comes off, and extra wood is squared off.
 - A bevel is found where an edge runs along another panel's face, 0.5 to 85 degrees from square.
   That face has to be opposite a quarter, a half or three quarters of the way through the edge. If
-  its panel doesn't touch the edge at all, the bevel may not be found.
+  its panel doesn't touch the edge at all, the bevel may not be found. If it's opposite the middle
+  anywhere along the edge, only those stretches are reported.
+- Which panel stops is decided for each stretch of a joint, so a straight edge is beveled just where
+  a stepped panel runs past it. Where a halving joint's slots overlap, only one is reported.
 - A miter is found where two panels overlap up to a shared outside corner, or where they touch along
   an inside corner and nothing fills the notch behind it. At a right angle, that touch has to be
   between their good faces. A miter halves the corner's angle. Other slanted joints between two

@@ -1,4 +1,5 @@
 // Finds the edges that can't be cut square, because they meet another panel at a slant.
+import ./butts { Butt }
 import ./outline { Segment }
 import ./probe { Probe, Stretch }
 import ./slab { Slab, Spatial, touch }
@@ -31,19 +32,42 @@ pub fn Bevel.angle(self, slab: Slab) -> F64 {
 pub fn Bevel.overhang(self) -> F64 { max(max(@front, @back), 0.0) }
 
 // Returns the bevels on one side of a slab, in order along it.
-pub fn find(slab: Slab, side: Segment, slabs: [Slab], neighbors: [Size]) -> List<Bevel> {
+pub fn find(at: Size, side: Segment, slabs: [Slab], neighbors: [Size]) -> List<Bevel> {
+  slab = slabs[at]
   var found = List<Bevel>()
   for other in neighbors {
     miters = mitered(slab, side, slabs, other).filter(miter => {
       miter.overhang() == 0.0 or not is_notch_filled(slab, side, miter, slabs, neighbors)
     })
 
-    found.append(if miters.is_empty() { butting(slab, side, slabs, other) } else { miters })
+    found.append(if miters.is_empty() { stopping(at, side, slabs, other) } else { miters })
   }
 
   found.retain(bevel => bevel.angle(slab).abs() >= least_angle and bevel.stretch.length() > touch)
   found.sort_by(bevel => bevel.stretch.from)
   found
+}
+
+// Where the side stops at another slab's face. At a sharp corner, a side that runs past the other
+// slab seems to butt against it too, since that slab's square edge is drawn poking into this one.
+fn stopping(at: Size, side: Segment, slabs: [Slab], other: Size) -> List<Bevel> {
+  var kept = List<Bevel>()
+  for bevel in butting(slabs[at], side, slabs, other) {
+    own = Butt { slab: slabs[at], side, stretch: bevel.stretch }
+    var stretches: List<Stretch> = [bevel.stretch]
+    for partner in slabs[other].sides {
+      // Most sides are elsewhere along the joint, so this saves looking for their bevels.
+      if own.beside(slabs[other], partner) is none { continue }
+      for opposite in butting(slabs[other], partner, slabs, at) {
+        rival = Butt { slab: slabs[other], side: partner, stretch: opposite.stretch }
+        stretches = probe.common(stretches, own.stops_despite(rival))
+      }
+    }
+
+    kept.append(stretches.map(stretch => Bevel { ..bevel, stretch }))
+  }
+
+  kept
 }
 
 // Where the side butts against one of another slab's faces. A model draws such an edge square, so

@@ -472,3 +472,78 @@ test "a wall that meets a third of an edge bevels it, though it steps up at the 
     expect wall.bevels().is_empty()
   })
 }
+
+type LargeEighths = Int where 5 <= it <= 8
+
+test "if neither panel runs right past, the one that falls farther short stops" (
+  degrees: SharpAngle,
+  top: Board,
+  front: Board,
+  depths: (LargeEighths, LargeEighths),
+  drawing: Drawing,
+) {
+  corner = Corner { degrees: F64(degrees), top: F64(top), front: F64(front) }
+  top_reach = corner.deepest(corner.top) * F64(depths.0) / 8.0
+  front_reach = corner.deepest(corner.front) * F64(depths.1) / 8.0
+  top_short = corner.flush_with(corner.front) - top_reach
+  front_short = corner.flush_with(corner.top) - front_reach
+  is_contested = top_reach > 0.3 * corner.flush_with(corner.front)
+    and front_reach > 0.3 * corner.flush_with(corner.top)
+  if not is_contested or (top_short - front_short).abs() < 0.2 { return }
+
+  drawing.survey(corner.panels([top_reach], [front_reach]), (first, second) => {
+    expect (first.bevels().size, second.bevels().size)
+      == if top_short > front_short { (1, 0) } else { (0, 1) }
+  })
+}
+
+test "in a tie, the panel whose id sorts first stops" (degrees: SharpAngle, drawing: Drawing) {
+  corner = Corner { degrees: F64(degrees), top: 18.0, front: 18.0 }
+  reach = corner.deepest(18.0)
+  pair = corner.panels(List.filled(each(1, 3), reach), [reach])
+  (id, counts) = each(("counter", (1, 0)), ("top", (0, 1)))
+  drawing.survey([Panel { ..pair[0], id }, pair[1]], (top, front) => {
+    expect (top.bevels().size, front.bevels().size) == counts
+  })
+}
+
+test "a straight edge is beveled just where the other panel steps up past it" (drawing: Drawing) {
+  corner = Corner { degrees: 45.0, top: 18.0, front: 12.0 }
+  pair = corner.panels(List.filled(3, corner.flush_with(12.0)), [12.0, 80.0, 12.0])
+  drawing.survey(pair, (top, front) => {
+    (on_top, on_front) = (top.spans(drawing), front.spans(drawing))
+    expect on_top.map(span => (span.bevel.from.round(), span.bevel.to.round())) == [(100.0, 200.0)]
+    expect on_front.map(span => (span.bevel.from.round(), span.bevel.to.round())).sorted()
+      == [(0.0, 100.0), (200.0, 300.0)]
+  })
+}
+
+test "slots that are cut past halfway are both beveled, but not level with each other" (
+  drawing: Drawing,
+) {
+  // The slots are as wide as the other panel at this slant, and overlap from y = 90 to 110.
+  slotted = Panel {
+    ..level("rib", [
+      (-200.0, 0.0),
+      (0.0, 0.0),
+      (0.0, 110.0),
+      (24.0, 110.0),
+      (24.0, 0.0),
+      (200.0, 0.0),
+      (200.0, 200.0),
+      (-200.0, 200.0),
+    ]),
+    thickness: 12.0,
+  }
+
+  rib = moved(mirrored(slotted, vec3(0.0, 0.0, 1.0)), vec3(12.0, 0.0, 0.0))
+  flipped = moved(mirrored(slotted, vec3(0.0, 1.0, 0.0)), vec3(12.0, 200.0, 0.0))
+  rail = Panel { ..turned(flipped, vec3(0.0, 1.0, 0.0), -30.0), id: "rail" }
+  drawing.survey([rib, rail], (first, second) => {
+    (on_rib, on_rail) = (first.spans(drawing), second.spans(drawing))
+    expect (on_rib.size, on_rail.size) == (2, 2)
+    expect on_rib.all(span => span.bevel.from < 0.5 and span.bevel.to > 89.5)
+    expect on_rail.all(span => span.bevel.from < 110.5 and span.bevel.to > 199.5)
+    expect on_rib.all(span => on_rail.all(other => span.bevel.to - other.bevel.from <= 0.5))
+  })
+}

@@ -22,7 +22,7 @@ pub fn survey(slabs: [Slab]) -> List<List<Treatment>> {
   neighbors = find_neighbors(slabs)
 
   // Bevels come first, since the wood that they add can hide another panel's edge.
-  found = List.filled_by(slabs.size, at => bevels_of(slabs[at], slabs, neighbors[at]))
+  found = List.filled_by(slabs.size, at => bevels_of(at, slabs, neighbors[at]))
   assembly = Assembly { slabs, neighbors, bevels: found }
   List.filled_by(slabs.size, at => {
     List.filled_by(slabs[at].sides.size, index => {
@@ -51,12 +51,13 @@ fn is_on_hull(slab: Slab, index: Size) -> Bool {
 }
 
 // An edge that meets the hull takes its shape and its angle from the boat.
-fn bevels_of(slab: Slab, slabs: [Slab], neighbors: [Size]) -> List<List<Bevel>> {
+fn bevels_of(at: Size, slabs: [Slab], neighbors: [Size]) -> List<List<Bevel>> {
+  slab = slabs[at]
   List.filled_by(slab.sides.size, index => {
     if is_on_hull(slab, index) {
       List<Bevel>()
     } else {
-      bevels.find(slab, slab.sides[index], slabs, neighbors)
+      bevels.find(at, slab.sides[index], slabs, neighbors)
     }
   })
 }

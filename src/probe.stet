@@ -15,6 +15,11 @@ pub fn Stretch.overlap(self, other: Stretch) -> Stretch? {
   if common.length() > 0.0 { common } else { none }
 }
 
+// The parts that are in both lists.
+pub fn common(first: [Stretch], second: [Stretch]) -> List<Stretch> {
+  first.flat_map(stretch => second.filter_map(other => stretch.overlap(other)))
+}
+
 // The part of this stretch where `value + rate * distance` isn't negative.
 pub fn Stretch.where_positive(self, value: F64, rate: F64) -> Stretch? {
   if rate == 0.0 {
