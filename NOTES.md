@@ -39,6 +39,8 @@
   anywhere along the edge, only those stretches are reported.
 - Which panel stops is decided for each stretch of a joint, so a straight edge is beveled just where
   a stepped panel runs past it. Where a halving joint's slots overlap, only one is reported.
+- An edge that butts against a panel at that panel's hull edge keeps its bevel, unless it runs right
+  past to the outer face.
 - A miter is found where two panels overlap up to a shared outside corner, or where they touch along
   an inside corner and nothing fills the notch behind it. At a right angle, that touch has to be
   between their good faces. A miter halves the corner's angle. Other slanted joints between two

@@ -55,12 +55,13 @@ fn stopping(at: Size, side: Segment, slabs: [Slab], other: Size) -> List<Bevel> 
   for bevel in butting(slabs[at], side, slabs, other) {
     own = Butt { slab: slabs[at], side, stretch: bevel.stretch }
     var stretches: List<Stretch> = [bevel.stretch]
-    for partner in slabs[other].sides {
+    for index, partner in slabs[other].sides {
       // Most sides are elsewhere along the joint, so this saves looking for their bevels.
       if own.beside(slabs[other], partner) is none { continue }
       for opposite in butting(slabs[other], partner, slabs, at) {
         rival = Butt { slab: slabs[other], side: partner, stretch: opposite.stretch }
-        stretches = probe.common(stretches, own.stops_despite(rival))
+        stretches =
+          probe.common(stretches, own.stops_despite(rival, slabs[other].is_on_hull(index)))
       }
     }
 

@@ -547,3 +547,12 @@ test "slots that are cut past halfway are both beveled, but not level with each 
     expect on_rib.all(span => on_rail.all(other => span.bevel.to - other.bevel.from <= 0.5))
   })
 }
+
+test "a hull edge takes away a bevel only from a panel that runs right past" (drawing: Drawing) {
+  corner = Corner { degrees: 45.0, top: 18.0, front: 12.0 }
+  (top_reach, count) = each((corner.flush_with(12.0), 0), (12.0, 1))
+  pair = corner.panels([top_reach], [12.0])
+  drawing.survey([pair[0], Panel { ..pair[1], hull_edges: [2] }], (top, front) => {
+    expect (top.bevels().size, front.bevels().size) == (count, 0)
+  })
+}

@@ -28,11 +28,14 @@ pub proof fn exactly_one_runs_past(first: Contender, second: Contender) {
 
 // The parts of this butt that still stop at the rival's slab. Both slabs ask this, so each has to
 // get the same two overruns.
-pub fn Butt.stops_despite(self, rival: Butt) -> List<Stretch> {
+pub fn Butt.stops_despite(self, rival: Butt, is_rival_on_hull: Bool) -> List<Stretch> {
   shared = @beside(rival.slab, rival.line()) else return [@stretch]
   theirs = rival.beside(@slab, @line()) else return [@stretch]
   own = @contender(shared, rival.slab)
   if not own.runs_past(rival.contender(theirs, @slab)) { return [@stretch] }
+
+  // A hull edge's bevel isn't reported, so in any doubt this one has to be.
+  if is_rival_on_hull and own.overrun < -touch { return [@stretch] }
 
   // To either side of the rival's edge, its slab may step up and run past this one. Wood that
   // reaches no farther than that edge, as a sloping side's does, is no reason for a bevel.

@@ -46,15 +46,11 @@ pub spec fn keeps_marks(slab: Slab, treatments: [Treatment]) -> Bool {
   }
 }
 
-fn is_on_hull(slab: Slab, index: Size) -> Bool {
-  slab.panel.hull_edges.has(slab.edge_number(index))
-}
-
 // An edge that meets the hull takes its shape and its angle from the boat.
 fn bevels_of(at: Size, slabs: [Slab], neighbors: [Size]) -> List<List<Bevel>> {
   slab = slabs[at]
   List.filled_by(slab.sides.size, index => {
-    if is_on_hull(slab, index) {
+    if slab.is_on_hull(index) {
       List<Bevel>()
     } else {
       bevels.find(at, slab.sides[index], slabs, neighbors)
@@ -64,7 +60,7 @@ fn bevels_of(at: Size, slabs: [Slab], neighbors: [Size]) -> List<List<Bevel>> {
 
 fn Assembly.finish_of(self, at: Size, index: Size) -> Finish {
   slab = @slabs[at]
-  if is_on_hull(slab, index) { return :hull }
+  if slab.is_on_hull(index) { return :hull }
   if slab.panel.hidden_edges.has(slab.edge_number(index)) { return :hidden }
   if not slab.panel.opens and @is_covered(at, index) { :hidden } else { :shown }
 }

@@ -205,6 +205,8 @@ pub fn Slab.edge_number(self, index: Int) -> Int {
   if @is_reversed { @sides.size - index } else { index + 1 }
 }
 
+pub fn Slab.is_on_hull(self, index: Size) -> Bool { @panel.hull_edges.has(@edge_number(index)) }
+
 // The positions in `sides` of the model's edges 1, 2, 3 and so on.
 pub fn Slab.sides_in_model_order(self) -> List<Size> {
   List.filled_by(@sides.size, at => if @is_reversed { @sides.size - 1 - at } else { at })
