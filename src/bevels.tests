@@ -508,8 +508,9 @@ test "in a tie, the panel whose id sorts first stops" (degrees: SharpAngle, draw
 }
 
 test "a straight edge is beveled just where the other panel steps up past it" (drawing: Drawing) {
-  corner = Corner { degrees: 45.0, top: 18.0, front: 12.0 }
-  pair = corner.panels(List.filled(3, corner.flush_with(12.0)), [12.0, 80.0, 12.0])
+  corner = Corner { degrees: each(45.0, 35.0), top: 18.0, front: 12.0 }
+  stop = corner.deepest(12.0)
+  pair = corner.panels(List.filled(3, corner.flush_with(12.0)), [stop, 80.0, stop])
   drawing.survey(pair, (top, front) => {
     (on_top, on_front) = (top.spans(drawing), front.spans(drawing))
     expect on_top.map(span => (span.bevel.from.round(), span.bevel.to.round())) == [(100.0, 200.0)]
@@ -536,8 +537,10 @@ test "slots that are cut past halfway are both beveled, but not level with each 
     thickness: 12.0,
   }
 
-  rib = moved(mirrored(slotted, vec3(0.0, 0.0, 1.0)), vec3(12.0, 0.0, 0.0))
-  flipped = moved(mirrored(slotted, vec3(0.0, 1.0, 0.0)), vec3(12.0, 200.0, 0.0))
+  // At 15, the slots' sides poke into each other where they overlap.
+  reach = each(12.0, 15.0)
+  rib = moved(mirrored(slotted, vec3(0.0, 0.0, 1.0)), vec3(reach, 0.0, 0.0))
+  flipped = moved(mirrored(slotted, vec3(0.0, 1.0, 0.0)), vec3(reach, 200.0, 0.0))
   rail = Panel { ..turned(flipped, vec3(0.0, 1.0, 0.0), -30.0), id: "rail" }
   drawing.survey([rib, rail], (first, second) => {
     (on_rib, on_rail) = (first.spans(drawing), second.spans(drawing))
