@@ -32,15 +32,15 @@ pub fn Bevel.angle(self, slab: Slab) -> F64 {
 pub fn Bevel.overhang(self) -> F64 { max(max(@front, @back), 0.0) }
 
 // Returns the bevels on one side of a slab, in order along it.
-pub fn find(at: Size, side: Segment, slabs: [Slab], neighbors: [Size]) -> List<Bevel> {
-  slab = slabs[at]
+pub fn find(at: Size, index: Size, slabs: [Slab], neighbors: [Size]) -> List<Bevel> {
+  (slab, side) = (slabs[at], slabs[at].sides[index])
   var found = List<Bevel>()
   for other in neighbors {
     miters = mitered(slab, side, slabs, other).filter(miter => {
       miter.overhang() == 0.0 or not is_notch_filled(slab, side, miter, slabs, neighbors)
     })
 
-    found.append(if miters.is_empty() { stopping(at, side, slabs, other) } else { miters })
+    found.append(if miters.is_empty() { stopping(at, index, slabs, other) } else { miters })
   }
 
   found.retain(bevel => bevel.angle(slab).abs() >= least_angle and bevel.stretch.length() > touch)
@@ -50,25 +50,21 @@ pub fn find(at: Size, side: Segment, slabs: [Slab], neighbors: [Size]) -> List<B
 
 // Where the side stops at another slab's face. At a sharp corner, a side that runs past the other
 // slab seems to butt against it too, since that slab's square edge is drawn poking into this one.
-fn stopping(at: Size, side: Segment, slabs: [Slab], other: Size) -> List<Bevel> {
-  var kept = List<Bevel>()
-  for bevel in butting(slabs[at], side, slabs, other) {
-    own = Butt { slab: slabs[at], side, stretch: bevel.stretch }
-    var stretches: List<Stretch> = [bevel.stretch]
-    for index, partner in slabs[other].sides {
-      // Most sides are elsewhere along the joint, so this saves looking for their bevels.
-      if own.beside(slabs[other], partner) is none { continue }
-      for opposite in butting(slabs[other], partner, slabs, at) {
-        rival = Butt { slab: slabs[other], side: partner, stretch: opposite.stretch }
-        stretches =
-          probe.common(stretches, own.stops_despite(rival, slabs[other].is_on_hull(index)))
-      }
-    }
+fn stopping(at: Size, index: Size, slabs: [Slab], other: Size) -> List<Bevel> {
+  found = butting(slabs[at], slabs[at].sides[index], slabs, other)
+  if found.is_empty() { return [] }
 
-    kept.append(stretches.map(stretch => Bevel { ..bevel, stretch }))
+  var rivals = List<Butt>()
+  for position, partner in slabs[other].sides {
+    for bevel in butting(slabs[other], partner, slabs, at) {
+      rivals.push(butts.of(slabs[other], position, bevel.stretch))
+    }
   }
 
-  kept
+  found.flat_map(bevel => {
+    kept = butts.of(slabs[at], index, bevel.stretch).stops_despite(rivals)
+    kept.map(stretch => Bevel { ..bevel, stretch })
+  })
 }
 
 // Where the side butts against one of another slab's faces. A model draws such an edge square, so

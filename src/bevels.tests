@@ -559,3 +559,30 @@ test "a hull edge takes away a bevel only from a panel that runs right past" (dr
     expect (top.bevels().size, front.bevels().size) == (count, 0)
   })
 }
+
+test "a top is square where a split edge is over only the front's sloping side" (drawing: Drawing) {
+  corner = Corner { degrees: 45.0, top: 18.0, front: 12.0 }
+  flush = corner.flush_with(12.0)
+  pair = corner.panels([flush, flush], [12.0])
+  var top = copy pair[0]
+  top.outline.insert(2, [flush, 100.0, 0.0])  // This is level with the end of the front's edge.
+  drawing.survey([top, pair[1]], (passing, stopping) => {
+    expect (passing.bevels().size, stopping.bevels().size) == (0, 1)
+  })
+}
+
+test "one panel is still beveled if both are within half a millimeter of running past" (
+  drawing: Drawing,
+) {
+  corner = Corner { degrees: 7.0, top: 6.0, front: 6.0 }
+  reach = corner.deepest(6.0)
+  var pair = corner.panels([reach, reach], [reach, reach])
+  for edit panel in pair {
+    middle = slab.spatial(panel.outline[1]).mix(slab.spatial(panel.outline[2]), 0.5)
+    panel.outline.insert(2, fixtures.triple(middle))
+  }
+
+  drawing.survey(pair, (top, front) => {
+    expect (top.bevels().size, front.bevels().size) == (0, 2)
+  })
+}

@@ -4,7 +4,11 @@ import ./probe { Probe, Stretch }
 import ./slab { Slab, Spatial, touch }
 
 // A stretch of one of a slab's sides, which lies along the other slab's face.
-pub data Butt { slab: read Slab, side: Segment, stretch: Stretch }
+pub data Butt { slab: read Slab, side: Segment, stretch: Stretch, is_on_hull: Bool }
+
+pub fn of(slab: Slab, index: Size, stretch: Stretch) -> Butt {
+  Butt { slab, side: slab.sides[index], stretch, is_on_hull: slab.is_on_hull(index) }
+}
 
 // `overrun` is how many millimeters a panel runs on beyond the other's far face. It's negative if
 // the panel falls short of that.
@@ -26,39 +30,62 @@ pub proof fn exactly_one_runs_past(first: Contender, second: Contender) {
   claim first.runs_past(second) != second.runs_past(first)
 }
 
-// The parts of this butt that still stop at the rival's slab. Both slabs ask this, so each has to
-// get the same two overruns.
-pub fn Butt.stops_despite(self, rival: Butt, is_rival_on_hull: Bool) -> List<Stretch> {
-  shared = @beside(rival.slab, rival.line()) else return [@stretch]
-  theirs = rival.beside(@slab, @line()) else return [@stretch]
-  own = @contender(shared, rival.slab)
-  if not own.runs_past(rival.contender(theirs, @slab)) { return [@stretch] }
+// The parts of this butt that still stop at the other slab, given that slab's butts against this.
+pub fn Butt.stops_despite(self, rivals: [Butt]) -> List<Stretch> {
+  var kept: List<Stretch> = [@stretch], is_contested = false
+  for rival in rivals {
+    shared = @shared_with(rival) else continue
+    theirs = rival.shared_with(self) else continue
+    kept = probe.common(kept, @left_by(rival, shared, theirs))
+    is_contested = true
+  }
+
+  // The other slab stops elsewhere along the joint, and this side may be over just its shoulder.
+  is_over_shoulder = not is_contested and rivals.any(rival => {
+    @runs_right_past(rival.slab) and @overtaken_by(rival, rival.stretch).is_empty()
+  })
+
+  if is_over_shoulder { [] } else { kept }
+}
+
+// `shared` and `theirs` are one stretch of the joint, on this side and on the rival's. Both slabs
+// ask this, so each has to get the same two overruns.
+fn Butt.left_by(self, rival: Butt, shared: Stretch, theirs: Stretch) -> List<Stretch> {
+  if not @contender(shared, rival.slab).runs_past(rival.contender(theirs, @slab)) {
+    return [@stretch]
+  }
 
   // A hull edge's bevel isn't reported, so in any doubt this one has to be.
-  if is_rival_on_hull and own.overrun < -touch { return [@stretch] }
+  if rival.is_on_hull and not @runs_right_past(rival.slab) { return [@stretch] }
 
-  // To either side of the rival's edge, its slab may step up and run past this one. Wood that
-  // reaches no farther than that edge, as a sloping side's does, is no reason for a bevel.
-  beyond = rival.slab.point_in_space(
-    rival.middle_of(theirs) + rival.side.outward() * touch,
-    rival.slab.thickness() / 2.0,
-  )
-
-  direction = @slab.direction_in_space(@side.direction())
-  start = beyond - direction * @distance_to(beyond)
-  probe.common(Probe { start, direction, length: @side.length() }.inside(rival.slab), [
+  probe.common(@overtaken_by(rival, theirs), [
     Stretch { from: @stretch.from, to: shared.from },
     Stretch { from: shared.to, to: @stretch.to },
   ])
 }
 
-// The part of this butt that's level with a line on another slab, along the joint.
-pub fn Butt.beside(self, other: Slab, line: Segment) -> Stretch? {
-  a = @distance_to(other.point_in_space(line.start, 0.0))
-  b = @distance_to(other.point_in_space(line.end, 0.0))
+// Where the rival's slab reaches farther than it does along `level`, as it does if it steps up.
+// Wood that reaches no farther, such as a sloping side's, is no reason for a bevel.
+fn Butt.overtaken_by(self, rival: Butt, level: Stretch) -> List<Stretch> {
+  beyond = rival.slab.point_in_space(
+    rival.middle_of(level) + rival.side.outward() * touch,
+    rival.slab.thickness() / 2.0,
+  )
+
+  direction = @slab.direction_in_space(@side.direction())
+  start = beyond - direction * @distance_to(beyond)
+  probe.common(Probe { start, direction, length: @side.length() }.inside(rival.slab), [@stretch])
+}
+
+// The part of this butt that's level with the rival, along the joint.
+fn Butt.shared_with(self, rival: Butt) -> Stretch? {
+  a = @distance_to(rival.slab.point_in_space(rival.at(rival.stretch.from), 0.0))
+  b = @distance_to(rival.slab.point_in_space(rival.at(rival.stretch.to), 0.0))
   shared = try @stretch.overlap(Stretch { from: min(a, b), to: max(a, b) })
   if shared.length() > touch { shared } else { none }
 }
+
+fn Butt.runs_right_past(self, other: Slab) -> Bool { @contender(@stretch, other).overrun >= -touch }
 
 fn Butt.contender(self, shared: Stretch, other: Slab) -> Contender {
   is_from_front = other.local(@slab.direction_in_space(@side.outward())).z > 0.0
@@ -70,8 +97,6 @@ fn Butt.contender(self, shared: Stretch, other: Slab) -> Contender {
   sine = @slab.facing.cross(other.facing).length()
   Contender { id: @slab.panel.id, overrun: max(beyond[0], beyond[1]) / sine }
 }
-
-fn Butt.line(self) -> Segment { Segment { start: @at(@stretch.from), end: @at(@stretch.to) } }
 
 fn Butt.middle_of(self, stretch: Stretch) -> Flat { @at((stretch.from + stretch.to) / 2.0) }
 

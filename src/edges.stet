@@ -50,11 +50,7 @@ pub spec fn keeps_marks(slab: Slab, treatments: [Treatment]) -> Bool {
 fn bevels_of(at: Size, slabs: [Slab], neighbors: [Size]) -> List<List<Bevel>> {
   slab = slabs[at]
   List.filled_by(slab.sides.size, index => {
-    if slab.is_on_hull(index) {
-      List<Bevel>()
-    } else {
-      bevels.find(at, slab.sides[index], slabs, neighbors)
-    }
+    if slab.is_on_hull(index) { List<Bevel>() } else { bevels.find(at, index, slabs, neighbors) }
   })
 }
 
