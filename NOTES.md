@@ -39,6 +39,8 @@
   anywhere along the edge, only those stretches are reported.
 - Which panel stops is decided for each stretch of a joint, so a straight edge is beveled just where
   a stepped panel runs past it. Where a halving joint's slots overlap, only one is reported.
+- Where two edges each seem to butt against the other's panel, one that's a seam counts as running
+  past. A seam is an edge that another fixed panel carries on from, in the same plane.
 - An edge that butts against a panel at that panel's hull edge keeps its bevel, unless it runs right
   past to the outer face.
 - A miter is found where two panels overlap up to a shared outside corner, or where they touch along

@@ -32,15 +32,17 @@ pub fn Bevel.angle(self, slab: Slab) -> F64 {
 pub fn Bevel.overhang(self) -> F64 { max(max(@front, @back), 0.0) }
 
 // Returns the bevels on one side of a slab, in order along it.
-pub fn find(at: Size, index: Size, slabs: [Slab], neighbors: [Size]) -> List<Bevel> {
+pub fn find(at: Size, index: Size, slabs: [Slab], neighbors: [List<Size>]) -> List<Bevel> {
   (slab, side) = (slabs[at], slabs[at].sides[index])
   var found = List<Bevel>()
-  for other in neighbors {
+  for other in neighbors[at] {
     miters = mitered(slab, side, slabs, other).filter(miter => {
-      miter.overhang() == 0.0 or not is_notch_filled(slab, side, miter, slabs, neighbors)
+      miter.overhang() == 0.0 or not is_notch_filled(slab, side, miter, slabs, neighbors[at])
     })
 
-    found.append(if miters.is_empty() { stopping(at, index, slabs, other) } else { miters })
+    found.append(
+      if miters.is_empty() { stopping(at, index, slabs, neighbors, other) } else { miters }
+    )
   }
 
   found.retain(bevel => bevel.angle(slab).abs() >= least_angle and bevel.stretch.length() > touch)
@@ -50,19 +52,27 @@ pub fn find(at: Size, index: Size, slabs: [Slab], neighbors: [Size]) -> List<Bev
 
 // Where the side stops at another slab's face. At a sharp corner, a side that runs past the other
 // slab seems to butt against it too, since that slab's square edge is drawn poking into this one.
-fn stopping(at: Size, index: Size, slabs: [Slab], other: Size) -> List<Bevel> {
+fn stopping(
+  at: Size,
+  index: Size,
+  slabs: [Slab],
+  neighbors: [List<Size>],
+  other: Size,
+) -> List<Bevel> {
   found = butting(slabs[at], slabs[at].sides[index], slabs, other)
   if found.is_empty() { return [] }
 
   var rivals = List<Butt>()
   for position, partner in slabs[other].sides {
     for bevel in butting(slabs[other], partner, slabs, at) {
-      rivals.push(butts.of(slabs[other], position, bevel.stretch))
+      rivals.push(butts.of(slabs[other], position, bevel.stretch, slabs, neighbors[other]))
     }
   }
 
+  if rivals.is_empty() { return found }
+
   found.flat_map(bevel => {
-    kept = butts.of(slabs[at], index, bevel.stretch).stops_despite(rivals)
+    kept = butts.of(slabs[at], index, bevel.stretch, slabs, neighbors[at]).stops_despite(rivals)
     kept.map(stretch => Bevel { ..bevel, stretch })
   })
 }
@@ -179,10 +189,7 @@ fn is_notch_filled(
   neighbors.any(third => {
     third != miter.other
       and not slabs[third].panel.opens
-      and line.inside(slabs[third]).any(wood => {
-        wood.overlap(miter.stretch) is some(filled)
-          and filled.length() > miter.stretch.length() / 2.0
-      })
+      and line.is_inside_for_most_of(miter.stretch, slabs[third])
   })
 }
 

@@ -586,3 +586,28 @@ test "one panel is still beveled if both are within half a millimeter of running
     expect (top.bevels().size, front.bevels().size) == (0, 2)
   })
 }
+
+test "a shelf stops at a wall that has a seam behind it" (placement: Placement) {
+  degrees = each(-60.0, 60.0)
+  (below, above) = (leaning_between(degrees, -200.0, -9.0), leaning_between(degrees, -9.0, 200.0))
+  panels = [shelf, below, above].map(panel => placement.of(panel))
+  expect edge_of(panels, 0, 1) == (:hidden, [degrees, degrees])
+  wall = each(1, 2)
+  for index in 0..4 { expect edge_of(panels, wall, index).1 == [] }
+}
+
+test "neither a door nor a panel at another angle carries a front on past its top" (
+  placement: Placement,
+) {
+  corner = Corner { degrees: 45.0, top: 18.0, front: 12.0 }
+  pair = corner.panels([corner.flush_with(12.0)], [12.0])
+  above = Panel { ..moved(rectangle("door", 200.0, 100.0), vec3(12.0, 0.0, 0.0)), thickness: 12.0 }
+  third = each(
+    Panel { ..turned(above, vec3(0.0, 1.0, 0.0), -45.0), opens: true },
+    block("post", vec3(0.0, 0.0, 2.0), vec3(30.0, 100.0, 200.0), 0),
+  )
+  panels = (pair + [third]).map(panel => placement.of(panel))
+  treatments = edges.survey(panels.map(panel => slab.lay_flat(panel)))
+  expect treatments[0].flat_map(edge => edge.bevels).all(bevel => bevel.other == 2)
+  expect treatments[1].flat_map(edge => edge.bevels).any(bevel => bevel.other == 0)
+}

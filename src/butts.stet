@@ -1,13 +1,30 @@
 // Decides which of two slabs stops, where each has a side that seems to butt against the other.
-import ./outline { Flat, Segment }
+import ./outline { Flat, Segment, negligible }
 import ./probe { Probe, Stretch }
 import ./slab { Slab, Spatial, touch }
 
 // A stretch of one of a slab's sides, which lies along the other slab's face.
-pub data Butt { slab: read Slab, side: Segment, stretch: Stretch, is_on_hull: Bool }
+pub data Butt {
+  slab: read Slab,
+  side: Segment,
+  stretch: Stretch,
+  is_on_hull: Bool,
+  is_seam: Bool,  // Another fixed panel carries on from here, in the same plane.
+}
 
-pub fn of(slab: Slab, index: Size, stretch: Stretch) -> Butt {
-  Butt { slab, side: slab.sides[index], stretch, is_on_hull: slab.is_on_hull(index) }
+// The sine of half a degree. Slabs that are closer than that to parallel lie the same way.
+const most_bend = 0.0087
+
+pub fn of(slab: Slab, index: Size, stretch: Stretch, slabs: [Slab], neighbors: [Size]) -> Butt {
+  side = slab.sides[index]
+  line = probe.beside(slab, side, touch + negligible, slab.thickness() / 2.0)
+  is_seam = neighbors.any(third => {
+    not slabs[third].panel.opens
+      and slabs[third].facing.cross(slab.facing).length() < most_bend
+      and line.is_inside_for_most_of(stretch, slabs[third])
+  })
+
+  Butt { slab, side, stretch, is_on_hull: slab.is_on_hull(index), is_seam }
 }
 
 // `overrun` is how many millimeters a panel runs on beyond the other's far face. It's negative if
@@ -88,6 +105,10 @@ fn Butt.shared_with(self, rival: Butt) -> Stretch? {
 fn Butt.runs_right_past(self, other: Slab) -> Bool { @contender(@stretch, other).overrun >= -touch }
 
 fn Butt.contender(self, shared: Stretch, other: Slab) -> Contender {
+  if @is_seam {
+    return Contender { id: @slab.panel.id, overrun: F64.infinity() }
+  }
+
   is_from_front = other.local(@slab.direction_in_space(@side.outward())).z > 0.0
   beyond = [0.0, @slab.thickness()].map(depth => {
     reached = other.local(@slab.point_in_space(@middle_of(shared), depth) - other.origin).z

@@ -22,7 +22,7 @@ pub fn survey(slabs: [Slab]) -> List<List<Treatment>> {
   neighbors = find_neighbors(slabs)
 
   // Bevels come first, since the wood that they add can hide another panel's edge.
-  found = List.filled_by(slabs.size, at => bevels_of(at, slabs, neighbors[at]))
+  found = List.filled_by(slabs.size, at => bevels_of(at, slabs, neighbors))
   assembly = Assembly { slabs, neighbors, bevels: found }
   List.filled_by(slabs.size, at => {
     List.filled_by(slabs[at].sides.size, index => {
@@ -47,7 +47,7 @@ pub spec fn keeps_marks(slab: Slab, treatments: [Treatment]) -> Bool {
 }
 
 // An edge that meets the hull takes its shape and its angle from the boat.
-fn bevels_of(at: Size, slabs: [Slab], neighbors: [Size]) -> List<List<Bevel>> {
+fn bevels_of(at: Size, slabs: [Slab], neighbors: [List<Size>]) -> List<List<Bevel>> {
   slab = slabs[at]
   List.filled_by(slab.sides.size, index => {
     if slab.is_on_hull(index) { List<Bevel>() } else { bevels.find(at, index, slabs, neighbors) }

@@ -64,6 +64,12 @@ pub fn Probe.inside(self, slab: Slab) -> List<Stretch> {
   })
 }
 
+pub fn Probe.is_inside_for_most_of(self, stretch: Stretch, slab: Slab) -> Bool {
+  @inside(slab).any(wood => {
+    wood.overlap(stretch) is some(filled) and filled.length() > stretch.length() / 2.0
+  })
+}
+
 // Where an endless line is inside an outline. A corner that's exactly on the line counts as being
 // to its right, so the line always leaves as often as it enters.
 fn chords(sides: [Segment], start: Flat, direction: Flat) -> List<Stretch> {
