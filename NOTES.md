@@ -38,11 +38,12 @@
   its panel doesn't touch the edge at all, the bevel may not be found. If it's opposite the middle
   anywhere along the edge, only those stretches are reported.
 - Which panel stops is decided for each stretch of a joint, so a straight edge is beveled just where
-  a stepped panel runs past it. Where a halving joint's slots overlap, only one is reported.
+  a stepped panel runs past it, and not where that panel slopes or curves away from its edge. Where
+  a halving joint's slots overlap, only one is reported.
 - Where two edges each seem to butt against the other's panel, one that's a seam counts as running
   past. A seam is an edge that another fixed panel carries on from, in the same plane.
-- An edge that butts against a panel at that panel's hull edge keeps its bevel, unless it runs right
-  past to the outer face.
+- If one of those two edges is on the hull, the other keeps its bevel, unless it runs right past to
+  the outer face.
 - A miter is found where two panels overlap up to a shared outside corner, or where they touch along
   an inside corner and nothing fills the notch behind it. At a right angle, that touch has to be
   between their good faces. A miter halves the corner's angle. Other slanted joints between two

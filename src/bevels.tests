@@ -611,3 +611,32 @@ test "neither a door nor a panel at another angle carries a front on past its to
   expect treatments[0].flat_map(edge => edge.bevels).all(bevel => bevel.other == 2)
   expect treatments[1].flat_map(edge => edge.bevels).any(bevel => bevel.other == 0)
 }
+
+// Its edge is 300 mm long, less a quarter circle at each end that's drawn as `pieces` short edges.
+fn rounded(id: Str, thickness: F64, reach: F64, radius: F64, pieces: Int) -> Panel {
+  arc = List.filled_by(pieces + 1, at => {
+    angle = (90.0 * F64(at) / F64(pieces)).to_radians()
+    (reach - radius * (1.0 - angle.sin()), radius * (1.0 - angle.cos()))
+  })
+
+  var corners = arc + arc.reversed().map(((x, y)) => (x, 300.0 - y))
+  corners.extend([(-400.0, 300.0), (-400.0, 0.0)])
+  Panel { ..level(id, corners), thickness }
+}
+
+type Pieces = Int where 2 <= it <= 32
+
+test "rounded corners don't give a flush top a bevel" (
+  radius: Millimeters,
+  pieces: Pieces,
+  drawing: Drawing,
+) {
+  corner = Corner { degrees: each(30.0, 45.0), top: 18.0, front: 12.0 }
+  top = rounded("top", 18.0, corner.flush_with(12.0), F64(radius), pieces)
+  front = rounded("front", 12.0, corner.deepest(12.0), F64(radius), pieces)
+  pair = [mirrored(top, vec3(0.0, 0.0, 1.0)), turned(front, vec3(0.0, 1.0, 0.0), -corner.degrees)]
+  drawing.survey(pair, (passing, stopping) => {
+    expect passing.bevels().is_empty()
+    expect stopping.bevels().any(bevel => bevel.stretch.length() > 200.0)
+  })
+}

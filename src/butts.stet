@@ -53,32 +53,36 @@ pub fn Butt.stops_despite(self, rivals: [Butt]) -> List<Stretch> {
   for rival in rivals {
     shared = @shared_with(rival) else continue
     theirs = rival.shared_with(self) else continue
-    kept = probe.common(kept, @left_by(rival, shared, theirs))
     is_contested = true
+    if not @runs_past(shared, rival, theirs) { continue }
+
+    to_either_side = [
+      Stretch { from: @stretch.from, to: shared.from },
+      Stretch { from: shared.to, to: @stretch.to },
+    ]
+    kept = probe.common(kept, probe.common(to_either_side, @overtaken_by(rival, theirs)))
   }
 
-  // The other slab stops elsewhere along the joint, and this side may be over just its shoulder.
-  is_over_shoulder = not is_contested and rivals.any(rival => {
-    @runs_right_past(rival.slab) and @overtaken_by(rival, rival.stretch).is_empty()
-  })
-
-  if is_over_shoulder { [] } else { kept }
+  if not is_contested and rivals.any(rival => @is_over_shoulder_of(rival)) { [] } else { kept }
 }
 
-// `shared` and `theirs` are one stretch of the joint, on this side and on the rival's. Both slabs
-// ask this, so each has to get the same two overruns.
-fn Butt.left_by(self, rival: Butt, shared: Stretch, theirs: Stretch) -> List<Stretch> {
-  if not @contender(shared, rival.slab).runs_past(rival.contender(theirs, @slab)) {
-    return [@stretch]
-  }
+// `own` is on this side, and `theirs` is on the rival's. Both slabs ask this about a stretch that
+// they share, so each has to get the same two overruns.
+fn Butt.runs_past(self, own: Stretch, rival: Butt, theirs: Stretch) -> Bool {
+  contender = @contender(own, rival.slab)
 
   // A hull edge's bevel isn't reported, so in any doubt this one has to be.
-  if rival.is_on_hull and not @runs_right_past(rival.slab) { return [@stretch] }
+  if rival.is_on_hull and contender.overrun < -touch { return false }
+  contender.runs_past(rival.contender(theirs, @slab))
+}
 
-  probe.common(@overtaken_by(rival, theirs), [
-    Stretch { from: @stretch.from, to: shared.from },
-    Stretch { from: shared.to, to: @stretch.to },
-  ])
+// Whether this side only covers a part of the rival's slab that slopes or curves away from its
+// edge.
+fn Butt.is_over_shoulder_of(self, rival: Butt) -> Bool {
+  half_of_end = rival.slab.thickness() / 2.0 / @joint_with(rival.slab).length()
+  @contender(@stretch, rival.slab).overrun >= -half_of_end
+    and @runs_past(@stretch, rival, rival.stretch)
+    and @overtaken_by(rival, rival.stretch).is_empty()
 }
 
 // Where the rival's slab reaches farther than it does along `level`, as it does if it steps up.
@@ -90,19 +94,17 @@ fn Butt.overtaken_by(self, rival: Butt, level: Stretch) -> List<Stretch> {
   )
 
   direction = @slab.direction_in_space(@side.direction())
-  start = beyond - direction * @distance_to(beyond)
+  start = beyond - direction * @level_with(beyond, rival.slab)
   probe.common(Probe { start, direction, length: @side.length() }.inside(rival.slab), [@stretch])
 }
 
 // The part of this butt that's level with the rival, along the joint.
 fn Butt.shared_with(self, rival: Butt) -> Stretch? {
-  a = @distance_to(rival.slab.point_in_space(rival.at(rival.stretch.from), 0.0))
-  b = @distance_to(rival.slab.point_in_space(rival.at(rival.stretch.to), 0.0))
+  a = @level_with(rival.slab.point_in_space(rival.at(rival.stretch.from), 0.0), rival.slab)
+  b = @level_with(rival.slab.point_in_space(rival.at(rival.stretch.to), 0.0), rival.slab)
   shared = try @stretch.overlap(Stretch { from: min(a, b), to: max(a, b) })
   if shared.length() > touch { shared } else { none }
 }
-
-fn Butt.runs_right_past(self, other: Slab) -> Bool { @contender(@stretch, other).overrun >= -touch }
 
 fn Butt.contender(self, shared: Stretch, other: Slab) -> Contender {
   if @is_seam {
@@ -115,15 +117,20 @@ fn Butt.contender(self, shared: Stretch, other: Slab) -> Contender {
     if is_from_front { reached - other.thickness() } else { -reached }
   })
 
-  sine = @slab.facing.cross(other.facing).length()
-  Contender { id: @slab.panel.id, overrun: max(beyond[0], beyond[1]) / sine }
+  Contender { id: @slab.panel.id, overrun: max(beyond[0], beyond[1]) / @joint_with(other).length() }
 }
 
 fn Butt.middle_of(self, stretch: Stretch) -> Flat { @at((stretch.from + stretch.to) / 2.0) }
 
 fn Butt.at(self, distance: F64) -> Flat { @side.start + @side.direction() * distance }
 
-// How far along this side a point in space is.
-fn Butt.distance_to(self, point: Spatial) -> F64 {
-  (point - @slab.point_in_space(@side.start, 0.0)).dot(@slab.direction_in_space(@side.direction()))
+// The distance along this side at which it's as far along the joint as this point is. A short side,
+// such as a piece of a curve, may be well out of line with the joint.
+fn Butt.level_with(self, point: Spatial, other: Slab) -> F64 {
+  joint = @joint_with(other)
+  (point - @slab.point_in_space(@side.start, 0.0)).dot(joint)
+    / @slab.direction_in_space(@side.direction()).dot(joint)
 }
+
+// This points along the joint, and its length is the sine of the angle between the slabs.
+fn Butt.joint_with(self, other: Slab) -> Spatial { @slab.facing.cross(other.facing) }
