@@ -1,5 +1,5 @@
 import vectors { vec3 }
-import ./fixtures { level, mirrored, moved, rectangle }
+import ./fixtures { Placement, level, mirrored, moved, rectangle }
 import ./model { Material, Model, Panel }
 import ./takeoff
 
@@ -65,4 +65,31 @@ test "a mirrored pair doesn't share a line just because each is close to its fir
   )
   expect lines_of(panels).map(line => line.quantity()) == [2, 1]
   expect lines_of(panels, 2).map(line => line.quantity()) == [3]
+}
+
+// Its hull edge bulges by 20 mm, and is drawn as 50 short edges.
+fn curved_end() -> Panel {
+  curve = List.filled_by(51, at => {
+    share = F64(at) / 50.0
+    (500.0 + 80.0 * share + 20.0 * (180.0 * share).to_radians().sin(), 600.0 * share)
+  })
+
+  Panel {
+    ..level("end", [(0.0, 0.0)] + curve + [(0.0, 600.0)]),
+    hull_edges: List.filled_by(50, at => at + 2),
+  }
+}
+
+test "curved ends share a line, and are linked to their mirror image" {
+  elsewhere = Placement { roll: 0, pitch: 0, yaw: 20, x: 0, y: 0, z: 0 }
+  image = mirrored(curved_end(), vec3(1.0, 0.0, 0.0))
+  lines = lines_of([curved_end(), elsewhere.of(curved_end()), image])
+  expect lines.map(line => (line.quantity(), line.mirror)) == [(2, 1), (1, 0)]
+}
+
+test "a corner a third of the way along a sloping edge doesn't split a line" {
+  plain = level("a", [(0.0, 0.0), (600.0, 0.0), (500.0, 300.0), (0.0, 300.0)])
+  var split = copy plain
+  split.outline.insert(2, [566.67, 100.0, 0.0])
+  expect lines_of([plain, split]).size == 1
 }
