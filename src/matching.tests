@@ -1,4 +1,6 @@
-import vectors { vec3 }
+import math { tau }
+import random
+import vectors { vec2, vec3 }
 import ./edges
 import ./fixtures { Placement, level, mirrored, rectangle }
 import ./model { GoodFaces, Material, Panel }
@@ -98,4 +100,85 @@ test "a corner partway along any side of a shaped part is ignored" {
   var split = copy corners
   split.insert(at + 1, ((start.0 + end.0) / 2.0, (start.1 + end.1) / 2.0))
   expect are_identical(level("a", corners), level("b", split))
+}
+
+// A lopsided shape whose sides are each straight, or bowed a little or a lot.
+fn any_curved_shape(edit rng: random.Rng) -> Panel {
+  tips = List.filled_by(5, at => {
+    angle = tau * (F64(at) + 0.5 * rng.float()) / 5.0
+    vec2(angle.cos(), angle.sin()) * (400.0 + 200.0 * rng.float())
+  })
+
+  var corners = List<(F64, F64)>()
+  for at, tip in tips {
+    next = tips[(at + 1) % 5]
+    (pieces, bow) = (1 + rng.below(40), [0.0, 0.3, 3.0, 30.0][rng.below(4)] * rng.float())
+    for piece in 0..pieces {
+      share = F64(piece) / F64(pieces)
+      corner =
+        tip.mix(next, share) + (tip + next).normalize_or_zero() * bow * (tau * share / 2.0).sin()
+      corners.push((corner.x, corner.y))
+    }
+  }
+
+  level("a", corners)
+}
+
+// The same shape with more corners along its edges, from another start and either way around.
+fn redrawn(panel: Panel, edit rng: random.Rng) -> Panel {
+  var outline = List<model.Triple>()
+  for at, corner in panel.outline {
+    outline.push(corner)
+    if rng.below(4) == 0 {
+      next = slab.spatial(panel.outline[(at + 1) % panel.outline.size])
+      outline.push(fixtures.triple(slab.spatial(corner).mix(next, 0.1 + 0.8 * rng.float())))
+    }
+  }
+
+  first = rng.below(outline.size)
+  outline = outline[first..] + outline[..first]
+  Panel { ..panel, outline: if rng.below(2) == 0 { outline } else { outline.reversed() } }
+}
+
+test "parts match by their shape alone, however it's drawn" (
+  seed: u32,
+  here: Placement,
+  there: Placement,
+) {
+  var rng = random.new(seed)
+  shape = any_curved_shape(edit rng)
+  measured = part_of(here.of(shape), 1)
+  same = redrawn(shape, edit rng)
+  expect is_identical(measured, part_of(there.of(same), 1))
+
+  image = part_of(there.of(mirrored(same, vec3(0.0, 1.0, 0.0))), 1)
+  expect is_mirror_image(measured, image) and not is_identical(measured, image)
+
+  // One edge has another finish, or one corner is a millimeter nearer the middle.
+  at = rng.below(same.outline.size)
+  var dented = copy same
+  corner = slab.spatial(same.outline[at])
+  dented.outline[at] = fixtures.triple(corner - corner.normalize_or_zero())
+  for changed in [dented, Panel { ..same, hidden_edges: [at + 1] }] {
+    other = part_of(there.of(changed), 1)
+    expect not is_identical(measured, other) and not is_identical(other, measured)
+  }
+}
+
+type Pieces = Int where 2 <= it <= 60
+
+// It's the same end for end, so only the way that its grain runs tells it from its mirror image.
+test "an arched pair with one good face is never identical" (
+  pieces: Pieces,
+  rise: Pieces,
+  here: Placement,
+  there: Placement,
+) {
+  arch = List.filled_by(pieces + 1, at => {
+    share = F64(at) / F64(pieces)
+    (601.0 * (1.0 - share), 300.0 + F64(rise) * (tau * share / 2.0).sin())
+  })
+
+  port_side = level("a", [(0.0, 0.0), (601.0, 0.0)] + arch)
+  expect not are_identical(here.of(port_side), there.of(mirrored(port_side, vec3(0.0, 1.0, 0.0))))
 }
