@@ -1,4 +1,5 @@
 // Decides whether two parts are identical, or mirror images.
+import ./edges { Finish }
 import ./part { Edge, Part, Point, Slope, tolerance }
 
 // The ways to lay a part down that keep its grain along x.
@@ -8,6 +9,12 @@ table Pose        | reverses_x: Bool | reverses_y: Bool {
   mirrored_along  | true             | false
   mirrored_across | false            | true
 }
+
+// A part that's been laid down, with its length or its width reversed.
+data Laid { part: read Part, reverses_x: Bool, reverses_y: Bool }
+
+// A place in twentieths of a millimeter, so that the middle of an edge is one too.
+data Spot { x: Int, y: Int }
 
 // Whether one can be cut and finished, and then fitted in the other's place.
 pub fn is_identical(a: Part, b: Part) -> Bool {
@@ -42,64 +49,84 @@ pub fn are_opposite_hands(a: Part, b: Part) -> Bool {
 fn is_near(a: Int, b: Int) -> Bool { b - tolerance <= a <= b + tolerance }
 
 fn is_same_size_and_stock(a: Part, b: Part) -> Bool {
-  is_near(a.length, b.length)
-    and is_near(a.width, b.width)
-    and a.edges.size == b.edges.size
-    and a.stock == b.stock
+  is_near(a.length, b.length) and is_near(a.width, b.width) and a.stock == b.stock
 }
 
-// Whether b, in this pose, has a's edges. Its outline may start at any corner.
+// Whether b, in this pose, has a's shape and edges. Their corners needn't pair off, since a model
+// may put one partway along an edge.
 fn fits(a: Part, b: Part, pose: Pose) -> Bool {
-  require a.edges.size == b.edges.size
   claim result == lies_on(a, b, pose.reverses_x, pose.reverses_y)
 
-  for first in 0..b.edges.size {
-    if fits_from(a, b, pose, first) { return true }
-  }
-
-  false
+  first = Laid { part: a, reverses_x: false, reverses_y: false }
+  second = Laid { part: b, reverses_x: pose.reverses_x, reverses_y: pose.reverses_y }
+  first.follows(second) and second.follows(first)
 }
 
-fn fits_from(a: Part, b: Part, pose: Pose, first: Size) -> Bool {
-  require a.edges.size == b.edges.size, first < b.edges.size
-  claim result == lies_on_from(a, b, pose.reverses_x, pose.reverses_y, first)
+fn Laid.follows(self, other: Laid) -> Bool {
+  claim result == is_traced_by(self, other)
 
-  count = b.edges.size
-  for at, edge in a.edges {
-    partner = if pose.is_mirrored() { (first + count - at) % count } else { (first + at) % count }
-    if not edge_fits(edge, b.edges[partner], b, pose) { return false }
+  var near: Size = 0
+  for edge in @part.edges {
+    for (from, to) in [(edge.start, edge.start), (edge.start, edge.end), (edge.end, edge.end)] {
+      near = other.find_edge(@halfway(from, to), edge.finish, near) else return false
+    }
+
+    for slope in edge.bevels {
+      if not other.part.edges.any(each => each.bevels.any(own => @slope_fits(slope, other, own))) {
+        return false
+      }
+    }
   }
 
   true
 }
 
-fn Pose.is_mirrored(self) -> Bool { @reverses_x != @reverses_y }
+// An edge with this finish that passes through the spot. It's quickest if it's next to `near`.
+fn Laid.find_edge(self, spot: Spot, finish: Finish, near: Size) -> Size? {
+  claim (result is not none) == has_edge_at(self, spot.x, spot.y, finish)
 
-// `other` is one of b's edges. In a mirror, it runs the other way around the outline.
-fn edge_fits(edge: Edge, other: Edge, b: Part, pose: Pose) -> Bool {
-  claim result == edge_lies_on(edge, other, b, pose.reverses_x, pose.reverses_y)
+  for at in [near, near + 1, near - 1] {
+    if @part.edges.get(at) is some(edge) and edge.finish == finish and @passes(edge, spot) {
+      return at
+    }
+  }
 
-  edge.finish == other.finish
-    and ends_fit((edge.start, edge.end), (other.start, other.end), b, pose)
-    and edge.bevels.size == other.bevels.size
-    and edge.bevels.all(slope => other.bevels.any(partner => slope_fits(slope, partner, b, pose)))
-    and other.bevels.all(partner => edge.bevels.any(slope => slope_fits(slope, partner, b, pose)))
+  @part.edges.find_where(edge => edge.finish == finish and @passes(edge, spot))
 }
 
-fn slope_fits(slope: Slope, other: Slope, b: Part, pose: Pose) -> Bool {
-  is_near(slope.front, other.front)
-    and is_near(slope.back, other.back)
-    and ends_fit((slope.start, slope.end), (other.start, other.end), b, pose)
+fn Laid.passes(self, edge: Edge, spot: Spot) -> Bool {
+  claim result == is_close_to(self, edge, spot.x, spot.y)
+
+  (start, end) = (@halfway(edge.start, edge.start), @halfway(edge.end, edge.end))
+  (x, y) = (end.x - start.x, end.y - start.y)
+  slack = 2 * tolerance
+  min(start.x, end.x) - slack <= spot.x <= max(start.x, end.x) + slack
+    and min(start.y, end.y) - slack <= spot.y <= max(start.y, end.y) + slack
+    and (x * (spot.y - start.y) - y * (spot.x - start.x)).abs() <= slack * (x.abs() + y.abs())
 }
 
-fn ends_fit(ends: (Point, Point), other: (Point, Point), b: Part, pose: Pose) -> Bool {
-  (start, end) = if pose.is_mirrored() { (other.1, other.0) } else { other }
-  point_fits(ends.0, start, b, pose) and point_fits(ends.1, end, b, pose)
+// `partner` is one of the other's. In a mirror, it runs the other way around the outline.
+fn Laid.slope_fits(self, slope: Slope, other: Laid, partner: Slope) -> Bool {
+  claim result == slope_lies_on(self, slope, other, partner)
+
+  is_near(slope.front, partner.front)
+    and is_near(slope.back, partner.back)
+    and [(partner.start, partner.end), (partner.end, partner.start)].any(((start, end)) => {
+      @point_fits(slope.start, other, start) and @point_fits(slope.end, other, end)
+    })
 }
 
-fn point_fits(point: Point, other: Point, b: Part, pose: Pose) -> Bool {
-  is_near(point.x, if pose.reverses_x { b.length - other.x } else { other.x })
-    and is_near(point.y, if pose.reverses_y { b.width - other.y } else { other.y })
+fn Laid.point_fits(self, point: Point, other: Laid, partner: Point) -> Bool {
+  (own, theirs) = (@halfway(point, point), other.halfway(partner, partner))
+  max((own.x - theirs.x).abs(), (own.y - theirs.y).abs()) <= 2 * tolerance
+}
+
+// Where the point that's halfway between two of the part's is laid.
+fn Laid.halfway(self, from: Point, to: Point) -> Spot {
+  Spot {
+    x: if @reverses_x { 2 * @part.length - from.x - to.x } else { from.x + to.x },
+    y: if @reverses_y { 2 * @part.width - from.y - to.y } else { from.y + to.y },
+  }
 }
 
 // The rest of this file says what "identical" and "mirror image" have to mean. It shares no code
@@ -137,72 +164,76 @@ spec fn is_cut_alike(a: Part, b: Part) -> Bool {
   a.stock == b.stock and (a.length - b.length).abs() <= 2 and (a.width - b.width).abs() <= 2
 }
 
-// With b's length or width reversed as given, their edges pair off all the way around.
-spec fn lies_on(a: Part, b: Part, reverse_x: Bool, reverse_y: Bool) -> Bool {
-  any first in 0..b.edges.size { lies_on_from(a, b, reverse_x, reverse_y, first) }
+// With b's length or width reversed as given, each outline runs along the other all the way around.
+spec fn lies_on(a: Part, b: Part, reverses_x: Bool, reverses_y: Bool) -> Bool {
+  first = Laid { part: a, reverses_x: false, reverses_y: false }
+  second = Laid { part: b, reverses_x, reverses_y }
+  is_traced_by(first, second) and is_traced_by(second, first)
 }
 
-// `first` is the edge of b that lies on a's first. In a mirror, the rest follow in reverse.
-spec fn lies_on_from(a: Part, b: Part, reverse_x: Bool, reverse_y: Bool, first: Int) -> Bool {
-  count = b.edges.size
-  a.edges.size == count and 0 <= first < count and every at in 0..count {
-    partner = wrapped(if reverse_x == reverse_y { first + at } else { first - at }, count)
-    edge_lies_on(a.edges[at], b.edges[partner], b, reverse_x, reverse_y)
-  }
+spec fn is_traced_by(laid: Laid, other: Laid) -> Bool {
+  every edge in laid.part.edges { edge_lies_on(laid, edge, other) }
 }
 
-spec fn wrapped(position: Int, count: Int) -> Int {
-  if position < 0 {
-    position + count
-  } else if position >= count {
-    position - count
-  } else {
-    position
-  }
+// Its ends and its middle are on the other's edges of the same finish, and the other has its
+// bevels.
+spec fn edge_lies_on(laid: Laid, edge: Edge, other: Laid) -> Bool {
+  (start_x, start_y) = (x_of(laid, edge.start), y_of(laid, edge.start))
+  (end_x, end_y) = (x_of(laid, edge.end), y_of(laid, edge.end))
+  has_edge_at(other, 2 * start_x, 2 * start_y, edge.finish)
+    and has_edge_at(other, start_x + end_x, start_y + end_y, edge.finish)
+    and has_edge_at(other, 2 * end_x, 2 * end_y, edge.finish)
+    and every slope in edge.bevels {
+      any each in other.part.edges {
+        any partner in each.bevels { slope_lies_on(laid, slope, other, partner) }
+      }
+    }
 }
 
-spec fn edge_lies_on(edge: Edge, other: Edge, b: Part, reverse_x: Bool, reverse_y: Bool) -> Bool {
-  has_no_extra_bevel = every own in edge.bevels {
-    any partner in other.bevels { slope_lies_on(own, partner, b, reverse_x, reverse_y) }
-  }
-
-  lacks_no_bevel = every partner in other.bevels {
-    any own in edge.bevels { slope_lies_on(own, partner, b, reverse_x, reverse_y) }
-  }
-
-  edge.finish == other.finish
-    and edge.bevels.size == other.bevels.size
-    and has_no_extra_bevel
-    and lacks_no_bevel
-    and runs_along((edge.start, edge.end), (other.start, other.end), b, reverse_x, reverse_y)
+// Here and below, x and y are in twentieths of a millimeter.
+spec fn has_edge_at(laid: Laid, x: Int, y: Int, finish: Finish) -> Bool {
+  any edge in laid.part.edges { edge.finish == finish and is_close_to(laid, edge, x, y) }
 }
 
-spec fn slope_lies_on(own: Slope, other: Slope, b: Part, reverse_x: Bool, reverse_y: Bool) -> Bool {
-  (own.front - other.front).abs() <= 2
-    and (own.back - other.back).abs() <= 2
-    and runs_along((own.start, own.end), (other.start, other.end), b, reverse_x, reverse_y)
+// The edge meets the square that reaches 0.2 mm each way from (x, y). It would miss only if it were
+// wholly beyond one of the square's sides, or had all four of its corners to one side.
+spec fn is_close_to(laid: Laid, edge: Edge, x: Int, y: Int) -> Bool {
+  opaque
+
+  (start_x, start_y) = (2 * x_of(laid, edge.start) - x, 2 * y_of(laid, edge.start) - y)
+  (end_x, end_y) = (2 * x_of(laid, edge.end) - x, 2 * y_of(laid, edge.end) - y)
+  is_beyond = min(start_x, end_x) > 4
+    or max(start_x, end_x) < -4
+    or min(start_y, end_y) > 4
+    or max(start_y, end_y) < -4
+
+  (run, rise) = (end_x - start_x, end_y - start_y)
+  center = rise * start_x - run * start_y
+  (a, b) = (center + 4 * (run + rise), center + 4 * (run - rise))
+  (c, d) = (center - 4 * (run + rise), center - 4 * (run - rise))
+  not is_beyond and min(min(a, b), min(c, d)) <= 0 <= max(max(a, b), max(c, d))
 }
 
-spec fn runs_along(
-  own: (Point, Point),
-  other: (Point, Point),
-  b: Part,
-  reverse_x: Bool,
-  reverse_y: Bool,
-) -> Bool {
-  if reverse_x == reverse_y {
-    lands_on(own.0, other.0, b, reverse_x, reverse_y)
-      and lands_on(own.1, other.1, b, reverse_x, reverse_y)
-  } else {
-    lands_on(own.0, other.1, b, reverse_x, reverse_y)
-      and lands_on(own.1, other.0, b, reverse_x, reverse_y)
-  }
+spec fn slope_lies_on(laid: Laid, own: Slope, other: Laid, partner: Slope) -> Bool {
+  (own.front - partner.front).abs() <= 2
+    and (own.back - partner.back).abs() <= 2
+    and ((lands_on(laid, own.start, other, partner.start)
+        and lands_on(laid, own.end, other, partner.end))
+      or (lands_on(laid, own.start, other, partner.end)
+        and lands_on(laid, own.end, other, partner.start)))
 }
 
-spec fn lands_on(point: Point, other: Point, b: Part, reverse_x: Bool, reverse_y: Bool) -> Bool {
-  off_x = if reverse_x { point.x + other.x - b.length } else { point.x - other.x }
-  off_y = if reverse_y { point.y + other.y - b.width } else { point.y - other.y }
-  off_x.abs() <= 2 and off_y.abs() <= 2
+spec fn lands_on(laid: Laid, point: Point, other: Laid, partner: Point) -> Bool {
+  (x_of(laid, point) - x_of(other, partner)).abs() <= 2
+    and (y_of(laid, point) - y_of(other, partner)).abs() <= 2
+}
+
+spec fn x_of(laid: Laid, point: Point) -> Int {
+  if laid.reverses_x { laid.part.length - point.x } else { point.x }
+}
+
+spec fn y_of(laid: Laid, point: Point) -> Int {
+  if laid.reverses_y { laid.part.width - point.y } else { point.y }
 }
 
 pub proof fn is_not_its_own_opposite(a: Part) { claim not is_handed_pair(a, a) }
@@ -219,8 +250,44 @@ pub proof fn every_mirror_image_is_recognized(a: Part, b: Part, is_end_for_end: 
   claim is_mirror_image(a, b)
   claim if a.stock.good_faces == 1 and is_identical(a, b) { lies_on(a, b, false, false) }
 
-  spec first = if start == 0 { b.edges.size - 1 } else { start - 1 }
-  prove lies_on_from(a, b, is_end_for_end, not is_end_for_end, first)
+  spec first = Laid { part: a, reverses_x: false, reverses_y: false }
+  spec second = Laid { part: b, reverses_x: is_end_for_end, reverses_y: not is_end_for_end }
+  spec count = a.edges.size
+  prove every at in 0..count {
+    edge_lies_on(first, a.edges[at], second) and edge_lies_on(second, b.edges[at], first)
+  } by {
+    spec across = if at < start { start - 1 - at } else { start + count - 1 - at }
+    image_lies_on(first, at, second, across)
+    image_lies_on(first, across, second, at)
+  }
+}
+
+proof fn image_lies_on(first: Laid, at: Size, second: Laid, across: Size) {
+  require at < first.part.edges.size, across < second.part.edges.size
+  require first.part.length == second.part.length, first.part.width == second.part.width
+  require not first.reverses_x, not first.reverses_y, second.reverses_x != second.reverses_y
+
+  spec (edge, image) = (first.part.edges[at], second.part.edges[across])
+
+  require is_image_of(image, edge, first.part, second.reverses_x)
+
+  claim edge_lies_on(first, edge, second) and edge_lies_on(second, image, first)
+
+  passes_through_itself(first, edge)
+  passes_through_itself(second, image)
+  spec count = edge.bevels.size
+  prove every i in 0..count {
+    slope_lies_on(first, edge.bevels[i], second, image.bevels[count - 1 - i])
+      and slope_lies_on(second, image.bevels[i], first, edge.bevels[count - 1 - i])
+  }
+}
+
+proof fn passes_through_itself(laid: Laid, edge: Edge) {
+  spec (start_x, start_y) = (x_of(laid, edge.start), y_of(laid, edge.start))
+  spec (end_x, end_y) = (x_of(laid, edge.end), y_of(laid, edge.end))
+  claim is_close_to(laid, edge, 2 * start_x, 2 * start_y)
+  claim is_close_to(laid, edge, start_x + end_x, start_y + end_y)
+  claim is_close_to(laid, edge, 2 * end_x, 2 * end_y)
 }
 
 // An outline runs counterclockwise, so a reflection swaps each edge's ends and its bevels' order.

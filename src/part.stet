@@ -40,21 +40,20 @@ pub fn point(flat: Flat) -> Point {
 pub fn measure(slab: Slab, material: model.Material, treatments: [Treatment]) -> Part {
   proved require treatments.size == slab.sides.size
   claim result.stock.is_for(slab.panel, material)
-  claim result.is_treated_as(treatments)
+  claim result.has_outline_of(slab) and result.is_treated_as(treatments)
 
   thickness =
     Hundredths.from_float(slab.thickness(), :half_up) else panic("a thickness is in range")
-  edges = List.filled_by(slab.sides.size, index => edge_of(slab.sides[index], treatments[index]))
   Part {
     stock: Stock { material: slab.panel.material, thickness, good_faces: material.good_faces },
     length: tenths(slab.size().x),
     width: tenths(slab.size().y),
-    edges: without_false_corners(edges),
+    edges: List.filled_by(slab.sides.size, index => edge_of(slab.sides[index], treatments[index])),
   }
 }
 
 fn edge_of(side: Segment, treatment: Treatment) -> Edge {
-  claim result.is_treated_as(treatment)
+  claim result.is_at(side) and result.is_treated_as(treatment)
 
   bevels = treatment.bevels.map(bevel => Slope {
     start: point(side.start + side.direction() * bevel.stretch.from),
@@ -66,39 +65,6 @@ fn edge_of(side: Segment, treatment: Treatment) -> Edge {
   Edge { start: point(side.start), end: point(side.end), finish: treatment.finish, bevels }
 }
 
-// A model may have a corner partway along a straight edge, which makes no difference to the part.
-fn without_false_corners(edges: [Edge]) -> List<Edge> {
-  claim has_work_of(result, edges) and has_work_of(edges, result)
-
-  // A beveled edge is never joined to another.
-  claim result.filter(edge => edge.bevels.size > 0) == edges.filter(edge => edge.bevels.size > 0)
-
-  var joined = List<Edge>()
-  for at, edge in edges {
-    invariant joined.filter(each => each.bevels.size > 0)
-      == edges[..at].filter(each => each.bevels.size > 0)
-
-    if joined.last() is some(last) and last.runs_on_into(edge) {
-      joined[joined.size - 1].end = edge.end
-    } else {
-      joined.push(edge)
-    }
-  }
-
-  if joined.size > 1 and joined[joined.size - 1].runs_on_into(joined[0]) {
-    joined[0].start = joined.remove(joined.size - 1).start
-  }
-
-  joined
-}
-
-fn Edge.runs_on_into(self, next: Edge) -> Bool {
-  (x, y) = (@end.x - @start.x, @end.y - @start.y)
-  (next_x, next_y) = (next.end.x - next.start.x, next.end.y - next.start.y)
-  is_straight = x * next_y == y * next_x and x * next_x + y * next_y > 0
-  is_straight and @finish == next.finish and @bevels.is_empty() and next.bevels.is_empty()
-}
-
 // The rest of this file says what measuring has to mean.
 
 pub spec fn Stock.is_for(self, panel: model.Panel, material: model.Material) -> Bool {
@@ -107,14 +73,19 @@ pub spec fn Stock.is_for(self, panel: model.Panel, material: model.Material) -> 
     and Hundredths.from_float(panel.thickness, :half_up) == @thickness
 }
 
-// No side's finish or bevel is lost, and none is made up.
+// Each side is an edge, in the same place.
+pub spec fn Part.has_outline_of(self, slab: Slab) -> Bool {
+  @edges.size == slab.sides.size and every at, side in slab.sides { @edges[at].is_at(side) }
+}
+
+spec fn Edge.is_at(self, side: Segment) -> Bool {
+  @start.is_at(side.start) and @end.is_at(side.end)
+}
+
+// Each edge has its own side's finish and bevels.
 pub spec fn Part.is_treated_as(self, treatments: [Treatment]) -> Bool {
-  (every treatment in treatments {
-    any edge in @edges { edge.is_treated_as(treatment) }
-  })
-    and every edge in @edges {
-      any treatment in treatments { edge.is_treated_as(treatment) }
-    }
+  @edges.size == treatments.size
+    and every at, treatment in treatments { @edges[at].is_treated_as(treatment) }
 }
 
 spec fn Edge.is_treated_as(self, treatment: Treatment) -> Bool {
@@ -123,13 +94,6 @@ spec fn Edge.is_treated_as(self, treatment: Treatment) -> Bool {
     and every at, bevel in treatment.bevels {
       is_nearest(@bevels[at].front, bevel.front) and is_nearest(@bevels[at].back, bevel.back)
     }
-}
-
-// Each of the others has an edge here with its finish and its bevels.
-spec fn has_work_of(edges: [Edge], others: [Edge]) -> Bool {
-  every other in others {
-    any edge in edges { edge.finish == other.finish and edge.bevels == other.bevels }
-  }
 }
 
 pub spec fn Point.is_at(self, flat: Flat) -> Bool {
