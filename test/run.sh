@@ -17,4 +17,18 @@ if [ -w /dev/full ]; then
   "$PROGRAM" empty.json > /dev/full 2> error || code=$?
   test "$code" = 3
   grep -q 'the list is incomplete' error
+
+  # Nor is one whose bevels can't be described, since the list doesn't give their angles.
+  cat > miter.json <<'END'
+{"materials": {"teak": {"good_faces": 1, "trim": 0}}, "panels": [
+  {"id": "tread", "material": "teak", "thickness": 20, "facing": [0, 0, 1], "grain": [1, 0, 0],
+   "outline": [[0, 0, 200], [500, 0, 200], [500, 250, 200], [0, 250, 200]]},
+  {"id": "riser", "material": "teak", "thickness": 20, "facing": [0, -1, 0], "grain": [1, 0, 0],
+   "outline": [[0, 0, 0], [500, 0, 0], [500, 0, 200], [0, 0, 200]]}]}
+END
+  "$PROGRAM" miter.json > whole.csv 2> bevels
+  code=0
+  "$PROGRAM" miter.json > list.csv 2> /dev/full || code=$?
+  test "$code" = 3
+  cmp list.csv whole.csv
 fi
