@@ -37,14 +37,20 @@ fn convert(source: [u8], options: Options) -> Output {
   Output { csv, bevels: report.bevel_notes(found, lines) }
 }
 
+// These don't go through the log, which ignores a write that fails.
+fn write_bevels(notes: [Text]) -> Bool {
+  lines = notes.map(note => "cutlist: bevel: {system.unquoted_line(note)}\n")
+  lines.is_empty() or Stderr.write(lines.join("")) is :done
+}
+
 fn main() -> u8 {
   options = cli.read<Options>("cutlist") catch e { return cli.report(e) }
   source = read_input(options.model) catch e { return io.report(2, "cutlist: {e}") }
   output = convert(source, options) catch e { return io.report(1, "cutlist: {e}") }
-  for note in output.bevels { Log.line("cutlist: bevel: {system.unquoted_line(note)}") }
+  are_bevels_written = write_bevels(output.bevels)
   io.write_stdout(output.csv) catch e {
     return io.report(3, "cutlist: the list is incomplete: {e}")
   }
 
-  0
+  if are_bevels_written { 0 } else { io.report(3, "cutlist: the bevel report is incomplete") }
 }
