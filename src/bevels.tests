@@ -640,3 +640,27 @@ test "rounded corners don't give a flush top a bevel" (
     expect stopping.bevels().any(bevel => bevel.stretch.length() > 200.0)
   })
 }
+
+// A leaning wall in two pieces, with a seam at this height. Its face crosses the shelf's edge at
+// the height `crossing`.
+fn seamed_wall(degrees: F64, seam: F64, crossing: F64) -> List<Panel> {
+  rise = crossing + 9.0
+  [("below", -200.0, seam), ("above", seam, 200.0)].map(((id, low, high)) => {
+    Panel { ..moved(leaning_between(degrees, low - rise, high - rise), vec3(0.0, 0.0, rise)), id }
+  })
+}
+
+test "a shelf is beveled against a wall that has a seam just below its top" {
+  panels = [shelf] + seamed_wall(30.0, -3.0, 0.0)
+  expect edge_of(panels, 0, 1) == (:hidden, [30.0])
+  expect first_length(panels) == 611
+}
+
+test "a shelf isn't beveled against a ramp on the other side of a bulkhead" {
+  ramp =
+    turned(moved(rectangle("ramp", 400.0, 300.0), vec3(20.0, 0.0, 0.0)), vec3(0.0, 1.0, 0.0), -10.0)
+  panels = [shelf, leaning(600.0, 0.0), moved(ramp, vec3(600.0, 0.0, -18.0))]
+  yaw = each(0.0, 30.0)
+  expect edge_of(panels.map(panel => turned(panel, vec3(0.0, 0.0, 1.0), yaw)), 0, 1)
+    == (:hidden, [])
+}
