@@ -664,3 +664,52 @@ test "a shelf isn't beveled against a ramp on the other side of a bulkhead" {
   expect edge_of(panels.map(panel => turned(panel, vec3(0.0, 0.0, 1.0), yaw)), 0, 1)
     == (:hidden, [])
 }
+
+type InsideShelf = Int where -17 <= it <= -1
+type ThroughShelf = Int where -18 <= it <= 0
+
+test "sawing a wall in two changes nothing for the shelf that stops at it" (
+  slant: Slant,
+  seam: InsideShelf,
+  crossing: ThroughShelf,
+  placement: Placement,
+) {
+  degrees = each(-1.0, 1.0) * F64(slant)
+  is_turned = each(false, true)
+  drawn = [shelf] + seamed_wall(degrees, F64(seam), F64(crossing))
+
+  // A shelf that's drawn right through to the wall's outer face may be mitered there.
+  poke = F64(if degrees > 0.0 { -crossing } else { 18 + crossing }) * F64(slant).to_radians().sin()
+  if (poke - 12.0).abs() < 0.55 { return }
+
+  panels = if is_turned { drawn.map(panel => placement.of(panel)) } else { drawn }
+  (finish, angles) = edge_of(panels, 0, 1)
+  expect finish == :hidden and angles.size > 0 and angles.all(angle => angle == degrees)
+}
+
+// Walls of any slant and height, whose planes all pass through or near the shelf's edge 2.
+fn any_walls(edit rng: random.Rng) -> List<Panel> {
+  var walls = List<Panel>()
+  for _ in 0..1 + rng.below(3) {
+    (degrees, low) = (170.0 * rng.float() - 85.0, 40.0 * rng.float() - 35.0)
+    wall = leaning_between(degrees, low, low + 2.0 + 40.0 * rng.float())
+    offset = vec3(0.0, 200.0 * rng.float() - 100.0, 22.0 * rng.float() - 11.0)
+    walls.push(Panel { ..moved(wall, offset), id: "wall {walls.size}" })
+  }
+
+  walls
+}
+
+test "turning a model changes no edge's finish or bevels" (seed: u32) {
+  var rng = random.new(seed)
+  for _ in 0..20 {
+    panels = [shelf] + any_walls(edit rng)
+    angle = 360.0 * rng.float()
+    askew = panels.map(panel => turned(panel, vec3(0.48, 0.6, 0.64), angle))
+    for at in 0..panels.size {
+      for index in 0..4 {
+        expect edge_of(askew, at, index) == edge_of(panels, at, index)
+      }
+    }
+  }
+}
