@@ -36,8 +36,8 @@
 - An allowance is measured square to its edge. At a tip that's sharper than 30 degrees, no trim
   comes off, and extra wood is squared off.
 - A bevel is found where an edge runs along another panel's face, 0.5 to 85 degrees from square.
-  That face has to be opposite a quarter, a half or three quarters of the way through the edge. If
-  its panel doesn't touch the edge at all, the bevel may not be found. If it's opposite the middle
+  That face has to be opposite a quarter, a half or three quarters of the way through the edge. Its
+  panel, or another in the same plane, has to touch the edge. If it's opposite the middle
   anywhere along the edge, only those stretches are reported.
 - Which panel stops is decided for each stretch of a joint, so a straight edge is beveled just where
   a stepped panel runs past it, and not where that panel slopes or curves away from its edge. Where

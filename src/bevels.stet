@@ -31,6 +31,11 @@ pub fn Bevel.angle(self, slab: Slab) -> F64 {
 
 pub fn Bevel.overhang(self) -> F64 { max(max(@front, @back), 0.0) }
 
+// No bevel on this slab reaches farther beyond its edge than this.
+pub fn farthest_reach(slab: Slab) -> F64 {
+  touch + slab.thickness() * most_angle.to_radians().tan()
+}
+
 // Returns the bevels on one side of a slab, in order along it.
 pub fn find(at: Size, index: Size, slabs: [Slab], neighbors: [List<Size>]) -> List<Bevel> {
   (slab, side) = (slabs[at], slabs[at].sides[index])
@@ -59,12 +64,12 @@ fn stopping(
   neighbors: [List<Size>],
   other: Size,
 ) -> List<Bevel> {
-  found = butting(slabs[at], slabs[at].sides[index], slabs, other)
+  found = butting(slabs[at], slabs[at].sides[index], slabs, neighbors[at], other)
   if found.is_empty() { return [] }
 
   var rivals = List<Butt>()
   for position, partner in slabs[other].sides {
-    for bevel in butting(slabs[other], partner, slabs, at) {
+    for bevel in butting(slabs[other], partner, slabs, neighbors[other], at) {
       rivals.push(butts.of(slabs[other], position, bevel.stretch, slabs, neighbors[other]))
     }
   }
@@ -79,7 +84,13 @@ fn stopping(
 
 // Where the side butts against one of another slab's faces. A model draws such an edge square, so
 // that it touches that face along one line, and leaves a wedge of air or pokes into the wood.
-fn butting(slab: Slab, side: Segment, slabs: [Slab], other: Size) -> List<Bevel> {
+fn butting(
+  slab: Slab,
+  side: Segment,
+  slabs: [Slab],
+  neighbors: [Size],
+  other: Size,
+) -> List<Bevel> {
   target = slabs[other]
   outward = target.local(slab.direction_in_space(side.outward())).z
   if outward.abs() < most_angle.to_radians().cos() { return [] }
@@ -99,17 +110,47 @@ fn butting(slab: Slab, side: Segment, slabs: [Slab], other: Size) -> List<Bevel>
   // Most joints are square, so this saves looking for their faces.
   if (back - front).abs() < slab.thickness() * (least_angle / 2.0).to_radians() { return [] }
 
-  // The face may stop short of the middle of the edge, or have a seam there.
-  for fraction in [0.5, 0.25, 0.75] {
-    just_inside = front + (back - front) * fraction + min(touch, target.thickness() / 2.0)
-    line = probe.beside(slab, side, just_inside, slab.thickness() * fraction)
-    met = line.inside(target).filter(stretch => stretch.length() > touch)
+  approach = Approach { slab, side, front, back }
+
+  // If the wall is in pieces, it's enough that one of them touches.
+  if not neighbors.any(
+    third => slabs[third].is_parallel_to(target) and approach.touches(slabs[third])
+  ) {
+    return []
+  }
+
+  for fraction in quarters {
+    met = approach.opposite(fraction, target)
     if not met.is_empty() {
       return met.map(stretch => Bevel { other, joint: :butt, stretch, front, back })
     }
   }
 
   []
+}
+
+// A face may stop short of the middle of an edge, or have a seam there, so it's looked for at each
+// of these fractions of the edge's thickness.
+const quarters: [F64; 3] = [0.5, 0.25, 0.75]
+
+// A side, and a plane that's `front` beyond it at the good face and `back` beyond it at the back.
+data Approach { slab: read Slab, side: Segment, front: F64, back: F64 }
+
+fn Approach.gap(self, fraction: F64) -> F64 { @front + (@back - @front) * fraction }
+
+// Where there's a face in the plane, at this fraction of the way through the edge.
+fn Approach.opposite(self, fraction: F64, wall: Slab) -> List<Stretch> {
+  just_inside = @gap(fraction) + min(touch, wall.thickness() / 2.0)
+  line = probe.beside(@slab, @side, just_inside, @slab.thickness() * fraction)
+  line.inside(wall).filter(stretch => stretch.length() > touch)
+}
+
+// Whether the wall touches the edge as it's drawn, and doesn't only point at it from a distance.
+fn Approach.touches(self, wall: Slab) -> Bool {
+  nearest = [0.0, touch].map(gap => ((gap - @front) / (@back - @front)).clamp(0.0, 1.0))
+  (nearest + quarters.filter(fraction => @gap(fraction) <= touch)).any(fraction => {
+    not @opposite(fraction, wall).is_empty()
+  })
 }
 
 // The line where one of a slab's sides meets one of its faces. `normal` points out of that face.

@@ -12,15 +12,12 @@ pub data Butt {
   is_seam: Bool,  // Another fixed panel carries on from here, in the same plane.
 }
 
-// The sine of half a degree. Slabs that are closer than that to parallel lie the same way.
-const most_bend = 0.0087
-
 pub fn of(slab: Slab, index: Size, stretch: Stretch, slabs: [Slab], neighbors: [Size]) -> Butt {
   side = slab.sides[index]
   line = probe.beside(slab, side, touch + negligible, slab.thickness() / 2.0)
   is_seam = neighbors.any(third => {
     not slabs[third].panel.opens
-      and slabs[third].facing.cross(slab.facing).length() < most_bend
+      and slabs[third].is_parallel_to(slab)
       and line.is_inside_for_most_of(stretch, slabs[third])
   })
 

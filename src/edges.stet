@@ -1,4 +1,5 @@
 // Decides which edges show, by looking at what each one stands against.
+import vectors { vec3 }
 import ./bevels { Bevel }
 import ./outline { Segment, negligible }
 import ./probe { Probe, Stretch }
@@ -131,7 +132,7 @@ fn Region.meets(self, other: Region) -> Bool {
   low.x <= high.x and low.y <= high.y and low.z <= high.z
 }
 
-// Holds a slab and all that could touch it.
+// Holds a slab, any wood that its bevels could add, and all that could touch either.
 fn region_around(slab: Slab) -> Region {
   var low = slab.point_in_space(slab.sides[0].start, 0.0), high = low
   for side in slab.sides {
@@ -141,7 +142,8 @@ fn region_around(slab: Slab) -> Region {
     }
   }
 
-  Region { low: low - touch, high: high + touch }
+  reach = vec3(1.0, 1.0, 1.0) * (bevels.farthest_reach(slab) + touch)
+  Region { low: low - reach, high: high + reach }
 }
 
 // For each slab, the others that are near enough to matter.

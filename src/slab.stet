@@ -10,6 +10,9 @@ pub type Spatial = Vec3<F64>
 // Surfaces that are within this many millimeters of each other count as touching.
 pub const touch = 0.5
 
+// The sine of half a degree. Things that are closer than that to parallel lie the same way.
+pub const most_bend = 0.0087
+
 // The cosine of the most that `grain` may lean out of the panel, or `facing` away from square.
 const least_alignment = 0.5
 
@@ -183,6 +186,10 @@ fn Slab.check_outline(self) {
 }
 
 pub fn Slab.thickness(self) -> F64 { @panel.thickness }
+
+pub fn Slab.is_parallel_to(self, other: Slab) -> Bool {
+  @facing.cross(other.facing).length() < most_bend
+}
 
 pub fn Slab.point_in_space(self, point: Flat, depth: F64) -> Spatial {
   @origin + @direction_in_space(point) - @facing * depth
