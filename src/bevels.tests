@@ -713,3 +713,9 @@ test "turning a model changes no edge's finish or bevels" (seed: u32) {
     }
   }
 }
+
+test "a wall's seam isn't beveled against a shelf that's drawn poking into it" {
+  panels = [shelf] + seamed_wall(30.0, -3.0, -18.0)
+  expect edge_of(panels, 0, 1) == (:hidden, [30.0])
+  for index in 0..4 { expect edge_of(panels, 2, index).1 == [] }
+}
