@@ -665,26 +665,31 @@ test "a shelf isn't beveled against a ramp on the other side of a bulkhead" {
     == (:hidden, [])
 }
 
-type InsideShelf = Int where -17 <= it <= -1
 type ThroughShelf = Int where -18 <= it <= 0
 
-test "sawing a wall in two changes nothing for the shelf that stops at it" (
+test "sawing a wall in two bevels neither piece, and changes nothing for a shelf" (
   slant: Slant,
-  seam: InsideShelf,
   crossing: ThroughShelf,
   placement: Placement,
 ) {
   degrees = each(-1.0, 1.0) * F64(slant)
   is_turned = each(false, true)
-  drawn = [shelf] + seamed_wall(degrees, F64(seam), F64(crossing))
 
   // A shelf that's drawn right through to the wall's outer face may be mitered there.
   poke = F64(if degrees > 0.0 { -crossing } else { 18 + crossing }) * F64(slant).to_radians().sin()
   if (poke - 12.0).abs() < 0.55 { return }
 
-  panels = if is_turned { drawn.map(panel => placement.of(panel)) } else { drawn }
-  (finish, angles) = edge_of(panels, 0, 1)
-  expect finish == :hidden and angles.size > 0 and angles.all(angle => angle == degrees)
+  for seam in -32..=14 {
+    if seam == crossing and (seam == 0 or seam == -18) { continue }
+    drawn = [shelf] + seamed_wall(degrees, F64(seam), F64(crossing))
+    panels = if is_turned { drawn.map(panel => placement.of(panel)) } else { drawn }
+    slabs = panels.map(panel => slab.lay_flat(panel))
+    found = edges.survey(slabs)
+    angles = found[0][1].bevels.map(bevel => bevel.angle(slabs[0]).round())
+    expect found[0][1].finish == :hidden
+    expect angles.size > 0 and angles.all(angle => angle == degrees)
+    expect (found[1] + found[2]).all(edge => edge.bevels.is_empty())
+  }
 }
 
 // Walls of any slant and height, whose planes all pass through or near the shelf's edge 2.
