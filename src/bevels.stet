@@ -64,21 +64,20 @@ fn stopping(
   neighbors: [List<Size>],
   other: Size,
 ) -> List<Bevel> {
-  found = butting(slabs[at], slabs[at].sides[index], slabs, neighbors[at], other)
-  if found.is_empty() { return [] }
+  butting(slabs[at], slabs[at].sides[index], slabs, neighbors[at], other).flat_map(bevel => {
+    own = butts.of(slabs[at], index, bevel.stretch, slabs, neighbors[at])
 
-  var rivals = List<Butt>()
-  for position, partner in slabs[other].sides {
-    for bevel in butting(slabs[other], partner, slabs, neighbors[other], at) {
-      rivals.push(butts.of(slabs[other], position, bevel.stretch, slabs, neighbors[other]))
+    // The other slab may stop at either piece of a wall that has a seam here.
+    var rivals = List<Butt>()
+    for piece in [at] + own.across_seam {
+      for position, partner in slabs[other].sides {
+        for rival in butting(slabs[other], partner, slabs, neighbors[other], piece) {
+          rivals.push(butts.of(slabs[other], position, rival.stretch, slabs, neighbors[other]))
+        }
+      }
     }
-  }
 
-  if rivals.is_empty() { return found }
-
-  found.flat_map(bevel => {
-    kept = butts.of(slabs[at], index, bevel.stretch, slabs, neighbors[at]).stops_despite(rivals)
-    kept.map(stretch => Bevel { ..bevel, stretch })
+    own.stops_despite(rivals).map(stretch => Bevel { ..bevel, stretch })
   })
 }
 

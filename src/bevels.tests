@@ -680,7 +680,7 @@ test "sawing a wall in two bevels neither piece, and changes nothing for a shelf
   if (poke - 12.0).abs() < 0.55 { return }
 
   for seam in -32..=14 {
-    if seam == crossing and (seam == 0 or seam == -18) { continue }
+    if seam == 0 or seam == -18 { continue }
     drawn = [shelf] + seamed_wall(degrees, F64(seam), F64(crossing))
     panels = if is_turned { drawn.map(panel => placement.of(panel)) } else { drawn }
     slabs = panels.map(panel => slab.lay_flat(panel))

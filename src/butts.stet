@@ -9,19 +9,19 @@ pub data Butt {
   side: Segment,
   stretch: Stretch,
   is_on_hull: Bool,
-  is_seam: Bool,  // Another fixed panel carries on from here, in the same plane.
+  across_seam: List<Size>,  // The fixed slabs that carry on from here, in the same plane.
 }
 
 pub fn of(slab: Slab, index: Size, stretch: Stretch, slabs: [Slab], neighbors: [Size]) -> Butt {
   side = slab.sides[index]
   line = probe.beside(slab, side, touch + negligible, slab.thickness() / 2.0)
-  is_seam = neighbors.any(third => {
+  across_seam = neighbors.filter(third => {
     not slabs[third].panel.opens
       and slabs[third].is_parallel_to(slab)
       and line.is_inside_for_most_of(stretch, slabs[third])
   })
 
-  Butt { slab, side, stretch, is_on_hull: slab.is_on_hull(index), is_seam }
+  Butt { slab, side, stretch, is_on_hull: slab.is_on_hull(index), across_seam }
 }
 
 // `overrun` is how many millimeters a panel runs on beyond the other's far face. It's negative if
@@ -104,7 +104,7 @@ fn Butt.shared_with(self, rival: Butt) -> Stretch? {
 }
 
 fn Butt.contender(self, shared: Stretch, other: Slab) -> Contender {
-  if @is_seam {
+  if not @across_seam.is_empty() {
     return Contender { id: @slab.panel.id, overrun: F64.infinity() }
   }
 
