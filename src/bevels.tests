@@ -724,3 +724,10 @@ test "a wall's seam isn't beveled against a shelf that's drawn poking into it" {
   expect edge_of(panels, 0, 1) == (:hidden, [30.0])
   for index in 0..4 { expect edge_of(panels, 2, index).1 == [] }
 }
+
+test "a shelf isn't mitered to a wall that has a seam or a kink level with its top" {
+  degrees = each(15.0, 30.0)
+  panels = [shelf, seamed_wall(15.0, 0.0, 0.0)[0], seamed_wall(degrees, 0.0, 0.0)[1]]
+  expect edge_of(panels, 0, 1) == (:hidden, [15.0])
+  expect first_length(panels) == 605
+}
