@@ -680,7 +680,6 @@ test "sawing a wall in two bevels neither piece, and changes nothing for a shelf
   if (poke - 12.0).abs() < 0.55 { return }
 
   for seam in -32..=14 {
-    if seam == 0 or seam == -18 { continue }
     drawn = [shelf] + seamed_wall(degrees, F64(seam), F64(crossing))
     panels = if is_turned { drawn.map(panel => placement.of(panel)) } else { drawn }
     slabs = panels.map(panel => slab.lay_flat(panel))
@@ -730,4 +729,59 @@ test "a shelf isn't mitered to a wall that has a seam or a kink level with its t
   panels = [shelf, seamed_wall(15.0, 0.0, 0.0)[0], seamed_wall(degrees, 0.0, 0.0)[1]]
   expect edge_of(panels, 0, 1) == (:hidden, [15.0])
   expect first_length(panels) == 605
+}
+
+test "a miter is cut on both of its panels or on neither" (seed: u32) {
+  var rng = random.new(seed)
+  for _ in 0..20 {
+    // They all have an edge on or near the line of the shelf's edge 2.
+    others = List.filled_by(2 + rng.below(2), at => {
+      panel = Panel {
+        ..folded(360.0 * rng.float()),
+        id: "{at}",
+        thickness: 3.0 + 22.0 * rng.float(),
+      }
+
+      offset = vec3(2.0 * rng.float() - 1.0, 400.0 * rng.float() - 200.0, 0.0)
+      hinged = if rng.below(2) == 0 {
+        panel
+      } else {
+        moved(panel, slab.spatial(panel.facing) * panel.thickness)
+      }
+
+      if at == 0 or rng.below(2) == 0 { hinged } else { moved(hinged, offset) }
+    })
+
+    partners = edges.survey(([shelf] + others).map(panel => slab.lay_flat(panel))).map(found => {
+      found
+        .flat_map(edge => edge.bevels)
+        .filter(bevel => bevel.joint == :miter)
+        .map(miter => miter.other)
+    })
+
+    for at, own in partners { expect own.all(other => partners[other].has(at)) }
+  }
+}
+
+type Lean = Int where 1 <= it <= 60
+
+test "a shelf at a wall's seam or kink stops at the boards below, and is mitered to nothing" (
+  lower: Lean,
+  upper: Lean,
+  placement: Placement,
+) {
+  width = each(300.0, 100.0)
+  below = seamed_wall(F64(lower), 0.0, 0.0)[0]
+  board = Panel {
+    ..below,
+    outline: below.outline.map(corner => [corner[0], min(corner[1], width), corner[2]]),
+  }
+
+  boards = List.filled_by(
+    if width == 300.0 { 1 } else { 3 },
+    at => moved(board, vec3(0.0, width * F64(at), 0.0)),
+  )
+  above = seamed_wall(F64(each(lower, upper)), 0.0, 0.0)[1]
+  panels = ([shelf, above] + boards).map(panel => placement.of(panel))
+  expect edge_of(panels, 0, 1) == (:hidden, boards.map(_ => F64(lower)))
 }
