@@ -47,7 +47,7 @@
 - If one of those two edges is on the hull, the other keeps its bevel, unless it runs right past to
   the outer face.
 - A miter is found where two panels overlap up to a shared outside corner, or where they touch along
-  an inside corner and nothing fills the notch behind it. At a right angle, that touch has to be
+  an inside corner and no fixed panels stand in the notch behind it for most of its length. At a right angle, that touch has to be
   between their good faces. A miter halves the corner's angle. Other slanted joints between two
   edges aren't found.
 - A blank includes the longer face of a bevel, and no trim comes off a beveled edge.

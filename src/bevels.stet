@@ -41,10 +41,7 @@ pub fn find(at: Size, index: Size, slabs: [Slab], neighbors: [List<Size>]) -> Li
   (slab, side) = (slabs[at], slabs[at].sides[index])
   var found = List<Bevel>()
   for other in neighbors[at] {
-    miters = mitered(slab, side, slabs, other).filter(miter => {
-      miter.overhang() == 0.0 or not is_notch_filled(slab, side, miter, slabs, neighbors[at])
-    })
-
+    miters = mitered(at, side, slabs, neighbors, other)
     found.append(
       if miters.is_empty() { stopping(at, index, slabs, neighbors, other) } else { miters }
     )
@@ -153,7 +150,14 @@ fn Approach.touches(self, wall: Slab) -> Bool {
 }
 
 // The line where one of a slab's sides meets one of its faces. `normal` points out of that face.
-data Arris { start: Spatial, end: Spatial, normal: Spatial, outward: Spatial, is_good_face: Bool }
+data Arris {
+  start: Spatial,
+  end: Spatial,
+  normal: Spatial,
+  outward: Spatial,
+  thickness: F64,
+  is_good_face: Bool,
+}
 
 fn arris(slab: Slab, side: Segment, is_good_face: Bool) -> Arris {
   depth = if is_good_face { 0.0 } else { slab.thickness() }
@@ -162,13 +166,21 @@ fn arris(slab: Slab, side: Segment, is_good_face: Bool) -> Arris {
     end: slab.point_in_space(side.end, depth),
     normal: if is_good_face { slab.facing } else { -slab.facing },
     outward: slab.direction_in_space(side.outward()),
+    thickness: slab.thickness(),
     is_good_face,
   }
 }
 
 // Where the side and one of another slab's sides make a corner, with neither running past the
 // other.
-fn mitered(slab: Slab, side: Segment, slabs: [Slab], other: Size) -> List<Bevel> {
+fn mitered(
+  at: Size,
+  side: Segment,
+  slabs: [Slab],
+  neighbors: [List<Size>],
+  other: Size,
+) -> List<Bevel> {
+  slab = slabs[at]
   var miters = List<Bevel>()
   for partner in slabs[other].sides {
     for (own_face, other_face) in [(true, true), (true, false), (false, true), (false, false)] {
@@ -176,6 +188,14 @@ fn mitered(slab: Slab, side: Segment, slabs: [Slab], other: Size) -> List<Bevel>
       theirs = arris(slabs[other], partner, other_face)
       stretch = own.shared_with(theirs) else continue
       turn = own.miter_turn(theirs) else continue
+
+      // Two slabs that meet at an inside corner leave a notch behind it. If a post or another panel
+      // stands there, they butt against that. Both look from both sides, so that they agree.
+      if turn < 0.0 {
+        thirds = (neighbors[at] + neighbors[other]).filter(third => third != at and third != other)
+        if own.is_notch_filled(theirs, turn, slabs, thirds) { break }
+        if theirs.is_notch_filled(own, turn, slabs, thirds) { break }
+      }
 
       // The miter halves the corner, and pivots on the line that the two slabs share.
       far = -slab.thickness() * (turn / 2.0).tan()
@@ -216,20 +236,16 @@ fn Arris.miter_turn(self, other: Arris) -> F64? {
   if is_square_inside_corner and not (@is_good_face and other.is_good_face) { none } else { turn }
 }
 
-// Two slabs that meet at an inside corner leave a notch behind it. If a post or another panel
-// stands there, they butt against that, and aren't mitered.
-fn is_notch_filled(
-  slab: Slab,
-  side: Segment,
-  miter: Bevel,
-  slabs: [Slab],
-  neighbors: [Size],
-) -> Bool {
-  line = probe.beside(slab, side, touch, slab.thickness() / 2.0)
-  neighbors.any(third => {
-    third != miter.other
-      and not slabs[third].panel.opens
-      and line.is_inside_for_most_of(miter.stretch, slabs[third])
+// Whether fixed panels are against this side, or in the way of the miter, along most of the corner.
+fn Arris.is_notch_filled(self, other: Arris, turn: F64, slabs: [Slab], thirds: [Size]) -> Bool {
+  shared = @shared_with(other) else return false
+  length = (@end - @start).length()
+  fixed = thirds.filter(third => not slabs[third].panel.opens)
+  shallow = min(@thickness, other.thickness) / 4.0
+  [(touch, @thickness / 2.0), (shallow * (-turn / 2.0).tan(), shallow)].any(((reach, depth)) => {
+    start = @start + @outward * reach - @normal * depth
+    line = Probe { start, direction: (@end - @start) / length, length }
+    shared.is_mostly_in(fixed.flat_map(third => line.inside(slabs[third])))
   })
 }
 

@@ -263,10 +263,15 @@ test "only a fixed panel that fills most of the notch takes a miter's place" {
   third = each(
     Panel { ..post, opens: true },
     block("short post", vec3(600.0, 0.0, -18.0), vec3(618.0, 100.0, 0.0), 2),
-    moved(post, vec3(1.0, 0.0, 0.0)),
     moved(shelf, vec3(0.0, 0.0, -18.0)),
   )
   expect edge_of([shelf, folded(-90.0), third], 0, 1).1 == [45.0]
+}
+
+test "a post that's a millimeter clear of one panel still takes the miter's place on both" {
+  post = block("post", vec3(601.0, 0.0, -18.0), vec3(619.0, 300.0, 0.0), 2)
+  expect edge_of([shelf, folded(-90.0), post], 0, 1) == (:shown, [])
+  expect edge_of([shelf, folded(-90.0), post], 1, 3).1 == []
 }
 
 // The wedge is on the shelf's edge 2, so the model can test a point in the model's own axes.

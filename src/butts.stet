@@ -15,12 +15,14 @@ pub data Butt {
 pub fn of(slab: Slab, index: Size, stretch: Stretch, slabs: [Slab], neighbors: [Size]) -> Butt {
   side = slab.sides[index]
   line = probe.beside(slab, side, touch + negligible, slab.thickness() / 2.0)
-  across_seam = neighbors.filter(third => {
+  beyond = neighbors.filter(third => {
     not slabs[third].panel.opens
       and slabs[third].is_parallel_to(slab)
-      and line.is_inside_for_most_of(stretch, slabs[third])
+      and not probe.common(line.inside(slabs[third]), [stretch]).is_empty()
   })
 
+  is_seam = stretch.is_mostly_in(beyond.flat_map(third => line.inside(slabs[third])))
+  across_seam = if is_seam { beyond } else { List<Size>() }
   Butt { slab, side, stretch, is_on_hull: slab.is_on_hull(index), across_seam }
 }
 

@@ -20,6 +20,24 @@ pub fn common(first: [Stretch], second: [Stretch]) -> List<Stretch> {
   first.flat_map(stretch => second.filter_map(other => stretch.overlap(other)))
 }
 
+// The parts that are in any of these, in order, and joined where they meet.
+pub fn union(stretches: [Stretch]) -> List<Stretch> {
+  var joined = List<Stretch>()
+  for stretch in stretches.sorted_by(each => each.from) {
+    if joined.last() is some(last) and stretch.from <= last.to {
+      joined[joined.size - 1].to = max(last.to, stretch.to)
+    } else {
+      joined.push(stretch)
+    }
+  }
+
+  joined
+}
+
+pub fn Stretch.is_mostly_in(self, others: [Stretch]) -> Bool {
+  common([self], union(others)).sum(each => each.length()) > @length() / 2.0
+}
+
 // The part of this stretch where `value + rate * distance` isn't negative.
 pub fn Stretch.where_positive(self, value: F64, rate: F64) -> Stretch? {
   if rate == 0.0 {
@@ -61,12 +79,6 @@ pub fn Probe.inside(self, slab: Slab) -> List<Stretch> {
 
   chords(slab.sides, start.xy(), direction.xy() / speed).filter_map(chord => {
     between_faces.overlap(Stretch { from: chord.from / speed, to: chord.to / speed })
-  })
-}
-
-pub fn Probe.is_inside_for_most_of(self, stretch: Stretch, slab: Slab) -> Bool {
-  @inside(slab).any(wood => {
-    wood.overlap(stretch) is some(filled) and filled.length() > stretch.length() / 2.0
   })
 }
 
