@@ -790,3 +790,41 @@ test "a shelf at a wall's seam or kink stops at the boards below, and is mitered
   panels = ([shelf, above] + boards).map(panel => placement.of(panel))
   expect edge_of(panels, 0, 1) == (:hidden, boards.map(_ => F64(lower)))
 }
+
+// A wall like `leaning`'s, whose face crosses the shelf's edge at a height of `crossing`. In each
+// 100 mm of the edge, it runs between one pair of heights.
+fn stepped_wall(degrees: F64, crossing: F64, heights: [(F64, F64)]) -> Panel {
+  var (foot, top) = (List<(F64, F64)>(), List<(F64, F64)>())
+  for bay, (low, high) in heights {
+    for y in [100.0 * F64(bay), 100.0 * F64(bay + 1)] {
+      foot.push((y, low))
+      top.push((y, high))
+    }
+  }
+
+  var corners = foot + top.reversed()
+  corners.dedup()
+  lean = degrees.to_radians().tan()
+  Panel {
+    ..leaning(600.0, degrees),
+    outline: corners.map(((y, z)) => [600.0 - (z - crossing) * lean, y, z]),
+    facing: [-1.0, 0.0, -lean],
+  }
+}
+
+// The joint and the whole millimeters of each bevel on the shelf's edge 2.
+fn stretches_against(wall: Panel) -> List<(Joint, F64, F64)> {
+  edges.survey([shelf, wall].map(panel => slab.lay_flat(panel)))[0][1].bevels.map(bevel => {
+    (bevel.joint, bevel.stretch.from.round(), bevel.stretch.to.round())
+  })
+}
+
+test "a bevel carries on where a wall steps down to a third of the edge's thickness" {
+  wall = stepped_wall(-15.0, -18.0, [(-200.0, 100.0), (-200.0, -12.0), (-200.0, -12.0)])
+  expect stretches_against(wall) == [(Joint.butt, 0.0, 300.0)]
+}
+
+test "an edge that's mitered to part of a wall is beveled where the rest runs past" {
+  wall = stepped_wall(15.0, 0.0, [(0.0, 200.0), (-200.0, 200.0), (-200.0, 200.0)])
+  expect stretches_against(wall) == [(Joint.miter, 0.0, 100.0), (Joint.butt, 100.0, 300.0)]
+}
