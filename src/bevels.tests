@@ -828,3 +828,30 @@ test "an edge that's mitered to part of a wall is beveled where the rest runs pa
   wall = stepped_wall(15.0, 0.0, [(0.0, 200.0), (-200.0, 200.0), (-200.0, 200.0)])
   expect stretches_against(wall) == [(Joint.miter, 0.0, 100.0), (Joint.butt, 100.0, 300.0)]
 }
+
+// How far a wall carries on past the line where it touches the shelf, and the joint that this
+// makes.
+table Overlap | millimeters: F64 | joint: Joint? {
+  corner      | 0.0              | :miter
+  slight      | 2.0              | none
+  third       | 6.0              | :butt
+  two_thirds  | 12.0             | :butt
+  whole       | 200.0            | :butt
+}
+
+test "each stretch of an edge gets the joint that the wall has there" (
+  lean: Lean,
+  overlaps: [Overlap; 3],
+) {
+  wall = each(
+    stepped_wall(F64(lean), 0.0, overlaps.map(overlap => (-overlap.millimeters, 200.0))),
+    stepped_wall(-F64(lean), -18.0, overlaps.map(overlap => (-200.0, overlap.millimeters - 18.0))),
+  )
+
+  found = stretches_against(wall)
+  for bay, overlap in overlaps {
+    joints =
+      found.filter(((_, from, to)) => is_in_bay(Stretch { from, to }, bay)).map(each => each.0)
+    expect joints.size <= 1 and joints.first() == overlap.joint
+  }
+}
