@@ -37,8 +37,7 @@
   comes off, and extra wood is squared off.
 - A bevel is found where an edge runs along another panel's face, 0.5 to 85 degrees from square.
   That face has to be opposite a quarter, a half or three quarters of the way through the edge. Its
-  panel, or another in the same plane, has to touch the edge. If it's opposite the middle
-  anywhere along the edge, only those stretches are reported.
+  panel, or another in the same plane, has to touch the edge.
 - Which panel stops is decided for each stretch of a joint, so a straight edge is beveled just where
   a stepped panel runs past it, and not where that panel slopes or curves away from its edge. Where
   a halving joint's slots overlap, only one is reported.

@@ -42,9 +42,12 @@ pub fn find(at: Size, index: Size, slabs: [Slab], neighbors: [List<Size>]) -> Li
   var found = List<Bevel>()
   for other in neighbors[at] {
     miters = mitered(at, side, slabs, neighbors, other)
-    found.append(
-      if miters.is_empty() { stopping(at, index, slabs, neighbors, other) } else { miters }
-    )
+    for butt in stopping(at, index, slabs, neighbors, other) {
+      unmitered = butt.stretch.without(miters.map(miter => miter.stretch))
+      found.append(unmitered.map(stretch => Bevel { ..butt, stretch }))
+    }
+
+    found.append(miters)
   }
 
   found.retain(bevel => bevel.angle(slab).abs() >= least_angle and bevel.stretch.length() > touch)
@@ -115,19 +118,13 @@ fn butting(
     return []
   }
 
-  for fraction in quarters {
-    met = approach.opposite(fraction, target)
-    if not met.is_empty() {
-      return met.map(stretch => Bevel { other, joint: :butt, stretch, front, back })
-    }
-  }
-
-  []
+  met = probe.union(quarters.flat_map(fraction => approach.opposite(fraction, target)))
+  met.map(stretch => Bevel { other, joint: :butt, stretch, front, back })
 }
 
 // A face may stop short of the middle of an edge, or have a seam there, so it's looked for at each
 // of these fractions of the edge's thickness.
-const quarters: [F64; 3] = [0.5, 0.25, 0.75]
+const quarters: [F64; 3] = [0.25, 0.5, 0.75]
 
 // A side, and a plane that's `front` beyond it at the good face and `back` beyond it at the back.
 data Approach { slab: read Slab, side: Segment, front: F64, back: F64 }
