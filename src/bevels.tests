@@ -855,3 +855,14 @@ test "each stretch of an edge gets the joint that the wall has there" (
     expect joints.size <= 1 and joints.first() == overlap.joint
   }
 }
+
+test "a long edge is beveled against a narrow wall that's a hair out of line" {
+  // Across its own 60 mm, the wall is 0.05 mm out.
+  wall = moved(turned(leaning(0.0, 15.0, 60.0), vec3(0.0, 0.0, 1.0), 0.05), vec3(600.0, 0.0, 0.0))
+  expect edge_of([rectangle("shelf", 600.0, 2000.0), wall], 0, 1) == (:shown, [15.0])
+}
+
+test "an edge is beveled against a wall that's 0.3 mm into one end of it and clear of the other" {
+  wall = moved(turned(leaning(0.0, 15.0), vec3(0.0, 0.0, 1.0), -0.115), vec3(599.7, 0.0, 0.0))
+  expect edge_of([shelf, wall], 0, 1) == (:hidden, [15.0])
+}
