@@ -866,3 +866,28 @@ test "an edge is beveled against a wall that's 0.3 mm into one end of it and cle
   wall = moved(turned(leaning(0.0, 15.0), vec3(0.0, 0.0, 1.0), -0.115), vec3(599.7, 0.0, 0.0))
   expect edge_of([shelf, wall], 0, 1) == (:hidden, [15.0])
 }
+
+type Width = Int where 120 <= it <= 2000
+type Misfit = Int where -45 <= it <= 45  // In hundredths of a millimeter.
+
+test "a leaning wall bevels an edge wherever both of its own ends touch that edge" (
+  lean: Lean,
+  width: Width,
+  start: Width,
+  misfits: (Misfit, Misfit),
+  placement: Placement,
+) {
+  (near, far) = (F64(misfits.0) / 100.0, F64(misfits.1) / 100.0)
+  skew = (near - far).atan2(F64(width)).to_degrees()
+  degrees = each(-1.0, 1.0) * (F64(lean) + 5.0)
+  wall = moved(
+    turned(leaning(0.0, degrees, F64(width)), vec3(0.0, 0.0, 1.0), skew),
+    vec3(600.0 + near, F64(start), 0.0),
+  )
+  panels = [rectangle("shelf", 600.0, 4100.0), wall].map(panel => placement.of(panel))
+  slabs = panels.map(panel => slab.lay_flat(panel))
+  found = edges.survey(slabs)[0][1].bevels
+  expect found.map(bevel => bevel.angle(slabs[0]).round()) == [degrees]
+  expect (found[0].stretch.length() - F64(width)).abs() < 0.5
+  expect (found[0].front - max(near, far)).abs() < 0.05
+}
