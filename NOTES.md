@@ -37,7 +37,8 @@
   comes off, and extra wood is squared off.
 - A bevel is found where an edge runs along another panel's face, 0.5 to 85 degrees from square.
   That face has to be opposite a quarter, a half or three quarters of the way through the edge. Its
-  panel, or another in the same plane, has to touch the edge.
+  panel, or another in the same plane, has to touch the edge. They may be out of line by up to
+  1 mm along the stretch where they meet.
 - Which panel stops is decided for each stretch of a joint, so a straight edge is beveled just where
   a stepped panel runs past it, and not where that panel slopes or curves away from its edge. Where
   a halving joint's slots overlap, only one is reported.

@@ -2,7 +2,7 @@
 import ./butts { Butt }
 import ./outline { Segment }
 import ./probe { Probe, Stretch }
-import ./slab { Slab, Spatial, touch }
+import ./slab { Slab, Spatial, most_bend, touch }
 
 pub type Joint = butt | miter
 
@@ -91,57 +91,78 @@ fn butting(
   other: Size,
 ) -> List<Bevel> {
   target = slabs[other]
-  outward = target.local(slab.direction_in_space(side.outward())).z
-  if outward.abs() < most_angle.to_radians().cos() { return [] }
-
-  face_depth = if outward > 0.0 { 0.0 } else { target.thickness() }
-  gaps = [(side.start, 0.0), (side.end, 0.0), (side.start, slab.thickness())].map(
-    ((point, depth)) => {
-      (face_depth - target.local(slab.point_in_space(point, depth) - target.origin).z) / outward
-    }
-  )
-  if (gaps[0] - gaps[1]).abs() > touch { return [] }  // The side doesn't run along that face.
-
-  front = max(gaps[0], gaps[1])
-  back = front + gaps[2] - gaps[0]
-  if min(front, back) > touch or max(front, back) < -touch { return [] }
-
-  // Most joints are square, so this saves looking for their faces.
-  if (back - front).abs() < slab.thickness() * (least_angle / 2.0).to_radians() { return [] }
-
-  approach = Approach { slab, side, front, back }
-
-  // If the wall is in pieces, it's enough that one of them touches.
-  if not neighbors.any(
-    third => slabs[third].is_parallel_to(target) and approach.touches(slabs[third])
-  ) {
-    return []
-  }
-
+  approach = approach_to(target, slab, side) else return []
   met = probe.union(quarters.flat_map(fraction => approach.opposite(fraction, target)))
-  met.map(stretch => Bevel { other, joint: :butt, stretch, front, back })
+  met.filter_map(stretch => {
+    gaps = (approach.gap(stretch.from, 0.0), approach.gap(stretch.to, 0.0))
+    if (gaps.0 - gaps.1).abs() > 2.0 * touch { return none }  // They can't touch at both ends.
+
+    front = max(gaps.0, gaps.1)
+    back = front + approach.flare
+    if min(front, back) > touch or max(front, back) < -touch { return none }
+
+    // If the wall is in pieces, it's enough that one of them touches.
+    is_touched = neighbors.any(third => {
+      slabs[third].is_parallel_to(target) and approach.touches(slabs[third], front)
+    })
+
+    if is_touched { Bevel { other, joint: :butt, stretch, front, back } } else { none }
+  })
 }
 
 // A face may stop short of the middle of an edge, or have a seam there, so it's looked for at each
 // of these fractions of the edge's thickness.
 const quarters: [F64; 3] = [0.25, 0.5, 0.75]
 
-// A side, and a plane that's `front` beyond it at the good face and `back` beyond it at the back.
-data Approach { slab: read Slab, side: Segment, front: F64, back: F64 }
+// How far a plane is beyond one of a slab's sides.
+data Approach {
+  slab: read Slab,
+  side: Segment,
+  start: F64,  // The gap at the start of the side, on the good face.
+  skew: F64,   // How much wider it gets with each millimeter along the side.
+  flare: F64,  // How much wider it is at the back face.
+}
 
-fn Approach.gap(self, fraction: F64) -> F64 { @front + (@back - @front) * fraction }
+// Returns none unless the side runs along the plane of the wall's face, at a slant.
+fn approach_to(wall: Slab, slab: Slab, side: Segment) -> Approach? {
+  outward = wall.local(slab.direction_in_space(side.outward())).z
+  if outward.abs() < most_angle.to_radians().cos() { return none }
 
-// Where there's a face in the plane, at this fraction of the way through the edge.
+  face_depth = if outward > 0.0 { 0.0 } else { wall.thickness() }
+  gaps = [(side.start, 0.0), (side.end, 0.0), (side.start, slab.thickness())].map(
+    ((point, depth)) => {
+      (face_depth - wall.local(slab.point_in_space(point, depth) - wall.origin).z) / outward
+    }
+  )
+
+  // A narrow wall's plane may be well clear of a long side's far end.
+  skew = (gaps[1] - gaps[0]) / side.length()
+  if (gaps[1] - gaps[0]).abs() > touch and skew.abs() > most_bend { return none }
+
+  // Most joints are square, so this saves looking for their faces.
+  flare = gaps[2] - gaps[0]
+  if flare.abs() < slab.thickness() * (least_angle / 2.0).to_radians() { return none }
+
+  Approach { slab, side, start: gaps[0], skew, flare }
+}
+
+fn Approach.gap(self, distance: F64, fraction: F64) -> F64 {
+  @start + @skew * distance + @flare * fraction
+}
+
+// Where the wall has a face in the plane, at this fraction of the way through the edge.
 fn Approach.opposite(self, fraction: F64, wall: Slab) -> List<Stretch> {
-  just_inside = @gap(fraction) + min(touch, wall.thickness() / 2.0)
+  just_inside = @gap(0.0, fraction) + min(touch, wall.thickness() / 2.0)
   line = probe.beside(@slab, @side, just_inside, @slab.thickness() * fraction)
-  line.inside(wall).filter(stretch => stretch.length() > touch)
+  direction = line.direction + @slab.direction_in_space(@side.outward()) * @skew
+  Probe { ..line, direction }.inside(wall).filter(stretch => stretch.length() > touch)
 }
 
 // Whether the wall touches the edge as it's drawn, and doesn't only point at it from a distance.
-fn Approach.touches(self, wall: Slab) -> Bool {
-  nearest = [0.0, touch].map(gap => ((gap - @front) / (@back - @front)).clamp(0.0, 1.0))
-  (nearest + quarters.filter(fraction => @gap(fraction) <= touch)).any(fraction => {
+// `front` is the gap on the good face.
+fn Approach.touches(self, wall: Slab, front: F64) -> Bool {
+  nearest = [0.0, touch].map(gap => ((gap - front) / @flare).clamp(0.0, 1.0))
+  (nearest + quarters.filter(fraction => front + @flare * fraction <= touch)).any(fraction => {
     not @opposite(fraction, wall).is_empty()
   })
 }
