@@ -891,3 +891,14 @@ test "a leaning wall bevels an edge wherever both of its own ends touch that edg
   expect (found[0].stretch.length() - F64(width)).abs() < 0.5
   expect (found[0].front - max(near, far)).abs() < 0.05
 }
+
+// Its edge 2 runs up to y = 300, and its edge 3 then slopes away by this angle.
+fn shouldered(degrees: F64) -> Panel {
+  (x, y) = (600.0 - 200.0 * degrees.to_radians().sin(), 300.0 + 200.0 * degrees.to_radians().cos())
+  level("shelf", [(0.0, 0.0), (600.0, 0.0), (600.0, 300.0), (x, y), (0.0, y)])
+}
+
+test "a sloping side isn't mitered where its tip grazes the end of a miter" {
+  expect edge_of([shouldered(20.0), moved(folded(-90.0), vec3(0.0, 0.7, 0.0))], 0, 2)
+    == (:shown, [])
+}
