@@ -349,12 +349,7 @@ fn Drawing.survey(self, pair: [Panel], check: fn(Surveyed, Surveyed)) {
   if @is_swapped { check(found[1], found[0]) } else { check(found[0], found[1]) }
 }
 
-// This leaves out the sliver of a miter that's found where two sloping sides cross at their tips.
-fn Surveyed.bevels(self) -> List<Bevel> {
-  @treatments
-    .flat_map(edge => edge.bevels)
-    .filter(bevel => bevel.joint == :butt or bevel.stretch.length() > 5.0)
-}
+fn Surveyed.bevels(self) -> List<Bevel> { @treatments.flat_map(edge => edge.bevels) }
 
 // Where a bevel is along the corner, and where its whole edge is, as ranges of y.
 data Span { bevel: Stretch, edge: Stretch }
@@ -901,4 +896,22 @@ fn shouldered(degrees: F64) -> Panel {
 test "a sloping side isn't mitered where its tip grazes the end of a miter" {
   expect edge_of([shouldered(20.0), moved(folded(-90.0), vec3(0.0, 0.7, 0.0))], 0, 2)
     == (:shown, [])
+}
+
+type Overshoot = Int where 0 <= it <= 200  // In tenths of a millimeter.
+
+test "only the edges that run along a corner are mitered" (
+  shoulder: Slant,
+  fold: Slant,
+  overshoot: Overshoot,
+  drawing: Drawing,
+) {
+  partner =
+    moved(folded(each(-2.0, 2.0) * (F64(fold) + 0.5)), vec3(0.0, F64(overshoot) / 10.0, 0.0))
+  drawing.survey([shouldered(F64(shoulder)), partner], (first, second) => {
+    for each_panel in [first, second] {
+      miters = each_panel.bevels().filter(bevel => bevel.joint == :miter)
+      expect miters.map(miter => (miter.stretch.length() * 10.0).round()) == [F64(3000 - overshoot)]
+    }
+  })
 }
