@@ -237,7 +237,11 @@ fn Arris.shared_with(self, other: Arris) -> Stretch? {
     if (theirs - @start - direction * distance).length() > touch { return none }
   }
 
-  if shared.length() > touch { shared } else { none }
+  // Lines that cross near their tips are that close for a short way too.
+  other_length = (other.end - other.start).length()
+  bend = direction.cross(other.end - other.start).length() / other_length
+  is_crossing = bend > most_bend and bend * min(length, other_length) > 2.0 * touch
+  if shared.length() > touch and not is_crossing { shared } else { none }
 }
 
 // The angle in radians through which this face folds to become the other. It's positive around an
