@@ -137,3 +137,9 @@ test "blocks on a grid hide what counting cells says" (seed: u32, placement: Pla
     }
   }
 }
+
+test "a half-millimeter veneer hides an edge, and isn't mitered to it" {
+  veneer = block("veneer", vec3(600.0, 0.0, -200.0), vec3(600.5, 300.0, each(200.0, 0.0)), 0)
+  found = survey([shelf, veneer].map(panel => slab.lay_flat(panel)))
+  expect found[0][1] == Treatment { finish: :hidden, bevels: [] }
+}
