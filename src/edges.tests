@@ -143,3 +143,20 @@ test "a half-millimeter veneer hides an edge, and isn't mitered to it" {
   found = survey([shelf, veneer].map(panel => slab.lay_flat(panel)))
   expect found[0][1] == Treatment { finish: :hidden, bevels: [] }
 }
+
+type Hundredths = Int where 10 <= it <= 150
+
+test "a flush butt joint is square and hides one edge, however thin either panel is" (
+  thin: Hundredths,
+  placement: Placement,
+) {
+  veneer = F64(thin) / 100.0
+  (top, side) = each((18.0, veneer), (veneer, 18.0), (veneer, veneer))
+  panels = [
+    Panel { ..shelf, thickness: top },
+    block("side", vec3(600.0, 0.0, -200.0), vec3(600.0 + side, 300.0, 0.0), 0),
+  ].map(panel => placement.of(panel))
+  found = survey(panels.map(panel => slab.lay_flat(panel))).join([])
+  expect found.all(edge => edge.bevels.is_empty())
+  expect found[1].finish == :hidden and found.count(edge => edge.finish == :hidden) == 1
+}
