@@ -232,9 +232,12 @@ fn Arris.shared_with(self, other: Arris) -> Stretch? {
   direction = (@end - @start) / length
   (a, b) = ((other.start - @start).dot(direction), (other.end - @start).dot(direction))
   shared = try Stretch { from: 0.0, to: length }.overlap(Stretch { from: min(a, b), to: max(a, b) })
+
+  // Both of a veneer's faces are within touching distance, and only one can be at the corner.
+  tolerance = min(touch, min(@thickness, other.thickness) / 2.0)
   for distance in [shared.from, shared.to] {
     theirs = other.start.mix(other.end, (distance - a) / (b - a))
-    if (theirs - @start - direction * distance).length() > touch { return none }
+    if (theirs - @start - direction * distance).length() > tolerance { return none }
   }
 
   // Lines that cross near their tips are that close for a short way too.

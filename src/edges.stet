@@ -70,18 +70,17 @@ fn Assembly.is_covered(self, at: Size, index: Size) -> Bool {
   beveled = @bevels[at][index].filter(bevel => fixed.has(bevel.other))
   if not beveled.all(bevel => @is_bevel_covered(bevel, slab, side, fixed)) { return false }
 
-  @is_covered_throughout(slab, fixed, beveled.map(bevel => bevel.stretch), depth => {
-    probe.beside(slab, side, touch + negligible, depth)
+  @is_covered_throughout(slab, fixed, beveled.map(bevel => bevel.stretch), (reach, depth) => {
+    probe.beside(slab, side, reach, depth)
   })
 }
 
 fn Assembly.is_bevel_covered(self, bevel: Bevel, slab: Slab, side: Segment, fixed: [Size]) -> Bool {
-  partner = @slabs[bevel.other]
   match bevel.joint {
     // Both are cut at one angle, so the thicker has the wider face.
-    :miter => slab.thickness() <= partner.thickness() + touch
-    :butt => @is_covered_throughout(slab, fixed, [], depth => {
-      bevel.probe_beyond(slab, side, min(touch, partner.thickness() / 2.0), depth)
+    :miter => slab.thickness() <= @slabs[bevel.other].thickness() + touch
+    :butt => @is_covered_throughout(slab, fixed, [], (reach, depth) => {
+      bevel.probe_beyond(slab, side, reach, depth)
     })
   }
 }
@@ -92,22 +91,34 @@ fn Assembly.is_covered_throughout(
   slab: Slab,
   fixed: [Size],
   known: [Stretch],
-  probe_at: fn(F64) -> Probe,
+  probe_at: fn(F64, F64) -> Probe,  // It's given a reach beyond the edge, and a depth.
 ) -> Bool {
-  if probe_at(0.0).is_covered_by(known) { return true }
+  edge = probe_at(0.0, 0.0)
+  if edge.is_covered_by(known) { return true }
 
   // Probes go in pairs, so that they can't both fall into a seam between two neighbors.
   seam = min(touch, slab.thickness() / 2.0)
   spacing = (slab.thickness() - seam) / F64(depths_per_edge - 1)
   for step in 0..depths_per_edge {
-    upper = probe_at(spacing * F64(step))
-    lower = probe_at(spacing * F64(step) + seam)
-    var wood = fixed.flat_map(other => @wood_along(upper, other) + @wood_along(lower, other))
-    wood.extend(known)
-    if not upper.is_covered_by(wood) { return false }
+    var wood = copy known
+    for other in fixed {
+      for reach in reaches_into(@slabs[other]) {
+        for depth in [spacing * F64(step), spacing * F64(step) + seam] {
+          wood.append(@wood_along(probe_at(reach, depth), other))
+        }
+      }
+    }
+
+    if not edge.is_covered_by(wood) { return false }
   }
 
   true
+}
+
+// How far beyond an edge to look for a slab that touches it. One probe would pass behind a veneer.
+fn reaches_into(slab: Slab) -> List<F64> {
+  count = (2.0 * touch / slab.thickness()).ceil().to_int(1, 100) else panic("it's 0.01 mm or more")
+  List.filled_by(count, at => (touch + negligible) * F64(at + 1) / F64(count))
 }
 
 // Where a probe is inside one slab, including what its bevels add.
