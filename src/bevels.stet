@@ -36,49 +36,54 @@ pub fn farthest_reach(slab: Slab) -> F64 {
   touch + slab.thickness() * most_angle.to_radians().tan()
 }
 
-// Returns the bevels on one side of a slab, in order along it.
-pub fn find(at: Size, index: Size, slabs: [Slab], neighbors: [List<Size>]) -> List<Bevel> {
-  (slab, side) = (slabs[at], slabs[at].sides[index])
-  var found = List<Bevel>()
-  for other in neighbors[at] {
-    miters = mitered(at, side, slabs, neighbors, other)
-    for butt in stopping(at, index, slabs, neighbors, other) {
-      unmitered = butt.stretch.without(miters.map(miter => miter.stretch))
-      found.append(unmitered.map(stretch => Bevel { ..butt, stretch }))
-    }
+// A place where one of a slab's sides seems to butt against another slab. At a sharp corner, a side
+// that runs past the other slab seems to as well, since that slab's square edge is drawn poking
+// into this one.
+pub type Candidate { index: Size, bevel: Bevel, butt: Butt }
 
-    found.append(miters)
+pub fn candidates_of(slab: Slab, slabs: [Slab], neighbors: [Size]) -> List<Candidate> {
+  var found = List<Candidate>()
+  for index, side in slab.sides {
+    for bevel in neighbors.flat_map(other => butting(slab, side, slabs, neighbors, other)) {
+      butt = butts.of(slab, index, bevel.stretch, slabs, neighbors)
+      found.push(Candidate { index, bevel, butt })
+    }
   }
 
-  found.retain(bevel => bevel.angle(slab).abs() >= least_angle and bevel.stretch.length() > touch)
-  found.sort_by(bevel => bevel.stretch.from)
   found
 }
 
-// Where the side stops at another slab's face. At a sharp corner, a side that runs past the other
-// slab seems to butt against it too, since that slab's square edge is drawn poking into this one.
-fn stopping(
+// Returns the bevels on one side of a slab, in order along it. The lists have an entry for each
+// slab.
+pub fn find(
   at: Size,
   index: Size,
   slabs: [Slab],
   neighbors: [List<Size>],
-  other: Size,
+  candidates: [List<Candidate>],
 ) -> List<Bevel> {
-  butting(slabs[at], slabs[at].sides[index], slabs, neighbors[at], other).flat_map(bevel => {
-    own = butts.of(slabs[at], index, bevel.stretch, slabs, neighbors[at])
+  miters =
+    neighbors[at].flat_map(other => mitered(at, slabs[at].sides[index], slabs, neighbors, other))
+  var found = copy miters
+  for own in candidates[at] {
+    if own.index != index { continue }
 
     // The other slab may stop at either piece of a wall that has a seam here.
-    var rivals = List<Butt>()
-    for piece in [at] + own.across_seam {
-      for position, partner in slabs[other].sides {
-        for rival in butting(slabs[other], partner, slabs, neighbors[other], piece) {
-          rivals.push(butts.of(slabs[other], position, rival.stretch, slabs, neighbors[other]))
-        }
-      }
+    other = own.bevel.other
+    rivals = candidates[other]
+      .filter(rival => rival.bevel.other == at or own.butt.across_seam.has(rival.bevel.other))
+      .map(rival => rival.butt)
+    taken = miters.filter(miter => miter.other == other).map(miter => miter.stretch)
+    for stretch in own.butt.stops_despite(rivals).flat_map(kept => kept.without(taken)) {
+      found.push(Bevel { ..own.bevel, stretch })
     }
+  }
 
-    own.stops_despite(rivals).map(stretch => Bevel { ..bevel, stretch })
-  })
+  found.retain(
+    bevel => bevel.angle(slabs[at]).abs() >= least_angle and bevel.stretch.length() > touch
+  )
+  found.sort_by(bevel => bevel.stretch.from)
+  found
 }
 
 // Where the side butts against one of another slab's faces. A model draws such an edge square, so
@@ -199,9 +204,20 @@ fn mitered(
   other: Size,
 ) -> List<Bevel> {
   slab = slabs[at]
+  if slab.is_parallel_to(slabs[other]) { return [] }
+
+  // Few sides come near either face, so this saves comparing them with each of a curve's pieces.
+  faces = [(true, true), (true, false), (false, true), (false, false)].filter(
+    ((own_face, other_face)) => {
+      arris(slab, side, own_face).reaches_plane_of(slabs[other], other_face)
+    }
+  )
+
+  if faces.is_empty() { return [] }
+
   var miters = List<Bevel>()
   for partner in slabs[other].sides {
-    for (own_face, other_face) in [(true, true), (true, false), (false, true), (false, false)] {
+    for (own_face, other_face) in faces {
       own = arris(slab, side, own_face)
       theirs = arris(slabs[other], partner, other_face)
       stretch = own.shared_with(theirs) else continue
@@ -224,6 +240,12 @@ fn mitered(
   }
 
   miters
+}
+
+fn Arris.reaches_plane_of(self, slab: Slab, is_good_face: Bool) -> Bool {
+  depth = if is_good_face { 0.0 } else { slab.thickness() }
+  (a, b) = (slab.local(@start - slab.origin).z, slab.local(@end - slab.origin).z)
+  min(a, b) <= depth + touch and max(a, b) >= depth - touch
 }
 
 // The part of this line that the other one runs along.

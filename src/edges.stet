@@ -1,6 +1,6 @@
 // Decides which edges show, by looking at what each one stands against.
 import vectors { vec3 }
-import ./bevels { Bevel }
+import ./bevels { Bevel, Candidate }
 import ./outline { Segment, negligible }
 import ./probe { Probe, Stretch }
 import ./slab { Slab, Spatial, touch }
@@ -23,7 +23,9 @@ pub fn survey(slabs: [Slab]) -> List<List<Treatment>> {
   neighbors = find_neighbors(slabs)
 
   // Bevels come first, since the wood that they add can hide another panel's edge.
-  found = List.filled_by(slabs.size, at => bevels_of(at, slabs, neighbors))
+  candidates =
+    List.filled_by(slabs.size, at => bevels.candidates_of(slabs[at], slabs, neighbors[at]))
+  found = List.filled_by(slabs.size, at => bevels_of(at, slabs, neighbors, candidates))
   assembly = Assembly { slabs, neighbors, bevels: found }
   List.filled_by(slabs.size, at => {
     List.filled_by(slabs[at].sides.size, index => {
@@ -48,10 +50,19 @@ pub spec fn keeps_marks(slab: Slab, treatments: [Treatment]) -> Bool {
 }
 
 // An edge that meets the hull takes its shape and its angle from the boat.
-fn bevels_of(at: Size, slabs: [Slab], neighbors: [List<Size>]) -> List<List<Bevel>> {
+fn bevels_of(
+  at: Size,
+  slabs: [Slab],
+  neighbors: [List<Size>],
+  candidates: [List<Candidate>],
+) -> List<List<Bevel>> {
   slab = slabs[at]
   List.filled_by(slab.sides.size, index => {
-    if slab.is_on_hull(index) { List<Bevel>() } else { bevels.find(at, index, slabs, neighbors) }
+    if slab.is_on_hull(index) {
+      List<Bevel>()
+    } else {
+      bevels.find(at, index, slabs, neighbors, candidates)
+    }
   })
 }
 
