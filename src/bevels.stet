@@ -64,7 +64,7 @@ pub fn find(
 ) -> List<Bevel> {
   miters =
     neighbors[at].flat_map(other => mitered(at, slabs[at].sides[index], slabs, neighbors, other))
-  var found = copy miters
+  var found = miters.map(miter => miter.bevel)
   for own in candidates[at] {
     if own.index != index { continue }
 
@@ -73,10 +73,12 @@ pub fn find(
     rivals = candidates[other]
       .filter(rival => rival.bevel.other == at or own.butt.across_seam.has(rival.bevel.other))
       .map(rival => rival.butt)
-    taken = miters.filter(miter => miter.other == other).map(miter => miter.stretch)
-    for stretch in own.butt.stops_despite(rivals).flat_map(kept => kept.without(taken)) {
-      found.push(Bevel { ..own.bevel, stretch })
+    var kept = own.butt.stops_despite(rivals)
+    for miter in miters {
+      if miter.bevel.other == other { kept = probe.common(kept, miter.passed) }
     }
+
+    found.append(kept.map(stretch => Bevel { ..own.bevel, stretch }))
   }
 
   found.retain(
@@ -194,6 +196,9 @@ fn arris(slab: Slab, side: Segment, is_good_face: Bool) -> Arris {
   }
 }
 
+// `passed` is where the other slab runs on past the corner, so that the side may butt against it.
+data Miter { bevel: Bevel, passed: List<Stretch> }
+
 // Where the side and one of another slab's sides make a corner, with neither running past the
 // other.
 fn mitered(
@@ -202,7 +207,7 @@ fn mitered(
   slabs: [Slab],
   neighbors: [List<Size>],
   other: Size,
-) -> List<Bevel> {
+) -> List<Miter> {
   slab = slabs[at]
   if slab.is_parallel_to(slabs[other]) { return [] }
 
@@ -215,7 +220,7 @@ fn mitered(
 
   if faces.is_empty() { return [] }
 
-  var miters = List<Bevel>()
+  var miters = List<Miter>()
   for partner in slabs[other].sides {
     for (own_face, other_face) in faces {
       own = arris(slab, side, own_face)
@@ -234,12 +239,20 @@ fn mitered(
       // The miter halves the corner, and pivots on the line that the two slabs share.
       far = -slab.thickness() * (turn / 2.0).tan()
       (front, back) = if own_face { (0.0, far) } else { (far, 0.0) }
-      miters.push(Bevel { other, joint: :miter, stretch, front, back })
+      beyond =
+        own.shifted(theirs.outward * (2.0 * touch) - theirs.normal * (theirs.thickness / 2.0))
+      bevel = Bevel { other, joint: :miter, stretch, front, back }
+      miters.push(Miter { bevel, passed: beyond.inside(slabs[other]) })
       break
     }
   }
 
   miters
+}
+
+fn Arris.shifted(self, by: Spatial) -> Probe {
+  length = (@end - @start).length()
+  Probe { start: @start + by, direction: (@end - @start) / length, length }
 }
 
 fn Arris.reaches_plane_of(self, slab: Slab, is_good_face: Bool) -> Bool {
@@ -286,12 +299,10 @@ fn Arris.miter_turn(self, other: Arris) -> F64? {
 // Whether fixed panels are against this side, or in the way of the miter, along most of the corner.
 fn Arris.is_notch_filled(self, other: Arris, turn: F64, slabs: [Slab], thirds: [Size]) -> Bool {
   shared = @shared_with(other) else return false
-  length = (@end - @start).length()
   fixed = thirds.filter(third => not slabs[third].panel.opens)
   shallow = min(@thickness, other.thickness) / 4.0
   [(touch, @thickness / 2.0), (shallow * (-turn / 2.0).tan(), shallow)].any(((reach, depth)) => {
-    start = @start + @outward * reach - @normal * depth
-    line = Probe { start, direction: (@end - @start) / length, length }
+    line = @shifted(@outward * reach - @normal * depth)
     shared.is_mostly_in(fixed.flat_map(third => line.inside(slabs[third])))
   })
 }

@@ -915,3 +915,22 @@ test "only the edges that run along a corner are mitered" (
     }
   })
 }
+
+test "a miter gets no butt beside it where its partner only slopes away" (
+  shoulder: Lean,
+  fold: Lean,
+  drawing: Drawing,
+) {
+  wider = moved(
+    turned(rectangle("fold", 200.0, 400.0), vec3(0.0, 1.0, 0.0), F64(fold) + 5.0),
+    vec3(600.0, 0.0, 0.0),
+  )
+  pair = [
+    Panel { ..shouldered(F64(shoulder)), thickness: 12.0 },
+    Panel { ..wider, thickness: 25.0 },
+  ]
+  drawing.survey(pair, (first, second) => {
+    expect (first.bevels() + second.bevels()).map(bevel => bevel.joint)
+      == [Joint.miter, Joint.miter]
+  })
+}

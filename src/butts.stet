@@ -55,8 +55,11 @@ pub fn Butt.stops_despite(self, rivals: [Butt]) -> List<Stretch> {
     is_contested = true
     if not @runs_past(shared, rival, theirs) { continue }
 
-    kept =
-      probe.common(kept, probe.common(@stretch.without([shared]), @overtaken_by(rival, theirs)))
+    to_either_side = [
+      Stretch { from: @stretch.from, to: shared.from },
+      Stretch { from: shared.to, to: @stretch.to },
+    ]
+    kept = probe.common(kept, probe.common(to_either_side, @overtaken_by(rival, theirs)))
   }
 
   if not is_contested and rivals.any(rival => @is_over_shoulder_of(rival)) { [] } else { kept }

@@ -34,17 +34,6 @@ pub fn union(stretches: [Stretch]) -> List<Stretch> {
   joined
 }
 
-// The parts of this stretch that are in none of the others.
-pub fn Stretch.without(self, others: [Stretch]) -> List<Stretch> {
-  var left: List<Stretch> = [self]
-  for other in others {
-    left =
-      common(left, [Stretch { from: @from, to: other.from }, Stretch { from: other.to, to: @to }])
-  }
-
-  left
-}
-
 pub fn Stretch.is_mostly_in(self, others: [Stretch]) -> Bool {
   common([self], union(others)).sum(each => each.length()) > @length() / 2.0
 }
