@@ -31,9 +31,12 @@ pub fn Bevel.angle(self, slab: Slab) -> F64 {
 
 pub fn Bevel.overhang(self) -> F64 { max(max(@front, @back), 0.0) }
 
-// No bevel on this slab reaches farther beyond its edge than this.
-pub fn farthest_reach(slab: Slab) -> F64 {
-  touch + slab.thickness() * most_angle.to_radians().tan()
+// No bevel that another slab gives this one reaches farther beyond its edge than this. The longest
+// would be a miter around the sharper of the two corners that their planes make.
+pub fn farthest_reach(slab: Slab, other: Slab) -> F64 {
+  if slab.is_parallel_to(other) { return 0.0 }
+  half_turn = (-slab.facing.dot(other.facing).abs()).acos() / 2.0
+  touch + slab.thickness() * min(half_turn, most_angle.to_radians()).tan()
 }
 
 // A place where one of a slab's sides seems to butt against another slab. At a sharp corner, a side

@@ -154,8 +154,8 @@ fn Region.meets(self, other: Region) -> Bool {
   low.x <= high.x and low.y <= high.y and low.z <= high.z
 }
 
-// Holds a slab, any wood that its bevels could add, and all that could touch either.
-fn region_around(slab: Slab) -> Region {
+// Holds a slab, wood that reaches this far beyond it, and all that could touch either.
+fn region_around(slab: Slab, reach: F64) -> Region {
   var low = slab.point_in_space(slab.sides[0].start, 0.0), high = low
   for side in slab.sides {
     for depth in [0.0, slab.thickness()] {
@@ -164,22 +164,31 @@ fn region_around(slab: Slab) -> Region {
     }
   }
 
-  reach = vec3(1.0, 1.0, 1.0) * (bevels.farthest_reach(slab) + touch)
-  Region { low: low - reach, high: high + reach }
+  margin = vec3(1.0, 1.0, 1.0) * (reach + touch)
+  Region { low: low - margin, high: high + margin }
 }
 
-// For each slab, the others that are near enough to matter.
+// For each slab, the others that are near enough to matter. Only a slab that touches it can give it
+// a bevel, but that bevel may then reach others.
 fn find_neighbors(slabs: [Slab]) -> List<List<Size>> {
-  regions = slabs.map(slab => region_around(slab))
-  var neighbors = List.filled(slabs.size, List<Size>())
+  touching = meeting(slabs.map(slab => region_around(slab, 0.0)))
+  meeting(List.filled_by(slabs.size, at => {
+    reaches = touching[at].map(other => bevels.farthest_reach(slabs[at], slabs[other]))
+    region_around(slabs[at], reaches.max() else 0.0)
+  }))
+}
+
+// For each region, the others that it meets.
+fn meeting(regions: [Region]) -> List<List<Size>> {
+  var others = List.filled(regions.size, List<Size>())
   for at, region in regions {
     for earlier in 0..at {
       if region.meets(regions[earlier]) {
-        neighbors[at].push(earlier)
-        neighbors[earlier].push(at)
+        others[at].push(earlier)
+        others[earlier].push(at)
       }
     }
   }
 
-  neighbors
+  others
 }

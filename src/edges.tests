@@ -160,3 +160,9 @@ test "a flush butt joint is square and hides one edge, however thin either panel
   expect found.all(edge => edge.bevels.is_empty())
   expect found[1].finish == :hidden and found.count(edge => edge.finish == :hidden) == 1
 }
+
+// A boat full of square carcasses would be slow if each panel were compared with many others.
+test "a square joint doesn't make neighbors of panels that are well clear of it" {
+  panels = [shelf, full_upright(600.0), full_upright(700.0)]
+  expect find_neighbors(panels.map(panel => slab.lay_flat(panel))) == [[1], [0], []]
+}
