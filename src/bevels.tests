@@ -934,3 +934,17 @@ test "a miter gets no butt beside it where its partner only slopes away" (
       == [Joint.miter, Joint.miter]
   })
 }
+
+// Two facets of a lining, whose faces meet level with the shelf's underside, at its edge 2. The
+// shelf is drawn to touch the upper one with its top, so it pokes into that.
+fn kinked_lining(lower: F64, upper: F64) -> List<Panel> {
+  [seamed_wall(-lower, -18.0, -18.0)[0], seamed_wall(-upper, -18.0, -18.0)[1]].map(facet => {
+    moved(facet, vec3(-18.0 * upper.to_radians().tan(), 0.0, 0.0))
+  })
+}
+
+test "a facet that's mitered to the next isn't also beveled against a shelf at the kink" {
+  panels = [shelf] + kinked_lining(36.0, 14.0)
+  expect edge_of(panels, 0, 1) == (:hidden, [-14.0])
+  expect List.filled_by(4, index => edge_of(panels, 1, index).1).join([]).size == 1
+}
