@@ -948,3 +948,18 @@ test "a facet that's mitered to the next isn't also beveled against a shelf at t
   expect edge_of(panels, 0, 1) == (:hidden, [-14.0])
   expect List.filled_by(4, index => edge_of(panels, 1, index).1).join([]).size == 1
 }
+
+test "a lining's facets are cut only to each other, at any kink behind a shelf" (
+  lower: Lean,
+  upper: Lean,
+  placement: Placement,
+) {
+  drawn = [shelf] + kinked_lining(F64(lower), F64(upper))
+  flipped = drawn.map(panel => mirrored(panel, vec3(0.0, 0.0, 1.0)))
+  panels = each(drawn, flipped).map(panel => placement.of(panel))
+  found = edges.survey(panels.map(panel => slab.lay_flat(panel)))
+  expect found[0].flat_map(edge => edge.bevels).any(bevel => bevel.other == 2)
+  for facet in [1, 2] {
+    expect found[facet].flat_map(edge => edge.bevels).all(bevel => bevel.other != 0)
+  }
+}
