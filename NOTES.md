@@ -43,7 +43,8 @@
   a stepped panel runs past it, and not where that panel slopes or curves away from its edge. Where
   a halving joint's slots overlap, only one is reported.
 - Where two edges each seem to butt against the other's panel, one that's a seam counts as running
-  past. A seam is an edge that another fixed panel carries on from, in the same plane.
+  past. A seam is an edge that other fixed panels carry on from, in the same plane or around a
+  miter. It isn't beveled against a panel that stops at either side of it.
 - If one of those two edges is on the hull, the other keeps its bevel, unless it runs right past to
   the outer face.
 - A miter is found where two panels overlap up to a shared outside corner, or where they touch along

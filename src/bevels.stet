@@ -44,11 +44,17 @@ pub fn farthest_reach(slab: Slab, other: Slab) -> F64 {
 // into this one.
 pub type Candidate { index: Size, bevel: Bevel, butt: Butt }
 
-pub fn candidates_of(slab: Slab, slabs: [Slab], neighbors: [Size]) -> List<Candidate> {
+pub fn candidates_of(at: Size, slabs: [Slab], neighbors: [List<Size>]) -> List<Candidate> {
+  slab = slabs[at]
   var found = List<Candidate>()
   for index, side in slab.sides {
-    for bevel in neighbors.flat_map(other => butting(slab, side, slabs, neighbors, other)) {
-      butt = butts.of(slab, index, bevel.stretch, slabs, neighbors)
+    for bevel in neighbors[at].flat_map(other => butting(slab, side, slabs, neighbors[at], other)) {
+      thirds = neighbors[at].filter(third => third != bevel.other)
+      folds = thirds
+        .flat_map(third => mitered(at, side, slabs, neighbors, third))
+        .map(miter => { (miter.bevel.other, miter.bevel.stretch) })
+
+      butt = butts.of(slab, index, bevel.stretch, slabs, neighbors[at], folds)
       found.push(Candidate { index, bevel, butt })
     }
   }

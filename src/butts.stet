@@ -9,20 +9,29 @@ pub data Butt {
   side: Segment,
   stretch: Stretch,
   is_on_hull: Bool,
-  across_seam: List<Size>,  // The fixed slabs that carry on from here, in the same plane.
+  across_seam: List<Size>,  // The fixed slabs that carry on from here, flat or around a miter.
 }
 
-pub fn of(slab: Slab, index: Size, stretch: Stretch, slabs: [Slab], neighbors: [Size]) -> Butt {
+// `folds` has each third slab that the side is mitered to, and where.
+pub fn of(
+  slab: Slab,
+  index: Size,
+  stretch: Stretch,
+  slabs: [Slab],
+  neighbors: [Size],
+  folds: [(Size, Stretch)],
+) -> Butt {
   side = slab.sides[index]
   line = probe.beside(slab, side, touch + negligible, slab.thickness() / 2.0)
-  beyond = neighbors.filter(third => {
-    not slabs[third].panel.opens
-      and slabs[third].is_parallel_to(slab)
-      and not probe.common(line.inside(slabs[third]), [stretch]).is_empty()
+  in_plane = neighbors
+    .filter(third => slabs[third].is_parallel_to(slab))
+    .flat_map(third => line.inside(slabs[third]).map(wood => (third, wood)))
+  beyond = (in_plane + folds).filter(((third, wood)) => {
+    not slabs[third].panel.opens and wood.overlap(stretch) is not none
   })
 
-  is_seam = stretch.is_mostly_in(beyond.flat_map(third => line.inside(slabs[third])))
-  across_seam = if is_seam { beyond } else { List<Size>() }
+  is_seam = stretch.is_mostly_in(beyond.map(each => each.1))
+  across_seam = if is_seam { beyond.map(each => each.0) } else { List<Size>() }
   Butt { slab, side, stretch, is_on_hull: slab.is_on_hull(index), across_seam }
 }
 

@@ -23,8 +23,7 @@ pub fn survey(slabs: [Slab]) -> List<List<Treatment>> {
   neighbors = find_neighbors(slabs)
 
   // Bevels come first, since the wood that they add can hide another panel's edge.
-  candidates =
-    List.filled_by(slabs.size, at => bevels.candidates_of(slabs[at], slabs, neighbors[at]))
+  candidates = List.filled_by(slabs.size, at => bevels.candidates_of(at, slabs, neighbors))
   found = List.filled_by(slabs.size, at => bevels_of(at, slabs, neighbors, candidates))
   assembly = Assembly { slabs, neighbors, bevels: found }
   List.filled_by(slabs.size, at => {
