@@ -179,7 +179,11 @@ fn Approach.opposite(self, fraction: F64, wall: Slab) -> List<Stretch> {
 fn Approach.touches(self, wall: Slab, front: F64) -> Bool {
   nearest = [0.0, touch].map(gap => ((gap - front) / @flare).clamp(0.0, 1.0))
   (nearest + quarters.filter(fraction => front + @flare * fraction <= touch)).any(fraction => {
-    not @opposite(fraction, wall).is_empty()
+    met = @opposite(fraction, wall)
+    if front + @flare * fraction >= -touch { return not met.is_empty() }
+
+    // Far enough behind the edge, a face is clear of a narrow slab altogether.
+    not probe.common(met, @opposite(fraction, @slab)).is_empty()
   })
 }
 

@@ -963,3 +963,13 @@ test "a lining's facets are cut only to each other, at any kink behind a shelf" 
     expect found[facet].flat_map(edge => edge.bevels).all(bevel => bevel.other != 0)
   }
 }
+
+test "a narrow strip isn't beveled against a face that's clear of its other edge" {
+  // The face's plane crosses the strip's edge 2 near its back, and its top 100 mm from there.
+  strip = moved(rectangle("strip", 20.0, 300.0), vec3(580.0, 0.0, 0.0))
+  wall = moved(leaning_between(80.0, -9.0, 50.0), vec3(0.0, 0.0, -8.0))
+  beyond = moved(wall, vec3(-30.0, 0.0, 30.0 / (80.0).to_radians().tan()))
+  yaw = each(0.0, 30.0)
+  panels = [strip, beyond].map(panel => turned(panel, vec3(0.0, 0.0, 1.0), yaw))
+  expect edge_of(panels, 0, 1) == (:shown, [])
+}
