@@ -245,8 +245,8 @@ fn mitered(
       // stands there, they butt against that. Both look from both sides, so that they agree.
       if turn < 0.0 {
         thirds = (neighbors[at] + neighbors[other]).filter(third => third != at and third != other)
-        if own.is_notch_filled(theirs, turn, slabs, thirds) { break }
-        if theirs.is_notch_filled(own, turn, slabs, thirds) { break }
+        if own.is_notch_filled(theirs, turn, slabs, thirds) { continue }
+        if theirs.is_notch_filled(own, turn, slabs, thirds) { continue }
       }
 
       // The miter halves the corner, and pivots on the line that the two slabs share.

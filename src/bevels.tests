@@ -973,3 +973,16 @@ test "a narrow strip isn't beveled against a face that's clear of its other edge
   panels = [strip, beyond].map(panel => turned(panel, vec3(0.0, 0.0, 1.0), yaw))
   expect edge_of(panels, 0, 1) == (:shown, [])
 }
+
+test "thin panels whose faces both meet at a slight fold are both mitered" {
+  // The good face of one carries on as the back of the other, and their other faces meet too.
+  thin = Panel { ..shelf, thickness: 4.0 }
+  fold = from_behind(Panel { ..folded(6.0), thickness: 4.0 })
+  upright = block("upright", vec3(599.0, 0.0, -100.0), vec3(617.0, 300.0, 0.0), 0)
+  found = edges.survey([thin, fold, upright].map(panel => slab.lay_flat(panel)))
+  for (own, other) in [(0, 1), (1, 0)] {
+    expect found[own]
+      .flat_map(edge => edge.bevels)
+      .any(bevel => bevel.other == other and bevel.joint == :miter)
+  }
+}
