@@ -4,6 +4,18 @@
 - **Is a slanted panel that pokes too far into a flush top housed in it?** An edge that's drawn over
   0.5 mm beyond a face doesn't stop at that face, so it gets no bevel. The top's edge may then be
   beveled against it, since that's the same shape as a wall that meets part of an edge's thickness.
+- **Should a slanted joint that isn't understood get a warning?** Today these get no bevel and no
+  note. The edge is listed as shown and square, so its blank is short if it was meant to be beveled:
+  - a wall that's opposite less than a quarter of the edge's thickness, as when a lining has a kink
+    there and the next facet doesn't touch the edge
+  - a wall that's over 1 mm out of line with the edge
+  - two edges that meet at a slant with no faces lined up, such as 12 mm centered on 18 mm
+- **Should a hull edge's slope be allowed for?** No bevel is looked for there, even against a modeled
+  panel. An 18 mm shelf against a hull at 60 degrees needs 31 mm, and gets the usual 20.
+- **Should an edge in a slanted groove be reported?** It's listed as square and hidden, which is
+  right only if the groove is cut at the panel's angle.
+- **Should a beveled edge that shows lose its trim?** It's listed as shown but keeps all its wood, so
+  the trim has to come off when it's shaped.
 
 ## Rules that must always hold
 1. Every panel in my model is counted once, and only once.
@@ -48,14 +60,16 @@
 - If one of those two edges is on the hull, the other keeps its bevel, unless it runs right past to
   the outer face.
 - A miter is found where two panels overlap up to a shared outside corner, or where they touch along
-  an inside corner and no fixed panels stand in the notch behind it for most of its length. At a right angle, that touch has to be
-  between their good faces. A miter halves the corner's angle. Other slanted joints between two
-  edges aren't found.
+  an inside corner and no fixed panels stand in the notch behind it for most of its length. At a
+  right angle, that touch has to be between their good faces. A miter halves the corner's angle, and
+  doors are mitered like any other panel.
+- A panel under 1 mm thick has to be within half its thickness of a corner to be mitered there.
 - A blank includes the longer face of a bevel, and no trim comes off a beveled edge.
 - `grain` is projected onto the panel. It's refused if it's over 60 degrees out of the face, and so
   is a `facing` that's over 60 degrees from square to it. Either is refused if it's shorter than 1e-20.
 - An outline has to be flat to within 0.5 mm, and can't cross or touch itself. Holes aren't modeled.
 - Coordinates are within a kilometer of the origin, and a thickness or an allowance is at most a
   meter. Ids are unique, and can't contain `|`. An unknown field is refused.
+- If the bevel report can't be written, the list still is.
 - The first mistake in a model stops the run, and nothing is listed.
 - A name that a spreadsheet would run as a formula gets a `'` before it in the CSV.
