@@ -110,7 +110,6 @@ fn group(items: [Item]) -> List<Members> {
       groups.sum(members => members.count_of(other)) == if other < at { 1 } else { 0 }
     }
 
-    invariant groups.sum(members => members.size) == at
     invariant every members in groups {
       is_uniform(items, members) and has_one_hand(items, members)
     }

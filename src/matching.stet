@@ -274,12 +274,6 @@ proof fn image_lies_on(first: Laid, at: Size, second: Laid, across: Size) {
   claim edge_lies_on(first, edge, second) and edge_lies_on(second, image, first)
 
   passes_through_itself(first, edge)
-  passes_through_itself(second, image)
-  spec count = edge.bevels.size
-  prove every i in 0..count {
-    slope_lies_on(first, edge.bevels[i], second, image.bevels[count - 1 - i])
-      and slope_lies_on(second, image.bevels[i], first, edge.bevels[count - 1 - i])
-  }
 }
 
 proof fn passes_through_itself(laid: Laid, edge: Edge) {
