@@ -986,3 +986,23 @@ test "thin panels whose faces both meet at a slight fold are both mitered" {
       .any(bevel => bevel.other == other and bevel.joint == :miter)
   }
 }
+
+test "each of several panels along one edge gives its own stretch its own joint" (
+  joints: [(Joint, Lean); 3],
+  placement: Placement,
+) {
+  others = List.filled_by(3, bay => {
+    (joint, lean) = joints[bay]
+    other = match joint {
+      :butt => leaning(0.0, F64(lean), 80.0)
+      :miter => turned(rectangle("fold", 200.0, 80.0), vec3(0.0, 1.0, 0.0), 2.0 * F64(lean))
+    }
+
+    Panel { ..moved(other, vec3(600.0, 100.0 * F64(bay), 0.0)), id: "{bay}" }
+  })
+
+  panels = ([shelf] + others).map(panel => placement.of(panel))
+  found = edges.survey(panels.map(panel => slab.lay_flat(panel)))[0][1].bevels
+  expect found.map(bevel => (bevel.other - 1, bevel.joint, bevel.stretch.length().round()))
+    == List.filled_by(3, bay => (bay, joints[bay].0, 80.0))
+}

@@ -364,6 +364,35 @@ test "both slots of a slanted halving joint are beveled" with scenarios {
   )
 }
 
+test "a top that's mitered to a fascia is also beveled where it meets a lining" with scenarios {
+  expect_joint(
+    [
+      teak("top", 18, "[0,0,1]", "[1,0,0]", "[0,0,18], [500,0,18], [500,300,18], [0,300,18]"),
+      teak("fascia", 18, "[0,-1,0]", "[1,0,0]", "[0,0,18], [200,0,18], [200,0,-82], [0,0,-82]"),
+      teak(
+        "lining",
+        12,
+        "[0,1,1]",
+        "[1,0,0]",
+        "[250,200,-200], [500,200,-200], [500,-200,200], [250,-200,200]",
+      ),
+    ],
+    [
+      "P1,1,teak,18,494,315,500,300,rectangle,bottom right top left,,bottom,,top",
+      "P2,1,teak,18,194,97,200,100,rectangle,bottom right left,,top,,fascia",
+      "P3,1,teak,12,244,560,250,565.7,rectangle,bottom right top left,,,,lining",
+    ],
+    [
+      `P1 "top" edge 1 is mitered to "fascia" at 45 degrees from square, `
+        + "from 0 to 200 mm along it, with the good face 18 mm longer",
+      `P1 "top" edge 1 butts against "lining" at 45 degrees from square, `
+        + "from 250 to 500 mm along it, with the good face 18 mm longer",
+      `P2 "fascia" edge 1 is mitered to "top" at 45 degrees from square, `
+        + "with the good face 18 mm longer",
+    ],
+  )
+}
+
 test "--edges gives each edge as the model numbers it, seen from the good face" with scenarios {
   with_tool(() => {
     input =
