@@ -1006,3 +1006,11 @@ test "each of several panels along one edge gives its own stretch its own joint"
   expect found.map(bevel => (bevel.other - 1, bevel.joint, bevel.stretch.length().round()))
     == List.filled_by(3, bay => (bay, joints[bay].0, 80.0))
 }
+
+test "a door hides nothing, whatever joint it makes" (lean: Lean, placement: Placement) {
+  degrees = each(-1.0, 0.0, 1.0) * F64(lean)
+  other = each(leaning(600.0, degrees), folded(2.0 * degrees))
+  (opens, finish) = each((false, Finish.hidden), (true, Finish.shown))
+  panels = [shelf, Panel { ..other, opens }].map(panel => placement.of(panel))
+  expect edge_of(panels, 0, 1).0 == finish
+}

@@ -393,6 +393,26 @@ test "a top that's mitered to a fascia is also beveled where it meets a lining" 
   )
 }
 
+test "a top's edge that's mitered to a door shows" with scenarios {
+  door = teak("door", 18, "[0,-1,0]", "[1,0,0]", "[0,0,0], [500,0,0], [500,0,-400], [0,0,-400]")
+  expect_joint(
+    [
+      teak("top", 18, "[0,0,1]", "[1,0,0]", "[0,0,0], [500,0,0], [500,300,0], [0,300,0]"),
+      door.replace(`"id"`, `"opens": true, "id"`),
+    ],
+    [
+      "P1,1,teak,18,494,297,500,300,rectangle,bottom right top left,,bottom,,top",
+      "P2,1,teak,18,494,397,500,400,rectangle,bottom right top left,,top,,door",
+    ],
+    [
+      `P1 "top" edge 1 is mitered to "door" at 45 degrees from square, `
+        + "with the good face 18 mm longer",
+      `P2 "door" edge 1 is mitered to "top" at 45 degrees from square, `
+        + "with the good face 18 mm longer",
+    ],
+  )
+}
+
 test "--edges gives each edge as the model numbers it, seen from the good face" with scenarios {
   with_tool(() => {
     input =
