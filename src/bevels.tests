@@ -1014,3 +1014,10 @@ test "a door hides nothing, whatever joint it makes" (lean: Lean, placement: Pla
   panels = [shelf, Panel { ..other, opens }].map(panel => placement.of(panel))
   expect edge_of(panels, 0, 1).0 == finish
 }
+
+test "bevels run from 0.5 to 85 degrees, for butts and for miters" (placement: Placement) {
+  (size, count) = each((0.48, 0), (0.52, 1), (84.98, 1), (85.02, 0))
+  degrees = each(-size, size)
+  other = each(leaning(600.0, degrees), folded(2.0 * degrees))
+  expect edge_of([placement.of(shelf), placement.of(other)], 0, 1).1.size == count
+}

@@ -413,6 +413,29 @@ test "a top's edge that's mitered to a door shows" with scenarios {
   )
 }
 
+test "a shelf is beveled against a lining that leans by 0.7 degrees" with scenarios {
+  expect_joint(
+    [
+      teak(
+        "lining",
+        12,
+        "[0,0.999925,0.012217]",
+        "[1,0,0]",
+        "[0,2.443,-199.985], [500,2.443,-199.985], [500,-2.443,199.985], [0,-2.443,199.985]",
+      ),
+      teak("shelf", 18, "[0,0,1]", "[1,0,0]", "[0,0,18], [500,0,18], [500,300,18], [0,300,18]"),
+    ],
+    [
+      "P1,1,teak,12,494,394,500,400,rectangle,bottom right top left,,,,lining",
+      "P2,1,teak,18,494,298,500,300,rectangle,right top left,,bottom,,shelf",
+    ],
+    [
+      `P2 "shelf" edge 1 butts against "lining" at 0.7 degrees from square, `
+        + "with the good face 0.2 mm longer",
+    ],
+  )
+}
+
 test "--edges gives each edge as the model numbers it, seen from the good face" with scenarios {
   with_tool(() => {
     input =
