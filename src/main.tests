@@ -198,8 +198,11 @@ fn teak(id: Str, thickness: Int, facing: Str, grain: Str, outline: Str) -> Text 
     """
 }
 
-fn expect_joint(panels: [Str], rows: [Str], notes: [Str]) {
+fn expect_joint(panels: [Str], rows: [Str], notes: [Str], checks: [Str] = []) {
   stderr = notes.map(note => "cutlist: bevel: {note}\n").join("")
+    + checks
+      .map(check => "cutlist: check: {check} across its thickness, but has no bevel\n")
+      .join("")
   with_tool(() => {
     expect run_command("-", input: model_of(panels.join(", ")))
       == CommandResult { ..listed(rows), stderr }
@@ -433,6 +436,121 @@ test "a shelf is beveled against a lining that leans by 0.7 degrees" with scenar
       `P2 "shelf" edge 1 butts against "lining" at 0.7 degrees from square, `
         + "with the good face 0.2 mm longer",
     ],
+  )
+}
+
+fn level_board(id: Str) -> Text {
+  teak(id, 18, "[0,0,1]", "[1,0,0]", "[0,0,18], [500,0,18], [500,300,18], [0,300,18]")
+}
+
+test "a shelf that's drawn 2 mm out of line with a lining gets a warning" with scenarios {
+  expect_joint(
+    [
+      teak(
+        "lining",
+        12,
+        "[0,1,1]",
+        "[1,0,0]",
+        "[0,200,-200], [500,200,-200], [500,-200,200], [0,-200,200]",
+      ),
+      level_board("shelf").replace("[500,0,18]", "[500,2,18]"),
+    ],
+    [
+      "P1,1,teak,12,494,560,500,565.7,rectangle,bottom right top left,,,,lining",
+      "P2,1,teak,18,494,294,500,300,shaped,bottom right top left,,,,shelf",
+    ],
+    [],
+    [`P2 "shelf" edge 1 meets "lining" at 45 degrees from square, a slope of 18 mm`],
+  )
+}
+
+test "a lining that reaches only 3 mm up a shelf's edge gets a warning" with scenarios {
+  expect_joint(
+    [
+      teak(
+        "lining",
+        12,
+        "[0,1,1]",
+        "[1,0,0]",
+        "[0,200,-200], [500,200,-200], [500,-3,3], [0,-3,3]",
+      ),
+      level_board("shelf"),
+    ],
+    [
+      "P1,1,teak,12,494,282,500,287.1,rectangle,bottom right top left,,,,lining",
+      "P2,1,teak,18,494,294,500,300,rectangle,bottom right top left,,,,shelf",
+    ],
+    [],
+    [`P2 "shelf" edge 1 meets "lining" at 45 degrees from square, a slope of 18 mm`],
+  )
+}
+
+test "a back that's centered on a seat's edge at a slant gets a warning on both" with scenarios {
+  expect_joint(
+    [
+      teak(
+        "back",
+        12,
+        "[0,0.5,0.866025]",
+        "[1,0,0]",
+        "[0,3,14.196], [500,3,14.196], [500,-343.41,214.196], [0,-343.41,214.196]",
+      ),
+      level_board("seat"),
+    ],
+    [
+      "P1,1,teak,12,494,394,500,400,rectangle,bottom right top left,,,,back",
+      "P2,1,teak,18,494,294,500,300,rectangle,bottom right top left,,,,seat",
+    ],
+    [],
+    [
+      `P1 "back" edge 1 meets "seat" at 60 degrees from square, a slope of 20.8 mm`,
+      `P2 "seat" edge 1 meets "back" at 60 degrees from square, a slope of 31.2 mm`,
+    ],
+  )
+}
+
+test "a front that's drawn 1 mm too far into a flush top gets a warning on both" with scenarios {
+  expect_joint(
+    [
+      teak(
+        "front",
+        12,
+        "[0,-0.866025,-0.5]",
+        "[1,0,0]",
+        "[0,200,-346.41], [500,200,-346.41], [500,-0.5,0.866], [0,-0.5,0.866]",
+      ),
+      level_board("top"),
+    ],
+    [
+      "P1,1,teak,12,494,395,500,401,rectangle,bottom right top left,,,,front",
+      "P2,1,teak,18,494,294,500,300,rectangle,bottom right top left,,,,top",
+    ],
+    [],
+    [
+      `P1 "front" edge 3 meets "top" at 30 degrees from square, a slope of 6.9 mm`,
+      `P2 "top" edge 1 meets "front" at 30 degrees from square, a slope of 10.4 mm`,
+    ],
+  )
+}
+
+test "a hull edge against a sloping lining gets its allowance and a warning" with scenarios {
+  expect_joint(
+    [
+      teak(
+        "lining",
+        12,
+        "[0,0.5,0.866025]",
+        "[1,0,0]",
+        "[0,173.205,-100], [500,173.205,-100], [500,-173.205,100], [0,-173.205,100]",
+      ),
+      level_board("shelf").replace(`"id"`, `"hull_edges": [1], "id"`),
+    ],
+    [
+      "P1,1,teak,12,494,394,500,400,rectangle,bottom right top left,,,,lining",
+      "P2,1,teak,18,494,317,500,300,rectangle,right top left,bottom,,,shelf",
+    ],
+    [],
+    [`P2 "shelf" edge 1 meets "lining" at 60 degrees from square, a slope of 31.2 mm`],
   )
 }
 
