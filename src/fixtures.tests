@@ -1,7 +1,8 @@
 // Panels, and ways to move them, for every module's tests.
 import vectors { vec3 }
 import ./model { Panel, Triple }
-import ./slab { Spatial, spatial }
+import ./outline { Flat }
+import ./slab { Slab, Spatial, spatial }
 
 pub fn triple(point: Spatial) -> Triple { [point.x, point.y, point.z] }
 
@@ -74,4 +75,34 @@ pub fn block(id: Str, low: Spatial, high: Spatial, thin: vectors.Axis) -> Panel 
 // The panel's reflection in a plane through the origin.
 pub fn mirrored(panel: Panel, axis: Spatial) -> Panel {
   transformed(panel, v => v - axis * (2.0 * axis.dot(v)))
+}
+
+// How far a point is from the nearest of a slab's wood, taking its edges as square.
+pub fn distance_to(wood: Slab, point: Spatial) -> F64 {
+  local = wood.local(point - wood.origin)
+  var to_outline = F64.infinity(), is_inside = false
+  for side in wood.sides {
+    (offset, run) = (local.xy() - side.start, side.end - side.start)
+    share = (offset.dot(run) / run.dot(run)).clamp(0.0, 1.0)
+    to_outline = min(to_outline, (offset - run * share).length())
+    is_level = (side.start.y > local.y) != (side.end.y > local.y)
+    if is_level and offset.x < run.x * offset.y / run.y { is_inside = not is_inside }
+  }
+
+  to_faces = max(max(-local.z, local.z - wood.thickness()), 0.0)
+  vec3(if is_inside { 0.0 } else { to_outline }, to_faces, 0.0).length()
+}
+
+// The same for the nearest point in the thickness of another slab, below `point` on its good face.
+// The result may be up to 0.05 mm too large.
+pub fn distance_through(wood: Slab, own: Slab, point: Flat) -> F64 {
+  var nearest = F64.infinity(), depth = 0.0
+  loop {
+    distance = distance_to(wood, own.point_in_space(point, min(depth, own.thickness())))
+    nearest = min(nearest, distance)
+    if depth >= own.thickness() or nearest == 0.0 { return nearest }
+
+    // A step can't bring the wood closer by more than its own length.
+    depth += max(distance - nearest, 0.1)
+  }
 }

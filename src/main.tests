@@ -5,9 +5,10 @@ import math { tau }
 import random
 import vectors { vec3 }
 import server/scenarios { CommandResult, run_command, write_file }
+import ./edges { Treatment }
 import ./fixtures { Placement, block, level, mirrored, moved, rectangle, turned }
 import ./model { Material, Model, Panel }
-import ./slab { spatial }
+import ./slab { Slab, spatial }
 
 const shelf = """
   \{"id": "shelf", "material": "teak", "thickness": 18, "facing": [0, 0, 1], "grain": [1, 0, 0],
@@ -699,3 +700,112 @@ fn rows_for(cabinet: Model) -> List<Row> {
 }
 
 fn whole(text: Str) -> Int { text.to_int() else panic("it's a whole number") }
+
+// Half of the time this is 0, so that many joints are drawn exactly.
+fn any_slip(edit rng: random.Rng, most: F64) -> F64 {
+  if rng.below(2) == 0 { 0.0 } else { most * (2.0 * rng.float() - 1.0) }
+}
+
+// A level panel that ends near the y axis, in up to three bays that may step, slope or run past it.
+fn any_end(edit rng: random.Rng, id: Str) -> Panel {
+  var corners: List<(F64, F64)> = [(-400.0, 0.0)], y = 0.0
+  for _ in 0..1 + rng.below(3) {
+    reach = any_slip(edit rng, 4.0) + if rng.below(4) == 0 { 40.0 * rng.float() } else { 0.0 }
+    if (corners[corners.size - 1].0 - reach).abs() > 0.1 { corners.push((reach, y)) }
+    y += 5.0 + 30.0 * rng.float()
+    corners.push((reach + any_slip(edit rng, 3.0), y))
+  }
+
+  corners.push((-400.0, y))
+  thickness = 3.0 + 15.0 * rng.float()
+  panel = Panel {
+    ..level(id, corners),
+    thickness,
+    facing: [0.0, 0.0, if rng.below(2) == 0 { 1.0 } else { -1.0 }],
+    hull_edges: if rng.below(6) == 0 { [2] } else { [] },
+    hidden_edges: if rng.below(6) == 0 { [2] } else { [] },
+    opens: rng.below(6) == 0,
+  }
+
+  moved(panel, vec3(0.0, any_slip(edit rng, 20.0), any_slip(edit rng, thickness)))
+}
+
+// Whether the edge or the other slab has a bevel this far along the joint.
+fn is_beveled_at(
+  own: Slab,
+  index: Size,
+  distance: F64,
+  other: Slab,
+  found: [List<Treatment>],
+) -> Bool {
+  joint = own.facing.cross(other.facing)
+  side = own.sides[index]
+  here = own.point_in_space(side.start + side.direction() * distance, 0.0).dot(joint)
+  for at, theirs in other.sides {
+    for bevel in found[1][at].bevels {
+      ends = [bevel.stretch.from, bevel.stretch.to].map(along => {
+        other.point_in_space(theirs.start + theirs.direction() * along, 0.0).dot(joint)
+      })
+
+      if min(ends[0], ends[1]) <= here <= max(ends[0], ends[1]) { return true }
+    }
+  }
+
+  found[0][index].bevels.any(bevel => bevel.stretch.from <= distance <= bevel.stretch.to)
+}
+
+// The rule for a warning, tried every quarter of a millimeter along an edge. `found` has this
+// slab's treatments and then the other's. Returns none if it's too close to call.
+fn needs_warning(own: Slab, index: Size, other: Slab, found: [List<Treatment>]) -> Bool? {
+  side = own.sides[index]
+  from_square = own.facing.dot(other.facing).abs().asin().to_degrees()
+  from_parallel =
+    own.direction_in_space(side.direction()).dot(other.facing).abs().asin().to_degrees()
+  spare = min(min(from_square - 0.5, 85.0 - from_square), 5.0 - from_parallel)
+  if spare < -0.01 { return false }
+  if spare < 0.01 { return none }
+
+  var surely = 0.0, maybe = 0.0, distance = 0.125
+  while distance < side.length() {
+    gap = fixtures.distance_through(other, own, side.start + side.direction() * distance)
+    if gap <= 1.55 and not is_beveled_at(own, index, distance, other, found) {
+      maybe += 0.25
+      if gap <= 1.5 { surely += 0.25 }
+    }
+
+    distance += 0.25 * max((4.0 * (gap - 1.6)).floor(), 1.0)
+  }
+
+  if surely > 10.75 { true } else if maybe < 9.25 { false } else { none }
+}
+
+test "an edge gets a warning just where it meets a panel at a slant with no bevel" (
+  seed: u32,
+  placement: Placement,
+) with scenarios {
+  var rng = random.new(seed)
+  with_tool(() => {
+    for _ in 0..10 {
+      fold = if rng.below(8) == 0 { 90.0 + any_slip(edit rng, 1.0) } else { 360.0 * rng.float() }
+      folded = turned(any_end(edit rng, "b"), vec3(0.0, 1.0, 0.0), fold)
+      skew = if rng.below(4) == 0 { 8.0 * rng.float() } else { 0.0 }
+      pair = [any_end(edit rng, "a"), turned(folded, vec3(0.0, 0.0, 1.0), skew)].map(panel => {
+        placement.of(panel)
+      })
+
+      result = run_on(pair)
+      expect result.exit_code == 0
+      expect run_on(pair.reversed()).stderr.count("check:") == result.stderr.count("check:")
+      slabs = pair.map(panel => slab.lay_flat(panel))
+      found = edges.survey(slabs)
+      for (own, other) in [(0, 1), (1, 0)] {
+        for index in 0..slabs[own].sides.size {
+          is_needed =
+            needs_warning(slabs[own], index, slabs[other], [found[own], found[other]]) else continue
+          warning = "\"{pair[own].id}\" edge {slabs[own].edge_number(index)} meets "
+          expect result.stderr.count(warning) == if is_needed { 1 } else { 0 }
+        }
+      }
+    }
+  })
+}
