@@ -50,6 +50,11 @@ pub fn Stretch.where_positive(self, value: F64, rate: F64) -> Stretch? {
   )
 }
 
+// The part of this stretch where `value + rate * distance` is from `low` to `high`.
+pub fn Stretch.where_between(self, value: F64, rate: F64, low: F64, high: F64) -> Stretch? {
+  (try @where_positive(value - low, rate)).where_positive(high - value, -rate)
+}
+
 // A probe that runs beside one of a slab's edges, `reach` beyond it and `depth` below the good
 // face.
 pub fn beside(slab: Slab, side: Segment, reach: F64, depth: F64) -> Probe {
@@ -62,12 +67,27 @@ pub fn beside(slab: Slab, side: Segment, reach: F64, depth: F64) -> Probe {
 
 pub fn Probe.whole(self) -> Stretch { Stretch { from: 0.0, to: @length } }
 
-// Where this probe is inside a slab, taking the slab's edges as square.
-pub fn Probe.inside(self, slab: Slab) -> List<Stretch> {
+// The part of a stretch where this probe is within `gap` of the origin.
+pub fn Probe.near_origin(self, stretch: Stretch, gap: F64) -> Stretch? {
+  speed = @direction.length()
+  if speed < negligible * negligible {
+    return if @start.length() <= gap { stretch } else { none }
+  }
+
+  nearest = -@start.dot(@direction) / (speed * speed)
+  spare = gap * gap - (@start + @direction * nearest).length_squared()
+  if spare < 0.0 { return none }
+  half = spare.sqrt() / speed
+  stretch.overlap(Stretch { from: nearest - half, to: nearest + half })
+}
+
+// Where this probe is inside a slab, taking the slab's edges as square. `margin` is added to both
+// of its faces.
+pub fn Probe.inside(self, slab: Slab, margin: F64 = 0.0) -> List<Stretch> {
   start = slab.local(@start - slab.origin)
   direction = slab.local(@direction)
-  below_face = @whole().where_positive(start.z, direction.z) else return []
-  between_faces = below_face.where_positive(slab.thickness() - start.z, -direction.z) else return []
+  between_faces =
+    @whole().where_between(start.z, direction.z, -margin, slab.thickness() + margin) else return []
 
   speed = direction.xy().length()
   if speed < negligible * negligible {
