@@ -21,8 +21,8 @@ pub data Bevel {
 
 // In degrees from square. Less than the least is rounding in the model, and beyond the most, one
 // panel lies on the other.
-const least_angle = 0.5
-const most_angle = 85.0
+pub const least_angle = 0.5
+pub const most_angle = 85.0
 
 // In degrees from square. It's positive if the back face is the longer one.
 pub fn Bevel.angle(self, slab: Slab) -> F64 {

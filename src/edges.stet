@@ -177,6 +177,11 @@ fn find_neighbors(slabs: [Slab]) -> List<List<Size>> {
   }))
 }
 
+// For each slab, the others that may be within this gap of it, in the model's order.
+pub fn slabs_within(gap: F64, slabs: [Slab]) -> List<List<Size>> {
+  meeting(slabs.map(slab => region_around(slab, gap / 2.0)))
+}
+
 // For each region, the others that it meets.
 fn meeting(regions: [Region]) -> List<List<Size>> {
   var others = List.filled(regions.size, List<Size>())

@@ -22,7 +22,7 @@ Options is cli.Cli {
 
 fn read_input(file: cli.FileOrDash) -> List<u8> { io.reader_or_stdin(file.path()).read_all() }
 
-data Output { csv: Text, bevels: List<Text> }
+data Output { csv: Text, bevels: List<Text>, warnings: List<Text> }
 
 fn convert(source: [u8], options: Options) -> Output {
   cabinet = model.read(source)
@@ -34,12 +34,13 @@ fn convert(source: [u8], options: Options) -> Output {
     report.list(found.items, lines)
   }
 
-  Output { csv, bevels: report.bevel_notes(found, lines) }
+  Output { csv, bevels: report.bevel_notes(found, lines), warnings: report.warnings(found, lines) }
 }
 
 // These don't go through the log, which ignores a write that fails.
-fn write_bevels(notes: [Text]) -> Bool {
-  lines = notes.map(note => "cutlist: bevel: {system.unquoted_line(note)}\n")
+fn write_notes(output: Output) -> Bool {
+  lines = output.bevels.map(note => "cutlist: bevel: {system.unquoted_line(note)}\n")
+    + output.warnings.map(note => "cutlist: check: {system.unquoted_line(note)}\n")
   lines.is_empty() or Stderr.write(lines.join("")) is :done
 }
 
@@ -47,10 +48,10 @@ fn main() -> u8 {
   options = cli.read<Options>("cutlist") catch e { return cli.report(e) }
   source = read_input(options.model) catch e { return io.report(2, "cutlist: {e}") }
   output = convert(source, options) catch e { return io.report(1, "cutlist: {e}") }
-  are_bevels_written = write_bevels(output.bevels)
+  are_notes_written = write_notes(output)
   io.write_stdout(output.csv) catch e {
     return io.report(3, "cutlist: the list is incomplete: {e}")
   }
 
-  if are_bevels_written { 0 } else { io.report(3, "cutlist: the bevel report is incomplete") }
+  if are_notes_written { 0 } else { io.report(3, "cutlist: the bevel report is incomplete") }
 }

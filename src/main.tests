@@ -74,8 +74,8 @@ test "a mistake in the model is named, and nothing is listed" with scenarios {
   })
 }
 
-fn run_on(panels: [Panel], arguments: Str = "-") -> CommandResult {
-  materials = Map<Text, Material>.of_pairs([("teak", Material { good_faces: 1, trim: 3.0 })])
+fn run_on(panels: [Panel], arguments: Str = "-", trim: model.Allowance = 3.0) -> CommandResult {
+  materials = Map<Text, Material>.of_pairs([("teak", Material { good_faces: 1, trim })])
   run_command(arguments, input: json.encode(Model { materials, panels }))
 }
 
@@ -555,6 +555,36 @@ test "a hull edge against a sloping lining gets its allowance and a warning" wit
   )
 }
 
+test "warnings follow the bevels, by line, panel, edge and then the other panel" with scenarios {
+  with_tool(() => {
+    // The walls are a millimeter clear, apart from "exact". The shelves' outlines run clockwise.
+    plain = rectangle("a", 600.0, 300.0)
+    first = Panel { ..plain, outline: plain.outline.reversed() }
+    clear = vec3(1.0, 0.0, 0.0)
+    panels = [
+      first,
+      Panel { ..moved(first, vec3(0.0, 1000.0, 0.0)), id: "thin", thickness: 9.0 },
+      Panel { ..moved(first, vec3(0.0, 2000.0, 0.0)), id: "b\n" },
+      moved(wall("z", 30.0, 200.0, 2300.0), clear),
+      moved(wall("y", 45.0, 0.0, 100.0), clear),
+      moved(mirrored(wall("x", 15.0, 0.0, 300.0), clear), vec3(599.0, 0.0, 0.0)),
+      moved(Panel { ..first, id: "last" }, vec3(0.0, 3000.0, 0.0)),
+      wall("exact", 45.0, 3000.0, 3300.0),
+    ]
+
+    notes = run_on(panels, each("-", "- --edges")).stderr.lines()
+    expect notes.map(note => note.cut_text(" at ").0).join("\n")
+      == [
+        `cutlist: bevel: P6 "last" edge 2 butts against "exact"`,
+        `cutlist: check: P1 "a" edge 2 meets "z"`,
+        `cutlist: check: P1 "a" edge 2 meets "y"`,
+        `cutlist: check: P1 "a" edge 4 meets "x"`,
+        `cutlist: check: P1 "b\n" edge 2 meets "z"`,
+        `cutlist: check: P2 "thin" edge 2 meets "z"`,
+      ].join("\n")
+  })
+}
+
 test "--edges gives each edge as the model numbers it, seen from the good face" with scenarios {
   with_tool(() => {
     input =
@@ -598,6 +628,7 @@ test "a damaged model is listed or refused" (position: u16, new_byte: u8?) {
   found = takeoff.of(cabinet, 20.0) catch _ { return }
   lines = cut_list.make(found.items, 0)
   _ = report.bevel_notes(found, lines)
+  _ = report.warnings(found, lines)
   expect report.list(found.items, lines).starts_with("label,")
 }
 
@@ -793,9 +824,10 @@ test "an edge gets a warning just where it meets a panel at a slant with no beve
         placement.of(panel)
       })
 
-      result = run_on(pair)
+      result = run_on(pair, trim: 0.0)  // Trim would leave nothing of the narrowest.
       expect result.exit_code == 0
-      expect run_on(pair.reversed()).stderr.count("check:") == result.stderr.count("check:")
+      expect run_on(pair.reversed(), trim: 0.0).stderr.count("check:")
+        == result.stderr.count("check:")
       slabs = pair.map(panel => slab.lay_flat(panel))
       found = edges.survey(slabs)
       for (own, other) in [(0, 1), (1, 0)] {

@@ -34,6 +34,18 @@ pub fn union(stretches: [Stretch]) -> List<Stretch> {
   joined
 }
 
+// The parts of these stretches that aren't in any of the holes.
+pub fn without(stretches: [Stretch], holes: [Stretch]) -> List<Stretch> {
+  var between = List<Stretch>(), from = -F64.infinity()
+  for hole in union(holes) {
+    between.push(Stretch { from, to: hole.from })
+    from = hole.to
+  }
+
+  between.push(Stretch { from, to: F64.infinity() })
+  common(stretches, between)
+}
+
 pub fn Stretch.is_mostly_in(self, others: [Stretch]) -> Bool {
   common([self], union(others)).sum(each => each.length()) > @length() / 2.0
 }
@@ -66,6 +78,18 @@ pub fn beside(slab: Slab, side: Segment, reach: F64, depth: F64) -> Probe {
 }
 
 pub fn Probe.whole(self) -> Stretch { Stretch { from: 0.0, to: @length } }
+
+// The part of this probe that's as far along an axis as a stretch of the other one is.
+pub fn Probe.level_with(self, other: Probe, stretch: Stretch, axis: Spatial) -> Stretch? {
+  ends =
+    [stretch.from, stretch.to].map(distance => (other.start + other.direction * distance).dot(axis))
+  @whole().where_between(
+    @start.dot(axis),
+    @direction.dot(axis),
+    min(ends[0], ends[1]),
+    max(ends[0], ends[1]),
+  )
+}
 
 // The part of a stretch where this probe is within `gap` of the origin.
 pub fn Probe.near_origin(self, stretch: Stretch, gap: F64) -> Stretch? {

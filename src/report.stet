@@ -1,4 +1,4 @@
-// Writes the cut list as CSV, and the report of its bevels.
+// Writes the cut list as CSV, and the report of its bevels and of slanted joints that have none.
 import csv
 import json
 import ./bevels { Bevel }
@@ -119,6 +119,26 @@ fn describe_bevel(found: Takeoff, at: Size, index: Size, bevel: Bevel) -> Text {
   }
 
   text + ", with the {longer} face {rounded((bevel.back - bevel.front).abs())} mm longer"
+}
+
+// A sentence for each slanted joint that may need a bevel, but didn't get one.
+pub fn warnings(found: Takeoff, lines: [Line]) -> List<Text> {
+  var notes = List<Text>()
+  for at, line in lines {
+    for member in line.members {
+      slab = found.slabs[member]
+      for slant in found.slants[member] {
+        (id, other) = (json.quote(slab.panel.id), json.quote(found.slabs[slant.other].panel.id))
+        notes.push(
+          "{label(at)} {id} edge {slab.edge_number(slant.index)} meets {other} "
+            + "at {rounded(slant.degrees)} degrees from square, "
+            + "a slope of {rounded(slant.slope(slab))} mm across its thickness, but has no bevel"
+        )
+      }
+    }
+  }
+
+  notes
 }
 
 fn rounded(number: F64) -> Text { millimeters(part.tenths(number)) }

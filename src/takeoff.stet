@@ -6,9 +6,15 @@ import ./model { Allowance, Material, Model, Panel }
 import ./outline { Flat }
 import ./part
 import ./slab { Slab }
+import ./slants { Slant }
 
 // Each list has an entry for each panel, in the model's order.
-pub data Takeoff { slabs: List<Slab>, treatments: List<List<Treatment>>, items: List<Item> }
+pub data Takeoff {
+  slabs: List<Slab>,
+  treatments: List<List<Treatment>>,
+  slants: List<List<Slant>>,
+  items: List<Item>,
+}
 
 pub fn of(cabinet: Model, hull_allowance: Allowance) -> Takeoff {
   claim if succeeds {
@@ -36,7 +42,7 @@ pub fn of(cabinet: Model, hull_allowance: Allowance) -> Takeoff {
     items.push(item_of(slabs[at], treatments[at], cabinet.material_of(panel), hull_allowance))
   }
 
-  Takeoff { slabs, treatments, items }
+  Takeoff { slants: slants.find(slabs, treatments), slabs, treatments, items }
 }
 
 fn item_of(flat: Slab, treatments: [Treatment], material: Material, hull: Allowance) -> Item {

@@ -31,4 +31,19 @@ END
   "$PROGRAM" miter.json > list.csv 2> /dev/full || code=$?
   test "$code" = 3
   cmp list.csv whole.csv
+
+  # Nor is one whose warnings are lost.
+  cat > groove.json <<'END'
+{"materials": {"teak": {"good_faces": 1, "trim": 0}}, "panels": [
+  {"id": "shelf", "material": "teak", "thickness": 6, "facing": [0, 0, 1], "grain": [1, 0, 0],
+   "outline": [[0, -10, 0], [500, -10, 0], [500, 250, 0], [0, 250, 0]]},
+  {"id": "lining", "material": "teak", "thickness": 20, "facing": [0, 4, 3], "grain": [1, 0, 0],
+   "outline": [[0, 150, -200], [500, 150, -200], [500, -150, 200], [0, -150, 200]]}]}
+END
+  "$PROGRAM" groove.json > whole.csv 2> warnings
+  test "$(cut -d ' ' -f 1-8 warnings)" = 'cutlist: check: P1 "shelf" edge 1 meets "lining"'
+  code=0
+  "$PROGRAM" groove.json > list.csv 2> /dev/full || code=$?
+  test "$code" = 3
+  cmp list.csv whole.csv
 fi

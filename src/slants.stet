@@ -1,0 +1,94 @@
+// Finds the slanted joints that got no bevel. The model can't settle what was meant there, so they
+// only get a warning.
+import ./bevels { least_angle, most_angle }
+import ./contact
+import ./edges { Treatment }
+import ./outline { Segment, negligible }
+import ./probe { Stretch }
+import ./slab { Slab, Spatial }
+
+// A side meets the other slab with their faces this many degrees from square.
+pub data Slant { index: Size, other: Size, degrees: F64 }
+
+// How much longer one face would be than the other, if the edge were beveled.
+pub fn Slant.slope(self, slab: Slab) -> F64 { slab.thickness() * @degrees.to_radians().tan() }
+
+// A side meets a slab that it runs along to within `most_skew` degrees, and comes within `most_gap`
+// millimeters of, for more than `least_length`. Each has a hair to spare, so that a joint that's
+// drawn right at a limit stays on the same side of it when the model is turned.
+const most_skew = 5.0 + negligible
+const most_gap = 1.5 + negligible
+const least_length = 10.0 + 10.0 * negligible
+
+// The lists have an entry for each slab, and `treatments` then has one for each of its sides.
+data Assembly { slabs: [Slab], treatments: [List<Treatment>] }
+
+// Returns each slab's slants, in the model's order of its edges and then of the other slabs.
+pub fn find(slabs: [Slab], treatments: [List<Treatment>]) -> List<List<Slant>> {
+  assembly = Assembly { slabs, treatments }
+  nearby = edges.slabs_within(most_gap, slabs)
+  List.filled_by(slabs.size, at => {
+    var found = List<Slant>()
+    for index in slabs[at].sides_in_model_order() {
+      for other in nearby[at] {
+        degrees = angle_to(slabs[other], slabs[at].facing)
+        if is_slanted(degrees) and assembly.lacks_bevel(at, index, other) {
+          found.push(Slant { index, other, degrees })
+        }
+      }
+    }
+
+    found
+  })
+}
+
+// In degrees, between a slab's face and a direction. For another slab's `facing`, that's how far
+// the two are from square.
+fn angle_to(slab: Slab, direction: Spatial) -> F64 {
+  direction.dot(slab.facing).abs().atan2(direction.cross(slab.facing).length()).to_degrees()
+}
+
+fn is_slanted(degrees: F64) -> Bool {
+  least_angle - negligible <= degrees <= most_angle + negligible
+}
+
+// Where a side runs along the other slab's face, inside that slab or close to it.
+fn meeting(slab: Slab, side: Segment, other: Slab) -> List<Stretch> {
+  if angle_to(other, slab.direction_in_space(side.direction())) > most_skew { return [] }
+  contact.within(most_gap, slab, side, other)
+}
+
+// Whether a side meets the other slab for long enough, where neither has a bevel at that joint.
+fn Assembly.lacks_bevel(self, at: Size, index: Size, other: Size) -> Bool {
+  side = @slabs[at].sides[index]
+  own = @treatments[at][index].bevels.map(bevel => bevel.stretch)
+
+  // This saves measuring a beveled edge, or each short piece of a curve.
+  if not is_long(probe.without([Stretch { from: 0.0, to: side.length() }], own)) { return false }
+
+  met = probe.without(meeting(@slabs[at], side, @slabs[other]), own)
+  is_long(met) and is_long(probe.without(met, @cut_on(other, at, side)))
+}
+
+fn is_long(stretches: [Stretch]) -> Bool { stretches.sum(each => each.length()) > least_length }
+
+// The stretches of a side where the other slab has a bevel at their joint.
+fn Assembly.cut_on(self, other: Size, at: Size, side: Segment) -> List<Stretch> {
+  (slab, theirs) = (@slabs[at], @slabs[other])
+  joint = slab.facing.cross(theirs.facing)
+  edge = probe.beside(slab, side, 0.0, 0.0)
+  var found = List<Stretch>()
+  for index, treatment in @treatments[other] {
+    for bevel in treatment.bevels {
+      if bevel.other != at { continue }
+      level = edge.level_with(
+        probe.beside(theirs, theirs.sides[index], 0.0, 0.0),
+        bevel.stretch,
+        joint,
+      ) else continue
+      found.push(level)
+    }
+  }
+
+  found
+}
