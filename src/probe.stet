@@ -105,14 +105,18 @@ pub fn Probe.near_origin(self, stretch: Stretch, gap: F64) -> Stretch? {
   stretch.overlap(Stretch { from: nearest - half, to: nearest + half })
 }
 
+// Where this probe is between the planes of a slab's faces, or within `margin` of them.
+pub fn Probe.between_faces(self, slab: Slab, margin: F64) -> Stretch? {
+  (depth, rate) = (slab.local(@start - slab.origin).z, slab.local(@direction).z)
+  @whole().where_between(depth, rate, -margin, slab.thickness() + margin)
+}
+
 // Where this probe is inside a slab, taking the slab's edges as square. `margin` is added to both
 // of its faces.
 pub fn Probe.inside(self, slab: Slab, margin: F64 = 0.0) -> List<Stretch> {
+  between_faces = @between_faces(slab, margin) else return []
   start = slab.local(@start - slab.origin)
   direction = slab.local(@direction)
-  between_faces =
-    @whole().where_between(start.z, direction.z, -margin, slab.thickness() + margin) else return []
-
   speed = direction.xy().length()
   if speed < negligible * negligible {
     // The probe goes straight through, so seen from the face it stays at one point.

@@ -1,6 +1,6 @@
 // Finds the slanted joints that got no bevel. The model can't settle what was meant there, so they
 // only get a warning.
-import ./bevels { least_angle, most_angle }
+import ./bevels { Joint, least_angle, most_angle }
 import ./contact
 import ./edges { Treatment }
 import ./outline { Segment, negligible }
@@ -80,15 +80,37 @@ fn Assembly.cut_on(self, other: Size, at: Size, side: Segment) -> List<Stretch> 
   var found = List<Stretch>()
   for index, treatment in @treatments[other] {
     for bevel in treatment.bevels {
-      if bevel.other != at { continue }
-      level = edge.level_with(
-        probe.beside(theirs, theirs.sides[index], 0.0, 0.0),
-        bevel.stretch,
-        joint,
-      ) else continue
-      found.push(level)
+      beveled = probe.beside(theirs, theirs.sides[index], 0.0, 0.0)
+      level = edge.level_with(beveled, bevel.stretch, joint) else continue
+      if bevel.other == at {
+        found.push(level)
+      } else {
+        found.append(
+          probe.common([level], shared_with(@slabs[bevel.other], bevel.joint, slab, side))
+        )
+      }
     }
   }
 
   found
+}
+
+// Where a side ends at a third slab in such a way that a bevel against that slab is part of the
+// side's own joint. One that's only close by says nothing about how the side should be cut.
+fn shared_with(third: Slab, joint: Joint, slab: Slab, side: Segment) -> List<Stretch> {
+  middle = probe.beside(slab, side, 0.0, slab.thickness() / 2.0)
+  degrees = angle_to(third, slab.facing)
+
+  // A kink in a wall that the bevel stops at. A miter would be a kink in the wall that this side
+  // stops at, which leaves this side still to be cut.
+  if is_slanted(degrees) {
+    return if joint == :butt { meeting(slab, side, third) } else { [] }
+  }
+
+  // The side stands square against the third slab, as it's meant to.
+  if degrees < least_angle { return middle.inside(third, margin: most_gap) }
+
+  // The two are pieces of one wall, and not layers that lie on each other.
+  margin = max(slab.thickness() - third.thickness(), 0.0) / 2.0
+  if middle.between_faces(third, margin) is some(seam) { [seam] } else { [] }
 }

@@ -1,0 +1,150 @@
+import vectors { vec3 }
+import ./fixtures { Placement, block, level, moved, rectangle, turned }
+import ./model { Panel }
+
+// It fills x from 0 to 600, y from 0 to 300 and z from -18 to 0. Its edge 2 is at x = 600.
+const shelf: Panel = rectangle("shelf", 600.0, 300.0)
+
+// A 12 mm wall whose face passes through the point (600, 0, crossing), and runs between two
+// heights. At a positive angle, its foot swings away from the shelf.
+fn wall(id: Str, degrees: F64, crossing: F64, low: F64, high: F64) -> Panel {
+  lean = degrees.to_radians().tan()
+  outline = [(0.0, low), (300.0, low), (300.0, high), (0.0, high)].map(((y, z)) => {
+    fixtures.triple(vec3(600.0 - (z - crossing) * lean, y, z))
+  })
+
+  Panel {
+    ..shelf,
+    id,
+    thickness: 12.0,
+    outline,
+    facing: [-1.0, 0.0, -lean],
+    grain: [0.0, 1.0, 0.0],
+  }
+}
+
+fn lining(degrees: F64) -> Panel { wall("lining", degrees, 0.0, -200.0, 200.0) }
+
+// Each warning, as "panel/other". They have to be the same with the panels in the opposite order.
+fn warnings(panels: [Panel]) -> List<Text> {
+  found = [copy panels, panels.reversed()].map(ordered => {
+    slabs = ordered.map(panel => slab.lay_flat(panel))
+    var pairs = List<Text>()
+    for at, slants in find(slabs, edges.survey(slabs)) {
+      for slant in slants { pairs.push("{ordered[at].id}/{ordered[slant.other].id}") }
+    }
+
+    pairs.sorted()
+  })
+
+  expect found[0] == found[1]
+  copy found[0]
+}
+
+fn placed_warnings(panels: [Panel], placement: Placement) -> List<Text> {
+  warnings(panels.map(panel => placement.of(panel)))
+}
+
+type Lean = Int where 1 <= it <= 84
+type ThroughShelf = Int where -18 <= it <= 0
+
+test "a lining's seam behind a beveled shelf gets no warning" (
+  lean: Lean,
+  crossing: ThroughShelf,
+  placement: Placement,
+) {
+  degrees = each(-1.0, 1.0) * F64(lean)
+  for seam in -24..=6 {
+    below = wall("below", degrees, F64(crossing), -200.0, F64(seam))
+    above = wall("above", degrees, F64(crossing), F64(seam), 200.0)
+    expect placed_warnings([shelf, below, above], placement) == []
+  }
+}
+
+test "nor does a seam that's open, or between pieces of different thicknesses" (
+  placement: Placement,
+) {
+  (gap, thickness) = each((2.5, 12.0), (0.0, 3.0), (0.0, 40.0))
+  below = wall("below", 30.0, -18.0, -200.0, -3.0)
+  above = Panel { ..wall("above", 30.0, -18.0, gap - 3.0, 200.0), thickness }
+  expect placed_warnings([shelf, below, above], placement) == []
+}
+
+type Facet = Int where -60 <= it <= 60
+
+test "a lining's kink behind a beveled shelf gets no warning" (
+  lower: Facet,
+  upper: Facet,
+  kink: ThroughShelf,
+  placement: Placement,
+) {
+  panels = [
+    shelf,
+    wall("below", F64(lower) + 0.7, F64(kink), -200.0, F64(kink)),
+    wall("above", F64(upper) + 0.7, F64(kink), F64(kink), 200.0),
+  ].map(panel => placement.of(panel))
+
+  found = edges.survey(panels.map(panel => slab.lay_flat(panel)))
+  if found[0][1].bevels.is_empty() { return }
+  is_kink_cut = (found[1] + found[2]).any(edge => not edge.bevels.is_empty())
+  expect warnings(panels).filter(pair => is_kink_cut or pair.contains("shelf")) == []
+}
+
+test "facets that lose their miter to a shelf are warned of each other, and not of the shelf" (
+  placement: Placement,
+) {
+  // The shelf is drawn so far into the kink that it fills the notch there.
+  facets = [wall("below", -60.0, -3.0, -200.0, -3.0), wall("above", -45.0, -3.0, -3.0, 200.0)]
+  expect placed_warnings([moved(shelf, vec3(3.0, 0.0, 0.0))] + facets, placement)
+    == ["above/below", "below/above"]
+}
+
+test "a shelf that gets no bevel at a kink gets a warning, though the facets are mitered" (
+  placement: Placement,
+) {
+  // The lower facet reaches 3 mm up the shelf's edge, and the upper doesn't touch it.
+  below = wall("below", -45.0, -18.0, -200.0, -15.0)
+  above = moved(wall("above", each(0.0, -20.0), -15.0, -15.0, 200.0), vec3(3.0, 0.0, 0.0))
+  expect placed_warnings([shelf, below, above], placement) == ["shelf/below"]
+}
+
+test "a shelf that's a millimeter clear of a mitered kink is warned of both facets" (
+  placement: Placement,
+) {
+  facets = [wall("below", 20.0, -9.0, -200.0, -9.0), wall("above", -20.0, -9.0, -9.0, 200.0)]
+  expect placed_warnings([moved(shelf, vec3(-1.0, 0.0, 0.0))] + facets, placement)
+    == ["shelf/above", "shelf/below"]
+}
+
+test "a shelf that's square to one facet gets no warning of the next" (placement: Placement) {
+  panels = [
+    shelf,
+    wall("below", 0.0, 0.0, -200.0, 0.0),
+    wall("above", each(-30.0, 30.0), 0.0, 0.0, 200.0),
+  ]
+  expect placed_warnings(panels, placement) == []
+}
+
+test "a shelf that only touches a square facet's foot still gets its warning" (
+  placement: Placement,
+) {
+  panels = [shelf, wall("below", 30.0, 0.0, -200.0, 0.0), wall("above", 0.0, 0.0, 0.0, 200.0)]
+  clear = panels[1..].map(facet => moved(facet, vec3(1.0, 0.0, 0.0)))
+  expect placed_warnings([shelf] + clear, placement) == ["shelf/below"]
+}
+
+test "a front's bevel against a top doesn't excuse a rail below that top" (placement: Placement) {
+  top = Panel { ..moved(rectangle("top", 700.0, 300.0), vec3(0.0, 0.0, 18.0)), thickness: 18.0 }
+  front = wall("front", 30.0, 0.0, -200.0, 0.0)
+  expect placed_warnings([top, front], placement) == []
+  expect placed_warnings([top, front, moved(shelf, vec3(-1.0, 0.0, 0.0))], placement)
+    == ["shelf/front"]
+}
+
+test "a lining's bevel at another joint doesn't excuse a shelf" (placement: Placement) {
+  sole = moved(rectangle("sole", 900.0, 300.0), vec3(0.0, 0.0, -200.0))
+  post = block("post", vec3(400.0, 0.0, 200.0), vec3(484.5, 300.0, 400.0), 0)
+  panels = [moved(shelf, vec3(-1.0, 0.0, 0.0)), lining(30.0), each(sole, post)]
+  expect placed_warnings(panels, placement).filter(pair => pair.starts_with("shelf"))
+    == ["shelf/lining"]
+}
