@@ -5,7 +5,7 @@ import ./contact
 import ./edges { Treatment }
 import ./outline { Segment, negligible }
 import ./probe { Stretch }
-import ./slab { Slab, Spatial }
+import ./slab { Slab, Spatial, touch }
 
 // A side meets the other slab with their faces this many degrees from square.
 pub data Slant { index: Size, other: Size, degrees: F64 }
@@ -66,28 +66,41 @@ fn Assembly.lacks_bevel(self, at: Size, index: Size, other: Size) -> Bool {
   // This saves measuring a beveled edge, or each short piece of a curve.
   if not is_long(probe.without([Stretch { from: 0.0, to: side.length() }], own)) { return false }
 
-  met = probe.without(meeting(@slabs[at], side, @slabs[other]), own)
-  is_long(met) and is_long(probe.without(met, @cut_on(other, at, side)))
+  met = meeting(@slabs[at], side, @slabs[other])
+  if not is_long(met) { return false }
+  cut = own + @cut_elsewhere(at, side, other)
+
+  // A joint is met for a little way beyond each end of its bevel. Enough of those fringes would add
+  // up to a warning for a joint that's beveled throughout.
+  fringe = most_gap + touch
+  with_fringes = cut.map(each => Stretch { from: each.from - fringe, to: each.to + fringe })
+  is_long(probe.without(met, cut)) and not probe.without(met, with_fringes).is_empty()
 }
 
 fn is_long(stretches: [Stretch]) -> Bool { stretches.sum(each => each.length()) > least_length }
 
-// The stretches of a side where the other slab has a bevel at their joint.
-fn Assembly.cut_on(self, other: Size, at: Size, side: Segment) -> List<Stretch> {
-  (slab, theirs) = (@slabs[at], @slabs[other])
-  joint = slab.facing.cross(theirs.facing)
+// The stretches of a side where another side of either slab has a bevel at their joint.
+fn Assembly.cut_elsewhere(self, at: Size, side: Segment, other: Size) -> List<Stretch> {
+  slab = @slabs[at]
+  joint = slab.facing.cross(@slabs[other].facing)
   edge = probe.beside(slab, side, 0.0, 0.0)
   var found = List<Stretch>()
-  for index, treatment in @treatments[other] {
-    for bevel in treatment.bevels {
-      beveled = probe.beside(theirs, theirs.sides[index], 0.0, 0.0)
-      level = edge.level_with(beveled, bevel.stretch, joint) else continue
-      if bevel.other == at {
-        found.push(level)
-      } else {
-        found.append(
-          probe.common([level], shared_with(@slabs[bevel.other], bevel.joint, slab, side))
-        )
+  for owner in [at, other] {
+    for index, beveled in @slabs[owner].sides {
+      for bevel in @treatments[owner][index].bevels {
+        line = probe.beside(@slabs[owner], beveled, 0.0, 0.0)
+        level = edge.level_with(line, bevel.stretch, joint) else continue
+        if owner == at {
+          // A narrow strip's two edges are at one joint, but a slot's two sides each need cutting.
+          is_behind = (beveled.start - side.start).dot(side.outward()) < 0.0
+          if bevel.other == other and is_behind { found.push(level) }
+        } else if bevel.other == at {
+          found.push(level)
+        } else {
+          found.append(
+            probe.common([level], shared_with(@slabs[bevel.other], bevel.joint, slab, side))
+          )
+        }
       }
     }
   }

@@ -148,3 +148,97 @@ test "a lining's bevel at another joint doesn't excuse a shelf" (placement: Plac
   expect placed_warnings(panels, placement).filter(pair => pair.starts_with("shelf"))
     == ["shelf/lining"]
 }
+
+// The lining at 30 degrees, cut down to fingers that stand this far apart and cross the shelf.
+fn comb(fingers: Int, width: F64, space: F64) -> Panel {
+  var corners: List<(F64, F64)> = [(-200.0, 0.0)]
+  for finger in 0..fingers {
+    from = 20.0 + F64(finger) * (width + space)
+    corners.extend([(-100.0, from), (100.0, from), (100.0, from + width), (-100.0, from + width)])
+  }
+
+  corners.push((-200.0, 300.0))
+  flat = Panel { ..level("lining", corners), thickness: 12.0 }
+  moved(turned(flat, vec3(0.0, 1.0, 0.0), -120.0), vec3(600.0, 0.0, 0.0))
+}
+
+type Fingers = Int where 1 <= it <= 8
+type Millimeters = Int where 1 <= it <= 15
+
+test "a joint that's beveled in many stretches gets no warning for their ends" (
+  fingers: Fingers,
+  width: Millimeters,
+  space: Millimeters,
+  placement: Placement,
+) {
+  expect placed_warnings([shelf, comb(fingers, F64(width), F64(space))], placement) == []
+}
+
+test "stretches with no bevel add up to one warning" (placement: Placement) {
+  (fingers, expected) = each((1, 0), (2, 1), (8, 1))
+  panels = [moved(shelf, vec3(-1.0, 0.0, 0.0)), comb(fingers, 4.0, 20.0)]
+  expect placed_warnings(panels, placement).size == expected
+}
+
+test "a beveled batten gets no warning for its other edge" (placement: Placement) {
+  // It's drawn poking 18 mm into the lining, which leaves its other edge a millimeter clear.
+  batten = moved(rectangle("batten", 19.0, 300.0), vec3(581.0, 0.0, 0.0))
+  expect placed_warnings([batten, wall("lining", 45.0, -18.0, -200.0, 200.0)], placement) == []
+}
+
+test "a bevel on one side of a slot doesn't excuse the other" (placement: Placement) {
+  // The slot's far side is a millimeter clear of the lining's back.
+  far = 619.0 + 12.0 * (2.0).sqrt()
+  slotted = level("shelf", [
+    (0.0, 0.0),
+    (600.0, 0.0),
+    (600.0, 400.0),
+    (far, 400.0),
+    (far, 0.0),
+    (900.0, 0.0),
+    (900.0, 500.0),
+    (0.0, 500.0),
+  ])
+  expect placed_warnings([slotted, lining(45.0)], placement) == ["shelf/lining"]
+}
+
+test "warnings run from 0.5 to 85 degrees from square" (placement: Placement) {
+  (size, count) = each((0.0, 0), (0.48, 0), (0.52, 1), (84.98, 1), (85.02, 0))
+  panels = [Panel { ..shelf, hull_edges: [2] }, lining(each(-size, size))]
+  expect placed_warnings(panels, placement).size == count
+}
+
+// A 12 mm wall at 30 degrees, which is this wide and whose face is this far from the shelf.
+fn clear_by(gap: F64, width: F64) -> Panel {
+  upright = block("lining", vec3(gap, 100.0, -200.0), vec3(gap + 12.0, 100.0 + width, 200.0), 0)
+  moved(turned(upright, vec3(0.0, 1.0, 0.0), -30.0), vec3(600.0, 0.0, 0.0))
+}
+
+test "a joint that's right at a limit stays on its side of it, however it's turned" (turn: u16) {
+  hull = Panel { ..shelf, hull_edges: [2] }
+  (other, count) = each(
+    (clear_by(1.5, 100.0), 1),
+    (clear_by(1.51, 100.0), 0),
+    (clear_by(0.0, 7.0), 0),  // With 1.5 mm beyond each end, that's 10 mm.
+    (clear_by(0.0, 7.01), 1),
+    (lining(0.5), 1),
+    (skewed(5.0), 1),
+    (skewed(5.01), 0),
+  )
+  panels = [hull, other].map(panel => turned(panel, vec3(0.48, 0.6, 0.64), F64(turn)))
+  expect warnings(panels).size == count
+}
+
+// The lining at 30 degrees, swung about the middle of the shelf's edge until that edge is this many
+// degrees from parallel to its face.
+fn skewed(degrees: F64) -> Panel {
+  middle = vec3(600.0, 150.0, 0.0)
+  up_its_face = vec3(-0.5, 0.0, (0.75).sqrt())
+  moved(turned(moved(lining(30.0), -middle), up_its_face, degrees), middle)
+}
+
+test "a level panel that's 1.4 mm from a slanted edge's tip is found" {
+  // Along the model's own axes, the boxes around these two don't meet.
+  expect warnings([shelf, moved(wall("front", 30.0, 1.4, 1.4, 200.0), vec3(-200.0, 0.0, 0.0))])
+    == ["front/shelf"]
+}
