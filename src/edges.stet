@@ -182,17 +182,25 @@ pub fn slabs_within(gap: F64, slabs: [Slab]) -> List<List<Size>> {
   meeting(slabs.map(slab => region_around(slab, gap / 2.0)))
 }
 
-// For each region, the others that it meets.
+// For each region, the others that it meets, in order.
 fn meeting(regions: [Region]) -> List<List<Size>> {
+  // They're swept along a diagonal, since a model may be a row or a stack along any one axis.
+  var swept = List.filled_by(regions.size, at => (at, regions[at]))
+  swept.sort_by(each => along_diagonal(each.1.low))
   var others = List.filled(regions.size, List<Size>())
-  for at, region in regions {
-    for earlier in 0..at {
-      if region.meets(regions[earlier]) {
-        others[at].push(earlier)
-        others[earlier].push(at)
+  for position, (at, region) in swept {
+    rest = swept[position + 1..]
+    count = rest.partition_point(each => along_diagonal(each.1.low) <= along_diagonal(region.high))
+    for (later, theirs) in rest[..count] {
+      if region.meets(theirs) {
+        others[at].push(later)
+        others[later].push(at)
       }
     }
   }
 
+  for edit found in others { found.sort() }
   others
 }
+
+fn along_diagonal(point: Spatial) -> F64 { point.x + point.y + point.z }

@@ -28,13 +28,13 @@ pub fn find(slabs: [Slab], treatments: [List<Treatment>]) -> List<List<Slant>> {
   assembly = Assembly { slabs, treatments }
   nearby = edges.slabs_within(most_gap, slabs)
   List.filled_by(slabs.size, at => {
+    slanted = nearby[at]
+      .map(other => (other, angle_to(slabs[other], slabs[at].facing)))
+      .filter(((_, degrees)) => is_slanted(degrees))
     var found = List<Slant>()
     for index in slabs[at].sides_in_model_order() {
-      for other in nearby[at] {
-        degrees = angle_to(slabs[other], slabs[at].facing)
-        if is_slanted(degrees) and assembly.lacks_bevel(at, index, other) {
-          found.push(Slant { index, other, degrees })
-        }
+      for (other, degrees) in slanted {
+        if assembly.lacks_bevel(at, index, other) { found.push(Slant { index, other, degrees }) }
       }
     }
 

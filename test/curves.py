@@ -54,3 +54,9 @@ top = panel("top", 18, split_edge(12 * math.sqrt(2)), 18, 0)
 rows, notes = run([top, panel("front", 12, split_edge(12), 0, 45)])
 assert [row["beveled_edges"] for row in rows] == ["", "right"], rows
 assert len(notes) == 2500 and all('"front" edge' in note for note in notes), notes[:3]
+
+# A back that's centered on a seat's edge, with both edges in 2,500 pieces that each get a warning.
+pieces = [(-400, 0)] + [(0, 12 * i) for i in range(2501)] + [(-400, 30000)]
+rows, notes = run([panel("seat", 18, pieces, 9, 0), panel("back", 12, pieces, 6, 150)])
+assert [row["beveled_edges"] for row in rows] == ["", ""], rows
+assert len(notes) == 5000 and all(note.startswith("cutlist: check:") for note in notes), notes[:3]
