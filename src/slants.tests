@@ -1,5 +1,6 @@
+import random
 import vectors { vec3 }
-import ./fixtures { Placement, block, level, moved, rectangle, turned }
+import ./fixtures { Placement, block, level, mirrored, moved, rectangle, turned }
 import ./model { Panel }
 
 // It fills x from 0 to 600, y from 0 to 300 and z from -18 to 0. Its edge 2 is at x = 600.
@@ -99,12 +100,13 @@ test "facets that lose their miter to a shelf are warned of each other, and not 
     == ["above/below", "below/above"]
 }
 
-test "a shelf that gets no bevel at a kink gets a warning, though the facets are mitered" (
+test "a shelf that gets no bevel at a kink gets a warning, though a facet is beveled" (
   placement: Placement,
 ) {
   // The lower facet reaches 3 mm up the shelf's edge, and the upper doesn't touch it.
   below = wall("below", -45.0, -18.0, -200.0, -15.0)
-  above = moved(wall("above", each(0.0, -20.0), -15.0, -15.0, 200.0), vec3(3.0, 0.0, 0.0))
+  foot = each(-15.0, -60.0)  // The two are mitered, or else the upper runs past.
+  above = moved(wall("above", each(0.0, -10.0), -15.0, foot, 200.0), vec3(3.0, 0.0, 0.0))
   expect placed_warnings([shelf, below, above], placement) == ["shelf/below"]
 }
 
@@ -186,6 +188,15 @@ test "a beveled batten gets no warning for its other edge" (placement: Placement
   expect placed_warnings([batten, wall("lining", 45.0, -18.0, -200.0, 200.0)], placement) == []
 }
 
+test "a bevel at a shelf's other end doesn't excuse this one" (placement: Placement) {
+  far = moved(
+    mirrored(wall("far", 30.0, 0.0, -200.0, 200.0), vec3(1.0, 0.0, 0.0)),
+    vec3(600.0, 0.0, 0.0),
+  )
+  expect placed_warnings([shelf, moved(lining(30.0), vec3(1.0, 0.0, 0.0)), far], placement)
+    == ["shelf/lining"]
+}
+
 test "a bevel on one side of a slot doesn't excuse the other" (placement: Placement) {
   // The slot's far side is a millimeter clear of the lining's back.
   far = 619.0 + 12.0 * (2.0).sqrt()
@@ -241,4 +252,20 @@ test "a level panel that's 1.4 mm from a slanted edge's tip is found" {
   // Along the model's own axes, the boxes around these two don't meet.
   expect warnings([shelf, moved(wall("front", 30.0, 1.4, 1.4, 200.0), vec3(-200.0, 0.0, 0.0))])
     == ["front/shelf"]
+}
+
+test "turning a model changes no warning" (seed: u32) {
+  var rng = random.new(seed)
+  for _ in 0..20 {
+    // These are walls of any slant and height, which pass through or near the shelf's edge 2.
+    walls = List.filled_by(1 + rng.below(3), at => {
+      (degrees, low) = (170.0 * rng.float() - 85.0, 40.0 * rng.float() - 35.0)
+      drawn = wall("{at}", degrees, 22.0 * rng.float() - 20.0, low, low + 2.0 + 40.0 * rng.float())
+      moved(drawn, vec3(0.0, 600.0 * rng.float() - 300.0, 0.0))
+    })
+
+    (panels, angle) = ([shelf] + walls, 360.0 * rng.float())
+    expect warnings(panels.map(panel => turned(panel, vec3(0.48, 0.6, 0.64), angle)))
+      == warnings(panels)
+  }
 }
