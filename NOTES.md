@@ -63,7 +63,8 @@
   right angle, that touch has to be between their good faces. A miter halves the corner's angle, and
   doors are mitered like any other panel.
 - A panel under 1 mm thick has to be within half its thickness of a corner to be mitered there.
-- A blank includes the longer face of a bevel, and no trim comes off a beveled edge, even if it shows.
+- A blank includes the longer face of a bevel, and no trim comes off a beveled edge, even if it
+  shows.
 - `grain` is projected onto the panel. It's refused if it's over 60 degrees out of the face, and so
   is a `facing` that's over 60 degrees from square to it. Either is refused if it's shorter than 1e-20.
 - An outline has to be flat to within 0.5 mm, and can't cross or touch itself. Holes aren't modeled.
