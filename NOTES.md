@@ -1,17 +1,15 @@
 # Notes
 
 ## Open questions
-- **Does a bevel against a third panel count as being "at that joint"?** One on the edge itself
-  always does. One on the other panel does only if the edge ends at that third panel too: at a seam,
-  at a kink that the other panel butts against, or standing square against it. So a shelf with no
-  bevel still gets its warning at a lining's mitered kink, and so does a rail under a top that the
-  front is beveled to.
-- **Should a kink that has lost its miter get a warning, even behind a beveled shelf?** A shelf
-  that's drawn far into a kink can take the miter off both facets. They're then warned of each other,
-  since neither is cut for that joint.
-- **Should a joint that's beveled in many stretches get a warning for their ends?** An edge is
-  within 1.5 mm of a slat for 1.5 mm beyond each side of it, so four beveled slats would leave 12 mm.
-  Rule 9 outranks that: there's no warning if all that's left is within 2 mm of a bevel.
+- **Is the sawn box right for a rectangle whose side is in pieces that move differently?** If half of
+  a side is lipped and half is hidden or beveled, the opening to saw has a step, and no box can be
+  sawn to give rule 10. `--cutouts` gives the box around the whole opening, as the ticket defines it,
+  and the shape is still `rectangle`. Such a side has to be marked out from `--edges`.
+- **How far is a cutout's sharp corner sawn?** Its edges run on until they meet, but at under 30
+  degrees that could be far away, so it's squared off, as extra wood is at an outline's tip.
+- **Should the 1 mm of wood be measured at a sawn corner too?** It's measured as the ticket says,
+  from the edges as drawn. A lipped corner is sawn farther than the trim: 4.2 mm for 3 mm, if it's
+  square. One that points at another edge can so be accepted, and yet be sawn through to it.
 
 ## Rules that must always hold
 1. Every panel in my model is counted once, and only once.
@@ -24,6 +22,10 @@
    turned or ordered, so that I don't cut it square.
 8. Two edges are never each said to butt against the other's panel along the same stretch of a joint.
 9. A square joint, or one whose bevel is reported, gets no warning.
+10. A rectangular opening that I saw as `--cutouts` says, and then lip or bevel, has the size and
+    place that I drew.
+11. Panels never share a line if their cutouts differ, or make them opposite hands with one good face.
+12. A cutout is empty space: it hides nothing, and nothing butts against it.
 
 ## Other rules
 - Mirror images with no hand, such as two plain rectangles, are identical. Those that would match
@@ -40,7 +42,8 @@
 - Surfaces within 0.5 mm touch. An edge is hidden if fixed panels cover all of its length, at each
   of nine depths through its thickness. An edge in a groove is hidden, and only a slanted groove
   gets a warning. The same test goes for a beveled edge, so a miter shows if its partner is over
-  0.5 mm thinner.
+  0.5 mm thinner. An edge is also tried at the middle of each cutout that it faces, so it shows
+  through one that's too small for the nine depths to find.
 - An edge that shows in part is trimmed along all of it. To trim less, split it with another corner.
 - An edge that's marked as both hull and hidden counts as hull. A hull edge gets no trim, and no
   bevel is looked for on it. It gets just its allowance, even where it's warned of a greater slope.
@@ -50,6 +53,13 @@
 - A front that's drawn too far into a flush top may get the top beveled instead, with no warning.
 - A narrow strip that's beveled against a panel isn't warned of it for its other edge. Each side of a
   slot needs its own bevel.
+- A bevel on an edge always spares that stretch of it a warning. The other panel's bevel against a
+  third does only if the edge ends at that third panel too: at a seam, at a kink that the other panel
+  butts against, or standing square against it.
+- A shelf that's drawn far into a kink can take the miter off both facets. They're then warned of
+  each other, even behind a beveled shelf.
+- A joint that's beveled in many stretches gets no warning if all that's left is within 2 mm of a
+  bevel.
 - Which panel stops is decided for each stretch of a joint, so a straight edge is beveled just where
   a stepped panel runs past it, and not where that panel slopes or curves away from its edge. Where
   a halving joint's slots overlap, only one is reported.
@@ -67,7 +77,14 @@
   shows.
 - `grain` is projected onto the panel. It's refused if it's over 60 degrees out of the face, and so
   is a `facing` that's over 60 degrees from square to it. Either is refused if it's shorter than 1e-20.
-- An outline has to be flat to within 0.5 mm, and can't cross or touch itself. Holes aren't modeled.
+- An outline has to be flat to within 0.5 mm, and can't cross or touch itself.
+- A cutout's distance from the good face is measured at the level of the outline's first corner.
+- The 1 mm of wood isn't asked for between two edges of one cutout. A hull allowance and the wood
+  that a bevel adds don't count toward it.
+- Cutouts are matched one with another, so two openings side by side never pass for two that are one
+  above the other. Whether an edge is marked by `hidden` or by `hidden_edges` makes no difference.
+- A bevel on part of a cutout's edge moves all of that edge. Bevels leave nothing to saw if they
+  come within 0.05 mm of that.
 - Coordinates are within a kilometer of the origin, and a thickness or an allowance is at most a
   meter. Ids are unique, and can't contain `|`. An unknown field is refused.
 - If the bevel report or the warnings can't be written, the list still is.
