@@ -31,10 +31,11 @@ pub fn Allowances.wood_for(self, slab: Slab, treatments: [Treatment]) -> List<Fl
   proved require slab.is_sound(), treatments.size == slab.sides.size
   claim if succeeds { @is_enough(result, slab, treatments) }
 
-  offsets = treatments.map(treatment => @offset(treatment))
-  corners = List.filled_by(slab.sides.size, at => {
-    before = (at + slab.sides.size - 1) % slab.sides.size
-    moved_corner(slab.sides[before], offsets[before], slab.sides[at], offsets[at])
+  sides = slab.sides_of(slab.outline)
+  offsets = treatments[..sides.size].map(treatment => @offset(treatment))
+  corners = List.filled_by(sides.size, at => {
+    before = (at + sides.size - 1) % sides.size
+    moved_corner(sides[before], offsets[before], sides[at], offsets[at])
   })
 
   if offsets.any(offset => offset < 0.0) and is_used_up(slab, corners) {
@@ -42,21 +43,14 @@ pub fn Allowances.wood_for(self, slab: Slab, treatments: [Treatment]) -> List<Fl
   }
 
   wood = corners.flat_map(points => points)
-  prove every at in 0..slab.sides.size {
-    before = if at == 0 { slab.sides.size - 1 } else { at - 1 }
-    clears_corner(wood, slab.sides[before], offsets[before], slab.sides[at], offsets[at])
+  prove every at in 0..sides.size {
+    before = if at == 0 { sides.size - 1 } else { at - 1 }
+    clears_corner(wood, sides[before], offsets[before], sides[at], offsets[at])
   } by {
-    spec before = if at == 0 { slab.sides.size - 1 } else { at - 1 }
-    prove before == (at + slab.sides.size - 1) % slab.sides.size
+    spec before = if at == 0 { sides.size - 1 } else { at - 1 }
+    prove before == (at + sides.size - 1) % sides.size
     joined_has_each(corners, at)
-    more_wood_clears(
-      corners[at],
-      wood,
-      slab.sides[before],
-      offsets[before],
-      slab.sides[at],
-      offsets[at],
-    )
+    more_wood_clears(corners[at], wood, sides[before], offsets[before], sides[at], offsets[at])
   }
 
   wood
@@ -113,7 +107,7 @@ fn moved_corner(
 // Sides that have moved past each other turn the outline inside out, or turn every side around.
 fn is_used_up(slab: Slab, corners: [List<Flat>]) -> Bool {
   var is_any_side_left = false
-  for at, side in slab.sides {
+  for at, side in slab.sides_of(slab.outline) {
     start = corners[at][corners[at].size - 1]
     end = corners[(at + 1) % corners.size][0]
     if (end - start).dot(side.direction()) > 0.0 { is_any_side_left = true }
@@ -141,10 +135,11 @@ spec fn Allowances.is_owed(self, treatment: Treatment, offset: F64) -> Bool {
   }
 }
 
-// At every corner, the wood gives both edges what they're owed.
+// At every corner of the outline, the wood gives both edges what they're owed.
 pub spec fn Allowances.is_enough(self, wood: [Flat], slab: Slab, treatments: [Treatment]) -> Bool {
-  treatments.size == slab.sides.size and every at, side in slab.sides {
-    before = if at == 0 { slab.sides.size - 1 } else { at - 1 }
+  count = slab.outline.to
+  count <= slab.sides.size == treatments.size and every at, side in slab.sides[..count] {
+    before = if at == 0 { count - 1 } else { at - 1 }
     clears_corner(
       wood,
       slab.sides[before],

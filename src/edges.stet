@@ -37,7 +37,7 @@ pub fn survey(slabs: [Slab]) -> List<List<Treatment>> {
 // panel's unmarked edge is hidden or shown, and the bevels of an edge that isn't on the hull.
 pub spec fn keeps_marks(slab: Slab, treatments: [Treatment]) -> Bool {
   treatments.size == slab.sides.size and every index, treatment in treatments {
-    number = if slab.is_reversed { slab.sides.size - index } else { index + 1 }
+    number = if slab.outline.is_reversed { slab.outline.to - index } else { index + 1 }
     if slab.panel.hull_edges.has(number) {
       treatment.finish == :hull and treatment.bevels.size == 0
     } else if slab.panel.hidden_edges.has(number) {

@@ -7,7 +7,7 @@ import ./model { Panel }
 fn finishes(panels: [Panel]) -> List<Finish> {
   slabs = panels.map(panel => slab.lay_flat(panel))
   found = survey(slabs)[0].map(treatment => treatment.finish)
-  if slabs[0].is_reversed { found.reversed() } else { found }
+  if slabs[0].outline.is_reversed { found.reversed() } else { found }
 }
 
 // It fills x from 0 to 600, y from 0 to 300 and z from -18 to 0. Its edge 2 is at x = 600.

@@ -56,6 +56,8 @@ pub fn bounds(points: [Flat]) -> Bounds {
   Bounds { low, high }
 }
 
+pub fn bounds_of(sides: [Segment]) -> Bounds { bounds(sides.map(side => side.start)) }
+
 // Every point is inside, and each of the four sides has one on it.
 pub spec fn Bounds.is_around(self, points: [Flat]) -> Bool {
   (every point in points {

@@ -57,7 +57,12 @@ pub fn edge_table(found: Takeoff, lines: [Line]) -> Text {
       slab = found.slabs[member]
       for index in slab.sides_in_model_order() {
         side = slab.sides[index]
-        (from, to) = if slab.is_reversed { (side.end, side.start) } else { (side.start, side.end) }
+        (from, to) = if slab.is_reversed(index) {
+          (side.end, side.start)
+        } else {
+          (side.start, side.end)
+        }
+
         treatment = found.treatments[member][index]
         writer.write_row([
           label(at),
@@ -108,7 +113,7 @@ fn describe_bevel(found: Takeoff, at: Size, index: Size, bevel: Bevel) -> Text {
   )
 
   length = slab.sides[index].length()
-  (from, to) = if slab.is_reversed {
+  (from, to) = if slab.is_reversed(index) {
     (length - bevel.stretch.to, length - bevel.stretch.from)
   } else {
     (bevel.stretch.from, bevel.stretch.to)

@@ -24,9 +24,13 @@ pub data Slab {
   along: Spatial,
   across: Spatial,
   facing: Spatial,
-  sides: List<Segment>,  // These run counterclockwise, whichever way the model has them.
-  is_reversed: Bool,
+  sides: List<Segment>,  // Each has the wood on its left, whichever way the model has it.
+  outline: Ring,
 }
+
+// The positions in a slab's `sides` of one closed run of them. It's reversed if the model has it
+// running the other way.
+pub data Ring { from: Size, to: Size, is_reversed: Bool }
 
 pub fn spatial(triple: model.Triple) -> Spatial { vec3(triple[0], triple[1], triple[2]) }
 
@@ -37,7 +41,7 @@ pub fn lay_flat(panel: Panel) -> Slab {
     result.is_good_face_up() and result.has_outline_of_panel() and result.is_sound()
   }
 
-  var corners = corners_of(panel)
+  var corners = corners_of(panel.outline)
   normal = normal_of(corners) else panel.refuse(:no_area)
   if not is_flat(corners, normal) { panel.refuse(:not_flat) }
 
@@ -58,7 +62,8 @@ pub fn lay_flat(panel: Panel) -> Slab {
   proof completes_axes(along, facing)
 
   (origin, sides) = projected(corners, along, across)
-  slab = Slab { panel, origin, along, across, facing, sides, is_reversed }
+  around = Ring { from: 0, to: sides.size, is_reversed }
+  slab = Slab { panel, origin, along, across, facing, sides, outline: around }
   slab.check_outline()
   spec count = corners.size
   prove every at in 0..count {
@@ -123,12 +128,12 @@ fn grain_axis(grain: Spatial, facing: Spatial) -> Spatial? {
 }
 
 // Many programs close an outline by repeating its first corner.
-fn corners_of(panel: Panel) -> List<Spatial> {
+fn corners_of(drawn: [model.Triple]) -> List<Spatial> {
   claim every corner in result { is_within(corner, 1e6) }
-  claim is_corner_count(panel, result.size)
-  claim every at, corner in result { identical(corner, position(panel.outline[at])) }
+  claim is_corner_count(drawn, result.size)
+  claim every at, corner in result { identical(corner, position(drawn[at])) }
 
-  var corners = panel.outline.map(corner => spatial(corner))
+  var corners = drawn.map(corner => spatial(corner))
   if corners.size > 1 and corners.first() == corners.last() { _ = corners.pop() }
   corners
 }
@@ -205,18 +210,27 @@ pub fn Slab.local(self, direction: Spatial) -> Spatial {
 }
 
 // The length along the grain, and the width across it.
-pub fn Slab.size(self) -> Flat { outline.bounds(@sides.map(side => side.start)).high }
+pub fn Slab.size(self) -> Flat { outline.bounds_of(@sides_of(@outline)).high }
+
+pub fn Slab.sides_of(self, ring: Ring) -> [Segment] { @sides[ring.from..ring.to] }
+
+// Whether the model has one of `sides` running the other way.
+pub fn Slab.is_reversed(self, _index: Size) -> Bool { @outline.is_reversed }
 
 // The model's number for one of `sides`. Edge 1 runs from its first corner to its second.
-pub fn Slab.edge_number(self, index: Int) -> Int {
-  if @is_reversed { @sides.size - index } else { index + 1 }
+pub fn Slab.edge_number(self, index: Size) -> Int { @outline.edge_number(index) }
+
+fn Ring.edge_number(self, index: Size) -> Int {
+  if @is_reversed { @from + @to - index } else { index + 1 }
 }
 
 pub fn Slab.is_on_hull(self, index: Size) -> Bool { @panel.hull_edges.has(@edge_number(index)) }
 
 // The positions in `sides` of the model's edges 1, 2, 3 and so on.
-pub fn Slab.sides_in_model_order(self) -> List<Size> {
-  List.filled_by(@sides.size, at => if @is_reversed { @sides.size - 1 - at } else { at })
+pub fn Slab.sides_in_model_order(self) -> List<Size> { @outline.in_model_order() }
+
+fn Ring.in_model_order(self) -> List<Size> {
+  List.filled_by(@to - @from, at => if @is_reversed { @to - 1 - at } else { @from + at })
 }
 
 // The rest of this file says what laying flat has to mean. Its tolerances are for rounding alone.
@@ -235,21 +249,30 @@ pub spec fn Slab.is_good_face_up(self) -> Bool { heading(@panel.facing).dot(@fac
 
 // Each of the panel's corners is in the slab's face, and starts a side at the same place there.
 pub spec fn Slab.has_outline_of_panel(self) -> Bool {
-  count = @sides.size
-  is_corner_count(@panel, count) and is_closed(@sides) and every at, side in @sides {
-    corner = @panel.outline[if @is_reversed and at > 0 { count - at } else { at }]
-    step = position(corner) - position(@panel.outline[0])
-    is_level(step, @facing) and is_seen_as(step, side.start - @sides[0].start, @along, @across)
-  }
+  @outline.from == 0 and @has_corners(@outline, @panel.outline)
+}
+
+spec fn Slab.has_corners(self, ring: Ring, corners: [model.Triple]) -> Bool {
+  count = ring.to - ring.from
+  ring.from <= ring.to <= @sides.size
+    and @panel.outline.size > 0
+    and is_corner_count(corners, count)
+    and is_closed(@sides[ring.from..ring.to])
+    and every at, side in @sides[ring.from..ring.to] {
+      corner = corners[if ring.is_reversed and at > 0 { count - at } else { at }]
+      step = position(corner) - position(@panel.outline[0])
+      is_level(step, @facing) and is_seen_as(step, side.start - @sides[0].start, @along, @across)
+    }
 }
 
 pub spec fn Slab.is_sound(self) -> Bool {
-  @sides.size >= 3 and every side in @sides { side.is_sound() }
+  @outline.from == 0
+    and 3 <= @outline.to <= @sides.size
+    and every side in @sides { side.is_sound() }
 }
 
 // No corner is left out, unless it's the last and repeats the first.
-spec fn is_corner_count(panel: Panel, count: Int) -> Bool {
-  corners = panel.outline
+spec fn is_corner_count(corners: [model.Triple], count: Int) -> Bool {
   count == corners.size
     or (count > 0
       and count == corners.size - 1
