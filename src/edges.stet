@@ -1,9 +1,10 @@
 // Decides which edges show, by looking at what each one stands against.
 import vectors { vec3 }
 import ./bevels { Bevel, Candidate }
+import ./model { Panel }
 import ./outline { Segment, negligible }
 import ./probe { Probe, Stretch }
-import ./slab { Slab, Spatial, touch }
+import ./slab { Ring, Slab, Spatial, touch }
 
 pub type Finish = shown | hidden | hull
 
@@ -36,14 +37,29 @@ pub fn survey(slabs: [Slab]) -> List<List<Treatment>> {
 // Each side is treated as the model marks its edge. What's left to the geometry is whether a fixed
 // panel's unmarked edge is hidden or shown, and the bevels of an edge that isn't on the hull.
 pub spec fn keeps_marks(slab: Slab, treatments: [Treatment]) -> Bool {
-  treatments.size == slab.sides.size and every index, treatment in treatments {
-    number = if slab.outline.is_reversed { slab.outline.to - index } else { index + 1 }
-    if slab.panel.hull_edges.has(number) {
+  treatments.size == slab.sides.size
+    and slab.cutouts.size == slab.panel.cutouts.size
+    and keeps_marks_around(slab.outline, false, slab.panel, treatments)
+    and every at, ring in slab.cutouts {
+      keeps_marks_around(ring, slab.panel.cutouts[at].hidden, slab.panel, treatments)
+    }
+}
+
+spec fn keeps_marks_around(
+  ring: Ring,
+  is_hidden: Bool,
+  panel: Panel,
+  treatments: [Treatment],
+) -> Bool {
+  ring.to <= treatments.size and every index in ring.from..ring.to {
+    treatment = treatments[index]
+    number = if ring.is_reversed { ring.from + ring.to - index } else { index + 1 }
+    if panel.hull_edges.has(number) {
       treatment.finish == :hull and treatment.bevels.size == 0
-    } else if slab.panel.hidden_edges.has(number) {
+    } else if is_hidden or panel.hidden_edges.has(number) {
       treatment.finish == :hidden
     } else {
-      treatment.finish == :shown or (treatment.finish == :hidden and not slab.panel.opens)
+      treatment.finish == :shown or (treatment.finish == :hidden and not panel.opens)
     }
   }
 }
@@ -68,7 +84,7 @@ fn bevels_of(
 fn Assembly.finish_of(self, at: Size, index: Size) -> Finish {
   slab = @slabs[at]
   if slab.is_on_hull(index) { return :hull }
-  if slab.panel.hidden_edges.has(slab.edge_number(index)) { return :hidden }
+  if slab.is_marked_hidden(index) { return :hidden }
   if not slab.panel.opens and @is_covered(at, index) { :hidden } else { :shown }
 }
 

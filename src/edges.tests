@@ -1,7 +1,6 @@
 import random
 import vectors { vec3 }
 import ./fixtures { Placement, block, level, moved, rectangle }
-import ./model { Panel }
 
 // The finishes of the first panel's edges, by their numbers in the model.
 fn finishes(panels: [Panel]) -> List<Finish> {

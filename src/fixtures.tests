@@ -1,6 +1,6 @@
 // Panels, and ways to move them, for every module's tests.
 import vectors { vec3 }
-import ./model { Panel, Triple }
+import ./model { Cutout, Panel, Triple }
 import ./outline { Flat }
 import ./slab { Slab, Spatial, spatial }
 
@@ -22,18 +22,37 @@ pub fn rectangle(id: Str, length: F64, width: F64) -> Panel {
   level(id, [(0.0, 0.0), (length, 0.0), (length, width), (0.0, width)])
 }
 
-fn transformed(panel: Panel, change: fn(Spatial) -> Spatial) -> Panel {
+// The corners of a rectangle that runs between two xs and two ys.
+pub fn box(x: (F64, F64), y: (F64, F64)) -> List<(F64, F64)> {
+  [(x.0, y.0), (x.1, y.0), (x.1, y.1), (x.0, y.1)]
+}
+
+// Adds a cutout to a panel that's level, at a height of 0.
+pub fn pierced(panel: Panel, corners: [(F64, F64)], hidden: Bool = false) -> Panel {
+  cutout = Cutout { outline: level("cutout", corners).outline, hidden }
+  Panel { ..panel, cutouts: panel.cutouts + [cutout] }
+}
+
+fn with_corners(panel: Panel, change: fn(Spatial) -> Spatial) -> Panel {
   Panel {
     ..panel,
     outline: panel.outline.map(corner => triple(change(spatial(corner)))),
+    cutouts: panel.cutouts.map(cutout => Cutout {
+      ..cutout,
+      outline: cutout.outline.map(corner => triple(change(spatial(corner)))),
+    }),
+  }
+}
+
+fn transformed(panel: Panel, change: fn(Spatial) -> Spatial) -> Panel {
+  Panel {
+    ..with_corners(panel, change),
     facing: triple(change(spatial(panel.facing))),
     grain: triple(change(spatial(panel.grain))),
   }
 }
 
-pub fn moved(panel: Panel, by: Spatial) -> Panel {
-  Panel { ..panel, outline: panel.outline.map(corner => triple(spatial(corner) + by)) }
-}
+pub fn moved(panel: Panel, by: Spatial) -> Panel { with_corners(panel, corner => corner + by) }
 
 // Turns a panel about the origin, counterclockwise as seen from the tip of a unit axis.
 pub fn turned(panel: Panel, axis: Spatial, degrees: F64) -> Panel {
@@ -50,9 +69,7 @@ pub fn Placement.of(self, panel: Panel) -> Panel {
   pitched = turned(rolled, vec3(0.0, 1.0, 0.0), F64(@pitch) * 1.5)
   yawed = turned(pitched, vec3(0.0, 0.0, 1.0), F64(@yaw) * 1.5)
   placed = moved(yawed, vec3(F64(@x), F64(@y), F64(@z)))
-  rounded =
-    placed.outline.map(corner => triple(spatial(corner).map(n => (n * 100.0).round() / 100.0)))
-  Panel { ..placed, outline: rounded }
+  with_corners(placed, corner => corner.map(n => (n * 100.0).round() / 100.0))
 }
 
 // A panel that fills a box along the axes. Its good face is the one at the high end of `thin`.

@@ -6,7 +6,7 @@ import random
 import vectors { vec3 }
 import server/scenarios { CommandResult, run_command, write_file }
 import ./edges { Treatment }
-import ./fixtures { Placement, block, level, mirrored, moved, rectangle, turned }
+import ./fixtures { Placement, block, box, level, mirrored, moved, pierced, rectangle, turned }
 import ./model { Material, Model, Panel }
 import ./slab { Slab, spatial }
 
@@ -839,5 +839,39 @@ test "an edge gets a warning just where it meets a panel at a slant with no beve
         }
       }
     }
+  })
+}
+
+test "--edges lists a cutout's edges, which a divider or a mark can hide" with scenarios {
+  slotted = pierced(rectangle("top", 800.0, 500.0), box((100.0, 118.0), (100.0, 400.0)))
+  top = Panel {
+    ..pierced(slotted, [(300.0, 100.0), (300.0, 400.0), (700.0, 400.0), (700.0, 100.0)]),
+    hull_edges: [3],
+    hidden_edges: [10],
+  }
+
+  divider = block("divider", vec3(100.0, 100.0, -200.0), vec3(118.0, 400.0, 150.0), 0)
+  stdout = """
+    label,panel,edge,from_x,from_y,to_x,to_y,finish,beveled
+    P1,top,1,0,0,800,0,shown,no
+    P1,top,2,800,0,800,500,shown,no
+    P1,top,3,800,500,0,500,hull,no
+    P1,top,4,0,500,0,0,shown,no
+    P1,top,5,100,100,118,100,hidden,no
+    P1,top,6,118,100,118,400,hidden,no
+    P1,top,7,118,400,100,400,hidden,no
+    P1,top,8,100,400,100,100,hidden,no
+    P1,top,9,300,100,300,400,shown,no
+    P1,top,10,300,400,700,400,hidden,no
+    P1,top,11,700,400,700,100,shown,no
+    P1,top,12,700,100,300,100,shown,no
+    P2,divider,1,0,0,300,0,shown,no
+    P2,divider,2,300,0,300,350,shown,no
+    P2,divider,3,300,350,0,350,shown,no
+    P2,divider,4,0,350,0,0,shown,no
+
+    """
+  with_tool(() => {
+    expect run_on([top, divider], "- --edges") == CommandResult { stdout }
   })
 }

@@ -29,6 +29,13 @@ pub data Panel {
   hull_edges: List<Int> = [],
   hidden_edges: List<Int> = [],  // These stand against something that isn't modeled.
   opens: Bool = false,           // A door or a lid, which hides nothing once it's open.
+  cutouts: List<Cutout> = [],
+}
+
+// An opening that goes right through a panel. Its edges are numbered on from those before it.
+pub data Cutout {
+  outline: List<Triple>,
+  hidden: Bool = false,  // This marks all of its edges.
 }
 
 Model is Json
@@ -44,6 +51,9 @@ pub type Problem =
   | unclear_grain
   | no_such_edge(Int)
   | all_trim
+  | in_cutout(number: Int, Problem)
+  | off_face
+  | cutout_on_hull(Int)
 
 pub data BadPanel { id: Text, problem: Problem }
 
@@ -59,6 +69,9 @@ fn Problem.message(self) -> Text {
     :unclear_grain => "grain has to run along its face"
     :no_such_edge(number) => "it has no edge {number}"
     :all_trim => "its trim leaves no wood"
+    :in_cutout(number, problem) => "cutout {number}: {problem.message()}"
+    :off_face => "it's over 0.5 mm off the good face"
+    :cutout_on_hull(number) => "its edge {number} can't be in hull_edges"
   }
 }
 
@@ -86,3 +99,8 @@ pub fn Model.material_of(self, panel: Panel) -> Material {
 }
 
 pub fn Panel.refuse(self, take problem: Problem) -> never { fail BadPanel { id: @id, problem } }
+
+// `at` is the cutout's position in `cutouts`.
+pub fn Panel.refuse_cutout(self, at: Size, take problem: Problem) -> never {
+  @refuse(:in_cutout(at + 1, problem))
+}

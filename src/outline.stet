@@ -33,11 +33,21 @@ pub fn Segment.direction(self) -> Flat {
   (@end - @start) / @length()
 }
 
-// Points away from the panel, whose outline runs counterclockwise.
+// Points away from the wood, which is on the left.
 pub fn Segment.outward(self) -> Flat {
   direction = @direction()
   vec2(direction.y, -direction.x)
 }
+
+// The sides of the polygon that has these corners.
+pub fn sides_through(corners: [Flat]) -> List<Segment> {
+  List.filled_by(corners.size, i => Segment {
+    start: corners[i],
+    end: corners[(i + 1) % corners.size],
+  })
+}
+
+pub fn Bounds.size(self) -> Flat { @high - @low }
 
 pub fn bounds(points: [Flat]) -> Bounds {
   require not points.is_empty()

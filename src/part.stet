@@ -2,7 +2,7 @@
 import ./edges { Finish, Treatment }
 import ./model
 import ./outline { Flat, Segment }
-import ./slab { Slab }
+import ./slab { Ring, Slab }
 
 // Tenths of a millimeter. The range is well beyond what the model's own limits can reach.
 pub type Tenths = Int where -100_000_000 <= it <= 100_000_000
@@ -21,8 +21,14 @@ pub data Slope { start: Point, end: Point, front: Tenths, back: Tenths }
 // What a part is cut from.
 pub data Stock { material: Text, thickness: Hundredths, good_faces: model.GoodFaces }
 
-// As in a slab, the good face is up, x runs along the grain and the edges run counterclockwise.
-pub data Part { stock: Stock, length: Tenths, width: Tenths, edges: List<Edge> }
+// As in a slab, the good face is up, x runs along the grain and each edge has the wood on its left.
+pub data Part {
+  stock: Stock,
+  length: Tenths,
+  width: Tenths,
+  edges: List<Edge>,  // These are the outline's.
+  cutouts: List<List<Edge>>,
+}
 
 pub fn tenths(millimeters: F64) -> Tenths {
   claim is_nearest(result, millimeters)
@@ -40,7 +46,7 @@ pub fn point(flat: Flat) -> Point {
 pub fn measure(slab: Slab, material: model.Material, treatments: [Treatment]) -> Part {
   proved require treatments.size == slab.sides.size
   claim result.stock.is_for(slab.panel, material)
-  claim result.has_outline_of(slab) and result.is_treated_as(treatments)
+  claim result.has_edges_of(slab, treatments)
 
   thickness =
     Hundredths.from_float(slab.thickness(), :half_up) else panic("a thickness is in range")
@@ -48,8 +54,15 @@ pub fn measure(slab: Slab, material: model.Material, treatments: [Treatment]) ->
     stock: Stock { material: slab.panel.material, thickness, good_faces: material.good_faces },
     length: tenths(slab.size().x),
     width: tenths(slab.size().y),
-    edges: List.filled_by(slab.sides.size, index => edge_of(slab.sides[index], treatments[index])),
+    edges: edges_around(slab.outline, slab, treatments),
+    cutouts: slab.cutouts.map(ring => edges_around(ring, slab, treatments)),
   }
+}
+
+fn edges_around(ring: Ring, slab: Slab, treatments: [Treatment]) -> List<Edge> {
+  List.filled_by(ring.to - ring.from, at => {
+    edge_of(slab.sides[ring.from + at], treatments[ring.from + at])
+  })
 }
 
 fn edge_of(side: Segment, treatment: Treatment) -> Edge {
@@ -73,19 +86,23 @@ pub spec fn Stock.is_for(self, panel: model.Panel, material: model.Material) -> 
     and Hundredths.from_float(panel.thickness, :half_up) == @thickness
 }
 
-// Each side is an edge, in the same place.
-pub spec fn Part.has_outline_of(self, slab: Slab) -> Bool {
-  @edges.size == slab.sides.size and every at, side in slab.sides { @edges[at].is_at(side) }
+pub spec fn Part.has_edges_of(self, slab: Slab, treatments: [Treatment]) -> Bool {
+  are_edges_of(@edges, slab.outline, slab, treatments)
+    and @cutouts.size == slab.cutouts.size
+    and every at, ring in slab.cutouts { are_edges_of(@cutouts[at], ring, slab, treatments) }
+}
+
+// Each of the ring's sides is an edge, in the same place, with that side's finish and bevels.
+spec fn are_edges_of(edges: [Edge], ring: Ring, slab: Slab, treatments: [Treatment]) -> Bool {
+  ring.to <= slab.sides.size == treatments.size
+    and edges.size == ring.to - ring.from
+    and every at, edge in edges {
+      edge.is_at(slab.sides[ring.from + at]) and edge.is_treated_as(treatments[ring.from + at])
+    }
 }
 
 spec fn Edge.is_at(self, side: Segment) -> Bool {
   @start.is_at(side.start) and @end.is_at(side.end)
-}
-
-// Each edge has its own side's finish and bevels.
-pub spec fn Part.is_treated_as(self, treatments: [Treatment]) -> Bool {
-  @edges.size == treatments.size
-    and every at, treatment in treatments { @edges[at].is_treated_as(treatment) }
 }
 
 spec fn Edge.is_treated_as(self, treatment: Treatment) -> Bool {

@@ -2,7 +2,7 @@
 part proofs/slab
 
 import vectors { Vec3, vec2, vec3 }
-import ./model { Panel }
+import ./model { BadPanel, Panel }
 import ./outline { Flat, Segment, is_in_range }
 
 pub type Spatial = Vec3<F64>
@@ -25,7 +25,8 @@ pub data Slab {
   across: Spatial,
   facing: Spatial,
   sides: List<Segment>,  // Each has the wood on its left, whichever way the model has it.
-  outline: Ring,
+  outline: Ring,         // These sides come first, and run counterclockwise.
+  cutouts: List<Ring>,   // These follow in the model's order, and run clockwise.
 }
 
 // The positions in a slab's `sides` of one closed run of them. It's reversed if the model has it
@@ -34,8 +35,23 @@ pub data Ring { from: Size, to: Size, is_reversed: Bool }
 
 pub fn spatial(triple: model.Triple) -> Spatial { vec3(triple[0], triple[1], triple[2]) }
 
-// The direction of x comes from the grain alone. The outline has no say in it.
 pub fn lay_flat(panel: Panel) -> Slab {
+  claim if succeeds { identical(result.panel, panel) and result.follows_grain() }
+  claim if succeeds {
+    result.is_good_face_up() and result.has_outline_of_panel() and result.is_sound()
+  }
+
+  var slab = lay_outline_flat(panel)
+  for at, cutout in panel.cutouts {
+    slab.add_cutout(cutout.outline) catch BadPanel(e) { panel.refuse_cutout(at, e.problem) }
+  }
+
+  slab.check_marks()
+  slab
+}
+
+// The direction of x comes from the grain alone. The outline has no say in it.
+fn lay_outline_flat(panel: Panel) -> Slab {
   claim if succeeds { identical(result.panel, panel) and result.follows_grain() }
   claim if succeeds {
     result.is_good_face_up() and result.has_outline_of_panel() and result.is_sound()
@@ -63,8 +79,8 @@ pub fn lay_flat(panel: Panel) -> Slab {
 
   (origin, sides) = projected(corners, along, across)
   around = Ring { from: 0, to: sides.size, is_reversed }
-  slab = Slab { panel, origin, along, across, facing, sides, outline: around }
-  slab.check_outline()
+  slab = Slab { panel, origin, along, across, facing, sides, outline: around, cutouts: [] }
+  slab.check_ring(around)
   spec count = corners.size
   prove every at in 0..count {
     identical(
@@ -75,6 +91,26 @@ pub fn lay_flat(panel: Panel) -> Slab {
 
   prove every corner in corners { is_level(corner - corners[0], facing) }
   slab
+}
+
+fn Slab.add_cutout(edit self, drawn: [model.Triple]) {
+  var corners = corners_of(drawn)
+  normal = normal_of(corners) else @panel.refuse(:no_area)
+  first = spatial(@panel.outline[0])
+  if not corners.all(corner => (corner - first).dot(@facing).abs() <= touch + outline.negligible) {
+    @panel.refuse(:off_face)
+  }
+
+  if not is_flat(corners, normal) { @panel.refuse(:not_flat) }
+  if normal.dot(@facing).abs() < least_alignment { @panel.refuse(:unclear_facing) }
+  is_reversed = normal.dot(@facing) > 0.0
+  if is_reversed { corners[1..].reverse() }
+
+  points = corners.map(corner => @local(corner - first).xy() + @sides[0].start)
+  ring = Ring { from: @sides.size, to: @sides.size + points.size, is_reversed }
+  @sides.append(outline.sides_through(points))
+  @cutouts.push(ring)
+  @check_ring(ring)
 }
 
 // The outline in these axes, and the point in space that they start from.
@@ -174,19 +210,30 @@ fn is_flat(corners: [Spatial], normal: Spatial) -> Bool {
   highest - lowest <= touch
 }
 
-fn Slab.check_outline(self) {
+fn Slab.check_ring(self, ring: Ring) {
   claim if succeeds {
-    every side in @sides { not side.length() < 0.001 }
+    every side in @sides_of(ring) { not side.length() < 0.001 }
   }
 
-  for index, side in @sides {
-    if side.length() < 10.0 * outline.negligible { @panel.refuse(:empty_edge(@edge_number(index))) }
+  sides = @sides_of(ring)
+  for at, side in sides {
+    if side.length() < 10.0 * outline.negligible {
+      @panel.refuse(:empty_edge(ring.edge_number(ring.from + at)))
+    }
   }
 
-  if outline.meets_itself(@sides) { @panel.refuse(:crosses_itself) }
-  if min(@size().x, @size().y) < 0.1 { @panel.refuse(:no_area) }
+  if outline.meets_itself(sides) { @panel.refuse(:crosses_itself) }
+  size = outline.bounds_of(sides).size()
+  if min(size.x, size.y) < 0.1 { @panel.refuse(:no_area) }
+}
+
+fn Slab.check_marks(self) {
   for number in @panel.hull_edges + @panel.hidden_edges {
     if not (1 <= number <= @sides.size) { @panel.refuse(:no_such_edge(number)) }
+  }
+
+  for number in @panel.hull_edges {
+    if @cutout_with(number - 1) is some(at) { @panel.refuse_cutout(at, :cutout_on_hull(number)) }
   }
 }
 
@@ -214,11 +261,20 @@ pub fn Slab.size(self) -> Flat { outline.bounds_of(@sides_of(@outline)).high }
 
 pub fn Slab.sides_of(self, ring: Ring) -> [Segment] { @sides[ring.from..ring.to] }
 
+// The position of the cutout that has one of `sides`, or none if the outline has it.
+fn Slab.cutout_with(self, index: Size) -> Size? {
+  if index < @outline.to { none } else { @cutouts.partition_point(ring => ring.to <= index) }
+}
+
+fn Slab.ring_with(self, index: Size) -> Ring {
+  if @cutout_with(index) is some(at) { @cutouts[at] } else { @outline }
+}
+
 // Whether the model has one of `sides` running the other way.
-pub fn Slab.is_reversed(self, _index: Size) -> Bool { @outline.is_reversed }
+pub fn Slab.is_reversed(self, index: Size) -> Bool { @ring_with(index).is_reversed }
 
 // The model's number for one of `sides`. Edge 1 runs from its first corner to its second.
-pub fn Slab.edge_number(self, index: Size) -> Int { @outline.edge_number(index) }
+pub fn Slab.edge_number(self, index: Size) -> Int { @ring_with(index).edge_number(index) }
 
 fn Ring.edge_number(self, index: Size) -> Int {
   if @is_reversed { @from + @to - index } else { index + 1 }
@@ -226,8 +282,15 @@ fn Ring.edge_number(self, index: Size) -> Int {
 
 pub fn Slab.is_on_hull(self, index: Size) -> Bool { @panel.hull_edges.has(@edge_number(index)) }
 
+pub fn Slab.is_marked_hidden(self, index: Size) -> Bool {
+  @panel.hidden_edges.has(@edge_number(index))
+    or (@cutout_with(index) is some(at) and @panel.cutouts[at].hidden)
+}
+
 // The positions in `sides` of the model's edges 1, 2, 3 and so on.
-pub fn Slab.sides_in_model_order(self) -> List<Size> { @outline.in_model_order() }
+pub fn Slab.sides_in_model_order(self) -> List<Size> {
+  @outline.in_model_order() + @cutouts.flat_map(ring => ring.in_model_order())
+}
 
 fn Ring.in_model_order(self) -> List<Size> {
   List.filled_by(@to - @from, at => if @is_reversed { @to - 1 - at } else { @from + at })

@@ -1,5 +1,4 @@
-import ./fixtures { Placement, level, rectangle }
-import ./model { BadPanel }
+import ./fixtures { Placement, box, level, pierced, rectangle }
 
 fn is_near(point: Flat, x: F64, y: F64) -> Bool { (point - vec2(x, y)).length() < 0.05 }
 
@@ -78,4 +77,59 @@ test "a panel that can't be laid flat is refused" {
   expect problem_of(Panel { ..shelf, grain: [2e-162, 0.0, 0.0] }) == :unclear_grain
   expect problem_of(Panel { ..shelf, hull_edges: [5] }) == :no_such_edge(5)
   expect problem_of(Panel { ..shelf, hidden_edges: [0] }) == :no_such_edge(0)
+}
+
+const door: Panel = pierced(rectangle("a", 600.0, 300.0), box((50.0, 70.0), (50.0, 70.0)))
+
+test "a cutout's edges are numbered on, and have the wood on their left" (placement: Placement) {
+  var corners: List<(F64, F64)> = [(200.0, 100.0), (400.0, 100.0), (200.0, 250.0)]
+  if each(false, true) { corners.reverse() }
+  var panel = pierced(door, corners)
+  if each(false, true) { panel.outline.reverse() }
+  if each(false, true) { panel.cutouts[0].outline.push(panel.cutouts[0].outline[0]) }
+
+  placed = placement.of(panel)
+  slab = lay_flat(placed)
+  order = slab.sides_in_model_order()
+  expect order.map(index => slab.edge_number(index)) == List.filled_by(11, at => at + 1)
+  expect is_near(slab.size(), 600.0, 300.0)
+  for at, index in order[8..] {
+    side = slab.sides[index]
+    from = if slab.is_reversed(index) { side.end } else { side.start }
+    expect is_near(from, corners[at].0, corners[at].1)
+    expect (vec2(250.0, 150.0) - side.start).dot(side.outward()) > 0.0
+  }
+}
+
+test "a cutout that wouldn't do as an outline is refused" {
+  (corners, problem): (List<(F64, F64)>, model.Problem) = each(
+    ([], :no_area),
+    ([(100.0, 100.0), (110.0, 110.0), (120.0, 120.0)], :no_area),
+    (box((100.0, 200.0), (100.0, 100.01)), :no_area),
+    ([(100.0, 100.0), (109.0, 100.0), (109.0, 100.0), (100.0, 109.0)], :empty_edge(10)),
+    ([(100.0, 100.0), (109.0, 100.0), (100.0, 105.0), (105.0, 105.0)], :crosses_itself),
+  )
+  expect problem_of(pierced(door, corners)) == :in_cutout(2, problem)
+}
+
+test "a cutout has to be flat, and within 0.5 mm of the good face" (turn: u16) {
+  (heights, problem): ([F64; 4], model.Problem?) = each(
+    ([0.5, 0.5, 0.5, 0.5], none),
+    ([-0.5, -0.5, -0.5, -0.5], none),
+    ([0.5, 0.5, 0.5, 0.51], :in_cutout(1, :off_face)),
+    ([-18.0, -18.0, -18.0, -18.0], :in_cutout(1, :off_face)),
+    ([0.3, -0.3, 0.3, -0.3], :in_cutout(1, :not_flat)),
+  )
+  var panel = copy door
+  for at, height in heights { panel.cutouts[0].outline[at][2] = height }
+  expect problem_of(fixtures.turned(panel, vec3(0.48, 0.6, 0.64), F64(turn))) == problem
+}
+
+test "a cutout's edge may be marked as hidden, but not as hull" {
+  panel = pierced(door, box((100.0, 200.0), (100.0, 200.0)), hidden: true)
+  expect problem_of(Panel { ..panel, hull_edges: [4], hidden_edges: [5, 12] }) is none
+  expect problem_of(Panel { ..panel, hidden_edges: [13] }) == :no_such_edge(13)
+  (number, cutout) = each((5, 1), (8, 1), (9, 2), (12, 2))
+  expect problem_of(Panel { ..panel, hull_edges: [number] })
+    == :in_cutout(cutout, :cutout_on_hull(number))
 }

@@ -77,8 +77,7 @@ spec fn is_taken_from(
   opaque
 
   item.part.stock.is_for(flat.panel, material)
-    and item.part.has_outline_of(flat)
-    and item.part.is_treated_as(treatments)
+    and item.part.has_edges_of(flat, treatments)
     and any exact: List<Flat> {
       Allowances { trim: material.trim, hull }.is_enough(exact, flat, treatments)
         and exact.size == item.wood.size
