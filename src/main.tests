@@ -875,3 +875,55 @@ test "--edges lists a cutout's edges, which a divider or a mark can hide" with s
     expect run_on([top, divider], "- --edges") == CommandResult { stdout }
   })
 }
+
+fn run_with_ply(panels: [Panel], arguments: Str = "-") -> CommandResult {
+  materials = Map<Text, Material>.of_pairs([
+    ("teak", Material { good_faces: 1, trim: 3.0 }),
+    ("ply", Material { good_faces: 2, trim: 2.0 }),
+  ])
+  run_command(arguments, input: json.encode(Model { materials, panels }))
+}
+
+fn locker_front(id: Str, material: Str, openings: [List<(F64, F64)>]) -> Panel {
+  var front = Panel { ..rectangle(id, 900.0, 500.0), material, thickness: 12.0 }
+  for corners in openings { front = pierced(front, corners) }
+  front
+}
+
+test "openings make port and starboard fronts a mirrored pair" with scenarios {
+  (port, starboard) = (box((60.0, 460.0), (80.0, 440.0)), box((840.0, 440.0), (80.0, 440.0)))
+  fronts = [
+    locker_front("port", "teak", [port, box((600.0, 800.0), (300.0, 440.0))]),
+    locker_front("starboard", "teak", [starboard, box((300.0, 100.0), (300.0, 440.0))]),
+    locker_front("port aft", "teak", [
+      box((300.0, 100.0), (60.0, 200.0)),
+      box((440.0, 840.0), (60.0, 420.0)),
+    ]),
+    locker_front("galley", "teak", [port, box((601.0, 801.0), (300.0, 440.0))]),
+    locker_front("plain", "teak", []),
+    locker_front("port liner", "ply", [port]),
+    locker_front("starboard liner", "ply", [starboard]),
+  ]
+  apart = List.filled_by(fronts.size, at => moved(fronts[at], vec3(0.0, 0.0, 100.0 * F64(at))))
+  with_two = "teak,12,894,494,900,500,rectangle with 2 cutouts,bottom right top left cutout"
+  with_tool(() => {
+    expect run_with_ply(apart) == listed([
+      "P1,2,{with_two},,,P2,port | port aft",
+      "P2,1,{with_two},,,P1,starboard",
+      "P3,1,{with_two},,,,galley",
+      "P4,1,teak,12,894,494,900,500,rectangle,bottom right top left,,,,plain",
+      "P5,2,ply,12,896,496,900,500,rectangle with 1 cutout,bottom right top left cutout,,,,"
+        + "port liner | starboard liner",
+    ])
+  })
+}
+
+test "a cutout changes no blank, and is named only for edges that it has" with scenarios {
+  wedge = Panel { ..level("a", [(0.0, 0.0), (800.0, 0.0), (0.0, 600.0)]), hidden_edges: [1, 2, 3] }
+  sink = pierced(wedge, box((50.0, 250.0), (50.0, 250.0)), hidden: true)
+  with_tool(() => {
+    expect run_on([sink]) == listed(["P1,1,teak,18,800,600,800,600,shaped with 1 cutout,,,,,a"])
+    expect run_on([pierced(sink, box((300.0, 320.0), (50.0, 70.0)))])
+      == listed(["P1,1,teak,18,800,600,800,600,shaped with 2 cutouts,cutout,,,,a"])
+  })
+}

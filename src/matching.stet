@@ -10,8 +10,8 @@ table Pose        | reverses_x: Bool | reverses_y: Bool {
   mirrored_across | false            | true
 }
 
-// A part that's been laid down, with its length or its width reversed.
-data Laid { part: read Part, reverses_x: Bool, reverses_y: Bool }
+// The outline or a cutout of a part that's been laid down, with its length or its width reversed.
+data Laid { part: read Part, edges: [Edge], reverses_x: Bool, reverses_y: Bool }
 
 // A place in twentieths of a millimeter, so that the middle of an edge is one too.
 data Spot { x: Int, y: Int }
@@ -27,7 +27,12 @@ pub fn is_identical(a: Part, b: Part) -> Bool {
   if a.stock.good_faces == 1 { return fits(a, b, :half_turn) and not is_mirror_image(a, b) }
 
   // Turning a part over would make its bevels slope the wrong way.
-  fits(a, b, :half_turn) or (a.edges.all(edge => edge.bevels.is_empty()) and is_mirror_image(a, b))
+  fits(a, b, :half_turn) or (not has_bevels(a) and is_mirror_image(a, b))
+}
+
+fn has_bevels(a: Part) -> Bool {
+  a.edges.any(edge => not edge.bevels.is_empty())
+    or a.cutouts.any(edges => edges.any(edge => not edge.bevels.is_empty()))
 }
 
 pub fn is_mirror_image(a: Part, b: Part) -> Bool {
@@ -57,22 +62,47 @@ fn is_same_size_and_stock(a: Part, b: Part) -> Bool {
 fn fits(a: Part, b: Part, pose: Pose) -> Bool {
   claim result == lies_on(a, b, pose.reverses_x, pose.reverses_y)
 
-  first = Laid { part: a, reverses_x: false, reverses_y: false }
-  second = Laid { part: b, reverses_x: pose.reverses_x, reverses_y: pose.reverses_y }
-  first.follows(second) and second.follows(first)
+  first = Laid { part: a, edges: a.edges, reverses_x: false, reverses_y: false }
+  second = Laid {
+    part: b,
+    edges: b.edges,
+    reverses_x: pose.reverses_x,
+    reverses_y: pose.reverses_y,
+  }
+
+  a.cutouts.size == b.cutouts.size
+    and first.matches(second)
+    and first.has_cutouts_on(second)
+    and second.has_cutouts_on(first)
+}
+
+// Each cutout has to match a single one. Taken all together, the edges of two openings that are
+// side by side can pass for those of two that are one above the other.
+fn Laid.has_cutouts_on(self, other: Laid) -> Bool {
+  claim result == cutouts_lie_on(self, other)
+
+  @part.cutouts.all(own => other.part.cutouts.any(theirs => {
+    Laid { ..self, edges: own }.matches(Laid { ..other, edges: theirs })
+  }))
+}
+
+fn Laid.matches(self, other: Laid) -> Bool {
+  claim result == coincide(self, other)
+
+  @follows(other) and other.follows(self)
 }
 
 fn Laid.follows(self, other: Laid) -> Bool {
   claim result == is_traced_by(self, other)
 
   var near: Size = 0
-  for edge in @part.edges {
+  for edge in @edges {
     for (from, to) in [(edge.start, edge.start), (edge.start, edge.end), (edge.end, edge.end)] {
       near = other.find_edge(@halfway(from, to), edge.finish, near) else return false
     }
 
     for slope in edge.bevels {
-      if not other.part.edges.any(each => each.bevels.any(own => @slope_fits(slope, other, own))) {
+      if not other.edges.any(each => each.bevels.any(own => @slope_fits(slope, other, own))) {
         return false
       }
     }
@@ -86,12 +116,10 @@ fn Laid.find_edge(self, spot: Spot, finish: Finish, near: Size) -> Size? {
   claim (result is not none) == has_edge_at(self, spot.x, spot.y, finish)
 
   for at in [near, near + 1, near - 1] {
-    if @part.edges.get(at) is some(edge) and edge.finish == finish and @passes(edge, spot) {
-      return at
-    }
+    if @edges.get(at) is some(edge) and edge.finish == finish and @passes(edge, spot) { return at }
   }
 
-  @part.edges.find_where(edge => edge.finish == finish and @passes(edge, spot))
+  @edges.find_where(edge => edge.finish == finish and @passes(edge, spot))
 }
 
 fn Laid.passes(self, edge: Edge, spot: Spot) -> Bool {
@@ -140,8 +168,14 @@ pub spec fn can_replace(a: Part, b: Part) -> Bool {
   claim if result { a.stock == b.stock }
 
   fits_face_up = lies_on(a, b, false, false) or lies_on(a, b, true, true)
-  can_turn_over = a.stock.good_faces == 2 and every edge in a.edges { edge.bevels.size == 0 }
+  can_turn_over = a.stock.good_faces == 2
+    and are_square(a.edges)
+    and every edges in a.cutouts { are_square(edges) }
   (is_cut_alike(a, b) and fits_face_up) or (can_turn_over and mirrors(a, b))
+}
+
+spec fn are_square(edges: [Edge]) -> Bool {
+  every edge in edges { edge.bevels.size == 0 }
 }
 
 // b is the same stock and size, and lies on a once it's reflected along or across the grain.
@@ -164,15 +198,31 @@ spec fn is_cut_alike(a: Part, b: Part) -> Bool {
   a.stock == b.stock and (a.length - b.length).abs() <= 2 and (a.width - b.width).abs() <= 2
 }
 
-// With b's length or width reversed as given, each outline runs along the other all the way around.
+// With b's length or width reversed as given, the outlines coincide, and so do the cutouts.
 spec fn lies_on(a: Part, b: Part, reverses_x: Bool, reverses_y: Bool) -> Bool {
-  first = Laid { part: a, reverses_x: false, reverses_y: false }
-  second = Laid { part: b, reverses_x, reverses_y }
+  first = Laid { part: a, edges: a.edges, reverses_x: false, reverses_y: false }
+  second = Laid { part: b, edges: b.edges, reverses_x, reverses_y }
+  coincide(first, second)
+    and a.cutouts.size == b.cutouts.size
+    and cutouts_lie_on(first, second)
+    and cutouts_lie_on(second, first)
+}
+
+spec fn cutouts_lie_on(laid: Laid, other: Laid) -> Bool {
+  every own in laid.part.cutouts {
+    any theirs in other.part.cutouts {
+      coincide(Laid { ..laid, edges: own }, Laid { ..other, edges: theirs })
+    }
+  }
+}
+
+// Each runs along the other all the way around.
+spec fn coincide(first: Laid, second: Laid) -> Bool {
   is_traced_by(first, second) and is_traced_by(second, first)
 }
 
 spec fn is_traced_by(laid: Laid, other: Laid) -> Bool {
-  every edge in laid.part.edges { edge_lies_on(laid, edge, other) }
+  every edge in laid.edges { edge_lies_on(laid, edge, other) }
 }
 
 // Its ends and its middle are on the other's edges of the same finish, and the other has its
@@ -184,7 +234,7 @@ spec fn edge_lies_on(laid: Laid, edge: Edge, other: Laid) -> Bool {
     and has_edge_at(other, start_x + end_x, start_y + end_y, edge.finish)
     and has_edge_at(other, 2 * end_x, 2 * end_y, edge.finish)
     and every slope in edge.bevels {
-      any each in other.part.edges {
+      any each in other.edges {
         any partner in each.bevels { slope_lies_on(laid, slope, other, partner) }
       }
     }
@@ -192,7 +242,7 @@ spec fn edge_lies_on(laid: Laid, edge: Edge, other: Laid) -> Bool {
 
 // Here and below, x and y are in twentieths of a millimeter.
 spec fn has_edge_at(laid: Laid, x: Int, y: Int, finish: Finish) -> Bool {
-  any edge in laid.part.edges { edge.finish == finish and is_close_to(laid, edge, x, y) }
+  any edge in laid.edges { edge.finish == finish and is_close_to(laid, edge, x, y) }
 }
 
 // The edge meets the square that reaches 0.2 mm each way from (x, y). It would miss only if it were
@@ -238,36 +288,72 @@ spec fn y_of(laid: Laid, point: Point) -> Int {
 
 pub proof fn is_not_its_own_opposite(a: Part) { claim not is_handed_pair(a, a) }
 
-// However a part is reflected, and at whichever corner the image's outline starts, the image is
-// recognized. With one good face, it then passes for the part only if the part has no hand.
-pub proof fn every_mirror_image_is_recognized(a: Part, b: Part, is_end_for_end: Bool, start: Size) {
+// However a part is reflected, at whichever corners the image's outline and cutouts start, and in
+// whatever order its cutouts are, the image is recognized. With one good face, it then passes for
+// the part only if the part has no hand.
+pub proof fn every_mirror_image_is_recognized(a: Part, b: Part, is_end_for_end: Bool) {
   require a.stock == b.stock, a.length == b.length, a.width == b.width
-  require start < a.edges.size, b.edges.size == a.edges.size
-  require every at, edge in (b.edges[start..] + b.edges[..start]).reversed() {
-    is_image_of(edge, a.edges[at], a, is_end_for_end)
+  require is_reflection(b.edges, a.edges, a, is_end_for_end), a.cutouts.size == b.cutouts.size
+  require every own in a.cutouts {
+    any image in b.cutouts { is_reflection(image, own, a, is_end_for_end) }
+  }
+
+  require every image in b.cutouts {
+    any own in a.cutouts { is_reflection(image, own, a, is_end_for_end) }
   }
 
   claim is_mirror_image(a, b)
   claim if a.stock.good_faces == 1 and is_identical(a, b) { lies_on(a, b, false, false) }
 
-  spec first = Laid { part: a, reverses_x: false, reverses_y: false }
-  spec second = Laid { part: b, reverses_x: is_end_for_end, reverses_y: not is_end_for_end }
-  spec count = a.edges.size
-  prove every at in 0..count {
-    edge_lies_on(first, a.edges[at], second) and edge_lies_on(second, b.edges[at], first)
+  spec first = Laid { part: a, edges: a.edges, reverses_x: false, reverses_y: false }
+  spec second = Laid {
+    part: b,
+    edges: b.edges,
+    reverses_x: is_end_for_end,
+    reverses_y: not is_end_for_end,
+  }
+
+  reflection_coincides(first, second)
+  prove every own in a.cutouts {
+    every image in b.cutouts {
+      if is_reflection(image, own, a, is_end_for_end) {
+        coincide(Laid { ..first, edges: own }, Laid { ..second, edges: image })
+      }
+    }
   } by {
-    spec across = if at < start { start - 1 - at } else { start + count - 1 - at }
-    image_lies_on(first, at, second, across)
-    image_lies_on(first, across, second, at)
+    reflection_coincides(Laid { ..first, edges: own }, Laid { ..second, edges: image })
+  }
+}
+
+proof fn reflection_coincides(first: Laid, second: Laid) {
+  require first.part.length == second.part.length, first.part.width == second.part.width
+  require not first.reverses_x, not first.reverses_y, second.reverses_x != second.reverses_y
+  require is_reflection(second.edges, first.edges, first.part, second.reverses_x)
+
+  claim coincide(first, second)
+
+  spec count = first.edges.size
+  prove every start in 0..count {
+    if is_reflection_from(start, second.edges, first.edges, first.part, second.reverses_x) {
+      coincide(first, second)
+    }
+  } by {
+    prove every at in 0..count {
+      edge_lies_on(first, first.edges[at], second) and edge_lies_on(second, second.edges[at], first)
+    } by {
+      spec across = if at < start { start - 1 - at } else { start + count - 1 - at }
+      image_lies_on(first, at, second, across)
+      image_lies_on(first, across, second, at)
+    }
   }
 }
 
 proof fn image_lies_on(first: Laid, at: Size, second: Laid, across: Size) {
-  require at < first.part.edges.size, across < second.part.edges.size
+  require at < first.edges.size, across < second.edges.size
   require first.part.length == second.part.length, first.part.width == second.part.width
   require not first.reverses_x, not first.reverses_y, second.reverses_x != second.reverses_y
 
-  spec (edge, image) = (first.part.edges[at], second.part.edges[across])
+  spec (edge, image) = (first.edges[at], second.edges[across])
 
   require is_image_of(image, edge, first.part, second.reverses_x)
 
@@ -284,7 +370,28 @@ proof fn passes_through_itself(laid: Laid, edge: Edge) {
   claim is_close_to(laid, edge, 2 * end_x, 2 * end_y)
 }
 
-// An outline runs counterclockwise, so a reflection swaps each edge's ends and its bevels' order.
+spec fn is_reflection(image: [Edge], edges: [Edge], whole: Part, is_end_for_end: Bool) -> Bool {
+  opaque
+
+  any start in 0..edges.size {
+    is_reflection_from(start, image, edges, whole, is_end_for_end)
+  }
+}
+
+spec fn is_reflection_from(
+  start: Int,
+  image: [Edge],
+  edges: [Edge],
+  whole: Part,
+  is_end_for_end: Bool,
+) -> Bool {
+  0 <= start < edges.size == image.size
+    and every at, edge in (image[start..] + image[..start]).reversed() {
+      is_image_of(edge, edges[at], whole, is_end_for_end)
+    }
+}
+
+// An edge has the wood on its left, so a reflection swaps each edge's ends and its bevels' order.
 spec fn is_image_of(image: Edge, edge: Edge, whole: Part, is_end_for_end: Bool) -> Bool {
   image.finish == edge.finish
     and is_opposite(image.start, edge.end, whole, is_end_for_end)

@@ -2,7 +2,7 @@ import math { tau }
 import random
 import vectors { vec2, vec3 }
 import ./edges
-import ./fixtures { Placement, level, mirrored, rectangle }
+import ./fixtures { Placement, box, level, mirrored, pierced, rectangle }
 import ./model { GoodFaces, Material, Panel }
 import ./slab
 
@@ -181,4 +181,91 @@ test "an arched pair with one good face is never identical" (
 
   port_side = level("a", [(0.0, 0.0), (601.0, 0.0)] + arch)
   expect not are_identical(here.of(port_side), there.of(mirrored(port_side, vec3(0.0, 1.0, 0.0))))
+}
+
+const door: Panel = pierced(shelf, box((40.0, 70.0), (200.0, 240.0)))
+
+test "a cutout gives a plain rectangle a hand" (here: Placement, there: Placement) {
+  image = there.of(mirrored(door, each(vec3(1.0, 0.0, 0.0), vec3(0.0, 1.0, 0.0))))
+  expect is_mirror_image(part_of(here.of(door), 1), part_of(image, 1))
+  expect not are_identical(here.of(door), image, 1) and are_identical(here.of(door), image, 2)
+  expect are_identical(here.of(door), there.of(Panel { ..door, grain: [-1.0, 0.0, 0.0] }))
+}
+
+test "a cutout's size, place and finish all have to agree" {
+  expect are_identical(door, pierced(shelf, box((40.2, 70.2), (200.0, 240.0))))
+  expect are_identical(
+    Panel { ..door, hidden_edges: [5, 6, 7, 8] },
+    pierced(shelf, box((40.0, 70.0), (200.0, 240.0)), hidden: true),
+  )
+
+  other = each(
+    shelf,
+    pierced(shelf, box((40.3, 70.3), (200.0, 240.0))),
+    pierced(shelf, box((40.0, 70.0), (200.0, 240.3))),
+    pierced(door, box((400.0, 430.0), (200.0, 240.0))),
+    Panel { ..door, hidden_edges: [7] },
+  )
+  expect not are_identical(door, other, 2) and not are_identical(other, door, 2)
+}
+
+test "an outline and its cutouts have to match lying the same way" {
+  // The outlines match only as they lie, and the cutouts only when one is turned or reflected.
+  marked = Panel { ..door, hidden_edges: [1], hull_edges: [2] }
+  (x, y) = each(
+    ((530.0, 560.0), (60.0, 100.0)),
+    ((530.0, 560.0), (200.0, 240.0)),
+    ((40.0, 70.0), (60.0, 100.0)),
+  )
+  other = Panel { ..marked, cutouts: pierced(shelf, box(x, y)).cutouts }
+  expect not are_identical(marked, other, 2)
+  expect not is_mirror_image(part_of(marked, 1), part_of(other, 1))
+}
+
+// The ends and the middle of every edge of either pair are on an edge of the other pair.
+test "two openings side by side don't match two that are one above the other" {
+  [whole, first, second] = [(50.0, 250.0), (50.0, 150.0), (180.0, 250.0)]
+  expect not are_identical(
+    pierced(pierced(shelf, box(first, whole)), box(second, whole)),
+    pierced(pierced(shelf, box(whole, first)), box(whole, second)),
+    2,
+  )
+}
+
+test "a part with a bevel in a cutout is never turned over" {
+  var pair = [door, mirrored(door, vec3(0.0, 1.0, 0.0))].map(panel => part_of(panel, 2))
+  for edit each in pair {
+    for edit edge in each.cutouts[0] {
+      edge.bevels = [Slope { start: edge.start, end: edge.end, front: 0, back: 50 }]
+    }
+  }
+
+  expect is_mirror_image(pair[0], pair[1]) and not is_identical(pair[0], pair[1])
+  expect not is_identical(pair[0], part_of(door, 2))
+}
+
+test "cutouts match in any order, however they're drawn" (
+  seed: u32,
+  here: Placement,
+  there: Placement,
+) {
+  var rng = random.new(seed)
+  shapes = List.filled_by(1 + rng.below(4), at => {
+    fixtures.moved(any_curved_shape(edit rng), vec3(700.0 + 1400.0 * F64(at), 700.0, 0.0))
+  })
+
+  sheet = rectangle("a", 6000.0, 1400.0)
+  drawn = Panel { ..sheet, cutouts: shapes.map(shape => model.Cutout { outline: shape.outline }) }
+  var cutouts = shapes.map(shape => model.Cutout { outline: redrawn(shape, edit rng).outline })
+  rng.shuffle(edit cutouts)
+  var same = Panel { ..sheet, cutouts }
+  measured = part_of(here.of(drawn), 1)
+  expect is_identical(measured, part_of(there.of(same), 1))
+
+  image = part_of(there.of(mirrored(same, vec3(0.0, 1.0, 0.0))), 1)
+  expect is_mirror_image(measured, image) and not is_identical(measured, image)
+
+  for edit corner in same.cutouts[rng.below(shapes.size)].outline { corner[0] += 1.0 }
+  shifted = part_of(there.of(same), 1)
+  expect not is_identical(measured, shifted) and not is_identical(shifted, measured)
 }

@@ -32,7 +32,7 @@ pub fn list(items: [Item], lines: [Line]) -> Text {
       "{line.blank.width}",
       millimeters(first.length),
       millimeters(first.width),
-      if is_rectangle(first) { "rectangle" } else { "shaped" },
+      shape_of(first),
       sides_where(first, edge => edge.finish == :shown),
       sides_where(first, edge => edge.finish == :hull),
       sides_where(first, edge => not edge.bevels.is_empty()),
@@ -152,6 +152,12 @@ fn label(line: Size) -> Text { "P{line + 1}" }
 
 fn millimeters(length: Tenths) -> Text { (F64(length) / 10.0).to_fixed(1).without_trailing_zeros() }
 
+fn shape_of(measured: Part) -> Text {
+  shape = if is_rectangle(measured) { "rectangle" } else { "shaped" }
+  count = measured.cutouts.size
+  if count == 0 { shape } else { "{shape} with {count.with_noun("cutout", "cutouts")}" }
+}
+
 // Whether the part fills its length and width, so that it needs no shaping.
 fn is_rectangle(measured: Part) -> Bool {
   measured.edges.all(edge => {
@@ -179,5 +185,7 @@ fn sides_where(measured: Part, is_wanted: fn(Edge) -> Bool) -> Text {
   sides = measured.edges
     .filter(edge => edge.start != edge.end and is_wanted(edge))
     .map(edge => side_of(edge))
-  Side.all.filter(side => sides.has(side)).map(side => side.name).join(" ")
+  var names = Side.all.filter(side => sides.has(side)).map(side => side.name)
+  if measured.cutouts.any(edges => edges.any(edge => is_wanted(edge))) { names.push("cutout") }
+  names.join(" ")
 }
