@@ -84,6 +84,8 @@ test "a panel that can't be cut is named, with the reason" with scenarios {
     plain = rectangle("a", 600.0, 300.0)
     var warped = copy plain
     warped.outline[2][2] = 5.0
+    door = pierced(plain, box((50.0, 100.0), (50.0, 100.0)))
+    sunk = Panel { ..door, cutouts: moved(door, vec3(0.0, 0.0, -1.0)).cutouts }
     for (panel, reason) in [
       (level("a", []), "its outline encloses no area, or crosses itself"),
       (warped, "its corners aren't in one plane"),
@@ -96,6 +98,17 @@ test "a panel that can't be cut is named, with the reason" with scenarios {
       (Panel { ..plain, grain: [0.0, 0.0, 1.0] }, "grain has to run along its face"),
       (Panel { ..plain, hull_edges: [5] }, "it has no edge 5"),
       (rectangle("a", 600.0, 5.0), "its trim leaves no wood"),
+      (pierced(plain, []), "cutout 1: its outline encloses no area, or crosses itself"),
+      (sunk, "cutout 1: it's over 0.5 mm off the good face"),
+      (Panel { ..door, hull_edges: [6] }, "cutout 1: its edge 6 can't be in hull_edges"),
+      (
+        pierced(door, box((500.0, 700.0), (50.0, 100.0))),
+        "cutout 2: it isn't inside the panel's outline",
+      ),
+      (
+        pierced(door, box((20.0, 200.0), (20.0, 200.0))),
+        "cutout 2: it touches or overlaps an earlier cutout, or one is within the other",
+      ),
     ] {
       expect run_on([rectangle("good", 90.0, 90.0), panel]) == refusal("panel \"a\": {reason}")
     }
@@ -925,5 +938,20 @@ test "a cutout changes no blank, and is named only for edges that it has" with s
     expect run_on([sink]) == listed(["P1,1,teak,18,800,600,800,600,shaped with 1 cutout,,,,,a"])
     expect run_on([pierced(sink, box((300.0, 320.0), (50.0, 70.0)))])
       == listed(["P1,1,teak,18,800,600,800,600,shaped with 2 cutouts,cutout,,,,a"])
+  })
+}
+
+test "a cutout that crosses a notch is refused" with scenarios {
+  end = level("end", [
+    (0.0, 0.0),
+    (600.0, 0.0),
+    (600.0, 200.0),
+    (300.0, 200.0),
+    (300.0, 500.0),
+    (0.0, 500.0),
+  ])
+  with_tool(() => {
+    expect run_on([pierced(end, [(100.0, 100.0), (500.0, 100.0), (250.0, 450.0)])])
+      == refusal(`panel "end": cutout 1: it isn't inside the panel's outline`)
   })
 }

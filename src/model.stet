@@ -54,6 +54,8 @@ pub type Problem =
   | in_cutout(number: Int, Problem)
   | off_face
   | cutout_on_hull(Int)
+  | not_inside
+  | overlaps
 
 pub data BadPanel { id: Text, problem: Problem }
 
@@ -72,6 +74,8 @@ fn Problem.message(self) -> Text {
     :in_cutout(number, problem) => "cutout {number}: {problem.message()}"
     :off_face => "it's over 0.5 mm off the good face"
     :cutout_on_hull(number) => "its edge {number} can't be in hull_edges"
+    :not_inside => "it isn't inside the panel's outline"
+    :overlaps => "it touches or overlaps an earlier cutout, or one is within the other"
   }
 }
 

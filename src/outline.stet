@@ -49,6 +49,14 @@ pub fn sides_through(corners: [Flat]) -> List<Segment> {
 
 pub fn Bounds.size(self) -> Flat { @high - @low }
 
+// Whether the gap between two boxes is no more than this, along each axis.
+pub fn Bounds.is_within(self, gap: F64, other: Bounds) -> Bool {
+  apart = @low.max(other.low) - @high.min(other.high)
+  apart.x <= gap and apart.y <= gap
+}
+
+pub fn Segment.bounds(self) -> Bounds { Bounds { low: @start.min(@end), high: @start.max(@end) } }
+
 pub fn bounds(points: [Flat]) -> Bounds {
   require not points.is_empty()
   claim if every point in points { is_in_range(point) } { result.is_around(points) }
@@ -90,6 +98,19 @@ fn Segment.side_of(self, point: Flat) -> F64 { (point - @start).dot(@outward()) 
 fn Segment.separates_ends_of(self, other: Segment) -> Bool {
   (a, b) = (@side_of(other.start), @side_of(other.end))
   min(a, b) < -negligible and max(a, b) > negligible
+}
+
+fn Segment.distance_from(self, point: Flat) -> F64 {
+  along = (point - @start).dot(@direction()).clamp(0.0, @length())
+  (point - @start - @direction() * along).length()
+}
+
+pub fn Segment.distance_to(self, other: Segment) -> F64 {
+  if @separates_ends_of(other) and other.separates_ends_of(self) { return 0.0 }
+  min(
+    min(@distance_from(other.start), @distance_from(other.end)),
+    min(other.distance_from(@start), other.distance_from(@end)),
+  )
 }
 
 // Whether a closed outline crosses or touches itself.

@@ -120,14 +120,16 @@ pub fn Probe.inside(self, slab: Slab, margin: F64 = 0.0) -> List<Stretch> {
   speed = direction.xy().length()
   if speed < negligible * negligible {
     // The probe goes straight through, so seen from the face it stays at one point.
-    is_inside =
-      chords(slab.sides, start.xy(), vec2(1.0, 0.0)).any(chord => chord.from <= 0.0 <= chord.to)
-    return if is_inside { [between_faces] } else { [] }
+    return if encloses(slab.sides, start.xy()) { [between_faces] } else { [] }
   }
 
   chords(slab.sides, start.xy(), direction.xy() / speed).filter_map(chord => {
     between_faces.overlap(Stretch { from: chord.from / speed, to: chord.to / speed })
   })
+}
+
+pub fn encloses(sides: [Segment], point: Flat) -> Bool {
+  chords(sides, point, vec2(1.0, 0.0)).any(chord => chord.from <= 0.0 <= chord.to)
 }
 
 // Where an endless line is inside an outline. A corner that's exactly on the line counts as being

@@ -1,6 +1,7 @@
 // Takes each of a model's panels through laying flat, finding its edges and adding allowances.
 import ./allowances { Allowances }
 import ./cut_list { Item }
+import ./cutouts
 import ./edges { Treatment }
 import ./model { Allowance, Material, Model, Panel }
 import ./outline { Flat }
@@ -36,6 +37,7 @@ pub fn of(cabinet: Model, hull_allowance: Allowance) -> Takeoff {
   }
 
   slabs = cabinet.panels.map(panel => slab.lay_flat(panel))
+  for flat in slabs { cutouts.check_places(flat) }
   treatments = edges.survey(slabs)
   var items = List<Item>()
   for at, panel in cabinet.panels {

@@ -1,0 +1,56 @@
+// Checks that each of a slab's cutouts has wood all around it.
+import ./outline { Bounds, negligible }
+import ./probe
+import ./slab { Ring, Slab }
+
+// Refuses a cutout that isn't inside the outline, or that isn't clear of an earlier one.
+pub fn check_places(slab: Slab) {
+  boxes = boxes_of(slab)
+  for at, ring in slab.cutouts {
+    if touch(slab, ring, slab.outline) or not encloses(slab, slab.outline, ring) {
+      slab.panel.refuse_cutout(at, :not_inside)
+    }
+
+    for earlier, other in slab.cutouts[..at] {
+      if not boxes[at].is_within(negligible, boxes[earlier]) { continue }
+      if touch(slab, ring, other) or encloses(slab, ring, other) or encloses(slab, other, ring) {
+        slab.panel.refuse_cutout(at, :overlaps)
+      }
+    }
+  }
+}
+
+fn boxes_of(slab: Slab) -> List<Bounds> {
+  slab.cutouts.map(ring => outline.bounds_of(slab.sides_of(ring)))
+}
+
+fn touch(slab: Slab, ring: Ring, other: Ring) -> Bool {
+  find_sides_within(negligible, slab, ring, other, (_, _, _) => true) is not none
+}
+
+// The two mustn't touch, so that one corner can answer for all.
+fn encloses(slab: Slab, outer: Ring, inner: Ring) -> Bool {
+  probe.encloses(slab.sides_of(outer), slab.sides[inner.from].start)
+}
+
+// A side of each ring, as positions in the slab's `sides`, that are within `gap` and are wanted.
+fn find_sides_within(
+  gap: F64,
+  slab: Slab,
+  ring: Ring,
+  other: Ring,
+  is_wanted: fn(Size, Size, F64) -> Bool,  // It's given the two, and the distance between them.
+) -> (Size, Size)? {
+  box = outline.bounds_of(slab.sides_of(ring))
+  for theirs in other.from..other.to {
+    near = slab.sides[theirs].bounds()
+    if not box.is_within(gap, near) { continue }
+    for own in ring.from..ring.to {
+      if not near.is_within(gap, slab.sides[own].bounds()) { continue }
+      distance = slab.sides[own].distance_to(slab.sides[theirs])
+      if distance <= gap and is_wanted(own, theirs, distance) { return (own, theirs) }
+    }
+  }
+
+  none
+}
