@@ -13,7 +13,7 @@ pub data Allowances { trim: Allowance, hull: Allowance }
 const nearly_parallel = 0.866
 
 // The model gives the finished size, so trim takes the place of some of the panel.
-fn Allowances.offset(self, treatment: Treatment) -> F64 {
+pub fn Allowances.offset(self, treatment: Treatment) -> F64 {
   claim result.abs() <= 2e4 and @is_owed(treatment, result)
 
   // A beveled edge has to be shaped by hand, so it keeps all its wood even if part of it shows.

@@ -1,4 +1,6 @@
 // Checks that each of a slab's cutouts has wood all around it.
+import ./allowances { Allowances }
+import ./edges { Treatment }
 import ./outline { Bounds, negligible }
 import ./probe
 import ./slab { Ring, Slab }
@@ -15,6 +17,33 @@ pub fn check_places(slab: Slab) {
       if not boxes[at].is_within(negligible, boxes[earlier]) { continue }
       if touch(slab, ring, other) or encloses(slab, ring, other) or encloses(slab, other, ring) {
         slab.panel.refuse_cutout(at, :overlaps)
+      }
+    }
+  }
+}
+
+// It has a hair to spare, so that exactly 1 mm is enough however the model is turned.
+const least_wood = 1.0 - negligible
+
+// Refuses a cutout that leaves too little wood beside the outline or an earlier cutout, once the
+// trim has come off.
+pub fn check_wood(slab: Slab, treatments: [Treatment], allowed: Allowances) {
+  boxes = boxes_of(slab)
+  safe_gap = least_wood + 2.0 * allowed.trim
+  for at, ring in slab.cutouts {
+    var nearby: List<Ring> = [slab.outline]
+    for earlier, other in slab.cutouts[..at] {
+      if boxes[at].is_within(safe_gap, boxes[earlier]) { nearby.push(other) }
+    }
+
+    for other in nearby {
+      thin = find_sides_within(safe_gap, slab, ring, other, (own, theirs, distance) => {
+        trims = [own, theirs].map(index => max(-allowed.offset(treatments[index]), 0.0))
+        distance - trims[0] - trims[1] < least_wood
+      })
+
+      if thin is some((own, theirs)) {
+        slab.panel.refuse_cutout(at, :thin_wood(slab.edge_number(own), slab.edge_number(theirs)))
       }
     }
   }

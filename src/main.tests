@@ -955,3 +955,11 @@ test "a cutout that crosses a notch is refused" with scenarios {
       == refusal(`panel "end": cutout 1: it isn't inside the panel's outline`)
   })
 }
+
+test "a stile that would be all lipping is refused" with scenarios {
+  openings = [box((60.0, 460.0), (80.0, 440.0)), box((466.5, 840.0), (80.0, 440.0))]
+  with_tool(() => {
+    expect run_on([locker_front("front", "teak", openings)])
+      == refusal(`panel "front": cutout 2: it leaves under 1 mm of wood between edges 7 and 12`)
+  })
+}

@@ -56,6 +56,7 @@ pub type Problem =
   | cutout_on_hull(Int)
   | not_inside
   | overlaps
+  | thin_wood(own: Int, other: Int)
 
 pub data BadPanel { id: Text, problem: Problem }
 
@@ -76,6 +77,7 @@ fn Problem.message(self) -> Text {
     :cutout_on_hull(number) => "its edge {number} can't be in hull_edges"
     :not_inside => "it isn't inside the panel's outline"
     :overlaps => "it touches or overlaps an earlier cutout, or one is within the other"
+    :thin_wood(own, other) => "it leaves under 1 mm of wood between edges {other} and {own}"
   }
 }
 

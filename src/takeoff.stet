@@ -53,7 +53,9 @@ fn item_of(flat: Slab, treatments: [Treatment], material: Material, hull: Allowa
     result.id == flat.panel.id and is_taken_from(result, flat, treatments, material, hull)
   }
 
-  wood = Allowances { trim: material.trim, hull }.wood_for(flat, treatments)
+  allowed = Allowances { trim: material.trim, hull }
+  cutouts.check_wood(flat, treatments, allowed)
+  wood = allowed.wood_for(flat, treatments)
   Item {
     id: flat.panel.id,
     part: part.measure(flat, material, treatments),
