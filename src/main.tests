@@ -963,3 +963,16 @@ test "a stile that would be all lipping is refused" with scenarios {
       == refusal(`panel "front": cutout 2: it leaves under 1 mm of wood between edges 7 and 12`)
   })
 }
+
+test "a cutout that can't be read is named too" with scenarios {
+  sound = `{"outline": [[50, 50, 0], [90, 50, 0], [50, 90, 0]]}`
+  with_tool(() => {
+    for (cutout, reason) in [
+      (sound.replace("90", "1e7"), `.outline[1][0]": must be from -1000000 to 1000000`),
+      (`{"hidden": true}`, `.outline": is needed`),
+    ] {
+      expect run_changed(`"id"`, `"cutouts": [` + "{sound}, {cutout}" + `], "id"`)
+        == refusal(`panel "shelf": cutout 2: "panels[0].cutouts[1]` + reason)
+    }
+  })
+}

@@ -52,6 +52,7 @@ pub type Problem =
   | no_such_edge(Int)
   | all_trim
   | in_cutout(number: Int, Problem)
+  | unreadable(Text)
   | off_face
   | cutout_on_hull(Int)
   | not_inside
@@ -73,6 +74,7 @@ fn Problem.message(self) -> Text {
     :no_such_edge(number) => "it has no edge {number}"
     :all_trim => "its trim leaves no wood"
     :in_cutout(number, problem) => "cutout {number}: {problem.message()}"
+    :unreadable(reason) => reason
     :off_face => "it's over 0.5 mm off the good face"
     :cutout_on_hull(number) => "its edge {number} can't be in hull_edges"
     :not_inside => "it isn't inside the panel's outline"
@@ -89,7 +91,11 @@ pub BadPanel is Shown {
 
 // An unknown field is refused, since a misspelled one would silently change the list.
 pub fn read(source: [u8]) -> Model {
-  model = json.decode_strict<Model>(source, accepts_non_finite: false)
+  model = json.decode_strict<Model>(source, accepts_non_finite: false) catch e {
+    if bad_cutout(source, e) is some(named) { fail named }
+    fail e
+  }
+
   var ids = Set<Text>()
   for panel in model.panels {
     if ids.has(panel.id) { panel.refuse(:repeated_id) }
@@ -98,6 +104,15 @@ pub fn read(source: [u8]) -> Model {
   }
 
   model
+}
+
+// Names the panel and the cutout, if the mistake is at a path such as panels[0].cutouts[1].outline.
+fn bad_cutout(source: [u8], mistake: json.Error) -> BadPanel? {
+  (panel, rest) = (try mistake.path.strip_prefix("panels[")).cut_text("].cutouts[")
+  at = try (try rest).cut(']').0.to_int()
+  document = json.parse(source) catch _ { return none }
+  id = try document.at("panels").item(try panel.to_int()).at("id").as_text()
+  BadPanel { id, problem: :in_cutout(at + 1, :unreadable("{mistake}")) }
 }
 
 pub fn Model.material_of(self, panel: Panel) -> Material {
