@@ -976,3 +976,97 @@ test "a cutout that can't be read is named too" with scenarios {
     }
   })
 }
+
+test "a shelf behind an opening is lipped, even if only part of its edge is" with scenarios {
+  opening = "[100,0,300], [500,0,300], [500,0,600], [100,0,600]"
+  front = teak("front", 12, "[0,-1,0]", "[0,0,1]", "[0,0,0], [600,0,0], [600,0,700], [0,0,700]")
+  shelves = [("low", 150), ("flush", 300), ("middle", 450), ("high", 605)].map(((name, z)) => {
+    corners = "[0,12,{z}], [600,12,{z}], [600,312,{z}], [0,312,{z}]"
+    teak("{name} shelf", 18, "[0,0,1]", "[1,0,0]", corners)
+      .replace(`"id"`, `"hidden_edges": [2, 3, 4], "id"`)
+  })
+
+  door = teak("door", 12, "[0,-1,0]", "[0,0,1]", opening).replace(`"id"`, `"opens": true, "id"`)
+  panels = [with_cutout(front, opening), door] + shelves
+  expect_joint(
+    panels.map(panel => panel[..]),
+    [
+      "P1,1,teak,12,694,594,700,600,rectangle with 1 cutout,bottom right top left cutout,,,,front",
+      "P2,1,teak,12,294,394,300,400,rectangle,bottom right top left,,,,door",
+      "P3,2,teak,18,600,300,600,300,rectangle,,,,,low shelf | flush shelf",
+      "P4,2,teak,18,600,297,600,300,rectangle,bottom,,,,middle shelf | high shelf",
+    ],
+    [],
+  )
+}
+
+fn with_cutout(panel: Str, corners: Str) -> Text {
+  panel.replace(`"id"`, `"cutouts": [{"outline": [` + corners + `]}], "id"`)
+}
+
+test "a shelf is beveled to either side of an opening, and not across it" with scenarios {
+  corners = "[0,200,-200], [600,200,-200], [600,-200,200], [0,-200,200]"
+  opening = "[100,100,-100], [450,100,-100], [450,-100,100], [100,-100,100]"
+  expect_joint(
+    [
+      with_cutout(teak("front", 12, "[0,1,1]", "[1,0,0]", corners), opening),
+      teak("shelf", 18, "[0,0,-1]", "[1,0,0]", "[0,0,0], [600,0,0], [600,300,0], [0,300,0]"),
+    ],
+    [
+      "P1,1,teak,12,594,560,600,565.7,rectangle with 1 cutout,bottom right top left cutout,,,,front",
+      "P2,1,teak,18,594,315,600,300,rectangle,bottom right top left,,top,,shelf",
+    ],
+    [
+      `P2 "shelf" edge 1 butts against "front" at 45 degrees from square, `
+        + "from 450 to 600 mm along it, with the back face 18 mm longer",
+      `P2 "shelf" edge 1 butts against "front" at 45 degrees from square, `
+        + "from 0 to 100 mm along it, with the back face 18 mm longer",
+    ],
+  )
+}
+
+// All that's written about a model's edges and joints.
+fn joints_in(panels: [Panel]) -> List<Text> {
+  result = run_on(panels, "- --edges", trim: 0.0)
+  expect result.exit_code == 0
+  (result.stdout + result.stderr).lines().map(line => "{line}")
+}
+
+// A slit from the top's far end makes its opening a notch, whose rules are older.
+test "a cutout gets and gives the finishes, bevels and warnings of a notch" (seed: u32)
+    with scenarios {
+  var rng = random.new(seed)
+  with_tool(() => {
+    for _ in 0..10 {
+      // The opening's edge at x = 0 is the one that the other panel ends at, or passes.
+      (low, high) = (10.0 - 60.0 * rng.float(), 20.0 + 100.0 * rng.float())
+      opening: List<(F64, F64)> = [
+        (600.0, 15.0),
+        (600.0, low),
+        (0.0, low),
+        (0.0, high),
+        (600.0, high),
+        (600.0, 16.0),
+      ]
+      around: List<(F64, F64)> = [
+        (900.0, 16.0),
+        (900.0, 300.0),
+        (-500.0, 300.0),
+        (-500.0, -300.0),
+        (900.0, -300.0),
+        (900.0, 15.0),
+      ]
+      pair = [pierced(level("top", around), opening), level("top", around + opening)]
+      fold = if rng.below(4) == 0 { 90.0 * F64(rng.below(4)) } else { 360.0 * rng.float() }
+      folded = turned(any_end(edit rng, "b"), vec3(0.0, 1.0, 0.0), fold)
+      other = moved(folded, vec3(0.0, 0.0, if rng.below(2) == 0 { 0.0 } else { -18.0 }))
+
+      // Only edges 6 and 12 differ, since they either close the slit or run along it.
+      found = pair.map(top => joints_in([top, other]).filter(line => {
+        not line.starts_with("P1,top,6,") and not line.starts_with("P1,top,12,")
+      }))
+
+      expect found[0] == found[1]
+    }
+  })
+}
