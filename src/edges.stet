@@ -105,6 +105,9 @@ fn Assembly.is_bevel_covered(self, bevel: Bevel, slab: Slab, side: Segment, fixe
   match bevel.joint {
     // Both are cut at one angle, so the thicker has the wider face.
     :miter => slab.thickness() <= @slabs[bevel.other].thickness() + touch
+      and not @faces_cutout(slab, fixed, [], (reach, depth) => {
+        bevel.probe_beyond(slab, side, reach, depth)
+      })
     :butt => @is_covered_throughout(slab, fixed, [], (reach, depth) => {
       bevel.probe_beyond(slab, side, reach, depth)
     })
@@ -122,23 +125,67 @@ fn Assembly.is_covered_throughout(
   edge = probe_at(0.0, 0.0)
   if edge.is_covered_by(known) { return true }
 
-  // Probes go in pairs, so that they can't both fall into a seam between two neighbors.
-  seam = min(touch, slab.thickness() / 2.0)
-  spacing = (slab.thickness() - seam) / F64(depths_per_edge - 1)
+  spacing = (slab.thickness() - seam_for(slab)) / F64(depths_per_edge - 1)
   for step in 0..depths_per_edge {
-    var wood = copy known
-    for other in fixed {
-      for reach in reaches_into(@slabs[other]) {
-        for depth in [spacing * F64(step), spacing * F64(step) + seam] {
-          wood.append(@wood_along(probe_at(reach, depth), other))
-        }
-      }
-    }
-
+    wood = @wood_at(spacing * F64(step), slab, fixed, known, probe_at)
     if not edge.is_covered_by(wood) { return false }
   }
 
-  true
+  not @faces_cutout(slab, fixed, known, probe_at)
+}
+
+// Probes go in pairs this far apart, so that they can't both fall into a seam between neighbors.
+fn seam_for(slab: Slab) -> F64 { min(touch, slab.thickness() / 2.0) }
+
+// What's known to be covered, and where either of the pair of probes from this depth is in wood.
+fn Assembly.wood_at(
+  self,
+  depth: F64,
+  slab: Slab,
+  fixed: [Size],
+  known: [Stretch],
+  probe_at: fn(F64, F64) -> Probe,
+) -> List<Stretch> {
+  var wood = copy known
+  for other in fixed {
+    for reach in reaches_into(@slabs[other]) {
+      for each in [depth, depth + seam_for(slab)] {
+        wood.append(@wood_along(probe_at(reach, each), other))
+      }
+    }
+  }
+
+  wood
+}
+
+// Whether an edge shows through a cutout that nothing fills. A small one can lie between the usual
+// depths, so each is probed at its own middle.
+fn Assembly.faces_cutout(
+  self,
+  slab: Slab,
+  fixed: [Size],
+  known: [Stretch],
+  probe_at: fn(F64, F64) -> Probe,
+) -> Bool {
+  (thickness, seam) = (slab.thickness(), seam_for(slab))
+  for other in fixed {
+    pierced = @slabs[other]
+    for ring in pierced.cutouts {
+      sides = pierced.sides_of(ring)
+      share =
+        probe_at(0.0, 0.0).share_to_middle(probe_at(0.0, thickness), pierced, sides) else continue
+      depth = (share * thickness - seam / 2.0).clamp(0.0, thickness - seam)
+      open = reaches_into(pierced).flat_map(reach => {
+        probe_at(reach, depth + seam / 2.0).inside_of(sides, pierced, 0.0)
+      })
+
+      if open.is_empty() { continue }
+      bare = probe.without(open, @wood_at(depth, slab, fixed, known, probe_at))
+      if bare.any(stretch => stretch.length() > touch) { return true }
+    }
+  }
+
+  false
 }
 
 // How far beyond an edge to look for a slab that touches it. One probe would pass behind a veneer.

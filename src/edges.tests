@@ -1,6 +1,6 @@
 import random
 import vectors { vec3 }
-import ./fixtures { Placement, block, level, moved, rectangle }
+import ./fixtures { Placement, block, box, level, moved, pierced, rectangle, turned }
 
 // The finishes of the first panel's edges, by their numbers in the model.
 fn finishes(panels: [Panel]) -> List<Finish> {
@@ -179,4 +179,82 @@ test "sweeping finds the regions that comparing every pair does" (seed: u32) {
       .filled_by(regions.size, other => other)
       .filter(other => other != at and regions[at].meets(regions[other]))
   }
+}
+
+// A wall whose face starts at the top of the shelf's edge 2, and folds down from the shelf's by
+// this angle. Its x is the distance down from there. It's behind that face, or else in front.
+fn hanging(wall: Panel, degrees: F64, is_beyond: Bool) -> Panel {
+  placed = moved(wall, vec3(0.0, 0.0, if is_beyond { wall.thickness } else { 0.0 }))
+  moved(turned(placed, vec3(0.0, 1.0, 0.0), degrees), vec3(600.0, 0.0, 0.0))
+}
+
+const tall_wall: Panel = level("wall", box((-200.0, 300.0), (-50.0, 350.0)))
+
+type Depth = Int where 0 <= it <= 58
+
+test "an edge shows through a cutout, however small a part of it that faces" (
+  depth: Depth,
+  placement: Placement,
+) {
+  // The nine depths are over 7 mm apart in this, and the hole is 2 mm high.
+  worktop = Panel { ..shelf, thickness: 60.0 }
+  (degrees, top) = (each(90.0, 70.0, 125.0), F64(depth))
+  hole: List<(F64, F64)> = each(
+    box((top, top + 2.0), (100.0, 110.0)),
+    [(top, 105.0), (top + 1.0, 100.0), (top + 2.0, 105.0), (top + 1.0, 110.0)],
+    box((top, top + 2.0), (297.0, 320.0)),
+  )
+  for (wall, finish) in [(tall_wall, Finish.hidden), (pierced(tall_wall, hole), Finish.shown)] {
+    panels = [worktop, hanging(wall, degrees, is_beyond: true)]
+    expect finishes(panels.map(panel => placement.of(panel)))[1] == finish
+  }
+}
+
+test "a cutout that's flush with an edge, or is filled, leaves it hidden" (placement: Placement) {
+  hole = each(
+    box((-100.0, 0.0), (100.0, 200.0)),
+    box((18.0, 100.0), (100.0, 200.0)),
+    box((-100.0, 100.0), (300.0, 320.0)),
+  )
+  filled = box((5.0, 6.5), (100.0, 200.0))
+  walls = [pierced(pierced(tall_wall, filled), hole), level("plug", filled)]
+  panels = [shelf] + walls.map(wall => hanging(wall, 90.0, is_beyond: true))
+  expect finishes(panels.map(panel => placement.of(panel)))[1] == :hidden
+}
+
+test "a miter shows through a cutout that breaks into it" (placement: Placement) {
+  (from, finish) = each((8.0, Finish.shown), (18.6, Finish.hidden), (40.0, Finish.hidden))
+  riser = pierced(rectangle("riser", 200.0, 300.0), box((from, 60.0), (100.0, 200.0)))
+  panels = [shelf, hanging(riser, 90.0, is_beyond: false)].map(panel => placement.of(panel))
+  treatment = survey(panels.map(panel => slab.lay_flat(panel)))[0][1]
+  expect treatment.finish == finish and treatment.bevels.map(bevel => bevel.joint) == [:miter]
+}
+
+type Fold = Int where 5 <= it <= 160
+
+test "a liner that's mitered into a cutout hides both edges" (fold: Fold, placement: Placement) {
+  top = pierced(
+    level("top", box((0.0, 1200.0), (-100.0, 400.0))),
+    box((600.0, 900.0), (0.0, 300.0)),
+  )
+  liner = hanging(rectangle("liner", 200.0, 300.0), each(-1.0, 1.0) * F64(fold), is_beyond: false)
+  panels = [top, liner].map(panel => placement.of(panel))
+  found = survey(panels.map(panel => slab.lay_flat(panel))).join([])
+  mitered = found.filter(edge => edge.bevels.any(bevel => bevel.joint == :miter))
+  expect mitered.map(edge => edge.finish) == [:hidden, :hidden]
+}
+
+test "a door's cutout shows unless it's marked, and a door hides no cutout's edge" {
+  corners = box((100.0, 200.0), (100.0, 200.0))
+  (is_door, is_marked, is_plug_door, finish) = each(
+    (false, false, false, Finish.hidden),
+    (false, false, true, Finish.shown),
+    (true, false, false, Finish.shown),
+    (true, true, true, Finish.hidden),
+  )
+  panels = [
+    Panel { ..pierced(shelf, corners, hidden: is_marked), opens: is_door },
+    Panel { ..level("plug", corners), opens: is_plug_door },
+  ]
+  expect finishes(panels) == List.filled(4, Finish.shown) + List.filled(4, finish)
 }

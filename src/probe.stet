@@ -114,18 +114,45 @@ pub fn Probe.between_faces(self, slab: Slab, margin: F64) -> Stretch? {
 // Where this probe is inside a slab, taking the slab's edges as square. `margin` is added to both
 // of its faces.
 pub fn Probe.inside(self, slab: Slab, margin: F64 = 0.0) -> List<Stretch> {
+  @inside_of(slab.sides, slab, margin)
+}
+
+// The same for what just some of the slab's sides enclose, such as a cutout's.
+pub fn Probe.inside_of(self, sides: [Segment], slab: Slab, margin: F64) -> List<Stretch> {
   between_faces = @between_faces(slab, margin) else return []
   start = slab.local(@start - slab.origin)
   direction = slab.local(@direction)
   speed = direction.xy().length()
   if speed < negligible * negligible {
     // The probe goes straight through, so seen from the face it stays at one point.
-    return if encloses(slab.sides, start.xy()) { [between_faces] } else { [] }
+    return if encloses(sides, start.xy()) { [between_faces] } else { [] }
   }
 
-  chords(slab.sides, start.xy(), direction.xy() / speed).filter_map(chord => {
+  chords(sides, start.xy(), direction.xy() / speed).filter_map(chord => {
     between_faces.overlap(Stretch { from: chord.from / speed, to: chord.to / speed })
   })
+}
+
+// Looks square at a slab's face, at the strip between this probe and a parallel one. Returns how
+// much of the way across it the middle of these sides is, counting only what's in the strip.
+pub fn Probe.share_to_middle(self, far: Probe, slab: Slab, sides: [Segment]) -> F64? {
+  start = slab.local(@start - slab.origin).xy()
+  (along, across) = (slab.local(@direction * @length).xy(), slab.local(far.start - @start).xy())
+  area = along.cross(across)
+  if area.abs() < negligible { return none }
+
+  var shares = List<F64>()
+  for side in sides {
+    // The strip runs from 0 to 1 in both of these coordinates.
+    (offset, step) = (side.start - start, side.end - side.start)
+    from = vec2(offset.cross(across), along.cross(offset)) / area
+    run = vec2(step.cross(across), along.cross(step)) / area
+    level = Stretch { from: 0.0, to: 1.0 }.where_between(from.x, run.x, 0.0, 1.0) else continue
+    seen = level.where_between(from.y, run.y, 0.0, 1.0) else continue
+    shares.extend([from.y + run.y * seen.from, from.y + run.y * seen.to])
+  }
+
+  ((try shares.min()) + (try shares.max())) / 2.0
 }
 
 pub fn encloses(sides: [Segment], point: Flat) -> Bool {
