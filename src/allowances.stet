@@ -10,7 +10,7 @@ pub data Allowances { trim: Allowance, hull: Allowance }
 
 // The cosine of 30 degrees. Edges that are closer than that to parallel would meet far away once
 // they were moved.
-const nearly_parallel = 0.866
+pub const nearly_parallel = 0.866
 
 // The model gives the finished size, so trim takes the place of some of the panel.
 pub fn Allowances.offset(self, treatment: Treatment) -> F64 {
@@ -58,7 +58,7 @@ pub fn Allowances.wood_for(self, slab: Slab, treatments: [Treatment]) -> List<Fl
 
 // Where the corner between two sides goes when each moves outward by its offset. One corner may
 // become several points.
-fn moved_corner(
+pub fn moved_corner(
   before: Segment,
   before_offset: F64,
   after: Segment,

@@ -3,7 +3,7 @@ import random
 import vectors { vec2 }
 import ./blank { Blank }
 import ./edges { Finish }
-import ./fixtures { level, rectangle }
+import ./fixtures { cut_along, level, rectangle }
 import ./model { BadPanel, Panel }
 import ./part
 
@@ -132,21 +132,6 @@ test "any shape's wood includes all but its trim, and the hull's allowance" (see
   // Nor is any wood added far from the part.
   expect wood.low.min(vec2(-80.0, -80.0)) == vec2(-80.0, -80.0)
   expect wood.high.max(star.size() + 80.0) == star.size() + 80.0
-}
-
-// What's left of a convex outline after one straight cut, `offset` outside the line of a side.
-fn cut_along(corners: [Flat], start: Flat, end: Flat, offset: F64) -> List<Flat> {
-  direction = (end - start).normalize_or_zero()
-  var kept = List<Flat>()
-  for at, corner in corners {
-    next = corners[(at + 1) % corners.size]
-    here = (corner - start).cross(direction) - offset
-    there = (next - start).cross(direction) - offset
-    if here <= 0.0 { kept.push(corner) }
-    if (here <= 0.0) != (there <= 0.0) { kept.push(corner.mix(next, here / (here - there))) }
-  }
-
-  kept
 }
 
 // The model saws the part out of a large sheet, with one cut for each edge.

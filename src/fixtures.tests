@@ -123,3 +123,18 @@ pub fn distance_through(wood: Slab, own: Slab, point: Flat) -> F64 {
     depth += max(distance - nearest, 0.1)
   }
 }
+
+// What's left of a convex outline after one straight cut, `offset` outside the line of a side.
+pub fn cut_along(corners: [Flat], start: Flat, end: Flat, offset: F64) -> List<Flat> {
+  direction = (end - start).normalize_or_zero()
+  var kept = List<Flat>()
+  for at, corner in corners {
+    next = corners[(at + 1) % corners.size]
+    here = (corner - start).cross(direction) - offset
+    there = (next - start).cross(direction) - offset
+    if here <= 0.0 { kept.push(corner) }
+    if (here <= 0.0) != (there <= 0.0) { kept.push(corner.mix(next, here / (here - there))) }
+  }
+
+  kept
+}

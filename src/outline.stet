@@ -19,6 +19,8 @@ pub spec fn Segment.is_sound(self) -> Bool {
 
 pub fn Segment.length(self) -> F64 { (@end - @start).length() }
 
+pub fn Segment.reversed(self) -> Segment { Segment { start: @end, end: @start } }
+
 pub spec fn is_direction(direction: Flat) -> Bool {
   direction.x.abs() <= 1.001
     and direction.y.abs() <= 1.001

@@ -161,7 +161,7 @@ pub fn encloses(sides: [Segment], point: Flat) -> Bool {
 
 // Where an endless line is inside an outline. A corner that's exactly on the line counts as being
 // to its right, so the line always leaves as often as it enters.
-fn chords(sides: [Segment], start: Flat, direction: Flat) -> List<Stretch> {
+pub fn chords(sides: [Segment], start: Flat, direction: Flat) -> List<Stretch> {
   var crossings = List<F64>()
   for side in sides {
     (a, b) = (direction.cross(side.start - start), direction.cross(side.end - start))

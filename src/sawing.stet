@@ -1,0 +1,133 @@
+// Works out the opening to saw square through for a cutout, before it's lipped or beveled.
+import ./allowances { Allowances, nearly_parallel }
+import ./edges { Treatment }
+import ./outline { Bounds, Flat, Segment, negligible }
+import ./probe { Stretch }
+import ./slab { Ring, Slab }
+
+// An opening that's narrower than this would be listed as 0 mm wide.
+const least_opening = 0.05
+
+// The box around the opening, or none if bevels leave nothing to saw.
+pub fn box_for(slab: Slab, ring: Ring, treatments: [Treatment], allowed: Allowances) -> Bounds? {
+  proved require slab.is_sound(), ring.from <= ring.to <= slab.sides.size == treatments.size
+
+  sides = slab.sides_of(ring)
+  offsets = treatments[ring.from..ring.to].map(treatment => allowed.offset(treatment))
+  opening = widened(sides, offsets.map(offset => max(-offset, 0.0)))
+  longer = offsets.map(offset => if offset > 0.0 { offset + least_opening } else { offset })
+  if corners_left(opening, wedges_of(sides, longer)).is_empty() { return none }
+  outline.bounds(corners_left(opening, wedges_of(sides, offsets)))
+}
+
+// The opening with its trim taken out of the wood. Seen from inside, it grows as a part would.
+fn widened(sides: [Segment], trims: [F64]) -> List<Segment> {
+  proved require trims.size == sides.size, every side in sides { side.is_sound() }
+  proved require every trim in trims { trim.abs() <= 2e4 }
+
+  var corners = List<Flat>()
+  for at, side in reverse sides {
+    before = (at + sides.size - 1) % sides.size
+    corners.append(
+      allowances.moved_corner(side.reversed(), trims[at], sides[before].reversed(), trims[before])
+    )
+  }
+
+  outline.sides_through(corners)
+}
+
+// The side of a line that `outward` points away from.
+data Limit { point: Flat, outward: Flat }
+
+// The wood that's left for a bevel, seen from the face. `front` is where it's sawn.
+data Wedge { front: Segment, limits: [Limit; 4] }
+
+fn wedges_of(sides: [Segment], offsets: [F64]) -> List<Wedge> {
+  var wedges = List<Wedge>()
+  for at, side in sides {
+    if offsets[at] <= 0.0 { continue }
+    (before, after) = ((at + sides.size - 1) % sides.size, (at + 1) % sides.size)
+    reach = side.outward() * offsets[at]
+    wedges.push(Wedge {
+      front: Segment { start: side.start + reach, end: side.end + reach },
+      limits: [
+        Limit { point: side.start, outward: -side.outward() },
+        Limit { point: side.start + reach, outward: side.outward() },
+        wedge_end(side.start, -side.direction(), side, offsets[at], sides[before], offsets[before]),
+        wedge_end(side.end, side.direction(), side, offsets[at], sides[after], offsets[after]),
+      ],
+    })
+  }
+
+  wedges
+}
+
+// Where a side's wedge stops, as it runs `onward` to the corner that it shares with a neighbor.
+fn wedge_end(
+  corner: Flat,
+  onward: Flat,
+  side: Segment,
+  offset: F64,
+  neighbor: Segment,
+  its_offset: F64,
+) -> Limit {
+  (sin, cos) = (neighbor.outward().dot(onward), neighbor.outward().dot(side.outward()))
+
+  // In a corner of the opening, it runs on until it meets the neighbor.
+  if sin <= 0.0 and cos <= nearly_parallel {
+    point = corner + neighbor.outward() * min(its_offset, 0.0)
+    return Limit { point, outward: -neighbor.outward() }
+  }
+
+  // Elsewhere it's cut off square, but two that part around a corner of the wood leave no crack.
+  half_turn = sin.atan2(cos) / 2.0
+  run_on = max(min(offset, its_offset), 0.0) * half_turn.tan().clamp(0.0, 1.0)
+  Limit { point: corner + onward * run_on, outward: onward }
+}
+
+// The part of a stretch of a line that's in the wedge, or on its border.
+fn Wedge.along(self, start: Flat, direction: Flat, stretch: Stretch) -> Stretch? {
+  var inside = stretch
+  for limit in @limits {
+    spare = negligible - (start - limit.point).dot(limit.outward)
+    inside = try inside.where_positive(spare, -direction.dot(limit.outward))
+  }
+
+  inside
+}
+
+// The corners of what the wedges leave of an opening. A wedge may swallow whole sides, so the
+// corners can't be found by moving each one.
+fn corners_left(opening: [Segment], wedges: [Wedge]) -> List<Flat> {
+  var corners = opening.flat_map(side => {
+    ends_clear_of(wedges, none, side.start, side.end - side.start, Stretch { from: 0.0, to: 1.0 })
+  })
+
+  for at, wedge in wedges {
+    (start, direction) = (wedge.front.start, wedge.front.direction())
+    for chord in probe.chords(opening, start, direction) {
+      sawn = wedge.along(start, direction, chord) else continue
+      corners.append(ends_clear_of(wedges, at, start, direction, sawn))
+    }
+  }
+
+  corners
+}
+
+// The ends of each part of a stretch that's in no wedge, apart from the one that it's the front of.
+fn ends_clear_of(
+  wedges: [Wedge],
+  own: Size?,
+  start: Flat,
+  direction: Flat,
+  stretch: Stretch,
+) -> List<Flat> {
+  var covered = List<Stretch>()
+  for at, wedge in wedges {
+    if own != at and wedge.along(start, direction, stretch) is some(part) { covered.push(part) }
+  }
+
+  probe.without([stretch], covered).flat_map(clear => {
+    [clear.from, clear.to].map(distance => start + direction * distance)
+  })
+}
