@@ -14,7 +14,8 @@ data Options {
   hull_allowance: Allowance = 20.0,  // extra wood on each edge that meets the hull
   margin: Allowance = 0.0,           // extra wood on all four sides of every blank
   edges: Bool,                       // list every panel's edges, in place of the blanks
-}
+  cutouts: Bool,                     // list every cutout and what to saw, in place of the blanks
+} where not (edges and cutouts), "give --edges or --cutouts, but not both"
 
 Options is cli.Cli {
   model as "MODEL", hull_allowance as "--hull-allowance MM", margin as "--margin MM"
@@ -30,6 +31,8 @@ fn convert(source: [u8], options: Options) -> Output {
   lines = cut_list.make(found.items, part.tenths(options.margin))
   csv = if options.edges {
     report.edge_table(found, lines)
+  } else if options.cutouts {
+    report.cutout_table(found, lines)
   } else {
     report.list(found.items, lines)
   }

@@ -1070,3 +1070,87 @@ test "a cutout gets and gives the finishes, bevels and warnings of a notch" (see
     }
   })
 }
+
+fn cutout_rows(rows: [Str]) -> CommandResult {
+  header = "label,panel,cutout,shape,x,y,length,width,sawn_x,sawn_y,sawn_length,sawn_width\n"
+  CommandResult { stdout: header + rows.map(row => "{row}\n").join("") }
+}
+
+test "--cutouts gives each opening, both finished and as it's sawn" with scenarios {
+  var worktop = Panel { ..rectangle("worktop", 1200.0, 600.0), hull_edges: [3], hidden_edges: [11] }
+  worktop = pierced(worktop, box((100.0, 500.0), (120.0, 480.0)), hidden: true)
+  worktop = pierced(worktop, box((800.0, 1100.5), (150.0, 450.0)))
+  worktop = pierced(worktop, [
+    (710.0, 50.0),
+    (730.0, 50.0),
+    (740.0, 60.0),
+    (740.0, 80.0),
+    (730.0, 90.0),
+    (710.0, 90.0),
+    (700.0, 80.0),
+    (700.0, 60.0),
+  ])
+  flat = pierced(rectangle("front", 600.0, 700.0), box((50.0, 450.0), (300.0, 600.0)))
+  front = Panel { ..flat, material: "ply", thickness: 12.0, grain: [0.0, 1.0, 0.0] }
+  panels = [
+    moved(worktop, vec3(0.0, 0.0, 900.0)),
+    moved(rectangle("plain", 300.0, 200.0), vec3(0.0, 0.0, 2000.0)),
+    moved(turned(front, vec3(1.0, 0.0, 0.0), 90.0), vec3(0.0, -50.0, 0.0)),
+  ]
+  with_tool(() => {
+    expect run_with_ply(panels, "- --cutouts") == cutout_rows([
+      "P1,worktop,1,rectangle,100,120,400,360,100,120,400,360",
+      "P1,worktop,2,rectangle,800,150,300.5,300,797,147,306.5,303",
+      "P1,worktop,3,shaped,700,50,40,40,697,47,46,46",
+      "P3,front,1,rectangle,300,150,300,400,298,148,304,404",
+    ])
+  })
+}
+
+test "a cutout's beveled edge is sawn at its longest face" with scenarios {
+  top = teak("top", 18, "[0,0,1]", "[1,0,0]", "[0,0,0], [800,0,0], [800,500,0], [0,500,0]")
+  corners = "[200,0,100], [600,0,100], [600,300,-200], [200,300,-200]"
+  chute = teak("chute", 12, "[0,-1,-1]", "[1,0,0]", corners)
+  stderr = `cutlist: bevel: P1 "top" edge 5 butts against "chute" at 45 degrees from square, `
+    + "with the back face 18 mm longer\n"
+  with_tool(() => {
+    for (far, row) in [
+      ("400", "P1,top,1,rectangle,200,100,400,300,197,118,406,285"),
+      ("110", "P1,top,1,rectangle,200,100,400,10,,,,"),
+    ] {
+      opening = "[200,100,0], [600,100,0], [600,{far},0], [200,{far},0]"
+      result = run_command("- --cutouts", input: model_of("{with_cutout(top, opening)}, {chute}"))
+      expect result.stdout == cutout_rows([row]).stdout and result.stderr.starts_with(stderr)
+      if far == "400" {
+        expect result == CommandResult { ..cutout_rows([row]), stderr }
+      }
+    }
+
+    hatch = with_cutout(top, "[200,100,0], [600,100,0], [600,400,0], [200,400,0]")
+    expect run_command("-", input: model_of("{hatch}, {chute}")).stdout.lines()[1]
+      == "P1,1,teak,18,794,494,800,500,rectangle with 1 cutout,bottom right top left cutout,,cutout,,top"
+  })
+}
+
+test "--cutouts goes by line, and gives each panel as it lies itself" with scenarios {
+  door = pierced(rectangle("a", 600.0, 300.0), box((40.0, 70.0), (200.0, 240.0)))
+  tilted =
+    pierced(rectangle("b", 600.0, 300.0), [(50.0, 50.0), (90.0, 51.0), (90.0, 90.0), (50.0, 90.0)])
+  turned_around = Panel { ..door, id: "c", grain: [-1.0, 0.0, 0.0] }
+  panels = [door, moved(tilted, vec3(0.0, 0.0, 50.0)), moved(turned_around, vec3(0.0, 0.0, 100.0))]
+  with_tool(() => {
+    expect run_on(panels, "- --cutouts --margin 5", trim: 0.0) == cutout_rows([
+      "P1,a,1,rectangle,40,200,30,40,40,200,30,40",
+      "P1,c,1,rectangle,530,60,30,40,530,60,30,40",
+      "P2,b,1,shaped,50,50,40,40,50,50,40,40",
+    ])
+  })
+}
+
+test "--cutouts may have just its header, and can't go with --edges" with scenarios {
+  with_tool(() => {
+    expect run_command("shelf.json --cutouts") == cutout_rows([])
+    both = run_command("shelf.json --cutouts --edges")
+    expect both.exit_code == 2 and both.stdout == "" and both.stderr.contains("not both")
+  })
+}

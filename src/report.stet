@@ -3,7 +3,8 @@ import csv
 import json
 import ./bevels { Bevel }
 import ./cut_list { Item, Line }
-import ./part { Edge, Part, Tenths }
+import ./outline { Bounds }
+import ./part { Edge, Part, Point, Tenths }
 import ./slab { touch }
 import ./takeoff { Takeoff }
 
@@ -82,6 +83,41 @@ pub fn edge_table(found: Takeoff, lines: [Line]) -> Text {
   writer.take_text()
 }
 
+const cutout_columns: List<Text> = [
+  "label", "panel", "cutout", "shape", "x", "y", "length", "width", "sawn_x", "sawn_y",
+  "sawn_length", "sawn_width",
+]
+
+// Every cutout of every panel as it lies flat, both finished and as it's sawn.
+pub fn cutout_table(found: Takeoff, lines: [Line]) -> Text {
+  var writer = new_writer()
+  writer.write_row(cutout_columns)
+  for at, line in lines {
+    for member in line.members {
+      slab = found.slabs[member]
+      for position, ring in slab.cutouts {
+        finished = outline.bounds_of(slab.sides_of(ring))
+
+        // A cutout's edges run clockwise, so they're turned around to be judged as an outline's.
+        edges = found.items[member].part.cutouts[position].map(edge => {
+          Edge { ..edge, start: edge.end, end: edge.start }
+        })
+
+        shape = shape_within(part.point(finished.low), part.point(finished.high), edges)
+        names: List<Text> = [label(at), slab.panel.id, "{position + 1}", shape]
+        writer.write_row(names + box_cells(finished) + box_cells(found.sawn[member][position]))
+      }
+    }
+  }
+
+  writer.take_text()
+}
+
+fn box_cells(box: Bounds?) -> List<Text> {
+  known = box else return ["", "", "", ""]
+  [known.low.x, known.low.y, known.size().x, known.size().y].map(number => rounded(number))
+}
+
 // The list gives every edge as square, so this has a sentence for each bevel.
 pub fn bevel_notes(found: Takeoff, lines: [Line]) -> List<Text> {
   var notes = List<Text>()
@@ -153,22 +189,25 @@ fn label(line: Size) -> Text { "P{line + 1}" }
 fn millimeters(length: Tenths) -> Text { (F64(length) / 10.0).to_fixed(1).without_trailing_zeros() }
 
 fn shape_of(measured: Part) -> Text {
-  shape = if is_rectangle(measured) { "rectangle" } else { "shaped" }
+  size = Point { x: measured.length, y: measured.width }
+  shape = shape_within(Point { x: 0, y: 0 }, size, measured.edges)
   count = measured.cutouts.size
   if count == 0 { shape } else { "{shape} with {count.with_noun("cutout", "cutouts")}" }
 }
 
-// Whether the part fills its length and width, so that it needs no shaping.
-fn is_rectangle(measured: Part) -> Bool {
-  measured.edges.all(edge => {
+// It's a rectangle if it fills the box between these corners, so that it needs no shaping.
+fn shape_within(low: Point, high: Point, edges: [Edge]) -> Text {
+  is_rectangle = edges.all(edge => {
     (start, end) = (edge.start, edge.end)
     match side_of(edge) {
-      :bottom => max(start.y, end.y) <= part.tolerance
-      :right => min(start.x, end.x) >= measured.length - part.tolerance
-      :top => min(start.y, end.y) >= measured.width - part.tolerance
-      :left => max(start.x, end.x) <= part.tolerance
+      :bottom => max(start.y, end.y) <= low.y + part.tolerance
+      :right => min(start.x, end.x) >= high.x - part.tolerance
+      :top => min(start.y, end.y) >= high.y - part.tolerance
+      :left => max(start.x, end.x) <= low.x + part.tolerance
     }
   })
+
+  if is_rectangle { "rectangle" } else { "shaped" }
 }
 
 // The side that an edge most nearly faces.

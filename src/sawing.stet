@@ -46,15 +46,14 @@ fn wedges_of(sides: [Segment], offsets: [F64]) -> List<Wedge> {
   var wedges = List<Wedge>()
   for at, side in sides {
     if offsets[at] <= 0.0 { continue }
-    (before, after) = ((at + sides.size - 1) % sides.size, (at + 1) % sides.size)
     reach = side.outward() * offsets[at]
     wedges.push(Wedge {
       front: Segment { start: side.start + reach, end: side.end + reach },
       limits: [
         Limit { point: side.start, outward: -side.outward() },
         Limit { point: side.start + reach, outward: side.outward() },
-        wedge_end(side.start, -side.direction(), side, offsets[at], sides[before], offsets[before]),
-        wedge_end(side.end, side.direction(), side, offsets[at], sides[after], offsets[after]),
+        wedge_end(sides, offsets, at, is_at_end: false),
+        wedge_end(sides, offsets, at, is_at_end: true),
       ],
     })
   }
@@ -62,27 +61,36 @@ fn wedges_of(sides: [Segment], offsets: [F64]) -> List<Wedge> {
   wedges
 }
 
-// Where a side's wedge stops, as it runs `onward` to the corner that it shares with a neighbor.
-fn wedge_end(
-  corner: Flat,
-  onward: Flat,
-  side: Segment,
-  offset: F64,
-  neighbor: Segment,
-  its_offset: F64,
-) -> Limit {
-  (sin, cos) = (neighbor.outward().dot(onward), neighbor.outward().dot(side.outward()))
+// Where a side's wedge stops, at its end or else at its start.
+fn wedge_end(sides: [Segment], offsets: [F64], at: Size, is_at_end: Bool) -> Limit {
+  (side, step) = (sides[at], if is_at_end { 1 } else { -1 })
+  (corner, onward) = (if is_at_end { side.end } else { side.start }, side.direction() * F64(step))
+  next = (at + step).floor_mod(sides.size)
+  away = -sides[next].outward()
+  (sin, cos) = (-away.dot(onward), -away.dot(side.outward()))
 
-  // In a corner of the opening, it runs on until it meets the neighbor.
-  if sin <= 0.0 and cos <= nearly_parallel {
-    point = corner + neighbor.outward() * min(its_offset, 0.0)
-    return Limit { point, outward: -neighbor.outward() }
+  // It's cut off square, but two that part around a corner of the wood leave no crack between them.
+  if sin > 0.0 or cos > nearly_parallel {
+    share = (sin.atan2(cos) / 2.0).tan().clamp(0.0, 1.0)
+    run_on = max(min(offsets[at], offsets[next]), 0.0) * share
+    return Limit { point: corner + onward * run_on, outward: onward }
   }
 
-  // Elsewhere it's cut off square, but two that part around a corner of the wood leave no crack.
-  half_turn = sin.atan2(cos) / 2.0
-  run_on = max(min(offset, its_offset), 0.0) * half_turn.tan().clamp(0.0, 1.0)
-  Limit { point: corner + onward * run_on, outward: onward }
+  // In a corner of the opening, it runs on to meet the next side. That may be drawn in pieces that
+  // aren't quite in line, and the wedge has to reach them all, or it would leave a sliver to saw.
+  var farthest = 0.0
+  for count in 1..sides.size {
+    index = (at + step * count).floor_mod(sides.size)
+    piece = sides[index]
+    ends = [piece.start - corner, piece.end - corner]
+    is_beside = ends.any(end => end.dot(side.outward()) < offsets[at])
+    if not is_beside or piece.outward().dot(-away) <= nearly_parallel { break }
+    for end in ends {
+      farthest = max(farthest, end.dot(away) + max(-offsets[index], 0.0))
+    }
+  }
+
+  Limit { point: corner + away * farthest, outward: away }
 }
 
 // The part of a stretch of a line that's in the wedge, or on its border.

@@ -52,11 +52,11 @@ test "lipping or beveling a sawn rectangle gives the one that was drawn" (
   high = low + vec2(81.0 + 900.0 * rng.float(), 81.0 + 900.0 * rng.float())
   moves = List.filled_by(4, _ => [-3.0, 0.0, 40.0 * rng.float()][rng.below(3)])
 
-  // Each side is drawn in up to three pieces.
+  // A side may be drawn in pieces, which rounding leaves a little out of line.
   tips = box((low.x, high.x), (low.y, high.y)).map(((x, y)) => vec2(x, y))
   var corners = List<(F64, F64)>(), offsets = List<F64>()
   for at, tip in tips {
-    pieces = 1 + rng.below(3)
+    pieces = [1, 1, 2, 3, 20][rng.below(5)]
     for piece in 0..pieces {
       corner = tip.mix(tips[(at + 1) % 4], F64(piece) / F64(pieces))
       corners.push((corner.x, corner.y))
@@ -95,6 +95,18 @@ test "a side that's in pieces is boxed by the one that's sawn farthest out" {
   ]
   (first, second, lowest) = each((-3.0, 0.0, 97.0), (18.0, -3.0, 97.0), (18.0, 5.0, 105.0))
   expect sawn(split, [first, second, 0.0, 0.0, 0.0]) == [100.0, 300.0, lowest, 200.0]
+}
+
+test "a bevel leaves no sliver beside a side that's drawn in pieces" {
+  (x, offset, lowest) = each((99.99, 0.0, 100.0), (100.0, -3.0, 97.0))
+  kinked: List<(F64, F64)> = [
+    (100.0, 100.0),
+    (300.0, 100.0),
+    (300.0, 200.0),
+    (x, 200.0),
+    (100.0, 110.0),
+  ]
+  expect sawn(kinked, [18.0, 0.0, 0.0, offset, 0.0]) == [lowest, 300.0, 118.0, 200.0]
 }
 
 test "bevels that meet or pass each other leave nothing to saw" (placement: Placement) {

@@ -4,8 +4,9 @@ import ./cut_list { Item }
 import ./cutouts
 import ./edges { Treatment }
 import ./model { Allowance, Material, Model, Panel }
-import ./outline { Flat }
+import ./outline { Bounds, Flat }
 import ./part
+import ./sawing
 import ./slab { Slab }
 import ./slants { Slant }
 
@@ -15,6 +16,7 @@ pub data Takeoff {
   treatments: List<List<Treatment>>,
   slants: List<List<Slant>>,
   items: List<Item>,
+  sawn: List<List<Bounds?>>,  // The box to saw for each cutout, if there's anything to saw.
 }
 
 pub fn of(cabinet: Model, hull_allowance: Allowance) -> Takeoff {
@@ -39,12 +41,15 @@ pub fn of(cabinet: Model, hull_allowance: Allowance) -> Takeoff {
   slabs = cabinet.panels.map(panel => slab.lay_flat(panel))
   for flat in slabs { cutouts.check_places(flat) }
   treatments = edges.survey(slabs)
-  var items = List<Item>()
+  var items = List<Item>(), sawn = List<List<Bounds?>>()
   for at, panel in cabinet.panels {
-    items.push(item_of(slabs[at], treatments[at], cabinet.material_of(panel), hull_allowance))
+    (flat, material) = (slabs[at], cabinet.material_of(panel))
+    items.push(item_of(flat, treatments[at], material, hull_allowance))
+    allowed = Allowances { trim: material.trim, hull: hull_allowance }
+    sawn.push(flat.cutouts.map(ring => sawing.box_for(flat, ring, treatments[at], allowed)))
   }
 
-  Takeoff { slants: slants.find(slabs, treatments), slabs, treatments, items }
+  Takeoff { slants: slants.find(slabs, treatments), slabs, treatments, items, sawn }
 }
 
 fn item_of(flat: Slab, treatments: [Treatment], material: Material, hull: Allowance) -> Item {
