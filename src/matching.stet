@@ -81,9 +81,27 @@ fn fits(a: Part, b: Part, pose: Pose) -> Bool {
 fn Laid.has_cutouts_on(self, other: Laid) -> Bool {
   claim result == cutouts_lie_on(self, other)
 
-  @part.cutouts.all(own => other.part.cutouts.any(theirs => {
-    Laid { ..self, edges: own }.matches(Laid { ..other, edges: theirs })
-  }))
+  candidates = other.part.cutouts.map(edges => Laid { ..other, edges })
+  places = candidates.map(theirs => theirs.lowest_corner())
+  @part.cutouts.all(edges => {
+    own = Laid { ..self, edges }
+
+    // Trying the one in the same place first keeps a grille of many holes quick.
+    here = own.lowest_corner()
+    likely = places.find_where(
+      place => max((place.x - here.x).abs(), (place.y - here.y).abs()) <= 4 * tolerance
+    )
+    (likely is some(at) and own.matches(candidates[at]))
+      or candidates.any(theirs => own.matches(theirs))
+  })
+}
+
+fn Laid.lowest_corner(self) -> Spot {
+  corners = @edges.map(edge => @halfway(edge.start, edge.start))
+  Spot {
+    x: corners.map(corner => corner.x).min() else panic("a cutout has corners"),
+    y: corners.map(corner => corner.y).min() else panic("a cutout has corners"),
+  }
 }
 
 fn Laid.matches(self, other: Laid) -> Bool {

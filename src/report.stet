@@ -192,7 +192,11 @@ fn shape_of(measured: Part) -> Text {
   size = Point { x: measured.length, y: measured.width }
   shape = shape_within(Point { x: 0, y: 0 }, size, measured.edges)
   count = measured.cutouts.size
-  if count == 0 { shape } else { "{shape} with {count.with_noun("cutout", "cutouts")}" }
+  match count {
+    0 => shape
+    1 => "{shape} with 1 cutout"
+    else => "{shape} with {count} cutouts"
+  }
 }
 
 // It's a rectangle if it fills the box between these corners, so that it needs no shaping.
