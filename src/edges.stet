@@ -18,6 +18,10 @@ data Assembly { slabs: [Slab], neighbors: [List<Size>], bevels: [List<List<Bevel
 
 // Returns the treatment of each side of each slab.
 pub fn survey(slabs: [Slab]) -> List<List<Treatment>> {
+  proved require every slab in slabs {
+    slab.has_rings_in_order() and slab.cutouts.size == slab.panel.cutouts.size
+  }
+
   claim result.size == slabs.size
   claim every at, slab in slabs { keeps_marks(slab, result[at]) }
 

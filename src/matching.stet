@@ -81,27 +81,33 @@ fn fits(a: Part, b: Part, pose: Pose) -> Bool {
 fn Laid.has_cutouts_on(self, other: Laid) -> Bool {
   claim result == cutouts_lie_on(self, other)
 
-  candidates = other.part.cutouts.map(edges => Laid { ..other, edges })
-  places = candidates.map(theirs => theirs.lowest_corner())
+  placed = other.part.cutouts.map(edges => {
+    theirs = Laid { ..other, edges }
+    (theirs.lowest_corner(), theirs)
+  })
+
   @part.cutouts.all(edges => {
     own = Laid { ..self, edges }
 
-    // Trying the one in the same place first keeps a grille of many holes quick.
+    // Trying those in the same place first keeps a grille of many holes quick.
     here = own.lowest_corner()
-    likely = places.find_where(
-      place => max((place.x - here.x).abs(), (place.y - here.y).abs()) <= 4 * tolerance
-    )
-    (likely is some(at) and own.matches(candidates[at]))
-      or candidates.any(theirs => own.matches(theirs))
+    placed.any(((place, theirs)) => place.is_within(4 * tolerance, here) and own.matches(theirs))
+      or placed.any(((_, theirs)) => own.matches(theirs))
   })
 }
 
+fn Spot.is_within(self, slack: Int, other: Spot) -> Bool {
+  other.x - slack <= @x <= other.x + slack and other.y - slack <= @y <= other.y + slack
+}
+
 fn Laid.lowest_corner(self) -> Spot {
-  corners = @edges.map(edge => @halfway(edge.start, edge.start))
-  Spot {
-    x: corners.map(corner => corner.x).min() else panic("a cutout has corners"),
-    y: corners.map(corner => corner.y).min() else panic("a cutout has corners"),
+  var lowest = Spot { x: 2 * @part.length, y: 2 * @part.width }
+  for edge in @edges {
+    corner = @halfway(edge.start, edge.start)
+    lowest = Spot { x: min(lowest.x, corner.x), y: min(lowest.y, corner.y) }
   }
+
+  lowest
 }
 
 fn Laid.matches(self, other: Laid) -> Bool {
@@ -341,6 +347,11 @@ pub proof fn every_mirror_image_is_recognized(a: Part, b: Part, is_end_for_end: 
   } by {
     reflection_coincides(Laid { ..first, edges: own }, Laid { ..second, edges: image })
   }
+
+  prove cutouts_lie_on(first, second)
+  prove cutouts_lie_on(second, first)
+  prove lies_on(a, b, is_end_for_end, not is_end_for_end)
+  prove mirrors(a, b)
 }
 
 proof fn reflection_coincides(first: Laid, second: Laid) {

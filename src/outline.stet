@@ -19,7 +19,12 @@ pub spec fn Segment.is_sound(self) -> Bool {
 
 pub fn Segment.length(self) -> F64 { (@end - @start).length() }
 
-pub fn Segment.reversed(self) -> Segment { Segment { start: @end, end: @start } }
+// Its mirror image, with x and y swapped.
+pub fn Segment.reflected(self) -> Segment {
+  claim if @is_sound() { result.is_sound() }
+
+  Segment { start: vec2(@start.y, @start.x), end: vec2(@end.y, @end.x) }
+}
 
 pub spec fn is_direction(direction: Flat) -> Bool {
   direction.x.abs() <= 1.001

@@ -44,7 +44,7 @@ pub fn point(flat: Flat) -> Point {
 }
 
 pub fn measure(slab: Slab, material: model.Material, treatments: [Treatment]) -> Part {
-  proved require treatments.size == slab.sides.size
+  proved require slab.has_rings_in_order(), treatments.size == slab.sides.size
   claim result.stock.is_for(slab.panel, material)
   claim result.has_edges_of(slab, treatments)
 
@@ -60,6 +60,9 @@ pub fn measure(slab: Slab, material: model.Material, treatments: [Treatment]) ->
 }
 
 fn edges_around(ring: Ring, slab: Slab, treatments: [Treatment]) -> List<Edge> {
+  proved require ring.from <= ring.to <= slab.sides.size == treatments.size
+  claim are_edges_of(result, ring, slab, treatments)
+
   List.filled_by(ring.to - ring.from, at => {
     edge_of(slab.sides[ring.from + at], treatments[ring.from + at])
   })

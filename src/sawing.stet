@@ -20,20 +20,21 @@ pub fn box_for(slab: Slab, ring: Ring, treatments: [Treatment], allowed: Allowan
   outline.bounds(corners_left(opening, wedges_of(sides, offsets)))
 }
 
-// The opening with its trim taken out of the wood. Seen from inside, it grows as a part would.
+// The opening with its trim taken out of the wood. In a mirror it runs counterclockwise, so there
+// it grows as a part would.
 fn widened(sides: [Segment], trims: [F64]) -> List<Segment> {
   proved require trims.size == sides.size, every side in sides { side.is_sound() }
   proved require every trim in trims { trim.abs() <= 2e4 }
 
   var corners = List<Flat>()
-  for at, side in reverse sides {
+  for at, side in sides {
     before = (at + sides.size - 1) % sides.size
     corners.append(
-      allowances.moved_corner(side.reversed(), trims[at], sides[before].reversed(), trims[before])
+      allowances.moved_corner(sides[before].reflected(), trims[before], side.reflected(), trims[at])
     )
   }
 
-  outline.sides_through(corners)
+  outline.sides_through(corners).map(side => side.reflected())
 }
 
 // The side of a line that `outward` points away from.

@@ -41,9 +41,19 @@ pub fn lay_flat(panel: Panel) -> Slab {
     result.is_good_face_up() and result.has_outline_of_panel() and result.is_sound()
   }
 
+  claim if succeeds { result.has_cutouts_of_panel() }
+
   var slab = lay_outline_flat(panel)
   for at, cutout in panel.cutouts {
-    slab.add_cutout(cutout.outline) catch BadPanel(e) { panel.refuse_cutout(at, e.problem) }
+    invariant identical(slab.panel, panel) and slab.follows_grain() and slab.is_good_face_up()
+    invariant slab.has_outline_of_panel() and slab.is_sound() and slab.cutouts.size == at
+    invariant slab.has_cutouts_so_far() and slab.starts_near_origin()
+
+    (sides, is_reversed) = slab.lay_cutout_flat(cutout.outline) catch BadPanel(e) {
+      panel.refuse_cutout(at, e.problem)
+    }
+
+    slab.add_cutout(sides, is_reversed)
   }
 
   slab.check_marks()
@@ -56,6 +66,8 @@ fn lay_outline_flat(panel: Panel) -> Slab {
   claim if succeeds {
     result.is_good_face_up() and result.has_outline_of_panel() and result.is_sound()
   }
+
+  claim if succeeds { result.cutouts.size == 0 and result.starts_near_origin() }
 
   var corners = corners_of(panel.outline)
   normal = normal_of(corners) else panel.refuse(:no_area)
@@ -79,8 +91,8 @@ fn lay_outline_flat(panel: Panel) -> Slab {
 
   (origin, sides) = projected(corners, along, across)
   around = Ring { from: 0, to: sides.size, is_reversed }
+  check_sides(sides, around, panel)
   slab = Slab { panel, origin, along, across, facing, sides, outline: around, cutouts: [] }
-  slab.check_ring(around)
   spec count = corners.size
   prove every at in 0..count {
     identical(
@@ -93,7 +105,14 @@ fn lay_outline_flat(panel: Panel) -> Slab {
   slab
 }
 
-fn Slab.add_cutout(edit self, drawn: [model.Triple]) {
+// Returns a cutout's sides, and whether the model has them running the other way.
+fn Slab.lay_cutout_flat(self, drawn: [model.Triple]) -> (List<Segment>, Bool) {
+  proved require @follows_grain(), @starts_near_origin(), @panel.outline.size > 0
+  claim if succeeds { @are_sides_of(result.0, result.1, drawn) }
+  claim if succeeds {
+    result.0.size >= 3 and every side in result.0 { side.is_sound() }
+  }
+
   var corners = corners_of(drawn)
   normal = normal_of(corners) else @panel.refuse(:no_area)
   first = spatial(@panel.outline[0])
@@ -106,11 +125,28 @@ fn Slab.add_cutout(edit self, drawn: [model.Triple]) {
   is_reversed = normal.dot(@facing) > 0.0
   if is_reversed { corners[1..].reverse() }
 
-  points = corners.map(corner => @local(corner - first).xy() + @sides[0].start)
-  ring = Ring { from: @sides.size, to: @sides.size + points.size, is_reversed }
-  @sides.append(outline.sides_through(points))
-  @cutouts.push(ring)
-  @check_ring(ring)
+  sides = projected_beside(first, @sides[0].start, corners, @along, @across)
+  check_sides(sides, Ring { from: @sides.size, to: @sides.size + sides.size, is_reversed }, @panel)
+  spec count = corners.size
+  prove every at in 0..count {
+    identical(corners[at], position(drawn[if is_reversed and at > 0 { count - at } else { at }]))
+  }
+
+  prove every corner in corners { is_level(corner - first, @facing) }
+  (sides, is_reversed)
+}
+
+fn Slab.add_cutout(edit self, sides: [Segment], is_reversed: Bool) {
+  proved require @is_sound(), @has_outline_of_panel(), @has_cutouts_so_far()
+  proved require @cutouts.size < @panel.cutouts.size
+  proved require @are_sides_of(sides, is_reversed, @panel.cutouts[@cutouts.size].outline)
+  proved require sides.size >= 3, every side in sides { side.is_sound() }
+  claim identical(self, Slab { ..old self, sides: @sides, cutouts: @cutouts })
+  claim @cutouts.size == (old @cutouts).size + 1 and identical(@sides[0], (old @sides)[0])
+  claim @is_sound() and @has_outline_of_panel() and @has_cutouts_so_far()
+
+  @cutouts.push(Ring { from: @sides.size, to: @sides.size + sides.size, is_reversed })
+  @sides.extend(sides)
 }
 
 // The outline in these axes, and the point in space that they start from.
@@ -118,6 +154,7 @@ fn projected(corners: [Spatial], along: Spatial, across: Spatial) -> (Spatial, L
   proved require corners.size > 0, every corner in corners { is_within(corner, 1e6) }
   proved require is_within(along, 1.001), is_within(across, 1.001)
   claim result.1.size == corners.size and is_closed(result.1)
+  claim result.1[0].start.x.abs() <= 8e6 and result.1[0].start.y.abs() <= 8e6
   claim every at, side in result.1 {
     is_in_range(side.start)
       and is_in_range(side.end)
@@ -140,7 +177,37 @@ fn projected(corners: [Spatial], along: Spatial, across: Spatial) -> (Spatial, L
     shift_keeps_steps(corner, corners[0], low, along, across)
   }
 
+  proof first_is_near_origin(corners[0], low, along, across)
   (corners[0] + along * low.x + across * low.y, sides)
+}
+
+// A cutout in the same axes, given the outline's first corner in space and where that was laid.
+fn projected_beside(
+  first: Spatial,
+  laid: Flat,
+  corners: [Spatial],
+  along: Spatial,
+  across: Spatial,
+) -> List<Segment> {
+  proved require is_within(first, 1e6), every corner in corners { is_within(corner, 1e6) }
+  proved require laid.x.abs() <= 8e6, laid.y.abs() <= 8e6
+  proved require is_within(along, 1.001), is_within(across, 1.001)
+  claim result.size == corners.size and is_closed(result)
+  claim every at, side in result {
+    is_in_range(side.start)
+      and is_in_range(side.end)
+      and is_seen_as(corners[at] - first, side.start - laid, along, across)
+  }
+
+  points =
+    corners.map(corner => vec2((corner - first).dot(along), (corner - first).dot(across)) + laid)
+  prove every at, corner in corners {
+    is_in_range(points[at]) and is_seen_as(corner - first, points[at] - laid, along, across)
+  } by {
+    offset_keeps_steps(corner, first, laid, along, across)
+  }
+
+  outline.sides_through(points)
 }
 
 // Returns none for a vector that's too short to point anywhere, since its square could underflow.
@@ -210,21 +277,20 @@ fn is_flat(corners: [Spatial], normal: Spatial) -> Bool {
   highest - lowest <= touch
 }
 
-fn Slab.check_ring(self, ring: Ring) {
+fn check_sides(sides: [Segment], ring: Ring, panel: Panel) {
   claim if succeeds {
-    every side in @sides_of(ring) { not side.length() < 0.001 }
+    every side in sides { not side.length() < 0.001 }
   }
 
-  sides = @sides_of(ring)
   for at, side in sides {
     if side.length() < 10.0 * outline.negligible {
-      @panel.refuse(:empty_edge(ring.edge_number(ring.from + at)))
+      panel.refuse(:empty_edge(ring.edge_number(ring.from + at)))
     }
   }
 
-  if outline.meets_itself(sides) { @panel.refuse(:crosses_itself) }
+  if outline.meets_itself(sides) { panel.refuse(:crosses_itself) }
   size = outline.bounds_of(sides).size()
-  if min(size.x, size.y) < 0.1 { @panel.refuse(:no_area) }
+  if min(size.x, size.y) < 0.1 { panel.refuse(:no_area) }
 }
 
 fn Slab.check_marks(self) {
@@ -263,6 +329,13 @@ pub fn Slab.sides_of(self, ring: Ring) -> [Segment] { @sides[ring.from..ring.to]
 
 // The position of the cutout that has one of `sides`, or none if the outline has it.
 fn Slab.cutout_with(self, index: Size) -> Size? {
+  claim if index < @outline.to { result is none }
+  claim if @has_rings_in_order() {
+    every at, ring in @cutouts {
+      if ring.from <= index < ring.to { result == at }
+    }
+  }
+
   if index < @outline.to { none } else { @cutouts.partition_point(ring => ring.to <= index) }
 }
 
@@ -315,23 +388,62 @@ pub spec fn Slab.has_outline_of_panel(self) -> Bool {
   @outline.from == 0 and @has_corners(@outline, @panel.outline)
 }
 
+// The same goes for each of its cutouts.
+pub spec fn Slab.has_cutouts_of_panel(self) -> Bool {
+  @cutouts.size == @panel.cutouts.size and @has_cutouts_so_far()
+}
+
+spec fn Slab.has_cutouts_so_far(self) -> Bool {
+  @cutouts.size <= @panel.cutouts.size
+    and every at, ring in @cutouts { @has_corners(ring, @panel.cutouts[at].outline) }
+}
+
 spec fn Slab.has_corners(self, ring: Ring, corners: [model.Triple]) -> Bool {
-  count = ring.to - ring.from
   ring.from <= ring.to <= @sides.size
+    and @are_sides_of(@sides[ring.from..ring.to], ring.is_reversed, corners)
+}
+
+spec fn Slab.are_sides_of(
+  self,
+  sides: [Segment],
+  is_reversed: Bool,
+  corners: [model.Triple],
+) -> Bool {
+  count = sides.size
+  @sides.size > 0
     and @panel.outline.size > 0
     and is_corner_count(corners, count)
-    and is_closed(@sides[ring.from..ring.to])
-    and every at, side in @sides[ring.from..ring.to] {
-      corner = corners[if ring.is_reversed and at > 0 { count - at } else { at }]
+    and is_closed(sides)
+    and every at, side in sides {
+      corner = corners[if is_reversed and at > 0 { count - at } else { at }]
       step = position(corner) - position(@panel.outline[0])
       is_level(step, @facing) and is_seen_as(step, side.start - @sides[0].start, @along, @across)
     }
 }
 
 pub spec fn Slab.is_sound(self) -> Bool {
+  @has_rings_in_order() and every side in @sides { side.is_sound() }
+}
+
+// Each ring has three sides or more, and starts where the one before ends. No side is left over.
+pub spec fn Slab.has_rings_in_order(self) -> Bool {
   @outline.from == 0
     and 3 <= @outline.to <= @sides.size
-    and every side in @sides { side.is_sound() }
+    and @sides.size == @start_of_cutout(@cutouts.size)
+    and every at, ring in @cutouts {
+      ring.from == @start_of_cutout(at)
+        and @outline.to <= ring.from
+        and ring.from + 3 <= ring.to <= @sides.size
+        and every earlier in 0..at { @cutouts[earlier].to <= ring.from }
+    }
+}
+
+spec fn Slab.start_of_cutout(self, at: Int) -> Int {
+  if 0 < at <= @cutouts.size { @cutouts[at - 1].to } else { @outline.to }
+}
+
+spec fn Slab.starts_near_origin(self) -> Bool {
+  @sides.size > 0 and @sides[0].start.x.abs() <= 8e6 and @sides[0].start.y.abs() <= 8e6
 }
 
 // No corner is left out, unless it's the last and repeats the first.

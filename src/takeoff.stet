@@ -73,6 +73,7 @@ spec fn is_laid_flat(flat: Slab, panel: Panel) -> Bool {
     and flat.follows_grain()
     and flat.is_good_face_up()
     and flat.has_outline_of_panel()
+    and flat.has_cutouts_of_panel()
 }
 
 // The item has the panel's stock and edges, and enough wood for its material's trim and the hull.

@@ -39,3 +39,25 @@ proof fn shift_keeps_steps(
   spec start = vec2((first - first).dot(along), (first - first).dot(across)) - low
   claim is_in_range(point) and is_seen_as(corner - first, point - start, along, across)
 }
+
+proof fn first_is_near_origin(first: Spatial, low: Flat, along: Spatial, across: Spatial) {
+  require is_within(first, 1e6), low.x.abs() <= 7e6, low.y.abs() <= 7e6
+  require is_within(along, 1.001), is_within(across, 1.001)
+
+  spec start = vec2((first - first).dot(along), (first - first).dot(across)) - low
+  claim start.x.abs() <= 8e6 and start.y.abs() <= 8e6
+}
+
+proof fn offset_keeps_steps(
+  corner: Spatial,
+  first: Spatial,
+  laid: Flat,
+  along: Spatial,
+  across: Spatial,
+) {
+  require is_within(corner, 1e6), is_within(first, 1e6), laid.x.abs() <= 8e6, laid.y.abs() <= 8e6
+  require is_within(along, 1.001), is_within(across, 1.001)
+
+  spec point = vec2((corner - first).dot(along), (corner - first).dot(across)) + laid
+  claim is_in_range(point) and is_seen_as(corner - first, point - laid, along, across)
+}
