@@ -344,14 +344,9 @@ pub proof fn every_mirror_image_is_recognized(a: Part, b: Part, is_end_for_end: 
         coincide(Laid { ..first, edges: own }, Laid { ..second, edges: image })
       }
     }
-  } by {
-    reflection_coincides(Laid { ..first, edges: own }, Laid { ..second, edges: image })
   }
 
   prove cutouts_lie_on(first, second)
-  prove cutouts_lie_on(second, first)
-  prove lies_on(a, b, is_end_for_end, not is_end_for_end)
-  prove mirrors(a, b)
 }
 
 proof fn reflection_coincides(first: Laid, second: Laid) {

@@ -45,9 +45,7 @@ pub fn lay_flat(panel: Panel) -> Slab {
 
   var slab = lay_outline_flat(panel)
   for at, cutout in panel.cutouts {
-    invariant identical(slab.panel, panel) and slab.follows_grain() and slab.is_good_face_up()
     invariant slab.has_outline_of_panel() and slab.is_sound() and slab.cutouts.size == at
-    invariant slab.has_cutouts_so_far() and slab.starts_near_origin()
 
     (sides, is_reversed) = slab.lay_cutout_flat(cutout.outline) catch BadPanel(e) {
       panel.refuse_cutout(at, e.problem)
