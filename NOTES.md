@@ -83,6 +83,8 @@
   that a bevel adds don't count toward it.
 - Cutouts are matched one with another, so two openings side by side never pass for two that are one
   above the other. Whether an edge is marked by `hidden` or by `hidden_edges` makes no difference.
+- A cutout that's so near a slanted joint that the bevel would cut into it can take that bevel off
+  the outline's edge, as a notch can. The edge then gets its trim if it shows.
 - A bevel on part of a cutout's edge moves all of that edge. Bevels leave nothing to saw if they
   come within 0.05 mm of that.
 - Coordinates are within a kilometer of the origin, and a thickness or an allowance is at most a

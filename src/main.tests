@@ -16,6 +16,7 @@ const shelf = """
   """
 
 const locker: [u8] = embed "../examples/locker.json"
+const galley: [u8] = embed "../examples/galley.json"
 const step: [u8] = embed "../examples/step.json"
 
 fn listed(rows: [Str]) -> CommandResult {
@@ -634,7 +635,7 @@ test "odd names and empty models make valid CSV" with scenarios {
 
 // A damaged model may still be a valid one, but it must never cause a panic.
 test "a damaged model is listed or refused" (position: u16, new_byte: u8?) {
-  var source = copy locker
+  var source = copy each(locker, galley)
   at = Int(position) % source.size
   if new_byte is some(byte) { source[at] = byte } else { _ = source.remove(at) }
   cabinet = model.read(source) catch _ { return }
@@ -642,6 +643,7 @@ test "a damaged model is listed or refused" (position: u16, new_byte: u8?) {
   lines = cut_list.make(found.items, 0)
   _ = report.bevel_notes(found, lines)
   _ = report.warnings(found, lines)
+  _ = report.cutout_table(found, lines)
   expect report.list(found.items, lines).starts_with("label,")
 }
 
@@ -1152,5 +1154,20 @@ test "--cutouts may have just its header, and can't go with --edges" with scenar
     expect run_command("shelf.json --cutouts") == cutout_rows([])
     both = run_command("shelf.json --cutouts --edges")
     expect both.exit_code == 2 and both.stdout == "" and both.stderr.contains("not both")
+  })
+}
+
+test "the galley is listed as the README shows" with scenarios {
+  with_tool(() => {
+    write_file("galley.json", galley)
+    expect run_command("galley.json") == listed([
+      "P1,1,teak ply,18,794,517,800,500,rectangle with 1 cutout,bottom right left,top,,,worktop",
+      "P2,1,teak ply,12,794,882,800,882,rectangle with 1 cutout,right left cutout,,,,front",
+      "P3,1,teak ply,12,800,297,800,300,rectangle,bottom,,,,shelf",
+    ])
+    expect run_command("galley.json --cutouts") == cutout_rows([
+      "P1,worktop,1,rectangle,200,100,400,300,200,100,400,300",
+      "P2,front,1,rectangle,60,100,400,500,57,97,406,506",
+    ])
   })
 }
