@@ -1,10 +1,10 @@
 # Notes
 
 ## Open questions
-- **Is the sawn box right for a rectangle whose side is in pieces that move differently?** If half of
-  a side is lipped and half is hidden or beveled, the opening to saw has a step, and no box can be
-  sawn to give rule 10. `--cutouts` gives the box around the whole opening, as the ticket defines it,
-  and the shape is still `rectangle`. Such a side has to be marked out from `--edges`.
+- **Is the sawn box right for a rectangle whose side is in pieces that move differently?** If half
+  of a side is lipped and half is hidden or beveled, the opening to saw has a step, and no box can
+  be sawn to give rule 10. `--cutouts` gives the box around the whole opening, as the ticket defines
+  it, and the shape is still `rectangle`. Such a side has to be marked out from `--edges`.
 - **How far is a cutout's sharp corner sawn?** Its edges run on until they meet, but at under 30
   degrees that could be far away, so it's squared off, as extra wood is at an outline's tip.
 - **Should the 1 mm of wood be measured at a sawn corner too?** It's measured as the ticket says,
@@ -24,7 +24,8 @@
 9. A square joint, or one whose bevel is reported, gets no warning.
 10. A rectangular opening that I saw as `--cutouts` says, and then lip or bevel, has the size and
     place that I drew.
-11. Panels never share a line if their cutouts differ, or make them opposite hands with one good face.
+11. Panels never share a line if their cutouts differ, or make them opposite hands with one good
+    face.
 12. A cutout is empty space: it hides nothing, and nothing butts against it.
 
 ## Other rules
@@ -54,8 +55,8 @@
 - A narrow strip that's beveled against a panel isn't warned of it for its other edge. Each side of a
   slot needs its own bevel.
 - A bevel on an edge always spares that stretch of it a warning. The other panel's bevel against a
-  third does only if the edge ends at that third panel too: at a seam, at a kink that the other panel
-  butts against, or standing square against it.
+  third does only if the edge ends at that third panel too: at a seam, at a kink that the other
+  panel butts against, or standing square against it.
 - A shelf that's drawn far into a kink can take the miter off both facets. They're then warned of
   each other, even behind a beveled shelf.
 - A joint that's beveled in many stretches gets no warning if all that's left is within 2 mm of a

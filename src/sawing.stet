@@ -15,9 +15,10 @@ pub fn box_for(slab: Slab, ring: Ring, treatments: [Treatment], allowed: Allowan
   sides = slab.sides_of(ring)
   offsets = treatments[ring.from..ring.to].map(treatment => allowed.offset(treatment))
   opening = widened(sides, offsets.map(offset => max(-offset, 0.0)))
+  left = corners_left(opening, wedges_of(sides, offsets))
   longer = offsets.map(offset => if offset > 0.0 { offset + least_opening } else { offset })
-  if corners_left(opening, wedges_of(sides, longer)).is_empty() { return none }
-  outline.bounds(corners_left(opening, wedges_of(sides, offsets)))
+  if left.is_empty() or corners_left(opening, wedges_of(sides, longer)).is_empty() { return none }
+  outline.bounds(left)
 }
 
 // The opening with its trim taken out of the wood. In a mirror it runs counterclockwise, so there
