@@ -1,6 +1,10 @@
 # Notes
 
 ## Open questions
+- **May outlines be matched as closely as cutouts?** An outline is tried only at each edge's ends and
+  middle, so a U-shaped panel can share a line with a C-shaped one, against rule 5. It takes a notch
+  that starts halfway along a side. Cutouts are also tried just beyond each corner, which tells them
+  apart. Outlines aren't, since a model without cutouts has to get the answers that it did.
 - **Is the sawn box right for a rectangle whose side is in pieces that move differently?** If half
   of a side is lipped and half is hidden or beveled, the opening to saw has a step, and no box can
   be sawn to give rule 10. `--cutouts` gives the box around the whole opening, as the ticket defines

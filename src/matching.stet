@@ -91,9 +91,40 @@ fn Laid.has_cutouts_on(self, other: Laid) -> Bool {
 
     // Trying those in the same place first keeps a grille of many holes quick.
     here = own.lowest_corner()
-    placed.any(((place, theirs)) => place.is_within(4 * tolerance, here) and own.matches(theirs))
-      or placed.any(((_, theirs)) => own.matches(theirs))
+    placed.any(
+      ((place, theirs)) => place.is_within(4 * tolerance, here) and own.is_same_cutout(theirs)
+    ) or placed.any(((_, theirs)) => own.is_same_cutout(theirs))
   })
+}
+
+// The ends and middles of a U's edges can all lie on a C. Two shapes can only part at a corner,
+// so that's caught just beyond each one. Outlines aren't tried there, as their lines have to stay.
+fn Laid.is_same_cutout(self, other: Laid) -> Bool {
+  claim result == cutouts_coincide(self, other)
+
+  @matches(other)
+    and @edges.all(edge => @sets_off_along(edge, other))
+    and other.edges.all(edge => other.sets_off_along(edge, self))
+}
+
+fn Laid.sets_off_along(self, edge: Edge, other: Laid) -> Bool {
+  claim result == leaves_corners_on(self, edge, other)
+
+  (start, end) = (@halfway(edge.start, edge.start), @halfway(edge.end, edge.end))
+  steps = ((end.x - start.x).abs() + (end.y - start.y).abs()) / 40
+  if steps < 2 { return true }
+  (x, y) = ((end.x - start.x) / steps, (end.y - start.y) / steps)
+  other.has_edge_around(Spot { x: start.x + x, y: start.y + y }, edge.finish)
+    and other.has_edge_around(Spot { x: end.x - x, y: end.y - y }, edge.finish)
+}
+
+// The spot has been rounded, so those next to it will do too.
+fn Laid.has_edge_around(self, spot: Spot, finish: Finish) -> Bool {
+  claim result == has_edge_by(self, spot.x, spot.y, finish)
+
+  [0, -1, 1].any(x => [0, -1, 1].any(y => {
+    @find_edge(Spot { x: spot.x + x, y: spot.y + y }, finish, 0) is not none
+  }))
 }
 
 fn Spot.is_within(self, slack: Int, other: Spot) -> Bool {
@@ -235,9 +266,38 @@ spec fn lies_on(a: Part, b: Part, reverses_x: Bool, reverses_y: Bool) -> Bool {
 spec fn cutouts_lie_on(laid: Laid, other: Laid) -> Bool {
   every own in laid.part.cutouts {
     any theirs in other.part.cutouts {
-      coincide(Laid { ..laid, edges: own }, Laid { ..other, edges: theirs })
+      cutouts_coincide(Laid { ..laid, edges: own }, Laid { ..other, edges: theirs })
     }
   }
+}
+
+spec fn cutouts_coincide(first: Laid, second: Laid) -> Bool {
+  coincide(first, second)
+    and (every edge in first.edges { leaves_corners_on(first, edge, second) })
+    and (every edge in second.edges { leaves_corners_on(second, edge, first) })
+}
+
+// If the edge has room for two steps of about 2 mm, it's still on the other a step from each end.
+spec fn leaves_corners_on(laid: Laid, edge: Edge, other: Laid) -> Bool {
+  (start_x, start_y) = (2 * x_of(laid, edge.start), 2 * y_of(laid, edge.start))
+  (end_x, end_y) = (2 * x_of(laid, edge.end), 2 * y_of(laid, edge.end))
+  (run, rise) = (end_x - start_x, end_y - start_y)
+  steps = (run.abs() + rise.abs()) / 40
+  steps < 2
+    or (has_edge_by(other, start_x + run / steps, start_y + rise / steps, edge.finish)
+      and has_edge_by(other, end_x - run / steps, end_y - rise / steps, edge.finish))
+}
+
+spec fn has_edge_by(laid: Laid, x: Int, y: Int, finish: Finish) -> Bool {
+  has_edge_level_with(laid, x, y, finish)
+    or has_edge_level_with(laid, x, y - 1, finish)
+    or has_edge_level_with(laid, x, y + 1, finish)
+}
+
+spec fn has_edge_level_with(laid: Laid, x: Int, y: Int, finish: Finish) -> Bool {
+  has_edge_at(laid, x, y, finish)
+    or has_edge_at(laid, x - 1, y, finish)
+    or has_edge_at(laid, x + 1, y, finish)
 }
 
 // Each runs along the other all the way around.
@@ -310,7 +370,28 @@ spec fn y_of(laid: Laid, point: Point) -> Int {
   if laid.reverses_y { laid.part.width - point.y } else { point.y }
 }
 
-pub proof fn is_not_its_own_opposite(a: Part) { claim not is_handed_pair(a, a) }
+pub proof fn is_not_its_own_opposite(a: Part) {
+  claim not is_handed_pair(a, a)
+
+  spec laid = Laid { part: a, edges: a.edges, reverses_x: false, reverses_y: false }
+  coincides_with_itself(laid)
+  prove every edges in a.cutouts {
+    cutouts_coincide(Laid { ..laid, edges }, Laid { ..laid, edges })
+  } by {
+    coincides_with_itself(Laid { ..laid, edges })
+  }
+}
+
+proof fn coincides_with_itself(laid: Laid) {
+  claim cutouts_coincide(laid, laid)
+
+  prove every edge in laid.edges {
+    edge_lies_on(laid, edge, laid) and leaves_corners_on(laid, edge, laid)
+  } by {
+    passes_through_itself(laid, edge)
+    steps_along_itself(laid, edge)
+  }
+}
 
 // However a part is reflected, at whichever corners the image's outline and cutouts start, and in
 // whatever order its cutouts are, the image is recognized. With one good face, it then passes for
@@ -341,9 +422,11 @@ pub proof fn every_mirror_image_is_recognized(a: Part, b: Part, is_end_for_end: 
   prove every own in a.cutouts {
     every image in b.cutouts {
       if is_reflection(image, own, a, is_end_for_end) {
-        coincide(Laid { ..first, edges: own }, Laid { ..second, edges: image })
+        cutouts_coincide(Laid { ..first, edges: own }, Laid { ..second, edges: image })
       }
     }
+  } by {
+    reflection_coincides(Laid { ..first, edges: own }, Laid { ..second, edges: image })
   }
 
   prove cutouts_lie_on(first, second)
@@ -354,16 +437,19 @@ proof fn reflection_coincides(first: Laid, second: Laid) {
   require not first.reverses_x, not first.reverses_y, second.reverses_x != second.reverses_y
   require is_reflection(second.edges, first.edges, first.part, second.reverses_x)
 
-  claim coincide(first, second)
+  claim cutouts_coincide(first, second)
 
   spec count = first.edges.size
   prove every start in 0..count {
     if is_reflection_from(start, second.edges, first.edges, first.part, second.reverses_x) {
-      coincide(first, second)
+      cutouts_coincide(first, second)
     }
   } by {
     prove every at in 0..count {
-      edge_lies_on(first, first.edges[at], second) and edge_lies_on(second, second.edges[at], first)
+      edge_lies_on(first, first.edges[at], second)
+        and edge_lies_on(second, second.edges[at], first)
+        and leaves_corners_on(first, first.edges[at], second)
+        and leaves_corners_on(second, second.edges[at], first)
     } by {
       spec across = if at < start { start - 1 - at } else { start + count - 1 - at }
       image_lies_on(first, at, second, across)
@@ -382,8 +468,37 @@ proof fn image_lies_on(first: Laid, at: Size, second: Laid, across: Size) {
   require is_image_of(image, edge, first.part, second.reverses_x)
 
   claim edge_lies_on(first, edge, second) and edge_lies_on(second, image, first)
+  claim leaves_corners_on(first, edge, second) and leaves_corners_on(second, image, first)
 
   passes_through_itself(first, edge)
+  steps_along_itself(first, edge)
+  steps_along_itself(second, image)
+}
+
+proof fn steps_along_itself(laid: Laid, edge: Edge) {
+  spec (start_x, start_y) = (2 * x_of(laid, edge.start), 2 * y_of(laid, edge.start))
+  spec (end_x, end_y) = (2 * x_of(laid, edge.end), 2 * y_of(laid, edge.end))
+  spec (run, rise) = (end_x - start_x, end_y - start_y)
+  spec steps = (run.abs() + rise.abs()) / 40
+  claim if steps >= 2 {
+    is_close_to(laid, edge, start_x + run / steps, start_y + rise / steps)
+      and is_close_to(laid, edge, end_x - run / steps, end_y - rise / steps)
+  }
+
+  if steps >= 2 { step_is_in_line(run, rise, steps) }
+}
+
+proof fn step_is_in_line(run: Int, rise: Int, steps: Int) {
+  require steps >= 2
+
+  spec (x, y) = (run / steps, rise / steps)
+  claim (run * y - rise * x).abs() <= run.abs() + rise.abs()
+  claim min(run, 0) <= x <= max(run, 0) and min(rise, 0) <= y <= max(rise, 0)
+
+  spec (spare_x, spare_y) = (run - steps * x, rise - steps * y)
+  prove run * y - rise * x == spare_x * y - spare_y * x
+  prove (spare_x * y).abs() <= steps * y.abs() <= rise.abs()
+  prove (spare_y * x).abs() <= steps * x.abs() <= run.abs()
 }
 
 proof fn passes_through_itself(laid: Laid, edge: Edge) {

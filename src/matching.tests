@@ -232,6 +232,26 @@ test "two openings side by side don't match two that are one above the other" {
   )
 }
 
+// The same goes for these two.
+test "a U-shaped opening doesn't match a C-shaped one" {
+  upright = box((50.0, 250.0), (50.0, 250.0))[..3]
+    + [(200.0, 250.0), (200.0, 150.0), (150.0, 150.0), (150.0, 250.0), (50.0, 250.0)]
+  expect not are_identical(
+    pierced(shelf, upright),
+    pierced(shelf, upright.map(((x, y)) => (y, x))),
+    2,
+  )
+}
+
+test "a slanted cutout may be 0.2 mm out each way, and no more" (x: u8, y: u8) {
+  corners: List<(F64, F64)> = [(50.0, 20.0), (400.0, 21.0 + F64(y) / 10.0), (51.0 + F64(x), 280.0)]
+  (right, up) = (each(-1.0, 0.0, 1.0), each(-1.0, 1.0))
+  for out in [0.2, 0.3] {
+    shifted = corners.map(corner => (corner.0 + out * right, corner.1 + out * up))
+    expect are_identical(pierced(shelf, corners), pierced(shelf, shifted)) == (out == 0.2)
+  }
+}
+
 test "a part with a bevel in a cutout is never turned over" {
   var pair = [door, mirrored(door, vec3(0.0, 1.0, 0.0))].map(panel => part_of(panel, 2))
   for edit each in pair {
