@@ -375,11 +375,6 @@ pub proof fn is_not_its_own_opposite(a: Part) {
 
   spec laid = Laid { part: a, edges: a.edges, reverses_x: false, reverses_y: false }
   coincides_with_itself(laid)
-  prove every edges in a.cutouts {
-    cutouts_coincide(Laid { ..laid, edges }, Laid { ..laid, edges })
-  } by {
-    coincides_with_itself(Laid { ..laid, edges })
-  }
 }
 
 proof fn coincides_with_itself(laid: Laid) {
@@ -388,7 +383,6 @@ proof fn coincides_with_itself(laid: Laid) {
   prove every edge in laid.edges {
     edge_lies_on(laid, edge, laid) and leaves_corners_on(laid, edge, laid)
   } by {
-    passes_through_itself(laid, edge)
     steps_along_itself(laid, edge)
   }
 }
@@ -425,8 +419,6 @@ pub proof fn every_mirror_image_is_recognized(a: Part, b: Part, is_end_for_end: 
         cutouts_coincide(Laid { ..first, edges: own }, Laid { ..second, edges: image })
       }
     }
-  } by {
-    reflection_coincides(Laid { ..first, edges: own }, Laid { ..second, edges: image })
   }
 
   prove cutouts_lie_on(first, second)
@@ -495,6 +487,7 @@ proof fn step_is_in_line(run: Int, rise: Int, steps: Int) {
   claim (run * y - rise * x).abs() <= run.abs() + rise.abs()
   claim min(run, 0) <= x <= max(run, 0) and min(rise, 0) <= y <= max(rise, 0)
 
+  // Only what the division leaves over can put the step out of line.
   spec (spare_x, spare_y) = (run - steps * x, rise - steps * y)
   prove run * y - rise * x == spare_x * y - spare_y * x
   prove (spare_x * y).abs() <= steps * y.abs() <= rise.abs()
