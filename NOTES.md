@@ -1,23 +1,16 @@
 # Notes
 
 ## Open questions
-- **May outlines be matched as closely as cutouts?** An outline is tried only at each edge's ends and
-  middle, so a U-shaped panel can share a line with a C-shaped one, against rule 5. It takes a notch
-  that starts halfway along a side. Cutouts are also tried just beyond each corner, which tells them
-  apart. Outlines aren't, since a model without cutouts has to get the answers that it did.
-- **Is the sawn box right for a rectangle whose side is in pieces that move differently?** If half
-  of a side is lipped and half is hidden or beveled, the opening to saw has a step, and no box can
-  be sawn to give rule 10. `--cutouts` gives the box around the whole opening, as the ticket defines
-  it, and the shape is still `rectangle`. Such a side has to be marked out from `--edges`.
-- **How far is a cutout's sharp corner sawn?** Its edges run on until they meet, but at under 30
-  degrees that could be far away, so it's squared off, as extra wood is at an outline's tip.
-- **Should the 1 mm of wood be measured at a sawn corner too?** It's measured as the ticket says,
-  from the edges as drawn. A lipped corner is sawn farther than the trim: 4.2 mm for 3 mm, if it's
-  square. One that points at another edge can so be accepted, and yet be sawn through to it.
+- **May a hull allowance or a bevel's wood be given up to fit a sheet, as the margin is?** The ticket
+  lists the sheet's size unless the part itself is larger. But a 1210 mm part with 20 mm for the
+  hull would then be listed at 1220, and nothing would say that half of its allowance was gone. That
+  breaks rule 2, so only the margin is given up. Such a size stays as it was, margin and all, and
+  the line gets the oversize note. A smaller `--hull-allowance` may bring it within the sheet.
 
 ## Rules that must always hold
 1. Every panel in my model is counted once, and only once.
-2. No blank is too small for any part on its line, with that part's allowances.
+2. No blank is too small for any part on its line, with that part's allowances. Only the margin may
+   be given up, and only to stay within a sheet.
 3. I'm never told to cut two of one hand when I need a mirrored pair with one good face.
 4. A blank's length runs along the grain, even if turning the part would save wood.
 5. Panels share a line only if their material, thickness, shape and edges are the same.
@@ -31,11 +24,22 @@
 11. Panels never share a line if their cutouts differ, or make them opposite hands with one good
     face.
 12. A cutout is empty space: it hides nothing, and nothing butts against it.
+13. No blank is listed larger than its sheet without a note.
+14. A blank that already fits its sheet, or whose material has none, keeps its size.
+
+**A known fault, against rule 5,** which will have a ticket of its own: a U-shaped panel can share a
+line with a C-shaped one, if its notch starts halfway along a side. Outlines ought to be matched as
+closely as cutouts, which are also tried just beyond each corner, but they're tried only at each
+edge's ends and middle.
 
 ## Other rules
 - Mirror images with no hand, such as two plain rectangles, are identical. Those that would match
   only if one were turned end for end are kept apart.
 - Parts are measured to the nearest 0.1 mm, and blanks are then rounded up to whole millimeters.
+- A part is measured against its sheet as it is for its blank, so a line is oversize just where it
+  would be with no margin. No lipping is taken off a beveled edge or a sharp tip to make it fit.
+- A sheet may be wider than it's long, and its size holds for every thickness of its material. A
+  `sheet` of `null` is refused.
 - A part joins the first line whose first panel it matches to within 0.2 mm, unless it has one good
   face and is the opposite hand of any panel there. The blank suits the largest on the line. Mirror
   images that match to within 0.2 mm as they lie have no hand.
@@ -86,6 +90,13 @@
 - A cutout's distance from the good face is measured at the level of the outline's first corner.
 - The 1 mm of wood isn't asked for between two edges of one cutout. A hull allowance and the wood
   that a bevel adds don't count toward it.
+- The 1 mm of wood is measured from the edges as drawn. A lipped corner is sawn farther than the
+  trim, 4.2 mm for 3 mm if it's square, so one that points at another edge can be accepted, and yet
+  be sawn through to it.
+- A cutout's edges run on until they meet, but a corner that's sharper than 30 degrees is squared
+  off, as extra wood is at an outline's tip.
+- A rectangular cutout whose side is in pieces that move differently is still a `rectangle`, and its
+  sawn box goes around the whole opening. That opening has a step, so rule 10 doesn't cover it.
 - Cutouts are matched one with another, so two openings side by side never pass for two that are one
   above the other. Whether an edge is marked by `hidden` or by `hidden_edges` makes no difference.
 - A cutout that's so near a slanted joint that the bevel would cut into it can take that bevel off
@@ -94,6 +105,6 @@
   come within 0.05 mm of that.
 - Coordinates are within a kilometer of the origin, and a thickness or an allowance is at most a
   meter. Ids are unique, and can't contain `|`. An unknown field is refused.
-- If the bevel report or the warnings can't be written, the list still is.
+- If the bevel report, the warnings or the oversize notes can't be written, the list still is.
 - The first mistake in a model stops the run, and nothing is listed.
 - A name that a spreadsheet would run as a formula gets a `'` before it in the CSV.
