@@ -39,7 +39,7 @@ edge's ends and middle.
 - A part is measured against its sheet as it is for its blank, so a line is oversize just where it
   would be with no margin. No lipping is taken off a beveled edge or a sharp tip to make it fit.
 - A sheet may be wider than it's long, and its size holds for every thickness of its material. A
-  `sheet` of `null` is refused.
+  `sheet` of `null` is refused, and so is a size that's written with a point, such as `2440.0`.
 - A part joins the first line whose first panel it matches to within 0.2 mm, unless it has one good
   face and is the opposite hand of any panel there. The blank suits the largest on the line. Mirror
   images that match to within 0.2 mm as they lie have no hand.

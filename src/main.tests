@@ -1171,3 +1171,33 @@ test "the galley is listed as the README shows" with scenarios {
     ])
   })
 }
+
+// Gives the model's teak a sheet, which is written in JSON.
+fn with_sheet(source: Str, sheet: Str = "[2440, 1220]") -> Text {
+  source.replace(`"trim": 3`, `"trim": 3, "sheet": ` + sheet)
+}
+
+test "a sheet is two whole numbers from 1 to 100000, and nothing else" with scenarios {
+  with_tool(() => {
+    for sheet in ["[1, 100000]", "[100000, 1]"] {
+      expect run_command("-", input: with_sheet(model_of(""), sheet)) == listed([])
+    }
+
+    for (sheet, mistake) in [
+      ("[2440, 1219.5]", `sheet[1]": must be a whole number`),
+      ("[2440.0, 1220]", `sheet[0]": must be a whole number, without a point`),
+      (`["2440", 1220]`, `sheet[0]": must be a whole number`),
+      ("[0, 1220]", `sheet[0]": must be from 1 to 100000`),
+      ("[2440, -1220]", `sheet[1]": must be from 1 to 100000`),
+      ("[2440, 100001]", `sheet[1]": must be from 1 to 100000`),
+      ("[]", `sheet": has the wrong number of items`),
+      ("[2440]", `sheet": has the wrong number of items`),
+      ("[2440, 1220, 18]", `sheet[2]": has the wrong number of items`),
+      ("2440", `sheet": must be a list`),
+      ("null", `sheet": is null`),
+    ] {
+      expect run_command("-", input: with_sheet(model_of(shelf), sheet))
+        == refusal(`"materials.*.` + mistake)
+    }
+  })
+}

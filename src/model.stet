@@ -8,6 +8,10 @@ pub type Triple = [Coordinate; 3]
 pub type Thickness = F64 where 0.01 <= it <= 1000.0, "must be from 0.01 to 1000"
 pub type Allowance = F64 where 0.0 <= it <= 1000.0, "must be from 0 to 1000"
 pub type GoodFaces = Int where 1 <= it <= 2
+pub type SheetSize = Int where 1 <= it <= 100_000, "must be from 1 to 100000"
+
+// The length, which runs along the grain, and then the width.
+pub type Sheet = [SheetSize; 2]
 
 // The list separates ids with bars.
 pub type Id = Text where not it.is_blank() and not it.has('|'), "can't be blank or contain |"
@@ -17,6 +21,7 @@ pub data Model { materials: Map<Text, Material>, panels: List<Panel> }
 pub data Material {
   good_faces: GoodFaces,
   trim: Allowance,  // The thickness of the lipping on an edge that shows.
+  sheet: Sheet? = none,
 }
 
 pub data Panel {
@@ -39,6 +44,7 @@ pub data Cutout {
 }
 
 Model is Json
+Material is Json { null_is_none = false }
 
 pub type Problem =
   | repeated_id
