@@ -1,4 +1,5 @@
 // The rectangle that a part is cut from.
+import ./model { Sheet }
 import ./part { Point, Tenths }
 
 // In whole millimeters. The length runs along the grain, even where it's less than the width.
@@ -24,6 +25,14 @@ pub fn around(wood: [Point], margin: Tenths) -> Blank {
   Blank {
     length: (spread(wood.map(point => point.x)) + 2 * margin).ceil_div(10),
     width: (spread(wood.map(point => point.y)) + 2 * margin).ceil_div(10),
+  }
+}
+
+// Gives up margin to stay within a sheet. `bare` is the same blank with no margin.
+pub fn Blank.kept_within(self, sheet: Sheet, bare: Blank) -> Blank {
+  Blank {
+    length: if bare.length <= sheet[0] { min(@length, sheet[0]) } else { @length },
+    width: if bare.width <= sheet[1] { min(@width, sheet[1]) } else { @width },
   }
 }
 

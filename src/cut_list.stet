@@ -21,16 +21,21 @@ pub data Line {
 pub fn Line.quantity(self) -> Size { @members.size }
 
 pub fn make(items: [Item], margin: Tenths) -> List<Line> {
+  require margin >= 0
+
   // Every panel is counted exactly once, and nothing else is counted.
   claim every at in 0..items.size { result.sum(line => line.members.count_of(at)) == 1 }
   claim result.sum(line => line.quantity()) == items.size
 
   // Every panel on a line fits in its blank, and is interchangeable with its first panel.
   claim every line in result {
-    every at in line.members { at < items.size and line.blank.holds(items[at].wood, margin) }
+    every at in line.members { at < items.size and line.blank.holds(items[at].wood, 0) }
   }
 
   claim every line in result { is_uniform(items, line.members) }
+
+  // A blank has the whole margin too, unless it's only the margin that the sheet has no room for.
+  claim every line in result { is_sized_for(items, line.members, margin, line.blank) }
 
   // No two panels on a line are a mirrored pair with one good face.
   claim every line in result { has_one_hand(items, line.members) }
@@ -61,6 +66,42 @@ pub fn make(items: [Item], margin: Tenths) -> List<Line> {
       others[0] != members[0] and is_mirror_image(items[members[0]].part, items[others[0]].part)
     }),
   })
+}
+
+spec fn is_sized_for(items: [Item], members: [Size], margin: Int, listed: Blank) -> Bool {
+  members.size > 0
+    and members[0] < items.size
+    and is_right_size(items, members, margin, :along, listed.length)
+    and is_right_size(items, members, margin, :across, listed.width)
+}
+
+// With respect to the grain.
+type Way = along | across
+
+// It's the sheet's size where that has room for the wood but not for the margin. Otherwise it's the
+// least that has room for both, as if there were no sheet.
+spec fn is_right_size(items: [Item], members: [Size], margin: Int, way: Way, size: Int) -> Bool {
+  if items[members[0]].part.stock.sheet is some(sheet) {
+    limit = if way == :along { sheet[0] } else { sheet[1] }
+    if has_room(items, members, 0, way, limit)
+        and not has_room(items, members, margin, way, limit) {
+      return size == limit
+    }
+  }
+
+  has_room(items, members, margin, way, size)
+    and not has_room(items, members, margin, way, size - 1)
+}
+
+// Whether this many millimeters, one way, hold each member's wood with a margin on both sides.
+spec fn has_room(items: [Item], members: [Size], margin: Int, way: Way, size: Int) -> Bool {
+  every at in members {
+    at < items.size and every a in items[at].wood {
+      every b in items[at].wood {
+        (if way == :along { a.x - b.x } else { a.y - b.y }) + 2 * margin <= 10 * size
+      }
+    }
+  }
 }
 
 spec fn is_uniform(items: [Item], members: [Size]) -> Bool {
@@ -148,8 +189,19 @@ fn can_join(items: [Item], members: Members, joining: Part) -> Bool {
   })
 }
 
-// Identical parts may differ by a hair, so the blank is sized for the largest.
+// A sheet's own edges are true, so the margin can go. A hull allowance or a bevel's wood can't.
 fn blank_for(items: [Item], members: Members, margin: Tenths) -> Blank {
+  proved require margin >= 0
+  claim every at in members { result.holds(items[at].wood, 0) }
+  claim is_sized_for(items, members, margin, result)
+
+  wanted = largest_blank(items, members, margin)
+  sheet = items[members[0]].part.stock.sheet else return wanted
+  wanted.kept_within(sheet, bare: largest_blank(items, members, 0))
+}
+
+// Identical parts may differ by a hair, so the blank is sized for the largest.
+fn largest_blank(items: [Item], members: Members, margin: Tenths) -> Blank {
   claim every at in members { result.holds(items[at].wood, margin) }
 
   var largest = blank.around(items[members[0]].wood, margin)

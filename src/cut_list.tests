@@ -93,3 +93,32 @@ test "a corner a third of the way along a sloping edge doesn't split a line" {
   split.outline.insert(2, [566.67, 100.0, 0.0])
   expect lines_of([plain, split]).size == 1
 }
+
+// The blank for unlipped panels that share a line, from a sheet of 2440 by 1220.
+fn blank_on_sheet(panels: [Panel], margin: Tenths) -> Blank {
+  apart = List.filled_by(panels.size, at => moved(panels[at], vec3(0.0, 0.0, 100.0 * F64(at))))
+  teak = Material { good_faces: 1, trim: 0.0, sheet: [2440, 1220] }
+  cabinet = Model { materials: Map.of_pairs([("teak", teak)]), panels: apart }
+  lines = make(takeoff.of(cabinet, 20.0).items, margin)
+  expect lines.size == 1
+  lines[0].blank
+}
+
+test "a part is compared with its sheet to the nearest 0.1 mm, each way by itself" {
+  (length, listed_length) = each((2429.0, 2439), (2430.1, 2440), (2440.04, 2440), (2440.06, 2451))
+  (width, listed_width) = each((1209.0, 1219), (1210.1, 1220), (1220.04, 1220), (1220.06, 1231))
+  expect blank_on_sheet([rectangle("a", length, width)], 50)
+    == Blank { length: listed_length, width: listed_width }
+}
+
+test "any one panel that's larger than the sheet keeps its line's margin" {
+  var panels = List.filled(3, rectangle("a", 2440.0, 1220.0))
+  panels[each(0..3)] = rectangle("b", 2440.1, 1220.0)
+  expect blank_on_sheet(panels, 50) == Blank { length: 2451, width: 1220 }
+}
+
+test "none of a hull allowance is given up to fit a sheet" {
+  (width, listed) = each((1200.0, 1220), (1200.1, 1231), (1210.0, 1240), (1220.0, 1250))
+  on_hull = Panel { ..rectangle("a", 1900.0, width), hull_edges: [3] }
+  expect blank_on_sheet([on_hull], 50) == Blank { length: 1910, width: listed }
+}

@@ -1201,3 +1201,73 @@ test "a sheet is two whole numbers from 1 to 100000, and nothing else" with scen
     }
   })
 }
+
+// Runs the command on panels of teak, which comes in sheets, and of other materials.
+fn run_on_sheets(panels: [Panel], arguments: Str = "- --margin 5") -> CommandResult {
+  materials = Map<Text, Material>.of_pairs([
+    ("teak", Material { good_faces: 1, trim: 3.0, sheet: [2440, 1220] }),
+    ("okoume", Material { good_faces: 2, trim: 2.0, sheet: [3100, 1530] }),
+    ("ply", Material { good_faces: 2, trim: 0.0 }),
+  ])
+  apart = List.filled_by(panels.size, at => moved(panels[at], vec3(0.0, 0.0, 100.0 * F64(at))))
+  run_command(arguments, input: json.encode(Model { materials, panels: apart }))
+}
+
+fn unlipped(id: Str, length: F64, width: F64) -> Panel {
+  Panel { ..rectangle(id, length, width), hidden_edges: [1, 2, 3, 4] }
+}
+
+test "a blank gives up as much of its margin as its sheet has no room for" with scenarios {
+  with_tool(() => {
+    expect run_on_sheets([
+      unlipped("bulkhead", 1900.0, 1220.0),
+      unlipped("sole", 2440.0, 1220.0),
+      unlipped("berth side", 2436.0, 400.0),
+      unlipped("settee back", 2430.0, 500.0),
+      rectangle("shelf", 600.0, 300.0),
+      Panel { ..unlipped("liner", 1900.0, 1220.0), material: "ply" },
+    ])
+      == listed([
+        "P1,1,teak,18,1910,1220,1900,1220,rectangle,,,,,bulkhead",
+        "P2,1,teak,18,2440,1220,2440,1220,rectangle,,,,,sole",
+        "P3,1,teak,18,2440,410,2436,400,rectangle,,,,,berth side",
+        "P4,1,teak,18,2440,510,2430,500,rectangle,,,,,settee back",
+        "P5,1,teak,18,604,304,600,300,rectangle,bottom right top left,,,,shelf",
+        "P6,1,ply,18,1910,1230,1900,1220,rectangle,,,,,liner",
+      ])
+  })
+}
+
+test "a part has to fit its own material's sheet only without its lipping" with scenarios {
+  with_tool(() => {
+    expect run_on_sheets([
+      rectangle("table", 1500.0, 1226.0),
+      Panel { ..unlipped("berth top", 3100.0, 1225.0), material: "okoume" },
+      Panel { ..rectangle("partition", 2000.0, 1532.0), material: "okoume", hidden_edges: [1] },
+    ])
+      == listed([
+        "P1,1,teak,18,1504,1220,1500,1226,rectangle,bottom right top left,,,,table",
+        "P2,1,okoume,18,3100,1235,3100,1225,rectangle,,,,,berth top",
+        "P3,1,okoume,18,2006,1530,2000,1532,rectangle,right top left,,,,partition",
+      ])
+  })
+}
+
+// The lining leans at 45 degrees, so the shelf needs 18 mm more width than it's drawn.
+fn beveled_shelf(width: Int) -> Text {
+  outline = "[0,0,0], [500,0,0], [500,{width},0], [0,{width},0]"
+  lining = "[0,200,200], [500,200,200], [500,-200,-200], [0,-200,-200]"
+  teak("shelf", 18, "[0,0,1]", "[1,0,0]", outline)
+    + ", "
+    + teak("lining", 12, "[0,1,-1]", "[1,0,0]", lining)
+}
+
+test "none of a bevel's wood is given up to fit a sheet" with scenarios {
+  with_tool(() => {
+    for (width, blank) in [(1205, "504,1220"), (1206, "504,1231")] {
+      result = run_command("- --margin 5", input: with_sheet(model_of(beveled_shelf(width))))
+      expect result.stdout.lines()[1]
+        == "P1,1,teak,18,{blank},500,{width},rectangle,right top left,,bottom,,shelf"
+    }
+  })
+}

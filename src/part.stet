@@ -19,7 +19,12 @@ pub data Edge { start: Point, end: Point, finish: Finish, bevels: List<Slope> }
 pub data Slope { start: Point, end: Point, front: Tenths, back: Tenths }
 
 // What a part is cut from.
-pub data Stock { material: Text, thickness: Hundredths, good_faces: model.GoodFaces }
+pub data Stock {
+  material: Text,
+  thickness: Hundredths,
+  good_faces: model.GoodFaces,
+  sheet: model.Sheet?,
+}
 
 // As in a slab, the good face is up, x runs along the grain and each edge has the wood on its left.
 pub data Part {
@@ -51,7 +56,12 @@ pub fn measure(slab: Slab, material: model.Material, treatments: [Treatment]) ->
   thickness =
     Hundredths.from_float(slab.thickness(), :half_up) else panic("a thickness is in range")
   Part {
-    stock: Stock { material: slab.panel.material, thickness, good_faces: material.good_faces },
+    stock: Stock {
+      material: slab.panel.material,
+      thickness,
+      good_faces: material.good_faces,
+      sheet: material.sheet,
+    },
     length: tenths(slab.size().x),
     width: tenths(slab.size().y),
     edges: edges_around(slab.outline, slab, treatments),
@@ -86,6 +96,7 @@ fn edge_of(side: Segment, treatment: Treatment) -> Edge {
 pub spec fn Stock.is_for(self, panel: model.Panel, material: model.Material) -> Bool {
   @material == panel.material
     and @good_faces == material.good_faces
+    and @sheet == material.sheet
     and Hundredths.from_float(panel.thickness, :half_up) == @thickness
 }
 
