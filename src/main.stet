@@ -23,7 +23,7 @@ Options is cli.Cli {
 
 fn read_input(file: cli.FileOrDash) -> List<u8> { io.reader_or_stdin(file.path()).read_all() }
 
-data Output { csv: Text, bevels: List<Text>, warnings: List<Text> }
+data Output { csv: Text, bevels: List<Text>, warnings: List<Text>, oversize: List<Text> }
 
 fn convert(source: [u8], options: Options) -> Output {
   cabinet = model.read(source)
@@ -37,13 +37,19 @@ fn convert(source: [u8], options: Options) -> Output {
     report.list(found.items, lines)
   }
 
-  Output { csv, bevels: report.bevel_notes(found, lines), warnings: report.warnings(found, lines) }
+  Output {
+    csv,
+    bevels: report.bevel_notes(found, lines),
+    warnings: report.warnings(found, lines),
+    oversize: report.oversize_notes(found.items, lines),
+  }
 }
 
 // These don't go through the log, which ignores a write that fails.
 fn write_notes(output: Output) -> Bool {
   lines = output.bevels.map(note => "cutlist: bevel: {system.unquoted_line(note)}\n")
     + output.warnings.map(note => "cutlist: check: {system.unquoted_line(note)}\n")
+    + output.oversize.map(note => "cutlist: oversize: {system.unquoted_line(note)}\n")
   lines.is_empty() or Stderr.write(lines.join("")) is :done
 }
 

@@ -1268,6 +1268,79 @@ test "none of a bevel's wood is given up to fit a sheet" with scenarios {
       result = run_command("- --margin 5", input: with_sheet(model_of(beveled_shelf(width))))
       expect result.stdout.lines()[1]
         == "P1,1,teak,18,{blank},500,{width},rectangle,right top left,,bottom,,shelf"
+      expect result.stderr.ends_with(oversize("P1 is 504 x 1231")) == (width == 1206)
     }
+  })
+}
+
+fn oversize(line: Str) -> Text {
+  "cutlist: oversize: {line}, but a sheet of \"teak\" is 2440 x 1220\n"
+}
+
+test "a part that's longer than its sheet keeps its margin that way, with a note" with scenarios {
+  with_tool(() => {
+    list = listed([
+      "P1,1,teak,18,604,304,600,300,rectangle,bottom right top left,,,,shelf",
+      "P2,1,teak,18,2510,1220,2500,1220,rectangle,,,,,bulkhead",
+    ])
+    expect run_on_sheets([rectangle("shelf", 600.0, 300.0), unlipped("bulkhead", 2500.0, 1220.0)])
+      == CommandResult { ..list, stderr: oversize("P2 is 2510 x 1220") }
+  })
+}
+
+test "a line gets one note if any of its panels is too large" with scenarios {
+  with_tool(() => {
+    leaves = [rectangle("port leaf", 1500.0, 1226.0), rectangle("starboard leaf", 1500.0, 1226.1)]
+    list = listed([
+      "P1,2,teak,18,1504,1231,1500,1226,rectangle,bottom right top left,,,,port leaf | starboard leaf",
+    ])
+    expect run_on_sheets(leaves) == CommandResult { ..list, stderr: oversize("P1 is 1504 x 1231") }
+  })
+}
+
+test "a blank isn't turned to fit its sheet" with scenarios {
+  with_tool(() => {
+    door = rectangle("door", 1500.0, 1000.0)
+    list = listed([
+      "P1,1,teak,18,1494,994,1500,1000,rectangle,bottom right top left,,,,door",
+      "P2,1,teak,18,994,1494,1000,1500,rectangle,bottom right top left,,,,wide front",
+    ])
+    expect run_on_sheets([door, Panel { ..door, id: "wide front", grain: [0.0, 1.0, 0.0] }], "-")
+      == CommandResult { ..list, stderr: oversize("P2 is 994 x 1494") }
+  })
+}
+
+test "a blank that's too large both ways gets one note, with any table" with scenarios {
+  with_tool(() => {
+    worktop = pierced(rectangle("worktop", 2600.0, 1300.0), box((200.0, 600.0), (100.0, 400.0)))
+    stderr = oversize("P1 is 2594 x 1294")
+    table = cutout_rows(["P1,worktop,1,rectangle,200,100,400,300,197,97,406,306"])
+    expect run_on_sheets([worktop], "- --cutouts") == CommandResult { ..table, stderr }
+    expect run_on_sheets([worktop], "- --edges")
+      == CommandResult { ..run_on([worktop], "- --edges"), stderr }
+  })
+}
+
+test "oversize notes come in the list's order, after the bevels and warnings" with scenarios {
+  with_tool(() => {
+    // A hull edge gets a warning in place of its bevel.
+    on_hull = beveled_shelf(300).replace(`"id": "shelf"`, `"hull_edges": [1], "id": "shelf"`)
+    for (panels, width, kind) in [(beveled_shelf(300), 315, "bevel"), (on_hull, 317, "check")] {
+      without = run_command("-", input: model_of(panels))
+      expect without.stderr.starts_with("cutlist: {kind}: P1")
+      notes = ["P1 is 494 x {width}", "P2 is 494 x 560"].map(
+        line => "cutlist: oversize: {line}, but a sheet of \"teak\" is 500 x 300\n"
+      )
+      expect run_command("-", input: with_sheet(model_of(panels), "[500, 300]"))
+        == CommandResult { ..without, stderr: without.stderr + notes.join("") }
+    }
+  })
+}
+
+test "a material's name can't break its note over two lines" with scenarios {
+  with_tool(() => {
+    input = with_sheet(model_of(shelf), "[500, 300]").replace("teak", `a \"b\"\nc`)
+    expect run_command("-", input: input).stderr
+      == `cutlist: oversize: P1 is 594 x 294, but a sheet of "a \"b\"\nc" is 500 x 300` + "\n"
   })
 }

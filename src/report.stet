@@ -1,8 +1,10 @@
-// Writes the cut list as CSV, and the report of its bevels and of slanted joints that have none.
+// Writes the cut list as CSV, and the notes on bevels, slanted joints and oversize blanks.
 import csv
 import json
 import ./bevels { Bevel }
+import ./blank { Blank }
 import ./cut_list { Item, Line }
+import ./model { Sheet }
 import ./outline { Bounds }
 import ./part { Edge, Part, Point, Tenths }
 import ./slab { touch }
@@ -180,6 +182,41 @@ pub fn warnings(found: Takeoff, lines: [Line]) -> List<Text> {
   }
 
   notes
+}
+
+// A sentence for each line whose blank, as it's listed, is larger than its sheet.
+pub fn oversize_notes(items: [Item], lines: [Line]) -> List<Text> {
+  claim every at, line in lines {
+    stock = items[line.members[0]].part.stock
+    if stock.sheet is some(sheet) and is_larger(line.blank, sheet) {
+      result.has(describe_oversize(at, line.blank, stock.material, sheet))
+    }
+  }
+
+  // There's just one for each, and none for any other line.
+  claim result.size == lines.count(line => {
+    items[line.members[0]].part.stock.sheet is some(sheet) and is_larger(line.blank, sheet)
+  })
+
+  var notes = List<Text>()
+  for at, line in lines {
+    stock = items[line.members[0]].part.stock
+    sheet = stock.sheet else continue
+    if line.blank.length > sheet[0] or line.blank.width > sheet[1] {
+      notes.push(describe_oversize(at, line.blank, stock.material, sheet))
+    }
+  }
+
+  notes
+}
+
+spec fn is_larger(listed: Blank, sheet: Sheet) -> Bool {
+  not (listed.length <= sheet[0] and listed.width <= sheet[1])
+}
+
+fn describe_oversize(line: Size, listed: Blank, material: Str, sheet: Sheet) -> Text {
+  "{label(line)} is {listed.length} x {listed.width}, "
+    + "but a sheet of {json.quote(material)} is {sheet[0]} x {sheet[1]}"
 }
 
 fn rounded(number: F64) -> Text { millimeters(part.tenths(number)) }

@@ -46,4 +46,17 @@ END
   "$PROGRAM" groove.json > list.csv 2> /dev/full || code=$?
   test "$code" = 3
   cmp list.csv whole.csv
+
+  # Nor is one with an oversize blank whose note is lost.
+  cat > long.json <<'END'
+{"materials": {"teak": {"good_faces": 1, "trim": 0, "sheet": [2440, 1220]}}, "panels": [
+  {"id": "sole", "material": "teak", "thickness": 18, "facing": [0, 0, 1], "grain": [1, 0, 0],
+   "outline": [[0, 0, 0], [2500, 0, 0], [2500, 600, 0], [0, 600, 0]]}]}
+END
+  "$PROGRAM" long.json > whole.csv 2> notes
+  test "$(cat notes)" = 'cutlist: oversize: P1 is 2500 x 600, but a sheet of "teak" is 2440 x 1220'
+  code=0
+  "$PROGRAM" long.json > list.csv 2> /dev/full || code=$?
+  test "$code" = 3
+  cmp list.csv whole.csv
 fi
