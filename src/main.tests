@@ -1344,3 +1344,46 @@ test "a material's name can't break its note over two lines" with scenarios {
       == `cutlist: oversize: P1 is 594 x 294, but a sheet of "a \"b\"\nc" is 500 x 300` + "\n"
   })
 }
+
+fn cells_of(result: CommandResult) -> List<List<Text>> { csv.rows(result.stdout, ',') }
+
+// This works out what to expect from the lists that the same model gets with no sheet.
+test "a sheet takes only margin, and every blank that's still larger has a note" (seed: u32)
+    with scenarios {
+  var rng = random.new(seed)
+  designs = List.filled_by(3, _ => Panel { ..any_design(edit rng), material: "teak" })
+  panels = List.filled_by(5, at => {
+    design = Panel { ..designs[rng.below(3)], id: "{at}", hull_edges: [1 + at % 2] }
+    moved(design, vec3(0.0, 0.0, 100.0 * F64(at)))
+  })
+
+  arguments = "- --margin {F64(rng.below(100)) / 10.0}"
+  with_tool(() => {
+    (bare, before) = (cells_of(run_on(panels)), cells_of(run_on(panels, arguments)))
+
+    // Each of the sheet's sizes is close to one of the blanks'.
+    sheet =
+      [4, 5].map(column => whole(bare[1 + rng.below(bare.size - 1)][column]) + rng.below(9) - 2)
+    var rows = copy before, stderr = ""
+    for at in 1..rows.size {
+      var is_oversize = false
+      for way, limit in sheet {
+        if whole(bare[at][4 + way]) > limit {
+          is_oversize = true
+        } else if whole(before[at][4 + way]) > limit {
+          rows[at][4 + way] = "{limit}"
+        }
+      }
+
+      if is_oversize {
+        stderr.add("cutlist: oversize: P{at} is {rows[at][4]} x {rows[at][5]}, ")
+        stderr.add("but a sheet of \"teak\" is {sheet[0]} x {sheet[1]}\n")
+      }
+    }
+
+    material = Material { good_faces: 1, trim: 3.0, sheet: [sheet[0], sheet[1]] }
+    cabinet = Model { materials: Map.of_pairs([("teak", material)]), panels }
+    result = run_command(arguments, input: json.encode(cabinet))
+    expect (result.exit_code, cells_of(result), result.stderr) == (0, rows, stderr)
+  })
+}

@@ -96,3 +96,22 @@ assert len(rows) == 2 + (2 + 4) * LENGTHS, len(rows)
 
 # Each shelf is beveled against the front, and the front against the top and the bottom.
 assert run.stderr.count("at 14 degrees from square") == run.stderr.count("\n") == 4 * LOCKERS
+
+# The same fleet again, with a margin, from sheets that the longer lockers' parts don't fit.
+SHEET = [800, 625]
+for material in materials.values():
+    material["sheet"] = SHEET
+with open("fleet.json", "w") as file:
+    json.dump({"materials": materials, "panels": panels}, file)
+
+command = [os.environ["PROGRAM"], "fleet.json", "--margin", "5"]
+limited = subprocess.run(command, capture_output=True, text=True, check=True)
+notes = ""
+for bare, row in zip(rows, csv.DictReader(io.StringIO(limited.stdout)), strict=True):
+    needed = [int(bare["blank_length"]), int(bare["blank_width"])]
+    length, width = [size + 10 if size > most else min(size + 10, most) for size, most in zip(needed, SHEET)]
+    assert row == {**bare, "blank_length": str(length), "blank_width": str(width)}, (bare, row)
+    if length > SHEET[0] or width > SHEET[1]:
+        notes += f'cutlist: oversize: {row["label"]} is {length} x {width}, '
+        notes += f'but a sheet of "{row["material"]}" is {SHEET[0]} x {SHEET[1]}\n'
+assert notes and limited.stderr == run.stderr + notes
