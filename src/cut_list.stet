@@ -89,6 +89,10 @@ spec fn is_right_size(items: [Item], members: [Size], margin: Int, way: Way, siz
     }
   }
 
+  is_least(items, members, margin, way, size)
+}
+
+spec fn is_least(items: [Item], members: [Size], margin: Int, way: Way, size: Int) -> Bool {
   has_room(items, members, margin, way, size)
     and not has_room(items, members, margin, way, size - 1)
 }
@@ -202,7 +206,8 @@ fn blank_for(items: [Item], members: Members, margin: Tenths) -> Blank {
 
 // Identical parts may differ by a hair, so the blank is sized for the largest.
 fn largest_blank(items: [Item], members: Members, margin: Tenths) -> Blank {
-  claim every at in members { result.holds(items[at].wood, margin) }
+  claim is_least(items, members, margin, :along, result.length)
+  claim is_least(items, members, margin, :across, result.width)
 
   var largest = blank.around(items[members[0]].wood, margin)
   for at in members[1..] {
