@@ -12,7 +12,7 @@ import ./takeoff
 data Options {
   model: cli.FileOrDash,             // the model in JSON, or - for standard input
   hull_allowance: Allowance = 20.0,  // extra wood on each edge that meets the hull
-  margin: Allowance = 0.0,           // extra wood on all four sides of every blank
+  margin: Allowance = 0.0,           // extra wood on all four sides of a blank, within its sheet
   edges: Bool,                       // list every panel's edges, in place of the blanks
   cutouts: Bool,                     // list every cutout and what to saw, in place of the blanks
 } where not (edges and cutouts), "give --edges or --cutouts, but not both"

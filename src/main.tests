@@ -15,6 +15,7 @@ const shelf = """
    "outline": [[0, 0, 0], [600, 0, 0], [600, 300, 0], [0, 300, 0]]}
   """
 
+const bulkheads: [u8] = embed "../examples/bulkheads.json"
 const locker: [u8] = embed "../examples/locker.json"
 const galley: [u8] = embed "../examples/galley.json"
 const step: [u8] = embed "../examples/step.json"
@@ -635,7 +636,7 @@ test "odd names and empty models make valid CSV" with scenarios {
 
 // A damaged model may still be a valid one, but it must never cause a panic.
 test "a damaged model is listed or refused" (position: u16, new_byte: u8?) {
-  var source = copy each(locker, galley)
+  var source = copy each(locker, galley, bulkheads)
   at = Int(position) % source.size
   if new_byte is some(byte) { source[at] = byte } else { _ = source.remove(at) }
   cabinet = model.read(source) catch _ { return }
@@ -643,6 +644,7 @@ test "a damaged model is listed or refused" (position: u16, new_byte: u8?) {
   lines = cut_list.make(found.items, 0)
   _ = report.bevel_notes(found, lines)
   _ = report.warnings(found, lines)
+  _ = report.oversize_notes(found.items, lines)
   _ = report.cutout_table(found, lines)
   expect report.list(found.items, lines).starts_with("label,")
 }
@@ -1385,5 +1387,17 @@ test "a sheet takes only margin, and every blank that's still larger has a note"
     cabinet = Model { materials: Map.of_pairs([("teak", material)]), panels }
     result = run_command(arguments, input: json.encode(cabinet))
     expect (result.exit_code, cells_of(result), result.stderr) == (0, rows, stderr)
+  })
+}
+
+test "the bulkheads are listed as the README shows" with scenarios {
+  with_tool(() => {
+    write_file("bulkheads.json", bulkheads)
+    list = listed([
+      "P1,1,teak,18,1910,1220,1900,1220,rectangle,,,,,aft bulkhead",
+      "P2,1,teak,18,2510,1220,2500,1220,rectangle,,,,,main bulkhead",
+    ])
+    expect run_command("bulkheads.json --margin 5")
+      == CommandResult { ..list, stderr: oversize("P2 is 2510 x 1220") }
   })
 }
