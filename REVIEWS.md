@@ -80,3 +80,87 @@ README.md or NOTES.md names each of these gaps. I saw each one, and each could s
   to lipping that runs on to meet the next edge, which my measure rounded off.
 - Size: 10,000 different panels take 0.6 s, and two stacked grilles of 1,000 round holes 4.5 s. It
   takes 12 s for 3,000 panels of one size whose cutouts all differ, which no boat is likely to have.
+
+## 2027-01-09, a second review, at 83b3a5e
+
+The first review looked mostly at blanks, sheets and input. This one looked at which edges show and
+at joints, in whole cabinets. It found two more bugs, and neither gives a warning. Corners are
+(x, y, z), and the material has one good face and a trim of 3. Unless it says otherwise, a panel is
+18 mm thick with `"grain": [1, 0, 0]`, and a shelf has `"facing": [0, 0, 1]`.
+
+### Bugs
+
+**1. The edges next to a bevel can get the wrong finish, so a blank is 6 mm too short, or an edge
+that shows gets no trim.**
+
+- Input: a shelf between two ends, in a locker with a thin back that leans.
+  - `shelf`: (0,0,0) (600,0,0) (600,300,0) (0,300,0)
+  - `back`, 6 mm thick, facing [0,-2,1]: (-18,200,-200) (618,200,-200) (618,400,200) (-18,400,200)
+  - `aft`, facing [1,0,0], grain [0,0,1]: (0,0,-200) (0,200,-200) (0,400,200) (0,0,200)
+  - `fwd`: the same as `aft`, but at x = 600 and facing [-1,0,0]
+- Right answer: a blank of 600 x 297, with just its front shown. Once the shelf is beveled as the
+  program says, both of its ends are wholly against `aft` and `fwd`. That's what it lists if the
+  back is 9 mm thick, or if the same shelf is drawn by its underside.
+- The program finds the bevel, but lists both ends as shown, and takes their trim off the blank:
+
+      P1,1,teak,18,594,297,600,300,rectangle,bottom right left,,top,,shelf
+
+  The joiner then lips two ends that nobody can see, or has a shelf that's 6 mm short.
+- Sharp miters do it too. A corner cupboard has three upright sides, 700 high with the grain upright,
+  whose good faces look out from the triangle (0,0) (400,0) (0,400). A top and a base of just that
+  triangle cover them. Each side's blank should be 700 long, with no edge shown. It's listed at 694,
+  lipped at both ends. If the top and the base overhang well, it's 700.
+- It also goes the other way, against rule 6. Take the same shelf, with a 12 mm back facing
+  [0,-1,-1] at (-18,500,-200) (618,500,-200) (618,100,200) (-18,100,200), and with ends that are
+  rectangles, from y = 0 to 300 and z = -400 to 0. The bevel runs out to y = 318, so a triangle of
+  18 by 18 is bare at each end of the shelf. An edge that shows in part gets its trim, as these do if
+  the shelf is drawn by its underside. The program lists both as hidden.
+
+**2. Identical shelves are put on separate lines, and called a mirrored pair, if the lining behind
+them has seams.** No part is cut wrong, but the quantities and `mirror_of` are.
+
+- Input: the shelves `a`, `b` and `c` are at z = 0, from y = 0 to 300, and from x = 0 to 600, 700 to
+  1300 and 1400 to 2000. A 12 mm lining, facing [0,-1,1], runs from (y, z) = (200,-100) to (400,100).
+  It's three boards in one plane, from x = 0 to 400, 400 to 1600 and 1600 to 2000.
+- Right answer: one line of 3, as it is if the lining is one board. Each shelf has the same 45 degree
+  bevel from one end to the other, and any of them fits in any place. NOTES.md asks that bevels start
+  and end in the same places, and as they're cut they do. It also says that mirror images with no
+  hand are identical.
+- The program lists three lines of 1, with `a` and `c` each the `mirror_of` the other.
+
+### For the owner to decide
+README.md or NOTES.md allows each of these, and the first review didn't list them. I saw each one.
+
+- **A notch around a sloping frame gets neither a bevel nor a warning,** in spite of rule 7. A shelf
+  is notched around an upright 40 mm frame, whose edge slopes at 45 degrees. The back of the notch is
+  listed as hidden and square, and sawn so, it fouls the frame by 18 mm. Only an edge that runs along
+  the other panel's face is looked at.
+- **Two separate lockers that touch at a front corner are mitered together.** If they stand at 12
+  degrees to each other, as they might along a hull, each touching side gets an 84 degree miter. Its
+  blank is 569 wide and not 394, and its front edge gets no trim. Two doors that meet in an inside
+  corner are mitered too. The bevels are reported, but no mark in the model says "not joined".
+- **A thin front that's drawn too far into a thick top moves the bevel to the top.** With a 25 mm top
+  and a 12 mm front at 45 degrees that ends 4 mm below the top's front corner, only the top is
+  beveled. There's no warning.
+- **A shelf is beveled against both layers of a lining.** Against a 4 mm facing on a 12 mm backing,
+  at 45 degrees, it's also said to butt against the backing, which the finished shelf never touches.
+  Its blank is 303 wide, and not 297.
+- **An edge that's seen through a narrow gap can be called hidden.** A 40 mm top's edge behind a 4 mm
+  gap between two boards is lipped or not, as the gap moves by 1 mm.
+
+### What else I tried, and found sound
+- 2,000 generated six-sided boxes with leaning walls, against the exact solids. A quarter were
+  mitered, and the rest were butted and drawn in four ways. Every bevel was on the right panel, with
+  the right angle and longer face, and there was no false warning. In the mitered boxes, no blank was
+  too small and no joint showed. In the butted ones, about 1 in 20 of the edges that should be
+  enclosed was listed as shown. I put that down to bug 1, but didn't trace each, or the edges that my
+  own drawing left sticking out past a wall.
+- 12,000 heaps of overlapping panels, with doors, hull edges and cutouts. None failed, and reversing
+  the panels' order changed no blank or note. Miters came in pairs, except against a hull edge.
+- A locker turned 1,200 ways, with its corners rounded off to 0.001, 0.01 or 0.1 mm, kept its lines
+  and edges. Whole millimeters are too coarse for a turned model: lines split, and some are refused.
+- 336 corners built of staves. All were just mitered, but for 25 mm staves on a 30 mm radius, where
+  one model got two butts as well. Cleats under a beveled shelf, and a sloping lid, were right.
+- A full or closed output, a folder as the model, and long or non-English ids in the notes.
+- Size: a 2400 x 1200 grating of 90 halved strips takes 2 s, and one of 4000 x 2000 takes 11 s. A
+  locker of four panels, each with 945 holes of 48 sides, takes 10 s.
