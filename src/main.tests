@@ -1401,3 +1401,68 @@ test "the bulkheads are listed as the README shows" with scenarios {
       == CommandResult { ..list, stderr: oversize("P2 is 2510 x 1220") }
   })
 }
+
+// A shelf between two ends that have these corners, as (y, z), and in front of a back.
+fn locker_with(back: Str, end: [(Int, Int)]) -> List<Text> {
+  ends = [("aft", 0, 1), ("fwd", 600, -1)].map(((id, x, facing)) => {
+    teak(id, 18, "[{facing},0,0]", "[0,0,1]", end.map(((y, z)) => "[{x},{y},{z}]").join(", "))
+  })
+
+  [shelf, back, ends[0], ends[1]]
+}
+
+test "a shelf's ends are hidden where its bevel takes off what would stick out" with scenarios {
+  outline = "[-18,200,-200], [618,200,-200], [618,400,200], [-18,400,200]"
+  back = teak("back", 6, "[0,-2,1]", "[1,0,0]", outline)
+  expect_joint(
+    locker_with(back, [(0, -200), (200, -200), (400, 200), (0, 200)]),
+    [
+      "P1,1,teak,18,600,297,600,300,rectangle,bottom,,top,,shelf",
+      "P2,1,teak,6,630,442,636,447.2,rectangle,bottom right top left,,,,back",
+      "P3,1,teak,18,394,396,400,400,shaped,right top left,,,P4,aft",
+      "P4,1,teak,18,394,396,400,400,shaped,bottom right left,,,P3,fwd",
+    ],
+    [
+      `P1 "shelf" edge 3 butts against "back" at 26.6 degrees from square, `
+        + "with the good face 9 mm longer",
+    ],
+  )
+}
+
+test "a shelf's ends show where its bevel runs past the panels that cover them" with scenarios {
+  outline = "[-18,500,-200], [618,500,-200], [618,100,200], [-18,100,200]"
+  back = teak("back", 12, "[0,-1,-1]", "[1,0,0]", outline)
+  expect_joint(
+    locker_with(back, [(0, -400), (300, -400), (300, 0), (0, 0)]),
+    [
+      "P1,1,teak,18,594,315,600,300,rectangle,bottom right left,,top,,shelf",
+      "P2,1,teak,12,630,560,636,565.7,rectangle,bottom right top left,,,,back",
+      "P3,2,teak,18,394,294,400,300,rectangle,bottom right top left,,,,aft | fwd",
+    ],
+    [
+      `P1 "shelf" edge 3 butts against "back" at 45 degrees from square, `
+        + "with the back face 18 mm longer",
+    ],
+  )
+}
+
+test "a corner cupboard's mitered sides are hidden by a flush top and base" with scenarios {
+  panels = [
+    teak("a", 18, "[0,-1,0]", "[0,0,1]", "[0,0,0], [400,0,0], [400,0,700], [0,0,700]"),
+    teak("b", 18, "[1,1,0]", "[0,0,1]", "[400,0,0], [0,400,0], [0,400,700], [400,0,700]"),
+    teak("c", 18, "[-1,0,0]", "[0,0,1]", "[0,400,0], [0,0,0], [0,0,700], [0,400,700]"),
+    teak("top", 18, "[0,0,1]", "[1,0,0]", "[0,0,718], [400,0,718], [0,400,718]"),
+    teak("base", 18, "[0,0,-1]", "[1,0,0]", "[0,0,-18], [400,0,-18], [0,400,-18]"),
+  ]
+  with_tool(() => {
+    result = run_command("-", input: model_of(panels.join(", ")))
+    expect CommandResult { ..result, stderr: "" } == listed([
+      "P1,1,teak,18,700,400,700,400,rectangle,,,bottom top,P3,a",
+      "P2,1,teak,18,700,566,700,565.7,rectangle,,,bottom top,,b",
+      "P3,1,teak,18,700,400,700,400,rectangle,,,bottom top,P1,c",
+      "P4,1,teak,18,390,390,400,400,shaped,bottom top left,,,P5,top",
+      "P5,1,teak,18,390,390,400,400,shaped,bottom top left,,,P4,base",
+    ])
+    expect (result.stderr.lines().size, result.stderr.count("67.5 degrees")) == (6, 4)
+  })
+}
