@@ -1,6 +1,8 @@
+import math { tau }
 import random
-import vectors { vec3 }
-import ./fixtures { Placement, block, box, level, moved, pierced, rectangle, turned }
+import vectors { vec2, vec3 }
+import ./fixtures { Placement, block, box, level, moved, pierced, rectangle, triple, turned }
+import ./outline { Flat }
 
 // The finishes of the first panel's edges, by their numbers in the model.
 fn finishes(panels: [Panel]) -> List<Finish> {
@@ -257,4 +259,105 @@ test "a door's cutout shows unless it's marked, and a door hides no cutout's edg
     Panel { ..level("plug", corners), opens: is_plug_door },
   ]
   expect finishes(panels) == List.filled(4, Finish.shown) + List.filled(4, finish)
+}
+
+// One side of a level, convex shape, and the plane that it's finished to. That crosses the side at
+// the depth `crossing`, and leans out by `slope` for each millimeter of depth.
+data Wall { side: Segment, slope: F64, crossing: F64 }
+
+fn any_walls(edit rng: random.Rng) -> List<Wall> {
+  count = 3 + rng.below(4)
+  tips = List.filled_by(count, at => {
+    angle = tau * (F64(at) + 0.3 * rng.float()) / F64(count)
+    vec2(angle.cos(), angle.sin()) * 900.0
+  })
+
+  outline.sides_through(tips).map(side => Wall {
+    side,
+    slope: F64(rng.below(3) - 1) * (0.2 + rng.float()),
+    crossing: 9.0 * F64(rng.below(3)),
+  })
+}
+
+fn Wall.point(self, distance: F64, depth: F64) -> Spatial {
+  out = @side.outward() * @slope * (depth - @crossing)
+  Spatial.of(@side.start + @side.direction() * distance + out, -depth)
+}
+
+fn Wall.normal(self) -> Spatial { Spatial.of(@side.outward(), @slope) }
+
+// How far along this wall it meets another, at a depth.
+fn Wall.meets(self, other: Wall, depth: F64) -> F64 {
+  (other.point(0.0, 0.0) - @point(0.0, depth)).dot(other.normal())
+    / @side.direction().dot(other.side.outward())
+}
+
+// A board that's too thin to hide anything that's drawn poking into it. `ends` gives the distances
+// that it runs between at a depth.
+fn Wall.board(self, id: Str, is_inside: Bool, ends: fn(F64) -> (F64, F64)) -> Panel {
+  (top, foot) = (ends(-30.0), ends(48.0))
+  corners = [(top.0, -30.0), (top.1, -30.0), (foot.1, 48.0), (foot.0, 48.0)]
+  Panel {
+    ..shelf,
+    id,
+    thickness: 2.0,
+    outline: corners.map(((distance, depth)) => triple(@point(distance, depth))),
+    facing: triple(if is_inside { @normal() } else { -@normal() }),
+    grain: triple(Spatial.of(@side.direction(), 0.0)),
+  }
+}
+
+// The shape is a shelf inside its walls, or an opening around them. The walls meet exactly, so they
+// cover all of the finished edges and no more, until one of them is cut short.
+test "an edge is hidden just if it's covered once its panel's bevels are cut" (
+  seed: u32,
+  placement: Placement,
+) {
+  var rng = random.new(seed)
+  is_opening = each(false, true)
+  for _ in 0..10 {
+    walls = any_walls(edit rng)
+    count = walls.size
+
+    // A side may have an extra corner near either end.
+    var corners = List<Flat>(), owners = List<Size>()
+    for at, wall in walls {
+      distances = [0.0, 2.0 + 20.0 * rng.float(), wall.side.length() - 2.0 - 20.0 * rng.float()]
+      for distance in distances.filter(each => each == 0.0 or rng.below(3) == 0) {
+        corners.push(wall.side.start + wall.side.direction() * distance)
+        owners.push(at)
+      }
+    }
+
+    shape = corners.map(corner => (corner.x, corner.y))
+    top = level("top", box((-2000.0, 2000.0), (-2000.0, 2000.0)))
+    panel = if is_opening { pierced(top, shape) } else { level("shelf", shape) }
+    boards = List.filled_by(count, at => {
+      (before, wall, after) = (walls[(at + count - 1) % count], walls[at], walls[(at + 1) % count])
+      wall.board("{at}", is_opening, depth => (wall.meets(before, depth), wall.meets(after, depth)))
+    })
+
+    found = finishes_by_wall([panel] + boards, placement, owners)
+    expect found.all(((_, finish)) => finish == :hidden)
+
+    // The first wall now ends square, and leaves more bare than the next one's thickness makes up.
+    // If it can, it still covers the edge as that's drawn.
+    (first, drawn) = (walls[0], walls[0].side.length())
+    tip = max(first.meets(walls[1], 0.0), first.meets(walls[1], 18.0))
+    end = if tip > drawn + 10.0 { drawn } else { min(tip, drawn) - 10.0 }
+    short = first.board("0", is_opening, depth => (first.meets(walls[count - 1], depth), end))
+    expect finishes_by_wall([panel, short] + boards[1..], placement, owners).has((0, :shown))
+  }
+}
+
+// The finishes of the first panel's last edges, each with the wall that it's along.
+fn finishes_by_wall(panels: [Panel], placement: Placement, owners: [Size]) -> List<(Size, Finish)> {
+  placed = panels.map(panel => placement.of(panel))
+  slabs = placed.map(panel => slab.lay_flat(panel))
+  found = survey(slabs)[0]
+  sides = slabs[0].sides_in_model_order()
+  List.filled_by(
+    owners.size,
+    at => (owners[at], found[sides[sides.size - owners.size + at]].finish),
+  )
 }
