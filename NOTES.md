@@ -1,11 +1,10 @@
 # Notes
 
 ## Open questions
-- **May a hull allowance or a bevel's wood be given up to fit a sheet, as the margin is?** The ticket
-  lists the sheet's size unless the part itself is larger. But a 1210 mm part with 20 mm for the
-  hull would then be listed at 1220, and nothing would say that half of its allowance was gone. That
-  breaks rule 2, so only the margin is given up. Such a size stays as it was, margin and all, and
-  the line gets the oversize note. A smaller `--hull-allowance` may bring it within the sheet.
+- **Should wood that a bevel removes still hide another panel's edge?** An edge is judged as its own
+  panel's bevels leave it, but the panels that cover it are taken as drawn, with what their bevels
+  add. It matters where a thick side is mitered to a thinner top: the last few millimeters of a
+  back's edge face the groove inside that miter, and the edge still counts as hidden.
 
 ## Rules that must always hold
 1. Every panel in my model is counted once, and only once.
@@ -26,6 +25,7 @@
 12. A cutout is empty space: it hides nothing, and nothing butts against it.
 13. No blank is listed larger than its sheet without a note.
 14. A blank that already fits its sheet, or whose material has none, keeps its size.
+15. An edge next to a bevel is hidden or shown as it is in the finished cabinet.
 
 **A known fault, against rule 5,** which will have a ticket of its own: a U-shaped panel can share a
 line with a C-shaped one, if its notch starts halfway along a side. Outlines ought to be matched as
@@ -53,6 +53,11 @@ edge's ends and middle.
   gets a warning. The same test goes for a beveled edge, so a miter shows if its partner is over
   0.5 mm thinner. An edge is also tried at the middle of each cutout that it faces, so it shows
   through one that's too small for the nine depths to find.
+- An edge is judged as it is once its panel's bevels are cut. Wood that a bevel removes needs no
+  cover, and wood that it adds does. A bevel runs out at a corner if it comes within 0.5 mm of it,
+  as drawn or as cut, and the outline turns there by 5 degrees or more. Otherwise it stops square,
+  and the step that it leaves needs no cover. A miter's length is checked against its partner's only
+  if an edge next to it is beveled too.
 - An edge that shows in part is trimmed along all of it. To trim less, split it with another corner.
 - An edge that's marked as both hull and hidden counts as hull. A hull edge gets no trim, and no
   bevel is looked for on it. It gets just its allowance, even where it's warned of a greater slope.

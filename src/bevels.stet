@@ -319,32 +319,3 @@ fn Arris.is_notch_filled(self, other: Arris, turn: F64, slabs: [Slab], thirds: [
     shared.is_mostly_in(fixed.flat_map(third => line.inside(slabs[third])))
   })
 }
-
-// A probe that runs `distance` clear of this bevel's face, opposite the given depth.
-pub fn Bevel.probe_beyond(self, slab: Slab, side: Segment, distance: F64, depth: F64) -> Probe {
-  slope = (@back - @front) / slab.thickness()
-  out = distance / (1.0 + slope * slope).sqrt()
-  beveled = Segment {
-    start: side.start + side.direction() * @stretch.from,
-    end: side.start + side.direction() * @stretch.to,
-  }
-
-  probe.beside(slab, beveled, @front + slope * depth + out, depth - slope * out)
-}
-
-// Where a probe passes through the wedge of wood that this bevel adds to one of a slab's sides.
-pub fn Bevel.wedge_along(self, line: Probe, slab: Slab, side: Segment) -> Stretch? {
-  start = slab.local(line.start - slab.point_in_space(side.start, 0.0))
-  rate = slab.local(line.direction)
-  (along, along_rate) = (start.xy().dot(side.direction()), rate.xy().dot(side.direction()))
-  (out, out_rate) = (start.xy().dot(side.outward()), rate.xy().dot(side.outward()))
-  slope = (@back - @front) / slab.thickness()
-
-  var inside = line.whole()
-  inside = try inside.where_positive(start.z, rate.z)
-  inside = try inside.where_positive(slab.thickness() - start.z, -rate.z)
-  inside = try inside.where_positive(along - @stretch.from, along_rate)
-  inside = try inside.where_positive(@stretch.to - along, -along_rate)
-  inside = try inside.where_positive(out, out_rate)
-  inside.where_positive(@front + slope * start.z - out, slope * rate.z - out_rate)
-}

@@ -2,6 +2,7 @@ import random
 import vectors { vec2, vec3 }
 import ./blank
 import ./edges { Finish }
+import ./faces
 import ./fixtures { Placement, block, level, mirrored, moved, rectangle, turned }
 import ./matching
 import ./model { Material, Model, Panel }
@@ -280,6 +281,7 @@ test "a probe is in a bevel's wedge just where its points are" (seed: u32) {
   flat = slab.lay_flat(shelf)
   (front, back) = (40.0 * rng.float() - 10.0, 40.0 * rng.float() - 10.0)
   bevel = Bevel { other: 1, joint: :butt, stretch: Stretch { from: 10.0, to: 30.0 }, front, back }
+  cut = faces.of(flat, [[], [bevel], [], []])
   for _ in 0..20 {
     ends = List.filled_by(2, _ => {
       vec3(590.0 + 40.0 * rng.float(), 40.0 * rng.float(), 10.0 - 38.0 * rng.float())
@@ -287,7 +289,7 @@ test "a probe is in a bevel's wedge just where its points are" (seed: u32) {
 
     length = (ends[1] - ends[0]).length()
     line = Probe { start: ends[0], direction: (ends[1] - ends[0]) / length, length }
-    found = bevel.wedge_along(line, flat, flat.sides[1])
+    found = faces.wedges_along(line, flat, cut).first()
     for step in 1..20 {
       distance = length * F64(step) / 20.0
       point = line.start + line.direction * distance

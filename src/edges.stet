@@ -1,8 +1,9 @@
 // Decides which edges show, by looking at what each one stands against.
 import vectors { vec3 }
 import ./bevels { Bevel, Candidate }
+import ./faces { Beveled, Face, Faces }
 import ./model { Panel }
-import ./outline { Segment, negligible }
+import ./outline { negligible }
 import ./probe { Probe, Stretch }
 import ./slab { Ring, Slab, Spatial, touch }
 
@@ -13,8 +14,8 @@ pub data Treatment { finish: Finish, bevels: List<Bevel> }
 // An edge is probed at this many depths, spread evenly from one face to the other.
 const depths_per_edge = 9
 
-// The lists have an entry for each slab, and `bevels` then has one for each of its sides.
-data Assembly { slabs: [Slab], neighbors: [List<Size>], bevels: [List<List<Bevel>>] }
+// The lists have an entry for each slab, and `faces` then has one for each of its sides.
+data Assembly { slabs: [Slab], neighbors: [List<Size>], faces: [List<Faces>] }
 
 // Returns the treatment of each side of each slab.
 pub fn survey(slabs: [Slab]) -> List<List<Treatment>> {
@@ -27,10 +28,11 @@ pub fn survey(slabs: [Slab]) -> List<List<Treatment>> {
 
   neighbors = find_neighbors(slabs)
 
-  // Bevels come first, since the wood that they add can hide another panel's edge.
+  // Bevels come first, since they change the edges next to them, and what those can hide.
   candidates = List.filled_by(slabs.size, at => bevels.candidates_of(at, slabs, neighbors))
   found = List.filled_by(slabs.size, at => bevels_of(at, slabs, neighbors, candidates))
-  assembly = Assembly { slabs, neighbors, bevels: found }
+  cut = List.filled_by(slabs.size, at => faces.of(slabs[at], found[at]))
+  assembly = Assembly { slabs, neighbors, faces: cut }
   List.filled_by(slabs.size, at => {
     List.filled_by(slabs[at].sides.size, index => {
       Treatment { finish: assembly.finish_of(at, index), bevels: found[at][index] }
@@ -94,67 +96,65 @@ fn Assembly.finish_of(self, at: Size, index: Size) -> Finish {
 
 // Several panels may each cover a part of the edge's length or of its thickness.
 fn Assembly.is_covered(self, at: Size, index: Size) -> Bool {
-  slab = @slabs[at]
-  side = slab.sides[index]
+  (slab, cut) = (@slabs[at], @faces[at][index])
   fixed = @neighbors[at].filter(other => not @slabs[other].panel.opens)
-  beveled = @bevels[at][index].filter(bevel => fixed.has(bevel.other))
-  if not beveled.all(bevel => @is_bevel_covered(bevel, slab, side, fixed)) { return false }
+  var beveled = List<Stretch>()
+  for Beveled { bevel, face } in cut.beveled {
+    if not fixed.has(bevel.other) { continue }
+    if not @is_bevel_covered(bevel, slab, face, fixed) { return false }
+    beveled.push(cut.square.along_probe(face.stretch))
+  }
 
-  @is_covered_throughout(slab, fixed, beveled.map(bevel => bevel.stretch), (reach, depth) => {
-    probe.beside(slab, side, reach, depth)
-  })
+  @is_covered_throughout(slab, cut.square, fixed, beveled)
 }
 
-fn Assembly.is_bevel_covered(self, bevel: Bevel, slab: Slab, side: Segment, fixed: [Size]) -> Bool {
+fn Assembly.is_bevel_covered(self, bevel: Bevel, slab: Slab, face: Face, fixed: [Size]) -> Bool {
   match bevel.joint {
-    // Both are cut at one angle, so the thicker has the wider face.
+    // Both are cut at one angle, so the thicker has the wider face. A bevel on the next edge may
+    // make this one longer than its partner, though.
     :miter => slab.thickness() <= @slabs[bevel.other].thickness() + touch
-      and not @faces_cutout(slab, fixed, [], (reach, depth) => {
-        bevel.probe_beyond(slab, side, reach, depth)
-      })
-    :butt => @is_covered_throughout(slab, fixed, [], (reach, depth) => {
-      bevel.probe_beyond(slab, side, reach, depth)
-    })
+      and not @faces_cutout(slab, face, fixed, [])
+      and (not face.is_next_to_bevel()
+        or @is_covered_throughout(slab, face, fixed, [face.along_probe(bevel.stretch)]))
+    :butt => @is_covered_throughout(slab, face, fixed, [])
   }
 }
 
-// Whether a probe is in wood at every depth, apart from the stretches that are known to be covered.
+// Whether a face is against wood at every depth, apart from the stretches of its probes that are
+// known to be covered.
 fn Assembly.is_covered_throughout(
   self,
   slab: Slab,
+  face: Face,
   fixed: [Size],
   known: [Stretch],
-  probe_at: fn(F64, F64) -> Probe,  // It's given a reach beyond the edge, and a depth.
 ) -> Bool {
-  edge = probe_at(0.0, 0.0)
+  edge = face.probe(slab, 0.0, 0.0)
   if edge.is_covered_by(known) { return true }
 
+  // A short piece of an edge may be cut away altogether. That doesn't hide it if it's in open air.
+  var is_touched = not (face.is_square() and known.is_empty())
   spacing = (slab.thickness() - seam_for(slab)) / F64(depths_per_edge - 1)
   for step in 0..depths_per_edge {
-    wood = @wood_at(spacing * F64(step), slab, fixed, known, probe_at)
-    if not edge.is_covered_by(wood) { return false }
+    depth = spacing * F64(step)
+    wood = @wood_at(depth, slab, face, fixed)
+    if not wood.is_empty() { is_touched = true }
+    if not edge.is_covered_by(wood + spared_at(depth, slab, face, known)) { return false }
   }
 
-  not @faces_cutout(slab, fixed, known, probe_at)
+  is_touched and not @faces_cutout(slab, face, fixed, known)
 }
 
 // Probes go in pairs this far apart, so that they can't both fall into a seam between neighbors.
 fn seam_for(slab: Slab) -> F64 { min(touch, slab.thickness() / 2.0) }
 
-// What's known to be covered, and where either of the pair of probes from this depth is in wood.
-fn Assembly.wood_at(
-  self,
-  depth: F64,
-  slab: Slab,
-  fixed: [Size],
-  known: [Stretch],
-  probe_at: fn(F64, F64) -> Probe,
-) -> List<Stretch> {
-  var wood = copy known
+// Where either of the pair of probes from this depth is in wood.
+fn Assembly.wood_at(self, depth: F64, slab: Slab, face: Face, fixed: [Size]) -> List<Stretch> {
+  var wood = List<Stretch>()
   for other in fixed {
     for reach in reaches_into(@slabs[other]) {
       for each in [depth, depth + seam_for(slab)] {
-        wood.append(@wood_along(probe_at(reach, each), other))
+        wood.append(@wood_along(face.probe(slab, reach, each), other))
       }
     }
   }
@@ -162,29 +162,29 @@ fn Assembly.wood_at(
   wood
 }
 
+// Where that pair needs no wood: what's known to be covered, and what's been cut away.
+fn spared_at(depth: F64, slab: Slab, face: Face, known: [Stretch]) -> List<Stretch> {
+  face.cut_away(depth) + face.cut_away(depth + seam_for(slab)) + known
+}
+
 // Whether an edge shows through a cutout that nothing fills. A small one can lie between the usual
 // depths, so each is probed at its own middle.
-fn Assembly.faces_cutout(
-  self,
-  slab: Slab,
-  fixed: [Size],
-  known: [Stretch],
-  probe_at: fn(F64, F64) -> Probe,
-) -> Bool {
+fn Assembly.faces_cutout(self, slab: Slab, face: Face, fixed: [Size], known: [Stretch]) -> Bool {
   (thickness, seam) = (slab.thickness(), seam_for(slab))
+  (front, back) = (face.probe(slab, 0.0, 0.0), face.probe(slab, 0.0, thickness))
   for other in fixed {
     pierced = @slabs[other]
     for ring in pierced.cutouts {
       sides = pierced.sides_of(ring)
-      share =
-        probe_at(0.0, 0.0).share_to_middle(probe_at(0.0, thickness), pierced, sides) else continue
+      share = front.share_to_middle(back, pierced, sides) else continue
       depth = (share * thickness - seam / 2.0).clamp(0.0, thickness - seam)
       open = reaches_into(pierced).flat_map(reach => {
-        probe_at(reach, depth + seam / 2.0).inside_of(sides, pierced, 0.0)
+        face.probe(slab, reach, depth + seam / 2.0).inside_of(sides, pierced, 0.0)
       })
 
       if open.is_empty() { continue }
-      bare = probe.without(open, @wood_at(depth, slab, fixed, known, probe_at))
+      covered = @wood_at(depth, slab, face, fixed) + spared_at(depth, slab, face, known)
+      bare = probe.without(open, covered)
       if bare.any(stretch => stretch.length() > touch) { return true }
     }
   }
@@ -200,16 +200,7 @@ fn reaches_into(slab: Slab) -> List<F64> {
 
 // Where a probe is inside one slab, including what its bevels add.
 fn Assembly.wood_along(self, line: Probe, at: Size) -> List<Stretch> {
-  var wood = line.inside(@slabs[at])
-  for index, on_side in @bevels[at] {
-    for bevel in on_side {
-      if bevel.wedge_along(line, @slabs[at], @slabs[at].sides[index]) is some(wedge) {
-        wood.push(wedge)
-      }
-    }
-  }
-
-  wood
+  line.inside(@slabs[at]) + faces.wedges_along(line, @slabs[at], @faces[at])
 }
 
 // A box along the model's axes.

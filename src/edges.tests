@@ -2,7 +2,7 @@ import math { tau }
 import random
 import vectors { vec2, vec3 }
 import ./fixtures { Placement, block, box, level, moved, pierced, rectangle, triple, turned }
-import ./outline { Flat }
+import ./outline { Flat, Segment }
 
 // The finishes of the first panel's edges, by their numbers in the model.
 fn finishes(panels: [Panel]) -> List<Finish> {
@@ -127,8 +127,8 @@ test "blocks on a grid hide what counting cells says" (seed: u32, placement: Pla
   placed = panels.map(panel => placement.of(panel))
   slabs = placed.map(panel => slab.lay_flat(panel))
   neighbors = find_neighbors(slabs)
-  no_bevels = List.filled(slabs.size, List.filled(4, List<Bevel>()))
-  square = Assembly { slabs, neighbors, bevels: no_bevels }
+  uncut = slabs.map(each => faces.of(each, List.filled(4, List<Bevel>())))
+  square = Assembly { slabs, neighbors, faces: uncut }
   expect List.filled_by(4, index => square.finish_of(0, index)) == expected
 
   // Blocks that overlap at a corner are mitered, and that's the only bevel that a grid can have.
@@ -360,4 +360,61 @@ fn finishes_by_wall(panels: [Panel], placement: Placement, owners: [Size]) -> Li
     owners.size,
     at => (owners[at], found[sides[sides.size - owners.size + at]].finish),
   )
+}
+
+// A 2 mm back whose face passes through the top of the shelf's edge 3, from x = `from` on.
+fn back_leaning(slope: F64, from: F64 = -18.0) -> Panel {
+  wall = Wall {
+    side: Segment { start: vec2(600.0, 300.0), end: vec2(0.0, 300.0) },
+    slope,
+    crossing: 0.0,
+  }
+
+  wall.board("back", false, _ => (-18.0, 600.0 - from))
+}
+
+// An end that's cut to fit a back with this slope.
+fn end_fitting(slope: F64, x: F64) -> Panel {
+  corners: List<model.Triple> = [
+    [x, 0.0, -50.0],
+    [x, 300.0 + 50.0 * slope, -50.0],
+    [x, 300.0 - 50.0 * slope, 50.0],
+    [x, 0.0, 50.0],
+  ]
+  Panel { ..full_upright(0.0), outline: corners }
+}
+
+test "a bevel that stops short of a corner leaves the next edge as it's drawn" {
+  (from, finish) = each((0.4, Finish.shown), (2.0, Finish.hidden))
+  expect finishes([shelf, back_leaning(1.0, from), full_upright(-18.0)])[3] == finish
+}
+
+test "a bevel cuts through a nipped corner, and on into the next edge" (placement: Placement) {
+  nipped = level("shelf", [(0.0, 0.0), (600.0, 0.0), (600.0, 300.0), (4.0, 300.0), (0.0, 296.0)])
+  panels = [nipped, back_leaning(-1.0), end_fitting(-1.0, 0.0)]
+  expect finishes(panels.map(panel => placement.of(panel)))[2..] == [:hidden, :shown, :hidden]
+}
+
+test "a piece of an edge that a bevel cuts away isn't hidden in open air" {
+  split = level("shelf", [(0.0, 0.0), (600.0, 0.0), (600.0, 300.0), (0.0, 300.0), (0.0, 299.8)])
+  panels = [split, back_leaning(-1.0, from: 0.0)]
+  expect finishes(panels)[3..] == [:shown, :shown]
+  expect finishes(panels + [end_fitting(-1.0, 0.0)])[3..] == [:hidden, :hidden]
+}
+
+test "a miter shows where the next edge's bevel runs past its partner" (placement: Placement) {
+  (foot, finish) = each((300.0, Finish.shown), (400.0, Finish.hidden))
+  riser = level("riser", [(0.0, 0.0), (100.0, 0.0), (100.0, foot), (0.0, 300.0)])
+
+  // The back stops level with the shelf's underside, so it doesn't bevel the riser.
+  corners: List<model.Triple> = [
+    [0.0, 250.0, 50.0],
+    [600.0, 250.0, 50.0],
+    [600.0, 300.0, 0.0],
+    [582.0, 318.0, -18.0],
+    [0.0, 318.0, -18.0],
+  ]
+  back = Panel { ..back_leaning(1.0), outline: corners }
+  panels = [shelf, hanging(riser, 90.0, is_beyond: false), back]
+  expect finishes(panels.map(panel => placement.of(panel)))[1] == finish
 }
