@@ -418,3 +418,53 @@ test "a miter shows where the next edge's bevel runs past its partner" (placemen
   panels = [shelf, hanging(riser, 90.0, is_beyond: false), back]
   expect finishes(panels.map(panel => placement.of(panel)))[1] == finish
 }
+
+// The plane of the points whose dot product with `normal` is `distance`.
+data Boundary { normal: Spatial, distance: F64 }
+
+fn Boundary.beyond(self, by: F64) -> Boundary { Boundary { ..self, distance: @distance + by } }
+
+fn corner_of(a: Boundary, b: Boundary, c: Boundary) -> Spatial {
+  sum = b.normal.cross(c.normal) * a.distance
+    + c.normal.cross(a.normal) * b.distance
+    + a.normal.cross(b.normal) * c.distance
+  sum / a.normal.dot(b.normal.cross(c.normal))
+}
+
+// A panel stops at those that outrank it, and runs well past the rest. It's drawn by either face.
+test "a box with leaning walls hides every edge that stops at another panel" (seed: u32) {
+  var rng = random.new(seed), ranks: List<Int> = [0, 1, 2, 3, 4, 5]
+  rng.shuffle(edit ranks)
+  axes = [vec3(1.0, 0.0, 0.0), vec3(0.0, 1.0, 0.0), vec3(0.0, 0.0, 1.0)]
+  insides = List.filled_by(6, at => {
+    lean = vec3(rng.float() - 0.5, rng.float() - 0.5, rng.float() - 0.5) * 0.6
+    normal = axes[at % 3] * (if at < 3 { 1.0 } else { -1.0 }) + lean
+    Boundary { normal: normal.normalize_or_zero(), distance: 400.0 }
+  })
+
+  around = List.filled_by(6, at => [1, 2, 4, 5].map(step => (at + step) % 6))
+  panels = List.filled_by(6, at => {
+    (thickness, is_by_outside) = (F64(6 + rng.below(20)), rng.below(2) == 0)
+    face = insides[at].beyond(if is_by_outside { thickness } else { 0.0 })
+    ends = around[at].map(other => {
+      insides[other].beyond(
+        if ranks[other] > ranks[at] { 0.0 } else { 30.0 + 30.0 * F64(ranks[at]) }
+      )
+    })
+
+    corners = List.filled_by(4, edge => corner_of(face, ends[(edge + 3) % 4], ends[edge]))
+    Panel {
+      ..shelf,
+      id: "{at}",
+      thickness,
+      outline: corners.map(corner => triple(corner)),
+      facing: triple(if is_by_outside { face.normal } else { -face.normal }),
+      grain: triple(corners[1] - corners[0]),
+    }
+  })
+
+  for at in 0..6 {
+    expect finishes(panels[at..] + panels[..at])
+      == around[at].map(other => if ranks[other] > ranks[at] { Finish.hidden } else { :shown })
+  }
+}
