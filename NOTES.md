@@ -58,6 +58,8 @@ edge's ends and middle.
   as drawn or as cut, and the outline turns there by 5 degrees or more. Otherwise it stops square,
   and the step that it leaves needs no cover. A miter's length is checked against its partner's only
   if an edge next to it is beveled too.
+- A butt is reported along the other panel as that's drawn. For what shows, it carries on along any
+  wood that the other's own bevels add.
 - An edge that shows in part is trimmed along all of it. To trim less, split it with another corner.
 - An edge that's marked as both hull and hidden counts as hull. A hull edge gets no trim, and no
   bevel is looked for on it. It gets just its allowance, even where it's warned of a greater slope.

@@ -31,7 +31,7 @@ pub fn survey(slabs: [Slab]) -> List<List<Treatment>> {
   // Bevels come first, since they change the edges next to them, and what those can hide.
   candidates = List.filled_by(slabs.size, at => bevels.candidates_of(at, slabs, neighbors))
   found = List.filled_by(slabs.size, at => bevels_of(at, slabs, neighbors, candidates))
-  cut = List.filled_by(slabs.size, at => faces.of(slabs[at], found[at]))
+  cut = faces.of_all(slabs, found)
   assembly = Assembly { slabs, neighbors, faces: cut }
   List.filled_by(slabs.size, at => {
     List.filled_by(slabs[at].sides.size, index => {

@@ -30,6 +30,36 @@ pub type Face { plane: Plane, pub readonly stretch: Stretch, limits: List<Limit>
 pub data Faces { square: Face, beveled: List<Beveled> }
 pub data Beveled { bevel: Bevel, face: Face }
 
+// The lists have an entry for each slab, and then one for each of its sides.
+pub fn of_all(slabs: [Slab], bevels: [List<List<Bevel>>]) -> List<List<Faces>> {
+  found = List.filled_by(slabs.size, at => of(slabs[at], bevels[at]))
+  List.filled_by(slabs.size, at => {
+    slab = slabs[at]
+    of(slab, List.filled_by(slab.sides.size, index => {
+      bevels[at][index].map(bevel => {
+        carried_on(bevel, slab, slab.sides[index], slabs[bevel.other], found[bevel.other])
+      })
+    }))
+  })
+}
+
+// A butt is found along a wall as that's drawn. It carries on along any wood that the wall's own
+// bevels add.
+fn carried_on(bevel: Bevel, slab: Slab, side: Segment, wall: Slab, theirs: [Faces]) -> Bevel {
+  if bevel.joint == :miter { return bevel }
+
+  face = cut_for(Bevel { ..bevel, stretch: all_of(side) }, slab, side).face
+  line = face.probe(slab, min(touch, wall.thickness() / 2.0), slab.thickness() / 2.0)
+  var stretch = bevel.stretch
+  for wedge in wedges_along(line, wall, theirs) {
+    if wedge.from <= bevel.stretch.to + touch and bevel.stretch.from <= wedge.to + touch {
+      stretch = Stretch { from: min(stretch.from, wedge.from), to: max(stretch.to, wedge.to) }
+    }
+  }
+
+  Bevel { ..bevel, stretch }
+}
+
 // `bevels` and the result have an entry for each of the slab's sides.
 pub fn of(slab: Slab, bevels: [List<Bevel>]) -> List<Faces> {
   var faces = List.filled_by(slab.sides.size, at => as_drawn(slab, slab.sides[at], bevels[at]))
