@@ -1211,8 +1211,7 @@ fn run_on_sheets(panels: [Panel], arguments: Str = "- --margin 5") -> CommandRes
     ("okoume", Material { good_faces: 2, trim: 2.0, sheet: [3100, 1530] }),
     ("ply", Material { good_faces: 2, trim: 0.0 }),
   ])
-  apart = List.filled_by(panels.size, at => moved(panels[at], vec3(0.0, 0.0, 100.0 * F64(at))))
-  run_command(arguments, input: json.encode(Model { materials, panels: apart }))
+  run_command(arguments, input: json.encode(Model { materials, panels: stacked(panels) }))
 }
 
 fn unlipped(id: Str, length: F64, width: F64) -> Panel {
@@ -1464,5 +1463,66 @@ test "a corner cupboard's mitered sides are hidden by a flush top and base" with
       "P5,1,teak,18,390,390,400,400,shaped,bottom top left,,,P4,base",
     ])
     expect (result.stderr.lines().size, result.stderr.count("67.5 degrees")) == (6, 4)
+  })
+}
+
+fn whole_corners(corners: [(Int, Int)]) -> List<(F64, F64)> {
+  corners.map(((x, y)) => (F64(x), F64(y)))
+}
+
+// Far enough apart that none hides another's edges.
+fn stacked(panels: [Panel]) -> List<Panel> {
+  List.filled_by(panels.size, at => moved(panels[at], vec3(0.0, 0.0, 100.0 * F64(at))))
+}
+
+test "a deeply notched left and right get a line each, and so do a U and a C" with scenarios {
+  port_side = whole_corners([
+    (0, 0),
+    (500, 0),
+    (500, 200),
+    (300, 200),
+    (300, 100),
+    (200, 100),
+    (200, 300),
+    (400, 300),
+    (400, 400),
+    (100, 400),
+    (100, 200),
+    (0, 200),
+  ])
+  u = whole_corners([
+    (0, 0),
+    (1200, 0),
+    (1200, 600),
+    (900, 600),
+    (900, 300),
+    (600, 300),
+    (600, 600),
+    (0, 600),
+  ])
+  c = whole_corners([
+    (0, 0),
+    (1200, 0),
+    (1200, 300),
+    (600, 300),
+    (600, 450),
+    (1200, 450),
+    (1200, 600),
+    (0, 600),
+  ])
+  panels = [
+    level("port", port_side),
+    level("starboard", port_side.map(((x, y)) => (500.0 - x, y))),
+    level("u", u),
+    level("c", c),
+    level("u again", u[..1] + [(450.0, 0.0)] + u[1..]),
+  ]
+  with_tool(() => {
+    expect run_on(stacked(panels)) == listed([
+      "P1,1,teak,18,494,394,500,400,shaped,bottom right top left,,,P2,port",
+      "P2,1,teak,18,494,394,500,400,shaped,bottom right top left,,,P1,starboard",
+      "P3,2,teak,18,1194,594,1200,600,shaped,bottom right top left,,,,u | u again",
+      "P4,1,teak,18,1194,594,1200,600,shaped,bottom right top left,,,,c",
+    ])
   })
 }
