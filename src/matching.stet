@@ -16,6 +16,9 @@ data Laid { part: read Part, edges: [Edge], reverses_x: Bool, reverses_y: Bool }
 // A place in twentieths of a millimeter, so that the middle of an edge is one too.
 data Spot { x: Int, y: Int }
 
+// A straight line as it's laid, in tenths of a millimeter. It's tried in equal steps.
+data Line { x: Int, y: Int, run: Int, rise: Int }
+
 // Whether one can be cut and finished, and then fitted in the other's place.
 pub fn is_identical(a: Part, b: Part) -> Bool {
   claim result == (can_replace(a, b) and not is_handed_pair(a, b))
@@ -143,6 +146,7 @@ fn Laid.lowest_corner(self) -> Spot {
 
 fn Laid.matches(self, other: Laid) -> Bool {
   claim result == coincide(self, other)
+  claim if result { runs_along(self, other) and runs_along(other, self) }
 
   @follows(other) and other.follows(self)
 }
@@ -303,6 +307,52 @@ spec fn has_edge_level_with(laid: Laid, x: Int, y: Int, finish: Finish) -> Bool 
 // Each runs along the other all the way around.
 spec fn coincide(first: Laid, second: Laid) -> Bool {
   is_traced_by(first, second) and is_traced_by(second, first)
+}
+
+spec fn runs_along(laid: Laid, other: Laid) -> Bool {
+  every edge in laid.edges {
+    lies_along(line_of(laid, edge.start, edge.end), other, edge.finish)
+  }
+}
+
+// From one end to the other, the line is on edges that have this finish.
+spec fn lies_along(line: Line, laid: Laid, finish: Finish) -> Bool {
+  every step in 0..=steps_in(line) { has_edge_by_step(laid, line, step, finish) }
+}
+
+// No step is longer than 0.05 mm either way.
+spec fn steps_in(line: Line) -> Int { 2 * max(max(line.run.abs(), line.rise.abs()), 1) }
+
+spec fn has_edge_by_step(laid: Laid, line: Line, step: Int, finish: Finish) -> Bool {
+  any edge in laid.edges {
+    edge.finish == finish and is_by_step(line_of(laid, edge.start, edge.end), line, step)
+  }
+}
+
+// The edge meets the square that reaches 0.2 mm each way from this step along the line. It would
+// miss only if it were wholly beyond one of the square's sides, or had all four of its corners to
+// one side. Lengths are multiplied by the number of steps, so that nothing is rounded.
+spec fn is_by_step(edge: Line, line: Line, step: Int) -> Bool {
+  opaque
+
+  (steps, half) = (steps_in(line), 2 * steps_in(line))
+  start_x = (edge.x - line.x) * steps - line.run * step
+  start_y = (edge.y - line.y) * steps - line.rise * step
+  (end_x, end_y) = (start_x + edge.run * steps, start_y + edge.rise * steps)
+  is_beyond = min(start_x, end_x) > half
+    or max(start_x, end_x) < -half
+    or min(start_y, end_y) > half
+    or max(start_y, end_y) < -half
+
+  center = edge.rise * start_x - edge.run * start_y
+  (a, b) = (half * (edge.run + edge.rise), half * (edge.run - edge.rise))
+  not is_beyond
+    and center + min(min(a, b), min(-a, -b)) <= 0 <= center + max(max(a, b), max(-a, -b))
+}
+
+spec fn line_of(laid: Laid, start: Point, end: Point) -> Line {
+  (x, y) = (x_of(laid, start), y_of(laid, start))
+  Line { x, y, run: x_of(laid, end) - x, rise: y_of(laid, end) - y }
 }
 
 spec fn is_traced_by(laid: Laid, other: Laid) -> Bool {
