@@ -12,7 +12,8 @@
    be given up, and only to stay within a sheet.
 3. I'm never told to cut two of one hand when I need a mirrored pair with one good face.
 4. A blank's length runs along the grain, even if turning the part would save wood.
-5. Panels share a line only if their material, thickness, shape and edges are the same.
+5. Panels share a line only if one can stand in for the other: their material, thickness, shape and
+   edges are the same, all the way around.
 6. An edge that will show gets its trim.
 7. Where an edge meets another panel at a slant, I get a bevel or a warning, however the model is
    turned or ordered, so that I don't cut it square.
@@ -26,11 +27,6 @@
 13. No blank is listed larger than its sheet without a note.
 14. A blank that already fits its sheet, or whose material has none, keeps its size.
 15. An edge next to a bevel is hidden or shown as it is in the finished cabinet.
-
-**A known fault, against rule 5,** which will have a ticket of its own: a U-shaped panel can share a
-line with a C-shaped one, if its notch starts halfway along a side. Outlines ought to be matched as
-closely as cutouts, which are also tried just beyond each corner, but they're tried only at each
-edge's ends and middle.
 
 ## Other rules
 - Mirror images with no hand, such as two plain rectangles, are identical. Those that would match

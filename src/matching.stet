@@ -13,11 +13,12 @@ table Pose        | reverses_x: Bool | reverses_y: Bool {
 // The outline or a cutout of a part that's been laid down, with its length or its width reversed.
 data Laid { part: read Part, edges: [Edge], reverses_x: Bool, reverses_y: Bool }
 
-// A place in twentieths of a millimeter, so that the middle of an edge is one too.
-data Spot { x: Int, y: Int }
-
 // A straight line as it's laid, in tenths of a millimeter. It's tried in equal steps.
-data Line { x: Int, y: Int, run: Int, rise: Int }
+data Line { x: Extent, y: Extent, run: Extent, rise: Extent }
+type Extent = Int where -400_000_000 <= it <= 400_000_000
+
+// Where a point is laid.
+data Spot { x: Int, y: Int }
 
 // Whether one can be cut and finished, and then fitted in the other's place.
 pub fn is_identical(a: Part, b: Part) -> Bool {
@@ -94,40 +95,9 @@ fn Laid.has_cutouts_on(self, other: Laid) -> Bool {
 
     // Trying those in the same place first keeps a grille of many holes quick.
     here = own.lowest_corner()
-    placed.any(
-      ((place, theirs)) => place.is_within(4 * tolerance, here) and own.is_same_cutout(theirs)
-    ) or placed.any(((_, theirs)) => own.is_same_cutout(theirs))
+    placed.any(((place, theirs)) => place.is_within(2 * tolerance, here) and own.matches(theirs))
+      or placed.any(((_, theirs)) => own.matches(theirs))
   })
-}
-
-// The ends and middles of a U's edges can all lie on a C. Two shapes can only part at a corner,
-// so that's caught just beyond each one. Outlines aren't tried there, as their lines have to stay.
-fn Laid.is_same_cutout(self, other: Laid) -> Bool {
-  claim result == cutouts_coincide(self, other)
-
-  @matches(other)
-    and @edges.all(edge => @sets_off_along(edge, other))
-    and other.edges.all(edge => other.sets_off_along(edge, self))
-}
-
-fn Laid.sets_off_along(self, edge: Edge, other: Laid) -> Bool {
-  claim result == leaves_corners_on(self, edge, other)
-
-  (start, end) = (@halfway(edge.start, edge.start), @halfway(edge.end, edge.end))
-  steps = ((end.x - start.x).abs() + (end.y - start.y).abs()) / 40
-  if steps < 2 { return true }
-  (x, y) = ((end.x - start.x) / steps, (end.y - start.y) / steps)
-  other.has_edge_around(Spot { x: start.x + x, y: start.y + y }, edge.finish)
-    and other.has_edge_around(Spot { x: end.x - x, y: end.y - y }, edge.finish)
-}
-
-// The spot has been rounded, so those next to it will do too.
-fn Laid.has_edge_around(self, spot: Spot, finish: Finish) -> Bool {
-  claim result == has_edge_by(self, spot.x, spot.y, finish)
-
-  [0, -1, 1].any(x => [0, -1, 1].any(y => {
-    @find_edge(Spot { x: spot.x + x, y: spot.y + y }, finish, 0) is not none
-  }))
 }
 
 fn Spot.is_within(self, slack: Int, other: Spot) -> Bool {
@@ -135,9 +105,9 @@ fn Spot.is_within(self, slack: Int, other: Spot) -> Bool {
 }
 
 fn Laid.lowest_corner(self) -> Spot {
-  var lowest = Spot { x: 2 * @part.length, y: 2 * @part.width }
+  var lowest = Spot { x: @part.length, y: @part.width }
   for edge in @edges {
-    corner = @halfway(edge.start, edge.start)
+    corner = @spot(edge.start)
     lowest = Spot { x: min(lowest.x, corner.x), y: min(lowest.y, corner.y) }
   }
 
@@ -146,7 +116,6 @@ fn Laid.lowest_corner(self) -> Spot {
 
 fn Laid.matches(self, other: Laid) -> Bool {
   claim result == coincide(self, other)
-  claim if result { runs_along(self, other) and runs_along(other, self) }
 
   @follows(other) and other.follows(self)
 }
@@ -156,10 +125,7 @@ fn Laid.follows(self, other: Laid) -> Bool {
 
   var near: Size = 0
   for edge in @edges {
-    for (from, to) in [(edge.start, edge.start), (edge.start, edge.end), (edge.end, edge.end)] {
-      near = other.find_edge(@halfway(from, to), edge.finish, near) else return false
-    }
-
+    near = other.trace(@line(edge.start, edge.end), edge.finish, near) else return false
     for slope in edge.bevels {
       if not other.edges.any(each => each.bevels.any(own => @slope_fits(slope, other, own))) {
         return false
@@ -170,26 +136,68 @@ fn Laid.follows(self, other: Laid) -> Bool {
   true
 }
 
-// An edge with this finish that passes through the spot. It's quickest if it's next to `near`.
-fn Laid.find_edge(self, spot: Spot, finish: Finish, near: Size) -> Size? {
-  claim (result is not none) == has_edge_at(self, spot.x, spot.y, finish)
+// Follows a line from end to end along edges with this finish, and returns the last of them.
+fn Laid.trace(self, line: Line, finish: Finish, near: Size) -> Size? {
+  claim (result is not none) == lies_along(line, self, finish)
 
-  for at in [near, near + 1, near - 1] {
-    if @edges.get(at) is some(edge) and edge.finish == finish and @passes(edge, spot) { return at }
+  // One edge usually has all of it, and it's the one at its middle.
+  steps = line.steps()
+  var at = try @find_edge(line, steps / 2, finish, near), step = 0
+  while step <= steps {
+    invariant 0 <= step and every done in 0..step { has_edge_by_step(self, line, done, finish) }
+    decreases steps + 1 - step
+
+    at = try @find_edge(line, step, finish, at)
+    edge = @line(@edges[at].start, @edges[at].end)
+    var last = steps
+    while not edge.passes(line, last) {
+      invariant step <= last <= steps
+      decreases last
+
+      last = (step + last) / 2
+    }
+
+    proof is_by_steps_between(edge, line, step, last)
+    step = last + 1
   }
 
-  @edges.find_where(edge => edge.finish == finish and @passes(edge, spot))
+  at
 }
 
-fn Laid.passes(self, edge: Edge, spot: Spot) -> Bool {
-  claim result == is_close_to(self, edge, spot.x, spot.y)
+// An edge with this finish that passes a step along the line. It's quickest if it's next to `near`.
+fn Laid.find_edge(self, line: Line, step: Int, finish: Finish, near: Size) -> Size? {
+  proved require 0 <= step <= steps_in(line)
+  claim (result is not none) == has_edge_by_step(self, line, step, finish)
+  claim if result is some(at) {
+    at < @edges.size
+      and @edges[at].finish == finish
+      and is_by_step(line_of(self, @edges[at].start, @edges[at].end), line, step)
+  }
 
-  (start, end) = (@halfway(edge.start, edge.start), @halfway(edge.end, edge.end))
-  (x, y) = (end.x - start.x, end.y - start.y)
-  slack = 2 * tolerance
-  min(start.x, end.x) - slack <= spot.x <= max(start.x, end.x) + slack
-    and min(start.y, end.y) - slack <= spot.y <= max(start.y, end.y) + slack
-    and (x * (spot.y - start.y) - y * (spot.x - start.x)).abs() <= slack * (x.abs() + y.abs())
+  for at in [near, near + 1, near - 1] {
+    edge = @edges.get(at) else continue
+    if edge.finish == finish and @line(edge.start, edge.end).passes(line, step) { return at }
+  }
+
+  @edges.find_where(edge => {
+    edge.finish == finish and @line(edge.start, edge.end).passes(line, step)
+  })
+}
+
+fn Line.steps(self) -> Int { 2 * max(max(@run.abs(), @rise.abs()), 1) }
+
+// Whether this comes within the tolerance of a step along the other line.
+fn Line.passes(self, other: Line, step: Int) -> Bool {
+  proved require 0 <= step <= steps_in(other)
+  claim result == is_by_step(self, other, step)
+
+  steps = other.steps()
+  x = (other.x - @x) * steps + other.run * step
+  y = (other.y - @y) * steps + other.rise * step
+  (min(@run, 0) - tolerance) * steps <= x <= (max(@run, 0) + tolerance) * steps
+    and (min(@rise, 0) - tolerance) * steps <= y <= (max(@rise, 0) + tolerance) * steps
+    and (i128(@run) * i128(y) - i128(@rise) * i128(x)).abs()
+      <= i128(tolerance * steps * (@run.abs() + @rise.abs()))
 }
 
 // `partner` is one of the other's. In a mirror, it runs the other way around the outline.
@@ -204,15 +212,20 @@ fn Laid.slope_fits(self, slope: Slope, other: Laid, partner: Slope) -> Bool {
 }
 
 fn Laid.point_fits(self, point: Point, other: Laid, partner: Point) -> Bool {
-  (own, theirs) = (@halfway(point, point), other.halfway(partner, partner))
-  max((own.x - theirs.x).abs(), (own.y - theirs.y).abs()) <= 2 * tolerance
+  @spot(point).is_within(tolerance, other.spot(partner))
 }
 
-// Where the point that's halfway between two of the part's is laid.
-fn Laid.halfway(self, from: Point, to: Point) -> Spot {
+fn Laid.line(self, start: Point, end: Point) -> Line {
+  claim result == line_of(self, start, end)
+
+  (from, to) = (@spot(start), @spot(end))
+  Line { x: from.x, y: from.y, run: to.x - from.x, rise: to.y - from.y }
+}
+
+fn Laid.spot(self, point: Point) -> Spot {
   Spot {
-    x: if @reverses_x { 2 * @part.length - from.x - to.x } else { from.x + to.x },
-    y: if @reverses_y { 2 * @part.width - from.y - to.y } else { from.y + to.y },
+    x: if @reverses_x { @part.length - point.x } else { point.x },
+    y: if @reverses_y { @part.width - point.y } else { point.y },
   }
 }
 
@@ -270,38 +283,9 @@ spec fn lies_on(a: Part, b: Part, reverses_x: Bool, reverses_y: Bool) -> Bool {
 spec fn cutouts_lie_on(laid: Laid, other: Laid) -> Bool {
   every own in laid.part.cutouts {
     any theirs in other.part.cutouts {
-      cutouts_coincide(Laid { ..laid, edges: own }, Laid { ..other, edges: theirs })
+      coincide(Laid { ..laid, edges: own }, Laid { ..other, edges: theirs })
     }
   }
-}
-
-spec fn cutouts_coincide(first: Laid, second: Laid) -> Bool {
-  coincide(first, second)
-    and (every edge in first.edges { leaves_corners_on(first, edge, second) })
-    and (every edge in second.edges { leaves_corners_on(second, edge, first) })
-}
-
-// If the edge has room for two steps of about 2 mm, it's still on the other a step from each end.
-spec fn leaves_corners_on(laid: Laid, edge: Edge, other: Laid) -> Bool {
-  (start_x, start_y) = (2 * x_of(laid, edge.start), 2 * y_of(laid, edge.start))
-  (end_x, end_y) = (2 * x_of(laid, edge.end), 2 * y_of(laid, edge.end))
-  (run, rise) = (end_x - start_x, end_y - start_y)
-  steps = (run.abs() + rise.abs()) / 40
-  steps < 2
-    or (has_edge_by(other, start_x + run / steps, start_y + rise / steps, edge.finish)
-      and has_edge_by(other, end_x - run / steps, end_y - rise / steps, edge.finish))
-}
-
-spec fn has_edge_by(laid: Laid, x: Int, y: Int, finish: Finish) -> Bool {
-  has_edge_level_with(laid, x, y, finish)
-    or has_edge_level_with(laid, x, y - 1, finish)
-    or has_edge_level_with(laid, x, y + 1, finish)
-}
-
-spec fn has_edge_level_with(laid: Laid, x: Int, y: Int, finish: Finish) -> Bool {
-  has_edge_at(laid, x, y, finish)
-    or has_edge_at(laid, x - 1, y, finish)
-    or has_edge_at(laid, x + 1, y, finish)
 }
 
 // Each runs along the other all the way around.
@@ -309,14 +293,24 @@ spec fn coincide(first: Laid, second: Laid) -> Bool {
   is_traced_by(first, second) and is_traced_by(second, first)
 }
 
-spec fn runs_along(laid: Laid, other: Laid) -> Bool {
-  every edge in laid.edges {
-    lies_along(line_of(laid, edge.start, edge.end), other, edge.finish)
-  }
+spec fn is_traced_by(laid: Laid, other: Laid) -> Bool {
+  every edge in laid.edges { edge_lies_on(laid, edge, other) }
+}
+
+// All of it is on the other's edges of the same finish, and the other has its bevels.
+spec fn edge_lies_on(laid: Laid, edge: Edge, other: Laid) -> Bool {
+  lies_along(line_of(laid, edge.start, edge.end), other, edge.finish)
+    and every slope in edge.bevels {
+      any each in other.edges {
+        any partner in each.bevels { slope_lies_on(laid, slope, other, partner) }
+      }
+    }
 }
 
 // From one end to the other, the line is on edges that have this finish.
 spec fn lies_along(line: Line, laid: Laid, finish: Finish) -> Bool {
+  opaque
+
   every step in 0..=steps_in(line) { has_edge_by_step(laid, line, step, finish) }
 }
 
@@ -355,49 +349,6 @@ spec fn line_of(laid: Laid, start: Point, end: Point) -> Line {
   Line { x, y, run: x_of(laid, end) - x, rise: y_of(laid, end) - y }
 }
 
-spec fn is_traced_by(laid: Laid, other: Laid) -> Bool {
-  every edge in laid.edges { edge_lies_on(laid, edge, other) }
-}
-
-// Its ends and its middle are on the other's edges of the same finish, and the other has its
-// bevels.
-spec fn edge_lies_on(laid: Laid, edge: Edge, other: Laid) -> Bool {
-  (start_x, start_y) = (x_of(laid, edge.start), y_of(laid, edge.start))
-  (end_x, end_y) = (x_of(laid, edge.end), y_of(laid, edge.end))
-  has_edge_at(other, 2 * start_x, 2 * start_y, edge.finish)
-    and has_edge_at(other, start_x + end_x, start_y + end_y, edge.finish)
-    and has_edge_at(other, 2 * end_x, 2 * end_y, edge.finish)
-    and every slope in edge.bevels {
-      any each in other.edges {
-        any partner in each.bevels { slope_lies_on(laid, slope, other, partner) }
-      }
-    }
-}
-
-// Here and below, x and y are in twentieths of a millimeter.
-spec fn has_edge_at(laid: Laid, x: Int, y: Int, finish: Finish) -> Bool {
-  any edge in laid.edges { edge.finish == finish and is_close_to(laid, edge, x, y) }
-}
-
-// The edge meets the square that reaches 0.2 mm each way from (x, y). It would miss only if it were
-// wholly beyond one of the square's sides, or had all four of its corners to one side.
-spec fn is_close_to(laid: Laid, edge: Edge, x: Int, y: Int) -> Bool {
-  opaque
-
-  (start_x, start_y) = (2 * x_of(laid, edge.start) - x, 2 * y_of(laid, edge.start) - y)
-  (end_x, end_y) = (2 * x_of(laid, edge.end) - x, 2 * y_of(laid, edge.end) - y)
-  is_beyond = min(start_x, end_x) > 4
-    or max(start_x, end_x) < -4
-    or min(start_y, end_y) > 4
-    or max(start_y, end_y) < -4
-
-  (run, rise) = (end_x - start_x, end_y - start_y)
-  center = rise * start_x - run * start_y
-  (a, b) = (center + 4 * (run + rise), center + 4 * (run - rise))
-  (c, d) = (center - 4 * (run + rise), center - 4 * (run - rise))
-  not is_beyond and min(min(a, b), min(c, d)) <= 0 <= max(max(a, b), max(c, d))
-}
-
 spec fn slope_lies_on(laid: Laid, own: Slope, other: Laid, partner: Slope) -> Bool {
   (own.front - partner.front).abs() <= 2
     and (own.back - partner.back).abs() <= 2
@@ -428,12 +379,10 @@ pub proof fn is_not_its_own_opposite(a: Part) {
 }
 
 proof fn coincides_with_itself(laid: Laid) {
-  claim cutouts_coincide(laid, laid)
+  claim coincide(laid, laid)
 
-  prove every edge in laid.edges {
-    edge_lies_on(laid, edge, laid) and leaves_corners_on(laid, edge, laid)
-  } by {
-    steps_along_itself(laid, edge)
+  prove every edge in laid.edges { edge_lies_on(laid, edge, laid) } by {
+    passes_along_itself(line_of(laid, edge.start, edge.end), line_of(laid, edge.start, edge.end))
   }
 }
 
@@ -466,12 +415,14 @@ pub proof fn every_mirror_image_is_recognized(a: Part, b: Part, is_end_for_end: 
   prove every own in a.cutouts {
     every image in b.cutouts {
       if is_reflection(image, own, a, is_end_for_end) {
-        cutouts_coincide(Laid { ..first, edges: own }, Laid { ..second, edges: image })
+        coincide(Laid { ..first, edges: own }, Laid { ..second, edges: image })
       }
     }
   }
 
   prove cutouts_lie_on(first, second)
+  prove cutouts_lie_on(second, first)
+  prove mirrors(a, b)
 }
 
 proof fn reflection_coincides(first: Laid, second: Laid) {
@@ -479,19 +430,16 @@ proof fn reflection_coincides(first: Laid, second: Laid) {
   require not first.reverses_x, not first.reverses_y, second.reverses_x != second.reverses_y
   require is_reflection(second.edges, first.edges, first.part, second.reverses_x)
 
-  claim cutouts_coincide(first, second)
+  claim coincide(first, second)
 
   spec count = first.edges.size
   prove every start in 0..count {
     if is_reflection_from(start, second.edges, first.edges, first.part, second.reverses_x) {
-      cutouts_coincide(first, second)
+      coincide(first, second)
     }
   } by {
     prove every at in 0..count {
-      edge_lies_on(first, first.edges[at], second)
-        and edge_lies_on(second, second.edges[at], first)
-        and leaves_corners_on(first, first.edges[at], second)
-        and leaves_corners_on(second, second.edges[at], first)
+      edge_lies_on(first, first.edges[at], second) and edge_lies_on(second, second.edges[at], first)
     } by {
       spec across = if at < start { start - 1 - at } else { start + count - 1 - at }
       image_lies_on(first, at, second, across)
@@ -510,46 +458,43 @@ proof fn image_lies_on(first: Laid, at: Size, second: Laid, across: Size) {
   require is_image_of(image, edge, first.part, second.reverses_x)
 
   claim edge_lies_on(first, edge, second) and edge_lies_on(second, image, first)
-  claim leaves_corners_on(first, edge, second) and leaves_corners_on(second, image, first)
 
-  passes_through_itself(first, edge)
-  steps_along_itself(first, edge)
-  steps_along_itself(second, image)
+  spec (own, theirs) =
+    (line_of(first, edge.start, edge.end), line_of(second, image.start, image.end))
+  passes_along_itself(own, theirs)
+  passes_along_itself(theirs, own)
 }
 
-proof fn steps_along_itself(laid: Laid, edge: Edge) {
-  spec (start_x, start_y) = (2 * x_of(laid, edge.start), 2 * y_of(laid, edge.start))
-  spec (end_x, end_y) = (2 * x_of(laid, edge.end), 2 * y_of(laid, edge.end))
-  spec (run, rise) = (end_x - start_x, end_y - start_y)
-  spec steps = (run.abs() + rise.abs()) / 40
-  claim if steps >= 2 {
-    is_close_to(laid, edge, start_x + run / steps, start_y + rise / steps)
-      and is_close_to(laid, edge, end_x - run / steps, end_y - rise / steps)
+proof fn passes_along_itself(line: Line, same: Line) {
+  require same == line or is_reverse_of(same, line)
+  claim every step in 0..=steps_in(line) { is_by_step(same, line, step) }
+}
+
+spec fn is_reverse_of(back: Line, line: Line) -> Bool {
+  (back.x, back.y, back.run, back.rise)
+    == (line.x + line.run, line.y + line.rise, -line.run, -line.rise)
+}
+
+// An edge is straight, so it can't leave a line and come back.
+proof fn is_by_steps_between(edge: Line, line: Line, first: Int, last: Int) {
+  require is_by_step(edge, line, first), is_by_step(edge, line, last)
+  claim every step in first..=last { is_by_step(edge, line, step) } by {
+    is_by_step_between(edge, line, first, step, last)
   }
-
-  if steps >= 2 { step_is_in_line(run, rise, steps) }
 }
 
-proof fn step_is_in_line(run: Int, rise: Int, steps: Int) {
-  require steps >= 2
+proof fn is_by_step_between(edge: Line, line: Line, first: Int, step: Int, last: Int) {
+  require is_by_step(edge, line, first), is_by_step(edge, line, last), first <= step <= last
+  claim is_by_step(edge, line, step)
 
-  spec (x, y) = (run / steps, rise / steps)
-  claim (run * y - rise * x).abs() <= run.abs() + rise.abs()
-  claim min(run, 0) <= x <= max(run, 0) and min(rise, 0) <= y <= max(rise, 0)
-
-  // Only what the division leaves over can put the step out of line.
-  spec (spare_x, spare_y) = (run - steps * x, rise - steps * y)
-  prove run * y - rise * x == spare_x * y - spare_y * x
-  prove (spare_x * y).abs() <= steps * y.abs() <= rise.abs()
-  prove (spare_y * x).abs() <= steps * x.abs() <= run.abs()
-}
-
-proof fn passes_through_itself(laid: Laid, edge: Edge) {
-  spec (start_x, start_y) = (x_of(laid, edge.start), y_of(laid, edge.start))
-  spec (end_x, end_y) = (x_of(laid, edge.end), y_of(laid, edge.end))
-  claim is_close_to(laid, edge, 2 * start_x, 2 * start_y)
-  claim is_close_to(laid, edge, start_x + end_x, start_y + end_y)
-  claim is_close_to(laid, edge, 2 * end_x, 2 * end_y)
+  spec rate = edge.run * line.rise - edge.rise * line.run
+  prove min(rate * first, rate * last) <= rate * step <= max(rate * first, rate * last)
+  prove min(line.run * first, line.run * last)
+    <= line.run * step
+    <= max(line.run * first, line.run * last)
+  prove min(line.rise * first, line.rise * last)
+    <= line.rise * step
+    <= max(line.rise * first, line.rise * last)
 }
 
 spec fn is_reflection(image: [Edge], edges: [Edge], whole: Part, is_end_for_end: Bool) -> Bool {
