@@ -1526,3 +1526,38 @@ test "a deeply notched left and right get a line each, and so do a U and a C" wi
     ])
   })
 }
+
+test "an opening or a notch that ends level with a mitered top gets no miter" with scenarios {
+  tops = [("top", 0), ("lintel", 1000)].map(((id, y)) => {
+    corners = "[0,{y},500], [600,{y},500], [600,{y + 400},500], [0,{y + 400},500]"
+    teak(id, 18, "[0,0,1]", "[1,0,0]", corners)
+  })
+
+  front = with_cutout(
+    teak("front", 18, "[0,-1,0]", "[1,0,0]", "[0,0,0], [600,0,0], [600,0,500], [0,0,500]"),
+    "[100,0,100], [500,0,100], [500,0,482], [100,0,482]",
+  )
+  notched = "[0,1000,0], [100,1000,0], [100,1000,482], [500,1000,482], [500,1000,0], "
+    + "[600,1000,0], [600,1000,500], [0,1000,500]"
+  panels = [tops[0], front, tops[1], teak("doorway", 18, "[0,-1,0]", "[1,0,0]", notched)]
+  miters = [
+    `P1 "top" edge 1 is mitered to "front"`,
+    `P1 "lintel" edge 1 is mitered to "doorway"`,
+    `P2 "front" edge 3 is mitered to "top"`,
+    `P3 "doorway" edge 7 is mitered to "lintel"`,
+  ]
+  notes = miters.map(miter => "{miter} at 45 degrees from square, with the good face 18 mm longer")
+  expect_joint(
+    panels,
+    [
+      "P1,2,teak,18,594,397,600,400,rectangle,right top left,,bottom,,top | lintel",
+      "P2,1,teak,18,594,497,600,500,rectangle with 1 cutout,bottom right left cutout,,top,,front",
+      "P3,1,teak,18,594,497,600,500,shaped,bottom right left,,top,,doorway",
+    ],
+    notes.map(note => note[..]),
+  )
+  with_tool(() => {
+    expect run_command("- --cutouts", input: model_of(panels.join(", "))).stdout
+      == cutout_rows(["P2,front,1,rectangle,100,100,400,382,97,97,406,388"]).stdout
+  })
+}
