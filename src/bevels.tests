@@ -1023,3 +1023,42 @@ test "bevels run from 0.5 to 85 degrees, for butts and for miters" (placement: P
   other = each(leaning(600.0, degrees), folded(2.0 * degrees))
   expect edge_of([placement.of(shelf), placement.of(other)], 0, 1).1.size == count
 }
+
+// A 300 mm wide panel whose edge 2 is at x = 600. Behind a rail of this width along that edge, it
+// has a cutout or a notch. It may also have an ear that runs past that edge, beside the joint.
+fn railed(id: Str, rail: F64, edit rng: random.Rng) -> Panel {
+  (from, to, end) = (10.0 + 100.0 * rng.float(), 290.0 - 100.0 * rng.float(), 600.0 - rail)
+  ear: List<(F64, F64)> = [(600.0, 300.0), (1500.0, 300.0), (1500.0, 400.0), (0.0, 400.0)]
+  around = [(0.0, 0.0), (600.0, 0.0)]
+    + if rng.below(3) == 0 { ear } else { [(600.0, 300.0), (0.0, 300.0)] }
+  match rng.below(3) {
+    0 => level(id, around)
+    1 => fixtures.pierced(level(id, around), fixtures.box((100.0, end), (from, to)))
+    else => level(id, around + [(0.0, to), (end, to), (end, from), (0.0, from)])
+  }
+}
+
+// The rails end just where the inner faces meet.
+test "two panels are mitered once along a corner, whatever other edges end there" (
+  seed: u32,
+  drawing: Drawing,
+) {
+  var rng = random.new(seed)
+  degrees = each(90.0, 89.0, 60.0, 120.0)
+  rail = 18.0 * (degrees / 2.0).to_radians().tan()
+  first = railed("first", rail, edit rng)
+  hinged = moved(railed("second", rail, edit rng), vec3(-600.0, 0.0, 0.0))
+  second = moved(
+    turned(mirrored(hinged, vec3(1.0, 0.0, 0.0)), vec3(0.0, 1.0, 0.0), degrees),
+    vec3(600.0, 0.0, 0.0),
+  )
+
+  drawing.survey([first, second], (one, other) => {
+    for found in [one, other] {
+      edge = found.slab.sides_in_model_order()[1]
+      miters = found.bevels().filter(bevel => bevel.joint == :miter)
+      expect miters.map(miter => miter.stretch.length().round()) == [300.0]
+      expect found.treatments[edge] == edges.Treatment { finish: :hidden, bevels: miters }
+    }
+  })
+}
