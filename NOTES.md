@@ -84,6 +84,8 @@
   an inside corner and no fixed panels stand in the notch behind it for most of its length. At a
   right angle, that touch has to be between their good faces. A miter halves the corner's angle, and
   doors are mitered like any other panel.
+- Two panels that overlap are mitered only one way along any stretch of their corner. If an opening
+  ends there too, the miter is on the edges that less wood runs past. A tie goes to the good faces.
 - A panel under 1 mm thick has to be within half its thickness of a corner to be mitered there.
 - A blank includes the longer face of a bevel, and no trim comes off a beveled edge, even if it
   shows.

@@ -44,14 +44,19 @@ pub fn farthest_reach(slab: Slab, other: Slab) -> F64 {
 // into this one.
 pub type Candidate { index: Size, bevel: Bevel, butt: Butt }
 
-pub fn candidates_of(at: Size, slabs: [Slab], neighbors: [List<Size>]) -> List<Candidate> {
+// `miters` has an entry for each of the slab's sides.
+pub fn candidates_of(
+  at: Size,
+  slabs: [Slab],
+  neighbors: [List<Size>],
+  miters: [List<Miter>],
+) -> List<Candidate> {
   slab = slabs[at]
   var found = List<Candidate>()
   for index, side in slab.sides {
     for bevel in neighbors[at].flat_map(other => butting(slab, side, slabs, neighbors[at], other)) {
-      thirds = neighbors[at].filter(third => third != bevel.other)
-      folds = thirds
-        .flat_map(third => mitered(at, side, slabs, neighbors, third))
+      folds = miters[index]
+        .filter(miter => miter.bevel.other != bevel.other)
         .map(miter => { (miter.bevel.other, miter.bevel.stretch) })
 
       butt = butts.of(slab, index, bevel.stretch, slabs, neighbors[at], folds)
@@ -62,17 +67,15 @@ pub fn candidates_of(at: Size, slabs: [Slab], neighbors: [List<Size>]) -> List<C
   found
 }
 
-// Returns the bevels on one side of a slab, in order along it. The lists have an entry for each
-// slab.
+// Returns the bevels on one side of a slab, in order along it, given that side's miters. The other
+// lists have an entry for each slab.
 pub fn find(
   at: Size,
   index: Size,
+  miters: [Miter],
   slabs: [Slab],
-  neighbors: [List<Size>],
   candidates: [List<Candidate>],
 ) -> List<Bevel> {
-  miters =
-    neighbors[at].flat_map(other => mitered(at, slabs[at].sides[index], slabs, neighbors, other))
   var found = miters.map(miter => miter.bevel)
   for own in candidates[at] {
     if own.index != index { continue }
@@ -210,19 +213,48 @@ fn arris(slab: Slab, side: Segment, is_good_face: Bool) -> Arris {
 }
 
 // `passed` is where the other slab runs on past the corner, so that the side may butt against it.
-data Miter { bevel: Bevel, passed: List<Stretch> }
+pub type Miter { bevel: Bevel, passed: List<Stretch> }
 
-// Where the side and one of another slab's sides make a corner, with neither running past the
-// other.
-fn mitered(
+// Returns the miters on each of a slab's sides.
+pub fn miters_of(at: Size, slabs: [Slab], neighbors: [List<Size>]) -> List<List<Miter>> {
+  slab = slabs[at]
+  var miters = List.filled(slab.sides.size, List<Miter>())
+  for other in neighbors[at] {
+    if slab.is_parallel_to(slabs[other]) { continue }
+
+    var folds = List<Fold>()
+    for index in 0..slab.sides.size { folds.append(folds_of(at, index, slabs, neighbors, other)) }
+    for fold in folds {
+      (own, theirs) = (fold.own, fold.theirs)
+      beyond =
+        own.shifted(theirs.outward * (2.0 * touch) - theirs.normal * (theirs.thickness / 2.0))
+
+      // The miter halves the corner, and pivots on the line that the two slabs share.
+      far = -slab.thickness() * (fold.turn / 2.0).tan()
+      (front, back) = if own.is_good_face { (0.0, far) } else { (far, 0.0) }
+      for stretch in fold.kept_despite(folds, slab, slabs[other]) {
+        bevel = Bevel { other, joint: :miter, stretch, front, back }
+        miters[fold.index].push(Miter { bevel, passed: beyond.inside(slabs[other]) })
+      }
+    }
+  }
+
+  miters
+}
+
+// A stretch of a side where one of its faces folds into one of another slab's, by `turn` radians.
+data Fold { index: Size, own: Arris, theirs: Arris, stretch: Stretch, turn: F64 }
+
+// Where a side and one of another slab's sides make a corner, with neither running past the other.
+fn folds_of(
   at: Size,
-  side: Segment,
+  index: Size,
   slabs: [Slab],
   neighbors: [List<Size>],
   other: Size,
-) -> List<Miter> {
+) -> List<Fold> {
   slab = slabs[at]
-  if slab.is_parallel_to(slabs[other]) { return [] }
+  side = slab.sides[index]
 
   // Few sides come near either face, so this saves comparing them with each of a curve's pieces.
   faces = [(true, true), (true, false), (false, true), (false, false)].filter(
@@ -233,7 +265,7 @@ fn mitered(
 
   if faces.is_empty() { return [] }
 
-  var miters = List<Miter>()
+  var folds = List<Fold>()
   for partner in slabs[other].sides {
     for (own_face, other_face) in faces {
       own = arris(slab, side, own_face)
@@ -249,19 +281,59 @@ fn mitered(
         if theirs.is_notch_filled(own, turn, slabs, thirds) { continue }
       }
 
-      // The miter halves the corner, and pivots on the line that the two slabs share.
-      far = -slab.thickness() * (turn / 2.0).tan()
-      (front, back) = if own_face { (0.0, far) } else { (far, 0.0) }
-      beyond =
-        own.shifted(theirs.outward * (2.0 * touch) - theirs.normal * (theirs.thickness / 2.0))
-      bevel = Bevel { other, joint: :miter, stretch, front, back }
-      miters.push(Miter { bevel, passed: beyond.inside(slabs[other]) })
+      folds.push(Fold { index, own, theirs, stretch, turn })
       break
     }
   }
 
-  miters
+  folds
 }
+
+// Where two slabs overlap, their wood can only be cut one way. But an opening that ends just there
+// leaves a rail, and both sides of that seem to make an outside corner.
+fn Fold.kept_despite(self, folds: [Fold], slab: Slab, other: Slab) -> List<Stretch> {
+  if @turn < 0.0 { return [@stretch] }
+
+  joint = slab.facing.cross(other.facing)
+  var lost = List<Stretch>()
+  for rival in folds {
+    if rival.turn < 0.0 or rival.faces(slab, other) == @faces(slab, other) { continue }
+    level = @own.line().level_with(rival.own.line(), rival.stretch, joint) else continue
+    if level.overlap(@stretch) is some(both)
+        and both.length() > touch
+        and rival.beats(self, slab, other) {
+      lost.push(level)
+    }
+  }
+
+  probe.without([@stretch], lost).filter(stretch => stretch.length() > touch)
+}
+
+// The true corner is the one that less wood runs past, since an opening has wood to either side. A
+// tie goes to the good faces. Both slabs ask this, and have to get the same answer.
+fn Fold.beats(self, rival: Fold, slab: Slab, other: Slab) -> Bool {
+  lead = rival.wood_beyond(slab, other) - @wood_beyond(slab, other)
+  if lead.abs() > touch { lead > 0.0 } else { @faces(slab, other) > rival.faces(slab, other) }
+}
+
+// Whether each face is a good one, starting with the slab whose id sorts first.
+fn Fold.faces(self, slab: Slab, other: Slab) -> (Bool, Bool) {
+  (own, theirs) = (@own.is_good_face, @theirs.is_good_face)
+  if slab.panel.id < other.panel.id { (own, theirs) } else { (theirs, own) }
+}
+
+// How much wood the two slabs have just beyond these sides, all along the line of the joint.
+fn Fold.wood_beyond(self, slab: Slab, other: Slab) -> F64 {
+  joint = slab.facing.cross(other.facing).normalize_or_zero()
+  @own.wood_beyond(slab, joint) + @theirs.wood_beyond(other, joint)
+}
+
+fn Arris.wood_beyond(self, slab: Slab, joint: Spatial) -> F64 {
+  start = slab.local(@start.mix(@end, 0.5) + @outward * (2.0 * touch) - slab.origin)
+  probe.chords(slab.sides, start.xy(), slab.local(joint).xy()).sum(chord => chord.length())
+}
+
+fn Arris.line(self) -> Probe { @shifted(Spatial.zero()) }
 
 fn Arris.shifted(self, by: Spatial) -> Probe {
   length = (@end - @start).length()

@@ -1062,3 +1062,23 @@ test "two panels are mitered once along a corner, whatever other edges end there
     }
   })
 }
+
+test "a top that's narrower than a front's opening is mitered at the front's edge" (
+  drawing: Drawing,
+) {
+  opening = fixtures.box((18.0, 400.0), (-50.0, 350.0))
+  front = fixtures.pierced(level("front", fixtures.box((0.0, 500.0), (-100.0, 400.0))), opening)
+  hung = moved(turned(front, vec3(0.0, 1.0, 0.0), 90.0), vec3(600.0, 0.0, 0.0))
+  drawing.survey([shelf, hung], (top, found) => {
+    expect (top.bevels().size, found.bevels().size) == (1, 1)
+    expect found.treatments[4..].all(edge => edge.finish == :shown and edge.bevels.is_empty())
+  })
+}
+
+test "a strip that only fills a corner is mitered at the good faces" (placement: Placement) {
+  strip = turned(rectangle("strip", 18.0, 300.0), vec3(0.0, 1.0, 0.0), 90.0)
+  named = Panel { ..moved(strip, vec3(600.0, 0.0, 0.0)), id: each("apron", "strip") }
+  panels = [shelf, named].map(panel => placement.of(panel))
+  expect edge_of(panels, 0, 1) == (:hidden, [-45.0])
+  expect (edge_of(panels, 1, 3).1, edge_of(panels, 1, 1).1) == ([-45.0], [])
+}

@@ -1,6 +1,6 @@
 // Decides which edges show, by looking at what each one stands against.
 import vectors { vec3 }
-import ./bevels { Bevel, Candidate }
+import ./bevels { Bevel, Candidate, Miter }
 import ./faces { Beveled, Face, Faces }
 import ./model { Panel }
 import ./outline { negligible }
@@ -29,8 +29,10 @@ pub fn survey(slabs: [Slab]) -> List<List<Treatment>> {
   neighbors = find_neighbors(slabs)
 
   // Bevels come first, since they change the edges next to them, and what those can hide.
-  candidates = List.filled_by(slabs.size, at => bevels.candidates_of(at, slabs, neighbors))
-  found = List.filled_by(slabs.size, at => bevels_of(at, slabs, neighbors, candidates))
+  miters = List.filled_by(slabs.size, at => bevels.miters_of(at, slabs, neighbors))
+  candidates =
+    List.filled_by(slabs.size, at => bevels.candidates_of(at, slabs, neighbors, miters[at]))
+  found = List.filled_by(slabs.size, at => bevels_of(at, miters[at], slabs, candidates))
   cut = faces.of_all(slabs, found)
   assembly = Assembly { slabs, neighbors, faces: cut }
   List.filled_by(slabs.size, at => {
@@ -73,8 +75,8 @@ spec fn keeps_marks_around(
 // An edge that meets the hull takes its shape and its angle from the boat.
 fn bevels_of(
   at: Size,
+  miters: [List<Miter>],
   slabs: [Slab],
-  neighbors: [List<Size>],
   candidates: [List<Candidate>],
 ) -> List<List<Bevel>> {
   slab = slabs[at]
@@ -82,7 +84,7 @@ fn bevels_of(
     if slab.is_on_hull(index) {
       List<Bevel>()
     } else {
-      bevels.find(at, index, slabs, neighbors, candidates)
+      bevels.find(at, index, miters[index], slabs, candidates)
     }
   })
 }
@@ -177,7 +179,9 @@ fn Assembly.faces_cutout(self, slab: Slab, face: Face, fixed: [Size], known: [St
     for ring in pierced.cutouts {
       sides = pierced.sides_of(ring)
       share = front.share_to_middle(back, pierced, sides) else continue
-      depth = (share * thickness - seam / 2.0).clamp(0.0, thickness - seam)
+      depth = share * thickness - seam / 2.0
+      if not (0.0 <= depth <= thickness - seam) { continue }  // It only grazes the face.
+
       open = reaches_into(pierced).flat_map(reach => {
         face.probe(slab, reach, depth + seam / 2.0).inside_of(sides, pierced, 0.0)
       })
