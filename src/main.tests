@@ -1561,3 +1561,60 @@ test "an opening or a notch that ends level with a mitered top gets no miter" wi
       == cutout_rows(["P2,front,1,rectangle,100,100,400,382,97,97,406,388"]).stdout
   })
 }
+
+// Runs the command on panels of teak and of iroko, which has a wider trim.
+fn run_with_iroko(panels: [Panel], arguments: Str) -> CommandResult {
+  materials = Map<Text, Material>.of_pairs([
+    ("teak", Material { good_faces: 1, trim: 3.0, sheet: [2440, 1220] }),
+    ("iroko", Material { good_faces: 1, trim: 20.0, sheet: [2440, 1220] }),
+  ])
+  run_command(arguments, input: json.encode(Model { materials, panels: stacked(panels) }))
+}
+
+// The edges between these corners are on the hull, and the rest are hidden.
+fn bulkhead(id: Str, hull: [(F64, F64)]) -> Panel {
+  Panel {
+    ..level(id, [(0.0, 0.0)] + hull + [(0.0, 1220.0)]),
+    hull_edges: List.filled_by(hull.size - 1, at => at + 2),
+    hidden_edges: [1, hull.size + 1, hull.size + 2],
+  }
+}
+
+test "short edges near a corner don't make a blank larger than its sheet" with scenarios {
+  // This is part of a circle, and leaves the bottom edge at 40 degrees.
+  curve = List.filled_by(101, at => {
+    angle = (40.0 + 0.4 * F64(at)).to_radians()
+    radius = 1220.0 / ((40.0).to_radians().cos() - (80.0).to_radians().cos())
+    (-723.98 + radius * angle.sin(), radius * ((40.0).to_radians().cos() - angle.cos()))
+  })
+
+  centers = [(1990.0, 10.0), (1990.0, 1250.0), (10.0, 1250.0), (10.0, 10.0)]
+  rounded = List.filled_by(28, at => {
+    (center, angle) = (centers[at / 7], F64(at / 7 * 90 + at % 7 * 15 - 90).to_radians())
+    (center.0 + 10.0 * angle.cos(), center.1 + 10.0 * angle.sin())
+  })
+
+  panels = [
+    bulkhead("straight", [(600.0, 0.0), (605.0, 5.0), (1820.0, 1220.0)]),
+    bulkhead("curved", curve),
+    Panel { ..level("worktop", rounded), material: "iroko" },
+  ]
+  with_tool(() => {
+    expect run_with_iroko(panels, "- --margin 5") == listed([
+      "P1,1,teak,18,1859,1220,1820,1220,shaped,,bottom,,,straight",
+      "P2,1,teak,18,1335,1220,1304.2,1220,shaped,,bottom right,,,curved",
+      "P3,1,iroko,18,1970,1220,2000,1260,shaped,bottom right top left,,,,worktop",
+    ])
+  })
+}
+
+test "an extra corner doesn't widen a lipped rectangle's blank" with scenarios {
+  split = level("split", whole_corners([(0, 0), (2000, 0), (2000, 5), (2000, 1260), (0, 1260)]))
+  panels = [split, rectangle("plain", 2000.0, 1260.0)]
+  with_tool(() => {
+    expect run_with_iroko(panels.map(panel => Panel { ..panel, material: "iroko" }), "-")
+      == listed([
+        "P1,2,iroko,18,1960,1220,2000,1260,rectangle,bottom right top left,,,,split | plain",
+      ])
+  })
+}
