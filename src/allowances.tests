@@ -3,7 +3,7 @@ import random
 import vectors { vec2 }
 import ./blank { Blank }
 import ./edges { Finish }
-import ./fixtures { cut_along, level, rectangle }
+import ./fixtures { Placement, cut_along, level, rectangle }
 import ./model { BadPanel, Panel }
 import ./part
 
@@ -175,5 +175,121 @@ test "a convex part's wood is what sawing along its moved edges leaves" (seed: u
       // A shallow corner may give one edge the other's allowance, which is up to 23 mm more.
       expect spare <= if is_any_shallow { 24.0 } else { 0.001 }
     }
+  }
+}
+
+const wide = Allowances { trim: 20.0, hull: 20.0 }
+
+// An outline as each edge's first corner and its finish.
+type Drawn = List<(Flat, Finish)>
+
+fn panel_of(drawn: Drawn) -> Panel { level("a", drawn.map(((corner, _)) => (corner.x, corner.y))) }
+
+// The box around a level panel's wood, in the model's own x and y.
+fn box_of(drawn: Drawn) -> outline.Bounds {
+  panel = panel_of(drawn)
+  flat = slab.lay_flat(panel)
+  wood = wide.wood_for(flat, square(drawn.map(edge => edge.1)))
+  outline.bounds(wood.map(corner => corner + flat.origin.xy()))
+}
+
+fn is_near(a: outline.Bounds, b: outline.Bounds, tolerance: F64) -> Bool {
+  max((a.low - b.low).max_abs_component(), (a.high - b.high).max_abs_component()) <= tolerance
+}
+
+// The stars have inside corners, shallow ones and sharp tips.
+test "a corner that only splits a straight edge never changes the wood" (
+  seed: u32,
+  placement: Placement,
+) {
+  var rng = random.new(seed)
+  for _ in 0..10 {
+    count = 4 + rng.below(9)
+    whole = List.filled_by(count, at => {
+      angle = tau * (F64(at) + 0.7 * rng.float()) / F64(count)
+      (vec2(angle.cos(), angle.sin()) * (300.0 + 1700.0 * rng.float()), Finish.all[rng.below(3)])
+    })
+
+    var split = Drawn()
+    for at, (corner, finish) in whole {
+      next = whole[(at + 1) % count].0
+      near = [0.2 + 20.0 * rng.float().powi(3), 25.0 + 15.0 * rng.float()]
+      length = (next - corner).length()
+      split.push((corner, finish))
+      for distance in near + near.reversed().map(each => length - each) {
+        if rng.below(2) == 0 { split.push((corner.mix(next, distance / length), finish)) }
+      }
+    }
+
+    // The outline may start at an extra corner, and placing it rounds them all off.
+    first = rng.below(split.size)
+    sizes = [whole, split[first..] + split[..first]].map(drawn => {
+      panel = placement.of(panel_of(drawn))
+      outline.bounds(wide.wood_for(slab.lay_flat(panel), square(drawn.map(edge => edge.1)))).size()
+    })
+
+    expect (sizes[0] - sizes[1]).max_abs_component() < 0.001
+  }
+}
+
+// An arc from `start` that stops short of `end`, and turns left by this many degrees in all.
+fn arc(start: Flat, end: Flat, degrees: F64, pieces: Int) -> List<Flat> {
+  (half, chord) = (degrees.to_radians() / 2.0, end - start)
+  right = vec2(chord.y, -chord.x)
+  List.filled_by(pieces, at => {
+    angle = half * (2.0 * F64(at) / F64(pieces) - 1.0)
+    start.mix(end, 0.5)
+      + (chord * angle.sin() + right * (angle.cos() - half.cos())) / (2.0 * half.sin())
+  })
+}
+
+// A convex shape whose sides are straight or bowed. Its corners turn by over 30 degrees, or are
+// rounded between two sides that have the same finish.
+fn any_convex_shape(edit rng: random.Rng) -> Drawn {
+  (count, phase) = (3 + rng.below(4), tau * rng.float())
+  tips = List.filled_by(count, at => {
+    angle = phase + tau * (F64(at) + 0.2 * rng.float()) / F64(count)
+    vec2(angle.cos(), angle.sin()) * 400.0
+  })
+
+  sides = outline.sides_through(tips)
+  finishes = List.filled_by(count, _ => Finish.all[rng.below(3)])
+  is_rounded = rng.below(2) == 0
+  var drawn = Drawn()
+  for at, side in sides {
+    before = (at + count - 1) % count
+    (incoming, outgoing) = (sides[before].direction(), side.direction())
+    corners = if not is_rounded {
+      arc(side.start, side.end, 1.0 + 14.0 * rng.float(), [1, 12, 40, 300][rng.below(4)])
+    } else if finishes[before] == finishes[at] {
+      (cut, turn) = (2.0 + 60.0 * rng.float(), incoming.dot(outgoing).acos().to_degrees())
+      (start, end) = (side.start - incoming * cut, side.start + outgoing * cut)
+      arc(start, end, turn, 5 + rng.below(12)) + [end]
+    } else {
+      [side.start]
+    }
+
+    drawn.append(corners.map(corner => (corner, finishes[at])))
+  }
+
+  drawn
+}
+
+test "however finely a convex part is drawn, its wood is just what sawing leaves" (seed: u32) {
+  var rng = random.new(seed)
+  for _ in 0..5 {
+    drawn = any_convex_shape(edit rng)
+    var sheet: List<Flat> = [vec2(-1e4, -1e4), vec2(1e4, -1e4), vec2(1e4, 1e4), vec2(-1e4, 1e4)]
+    for at, (corner, finish) in drawn {
+      offset = match finish {
+        :shown => -20.0
+        :hidden => 0.0
+        :hull => 20.0
+      }
+
+      sheet = cut_along(sheet, corner, drawn[(at + 1) % drawn.size].0, offset)
+    }
+
+    expect is_near(box_of(drawn), outline.bounds(sheet), 0.01)
   }
 }
