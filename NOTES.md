@@ -8,8 +8,8 @@
 
 ## Rules that must always hold
 1. Every panel in my model is counted once, and only once.
-2. No blank is too small for any part on its line, with that part's allowances. Only the margin may
-   be given up, and only to stay within a sheet.
+2. No blank is too small for any part on its line, with that part's allowances, however finely its
+   outline is drawn. Only the margin may be given up, and only to stay within a sheet.
 3. I'm never told to cut two of one hand when I need a mirrored pair with one good face.
 4. A blank's length runs along the grain, even if turning the part would save wood.
 5. Panels share a line only if one can stand in for the other: their material, thickness, shape and
@@ -60,7 +60,16 @@
 - An edge that's marked as both hull and hidden counts as hull. A hull edge gets no trim, and no
   bevel is looked for on it. It gets just its allowance, even where it's warned of a greater slope.
 - An allowance is measured square to its edge. At a tip that's sharper than 30 degrees, no trim
-  comes off, and extra wood is squared off.
+  comes off, and extra wood is squared off. Where the outline turns by under 30 degrees, each edge
+  keeps its wood to its very end, even if that's past the other.
+- A corner that splits a straight edge, to within 0.02 mm and with the same finish on both sides,
+  never changes a blank. So a bevel on one of the pieces moves them all.
+- Where a curve in short edges comes to a corner, its wood stops at the next edge as that's moved.
+  A lipped corner that's rounded or nipped more tightly than its trim is cut as a square one. A
+  lipped edge that's under four times as long as its trim meets the next lipped one even at a
+  shallow corner.
+- A short edge that moves farther out than one that's within 30 degrees of in line with it keeps its
+  wood, even past the next corner.
 - An edge butts against a face only if that panel, or another in the same plane, touches the edge.
 - A front that's drawn too far into a flush top may get the top beveled instead, with no warning.
 - A narrow strip that's beveled against a panel isn't warned of it for its other edge. Each side of a
@@ -98,8 +107,8 @@
 - The 1 mm of wood is measured from the edges as drawn. A lipped corner is sawn farther than the
   trim, 4.2 mm for 3 mm if it's square, so one that points at another edge can be accepted, and yet
   be sawn through to it.
-- A cutout's edges run on until they meet, but a corner that's sharper than 30 degrees is squared
-  off, as extra wood is at an outline's tip.
+- A cutout's edges run on until they meet, and a curve stops at the next edge, as an outline's does.
+  A corner that's sharper than 30 degrees is squared off, as extra wood is at an outline's tip.
 - A rectangular cutout whose side is in pieces that move differently is still a `rectangle`, and its
   sawn box goes around the whole opening. That opening has a step, so rule 10 doesn't cover it.
 - Cutouts are matched one with another, so two openings side by side never pass for two that are one

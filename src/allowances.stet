@@ -3,14 +3,12 @@ part proofs/allowances
 
 import ./edges { Treatment }
 import ./model { Allowance }
-import ./outline { Flat, Segment, is_direction, is_in_range }
+import ./moves { Corner, Move }
+import ./outline { Flat, Segment, is_direction, is_in_range, nearly_parallel }
+import ./overruns
 import ./slab { Slab }
 
 pub data Allowances { trim: Allowance, hull: Allowance }
-
-// The cosine of 30 degrees. Edges that are closer than that to parallel would meet far away once
-// they were moved.
-pub const nearly_parallel = 0.866
 
 // The model gives the finished size, so trim takes the place of some of the panel.
 pub fn Allowances.offset(self, treatment: Treatment) -> F64 {
@@ -31,34 +29,53 @@ pub fn Allowances.wood_for(self, slab: Slab, treatments: [Treatment]) -> List<Fl
   proved require slab.is_sound(), treatments.size == slab.sides.size
   claim if succeeds { @is_enough(result, slab, treatments) }
 
-  sides = slab.sides_of(slab.outline)
-  offsets = treatments[..sides.size].map(treatment => @offset(treatment))
-  corners = List.filled_by(sides.size, at => {
-    before = (at + sides.size - 1) % sides.size
-    moved_corner(sides[before], offsets[before], sides[at], offsets[at])
-  })
-
-  if offsets.any(offset => offset < 0.0) and is_used_up(slab, corners) {
+  corners = moves.corners_of(@edges_for(slab, treatments))
+  points = moved_corners(corners)
+  if corners.any(corner => corner.after.offset < 0.0) and is_used_up(slab, corners, points) {
     slab.panel.refuse(:all_trim)
   }
 
-  wood = corners.flat_map(points => points)
-  prove every at in 0..sides.size {
-    before = if at == 0 { sides.size - 1 } else { at - 1 }
-    clears_corner(wood, sides[before], offsets[before], sides[at], offsets[at])
-  } by {
-    spec before = if at == 0 { sides.size - 1 } else { at - 1 }
-    prove before == (at + sides.size - 1) % sides.size
-    joined_has_each(corners, at)
-    more_wood_clears(corners[at], wood, sides[before], offsets[before], sides[at], offsets[at])
+  kept = overruns.stopped(corners, points)
+  wood = kept.flat_map(each => each)
+  prove every at, corner in corners { gives_corner(wood, corner, corners) } by {
+    joined_has_each(kept, at)
+    more_wood_keeps(kept[at], wood, points[at], corner, corners)
   }
 
   wood
 }
 
+// For each side of the outline, the straight edge with one finish that it's in.
+fn Allowances.edges_for(self, slab: Slab, treatments: [Treatment]) -> List<Move> {
+  proved require slab.is_sound(), treatments.size == slab.sides.size
+  claim result.size == slab.outline.to
+  claim every at, edge in result {
+    edge.is_sound()
+      and edge.stands_for(Move { side: slab.sides[at], offset: @offset(treatments[at]) })
+  }
+
+  count = slab.outline.to
+  moves.joined(
+    List.filled_by(count, at => Move { side: slab.sides[at], offset: @offset(treatments[at]) }),
+    List.filled_by(
+      count,
+      at => treatments[at].finish == treatments[(at + count - 1) % count].finish,
+    ),
+  )
+}
+
+// Where each of an outline's corners goes, if its edges are long.
+pub fn moved_corners(corners: [Corner]) -> List<List<Flat>> {
+  proved require every corner in corners { corner.before.is_sound() and corner.after.is_sound() }
+
+  corners.map(corner => {
+    moved_corner(corner.before.side, corner.before.offset, corner.after.side, corner.after.offset)
+  })
+}
+
 // Where the corner between two sides goes when each moves outward by its offset. One corner may
 // become several points.
-pub fn moved_corner(
+fn moved_corner(
   before: Segment,
   before_offset: F64,
   after: Segment,
@@ -105,15 +122,15 @@ pub fn moved_corner(
 }
 
 // Sides that have moved past each other turn the outline inside out, or turn every side around.
-fn is_used_up(slab: Slab, corners: [List<Flat>]) -> Bool {
+fn is_used_up(slab: Slab, corners: [Corner], points: [List<Flat>]) -> Bool {
   var is_any_side_left = false
-  for at, side in slab.sides_of(slab.outline) {
-    start = corners[at][corners[at].size - 1]
-    end = corners[(at + 1) % corners.size][0]
-    if (end - start).dot(side.direction()) > 0.0 { is_any_side_left = true }
+  for at, corner in corners {
+    start = points[at][points[at].size - 1]
+    end = points[(at + 1) % corners.size][0]
+    if (end - start).dot(corner.after.side.direction()) > 0.0 { is_any_side_left = true }
   }
 
-  average_width = outline.area(corners.join([])) / slab.size().max_abs_component()
+  average_width = outline.area(points.join([])) / slab.size().max_abs_component()
   not is_any_side_left or average_width < 0.1
 }
 
@@ -135,18 +152,26 @@ spec fn Allowances.is_owed(self, treatment: Treatment, offset: F64) -> Bool {
   }
 }
 
-// At every corner of the outline, the wood gives both edges what they're owed.
+// The wood has the points that give both edges what they're owed, at every corner of the outline
+// that doesn't just split an edge. Beside a short edge, it may lack those that are cut off.
 pub spec fn Allowances.is_enough(self, wood: [Flat], slab: Slab, treatments: [Treatment]) -> Bool {
-  count = slab.outline.to
-  count <= slab.sides.size == treatments.size and every at, side in slab.sides[..count] {
-    before = if at == 0 { count - 1 } else { at - 1 }
-    clears_corner(
-      wood,
-      slab.sides[before],
-      @offset(treatments[before]),
-      side,
-      @offset(treatments[at]),
-    )
+  opaque
+
+  slab.is_sound() and treatments.size == slab.sides.size and {
+    edges = @edges_for(slab, treatments)
+    corners = moves.corners_of(edges)
+    every corner in corners { gives_corner(wood, corner, corners) }
+  }
+}
+
+spec fn gives_corner(wood: [Flat], corner: Corner, corners: [Corner]) -> Bool {
+  opaque
+
+  Corner { before, after } = corner
+  before.is_sound() and after.is_sound() and {
+    points = moved_corner(before.side, before.offset, after.side, after.offset)
+    clears_corner(points, before.side, before.offset, after.side, after.offset)
+      and overruns.keeps(wood, points, corner, corners)
   }
 }
 

@@ -185,13 +185,14 @@ type Drawn = List<(Flat, Finish)>
 
 fn panel_of(drawn: Drawn) -> Panel { level("a", drawn.map(((corner, _)) => (corner.x, corner.y))) }
 
-// The box around a level panel's wood, in the model's own x and y.
-fn box_of(drawn: Drawn) -> outline.Bounds {
+// A level panel's wood, in the model's own x and y.
+fn wood_of(drawn: Drawn) -> List<Flat> {
   panel = panel_of(drawn)
   flat = slab.lay_flat(panel)
-  wood = wide.wood_for(flat, square(drawn.map(edge => edge.1)))
-  outline.bounds(wood.map(corner => corner + flat.origin.xy()))
+  wide.wood_for(flat, square(drawn.map(edge => edge.1))).map(corner => corner + flat.origin.xy())
 }
+
+fn box_of(drawn: Drawn) -> outline.Bounds { outline.bounds(wood_of(drawn)) }
 
 fn is_near(a: outline.Bounds, b: outline.Bounds, tolerance: F64) -> Bool {
   max((a.low - b.low).max_abs_component(), (a.high - b.high).max_abs_component()) <= tolerance
@@ -221,14 +222,18 @@ test "a corner that only splits a straight edge never changes the wood" (
       }
     }
 
-    // The outline may start at an extra corner, and placing it rounds them all off.
     first = rng.below(split.size)
-    sizes = [whole, split[first..] + split[..first]].map(drawn => {
+    restarted = split[first..] + split[..first]
+    expect is_near(box_of(whole), box_of(restarted), 0.001)
+
+    // Placing it rounds the corners off. Then it can't be told which of two that are a hair apart
+    // is a shallow kink, and which only splits an edge.
+    sizes = [whole, restarted].map(drawn => {
       panel = placement.of(panel_of(drawn))
       outline.bounds(wide.wood_for(slab.lay_flat(panel), square(drawn.map(edge => edge.1)))).size()
     })
 
-    expect (sizes[0] - sizes[1]).max_abs_component() < 0.001
+    expect (sizes[0] - sizes[1]).max_abs_component() < 0.1
   }
 }
 
@@ -292,4 +297,65 @@ test "however finely a convex part is drawn, its wood is just what sawing leaves
 
     expect is_near(box_of(drawn), outline.bounds(sheet), 0.01)
   }
+}
+
+// Its bottom is hidden, and these corners run from the end of that to the top left.
+fn above_hidden_edge(corners: [Flat], finish: Finish) -> Drawn {
+  [(vec2(0.0, 0.0), Finish.hidden)] + corners.map(corner => (corner, finish))
+}
+
+test "a hollow hull curve gets its allowance right down to the next edge" {
+  // It leaves the bottom at 45 degrees. Its radius is 300 mm, and 280 once it's moved.
+  center = vec2(600.0, 0.0) + vec2(1.0, -1.0) * 300.0 / (2.0).sqrt()
+  pieces = each(50, 1000)
+  corners = List.filled_by(pieces, at => {
+    angle = (135.0 - 40.0 * F64(at) / F64(pieces)).to_radians()
+    center + vec2(angle.cos(), angle.sin()) * 300.0
+  })
+
+  drawn = above_hidden_edge(corners + [vec2(0.0, 400.0)], :hull)
+  foot = vec2(center.x - (280.0 * 280.0 - center.y * center.y).sqrt(), 0.0)
+  expect wood_of(drawn).any(point => (point - foot).length() < 0.05)
+  expect box_of(drawn).low.y.abs() < 0.001
+}
+
+test "a lipped curve keeps a sharp tip, and doesn't pass through the other side" {
+  (pieces, bow) = (each(1, 20, 300), each(-4.0, 4.0))
+  corners = arc(vec2(1000.0, 0.0), vec2(0.0, 250.0), bow, pieces) + [vec2(0.0, 250.0)]
+  found = box_of(above_hidden_edge(corners, :shown))
+  expect (found.high.x, found.low.y) == (1000.0, 0.0)
+}
+
+test "a hull curve that leaves an edge at under 30 degrees keeps its wood beyond that edge" {
+  corners = arc(vec2(600.0, 0.0), vec2(1200.0, 600.0), 50.0, 200)
+  found = box_of(above_hidden_edge(corners + [vec2(1200.0, 600.0), vec2(0.0, 600.0)], :hull))
+  expect (found.low.y + 20.0).abs() < 0.001
+}
+
+test "a short hull edge at the end of a side keeps its allowance" {
+  // It's in line with that side, or set back from it.
+  y = each(0.0, 4.0)
+  drawn: Drawn = [
+    (vec2(0.0, 0.0), :hidden),
+    (vec2(586.0, 0.0), :hull),
+    (vec2(590.0, y), :hull),
+    (vec2(600.0, y), :hidden),
+    (vec2(600.0, 300.0), :hidden),
+    (vec2(0.0, 300.0), :hidden),
+  ]
+  expect box_of(drawn).low.y <= y - 20.0
+}
+
+test "a lipped corner that's rounded, nipped or notched is cut as a square one is" {
+  radius = each(2.0, 10.0, 19.0, 20.0, 21.0, 50.0)
+  (start, end) = (vec2(600.0 - radius, 0.0), vec2(600.0, radius))
+  corner = each(
+    arc(start, end, 90.0, 6),
+    arc(start, end, 90.0, 60),
+    [start],
+    [start, vec2(start.x, end.y)],
+  )
+  corners = [vec2(0.0, 0.0)] + corner + [end, vec2(600.0, 300.0), vec2(0.0, 300.0)]
+  square_cut = outline.Bounds { low: vec2(20.0, 20.0), high: vec2(580.0, 280.0) }
+  expect is_near(box_of(corners.map(point => (point, Finish.shown))), square_cut, 0.001)
 }

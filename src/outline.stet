@@ -9,6 +9,10 @@ pub data Bounds { low: Flat, high: Flat }
 // Points that are closer than this are the same point.
 pub const negligible = 1e-4
 
+// The cosine of 30 degrees. Edges that are closer than that to parallel would meet far away once
+// they were moved.
+pub const nearly_parallel = 0.866
+
 // The model's own limits keep every corner well within this.
 pub spec fn is_in_range(point: Flat) -> Bool { point.x.abs() <= 2e7 and point.y.abs() <= 2e7 }
 
@@ -100,7 +104,7 @@ fn Segment.touches(self, point: Flat) -> Bool {
 }
 
 // How far a point is outside the line through this segment. It's negative on the inside.
-fn Segment.side_of(self, point: Flat) -> F64 { (point - @start).dot(@outward()) }
+pub fn Segment.side_of(self, point: Flat) -> F64 { (point - @start).dot(@outward()) }
 
 fn Segment.separates_ends_of(self, other: Segment) -> Bool {
   (a, b) = (@side_of(other.start), @side_of(other.end))

@@ -1,7 +1,9 @@
 // Works out the opening to saw square through for a cutout, before it's lipped or beveled.
-import ./allowances { Allowances, nearly_parallel }
+import ./allowances { Allowances }
 import ./edges { Treatment }
-import ./outline { Bounds, Flat, Segment, negligible }
+import ./moves { Move }
+import ./outline { Bounds, Flat, Segment, nearly_parallel, negligible }
+import ./overruns
 import ./probe { Stretch }
 import ./slab { Ring, Slab }
 
@@ -27,15 +29,10 @@ fn widened(sides: [Segment], trims: [F64]) -> List<Segment> {
   proved require trims.size == sides.size, every side in sides { side.is_sound() }
   proved require every trim in trims { trim.abs() <= 2e4 }
 
-  var corners = List<Flat>()
-  for at, side in sides {
-    before = (at + sides.size - 1) % sides.size
-    corners.append(
-      allowances.moved_corner(sides[before].reflected(), trims[before], side.reflected(), trims[at])
-    )
-  }
-
-  outline.sides_through(corners).map(side => side.reflected())
+  edges = List.filled_by(sides.size, at => Move { side: sides[at].reflected(), offset: trims[at] })
+  corners = moves.corners_of(edges)
+  points = overruns.stopped(corners, allowances.moved_corners(corners))
+  outline.sides_through(points.join([])).map(side => side.reflected())
 }
 
 // The side of a line that `outward` points away from.

@@ -187,3 +187,9 @@ test "a convex opening is what's inside all of its moved edges" (seed: u32) {
     }
   }
 }
+
+test "a short lipped edge isn't sawn past the hidden one beside it" {
+  sloping: List<(F64, F64)> = [(300.0, 100.0), (301.0, 101.0), (400.0, 200.0)]
+  corners = [(100.0, 100.0)] + sloping + [(100.0, 200.0)]
+  expect sawn(corners, [0.0, -3.0, -3.0, 0.0, 0.0]) == [100.0, 404.2, 100.0, 200.0]
+}

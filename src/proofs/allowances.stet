@@ -66,18 +66,17 @@ proof fn joined_has_each(lists: [List<Flat>], at: Size) {
   }
 }
 
-proof fn more_wood_clears(
+proof fn more_wood_keeps(
   wood: [Flat],
   more: [Flat],
-  before: Segment,
-  first: F64,
-  after: Segment,
-  second: F64,
+  points: [Flat],
+  corner: Corner,
+  corners: [Corner],
 ) {
-  require clears_corner(wood, before, first, after, second)
+  require overruns.keeps(wood, points, corner, corners)
   require every point in wood {
     any other in more { identical(point, other) }
   }
 
-  claim clears_corner(more, before, first, after, second)
+  claim overruns.keeps(more, points, corner, corners)
 }

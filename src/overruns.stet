@@ -1,0 +1,234 @@
+// Short edges near a corner can be swallowed when an outline's edges move. The edges to either side
+// then meet each other, and the wood has to stop there.
+import ./moves { Corner, Move }
+import ./outline { Flat, nearly_parallel, negligible }
+import ./probe { Stretch }
+
+// `points` has where each corner goes if its edges are long. Wood that a short edge would carry
+// past another edge stops at that edge.
+pub fn stopped(corners: [Corner], points: [List<Flat>]) -> List<List<Flat>> {
+  proved require points.size == corners.size
+  claim result.size == corners.size
+  claim every at, corner in corners { keeps(result[at], points[at], corner, corners) }
+
+  // If they all move out together, none gets shorter at an outside corner.
+  if corners.all(corner => 0.0 <= corner.before.offset == corner.after.offset) {
+    return copy points
+  }
+
+  // Nothing longer is swallowed, even at a corner that's nearly a sharp tip.
+  long = 10.0 * (corners.map(corner => corner.after.offset.abs()).max() else 0.0)
+  edges = List.filled_by(corners.size, at => edge_after(at, corners, points))
+  (meetings, has_tip) = find_meetings(edges, long)
+  List.filled_by(corners.size, at => {
+    corner = corners[at]
+    is_short = corner.before.side.length() < long or corner.after.side.length() < long
+    points[at].map(point => {
+      if not is_short { return point }
+      met = stop_at(meetings[at], point, corners)
+      if has_tip and is_through_tip(met, corner, corners, edges) {
+        corner.after.side.start
+      } else {
+        met
+      }
+    })
+  })
+}
+
+fn stop_at(around: Meeting?, point: Flat, corners: [Corner]) -> Flat {
+  meeting = around else return point
+  is_cut_off =
+    corners[meeting.first].before.cuts_off(point) or corners[meeting.last].after.cuts_off(point)
+  if is_cut_off { meeting.point } else { point }
+}
+
+// Near a sharp tip, trim can move a corner right through the other side. None comes off there.
+fn is_through_tip(point: Flat, corner: Corner, corners: [Corner], edges: [Edge]) -> Bool {
+  if corner.before.offset > 0.0 or corner.after.offset > 0.0 { return false }
+
+  (incoming, outgoing) = (corner.before.side.direction(), corner.after.side.direction())
+  for at, edge in edges {
+    if (is_tip(incoming, edge.direction) or is_tip(outgoing, edge.direction))
+        and edge.is_crossed(corner.after.side.start, point)
+        and corners[at].after.cuts_off(point) {
+      return true
+    }
+  }
+
+  false
+}
+
+// The edge before the corner `first`, and the edge after the corner `last`, meet at `point` once
+// they're moved. There are `count` edges between them.
+data Meeting { first: Size, last: Size, count: Size, point: Flat }
+
+// Looks across each run of edges that's shorter than `most_length`. Returns the widest meeting that
+// each corner is within, and whether the outline has a tip, which may be a blunt one.
+fn find_meetings(edges: [Edge], most_length: F64) -> (List<Meeting?>, Bool) {
+  var found: List<Meeting?> = List.filled(edges.size, none), has_tip = false
+  for first in 0..edges.size {
+    before = edges[(first + edges.size - 1) % edges.size]
+    var most: Size = 0, length = 0.0
+    loop {
+      edge = edges[(first + most) % edges.size]
+      if is_tip(before.direction, edge.direction) { has_tip = true }
+      length += edge.length
+      if length >= most_length or most + 3 >= edges.size { break }
+      most += 1
+    }
+
+    for count in reverse 0..=most {
+      point = meeting_point(edges, first, count) else continue
+      meeting = Meeting { first, last: (first + count) % edges.size, count, point }
+      for step in 0..=count {
+        edit widest = found[(first + step) % edges.size]
+        if not (widest is some(other) and other.count >= count) { widest = meeting }
+      }
+
+      break
+    }
+  }
+
+  (found, has_tip)
+}
+
+// An edge once it's moved. `span` is how far along it the corners at its ends reach. At a corner
+// where it runs on to meet the next edge, it can run on to meet a later one too.
+data Edge {
+  start: Flat,
+  direction: Flat,
+  length: F64,
+  offset: F64,
+  span: Stretch,
+  runs_on_at_start: Bool,
+  runs_on_at_end: Bool,
+}
+
+fn edge_after(at: Size, corners: [Corner], points: [List<Flat>]) -> Edge {
+  (next, Move { side, offset }) = ((at + 1) % corners.size, corners[at].after)
+  direction = side.direction()
+  var span = Stretch { from: F64.infinity(), to: -F64.infinity() }
+  for point in points[at] {
+    span.from = min(span.from, (point - side.start).dot(direction))
+  }
+
+  for point in points[next] { span.to = max(span.to, (point - side.start).dot(direction)) }
+  Edge {
+    start: side.start + side.outward() * offset,
+    direction,
+    length: side.length(),
+    offset,
+    span,
+    runs_on_at_start: is_outside_corner(corners[at].before.side.direction(), direction),
+    runs_on_at_end: is_outside_corner(direction, corners[next].after.side.direction()),
+  }
+}
+
+// Whether the way from one point to another leads out through this edge, as it's drawn.
+fn Edge.is_crossed(self, from: Flat, to: Flat) -> Bool {
+  (near, far) =
+    ((from - @start).cross(@direction) + @offset, (to - @start).cross(@direction) + @offset)
+  near < -negligible
+    and far > negligible
+    and -negligible
+      <= (from.mix(to, near / (near - far)) - @start).dot(@direction)
+      <= @length + negligible
+}
+
+// Whether it turns by 30 to 150 degrees, so that its edges run on until they meet.
+fn is_outside_corner(incoming: Flat, outgoing: Flat) -> Bool {
+  incoming.cross(outgoing) > 0.0 and incoming.dot(outgoing).abs() <= nearly_parallel
+}
+
+// Whether it turns by over 150 degrees.
+fn is_tip(incoming: Flat, outgoing: Flat) -> Bool { incoming.dot(outgoing) < -nearly_parallel }
+
+// A lipped edge that's shorter than this many times its trim is taken to be part of a curve.
+const curve_piece = 4.0
+
+// Where the edges to either side of `count` others meet, if those are swallowed.
+fn meeting_point(edges: [Edge], first: Size, count: Size) -> Flat? {
+  before = edges[(first + edges.size - 1) % edges.size]
+  after = edges[(first + count) % edges.size]
+  (sin, cos) = (before.direction.cross(after.direction), before.direction.dot(after.direction))
+  if sin <= 0.0 or cos < -nearly_parallel { return none }
+
+  // Two long edges each keep their square end at a shallow corner, and so do any that aren't
+  // lipped.
+  is_lipped = before.offset < 0.0 and after.offset < 0.0
+  if cos > nearly_parallel and not is_lipped { return none }
+  if count == 0 and min(before.length, after.length) >= curve_piece * -before.offset { return none }
+
+  apart = after.start - before.start
+  (on_before, on_after) = (apart.cross(after.direction) / sin, apart.cross(before.direction) / sin)
+  is_on_both = on_before >= before.span.from - negligible
+    and (before.runs_on_at_end or on_before <= before.span.to + negligible)
+    and (after.runs_on_at_start or on_after >= after.span.from - negligible)
+    and on_after <= after.span.to + negligible
+  if not is_on_both { return none }
+
+  // A sharp tip keeps all its wood.
+  var previous = before.direction
+  for step in 0..=count {
+    edge = edges[(first + step) % edges.size]
+    if is_tip(previous, edge.direction) { return none }
+    if step < count and not edge.is_swallowed_by(before, after) { return none }
+    previous = edge.direction
+  }
+
+  before.start + before.direction * on_before
+}
+
+// Whether none of this edge is left inside the other two, and it has no wood of its own to keep.
+fn Edge.is_swallowed_by(self, before: Edge, after: Edge) -> Bool {
+  var left: Stretch? = Stretch { from: 0.0, to: @length }
+  for (other, way) in [(before, 1.0), (after, -1.0)] {
+    // At a shallow corner, the edge that moves farther out keeps its wood. So does a tab.
+    sin = other.direction.cross(@direction)
+    if other.direction.dot(@direction) > nearly_parallel {
+      if @offset > other.offset { return false }
+    } else if sin * way < 0.0 {
+      return false
+    }
+
+    inside = other.direction.cross(@start - other.start) - negligible
+    if left is some(stretch) { left = stretch.where_positive(inside, sin) }
+  }
+
+  left is none
+}
+
+// The rest of this file says which of a corner's points may be given up.
+
+// The wood has each of the points that the corner would have between long edges. One may be missing
+// only if the corner has a short edge, and the point is outside some edge as that's moved.
+pub spec fn keeps(wood: [Flat], points: [Flat], corner: Corner, corners: [Corner]) -> Bool {
+  opaque
+
+  every point in points {
+    (any kept in wood { identical(kept, point) })
+      or (has_short_edge(corner, corners) and is_cut_off(point, corners))
+  }
+}
+
+// It's under ten times as long as some edge has to move.
+spec fn has_short_edge(corner: Corner, corners: [Corner]) -> Bool {
+  opaque
+
+  any other in corners {
+    corner.before.side.length() < 10.0 * other.after.offset.abs()
+      or corner.after.side.length() < 10.0 * other.after.offset.abs()
+  }
+}
+
+spec fn is_cut_off(point: Flat, corners: [Corner]) -> Bool {
+  opaque
+
+  any other in corners {
+    is_outside(point, other.before) or is_outside(point, other.after)
+  }
+}
+
+spec fn is_outside(point: Flat, edge: Move) -> Bool {
+  (point - edge.side.start).dot(edge.side.outward()) > edge.offset + 0.0001
+}
