@@ -1618,3 +1618,36 @@ test "an extra corner doesn't widen a lipped rectangle's blank" with scenarios {
       ])
   })
 }
+
+test "shelves against a lining of three boards share a line" with scenarios {
+  shelves = [("a", 0), ("b", 700), ("c", 1400)].map(((id, x)) => {
+    teak(id, 18, "[0,0,1]", "[1,0,0]", "[{x},0,0], [{x + 600},0,0], [{x + 600},300,0], [{x},300,0]")
+  })
+
+  boards = [(1, 0, 400), (2, 400, 1600), (3, 1600, 2000)].map(((number, from, to)) => {
+    corners = "[{from},200,-100], [{to},200,-100], [{to},400,100], [{from},400,100]"
+    teak("lining {number}", 12, "[0,-1,1]", "[1,0,0]", corners)
+  })
+
+  notes = [
+    ("a", 2, "from 0 to 200 mm along it, "),
+    ("a", 1, "from 200 to 600 mm along it, "),
+    ("b", 2, ""),
+    ("c", 3, "from 0 to 400 mm along it, "),
+    ("c", 2, "from 400 to 600 mm along it, "),
+  ].map(((id, board, place)) => {
+    "P1 \"{id}\" edge 3 butts against \"lining {board}\" at 45 degrees from square, "
+      + "{place}with the good face 18 mm longer"
+  })
+
+  expect_joint(
+    shelves + boards,
+    [
+      "P1,3,teak,18,594,297,600,300,rectangle,bottom right left,,top,,a | b | c",
+      "P2,1,teak,12,397,277,400,282.8,rectangle,bottom top left,,,P4,lining 1",
+      "P3,1,teak,12,1200,277,1200,282.8,rectangle,bottom top,,,,lining 2",
+      "P4,1,teak,12,397,277,400,282.8,rectangle,bottom right top,,,P2,lining 3",
+    ],
+    notes.map(note => note[..]),
+  )
+}
