@@ -1082,3 +1082,52 @@ test "a strip that only fills a corner is mitered at the good faces" (placement:
   expect edge_of(panels, 0, 1) == (:hidden, [-45.0])
   expect (edge_of(panels, 1, 3).1, edge_of(panels, 1, 1).1) == ([-45.0], [])
 }
+
+// The shelf against a lining whose boards each run between two ys, at an angle. It has an extra
+// corner at each of `splits` along that edge.
+fn against_boards(boards: [(F64, F64, F64)], splits: [F64], placement: Placement) -> part.Part {
+  corners =
+    [(0.0, 0.0), (600.0, 0.0)] + splits.map(y => (600.0, y)) + [(600.0, 300.0), (0.0, 300.0)]
+  lining = List.filled_by(boards.size, at => {
+    (from, to, degrees) = boards[at]
+    Panel { ..moved(leaning(600.0, degrees, to - from), vec3(0.0, from, 0.0)), id: "{at}" }
+  })
+
+  // The mark keeps a wide gap from changing the finish, so that only the bevels differ.
+  marked = Panel {
+    ..level("shelf", corners),
+    hidden_edges: List.filled_by(splits.size + 1, at => at + 2),
+  }
+
+  first_part(([marked] + lining).map(panel => placement.of(panel)))
+}
+
+test "parts match by how their bevels are cut, whatever they're cut against" (
+  seed: u32,
+  lean: Lean,
+  here: Placement,
+  there: Placement,
+) {
+  var rng = random.new(seed)
+  degrees = each(-1.0, 1.0) * F64(lean)
+  whole = against_boards([(0.0, 300.0, degrees)], [], here)
+
+  // The boards touch, and an extra corner may be at a seam or anywhere else.
+  var boards = List<(F64, F64, F64)>(), splits = List<F64>(), from = 0.0
+  for bay in 1..=1 + rng.below(4) {
+    seam = 60.0 * F64(bay) + 30.0 * rng.float()
+    gap = [0.0, 0.2, 0.45][rng.below(3)]
+    boards.push((from, seam, degrees))
+    if rng.below(2) == 0 { splits.push(seam + [gap / 2.0, -10.0][rng.below(2)]) }
+    from = seam + gap
+  }
+
+  same = against_boards(boards + [(from, 300.0, degrees)], splits, there)
+  expect matching.is_identical(whole, same) and matching.is_identical(same, whole)
+
+  // The last board is clear of the one before, stops short or leans more.
+  for last in [(from + 1.0, 300.0, degrees), (from, 299.0, degrees), (from, 300.0, degrees + 3.0)] {
+    other = against_boards(boards + [last], splits, there)
+    expect not matching.is_identical(whole, other) and not matching.is_identical(other, whole)
+  }
+}
