@@ -39,8 +39,9 @@
 - A part joins the first line whose first panel it matches to within 0.2 mm, unless it has one good
   face and is the opposite hand of any panel there. The blank suits the largest on the line. Mirror
   images that match to within 0.2 mm as they lie have no hand.
-- Extra corners along an edge make no difference to a match, unless the edge is beveled. Bevels have
-  to start and end in the same places.
+- Extra corners along an edge make no difference to a match. Two parts have to be beveled alike in
+  the same places, but stretches that are within 0.5 mm of each other and have the same bevel count
+  as one. The bevel report still gives each stretch, with the panel that it's cut against.
 - A part may be turned end for end to match another, unless they're mirror images with one good face.
 - A beveled part is never turned over, so give identical ones the same good face.
 - Lines are in the order of their first panels in the model.

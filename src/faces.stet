@@ -67,7 +67,7 @@ pub fn of(slab: Slab, bevels: [List<Bevel>]) -> List<Faces> {
     if bevels[ring.from..ring.to].all(each => each.is_empty()) { continue }
     for index in ring.from..ring.to {
       before = Arm { slab, ring, first: index, step: -1 }
-      after = Arm { slab, ring, first: before.index(-1), step: 1 }
+      after = Arm { slab, ring, first: ring.around(index, 1), step: 1 }
       if before.turn(0).abs() < least_turn { continue }
 
       (all_before, all_after) = (before.ends(faces), after.ends(faces))
@@ -103,9 +103,7 @@ const least_turn = 0.0872
 // The sides that lead away from a corner, one way around a ring.
 data Arm { slab: read Slab, ring: Ring, first: Size, step: Int }
 
-fn Arm.index(self, count: Int) -> Size {
-  @ring.from + (@first - @ring.from + @step * count).floor_mod(@ring.to - @ring.from)
-}
+fn Arm.index(self, count: Int) -> Size { @ring.around(@first, @step * count) }
 
 fn Arm.side(self, count: Int) -> Segment { @slab.sides[@index(count)] }
 

@@ -126,10 +126,8 @@ fn Laid.follows(self, other: Laid) -> Bool {
   var near: Size = 0
   for edge in @edges {
     near = other.trace(@line(edge.start, edge.end), edge.finish, near) else return false
-    for slope in edge.bevels {
-      if not other.edges.any(each => each.bevels.any(own => @slope_fits(slope, other, own))) {
-        return false
-      }
+    if not edge.bevels.all(slope => other.has_bevel(@line(slope.start, slope.end), slope)) {
+      return false
     }
   }
 
@@ -200,19 +198,21 @@ fn Line.passes(self, other: Line, step: Int) -> Bool {
       <= i128(tolerance * steps * (@run.abs() + @rise.abs()))
 }
 
-// `partner` is one of the other's. In a mirror, it runs the other way around the outline.
-fn Laid.slope_fits(self, slope: Slope, other: Laid, partner: Slope) -> Bool {
-  claim result == slope_lies_on(self, slope, other, partner)
+// Whether all of a line is beveled as this slope is, in however many stretches.
+fn Laid.has_bevel(self, line: Line, slope: Slope) -> Bool {
+  claim result == is_beveled_along(line, self, slope)
 
-  is_near(slope.front, partner.front)
-    and is_near(slope.back, partner.back)
-    and [(partner.start, partner.end), (partner.end, partner.start)].any(((start, end)) => {
-      @point_fits(slope.start, other, start) and @point_fits(slope.end, other, end)
-    })
-}
+  // The stretches are traced as if each were an edge, and they all had one finish.
+  stretches = @edges
+    .flat_map(edge => edge.bevels)
+    .filter(own => is_near(own.front, slope.front) and is_near(own.back, slope.back))
+    .map(own => Edge { start: own.start, end: own.end, finish: :hidden, bevels: [] })
+  beveled = Laid { ..self, edges: stretches }
+  prove every step in 0..=steps_in(line) {
+    has_edge_by_step(beveled, line, step, :hidden) == has_slope_by_step(self, line, step, slope)
+  }
 
-fn Laid.point_fits(self, point: Point, other: Laid, partner: Point) -> Bool {
-  @spot(point).is_within(tolerance, other.spot(partner))
+  beveled.trace(line, :hidden, 0) is not none
 }
 
 fn Laid.line(self, start: Point, end: Point) -> Line {
@@ -301,9 +301,7 @@ spec fn is_traced_by(laid: Laid, other: Laid) -> Bool {
 spec fn edge_lies_on(laid: Laid, edge: Edge, other: Laid) -> Bool {
   lies_along(line_of(laid, edge.start, edge.end), other, edge.finish)
     and every slope in edge.bevels {
-      any each in other.edges {
-        any partner in each.bevels { slope_lies_on(laid, slope, other, partner) }
-      }
+      is_beveled_along(line_of(laid, slope.start, slope.end), other, slope)
     }
 }
 
@@ -349,18 +347,21 @@ spec fn line_of(laid: Laid, start: Point, end: Point) -> Line {
   Line { x, y, run: x_of(laid, end) - x, rise: y_of(laid, end) - y }
 }
 
-spec fn slope_lies_on(laid: Laid, own: Slope, other: Laid, partner: Slope) -> Bool {
-  (own.front - partner.front).abs() <= 2
-    and (own.back - partner.back).abs() <= 2
-    and ((lands_on(laid, own.start, other, partner.start)
-        and lands_on(laid, own.end, other, partner.end))
-      or (lands_on(laid, own.start, other, partner.end)
-        and lands_on(laid, own.end, other, partner.start)))
+// From one end to the other, the line is on stretches that have this slope to within 0.2 mm.
+spec fn is_beveled_along(line: Line, laid: Laid, slope: Slope) -> Bool {
+  opaque
+
+  every step in 0..=steps_in(line) { has_slope_by_step(laid, line, step, slope) }
 }
 
-spec fn lands_on(laid: Laid, point: Point, other: Laid, partner: Point) -> Bool {
-  (x_of(laid, point) - x_of(other, partner)).abs() <= 2
-    and (y_of(laid, point) - y_of(other, partner)).abs() <= 2
+spec fn has_slope_by_step(laid: Laid, line: Line, step: Int, slope: Slope) -> Bool {
+  any edge in laid.edges {
+    any own in edge.bevels {
+      (own.front - slope.front).abs() <= 2
+        and (own.back - slope.back).abs() <= 2
+        and is_by_step(line_of(laid, own.start, own.end), line, step)
+    }
+  }
 }
 
 spec fn x_of(laid: Laid, point: Point) -> Int {
@@ -383,6 +384,14 @@ proof fn coincides_with_itself(laid: Laid) {
 
   prove every edge in laid.edges { edge_lies_on(laid, edge, laid) } by {
     passes_along_itself(line_of(laid, edge.start, edge.end), line_of(laid, edge.start, edge.end))
+    prove every slope in edge.bevels {
+      is_beveled_along(line_of(laid, slope.start, slope.end), laid, slope)
+    } by {
+      passes_along_itself(
+        line_of(laid, slope.start, slope.end),
+        line_of(laid, slope.start, slope.end),
+      )
+    }
   }
 }
 
@@ -463,6 +472,25 @@ proof fn image_lies_on(first: Laid, at: Size, second: Laid, across: Size) {
     (line_of(first, edge.start, edge.end), line_of(second, image.start, image.end))
   passes_along_itself(own, theirs)
   passes_along_itself(theirs, own)
+
+  spec count = edge.bevels.size
+  prove every index in 0..count {
+    (slope, mirrored) = (edge.bevels[index], image.bevels[count - 1 - index])
+    is_beveled_along(line_of(first, slope.start, slope.end), second, slope)
+      and is_beveled_along(line_of(second, mirrored.start, mirrored.end), first, mirrored)
+  } by {
+    spec (slope, mirrored) = (edge.bevels[index], image.bevels[count - 1 - index])
+    spec (a, b) =
+      (line_of(first, slope.start, slope.end), line_of(second, mirrored.start, mirrored.end))
+    passes_along_itself(a, b)
+    passes_along_itself(b, a)
+  }
+
+  prove every index, mirrored in image.bevels {
+    is_beveled_along(line_of(second, mirrored.start, mirrored.end), first, mirrored)
+  } by {
+    prove identical(mirrored, image.bevels[count - 1 - (count - 1 - index)])
+  }
 }
 
 proof fn passes_along_itself(line: Line, same: Line) {

@@ -44,6 +44,9 @@ pub fn Segment.direction(self) -> Flat {
   (@end - @start) / @length()
 }
 
+// The point that's this far along it.
+pub fn Segment.at(self, distance: F64) -> Flat { @start + @direction() * distance }
+
 // Points away from the wood, which is on the left.
 pub fn Segment.outward(self) -> Flat {
   direction = @direction()

@@ -1,8 +1,10 @@
 // A part is a panel as the workshop sees it: flat, measured, and no longer anywhere in the boat.
+import ./bevels { Bevel }
 import ./edges { Finish, Treatment }
 import ./model
-import ./outline { Flat, Segment }
-import ./slab { Ring, Slab }
+import ./outline { Flat, Segment, nearly_parallel, negligible }
+import ./probe { Stretch }
+import ./slab { Ring, Slab, touch }
 
 // Tenths of a millimeter. The range is well beyond what the model's own limits can reach.
 pub type Tenths = Int where -100_000_000 <= it <= 100_000_000
@@ -15,7 +17,8 @@ pub const tolerance = 2
 pub data Point { x: Tenths, y: Tenths }
 pub data Edge { start: Point, end: Point, finish: Finish, bevels: List<Slope> }
 
-// A stretch of an edge that's beveled, and how far each face reaches beyond the edge there.
+// A stretch of an edge that's beveled, and how far each face reaches beyond the edge there. It runs
+// on across any hairline gap to the next stretch that has the same bevel.
 pub data Slope { start: Point, end: Point, front: Tenths, back: Tenths }
 
 // What a part is cut from.
@@ -73,22 +76,49 @@ fn edges_around(ring: Ring, slab: Slab, treatments: [Treatment]) -> List<Edge> {
   proved require ring.from <= ring.to <= slab.sides.size == treatments.size
   claim are_edges_of(result, ring, slab, treatments)
 
-  List.filled_by(ring.to - ring.from, at => {
-    edge_of(slab.sides[ring.from + at], treatments[ring.from + at])
-  })
+  List.filled_by(ring.to - ring.from, at => edge_of(ring.from + at, ring, slab, treatments))
 }
 
-fn edge_of(side: Segment, treatment: Treatment) -> Edge {
-  claim result.is_at(side) and result.is_treated_as(treatment)
+fn edge_of(index: Size, ring: Ring, slab: Slab, treatments: [Treatment]) -> Edge {
+  proved require index < slab.sides.size == treatments.size
+  claim result.is_at(slab.sides[index]) and result.is_treated_as(treatments[index])
 
-  bevels = treatment.bevels.map(bevel => Slope {
-    start: point(side.start + side.direction() * bevel.stretch.from),
-    end: point(side.start + side.direction() * bevel.stretch.to),
-    front: tenths(bevel.front),
-    back: tenths(bevel.back),
+  (side, treatment) = (slab.sides[index], treatments[index])
+  bevels = treatment.bevels.map(bevel => {
+    var stretch = bevel.stretch
+    for near in [-1, 0, 1].map(steps => ring.around(index, steps)) {
+      for other in treatments[near].bevels {
+        bridge(edit stretch, side, bevel, slab.sides[near], other)
+      }
+    }
+
+    Slope {
+      start: point(side.at(stretch.from)),
+      end: point(side.at(stretch.to)),
+      front: tenths(bevel.front),
+      back: tenths(bevel.back),
+    }
   })
 
   Edge { start: point(side.start), end: point(side.end), finish: treatment.finish, bevels }
+}
+
+// Carries a bevel's stretch along its side toward another bevel, if they touch and are cut the
+// same. The other is on `next`, which may be the same side.
+fn bridge(edit stretch: Stretch, side: Segment, bevel: Bevel, next: Segment, other: Bevel) {
+  is_same = (tenths(bevel.front) - tenths(other.front)).abs() <= tolerance
+    and (tenths(bevel.back) - tenths(other.back)).abs() <= tolerance
+  if not is_same or next.direction().dot(side.direction()) <= nearly_parallel { return }
+
+  before = (side.at(bevel.stretch.from) - next.at(other.stretch.to)).length()
+  after = (next.at(other.stretch.from) - side.at(bevel.stretch.to)).length()
+  if before <= touch + negligible {
+    stretch.from = min(stretch.from, max(bevel.stretch.from - before, 0.0))
+  }
+
+  if after <= touch + negligible {
+    stretch.to = max(stretch.to, min(bevel.stretch.to + after, side.length()))
+  }
 }
 
 // The rest of this file says what measuring has to mean.

@@ -33,6 +33,11 @@ pub data Slab {
 // running the other way.
 pub data Ring { from: Size, to: Size, is_reversed: Bool }
 
+// The position that's this many sides on from another, or back from it if that's negative.
+pub fn Ring.around(self, index: Size, steps: Int) -> Size {
+  @from + (index - @from + steps).floor_mod(@to - @from)
+}
+
 pub fn spatial(triple: model.Triple) -> Spatial { vec3(triple[0], triple[1], triple[2]) }
 
 pub fn lay_flat(panel: Panel) -> Slab {
