@@ -1131,3 +1131,17 @@ test "parts match by how their bevels are cut, whatever they're cut against" (
     expect not matching.is_identical(whole, other) and not matching.is_identical(other, whole)
   }
 }
+
+test "a very short piece of an edge isn't mitered to an edge that passes through its face" {
+  split = level("shelf", [(0.0, 0.0), (600.0, 0.0), (600.0, 299.4), (600.0, 300.0), (0.0, 300.0)])
+
+  // The wall is square to the shelf, and its sloping edge crosses the middle of that piece.
+  corners: List<model.Triple> = [
+    [600.0, 0.0, -100.0],
+    [600.0, 199.7, -100.0],
+    [600.0, 399.7, 100.0],
+    [600.0, 0.0, 100.0],
+  ]
+  wall = Panel { ..leaning(600.0, 0.0), outline: corners, facing: [-1.0, 0.0, 0.0] }
+  expect edge_of([split, wall], 0, 2).1 == []
+}

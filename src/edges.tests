@@ -322,7 +322,11 @@ test "an edge is hidden just if it's covered once its panel's bevels are cut" (
     // A side may have an extra corner near either end.
     var corners = List<Flat>(), owners = List<Size>()
     for at, wall in walls {
-      distances = [0.0, 2.0 + 20.0 * rng.float(), wall.side.length() - 2.0 - 20.0 * rng.float()]
+      distances = [
+        0.0,
+        0.3 + 20.0 * rng.float().powi(2),
+        wall.side.length() - 0.3 - 20.0 * rng.float().powi(2),
+      ]
       for distance in distances.filter(each => each == 0.0 or rng.below(3) == 0) {
         corners.push(wall.side.start + wall.side.direction() * distance)
         owners.push(at)
