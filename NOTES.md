@@ -51,7 +51,7 @@
   0.5 mm thinner. An edge is also tried at the middle of each cutout that it faces, so it shows
   through one that's too small for the nine depths to find.
 - An edge is judged as it is once its panel's bevels are cut. Wood that a bevel removes needs no
-  cover, and wood that it adds does. A bevel runs out at a corner if it comes within 0.5 mm of it,
+  cover, and wood that it adds does. A bevel runs out at a corner if it comes within 1 mm of it,
   as drawn or as cut, and the outline turns there by 5 degrees or more. Otherwise it stops square,
   and the step that it leaves needs no cover. A miter's length is checked against its partner's only
   if an edge next to it is beveled too.
@@ -94,6 +94,7 @@
   an inside corner and no fixed panels stand in the notch behind it for most of its length. At a
   right angle, that touch has to be between their good faces. A miter halves the corner's angle, and
   doors are mitered like any other panel.
+- An edge that leaves another panel's face by over 5 degrees and 1 mm isn't mitered to that panel.
 - Two panels that overlap are mitered only one way along any stretch of their corner. If an opening
   ends there too, the miter is on the edges that less wood runs past. A tie goes to the good faces.
 - A panel under 1 mm thick has to be within half its thickness of a corner to be mitered there.

@@ -364,7 +364,15 @@ fn Arris.shared_with(self, other: Arris) -> Stretch? {
   other_length = (other.end - other.start).length()
   bend = direction.cross(other.end - other.start).length() / other_length
   is_crossing = bend > most_bend and bend * min(length, other_length) > 2.0 * touch
-  if shared.length() > touch and not is_crossing { shared } else { none }
+  is_through = @passes_through(other) or other.passes_through(self)
+  if shared.length() > touch and not is_crossing and not is_through { shared } else { none }
+}
+
+// Whether this line leaves the other's face by over 5 degrees. A short enough piece of an edge is
+// close to it all the same.
+fn Arris.passes_through(self, other: Arris) -> Bool {
+  rise = (@end - @start).dot(other.normal).abs()
+  rise > 2.0 * touch and rise > (@end - @start).length() * most_angle.to_radians().cos()
 }
 
 // The angle in radians through which this face folds to become the other. It's positive around an

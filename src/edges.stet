@@ -20,7 +20,7 @@ data Assembly { slabs: [Slab], neighbors: [List<Size>], faces: [List<Faces>] }
 // Returns the treatment of each side of each slab.
 pub fn survey(slabs: [Slab]) -> List<List<Treatment>> {
   proved require every slab in slabs {
-    slab.has_rings_in_order() and slab.cutouts.size == slab.panel.cutouts.size
+    slab.is_sound() and slab.cutouts.size == slab.panel.cutouts.size
   }
 
   claim result.size == slabs.size

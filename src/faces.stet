@@ -1,6 +1,7 @@
 // Finds the faces of a slab's edges, as they are once its bevels are cut. A bevel that runs out at
 // a corner moves that corner, so the edge next to it is longer or shorter at each depth.
 import ./bevels { Bevel }
+import ./moves { Move }
 import ./outline { Flat, Segment }
 import ./probe { Probe, Stretch }
 import ./slab { Ring, Slab, Spatial, touch }
@@ -32,6 +33,8 @@ pub data Beveled { bevel: Bevel, face: Face }
 
 // The lists have an entry for each slab, and then one for each of its sides.
 pub fn of_all(slabs: [Slab], bevels: [List<List<Bevel>>]) -> List<List<Faces>> {
+  proved require every slab in slabs { slab.is_sound() }
+
   found = List.filled_by(slabs.size, at => of(slabs[at], bevels[at]))
   List.filled_by(slabs.size, at => {
     slab = slabs[at]
@@ -62,12 +65,16 @@ fn carried_on(bevel: Bevel, slab: Slab, side: Segment, wall: Slab, theirs: [Face
 
 // `bevels` and the result have an entry for each of the slab's sides.
 pub fn of(slab: Slab, bevels: [List<Bevel>]) -> List<Faces> {
-  var faces = List.filled_by(slab.sides.size, at => as_drawn(slab, slab.sides[at], bevels[at]))
+  proved require slab.is_sound()
+
+  if bevels.all(each => each.is_empty()) { return slab.sides.map(side => as_drawn(slab, side, [])) }
+
+  sides = steadied(slab, slab.outline) + slab.cutouts.flat_map(ring => steadied(slab, ring))
+  var faces = List.filled_by(sides.size, at => as_drawn(slab, sides[at], bevels[at]))
   for ring in [slab.outline] + slab.cutouts {
-    if bevels[ring.from..ring.to].all(each => each.is_empty()) { continue }
     for index in ring.from..ring.to {
-      before = Arm { slab, ring, first: index, step: -1 }
-      after = Arm { slab, ring, first: ring.around(index, 1), step: 1 }
+      before = Arm { slab, sides, ring, first: index, step: -1 }
+      after = Arm { slab, sides, ring, first: ring.around(index, 1), step: 1 }
       if before.turn(0).abs() < least_turn { continue }
 
       (all_before, all_after) = (before.ends(faces), after.ends(faces))
@@ -80,6 +87,18 @@ pub fn of(slab: Slab, bevels: [List<Bevel>]) -> List<Faces> {
   }
 
   faces
+}
+
+// Rounding can turn a very short piece of a straight edge, and a bevel may make that piece much
+// longer. So each side is given its whole edge's direction.
+fn steadied(slab: Slab, ring: Ring) -> List<Segment> {
+  proved require slab.is_sound(), ring.from <= ring.to <= slab.sides.size
+
+  sides = slab.sides_of(ring)
+  edges = moves.joined(sides.map(side => Move { side, offset: 0.0 }), List.filled(sides.size, true))
+  List.filled_by(sides.size, at => {
+    Segment { ..sides[at], end: sides[at].start + edges[at].side.direction() * sides[at].length() }
+  })
 }
 
 fn as_drawn(slab: Slab, side: Segment, bevels: [Bevel]) -> Faces {
@@ -100,12 +119,16 @@ fn cut_for(bevel: Bevel, slab: Slab, side: Segment) -> Beveled {
 // along an edge.
 const least_turn = 0.0872
 
+// A bevel may stop this far short of a corner and still run out there. Its wall needs only to touch
+// the corner, and the last piece of its edge may be too short to get a bevel of its own.
+const most_gap = 2.0 * touch
+
 // The sides that lead away from a corner, one way around a ring.
-data Arm { slab: read Slab, ring: Ring, first: Size, step: Int }
+data Arm { slab: read Slab, sides: [Segment], ring: Ring, first: Size, step: Int }
 
 fn Arm.index(self, count: Int) -> Size { @ring.around(@first, @step * count) }
 
-fn Arm.side(self, count: Int) -> Segment { @slab.sides[@index(count)] }
+fn Arm.side(self, count: Int) -> Segment { @sides[@index(count)] }
 
 // The sine of the angle that the outline turns through, between one of these sides and the one
 // across the corner. It's negative around an inside corner.
@@ -145,8 +168,8 @@ fn Arm.ends(self, faces: [Faces]) -> List<End> {
 // A wall may be cut to fit the finished corner, so it's enough to reach that at one face.
 fn Arm.meeting(self, own: [End], others: [End]) -> List<End> {
   bevels = own[1..].filter(end => others.any(other => {
-    end.gap <= touch - @run_on(end.plane, other.plane).from
-      and other.gap <= touch - @run_on(other.plane, end.plane).from
+    end.gap <= most_gap - @run_on(end.plane, other.plane).from
+      and other.gap <= most_gap - @run_on(other.plane, end.plane).from
   }))
 
   if bevels.is_empty() { [own[0]] } else { bevels }
@@ -210,7 +233,7 @@ fn Arm.limit(self, edit faces: List<Faces>, plane: Plane, reach: F64) {
     for edit each in own.beveled { each.face.limits.push(limit) }
 
     far_end = if @step > 0 { @side(count).end } else { @side(count).start }
-    if [0.0, @slab.thickness()].all(depth => limit.clearance(far_end, depth) > reach + touch) {
+    if [0.0, @slab.thickness()].all(depth => limit.clearance(far_end, depth) > reach + most_gap) {
       break
     }
   }
