@@ -359,3 +359,20 @@ test "a lipped corner that's rounded, nipped or notched is cut as a square one i
   square_cut = outline.Bounds { low: vec2(20.0, 20.0), high: vec2(580.0, 280.0) }
   expect is_near(box_of(corners.map(point => (point, Finish.shown))), square_cut, 0.001)
 }
+
+type Pieces = Int where 100 <= it <= 1000
+
+test "a fine hull curve stops at the next edges, though its corners are rounded off" (
+  pieces: Pieces,
+  bow: Pieces,
+) {
+  (foot, top) = (vec2(600.0, 0.0), vec2(900.0, 1220.0))
+  corners = (arc(foot, top, F64(bow) / 25.0, pieces) + [top]).map(corner => {
+    corner.map(each => (each * 10.0).round() / 10.0)
+  })
+
+  var drawn = above_hidden_edge(corners + [vec2(0.0, 1220.0)], :hull)
+  for edit edge in drawn[drawn.size - 2..] { edge.1 = :hidden }
+  found = box_of(drawn)
+  expect found.low.y.abs() < 0.001 and (found.high.y - 1220.0).abs() < 0.001
+}
