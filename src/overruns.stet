@@ -179,19 +179,25 @@ fn meeting_point(edges: [Edge], first: Size, count: Size) -> Flat? {
   before.start + before.direction * on_before
 }
 
+// Rounding turns a fine curve's pieces a little, so that they move past one another. Where it comes
+// to a corner, one that's only this far inside another is no reason for that one not to stop.
+const most_scatter = 0.2
+
 // Whether none of this edge is left inside the other two, and it has no wood of its own to keep.
 fn Edge.is_swallowed_by(self, before: Edge, after: Edge) -> Bool {
+  is_curve_at_corner = before.runs_on_at_end or after.runs_on_at_start
   var left: Stretch? = Stretch { from: 0.0, to: @length }
   for (other, way) in [(before, 1.0), (after, -1.0)] {
     // At a shallow corner, the edge that moves farther out keeps its wood. So does a tab.
     sin = other.direction.cross(@direction)
-    if other.direction.dot(@direction) > nearly_parallel {
-      if @offset > other.offset { return false }
-    } else if sin * way < 0.0 {
+    is_shallow = other.direction.dot(@direction) > nearly_parallel
+    if (is_shallow and @offset > other.offset) or (not is_shallow and sin * way < 0.0) {
       return false
     }
 
-    inside = other.direction.cross(@start - other.start) - negligible
+    is_same_curve = is_curve_at_corner and is_shallow and @offset == other.offset
+    slack = if is_same_curve { most_scatter } else { negligible }
+    inside = other.direction.cross(@start - other.start) - slack
     if left is some(stretch) { left = stretch.where_positive(inside, sin) }
   }
 
