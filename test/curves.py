@@ -60,3 +60,14 @@ pieces = [(-400, 0)] + [(0, 12 * i) for i in range(2501)] + [(-400, 30000)]
 rows, notes = run([panel("seat", 18, pieces, 9, 0), panel("back", 12, pieces, 6, 150)])
 assert [row["beveled_edges"] for row in rows] == ["", ""], rows
 assert len(notes) == 5000 and all(note.startswith("cutlist: check:") for note in notes), notes[:3]
+
+
+def rounded(radius, pieces):
+    centers = [(2000 - radius, radius), (2000 - radius, 1226 - radius), (radius, 1226 - radius), (radius, radius)]
+    angles = [[math.pi / 2 * (turn - 1 + i / pieces) for i in range(pieces + 1)] for turn in range(4)]
+    return [(x + radius * math.cos(a), y + radius * math.sin(a)) for (x, y), arc in zip(centers, angles) for a in arc]
+
+
+# Worktops whose corners are rounded more tightly than their trim, each in its own number of pieces.
+rows, notes = run([panel(f"top {i}", 18, rounded(2, 500 + 50 * i), 100 * i, 0) for i in range(10)])
+assert [(row["quantity"], row["blank_length"], row["blank_width"]) for row in rows] == [("10", "1994", "1220")], rows
