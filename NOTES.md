@@ -57,12 +57,16 @@
   if an edge next to it is beveled too.
 - A butt is reported along the other panel as that's drawn. For what shows, it carries on along any
   wood that the other's own bevels add.
+- An edge behind a narrow gap between two boards can count as hidden, if the gap lies between two
+  of the nine depths.
 - An edge that shows in part is trimmed along all of it. To trim less, split it with another corner.
 - An edge that's marked as both hull and hidden counts as hull. A hull edge gets no trim, and no
   bevel is looked for on it. It gets just its allowance, even where it's warned of a greater slope.
 - An allowance is measured square to its edge. At a tip that's sharper than 30 degrees, no trim
   comes off, and extra wood is squared off. Where the outline turns by under 30 degrees, each edge
   keeps its wood to its very end, even if that's past the other.
+- A sharp tip's wood is squared off by no more than the allowance, so its blank may not hold all of
+  a bevel's longer face or a hull allowance there. Nothing is said.
 - A corner that splits a straight edge, to within 0.02 mm and with the same finish on both sides,
   never changes a blank. So a bevel on one of the pieces moves them all.
 - Where a curve in short edges comes to a corner, its wood stops at the next edge as that's moved.
@@ -72,6 +76,11 @@
 - A short edge that moves farther out than one that's within 30 degrees of in line with it keeps its
   wood, even past the next corner.
 - An edge butts against a face only if that panel, or another in the same plane, touches the edge.
+- Only an edge that runs along the other panel's face gets a bevel or a warning. So a notch around
+  a frame whose edge slopes gets neither, in spite of rule 7, and is listed as square.
+- A slanted joint that's drawn in pieces of 10 mm or less gets no warning, in spite of rule 7.
+- A shelf is beveled against every layer of a lining that its drawn edge crosses, even one that the
+  finished shelf never touches. Its blank allows for the farthest.
 - A front that's drawn too far into a flush top may get the top beveled instead, with no warning.
 - A narrow strip that's beveled against a panel isn't warned of it for its other edge. Each side of a
   slot needs its own bevel.
@@ -94,12 +103,14 @@
   an inside corner and no fixed panels stand in the notch behind it for most of its length. At a
   right angle, that touch has to be between their good faces. A miter halves the corner's angle, and
   doors are mitered like any other panel.
+- Nothing in a model says that two panels aren't joined. So two lockers or doors that only touch at
+  a corner are mitered together, and get the extra wood for that in place of their trim.
 - An edge that leaves another panel's face by over 5 degrees and 1 mm isn't mitered to that panel.
 - Two panels that overlap are mitered only one way along any stretch of their corner. If an opening
   ends there too, the miter is on the edges that less wood runs past. A tie goes to the good faces.
 - A panel under 1 mm thick has to be within half its thickness of a corner to be mitered there.
 - A blank includes the longer face of a bevel, and no trim comes off a beveled edge, even if it
-  shows.
+  shows and only a little of it is beveled.
 - `grain` is projected onto the panel. It's refused if it's over 60 degrees out of the face, and so
   is a `facing` that's over 60 degrees from square to it. Either is refused if it's shorter than 1e-20.
 - An outline has to be flat to within 0.5 mm, and can't cross or touch itself.

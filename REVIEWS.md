@@ -1,5 +1,8 @@
 # Reviews
 
+The four bugs below have been mended. What was left for the owner to decide stays as it is, and
+NOTES.md gives each of those limits.
+
 ## 2027-01-09, at e158f16
 
 Two bugs. In the inputs below, a panel is 18 mm thick and lies level, with `"facing": [0, 0, 1]` and
