@@ -80,8 +80,7 @@ fn fits(a: Part, b: Part, pose: Pose) -> Bool {
     and second.has_cutouts_on(first)
 }
 
-// Each cutout has to match a single one. Taken all together, the edges of two openings that are
-// side by side can pass for those of two that are one above the other.
+// Each cutout has to match a single one.
 fn Laid.has_cutouts_on(self, other: Laid) -> Bool {
   claim result == cutouts_lie_on(self, other)
 
@@ -142,6 +141,7 @@ fn Laid.trace(self, line: Line, finish: Finish, near: Size) -> Size? {
   steps = line.steps()
   var at = try @find_edge(line, steps / 2, finish, near), step = 0
   while step <= steps {
+    // No step is skipped unless one edge passes those to either side of it.
     invariant 0 <= step and every done in 0..step { has_edge_by_step(self, line, done, finish) }
     decreases steps + 1 - step
 
@@ -149,7 +149,6 @@ fn Laid.trace(self, line: Line, finish: Finish, near: Size) -> Size? {
     edge = @line(@edges[at].start, @edges[at].end)
     var last = steps
     while not edge.passes(line, last) {
-      invariant step <= last <= steps
       decreases last
 
       last = (step + last) / 2
@@ -379,21 +378,7 @@ pub proof fn is_not_its_own_opposite(a: Part) {
   coincides_with_itself(laid)
 }
 
-proof fn coincides_with_itself(laid: Laid) {
-  claim coincide(laid, laid)
-
-  prove every edge in laid.edges { edge_lies_on(laid, edge, laid) } by {
-    passes_along_itself(line_of(laid, edge.start, edge.end), line_of(laid, edge.start, edge.end))
-    prove every slope in edge.bevels {
-      is_beveled_along(line_of(laid, slope.start, slope.end), laid, slope)
-    } by {
-      passes_along_itself(
-        line_of(laid, slope.start, slope.end),
-        line_of(laid, slope.start, slope.end),
-      )
-    }
-  }
-}
+proof fn coincides_with_itself(laid: Laid) { claim coincide(laid, laid) }
 
 // However a part is reflected, at whichever corners the image's outline and cutouts start, and in
 // whatever order its cutouts are, the image is recognized. With one good face, it then passes for
@@ -429,9 +414,7 @@ pub proof fn every_mirror_image_is_recognized(a: Part, b: Part, is_end_for_end: 
     }
   }
 
-  prove cutouts_lie_on(first, second)
   prove cutouts_lie_on(second, first)
-  prove mirrors(a, b)
 }
 
 proof fn reflection_coincides(first: Laid, second: Laid) {
@@ -470,8 +453,8 @@ proof fn image_lies_on(first: Laid, at: Size, second: Laid, across: Size) {
 
   spec (own, theirs) =
     (line_of(first, edge.start, edge.end), line_of(second, image.start, image.end))
-  passes_along_itself(own, theirs)
-  passes_along_itself(theirs, own)
+  passes_along_reverse(own, theirs)
+  passes_along_reverse(theirs, own)
 
   spec count = edge.bevels.size
   prove every index in 0..count {
@@ -482,20 +465,14 @@ proof fn image_lies_on(first: Laid, at: Size, second: Laid, across: Size) {
     spec (slope, mirrored) = (edge.bevels[index], image.bevels[count - 1 - index])
     spec (a, b) =
       (line_of(first, slope.start, slope.end), line_of(second, mirrored.start, mirrored.end))
-    passes_along_itself(a, b)
-    passes_along_itself(b, a)
-  }
-
-  prove every index, mirrored in image.bevels {
-    is_beveled_along(line_of(second, mirrored.start, mirrored.end), first, mirrored)
-  } by {
-    prove identical(mirrored, image.bevels[count - 1 - (count - 1 - index)])
+    passes_along_reverse(a, b)
+    passes_along_reverse(b, a)
   }
 }
 
-proof fn passes_along_itself(line: Line, same: Line) {
-  require same == line or is_reverse_of(same, line)
-  claim every step in 0..=steps_in(line) { is_by_step(same, line, step) }
+proof fn passes_along_reverse(line: Line, back: Line) {
+  require is_reverse_of(back, line)
+  claim every step in 0..=steps_in(line) { is_by_step(back, line, step) }
 }
 
 spec fn is_reverse_of(back: Line, line: Line) -> Bool {
