@@ -299,11 +299,7 @@ fn Fold.kept_despite(self, folds: [Fold], slab: Slab, other: Slab) -> List<Stret
   for rival in folds {
     if rival.turn < 0.0 or rival.faces(slab, other) == @faces(slab, other) { continue }
     level = @own.line().level_with(rival.own.line(), rival.stretch, joint) else continue
-    if level.overlap(@stretch) is some(both)
-        and both.length() > touch
-        and rival.beats(self, slab, other) {
-      lost.push(level)
-    }
+    if level.overlap(@stretch) is not none and rival.beats(self, slab, other) { lost.push(level) }
   }
 
   probe.without([@stretch], lost).filter(stretch => stretch.length() > touch)
