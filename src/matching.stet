@@ -139,7 +139,13 @@ fn Laid.trace(self, line: Line, finish: Finish, near: Size) -> Size? {
 
   // One edge usually has all of it, and it's the one at its middle.
   steps = line.steps()
-  var at = try @find_edge(line, steps / 2, finish, near), step = 0
+  var at = try @find_edge(line, steps / 2, finish, near)
+  if @line(@edges[at].start, @edges[at].end) == line {
+    proof passes_along_itself(line)
+    return at
+  }
+
+  var step = 0
   while step <= steps {
     // No step is skipped unless one edge passes those to either side of it.
     invariant 0 <= step and every done in 0..step { has_edge_by_step(self, line, done, finish) }
@@ -468,6 +474,10 @@ proof fn image_lies_on(first: Laid, at: Size, second: Laid, across: Size) {
     passes_along_reverse(a, b)
     passes_along_reverse(b, a)
   }
+}
+
+proof fn passes_along_itself(line: Line) {
+  claim every step in 0..=steps_in(line) { is_by_step(line, line, step) }
 }
 
 proof fn passes_along_reverse(line: Line, back: Line) {
