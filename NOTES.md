@@ -1,96 +1,118 @@
 # Notes
 
-## Open questions
-- **Should wood that a bevel removes still hide another panel's edge?** An edge is judged as its own
-  panel's bevels leave it, but the panels that cover it are taken as drawn, with what their bevels
-  add. It matters where a thick side is mitered to a thinner top: the last few millimeters of a
-  back's edge face the groove inside that miter, and the edge still counts as hidden.
-
 ## Rules that must always hold
 1. Every panel in my model is counted once, and only once.
-2. No blank is too small for any part on its line, with that part's allowances, however finely its
+2. Panels share a line only if one can stand in for the other. Their material, thickness, shape,
+   edges and cutouts are the same all the way around, and they aren't opposite hands with one good
+   face.
+3. A blank's length runs along the grain, even if turning the part would save wood.
+4. No blank is too small for any part on its line, with that part's allowances, however finely its
    outline is drawn. Only the margin may be given up, and only to stay within a sheet.
-3. I'm never told to cut two of one hand when I need a mirrored pair with one good face.
-4. A blank's length runs along the grain, even if turning the part would save wood.
-5. Panels share a line only if one can stand in for the other: their material, thickness, shape and
-   edges are the same, all the way around.
-6. An edge that will show gets its trim.
+5. No blank is listed larger than its sheet without a note.
+6. An edge is hidden or shown as it is in the finished cabinet, even next to a bevel, and one that
+   will show gets its trim.
 7. Where an edge meets another panel at a slant, I get a bevel or a warning, however the model is
-   turned or ordered, so that I don't cut it square.
+   turned or ordered, so that I don't cut it square. A square joint, or one whose bevel is reported,
+   gets no warning.
 8. Two edges are never each said to butt against the other's panel along the same stretch of a joint.
-9. A square joint, or one whose bevel is reported, gets no warning.
+9. A cutout is empty space: it hides nothing, and nothing butts against it.
 10. A rectangular opening that I saw as `--cutouts` says, and then lip or bevel, has the size and
     place that I drew.
-11. Panels never share a line if their cutouts differ, or make them opposite hands with one good
-    face.
-12. A cutout is empty space: it hides nothing, and nothing butts against it.
-13. No blank is listed larger than its sheet without a note.
-14. A blank that already fits its sheet, or whose material has none, keeps its size.
-15. An edge next to a bevel is hidden or shown as it is in the finished cabinet.
+
+## Limits that could spoil a part
+The rules above stop short in these places, so check such a part by hand.
+
+### A blank may be the wrong size
+- At a tip that's sharper than 30 degrees, no trim comes off, and extra wood is squared off no
+  farther out than the allowance. So the blank may not hold all of a bevel's longer face or a hull
+  allowance there. Nothing is said.
+- A hull edge gets just its allowance, even where it's warned of a greater slope.
+- No trim comes off a beveled edge, even if it shows and only a little of it is beveled.
+- A curve in 2,000 or more pieces, whose corners are rounded to 0.1 mm, may get a slightly large
+  blank.
+
+### An edge may get the wrong finish
+- A panel that covers an edge counts as it's drawn, with what its bevels add. So wood that its
+  bevels remove still hides that edge. Where a thick side is mitered to a thinner top, the last few
+  millimeters of a back's edge face the groove inside the miter, and that edge counts as hidden.
+- An edge behind a narrow gap between two boards can count as hidden, if the gap lies between two
+  of the nine depths at which the edge is tried.
+- A miter's length is checked against its partner's only if an edge next to it is beveled too.
+
+### A bevel may be missed, or put where none was meant
+- Some slanted joints get neither a bevel nor a warning, such as one that's drawn in pieces of 10 mm
+  or less. [README.md](README.md#warnings) lists them.
+- Only an edge that runs along the other panel's face gets a bevel or a warning. So a notch around a
+  frame whose edge slopes gets neither, and is listed as square.
+- Nothing in a model says that two panels aren't joined. So two lockers or doors that only touch at
+  a corner are mitered together, and get the extra wood for that in place of their trim.
+- A front that's drawn too far into a flush top may get the top beveled instead, with no warning.
+- A shelf is beveled against every layer of a lining that its drawn edge crosses, even one that the
+  finished shelf never touches. Its blank allows for the farthest.
+- A shelf that's drawn far into a kink can take the miter off both facets. They're then warned of
+  each other, even behind a beveled shelf.
+- A cutout that's so near a slanted joint that the bevel would cut into it can take that bevel off
+  the outline's edge, as a notch can. The edge then gets its trim if it shows.
+
+### An opening may be sawn too large
+- The 1 mm of wood beside a cutout is measured from the edges as drawn. A lipped corner is sawn
+  farther than the trim, 4.2 mm for 3 mm if it's square, so one that points at another edge can be
+  accepted, and yet be sawn through to it.
+- A rectangular cutout whose side is in pieces that move differently is still called a `rectangle`,
+  so its row doesn't show that the opening has a step.
 
 ## Other rules
-- Mirror images with no hand, such as two plain rectangles, are identical. Those that would match
-  only if one were turned end for end are kept apart.
-- Parts are measured to the nearest 0.1 mm, and blanks are then rounded up to whole millimeters.
-- A part is measured against its sheet as it is for its blank, so a line is oversize just where it
-  would be with no margin. No lipping is taken off a beveled edge or a sharp tip to make it fit.
-- A sheet may be wider than it's long, and its size holds for every thickness of its material. A
-  `sheet` of `null` is refused, and so is a size that's written with a point, such as `2440.0`.
-- A part joins the first line whose first panel it matches to within 0.2 mm, unless it has one good
-  face and is the opposite hand of any panel there. The blank suits the largest on the line. Mirror
-  images that match to within 0.2 mm as they lie have no hand.
-- Extra corners along an edge make no difference to a match. Two parts have to be beveled alike in
-  the same places, but stretches that are within 0.5 mm of each other and have the same bevel count
-  as one. The bevel report still gives each stretch, with the panel that it's cut against.
-- A part may be turned end for end to match another, unless they're mirror images with one good face.
-- A beveled part is never turned over, so give identical ones the same good face.
-- Lines are in the order of their first panels in the model.
-- Surfaces within 0.5 mm touch. An edge is hidden if fixed panels cover all of its length, at each
-  of nine depths through its thickness. An edge in a groove is hidden, and only a slanted groove
-  gets a warning. The same test goes for a beveled edge, so a miter shows if its partner is over
-  0.5 mm thinner. An edge is also tried at the middle of each cutout that it faces, so it shows
-  through one that's too small for the nine depths to find.
-- An edge is judged as it is once its panel's bevels are cut. Wood that a bevel removes needs no
-  cover, and wood that it adds does. A bevel runs out at a corner if it comes within 1 mm of it,
-  as drawn or as cut, and the outline turns there by 5 degrees or more. Otherwise it stops square,
-  and the step that it leaves needs no cover. A miter's length is checked against its partner's only
-  if an edge next to it is beveled too.
-- A butt is reported along the other panel as that's drawn. For what shows, it carries on along any
-  wood that the other's own bevels add.
-- An edge behind a narrow gap between two boards can count as hidden, if the gap lies between two
-  of the nine depths.
-- An edge that shows in part is trimmed along all of it. To trim less, split it with another corner.
-- An edge that's marked as both hull and hidden counts as hull. A hull edge gets no trim, and no
-  bevel is looked for on it. It gets just its allowance, even where it's warned of a greater slope.
-- An allowance is measured square to its edge. At a tip that's sharper than 30 degrees, no trim
-  comes off, and extra wood is squared off. Where the outline turns by under 30 degrees, each edge
-  keeps its wood to its very end, even if that's past the other.
-- A sharp tip's wood is squared off by no more than the allowance, so its blank may not hold all of
-  a bevel's longer face or a hull allowance there. Nothing is said.
+
+### The model
+- Coordinates are within a kilometer of the origin, and a thickness or an allowance is at most a
+  meter. Ids are unique, and can't contain `|`. An unknown field is refused.
+- An outline has to be flat to within 0.5 mm, and can't cross or touch itself.
+- `grain` is projected onto the panel. It's refused if it's over 60 degrees out of the face, and so
+  is a `facing` that's over 60 degrees from square to it. Either is refused if it's shorter than 1e-20.
+- An edge that's marked as both hull and hidden counts as hull.
+- The first mistake in a model stops the run, and nothing is listed.
+
+### Lines and mirrored pairs
+- A part joins the first line whose first panel it matches, unless it has one good face and is the
+  opposite hand of any panel there. Lines are in the order of their first panels in the model.
+- A part may be turned end for end to match another, unless they're mirror images with one good
+  face. Mirror images that match as they lie, such as two plain rectangles, have no hand and are
+  identical.
+- Extra corners along an edge make no difference to a match. Nor does whether a cutout's edge is
+  marked by `hidden` or by `hidden_edges`.
+- For a match, beveled stretches that are within 0.5 mm of each other and have the same bevel count
+  as one. The bevel report gives each stretch, with the panel that it's cut against.
+
+### Blanks and sheets
+- Blanks are rounded up to whole millimeters.
+- An allowance is measured square to its edge, and a hull edge gets no trim. Where the outline turns
+  by under 30 degrees, each edge keeps its wood to its very end, even if that's past the other.
+- A short edge that moves farther out than one that's within 30 degrees of in line with it keeps its
+  wood, even past the next corner.
 - A corner that splits a straight edge, to within 0.02 mm and with the same finish on both sides,
   never changes a blank. So a bevel on one of the pieces moves them all.
 - Where a curve in short edges comes to a corner, its wood stops at the next edge as that's moved.
   A lipped corner that's rounded or nipped more tightly than its trim is cut as a square one. A
   lipped edge that's under four times as long as its trim meets the next lipped one even at a
   shallow corner.
-- A short edge that moves farther out than one that's within 30 degrees of in line with it keeps its
-  wood, even past the next corner.
+- A line is oversize just where it would be with no margin. No lipping is taken off a beveled edge
+  or a sharp tip to make it fit.
+- A sheet may be wider than it's long, and its size holds for every thickness of its material. A
+  `sheet` of `null` is refused, and so is a size that's written with a point, such as `2440.0`.
+
+### Hidden and shown edges
+- Surfaces within 0.5 mm touch. An edge is hidden if fixed panels cover all of its length, at each
+  of nine depths through its thickness. It's also tried at the middle of each cutout that it faces.
+- An edge in a groove is hidden. A miter shows if its partner is over 0.5 mm thinner.
+- An edge that shows in part is trimmed along all of it. To trim less, split it with another corner.
+- A bevel runs out at a corner if it comes within 1 mm of it, as drawn or as cut, and the outline
+  turns there by 5 degrees or more. Otherwise it stops square, and the step that it leaves needs no
+  cover.
+- A butt is reported along the other panel as that's drawn. For what shows, it carries on along any
+  wood that the other's own bevels add.
+
+### Butts
 - An edge butts against a face only if that panel, or another in the same plane, touches the edge.
-- Only an edge that runs along the other panel's face gets a bevel or a warning. So a notch around
-  a frame whose edge slopes gets neither, in spite of rule 7, and is listed as square.
-- A slanted joint that's drawn in pieces of 10 mm or less gets no warning, in spite of rule 7.
-- A shelf is beveled against every layer of a lining that its drawn edge crosses, even one that the
-  finished shelf never touches. Its blank allows for the farthest.
-- A front that's drawn too far into a flush top may get the top beveled instead, with no warning.
-- A narrow strip that's beveled against a panel isn't warned of it for its other edge. Each side of a
-  slot needs its own bevel.
-- A bevel on an edge always spares that stretch of it a warning. The other panel's bevel against a
-  third does only if the edge ends at that third panel too: at a seam, at a kink that the other
-  panel butts against, or standing square against it.
-- A shelf that's drawn far into a kink can take the miter off both facets. They're then warned of
-  each other, even behind a beveled shelf.
-- A joint that's beveled in many stretches gets no warning if all that's left is within 2 mm of a
-  bevel.
 - Which panel stops is decided for each stretch of a joint, so a straight edge is beveled just where
   a stepped panel runs past it, and not where that panel slopes or curves away from its edge. Where
   a halving joint's slots overlap, only one is reported.
@@ -99,39 +121,35 @@
   miter. It isn't beveled against a panel that stops at either side of it.
 - If one of those two edges is on the hull, the other keeps its bevel, unless it runs right past to
   the outer face.
+
+### Miters
 - A miter is found where two panels overlap up to a shared outside corner, or where they touch along
   an inside corner and no fixed panels stand in the notch behind it for most of its length. At a
   right angle, that touch has to be between their good faces. A miter halves the corner's angle, and
   doors are mitered like any other panel.
-- Nothing in a model says that two panels aren't joined. So two lockers or doors that only touch at
-  a corner are mitered together, and get the extra wood for that in place of their trim.
 - An edge that leaves another panel's face by over 5 degrees and 1 mm isn't mitered to that panel.
 - Two panels that overlap are mitered only one way along any stretch of their corner. If an opening
   ends there too, the miter is on the edges that less wood runs past. A tie goes to the good faces.
 - A panel under 1 mm thick has to be within half its thickness of a corner to be mitered there.
-- A blank includes the longer face of a bevel, and no trim comes off a beveled edge, even if it
-  shows and only a little of it is beveled.
-- `grain` is projected onto the panel. It's refused if it's over 60 degrees out of the face, and so
-  is a `facing` that's over 60 degrees from square to it. Either is refused if it's shorter than 1e-20.
-- An outline has to be flat to within 0.5 mm, and can't cross or touch itself.
+
+### Warnings
+- A bevel on an edge always spares that stretch of it a warning. The other panel's bevel against a
+  third does only if the edge ends at that third panel too: at a seam, at a kink that the other
+  panel butts against, or standing square against it.
+- A narrow strip that's beveled against a panel isn't warned of it for its other edge. Each side of a
+  slot needs its own bevel.
+- A joint that's beveled in many stretches gets no warning if all that's left is within 2 mm of a
+  bevel.
+
+### Cutouts
 - A cutout's distance from the good face is measured at the level of the outline's first corner.
 - The 1 mm of wood isn't asked for between two edges of one cutout. A hull allowance and the wood
   that a bevel adds don't count toward it.
-- The 1 mm of wood is measured from the edges as drawn. A lipped corner is sawn farther than the
-  trim, 4.2 mm for 3 mm if it's square, so one that points at another edge can be accepted, and yet
-  be sawn through to it.
 - A cutout's edges run on until they meet, and a curve stops at the next edge, as an outline's does.
   A corner that's sharper than 30 degrees is squared off, as extra wood is at an outline's tip.
-- A rectangular cutout whose side is in pieces that move differently is still a `rectangle`, and its
-  sawn box goes around the whole opening. That opening has a step, so rule 10 doesn't cover it.
-- Cutouts are matched one with another, so two openings side by side never pass for two that are one
-  above the other. Whether an edge is marked by `hidden` or by `hidden_edges` makes no difference.
-- A cutout that's so near a slanted joint that the bevel would cut into it can take that bevel off
-  the outline's edge, as a notch can. The edge then gets its trim if it shows.
 - A bevel on part of a cutout's edge moves all of that edge. Bevels leave nothing to saw if they
   come within 0.05 mm of that.
-- Coordinates are within a kilometer of the origin, and a thickness or an allowance is at most a
-  meter. Ids are unique, and can't contain `|`. An unknown field is refused.
+
+### Output
 - If the bevel report, the warnings or the oversize notes can't be written, the list still is.
-- The first mistake in a model stops the run, and nothing is listed.
 - A name that a spreadsheet would run as a formula gets a `'` before it in the CSV.
