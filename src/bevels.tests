@@ -3,21 +3,13 @@ import vectors { vec2, vec3 }
 import ./blank
 import ./edges { Finish }
 import ./faces
-import ./fixtures { Placement, block, level, mirrored, moved, rectangle, turned }
+import ./fixtures {
+  Placement, block, from_behind, leaning, level, mirrored, moved, rectangle, shelf, turned,
+}
 import ./matching
 import ./model { Material, Model, Panel }
 import ./part
 import ./takeoff
-
-// It fills x from 0 to 600, y from 0 to 300 and z from -18 to 0. Its edge 2 is at x = 600.
-const shelf: Panel = rectangle("shelf", 600.0, 300.0)
-
-// A wall whose face passes through (x, 0, 0). At a positive angle, its foot swings away from the
-// shelf.
-fn leaning(x: F64, degrees: F64, width: F64 = 300.0) -> Panel {
-  wall = block("wall", vec3(0.0, 0.0, -300.0), vec3(12.0, width, 300.0), 0)
-  moved(turned(wall, vec3(0.0, 1.0, 0.0), -degrees), vec3(x, 0.0, 0.0))
-}
 
 // The finish of one edge of one panel, and its bevels' angles in whole degrees.
 fn edge_of(panels: [Panel], at: Size, index: Size) -> (Finish, List<F64>) {
@@ -38,7 +30,7 @@ fn first_part(panels: [Panel]) -> part.Part { takeoff.of(cabinet_of(panels), 20.
 
 test "an edge against a leaning wall is hidden and beveled" (placement: Placement) {
   degrees = each(-60.0, -15.0, 1.0, 15.0, 80.0)
-  panels = [shelf, leaning(600.0, degrees)].map(panel => placement.of(panel))
+  panels = [shelf, leaning(degrees)].map(panel => placement.of(panel))
   expect edge_of(panels, 0, 1) == (:hidden, [degrees])
   for index in [0, 2, 3] { expect edge_of(panels, 0, index) == (:shown, []) }
   for index in 0..4 { expect edge_of(panels, 1, index) == (:shown, []) }
@@ -46,26 +38,26 @@ test "an edge against a leaning wall is hidden and beveled" (placement: Placemen
 
 test "a square joint, a gap and a groove need no bevel" (placement: Placement) {
   (wall, finish) = each(
-    (leaning(600.0, 0.0), Finish.hidden),
-    (leaning(601.0, 15.0), Finish.shown),
-    (leaning(592.0, 15.0), Finish.hidden),
-    (leaning(599.0, -15.0), Finish.hidden),
+    (leaning(0.0), Finish.hidden),
+    (leaning(15.0, x: 601.0), Finish.shown),
+    (leaning(15.0, x: 592.0), Finish.hidden),
+    (leaning(-15.0, x: 599.0), Finish.hidden),
   )
   expect edge_of([placement.of(shelf), placement.of(wall)], 0, 1) == (finish, [])
 }
 
 test "the blank reaches the wall on both faces" {
   // At 45 degrees, one face is longer than the other by the shelf's thickness.
-  expect first_length([shelf, leaning(600.0, 45.0)]) == 618
-  expect first_length([shelf, leaning(600.0, -45.0)]) == 600
-  expect first_length([shelf, leaning(618.0, -45.0)]) == 618
-  expect first_length([shelf, leaning(609.0, -45.0)]) == 609
+  expect first_length([shelf, leaning(45.0)]) == 618
+  expect first_length([shelf, leaning(-45.0)]) == 600
+  expect first_length([shelf, leaning(-45.0, x: 618.0)]) == 618
+  expect first_length([shelf, leaning(-45.0, x: 609.0)]) == 609
 }
 
 test "an edge against two walls reaches the one that leans more" {
   // 18 mm of thickness adds 0.9 mm at 3 degrees, and 14.6 mm at 39.
   (near, far) = each((3.0, 39.0), (39.0, 3.0))
-  walls = [leaning(600.0, near, 150.0), moved(leaning(600.0, far, 150.0), vec3(0.0, 150.0, 0.0))]
+  walls = [leaning(near, ys: (0.0, 150.0)), leaning(far, ys: (150.0, 300.0))]
   expect edge_of([shelf] + walls, 0, 1) == (:hidden, [near, far])
   expect first_length([shelf] + walls) == 615
 }
@@ -81,7 +73,7 @@ test "half of a straight side keeps its bevel, wherever the outline starts" {
   first = each(0..5)
   split = level("shelf", corners[first..] + corners[..first])
   (near, far) = each((0.0, 15.0), (15.0, 0.0))
-  walls = [leaning(600.0, near, 150.0), moved(leaning(600.0, far, 150.0), vec3(0.0, 150.0, 0.0))]
+  walls = [leaning(near, ys: (0.0, 150.0)), leaning(far, ys: (150.0, 300.0))]
   measured = first_part([split] + walls)
   expect measured.edges.count(edge => edge.finish == :hidden) == 2
   expect measured.edges.filter(edge => not edge.bevels.is_empty()).map(edge => edge.start.y)
@@ -89,8 +81,8 @@ test "half of a straight side keeps its bevel, wherever the outline starts" {
 }
 
 test "a bevel is found on an edge that shows in part, or that meets a door" {
-  expect edge_of([shelf, leaning(600.0, 15.0, 100.0)], 0, 1) == (:shown, [15.0])
-  expect edge_of([shelf, Panel { ..leaning(600.0, 15.0), opens: true }], 0, 1) == (:shown, [15.0])
+  expect edge_of([shelf, leaning(15.0, ys: (0.0, 100.0))], 0, 1) == (:shown, [15.0])
+  expect edge_of([shelf, Panel { ..leaning(15.0), opens: true }], 0, 1) == (:shown, [15.0])
 }
 
 test "the wood that a bevel adds hides the edge below it" {
@@ -105,20 +97,20 @@ test "the wood that a bevel adds hides the edge below it" {
     ],
   }
 
-  expect edge_of([support, shelf, leaning(600.0, 45.0)], 0, 0) == (:hidden, [])
+  expect edge_of([support, shelf, leaning(45.0)], 0, 0) == (:hidden, [])
   expect edge_of([support, shelf], 0, 0) == (:shown, [])
 }
 
 test "parts are identical only if their bevels are" {
-  beveled = first_part([shelf, leaning(600.0, 15.0)])
+  beveled = first_part([shelf, leaning(15.0)])
   expect matching.is_identical(beveled, beveled)
   for degrees in [0.0, 20.0, -15.0] {
-    expect not matching.is_identical(beveled, first_part([shelf, leaning(600.0, degrees)]))
+    expect not matching.is_identical(beveled, first_part([shelf, leaning(degrees)]))
   }
 }
 
 test "beveled mirror images are a pair, even with two good faces" {
-  panels = [shelf, leaning(600.0, 15.0, 100.0)]
+  panels = [shelf, leaning(15.0, ys: (0.0, 100.0))]
   image = first_part(panels.map(panel => mirrored(panel, vec3(0.0, 1.0, 0.0))))
   expect matching.is_mirror_image(first_part(panels), image)
   expect not matching.is_identical(first_part(panels), image)
@@ -130,12 +122,6 @@ fn folded(degrees: F64) -> Panel {
     turned(rectangle("fold", 200.0, 300.0), vec3(0.0, 1.0, 0.0), degrees),
     vec3(600.0, 0.0, 0.0),
   )
-}
-
-// The same wood, described by its other face.
-fn from_behind(panel: Panel) -> Panel {
-  facing = slab.spatial(panel.facing)
-  Panel { ..moved(panel, -facing * panel.thickness), facing: fixtures.triple(-facing) }
 }
 
 test "outlines that meet at a corner are mitered at half its angle" (placement: Placement) {
@@ -185,10 +171,7 @@ test "a back face that only touches another panel's corner at a right angle isn'
 
 // A leaning wall whose face crosses the middle of the shelf's edge, and runs between these heights.
 fn leaning_between(degrees: F64, low: F64, high: F64) -> Panel {
-  stretch = 1.0 / degrees.to_radians().cos()
-  (foot, top) = ((low + 9.0) * stretch, (high + 9.0) * stretch)
-  wall = block("wall", vec3(0.0, 0.0, foot), vec3(12.0, 300.0, top), 0)
-  moved(turned(wall, vec3(0.0, 1.0, 0.0), -degrees), vec3(600.0, 0.0, -9.0))
+  leaning(degrees, crossing: -9.0, heights: (low, high))
 }
 
 test "a beveled edge shows if the wall stops partway through its thickness" (placement: Placement) {
@@ -229,25 +212,23 @@ test "a miter's partner may be up to half a millimeter thinner" {
 
 test "a wall that the edge doesn't run along gives it no bevel" {
   // Seen from above, one end of the wall's face is a millimeter off the line of the edge.
-  skewed = turned(leaning(0.0, 15.0), vec3(0.0, 0.0, 1.0), each(-0.2, 0.2))
+  skewed = turned(leaning(15.0, x: 0.0), vec3(0.0, 0.0, 1.0), each(-0.2, 0.2))
   expect edge_of([shelf, moved(skewed, vec3(each(599.0, 600.0), 0.0, 0.0))], 0, 1).1 == []
 }
 
 test "the blank reaches the far end of a wall that's slightly out of line" {
   // The bevel adds 4.8 mm, and one end of the wall is 0.4 mm farther away.
-  skewed = turned(leaning(0.0, 15.0), vec3(0.0, 0.0, 1.0), -0.08)
+  skewed = turned(leaning(15.0, x: 0.0), vec3(0.0, 0.0, 1.0), -0.08)
   expect first_length([shelf, moved(skewed, vec3(600.0, 0.0, 0.0))]) == 606
 }
 
 test "a leaning wall as thin as a veneer still bevels and hides an edge" {
-  veneer = block("wall", vec3(0.0, 0.0, -300.0), vec3(0.4, 300.0, 300.0), 0)
-  wall = moved(turned(veneer, vec3(0.0, 1.0, 0.0), -15.0), vec3(600.0, 0.0, 0.0))
-  expect edge_of([shelf, wall], 0, 1) == (:hidden, [15.0])
+  expect edge_of([shelf, leaning(15.0, thickness: 0.4)], 0, 1) == (:hidden, [15.0])
 }
 
 test "bevels are in order along their edge, and may be a millimeter long" {
-  far = moved(leaning(600.0, 30.0, 100.0), vec3(0.0, 200.0, 0.0))
-  expect edge_of([shelf, far, leaning(600.0, 15.0, 1.0)], 0, 1) == (:shown, [15.0, 30.0])
+  far = leaning(30.0, ys: (200.0, 300.0))
+  expect edge_of([shelf, far, leaning(15.0, ys: (0.0, 1.0))], 0, 1) == (:shown, [15.0, 30.0])
 }
 
 test "outlines make a miter only if they're within half a millimeter" {
@@ -646,10 +627,10 @@ test "rounded corners don't give a flush top a bevel" (
 // A leaning wall in two pieces, with a seam at this height. Its face crosses the shelf's edge at
 // the height `crossing`.
 fn seamed_wall(degrees: F64, seam: F64, crossing: F64) -> List<Panel> {
-  rise = crossing + 9.0
-  [("below", -200.0, seam), ("above", seam, 200.0)].map(((id, low, high)) => {
-    Panel { ..moved(leaning_between(degrees, low - rise, high - rise), vec3(0.0, 0.0, rise)), id }
-  })
+  [
+    leaning(degrees, "below", crossing: crossing, heights: (-200.0, seam)),
+    leaning(degrees, "above", crossing: crossing, heights: (seam, 200.0)),
+  ]
 }
 
 test "a shelf is beveled against a wall that has a seam just below its top" {
@@ -661,7 +642,7 @@ test "a shelf is beveled against a wall that has a seam just below its top" {
 test "a shelf isn't beveled against a ramp on the other side of a bulkhead" {
   ramp =
     turned(moved(rectangle("ramp", 400.0, 300.0), vec3(20.0, 0.0, 0.0)), vec3(0.0, 1.0, 0.0), -10.0)
-  panels = [shelf, leaning(600.0, 0.0), moved(ramp, vec3(600.0, 0.0, -18.0))]
+  panels = [shelf, leaning(0.0), moved(ramp, vec3(600.0, 0.0, -18.0))]
   yaw = each(0.0, 30.0)
   expect edge_of(panels.map(panel => turned(panel, vec3(0.0, 0.0, 1.0), yaw)), 0, 1)
     == (:hidden, [])
@@ -803,7 +784,7 @@ fn stepped_wall(degrees: F64, crossing: F64, heights: [(F64, F64)]) -> Panel {
   corners.dedup()
   lean = degrees.to_radians().tan()
   Panel {
-    ..leaning(600.0, degrees),
+    ..leaning(degrees),
     outline: corners.map(((y, z)) => [600.0 - (z - crossing) * lean, y, z]),
     facing: [-1.0, 0.0, -lean],
   }
@@ -855,12 +836,15 @@ test "each stretch of an edge gets the joint that the wall has there" (
 
 test "a long edge is beveled against a narrow wall that's a hair out of line" {
   // Across its own 60 mm, the wall is 0.05 mm out.
-  wall = moved(turned(leaning(0.0, 15.0, 60.0), vec3(0.0, 0.0, 1.0), 0.05), vec3(600.0, 0.0, 0.0))
+  wall = moved(
+    turned(leaning(15.0, x: 0.0, ys: (0.0, 60.0)), vec3(0.0, 0.0, 1.0), 0.05),
+    vec3(600.0, 0.0, 0.0),
+  )
   expect edge_of([rectangle("shelf", 600.0, 2000.0), wall], 0, 1) == (:shown, [15.0])
 }
 
 test "an edge is beveled against a wall that's 0.3 mm into one end of it and clear of the other" {
-  wall = moved(turned(leaning(0.0, 15.0), vec3(0.0, 0.0, 1.0), -0.115), vec3(599.7, 0.0, 0.0))
+  wall = moved(turned(leaning(15.0, x: 0.0), vec3(0.0, 0.0, 1.0), -0.115), vec3(599.7, 0.0, 0.0))
   expect edge_of([shelf, wall], 0, 1) == (:hidden, [15.0])
 }
 
@@ -878,7 +862,7 @@ test "a leaning wall bevels an edge wherever both of its own ends touch that edg
   skew = (near - far).atan2(F64(width)).to_degrees()
   degrees = each(-1.0, 1.0) * (F64(lean) + 5.0)
   wall = moved(
-    turned(leaning(0.0, degrees, F64(width)), vec3(0.0, 0.0, 1.0), skew),
+    turned(leaning(degrees, x: 0.0, ys: (0.0, F64(width))), vec3(0.0, 0.0, 1.0), skew),
     vec3(600.0 + near, F64(start), 0.0),
   )
   panels = [rectangle("shelf", 600.0, 4100.0), wall].map(panel => placement.of(panel))
@@ -996,7 +980,7 @@ test "each of several panels along one edge gives its own stretch its own joint"
   others = List.filled_by(3, bay => {
     (joint, lean) = joints[bay]
     other = match joint {
-      :butt => leaning(0.0, F64(lean), 80.0)
+      :butt => leaning(F64(lean), x: 0.0, ys: (0.0, 80.0))
       :miter => turned(rectangle("fold", 200.0, 80.0), vec3(0.0, 1.0, 0.0), 2.0 * F64(lean))
     }
 
@@ -1011,7 +995,7 @@ test "each of several panels along one edge gives its own stretch its own joint"
 
 test "a door hides nothing, whatever joint it makes" (lean: Lean, placement: Placement) {
   degrees = each(-1.0, 0.0, 1.0) * F64(lean)
-  other = each(leaning(600.0, degrees), folded(2.0 * degrees))
+  other = each(leaning(degrees), folded(2.0 * degrees))
   (opens, finish) = each((false, Finish.hidden), (true, Finish.shown))
   panels = [shelf, Panel { ..other, opens }].map(panel => placement.of(panel))
   expect edge_of(panels, 0, 1).0 == finish
@@ -1020,7 +1004,7 @@ test "a door hides nothing, whatever joint it makes" (lean: Lean, placement: Pla
 test "bevels run from 0.5 to 85 degrees, for butts and for miters" (placement: Placement) {
   (size, count) = each((0.48, 0), (0.52, 1), (84.98, 1), (85.02, 0))
   degrees = each(-size, size)
-  other = each(leaning(600.0, degrees), folded(2.0 * degrees))
+  other = each(leaning(degrees), folded(2.0 * degrees))
   expect edge_of([placement.of(shelf), placement.of(other)], 0, 1).1.size == count
 }
 
@@ -1090,7 +1074,7 @@ fn against_boards(boards: [(F64, F64, F64)], splits: [F64], placement: Placement
     [(0.0, 0.0), (600.0, 0.0)] + splits.map(y => (600.0, y)) + [(600.0, 300.0), (0.0, 300.0)]
   lining = List.filled_by(boards.size, at => {
     (from, to, degrees) = boards[at]
-    Panel { ..moved(leaning(600.0, degrees, to - from), vec3(0.0, from, 0.0)), id: "{at}" }
+    leaning(degrees, "{at}", ys: (from, to))
   })
 
   // The mark keeps a wide gap from changing the finish, so that only the bevels differ.
@@ -1142,6 +1126,6 @@ test "a very short piece of an edge isn't mitered to an edge that passes through
     [600.0, 399.7, 100.0],
     [600.0, 0.0, 100.0],
   ]
-  wall = Panel { ..leaning(600.0, 0.0), outline: corners, facing: [-1.0, 0.0, 0.0] }
+  wall = Panel { ..leaning(0.0), outline: corners, facing: [-1.0, 0.0, 0.0] }
   expect edge_of([split, wall], 0, 2).1 == []
 }

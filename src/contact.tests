@@ -1,6 +1,6 @@
 import math { tau }
 import random
-import ./fixtures { Placement, block, level, moved, rectangle, turned }
+import ./fixtures { Placement, block, level, moved, rectangle, shelf, turned }
 import ./model { Panel }
 
 // Where the first panel's edge 2 is within 1.5 mm of the second, to the nearest 0.1 mm.
@@ -22,7 +22,7 @@ test "the gap is measured in a straight line, around a corner too" {
     (-5.0, 1.6, none),
   )
   other = block("block", vec3(600.0 + out, 100.0, up), vec3(618.0, 200.0, 50.0), 0)
-  found = near([rectangle("shelf", 600.0, 300.0), other])
+  found = near([shelf, other])
   expect found.size <= 1 and found.first() == expected
 }
 
@@ -33,8 +33,7 @@ test "a veneer is found though it crosses only the middle of a thick edge" (plac
   }
 
   crossing = moved(turned(veneer, vec3(0.0, 1.0, 0.0), 30.0), vec3(600.0, 0.0, -7.0))
-  expect near([rectangle("shelf", 600.0, 300.0), crossing].map(panel => placement.of(panel)))
-    == [(0.0, 300.0)]
+  expect near([shelf, crossing].map(panel => placement.of(panel))) == [(0.0, 300.0)]
 }
 
 // A small, lopsided star near the origin.

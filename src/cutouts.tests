@@ -1,6 +1,6 @@
 import random
 import vectors { vec2, vec3 }
-import ./fixtures { block, moved, turned, Placement, box, level, pierced, rectangle, turned }
+import ./fixtures { Placement, box, leaning, level, pierced, rectangle, turned }
 import ./model { BadPanel, Material, Model, Panel, Problem }
 import ./takeoff
 
@@ -82,8 +82,7 @@ test "no trim comes off an edge that's covered or beveled" {
   // The cutout's nearest edge is at x = 896, and the wall stands against the outline's at 900.
   panel = pierced(front, box((800.0, 896.0), (100.0, 200.0)))
   (degrees, width, expected) = each((0.0, 500.0, false), (0.0, 50.0, true), (20.0, 50.0, false))
-  upright = block("wall", vec3(0.0, 0.0, -300.0), vec3(12.0, width, 300.0), 0)
-  wall = moved(turned(upright, vec3(0.0, 1.0, 0.0), -degrees), vec3(900.0, 0.0, 0.0))
+  wall = leaning(degrees, x: 900.0, ys: (0.0, width))
   expect is_too_thin([panel, wall], 1) == expected
 }
 

@@ -1,7 +1,7 @@
 import math { tau }
 import random
 import vectors { vec2, vec3 }
-import ./fixtures { Placement, block, box, level, moved, pierced, rectangle, triple, turned }
+import ./fixtures { Placement, block, box, level, moved, pierced, rectangle, shelf, triple, turned }
 import ./outline { Flat, Segment }
 
 // The finishes of the first panel's edges, by their numbers in the model.
@@ -10,9 +10,6 @@ fn finishes(panels: [Panel]) -> List<Finish> {
   found = survey(slabs)[0].map(treatment => treatment.finish)
   if slabs[0].outline.is_reversed { found.reversed() } else { found }
 }
-
-// It fills x from 0 to 600, y from 0 to 300 and z from -18 to 0. Its edge 2 is at x = 600.
-const shelf: Panel = rectangle("shelf", 600.0, 300.0)
 
 fn upright(x: F64, y: (F64, F64), z: (F64, F64)) -> Panel {
   block("upright", vec3(x, y.0, z.0), vec3(x + 18.0, y.1, z.1), 0)

@@ -22,6 +22,9 @@ pub fn rectangle(id: Str, length: F64, width: F64) -> Panel {
   level(id, [(0.0, 0.0), (length, 0.0), (length, width), (0.0, width)])
 }
 
+// It fills x from 0 to 600, y from 0 to 300 and z from -18 to 0. Its edge 2 is at x = 600.
+pub const shelf: Panel = rectangle("shelf", 600.0, 300.0)
+
 // The corners of a rectangle that runs between two xs and two ys.
 pub fn box(x: (F64, F64), y: (F64, F64)) -> List<(F64, F64)> {
   [(x.0, y.0), (x.1, y.0), (x.1, y.1), (x.0, y.1)]
@@ -87,6 +90,31 @@ pub fn block(id: Str, low: Spatial, high: Spatial, thin: vectors.Axis) -> Panel 
     facing: triple(facing),
     grain: triple(along),
   }
+}
+
+// A wall whose back passes through (x, 0, crossing), and that runs between two ys. At a positive
+// angle, its foot swings away from the shelf. It's 600 mm from foot to top, unless it's given the
+// heights of those.
+pub fn leaning(
+  degrees: F64,
+  id: Str = "wall",
+  x: F64 = 600.0,
+  ys: (F64, F64) = (0.0, 300.0),
+  crossing: F64 = 0.0,
+  heights: (F64, F64)? = none,
+  thickness: F64 = 12.0,
+) -> Panel {
+  cos = degrees.to_radians().cos()
+  (foot, top) = heights.map(((low, high)) => ((low - crossing) / cos, (high - crossing) / cos))
+    else (-300.0, 300.0)
+  upright = block(id, vec3(0.0, ys.0, foot), vec3(thickness, ys.1, top), 0)
+  moved(turned(upright, vec3(0.0, 1.0, 0.0), -degrees), vec3(x, 0.0, crossing))
+}
+
+// The same wood, described by its other face.
+pub fn from_behind(panel: Panel) -> Panel {
+  facing = spatial(panel.facing)
+  Panel { ..moved(panel, -facing * panel.thickness), facing: triple(-facing) }
 }
 
 // The panel's reflection in a plane through the origin.

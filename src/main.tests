@@ -6,7 +6,9 @@ import random
 import vectors { vec3 }
 import server/scenarios { CommandResult, run_command, write_file }
 import ./edges { Treatment }
-import ./fixtures { Placement, block, box, level, mirrored, moved, pierced, rectangle, turned }
+import ./fixtures {
+  Placement, block, box, leaning, level, mirrored, moved, pierced, rectangle, turned,
+}
 import ./model { Material, Model, Panel }
 import ./slab { Slab, spatial }
 
@@ -129,16 +131,14 @@ test "one sloping side makes a part shaped, whichever it is" with scenarios {
   })
 }
 
-// A 12 mm wall whose face passes through x = 600 at a height of 0, and that runs between two ys.
-fn wall(id: Str, degrees: F64, from: F64, to: F64) -> Panel {
-  upright = block(id, vec3(0.0, from, -300.0), vec3(12.0, to, 300.0), 0)
-  moved(turned(upright, vec3(0.0, 1.0, 0.0), -degrees), vec3(600.0, 0.0, 0.0))
-}
-
 test "a bevel on half of a side is in both tables" with scenarios {
   with_tool(() => {
     split = level("a", [(0.0, 0.0), (600.0, 0.0), (600.0, 150.0), (600.0, 300.0), (0.0, 300.0)])
-    panels = [split, wall("upright", 0.0, 0.0, 150.0), wall("leaning", 15.0, 150.0, 300.0)]
+    panels = [
+      split,
+      leaning(0.0, "upright", ys: (0.0, 150.0)),
+      leaning(15.0, "leaning", ys: (150.0, 300.0)),
+    ]
     expect run_on(panels).stdout.lines()[1]
       == "P1,1,teak,18,602,294,600,300,rectangle,bottom top left,,right,,a"
     expect run_on(panels, "- --edges").stdout.lines()[2..4].join("\n")
@@ -158,8 +158,8 @@ test "each panel's bevel is placed from the start of its edge, as the model runs
       panels = [
         panel,
         Panel { ..moved(panel, vec3(0.0, 1000.0, 0.0)), id: "b" },
-        wall("w", 45.0, from, to),
-        wall("x", 45.0, from + 1000.0, to + 1000.0),
+        leaning(45.0, "w", ys: (from, to)),
+        leaning(45.0, "x", ys: (from + 1000.0, to + 1000.0)),
       ]
       expect run_on(panels).stderr
         == [("a", "w"), ("b", "x")]
@@ -580,11 +580,11 @@ test "warnings follow the bevels, by line, panel, edge and then the other panel"
       first,
       Panel { ..moved(first, vec3(0.0, 1000.0, 0.0)), id: "thin", thickness: 9.0 },
       Panel { ..moved(first, vec3(0.0, 2000.0, 0.0)), id: "b\n" },
-      moved(wall("z", 30.0, 200.0, 2300.0), clear),
-      moved(wall("y", 45.0, 0.0, 100.0), clear),
-      moved(mirrored(wall("x", 15.0, 0.0, 300.0), clear), vec3(599.0, 0.0, 0.0)),
+      moved(leaning(30.0, "z", ys: (200.0, 2300.0)), clear),
+      moved(leaning(45.0, "y", ys: (0.0, 100.0)), clear),
+      moved(mirrored(leaning(15.0, "x", ys: (0.0, 300.0)), clear), vec3(599.0, 0.0, 0.0)),
       moved(Panel { ..first, id: "last" }, vec3(0.0, 3000.0, 0.0)),
-      wall("exact", 45.0, 3000.0, 3300.0),
+      leaning(45.0, "exact", ys: (3000.0, 3300.0)),
     ]
 
     notes = run_on(panels, each("-", "- --edges")).stderr.lines()

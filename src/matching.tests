@@ -2,7 +2,7 @@ import math { tau }
 import random
 import vectors { vec2, vec3 }
 import ./edges
-import ./fixtures { Placement, box, level, mirrored, pierced, rectangle }
+import ./fixtures { Placement, box, level, mirrored, pierced, rectangle, shelf }
 import ./model { GoodFaces, Material, Panel }
 import ./slab
 
@@ -16,7 +16,6 @@ fn are_identical(a: Panel, b: Panel, good_faces: GoodFaces = 1) -> Bool {
 }
 
 const wedge: Panel = level("a", [(0.0, 0.0), (600.0, 0.0), (512.35, 300.0), (0.0, 200.05)])
-const shelf: Panel = rectangle("a", 600.0, 300.0)
 
 test "a part is the same wherever it is, and wherever its outline starts" (
   here: Placement,

@@ -1,4 +1,4 @@
-import ./fixtures { Placement, box, level, pierced, rectangle }
+import ./fixtures { Placement, box, level, pierced, rectangle, shelf }
 
 fn is_near(point: Flat, x: F64, y: F64) -> Bool { (point - vec2(x, y)).length() < 0.05 }
 
@@ -39,7 +39,6 @@ fn problem_of(panel: Panel) -> model.Problem? {
 test "grain and facing may lean by up to 60 degrees, whatever their length" {
   (length, degrees) = (each(1e-15, 1.0, 1e6), each(59.0, 61.0))
   (cos, sin) = (length * degrees.to_radians().cos(), length * degrees.to_radians().sin())
-  shelf = rectangle("a", 600.0, 300.0)
   leaning_grain = Panel { ..shelf, grain: [0.0, cos, sin] }
   leaning_facing = Panel { ..shelf, facing: [sin, 0.0, cos] }
   if degrees < 60.0 {
@@ -59,7 +58,6 @@ test "a panel that can't be laid flat is refused" {
   expect problem_of(level("a", [(0.0, 0.0), (9.0, 0.0), (0.0, 5.0), (5.0, 5.0)])) == :crosses_itself
   expect problem_of(level("a", [(0.0, 0.0), (9.0, 0.0), (5.0, 0.0), (5.0, 5.0)])) == :crosses_itself
 
-  shelf = rectangle("a", 600.0, 300.0)
   var warped = copy shelf
   warped.outline[2][2] = 5.0
   expect problem_of(warped) == :not_flat

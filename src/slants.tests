@@ -1,30 +1,16 @@
 import random
 import vectors { vec3 }
-import ./fixtures { Placement, block, level, mirrored, moved, rectangle, turned }
+import ./fixtures {
+  Placement, block, from_behind, leaning, level, mirrored, moved, rectangle, shelf, turned,
+}
 import ./model { Panel }
 
-// It fills x from 0 to 600, y from 0 to 300 and z from -18 to 0. Its edge 2 is at x = 600.
-const shelf: Panel = rectangle("shelf", 600.0, 300.0)
-
-// A 12 mm wall whose face passes through the point (600, 0, crossing), and runs between two
-// heights. At a positive angle, its foot swings away from the shelf.
-fn wall(id: Str, degrees: F64, crossing: F64, low: F64, high: F64) -> Panel {
-  lean = degrees.to_radians().tan()
-  outline = [(0.0, low), (300.0, low), (300.0, high), (0.0, high)].map(((y, z)) => {
-    fixtures.triple(vec3(600.0 - (z - crossing) * lean, y, z))
-  })
-
-  Panel {
-    ..shelf,
-    id,
-    thickness: 12.0,
-    outline,
-    facing: [-1.0, 0.0, -lean],
-    grain: [0.0, 1.0, 0.0],
-  }
+// A piece of a leaning wall, whose good face is toward the shelf.
+fn facet(id: Str, degrees: F64, crossing: F64, low: F64, high: F64) -> Panel {
+  from_behind(leaning(degrees, id, crossing: crossing, heights: (low, high)))
 }
 
-fn lining(degrees: F64) -> Panel { wall("lining", degrees, 0.0, -200.0, 200.0) }
+fn lining(degrees: F64) -> Panel { facet("lining", degrees, 0.0, -200.0, 200.0) }
 
 // Each warning, as "panel/other". They have to be the same with the panels in the opposite order.
 fn warnings(panels: [Panel]) -> List<Text> {
@@ -56,8 +42,8 @@ test "a lining's seam behind a beveled shelf gets no warning" (
 ) {
   degrees = each(-1.0, 1.0) * F64(lean)
   for seam in -24..=6 {
-    below = wall("below", degrees, F64(crossing), -200.0, F64(seam))
-    above = wall("above", degrees, F64(crossing), F64(seam), 200.0)
+    below = facet("below", degrees, F64(crossing), -200.0, F64(seam))
+    above = facet("above", degrees, F64(crossing), F64(seam), 200.0)
     expect placed_warnings([shelf, below, above], placement) == []
   }
 }
@@ -66,8 +52,8 @@ test "nor does a seam that's open, or between pieces of different thicknesses" (
   placement: Placement,
 ) {
   (gap, thickness) = each((2.5, 12.0), (0.0, 3.0), (0.0, 40.0))
-  below = wall("below", 30.0, -18.0, -200.0, -3.0)
-  above = Panel { ..wall("above", 30.0, -18.0, gap - 3.0, 200.0), thickness }
+  below = facet("below", 30.0, -18.0, -200.0, -3.0)
+  above = Panel { ..facet("above", 30.0, -18.0, gap - 3.0, 200.0), thickness }
   expect placed_warnings([shelf, below, above], placement) == []
 }
 
@@ -81,8 +67,8 @@ test "a lining's kink behind a beveled shelf gets no warning" (
 ) {
   panels = [
     shelf,
-    wall("below", F64(lower) + 0.7, F64(kink), -200.0, F64(kink)),
-    wall("above", F64(upper) + 0.7, F64(kink), F64(kink), 200.0),
+    facet("below", F64(lower) + 0.7, F64(kink), -200.0, F64(kink)),
+    facet("above", F64(upper) + 0.7, F64(kink), F64(kink), 200.0),
   ].map(panel => placement.of(panel))
 
   found = edges.survey(panels.map(panel => slab.lay_flat(panel)))
@@ -95,7 +81,7 @@ test "facets that lose their miter to a shelf are warned of each other, and not 
   placement: Placement,
 ) {
   // The shelf is drawn so far into the kink that it fills the notch there.
-  facets = [wall("below", -60.0, -3.0, -200.0, -3.0), wall("above", -45.0, -3.0, -3.0, 200.0)]
+  facets = [facet("below", -60.0, -3.0, -200.0, -3.0), facet("above", -45.0, -3.0, -3.0, 200.0)]
   expect placed_warnings([moved(shelf, vec3(3.0, 0.0, 0.0))] + facets, placement)
     == ["above/below", "below/above"]
 }
@@ -104,16 +90,16 @@ test "a shelf that gets no bevel at a kink gets a warning, though a facet is bev
   placement: Placement,
 ) {
   // The lower facet reaches 3 mm up the shelf's edge, and the upper doesn't touch it.
-  below = wall("below", -45.0, -18.0, -200.0, -15.0)
+  below = facet("below", -45.0, -18.0, -200.0, -15.0)
   foot = each(-15.0, -60.0)  // The two are mitered, or else the upper runs past.
-  above = moved(wall("above", each(0.0, -10.0), -15.0, foot, 200.0), vec3(3.0, 0.0, 0.0))
+  above = moved(facet("above", each(0.0, -10.0), -15.0, foot, 200.0), vec3(3.0, 0.0, 0.0))
   expect placed_warnings([shelf, below, above], placement) == ["shelf/below"]
 }
 
 test "a shelf that's a millimeter clear of a mitered kink is warned of both facets" (
   placement: Placement,
 ) {
-  facets = [wall("below", 20.0, -9.0, -200.0, -9.0), wall("above", -20.0, -9.0, -9.0, 200.0)]
+  facets = [facet("below", 20.0, -9.0, -200.0, -9.0), facet("above", -20.0, -9.0, -9.0, 200.0)]
   expect placed_warnings([moved(shelf, vec3(-1.0, 0.0, 0.0))] + facets, placement)
     == ["shelf/above", "shelf/below"]
 }
@@ -121,8 +107,8 @@ test "a shelf that's a millimeter clear of a mitered kink is warned of both face
 test "a shelf that's square to one facet gets no warning of the next" (placement: Placement) {
   panels = [
     shelf,
-    wall("below", 0.0, 0.0, -200.0, 0.0),
-    wall("above", each(-30.0, 30.0), 0.0, 0.0, 200.0),
+    facet("below", 0.0, 0.0, -200.0, 0.0),
+    facet("above", each(-30.0, 30.0), 0.0, 0.0, 200.0),
   ]
   expect placed_warnings(panels, placement) == []
 }
@@ -130,14 +116,14 @@ test "a shelf that's square to one facet gets no warning of the next" (placement
 test "a shelf that only touches a square facet's foot still gets its warning" (
   placement: Placement,
 ) {
-  panels = [shelf, wall("below", 30.0, 0.0, -200.0, 0.0), wall("above", 0.0, 0.0, 0.0, 200.0)]
-  clear = panels[1..].map(facet => moved(facet, vec3(1.0, 0.0, 0.0)))
+  panels = [shelf, facet("below", 30.0, 0.0, -200.0, 0.0), facet("above", 0.0, 0.0, 0.0, 200.0)]
+  clear = panels[1..].map(panel => moved(panel, vec3(1.0, 0.0, 0.0)))
   expect placed_warnings([shelf] + clear, placement) == ["shelf/below"]
 }
 
 test "a front's bevel against a top doesn't excuse a rail below that top" (placement: Placement) {
   top = Panel { ..moved(rectangle("top", 700.0, 300.0), vec3(0.0, 0.0, 18.0)), thickness: 18.0 }
-  front = wall("front", 30.0, 0.0, -200.0, 0.0)
+  front = facet("front", 30.0, 0.0, -200.0, 0.0)
   expect placed_warnings([top, front], placement) == []
   expect placed_warnings([top, front, moved(shelf, vec3(-1.0, 0.0, 0.0))], placement)
     == ["shelf/front"]
@@ -185,12 +171,12 @@ test "stretches with no bevel add up to one warning" (placement: Placement) {
 test "a beveled batten gets no warning for its other edge" (placement: Placement) {
   // It's drawn poking 18 mm into the lining, which leaves its other edge a millimeter clear.
   batten = moved(rectangle("batten", 19.0, 300.0), vec3(581.0, 0.0, 0.0))
-  expect placed_warnings([batten, wall("lining", 45.0, -18.0, -200.0, 200.0)], placement) == []
+  expect placed_warnings([batten, facet("lining", 45.0, -18.0, -200.0, 200.0)], placement) == []
 }
 
 test "a bevel at a shelf's other end doesn't excuse this one" (placement: Placement) {
   far = moved(
-    mirrored(wall("far", 30.0, 0.0, -200.0, 200.0), vec3(1.0, 0.0, 0.0)),
+    mirrored(facet("far", 30.0, 0.0, -200.0, 200.0), vec3(1.0, 0.0, 0.0)),
     vec3(600.0, 0.0, 0.0),
   )
   expect placed_warnings([shelf, moved(lining(30.0), vec3(1.0, 0.0, 0.0)), far], placement)
@@ -219,10 +205,9 @@ test "warnings run from 0.5 to 85 degrees from square" (placement: Placement) {
   expect placed_warnings(panels, placement).size == count
 }
 
-// A 12 mm wall at 30 degrees, which is this wide and whose face is this far from the shelf.
+// A wall at 30 degrees, which is this wide and whose face is this far from the shelf.
 fn clear_by(gap: F64, width: F64) -> Panel {
-  upright = block("lining", vec3(gap, 100.0, -200.0), vec3(gap + 12.0, 100.0 + width, 200.0), 0)
-  moved(turned(upright, vec3(0.0, 1.0, 0.0), -30.0), vec3(600.0, 0.0, 0.0))
+  leaning(30.0, x: 600.0 + gap / (30.0).to_radians().cos(), ys: (100.0, 100.0 + width))
 }
 
 test "a joint that's right at a limit stays on its side of it, however it's turned" (turn: u16) {
@@ -250,7 +235,7 @@ fn skewed(degrees: F64) -> Panel {
 
 test "a level panel that's 1.4 mm from a slanted edge's tip is found" {
   // Along the model's own axes, the boxes around these two don't meet.
-  expect warnings([shelf, moved(wall("front", 30.0, 1.4, 1.4, 200.0), vec3(-200.0, 0.0, 0.0))])
+  expect warnings([shelf, moved(facet("front", 30.0, 1.4, 1.4, 200.0), vec3(-200.0, 0.0, 0.0))])
     == ["front/shelf"]
 }
 
@@ -260,7 +245,7 @@ test "turning a model changes no warning" (seed: u32) {
     // These are walls of any slant and height, which pass through or near the shelf's edge 2.
     walls = List.filled_by(1 + rng.below(3), at => {
       (degrees, low) = (170.0 * rng.float() - 85.0, 40.0 * rng.float() - 35.0)
-      drawn = wall("{at}", degrees, 22.0 * rng.float() - 20.0, low, low + 2.0 + 40.0 * rng.float())
+      drawn = facet("{at}", degrees, 22.0 * rng.float() - 20.0, low, low + 2.0 + 40.0 * rng.float())
       moved(drawn, vec3(0.0, 600.0 * rng.float() - 300.0, 0.0))
     })
 
