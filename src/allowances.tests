@@ -3,7 +3,7 @@ import random
 import vectors { vec2 }
 import ./blank { Blank }
 import ./edges { Finish }
-import ./fixtures { Placement, cut_along, level, rectangle }
+import ./fixtures { Placement, any_star, cut_along, is_near, level, rectangle }
 import ./model { BadPanel, Panel }
 import ./part
 
@@ -98,12 +98,7 @@ fn may_be_trim(point: Flat, sides: [Segment], finishes: [Finish]) -> Bool {
 test "any shape's wood includes all but its trim, and the hull's allowance" (seed: u32) {
   var rng = random.new(seed)
   count = 4 + rng.below(12)
-  corners = List.filled_by(count, at => {
-    angle = tau * (F64(at) + 0.8 * rng.float()) / F64(count)
-    radius = 100.0 + 900.0 * rng.float()
-    (radius * angle.cos(), radius * angle.sin())
-  })
-
+  corners = any_star(edit rng, count, 100.0, 1000.0)
   finishes = List.filled_by(count, _ => Finish.all[rng.below(3)])
   panel = level("a", corners)
   star = slab.lay_flat(panel)
@@ -193,10 +188,6 @@ fn wood_of(drawn: Drawn) -> List<Flat> {
 }
 
 fn box_of(drawn: Drawn) -> outline.Bounds { outline.bounds(wood_of(drawn)) }
-
-fn is_near(a: outline.Bounds, b: outline.Bounds, tolerance: F64) -> Bool {
-  max((a.low - b.low).max_abs_component(), (a.high - b.high).max_abs_component()) <= tolerance
-}
 
 // The stars have inside corners, shallow ones and sharp tips.
 test "a corner that only splits a straight edge never changes the wood" (

@@ -1,13 +1,15 @@
 import random
 import vectors { vec2, vec3 }
 import ./blank
+import ./cut_list
 import ./edges { Finish }
 import ./faces
 import ./fixtures {
-  Placement, block, from_behind, leaning, level, mirrored, moved, rectangle, shelf, turned,
+  Placement, block, from_behind, leaning, level, mirrored, model_of, moved, rectangle, shelf, teak,
+  turned,
 }
 import ./matching
-import ./model { Material, Model, Panel }
+import ./model { Panel }
 import ./part
 import ./takeoff
 
@@ -18,15 +20,13 @@ fn edge_of(panels: [Panel], at: Size, index: Size) -> (Finish, List<F64>) {
   (treatment.finish, treatment.bevels.map(bevel => bevel.angle(slabs[at]).round()))
 }
 
-fn cabinet_of(panels: [Panel]) -> Model {
-  Model { materials: Map.of_pairs([("teak", Material { good_faces: 2, trim: 0.0 })]), panels }
+fn first_item(panels: [Panel]) -> cut_list.Item {
+  takeoff.of(model_of(panels, teak(good_faces: 2, trim: 0.0)), 20.0).items[0]
 }
 
-fn first_length(panels: [Panel]) -> Int {
-  blank.around(takeoff.of(cabinet_of(panels), 20.0).items[0].wood, 0).length
-}
+fn first_length(panels: [Panel]) -> Int { blank.around(first_item(panels).wood, 0).length }
 
-fn first_part(panels: [Panel]) -> part.Part { takeoff.of(cabinet_of(panels), 20.0).items[0].part }
+fn first_part(panels: [Panel]) -> part.Part { first_item(panels).part }
 
 test "an edge against a leaning wall is hidden and beveled" (placement: Placement) {
   degrees = each(-60.0, -15.0, 1.0, 15.0, 80.0)

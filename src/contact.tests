@@ -1,6 +1,5 @@
-import math { tau }
 import random
-import ./fixtures { Placement, block, level, moved, rectangle, shelf, turned }
+import ./fixtures { Placement, any_star, block, level, moved, rectangle, shelf, turned }
 import ./model { Panel }
 
 // Where the first panel's edge 2 is within 1.5 mm of the second, to the nearest 0.1 mm.
@@ -37,14 +36,9 @@ test "a veneer is found though it crosses only the middle of a thick edge" (plac
 }
 
 // A small, lopsided star near the origin.
-fn any_star(edit rng: random.Rng) -> Panel {
+fn any_small_star(edit rng: random.Rng) -> Panel {
   count = 4 + rng.below(5)
-  corners = List.filled_by(count, at => {
-    angle = tau * (F64(at) + 0.8 * rng.float()) / F64(count)
-    radius = 5.0 + 30.0 * rng.float()
-    (radius * angle.cos(), radius * angle.sin())
-  })
-
+  corners = any_star(edit rng, count, 5.0, 35.0)
   var star = Panel { ..level("star", corners), thickness: 0.1 + 25.0 * rng.float().powi(2) }
 
   // Square turns make sides and faces parallel, which is where the sums are likeliest to fail.
@@ -59,7 +53,7 @@ fn any_star(edit rng: random.Rng) -> Panel {
 test "an edge is near a slab just where measuring its points says so" (seed: u32) {
   var rng = random.new(seed)
   for _ in 0..10 {
-    panels = [any_star(edit rng), any_star(edit rng)]
+    panels = [any_small_star(edit rng), any_small_star(edit rng)]
     (own, other) = (slab.lay_flat(panels[0]), slab.lay_flat(panels[1]))
     for side in own.sides {
       found = within(1.5, own, side, other)

@@ -1,13 +1,11 @@
 import vectors { vec3 }
-import ./fixtures { Placement, level, mirrored, moved, rectangle }
-import ./model { Material, Model, Panel }
+import ./fixtures { Placement, level, mirrored, model_of, rectangle, stacked, teak }
+import ./model { Panel }
 import ./takeoff
 
 // Stacks the panels well apart, so that every edge shows.
 fn lines_of(panels: [Panel], good_faces: model.GoodFaces = 1) -> List<Line> {
-  apart = List.filled_by(panels.size, at => moved(panels[at], vec3(0.0, 0.0, 100.0 * F64(at))))
-  materials = Map<Text, Material>.of_pairs([("teak", Material { good_faces, trim: 0.0 })])
-  make(takeoff.of(Model { materials, panels: apart }, 20.0).items, 0)
+  make(takeoff.of(model_of(stacked(panels), teak(good_faces, trim: 0.0)), 20.0).items, 0)
 }
 
 type Kind = shelf | left_wedge | right_wedge | cross_grained_shelf
@@ -96,9 +94,7 @@ test "a corner a third of the way along a sloping edge doesn't split a line" {
 
 // The blank for unlipped panels that share a line, from a sheet of 2440 by 1220.
 fn blank_on_sheet(panels: [Panel], margin: Tenths) -> Blank {
-  apart = List.filled_by(panels.size, at => moved(panels[at], vec3(0.0, 0.0, 100.0 * F64(at))))
-  teak = Material { good_faces: 1, trim: 0.0, sheet: [2440, 1220] }
-  cabinet = Model { materials: Map.of_pairs([("teak", teak)]), panels: apart }
+  cabinet = model_of(stacked(panels), teak(trim: 0.0, sheet: [2440, 1220]))
   lines = make(takeoff.of(cabinet, 20.0).items, margin)
   expect lines.size == 1
   lines[0].blank

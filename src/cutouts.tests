@@ -1,12 +1,11 @@
 import random
 import vectors { vec2, vec3 }
-import ./fixtures { Placement, box, leaning, level, pierced, rectangle, turned }
-import ./model { BadPanel, Material, Model, Panel, Problem }
+import ./fixtures { Placement, box, leaning, level, model_of, pierced, rectangle, teak, turned }
+import ./model { BadPanel, Panel, Problem }
 import ./takeoff
 
 fn problem_of(panels: [Panel], trim: model.Allowance = 0.0) -> Problem? {
-  materials = Map<Text, Material>.of_pairs([("teak", Material { good_faces: 1, trim })])
-  _ = takeoff.of(Model { materials, panels }, 20.0) catch BadPanel(e) { return e.problem }
+  _ = takeoff.of(model_of(panels, teak(trim: trim)), 20.0) catch BadPanel(e) { return e.problem }
   none
 }
 

@@ -1,8 +1,21 @@
-// Panels, and ways to move them, for every module's tests.
+// Panels, ways to move them and models to put them in, for every module's tests.
+import math { tau }
+import random
 import vectors { vec3 }
-import ./model { Cutout, Panel, Triple }
-import ./outline { Flat }
+import ./model { Allowance, Cutout, GoodFaces, Material, Model, Panel, Sheet, Triple }
+import ./outline { Bounds, Flat }
 import ./slab { Slab, Spatial, spatial }
+
+pub type Materials = List<(Text, Material)>
+
+// What every panel here is made of.
+pub fn teak(good_faces: GoodFaces = 1, trim: Allowance = 3.0, sheet: Sheet? = none) -> Materials {
+  [("teak", Material { good_faces, trim, sheet })]
+}
+
+pub fn model_of(panels: [Panel], materials: Materials = teak()) -> Model {
+  Model { materials: Map.of_pairs(materials), panels }
+}
 
 pub fn triple(point: Spatial) -> Triple { [point.x, point.y, point.z] }
 
@@ -28,6 +41,15 @@ pub const shelf: Panel = rectangle("shelf", 600.0, 300.0)
 // The corners of a rectangle that runs between two xs and two ys.
 pub fn box(x: (F64, F64), y: (F64, F64)) -> List<(F64, F64)> {
   [(x.0, y.0), (x.1, y.0), (x.1, y.1), (x.0, y.1)]
+}
+
+// The corners of a lopsided star around (0, 0), which are between two distances from there.
+pub fn any_star(edit rng: random.Rng, count: Size, near: F64, far: F64) -> List<(F64, F64)> {
+  List.filled_by(count, at => {
+    angle = tau * (F64(at) + 0.8 * rng.float()) / F64(count)
+    radius = near + (far - near) * rng.float()
+    (radius * angle.cos(), radius * angle.sin())
+  })
 }
 
 // Adds a cutout to a panel that's level, at a height of 0.
@@ -56,6 +78,11 @@ fn transformed(panel: Panel, change: fn(Spatial) -> Spatial) -> Panel {
 }
 
 pub fn moved(panel: Panel, by: Spatial) -> Panel { with_corners(panel, corner => corner + by) }
+
+// Far enough apart that none hides another's edges.
+pub fn stacked(panels: [Panel]) -> List<Panel> {
+  List.filled_by(panels.size, at => moved(panels[at], vec3(0.0, 0.0, 100.0 * F64(at))))
+}
 
 // Turns a panel about the origin, counterclockwise as seen from the tip of a unit axis.
 pub fn turned(panel: Panel, axis: Spatial, degrees: F64) -> Panel {
@@ -165,4 +192,8 @@ pub fn cut_along(corners: [Flat], start: Flat, end: Flat, offset: F64) -> List<F
   }
 
   kept
+}
+
+pub fn is_near(a: Bounds, b: Bounds, tolerance: F64) -> Bool {
+  max((a.low - b.low).max_abs_component(), (a.high - b.high).max_abs_component()) <= tolerance
 }

@@ -7,7 +7,8 @@ import vectors { vec3 }
 import server/scenarios { CommandResult, run_command, write_file }
 import ./edges { Treatment }
 import ./fixtures {
-  Placement, block, box, leaning, level, mirrored, moved, pierced, rectangle, turned,
+  Placement, any_star, block, box, leaning, level, mirrored, moved, pierced, rectangle, stacked,
+  turned,
 }
 import ./model { Material, Model, Panel }
 import ./slab { Slab, spatial }
@@ -652,12 +653,7 @@ test "a damaged model is listed or refused" (position: u16, new_byte: u8?) {
 // A lopsided star of up to a meter, with its grain at any angle and one edge hidden.
 fn any_design(edit rng: random.Rng) -> Panel {
   count = 4 + rng.below(6)
-  corners = List.filled_by(count, at => {
-    angle = tau * (F64(at) + 0.8 * rng.float()) / F64(count)
-    radius = 100.0 + 400.0 * rng.float()
-    (radius * angle.cos(), radius * angle.sin())
-  })
-
+  corners = any_star(edit rng, count, 100.0, 500.0)
   grain = tau * rng.float()
   Panel {
     ..level("design", corners),
@@ -921,10 +917,9 @@ test "openings make port and starboard fronts a mirrored pair" with scenarios {
     locker_front("port liner", "ply", [port]),
     locker_front("starboard liner", "ply", [starboard]),
   ]
-  apart = List.filled_by(fronts.size, at => moved(fronts[at], vec3(0.0, 0.0, 100.0 * F64(at))))
   with_two = "teak,12,894,494,900,500,rectangle with 2 cutouts,bottom right top left cutout"
   with_tool(() => {
-    expect run_with_ply(apart) == listed([
+    expect run_with_ply(stacked(fronts)) == listed([
       "P1,2,{with_two},,,P2,port | port aft",
       "P2,1,{with_two},,,P1,starboard",
       "P3,1,{with_two},,,,galley",
@@ -1353,10 +1348,9 @@ test "a sheet takes only margin, and every blank that's still larger has a note"
     with scenarios {
   var rng = random.new(seed)
   designs = List.filled_by(3, _ => Panel { ..any_design(edit rng), material: "teak" })
-  panels = List.filled_by(5, at => {
-    design = Panel { ..designs[rng.below(3)], id: "{at}", hull_edges: [1 + at % 2] }
-    moved(design, vec3(0.0, 0.0, 100.0 * F64(at)))
-  })
+  panels = stacked(List.filled_by(5, at => {
+    Panel { ..designs[rng.below(3)], id: "{at}", hull_edges: [1 + at % 2] }
+  }))
 
   arguments = "- --margin {F64(rng.below(100)) / 10.0}"
   with_tool(() => {
@@ -1468,11 +1462,6 @@ test "a corner cupboard's mitered sides are hidden by a flush top and base" with
 
 fn whole_corners(corners: [(Int, Int)]) -> List<(F64, F64)> {
   corners.map(((x, y)) => (F64(x), F64(y)))
-}
-
-// Far enough apart that none hides another's edges.
-fn stacked(panels: [Panel]) -> List<Panel> {
-  List.filled_by(panels.size, at => moved(panels[at], vec3(0.0, 0.0, 100.0 * F64(at))))
 }
 
 test "a deeply notched left and right get a line each, and so do a U and a C" with scenarios {

@@ -2,7 +2,7 @@ import math { tau }
 import random
 import vectors { vec2 }
 import ./bevels { Bevel }
-import ./fixtures { Placement, box, level, pierced }
+import ./fixtures { Placement, box, is_near, level, pierced }
 import ./model
 
 const sheet: model.Panel = level("sheet", box((0.0, 3000.0), (0.0, 3000.0)))
@@ -37,10 +37,6 @@ fn sawn_in(panel: model.Panel, offsets: [F64]) -> Bounds? {
 fn sawn(corners: [(F64, F64)], offsets: [F64]) -> List<F64> {
   found = sawn_in(pierced(sheet, corners), offsets) else return []
   [found.low.x, found.high.x, found.low.y, found.high.y].map(each => (each * 10.0).round() / 10.0)
-}
-
-fn is_near(a: Bounds, b: Bounds, tolerance: F64) -> Bool {
-  max((a.low - b.low).max_abs_component(), (a.high - b.high).max_abs_component()) <= tolerance
 }
 
 test "lipping or beveling a sawn rectangle gives the one that was drawn" (

@@ -1,6 +1,5 @@
-import vectors { vec3 }
 import ./blank { Blank }
-import ./fixtures { moved, rectangle }
+import ./fixtures { model_of, rectangle, stacked }
 import ./model { Material, Panel }
 
 // No two of these agree on anything that a panel takes from its material.
@@ -11,16 +10,17 @@ table Board | good_faces: model.GoodFaces | trim: Int {
 }
 
 fn cabinet_of(panels: [Panel]) -> Model {
-  materials = Map<Text, Material>.of(Board.all, board => {
-    (board.name, Material { good_faces: board.good_faces, trim: F64(board.trim) })
-  })
-
-  Model { materials, panels }
+  model_of(
+    stacked(panels),
+    Board.all.map(board => {
+      ("{board.name}", Material { good_faces: board.good_faces, trim: F64(board.trim) })
+    }),
+  )
 }
 
 test "a panel gets its own material's trim, and not the first panel's" {
   plain = Panel { ..rectangle("b", 600.0, 300.0), material: "okoume" }
-  panels = [rectangle("a", 600.0, 300.0), moved(plain, vec3(0.0, 0.0, 100.0))]
+  panels = [rectangle("a", 600.0, 300.0), plain]
   expect of(cabinet_of(panels), 20.0).items.map(item => blank.around(item.wood, 0))
     == [Blank { length: 588, width: 288 }, Blank { length: 600, width: 300 }]
 }
@@ -33,9 +33,8 @@ test "each item is its own panel's, whatever else is in the model" (
 ) {
   panels = List.filled_by(shelves.size, at => {
     shelf = shelves[at]
-    flat = rectangle("shelf {at}", 600.0 + F64(shelf.extra_length), 300.0)
     Panel {
-      ..moved(flat, vec3(0.0, 0.0, 100.0 * F64(at))),
+      ..rectangle("shelf {at}", 600.0 + F64(shelf.extra_length), 300.0),
       material: shelf.board.name,
       thickness: if shelf.is_thin { 6.5 } else { 18.0 },
       hull_edges: if shelf.is_on_hull { [3] } else { [] },
