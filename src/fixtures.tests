@@ -19,16 +19,14 @@ pub fn model_of(panels: [Panel], materials: Materials = teak()) -> Model {
 
 pub fn triple(point: Spatial) -> Triple { [point.x, point.y, point.z] }
 
+// A panel that's given as a model gives one.
+pub fn modeled(id: Str, thickness: F64, facing: Triple, grain: Triple, outline: [Triple]) -> Panel {
+  Panel { id, material: "teak", thickness, outline, facing, grain }
+}
+
 // An 18 mm panel that lies good face up at a height of 0, with its grain along x.
 pub fn level(id: Str, corners: [(F64, F64)]) -> Panel {
-  Panel {
-    id,
-    material: "teak",
-    thickness: 18.0,
-    outline: corners.map(((x, y)) => triple(vec3(x, y, 0.0))),
-    facing: [0.0, 0.0, 1.0],
-    grain: [1.0, 0.0, 0.0],
-  }
+  modeled(id, 18.0, [0, 0, 1], [1, 0, 0], corners.map(((x, y)) => triple(vec3(x, y, 0.0))))
 }
 
 pub fn rectangle(id: Str, length: F64, width: F64) -> Panel {
@@ -52,10 +50,13 @@ pub fn any_star(edit rng: random.Rng, count: Size, near: F64, far: F64) -> List<
   })
 }
 
+pub fn with_cutout(panel: Panel, outline: [Triple], hidden: Bool = false) -> Panel {
+  Panel { ..panel, cutouts: panel.cutouts + [Cutout { outline, hidden }] }
+}
+
 // Adds a cutout to a panel that's level, at a height of 0.
 pub fn pierced(panel: Panel, corners: [(F64, F64)], hidden: Bool = false) -> Panel {
-  cutout = Cutout { outline: level("cutout", corners).outline, hidden }
-  Panel { ..panel, cutouts: panel.cutouts + [cutout] }
+  with_cutout(panel, level("cutout", corners).outline, hidden)
 }
 
 fn with_corners(panel: Panel, change: fn(Spatial) -> Spatial) -> Panel {

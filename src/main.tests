@@ -7,15 +7,16 @@ import vectors { vec3 }
 import server/scenarios { CommandResult, run_command, write_file }
 import ./edges { Treatment }
 import ./fixtures {
-  Placement, any_star, block, box, leaning, level, mirrored, moved, pierced, rectangle, stacked,
-  turned,
+  Materials, Placement, any_star, block, box, leaning, level, mirrored, model_of, modeled, moved,
+  pierced, rectangle, shelf, stacked, teak, turned, with_cutout,
 }
-import ./model { Material, Model, Panel }
+import ./model { Material, Panel, Triple }
 import ./slab { Slab, spatial }
 
-const shelf = """
+// The shelf's model as it's written, for the mistakes that a Panel can't hold.
+const shelf_json = `{"materials": {"teak": {"good_faces": 1, "trim": 3}}, "panels": [` + """
   \{"id": "shelf", "material": "teak", "thickness": 18, "facing": [0, 0, 1], "grain": [1, 0, 0],
-   "outline": [[0, 0, 0], [600, 0, 0], [600, 300, 0], [0, 300, 0]]}
+   "outline": [[0, 0, 0], [600, 0, 0], [600, 300, 0], [0, 300, 0]]}]}
   """
 
 const bulkheads: [u8] = embed "../examples/bulkheads.json"
@@ -29,12 +30,8 @@ fn listed(rows: [Str]) -> CommandResult {
   CommandResult { stdout: header + rows.map(row => "{row}\n").join("") }
 }
 
-fn model_of(panels: Str) -> Text {
-  `{"materials": {"teak": {"good_faces": 1, "trim": 3}}, "panels": [` + panels + "]}"
-}
-
 fn with_tool(scene: fn()) {
-  scenarios.run(main, autostart: false, files: [("shelf.json", model_of(shelf))], scene)
+  scenarios.run(main, autostart: false, files: [("shelf.json", shelf_json)], scene)
 }
 
 fn refusal(message: Str) -> CommandResult {
@@ -43,14 +40,14 @@ fn refusal(message: Str) -> CommandResult {
 
 // Runs the command on the shelf, with one piece of its text replaced.
 fn run_changed(from: Str, to: Str) -> CommandResult {
-  run_command("-", input: model_of(shelf).replace(from, to))
+  run_command("-", input: shelf_json.replace(from, to))
 }
 
 test "a model is read from a file or from standard input" with scenarios {
   with_tool(() => {
     expected = listed(["P1,1,teak,18,594,294,600,300,rectangle,bottom right top left,,,,shelf"])
     expect run_command("shelf.json") == expected
-    expect run_command("-", input: model_of(shelf)) == expected
+    expect run_command("-", input: shelf_json) == expected
   })
 }
 
@@ -64,9 +61,8 @@ test "a missing file or a wrong option exits with 2" with scenarios {
 
 test "a mistake in the model is named, and nothing is listed" with scenarios {
   with_tool(() => {
-    expect run_command("-", input: model_of("{shelf}, {shelf}"))
-      == refusal(`panel "shelf": another panel has the same id`)
-    expect run_changed(`"material": "teak"`, `"material": "oak"`)
+    expect run_on([shelf, shelf]) == refusal(`panel "shelf": another panel has the same id`)
+    expect run_on([Panel { ..shelf, material: "oak" }])
       == refusal(`panel "shelf": its material, "oak", isn't in materials`)
     expect run_changed("18", "0") == refusal(`"panels[0].thickness": must be from 0.01 to 1000`)
     expect run_changed("shelf", "a|b") == refusal(`"panels[0].id": can't be blank or contain |`)
@@ -79,9 +75,10 @@ test "a mistake in the model is named, and nothing is listed" with scenarios {
   })
 }
 
-fn run_on(panels: [Panel], arguments: Str = "-", trim: model.Allowance = 3.0) -> CommandResult {
-  materials = Map<Text, Material>.of_pairs([("teak", Material { good_faces: 1, trim })])
-  run_command(arguments, input: json.encode(Model { materials, panels }))
+const no_trim: Materials = teak(trim: 0.0)
+
+fn run_on(panels: [Panel], arguments: Str = "-", materials: Materials = teak()) -> CommandResult {
+  run_command(arguments, input: json.encode(model_of(panels, materials)))
 }
 
 test "a panel that can't be cut is named, with the reason" with scenarios {
@@ -207,30 +204,33 @@ test "bevels are flagged in the list, and described on standard error" with scen
   })
 }
 
-// A panel of teak, whose facing, grain and outline are written in JSON.
-fn teak(id: Str, thickness: Int, facing: Str, grain: Str, outline: Str) -> Text {
-  """
-    \{"id": "{id}", "material": "teak", "thickness": {thickness}, "facing": {facing},
-     "grain": {grain}, "outline": [{outline}]}
-    """
-}
-
-fn expect_joint(panels: [Str], rows: [Str], notes: [Str], checks: [Str] = []) {
+fn expect_joint(panels: [Panel], rows: [Str], notes: [Text], checks: [Text] = []) {
   stderr = notes.map(note => "cutlist: bevel: {note}\n").join("")
     + checks
       .map(check => "cutlist: check: {check} across its thickness, but has no bevel\n")
       .join("")
   with_tool(() => {
-    expect run_command("-", input: model_of(panels.join(", ")))
-      == CommandResult { ..listed(rows), stderr }
+    expect run_on(panels) == CommandResult { ..listed(rows), stderr }
   })
 }
 
 test "a top that's flush with a leaning front is square, and lipped all around" with scenarios {
   expect_joint(
     [
-      teak("front", 12, "[0,-1,-1]", "[1,0,0]", "[0,0,0], [500,0,0], [500,-300,300], [0,-300,300]"),
-      teak("top", 18, "[0,0,1]", "[1,0,0]", "[0,-300,318], [500,-300,318], [500,0,318], [0,0,318]"),
+      modeled(
+        "front",
+        12,
+        [0, -1, -1],
+        [1, 0, 0],
+        [[0, 0, 0], [500, 0, 0], [500, -300, 300], [0, -300, 300]],
+      ),
+      modeled(
+        "top",
+        18,
+        [0, 0, 1],
+        [1, 0, 0],
+        [[0, -300, 318], [500, -300, 318], [500, 0, 318], [0, 0, 318]],
+      ),
     ],
     [
       "P1,1,teak,12,494,422,500,424.3,rectangle,bottom right left,,top,,front",
@@ -246,14 +246,20 @@ test "a top that's flush with a leaning front is square, and lipped all around" 
 test "a top with its good face down is square over a thin, flared back" with scenarios {
   expect_joint(
     [
-      teak(
+      modeled(
         "top",
         18,
-        "[0,0,-1]",
-        "[1,0,0]",
-        "[0,-300,400], [500,-300,400], [500,100,400], [0,100,400]",
+        [0, 0, -1],
+        [1, 0, 0],
+        [[0, -300, 400], [500, -300, 400], [500, 100, 400], [0, 100, 400]],
       ),
-      teak("back", 9, "[0,-4,-3]", "[1,0,0]", "[0,0,0], [500,0,0], [500,-300,400], [0,-300,400]"),
+      modeled(
+        "back",
+        9,
+        [0, -4, -3],
+        [1, 0, 0],
+        [[0, 0, 0], [500, 0, 0], [500, -300, 400], [0, -300, 400]],
+      ),
     ],
     [
       "P1,1,teak,18,494,394,500,400,rectangle,bottom right top left,,,,top",
@@ -269,9 +275,27 @@ test "a top with its good face down is square over a thin, flared back" with sce
 test "a corner cupboard's sides are square, and its front is beveled to both" with scenarios {
   expect_joint(
     [
-      teak("long side", 18, "[1,0,0]", "[0,0,1]", "[0,-18,0], [0,400,0], [0,400,600], [0,-18,600]"),
-      teak("short side", 18, "[0,1,0]", "[0,0,1]", "[0,0,0], [400,0,0], [400,0,600], [0,0,600]"),
-      teak("front", 12, "[1,1,0]", "[0,0,1]", "[400,0,0], [0,400,0], [0,400,600], [400,0,600]"),
+      modeled(
+        "long side",
+        18,
+        [1, 0, 0],
+        [0, 0, 1],
+        [[0, -18, 0], [0, 400, 0], [0, 400, 600], [0, -18, 600]],
+      ),
+      modeled(
+        "short side",
+        18,
+        [0, 1, 0],
+        [0, 0, 1],
+        [[0, 0, 0], [400, 0, 0], [400, 0, 600], [0, 0, 600]],
+      ),
+      modeled(
+        "front",
+        12,
+        [1, 1, 0],
+        [0, 0, 1],
+        [[400, 0, 0], [0, 400, 0], [0, 400, 600], [400, 0, 600]],
+      ),
     ],
     [
       "P1,1,teak,18,594,412,600,418,rectangle,bottom right top left,,,,long side",
@@ -290,13 +314,19 @@ test "a corner cupboard's sides are square, and its front is beveled to both" wi
 test "a top is square over a front that leans by 53 degrees" with scenarios {
   expect_joint(
     [
-      teak("front", 12, "[0,-3,-4]", "[1,0,0]", "[0,0,0], [500,0,0], [500,-400,300], [0,-400,300]"),
-      teak(
+      modeled(
+        "front",
+        12,
+        [0, -3, -4],
+        [1, 0, 0],
+        [[0, 0, 0], [500, 0, 0], [500, -400, 300], [0, -400, 300]],
+      ),
+      modeled(
         "top",
         18,
-        "[0,0,1]",
-        "[1,0,0]",
-        "[0,-400,318], [500,-400,318], [500,-100,318], [0,-100,318]",
+        [0, 0, 1],
+        [1, 0, 0],
+        [[0, -400, 318], [500, -400, 318], [500, -100, 318], [0, -100, 318]],
       ),
     ],
     [
@@ -313,8 +343,20 @@ test "a top is square over a front that leans by 53 degrees" with scenarios {
 test "a top that overhangs a leaning front a little is square" with scenarios {
   expect_joint(
     [
-      teak("front", 12, "[0,-1,-1]", "[1,0,0]", "[0,0,0], [500,0,0], [500,-300,300], [0,-300,300]"),
-      teak("top", 25, "[0,0,1]", "[1,0,0]", "[0,-305,325], [500,-305,325], [500,0,325], [0,0,325]"),
+      modeled(
+        "front",
+        12,
+        [0, -1, -1],
+        [1, 0, 0],
+        [[0, 0, 0], [500, 0, 0], [500, -300, 300], [0, -300, 300]],
+      ),
+      modeled(
+        "top",
+        25,
+        [0, 0, 1],
+        [1, 0, 0],
+        [[0, -305, 325], [500, -305, 325], [500, 0, 325], [0, 0, 325]],
+      ),
     ],
     [
       "P1,1,teak,12,494,422,500,424.3,rectangle,bottom right left,,top,,front",
@@ -330,13 +372,19 @@ test "a top that overhangs a leaning front a little is square" with scenarios {
 test "a shelf is beveled against a wall that meets only part of its thickness" with scenarios {
   expect_joint(
     [
-      teak("shelf", 18, "[0,0,1]", "[1,0,0]", "[0,0,0], [500,0,0], [500,300,0], [0,300,0]"),
-      teak(
+      modeled(
+        "shelf",
+        18,
+        [0, 0, 1],
+        [1, 0, 0],
+        [[0, 0, 0], [500, 0, 0], [500, 300, 0], [0, 300, 0]],
+      ),
+      modeled(
         "wall",
         12,
-        "[0,4,3]",
-        "[1,0,0]",
-        "[0,150,-218], [500,150,-218], [500,-4.5,-12], [0,-4.5,-12]",
+        [0, 4, 3],
+        [1, 0, 0],
+        [[0, 150, -218], [500, 150, -218], [500, -4.5, -12], [0, -4.5, -12]],
       ),
     ],
     [
@@ -353,21 +401,37 @@ test "a shelf is beveled against a wall that meets only part of its thickness" w
 test "both slots of a slanted halving joint are beveled" with scenarios {
   expect_joint(
     [
-      teak(
+      modeled(
         "rib",
         12,
-        "[0,-1,0]",
-        "[1,0,0]",
-        "[-200,0,0], [215,0,0], [215,0,200], [15,0,200], "
-          + "[15,0,100], [0,0,100], [0,0,200], [-200,0,200]",
+        [0, -1, 0],
+        [1, 0, 0],
+        [
+          [-200, 0, 0],
+          [215, 0, 0],
+          [215, 0, 200],
+          [15, 0, 200],
+          [15, 0, 100],
+          [0, 0, 100],
+          [0, 0, 200],
+          [-200, 0, 200],
+        ],
       ),
-      teak(
+      modeled(
         "rail",
         12,
-        "[-4,3,0]",
-        "[3,4,0]",
-        "[-120,-160,200], [129,172,200], [129,172,0], [9,12,0], "
-          + "[9,12,100], [0,0,100], [0,0,0], [-120,-160,0]",
+        [-4, 3, 0],
+        [3, 4, 0],
+        [
+          [-120, -160, 200],
+          [129, 172, 200],
+          [129, 172, 0],
+          [9, 12, 0],
+          [9, 12, 100],
+          [0, 0, 100],
+          [0, 0, 0],
+          [-120, -160, 0],
+        ],
       ),
     ],
     ["P1,2,teak,12,409,194,415,200,shaped,bottom right top left,,right left,,rib | rail"],
@@ -387,14 +451,26 @@ test "both slots of a slanted halving joint are beveled" with scenarios {
 test "a top that's mitered to a fascia is also beveled where it meets a lining" with scenarios {
   expect_joint(
     [
-      teak("top", 18, "[0,0,1]", "[1,0,0]", "[0,0,18], [500,0,18], [500,300,18], [0,300,18]"),
-      teak("fascia", 18, "[0,-1,0]", "[1,0,0]", "[0,0,18], [200,0,18], [200,0,-82], [0,0,-82]"),
-      teak(
+      modeled(
+        "top",
+        18,
+        [0, 0, 1],
+        [1, 0, 0],
+        [[0, 0, 18], [500, 0, 18], [500, 300, 18], [0, 300, 18]],
+      ),
+      modeled(
+        "fascia",
+        18,
+        [0, -1, 0],
+        [1, 0, 0],
+        [[0, 0, 18], [200, 0, 18], [200, 0, -82], [0, 0, -82]],
+      ),
+      modeled(
         "lining",
         12,
-        "[0,1,1]",
-        "[1,0,0]",
-        "[250,200,-200], [500,200,-200], [500,-200,200], [250,-200,200]",
+        [0, 1, 1],
+        [1, 0, 0],
+        [[250, 200, -200], [500, 200, -200], [500, -200, 200], [250, -200, 200]],
       ),
     ],
     [
@@ -414,11 +490,23 @@ test "a top that's mitered to a fascia is also beveled where it meets a lining" 
 }
 
 test "a top's edge that's mitered to a door shows" with scenarios {
-  door = teak("door", 18, "[0,-1,0]", "[1,0,0]", "[0,0,0], [500,0,0], [500,0,-400], [0,0,-400]")
+  door = modeled(
+    "door",
+    18,
+    [0, -1, 0],
+    [1, 0, 0],
+    [[0, 0, 0], [500, 0, 0], [500, 0, -400], [0, 0, -400]],
+  )
   expect_joint(
     [
-      teak("top", 18, "[0,0,1]", "[1,0,0]", "[0,0,0], [500,0,0], [500,300,0], [0,300,0]"),
-      door.replace(`"id"`, `"opens": true, "id"`),
+      modeled(
+        "top",
+        18,
+        [0, 0, 1],
+        [1, 0, 0],
+        [[0, 0, 0], [500, 0, 0], [500, 300, 0], [0, 300, 0]],
+      ),
+      Panel { ..door, opens: true },
     ],
     [
       "P1,1,teak,18,494,297,500,300,rectangle,bottom right top left,,bottom,,top",
@@ -436,14 +524,25 @@ test "a top's edge that's mitered to a door shows" with scenarios {
 test "a shelf is beveled against a lining that leans by 0.7 degrees" with scenarios {
   expect_joint(
     [
-      teak(
+      modeled(
         "lining",
         12,
-        "[0,0.999925,0.012217]",
-        "[1,0,0]",
-        "[0,2.443,-199.985], [500,2.443,-199.985], [500,-2.443,199.985], [0,-2.443,199.985]",
+        [0, 0.999925, 0.012217],
+        [1, 0, 0],
+        [
+          [0, 2.443, -199.985],
+          [500, 2.443, -199.985],
+          [500, -2.443, 199.985],
+          [0, -2.443, 199.985],
+        ],
       ),
-      teak("shelf", 18, "[0,0,1]", "[1,0,0]", "[0,0,18], [500,0,18], [500,300,18], [0,300,18]"),
+      modeled(
+        "shelf",
+        18,
+        [0, 0, 1],
+        [1, 0, 0],
+        [[0, 0, 18], [500, 0, 18], [500, 300, 18], [0, 300, 18]],
+      ),
     ],
     [
       "P1,1,teak,12,494,394,500,400,rectangle,bottom right top left,,,,lining",
@@ -456,21 +555,27 @@ test "a shelf is beveled against a lining that leans by 0.7 degrees" with scenar
   )
 }
 
-fn level_board(id: Str) -> Text {
-  teak(id, 18, "[0,0,1]", "[1,0,0]", "[0,0,18], [500,0,18], [500,300,18], [0,300,18]")
+fn level_board(id: Str) -> Panel {
+  modeled(id, 18, [0, 0, 1], [1, 0, 0], [[0, 0, 18], [500, 0, 18], [500, 300, 18], [0, 300, 18]])
 }
 
 test "a shelf that's drawn 2 mm out of line with a lining gets a warning" with scenarios {
   expect_joint(
     [
-      teak(
+      modeled(
         "lining",
         12,
-        "[0,1,1]",
-        "[1,0,0]",
-        "[0,200,-200], [500,200,-200], [500,-200,200], [0,-200,200]",
+        [0, 1, 1],
+        [1, 0, 0],
+        [[0, 200, -200], [500, 200, -200], [500, -200, 200], [0, -200, 200]],
       ),
-      level_board("shelf").replace("[500,0,18]", "[500,2,18]"),
+      modeled(
+        "shelf",
+        18,
+        [0, 0, 1],
+        [1, 0, 0],
+        [[0, 0, 18], [500, 2, 18], [500, 300, 18], [0, 300, 18]],
+      ),
     ],
     [
       "P1,1,teak,12,494,560,500,565.7,rectangle,bottom right top left,,,,lining",
@@ -484,12 +589,12 @@ test "a shelf that's drawn 2 mm out of line with a lining gets a warning" with s
 test "a lining that reaches only 3 mm up a shelf's edge gets a warning" with scenarios {
   expect_joint(
     [
-      teak(
+      modeled(
         "lining",
         12,
-        "[0,1,1]",
-        "[1,0,0]",
-        "[0,200,-200], [500,200,-200], [500,-3,3], [0,-3,3]",
+        [0, 1, 1],
+        [1, 0, 0],
+        [[0, 200, -200], [500, 200, -200], [500, -3, 3], [0, -3, 3]],
       ),
       level_board("shelf"),
     ],
@@ -505,12 +610,12 @@ test "a lining that reaches only 3 mm up a shelf's edge gets a warning" with sce
 test "a back that's centered on a seat's edge at a slant gets a warning on both" with scenarios {
   expect_joint(
     [
-      teak(
+      modeled(
         "back",
         12,
-        "[0,0.5,0.866025]",
-        "[1,0,0]",
-        "[0,3,14.196], [500,3,14.196], [500,-343.41,214.196], [0,-343.41,214.196]",
+        [0, 0.5, 0.866025],
+        [1, 0, 0],
+        [[0, 3, 14.196], [500, 3, 14.196], [500, -343.41, 214.196], [0, -343.41, 214.196]],
       ),
       level_board("seat"),
     ],
@@ -529,12 +634,12 @@ test "a back that's centered on a seat's edge at a slant gets a warning on both"
 test "a front that's drawn 1 mm too far into a flush top gets a warning on both" with scenarios {
   expect_joint(
     [
-      teak(
+      modeled(
         "front",
         12,
-        "[0,-0.866025,-0.5]",
-        "[1,0,0]",
-        "[0,200,-346.41], [500,200,-346.41], [500,-0.5,0.866], [0,-0.5,0.866]",
+        [0, -0.866025, -0.5],
+        [1, 0, 0],
+        [[0, 200, -346.41], [500, 200, -346.41], [500, -0.5, 0.866], [0, -0.5, 0.866]],
       ),
       level_board("top"),
     ],
@@ -553,14 +658,14 @@ test "a front that's drawn 1 mm too far into a flush top gets a warning on both"
 test "a hull edge against a sloping lining gets its allowance and a warning" with scenarios {
   expect_joint(
     [
-      teak(
+      modeled(
         "lining",
         12,
-        "[0,0.5,0.866025]",
-        "[1,0,0]",
-        "[0,173.205,-100], [500,173.205,-100], [500,-173.205,100], [0,-173.205,100]",
+        [0, 0.5, 0.866025],
+        [1, 0, 0],
+        [[0, 173.205, -100], [500, 173.205, -100], [500, -173.205, 100], [0, -173.205, 100]],
       ),
-      level_board("shelf").replace(`"id"`, `"hull_edges": [1], "id"`),
+      Panel { ..level_board("shelf"), hull_edges: [1] },
     ],
     [
       "P1,1,teak,12,494,394,500,400,rectangle,bottom right top left,,,,lining",
@@ -603,8 +708,7 @@ test "warnings follow the bevels, by line, panel, edge and then the other panel"
 
 test "--edges gives each edge as the model numbers it, seen from the good face" with scenarios {
   with_tool(() => {
-    input =
-      model_of(shelf).replace(`"id"`, `"hull_edges": [3], "id"`).replace("[0, 0, 1]", "[0, 0, -1]")
+    soffit = Panel { ..shelf, facing: [0, 0, -1], hull_edges: [3] }
     stdout = """
       label,panel,edge,from_x,from_y,to_x,to_y,finish,beveled
       P1,shelf,1,0,300,600,300,shown,no
@@ -613,14 +717,13 @@ test "--edges gives each edge as the model numbers it, seen from the good face" 
       P1,shelf,4,0,0,0,300,shown,no
 
       """
-    expect run_command("- --edges", input: input) == CommandResult { stdout }
+    expect run_on([soffit], "- --edges") == CommandResult { stdout }
   })
 }
 
 test "the options set the allowances" with scenarios {
   with_tool(() => {
-    input = model_of(shelf).replace(`"id"`, `"hull_edges": [3], "id"`)
-    expect run_command("- --hull-allowance 35 --margin 2.5", input: input)
+    expect run_on([Panel { ..shelf, hull_edges: [3] }], "- --hull-allowance 35 --margin 2.5")
       == listed(["P1,1,teak,18,599,337,600,300,rectangle,bottom right left,top,,,shelf"])
     expect run_command("shelf.json --margin=-1").exit_code == 2
     expect run_command("shelf.json --hull-allowance nan").exit_code == 2
@@ -629,9 +732,9 @@ test "the options set the allowances" with scenarios {
 
 test "odd names and empty models make valid CSV" with scenarios {
   with_tool(() => {
-    expect run_command("-", input: model_of("")) == listed([])
-    expect run_changed("shelf", `a, \"b\"`).stdout.ends_with(`,"a, ""b"""` + "\n")
-    expect run_changed("shelf", "=1+1").stdout.contains("'=1+1")
+    expect run_on([]) == listed([])
+    expect run_on([Panel { ..shelf, id: `a, "b"` }]).stdout.ends_with(`,"a, ""b"""` + "\n")
+    expect run_on([Panel { ..shelf, id: "=1+1" }]).stdout.contains("'=1+1")
   })
 }
 
@@ -684,11 +787,11 @@ test "the written list keeps the spec's rules, for any shapes" (seed: u32, copie
     moved(copies[at].placement.of(handed), vec3(70_000.0 * F64(at), 0.0, 0.0))
   })
 
-  materials = Map<Text, Material>.of_pairs([
+  materials: Materials = [
     ("one face", Material { good_faces: 1, trim: 0.0 }),
     ("two faces", Material { good_faces: 2, trim: 0.0 }),
-  ])
-  rows = rows_for(Model { materials, panels })
+  ]
+  rows = rows_for(panels, materials)
   expect rows.flat_map(row => row.panels).sorted() == List.filled_by(panels.size, at => at)
   for row in rows {
     expect row.quantity == row.panels.size
@@ -724,10 +827,10 @@ data Row {
 }
 
 // Reads back the list for a model whose ids are numbers.
-fn rows_for(cabinet: Model) -> List<Row> {
+fn rows_for(panels: [Panel], materials: Materials) -> List<Row> {
   var rows = List<Row>()
   with_tool(() => {
-    result = run_command("-", input: json.encode(cabinet))
+    result = run_on(panels, "-", materials)
     expect result == CommandResult { stdout: result.stdout }
     rows = csv.rows(result.stdout, ',')[1..].map(cells => Row {
       label: cells[0],
@@ -837,9 +940,9 @@ test "an edge gets a warning just where it meets a panel at a slant with no beve
         placement.of(panel)
       })
 
-      result = run_on(pair, trim: 0.0)  // Trim would leave nothing of the narrowest.
+      result = run_on(pair, materials: no_trim)  // Trim would leave nothing of the narrowest.
       expect result.exit_code == 0
-      expect run_on(pair.reversed(), trim: 0.0).stderr.count("check:")
+      expect run_on(pair.reversed(), materials: no_trim).stderr.count("check:")
         == result.stderr.count("check:")
       slabs = pair.map(panel => slab.lay_flat(panel))
       found = edges.survey(slabs)
@@ -889,13 +992,7 @@ test "--edges lists a cutout's edges, which a divider or a mark can hide" with s
   })
 }
 
-fn run_with_ply(panels: [Panel], arguments: Str = "-") -> CommandResult {
-  materials = Map<Text, Material>.of_pairs([
-    ("teak", Material { good_faces: 1, trim: 3.0 }),
-    ("ply", Material { good_faces: 2, trim: 2.0 }),
-  ])
-  run_command(arguments, input: json.encode(Model { materials, panels }))
-}
+const with_ply: Materials = teak() + [("ply", Material { good_faces: 2, trim: 2.0 })]
 
 fn locker_front(id: Str, material: Str, openings: [List<(F64, F64)>]) -> Panel {
   var front = Panel { ..rectangle(id, 900.0, 500.0), material, thickness: 12.0 }
@@ -919,7 +1016,7 @@ test "openings make port and starboard fronts a mirrored pair" with scenarios {
   ]
   with_two = "teak,12,894,494,900,500,rectangle with 2 cutouts,bottom right top left cutout"
   with_tool(() => {
-    expect run_with_ply(stacked(fronts)) == listed([
+    expect run_on(stacked(fronts), "-", with_ply) == listed([
       "P1,2,{with_two},,,P2,port | port aft",
       "P2,1,{with_two},,,P1,starboard",
       "P3,1,{with_two},,,,galley",
@@ -977,18 +1074,22 @@ test "a cutout that can't be read is named too" with scenarios {
 }
 
 test "a shelf behind an opening is lipped, even if only part of its edge is" with scenarios {
-  opening = "[100,0,300], [500,0,300], [500,0,600], [100,0,600]"
-  front = teak("front", 12, "[0,-1,0]", "[0,0,1]", "[0,0,0], [600,0,0], [600,0,700], [0,0,700]")
+  opening: List<Triple> = [[100, 0, 300], [500, 0, 300], [500, 0, 600], [100, 0, 600]]
+  front = modeled(
+    "front",
+    12,
+    [0, -1, 0],
+    [0, 0, 1],
+    [[0, 0, 0], [600, 0, 0], [600, 0, 700], [0, 0, 700]],
+  )
   shelves = [("low", 150), ("flush", 300), ("middle", 450), ("high", 605)].map(((name, z)) => {
-    corners = "[0,12,{z}], [600,12,{z}], [600,312,{z}], [0,312,{z}]"
-    teak("{name} shelf", 18, "[0,0,1]", "[1,0,0]", corners)
-      .replace(`"id"`, `"hidden_edges": [2, 3, 4], "id"`)
+    Panel { ..moved(shelf, vec3(0.0, 12.0, F64(z))), id: "{name} shelf", hidden_edges: [2, 3, 4] }
   })
 
-  door = teak("door", 12, "[0,-1,0]", "[0,0,1]", opening).replace(`"id"`, `"opens": true, "id"`)
+  door = Panel { ..modeled("door", 12, [0, -1, 0], [0, 0, 1], opening), opens: true }
   panels = [with_cutout(front, opening), door] + shelves
   expect_joint(
-    panels.map(panel => panel[..]),
+    panels,
     [
       "P1,1,teak,12,694,594,700,600,rectangle with 1 cutout,bottom right top left cutout,,,,front",
       "P2,1,teak,12,294,394,300,400,rectangle,bottom right top left,,,,door",
@@ -999,17 +1100,19 @@ test "a shelf behind an opening is lipped, even if only part of its edge is" wit
   )
 }
 
-fn with_cutout(panel: Str, corners: Str) -> Text {
-  panel.replace(`"id"`, `"cutouts": [{"outline": [` + corners + `]}], "id"`)
-}
-
 test "a shelf is beveled to either side of an opening, and not across it" with scenarios {
-  corners = "[0,200,-200], [600,200,-200], [600,-200,200], [0,-200,200]"
-  opening = "[100,100,-100], [450,100,-100], [450,-100,100], [100,-100,100]"
+  corners: List<Triple> = [[0, 200, -200], [600, 200, -200], [600, -200, 200], [0, -200, 200]]
+  opening: List<Triple> = [[100, 100, -100], [450, 100, -100], [450, -100, 100], [100, -100, 100]]
   expect_joint(
     [
-      with_cutout(teak("front", 12, "[0,1,1]", "[1,0,0]", corners), opening),
-      teak("shelf", 18, "[0,0,-1]", "[1,0,0]", "[0,0,0], [600,0,0], [600,300,0], [0,300,0]"),
+      with_cutout(modeled("front", 12, [0, 1, 1], [1, 0, 0], corners), opening),
+      modeled(
+        "shelf",
+        18,
+        [0, 0, -1],
+        [1, 0, 0],
+        [[0, 0, 0], [600, 0, 0], [600, 300, 0], [0, 300, 0]],
+      ),
     ],
     [
       "P1,1,teak,12,594,560,600,565.7,rectangle with 1 cutout,bottom right top left cutout,,,,front",
@@ -1026,7 +1129,7 @@ test "a shelf is beveled to either side of an opening, and not across it" with s
 
 // All that's written about a model's edges and joints.
 fn joints_in(panels: [Panel]) -> List<Text> {
-  result = run_on(panels, "- --edges", trim: 0.0)
+  result = run_on(panels, "- --edges", no_trim)
   expect result.exit_code == 0
   (result.stdout + result.stderr).lines().map(line => "{line}")
 }
@@ -1097,7 +1200,7 @@ test "--cutouts gives each opening, both finished and as it's sawn" with scenari
     moved(turned(front, vec3(1.0, 0.0, 0.0), 90.0), vec3(0.0, -50.0, 0.0)),
   ]
   with_tool(() => {
-    expect run_with_ply(panels, "- --cutouts") == cutout_rows([
+    expect run_on(panels, "- --cutouts", with_ply) == cutout_rows([
       "P1,worktop,1,rectangle,100,120,400,360,100,120,400,360",
       "P1,worktop,2,rectangle,800,150,300.5,300,797,147,306.5,303",
       "P1,worktop,3,shaped,700,50,40,40,697,47,46,46",
@@ -1107,26 +1210,25 @@ test "--cutouts gives each opening, both finished and as it's sawn" with scenari
 }
 
 test "a cutout's beveled edge is sawn at its longest face" with scenarios {
-  top = teak("top", 18, "[0,0,1]", "[1,0,0]", "[0,0,0], [800,0,0], [800,500,0], [0,500,0]")
-  corners = "[200,0,100], [600,0,100], [600,300,-200], [200,300,-200]"
-  chute = teak("chute", 12, "[0,-1,-1]", "[1,0,0]", corners)
+  top = rectangle("top", 800.0, 500.0)
+  corners: List<Triple> = [[200, 0, 100], [600, 0, 100], [600, 300, -200], [200, 300, -200]]
+  chute = modeled("chute", 12, [0, -1, -1], [1, 0, 0], corners)
   stderr = `cutlist: bevel: P1 "top" edge 5 butts against "chute" at 45 degrees from square, `
     + "with the back face 18 mm longer\n"
   with_tool(() => {
     for (far, row) in [
-      ("400", "P1,top,1,rectangle,200,100,400,300,197,118,406,285"),
-      ("110", "P1,top,1,rectangle,200,100,400,10,,,,"),
+      (400.0, "P1,top,1,rectangle,200,100,400,300,197,118,406,285"),
+      (110.0, "P1,top,1,rectangle,200,100,400,10,,,,"),
     ] {
-      opening = "[200,100,0], [600,100,0], [600,{far},0], [200,{far},0]"
-      result = run_command("- --cutouts", input: model_of("{with_cutout(top, opening)}, {chute}"))
+      result = run_on([pierced(top, box((200.0, 600.0), (100.0, far))), chute], "- --cutouts")
       expect result.stdout == cutout_rows([row]).stdout and result.stderr.starts_with(stderr)
-      if far == "400" {
+      if far == 400.0 {
         expect result == CommandResult { ..cutout_rows([row]), stderr }
       }
     }
 
-    hatch = with_cutout(top, "[200,100,0], [600,100,0], [600,400,0], [200,400,0]")
-    expect run_command("-", input: model_of("{hatch}, {chute}")).stdout.lines()[1]
+    hatch = pierced(top, box((200.0, 600.0), (100.0, 400.0)))
+    expect run_on([hatch, chute]).stdout.lines()[1]
       == "P1,1,teak,18,794,494,800,500,rectangle with 1 cutout,bottom right top left cutout,,cutout,,top"
   })
 }
@@ -1138,7 +1240,7 @@ test "--cutouts goes by line, and gives each panel as it lies itself" with scena
   turned_around = Panel { ..door, id: "c", grain: [-1.0, 0.0, 0.0] }
   panels = [door, moved(tilted, vec3(0.0, 0.0, 50.0)), moved(turned_around, vec3(0.0, 0.0, 100.0))]
   with_tool(() => {
-    expect run_on(panels, "- --cutouts --margin 5", trim: 0.0) == cutout_rows([
+    expect run_on(panels, "- --cutouts --margin 5", no_trim) == cutout_rows([
       "P1,a,1,rectangle,40,200,30,40,40,200,30,40",
       "P1,c,1,rectangle,530,60,30,40,530,60,30,40",
       "P2,b,1,shaped,50,50,40,40,50,50,40,40",
@@ -1169,15 +1271,10 @@ test "the galley is listed as the README shows" with scenarios {
   })
 }
 
-// Gives the model's teak a sheet, which is written in JSON.
-fn with_sheet(source: Str, sheet: Str = "[2440, 1220]") -> Text {
-  source.replace(`"trim": 3`, `"trim": 3, "sheet": ` + sheet)
-}
-
 test "a sheet is two whole numbers from 1 to 100000, and nothing else" with scenarios {
   with_tool(() => {
-    for sheet in ["[1, 100000]", "[100000, 1]"] {
-      expect run_command("-", input: with_sheet(model_of(""), sheet)) == listed([])
+    for (length, width) in [(1, 100000), (100000, 1)] {
+      expect run_on([], materials: teak(sheet: [length, width])) == listed([])
     }
 
     for (sheet, mistake) in [
@@ -1193,21 +1290,18 @@ test "a sheet is two whole numbers from 1 to 100000, and nothing else" with scen
       ("2440", `sheet": must be a list`),
       ("null", `sheet": is null`),
     ] {
-      expect run_command("-", input: with_sheet(model_of(shelf), sheet))
+      expect run_changed(`"trim": 3`, `"trim": 3, "sheet": ` + sheet)
         == refusal(`"materials.*.` + mistake)
     }
   })
 }
 
-// Runs the command on panels of teak, which comes in sheets, and of other materials.
-fn run_on_sheets(panels: [Panel], arguments: Str = "- --margin 5") -> CommandResult {
-  materials = Map<Text, Material>.of_pairs([
-    ("teak", Material { good_faces: 1, trim: 3.0, sheet: [2440, 1220] }),
-    ("okoume", Material { good_faces: 2, trim: 2.0, sheet: [3100, 1530] }),
-    ("ply", Material { good_faces: 2, trim: 0.0 }),
-  ])
-  run_command(arguments, input: json.encode(Model { materials, panels: stacked(panels) }))
-}
+// All but the ply come in sheets.
+const timber_yard: Materials = teak(sheet: [2440, 1220]) + [
+  ("okoume", Material { good_faces: 2, trim: 2.0, sheet: [3100, 1530] }),
+  ("iroko", Material { good_faces: 1, trim: 20.0, sheet: [2440, 1220] }),
+  ("ply", Material { good_faces: 2, trim: 0.0 }),
+]
 
 fn unlipped(id: Str, length: F64, width: F64) -> Panel {
   Panel { ..rectangle(id, length, width), hidden_edges: [1, 2, 3, 4] }
@@ -1215,53 +1309,53 @@ fn unlipped(id: Str, length: F64, width: F64) -> Panel {
 
 test "a blank gives up as much of its margin as its sheet has no room for" with scenarios {
   with_tool(() => {
-    expect run_on_sheets([
+    panels = [
       unlipped("bulkhead", 1900.0, 1220.0),
       unlipped("sole", 2440.0, 1220.0),
       unlipped("berth side", 2436.0, 400.0),
       unlipped("settee back", 2430.0, 500.0),
       rectangle("shelf", 600.0, 300.0),
       Panel { ..unlipped("liner", 1900.0, 1220.0), material: "ply" },
+    ]
+    expect run_on(stacked(panels), "- --margin 5", timber_yard) == listed([
+      "P1,1,teak,18,1910,1220,1900,1220,rectangle,,,,,bulkhead",
+      "P2,1,teak,18,2440,1220,2440,1220,rectangle,,,,,sole",
+      "P3,1,teak,18,2440,410,2436,400,rectangle,,,,,berth side",
+      "P4,1,teak,18,2440,510,2430,500,rectangle,,,,,settee back",
+      "P5,1,teak,18,604,304,600,300,rectangle,bottom right top left,,,,shelf",
+      "P6,1,ply,18,1910,1230,1900,1220,rectangle,,,,,liner",
     ])
-      == listed([
-        "P1,1,teak,18,1910,1220,1900,1220,rectangle,,,,,bulkhead",
-        "P2,1,teak,18,2440,1220,2440,1220,rectangle,,,,,sole",
-        "P3,1,teak,18,2440,410,2436,400,rectangle,,,,,berth side",
-        "P4,1,teak,18,2440,510,2430,500,rectangle,,,,,settee back",
-        "P5,1,teak,18,604,304,600,300,rectangle,bottom right top left,,,,shelf",
-        "P6,1,ply,18,1910,1230,1900,1220,rectangle,,,,,liner",
-      ])
   })
 }
 
 test "a part has to fit its own material's sheet only without its lipping" with scenarios {
   with_tool(() => {
-    expect run_on_sheets([
+    panels = [
       rectangle("table", 1500.0, 1226.0),
       Panel { ..unlipped("berth top", 3100.0, 1225.0), material: "okoume" },
       Panel { ..rectangle("partition", 2000.0, 1532.0), material: "okoume", hidden_edges: [1] },
+    ]
+    expect run_on(stacked(panels), "- --margin 5", timber_yard) == listed([
+      "P1,1,teak,18,1504,1220,1500,1226,rectangle,bottom right top left,,,,table",
+      "P2,1,okoume,18,3100,1235,3100,1225,rectangle,,,,,berth top",
+      "P3,1,okoume,18,2006,1530,2000,1532,rectangle,right top left,,,,partition",
     ])
-      == listed([
-        "P1,1,teak,18,1504,1220,1500,1226,rectangle,bottom right top left,,,,table",
-        "P2,1,okoume,18,3100,1235,3100,1225,rectangle,,,,,berth top",
-        "P3,1,okoume,18,2006,1530,2000,1532,rectangle,right top left,,,,partition",
-      ])
   })
 }
 
 // The lining leans at 45 degrees, so the shelf needs 18 mm more width than it's drawn.
-fn beveled_shelf(width: Int) -> Text {
-  outline = "[0,0,0], [500,0,0], [500,{width},0], [0,{width},0]"
-  lining = "[0,200,200], [500,200,200], [500,-200,-200], [0,-200,-200]"
-  teak("shelf", 18, "[0,0,1]", "[1,0,0]", outline)
-    + ", "
-    + teak("lining", 12, "[0,1,-1]", "[1,0,0]", lining)
+fn beveled_shelf(width: Int, hull_edges: [Int] = []) -> List<Panel> {
+  lining: List<Triple> = [[0, 200, 200], [500, 200, 200], [500, -200, -200], [0, -200, -200]]
+  [
+    Panel { ..rectangle("shelf", 500.0, F64(width)), hull_edges },
+    modeled("lining", 12, [0, 1, -1], [1, 0, 0], lining),
+  ]
 }
 
 test "none of a bevel's wood is given up to fit a sheet" with scenarios {
   with_tool(() => {
     for (width, blank) in [(1205, "504,1220"), (1206, "504,1231")] {
-      result = run_command("- --margin 5", input: with_sheet(model_of(beveled_shelf(width))))
+      result = run_on(beveled_shelf(width), "- --margin 5", teak(sheet: [2440, 1220]))
       expect result.stdout.lines()[1]
         == "P1,1,teak,18,{blank},500,{width},rectangle,right top left,,bottom,,shelf"
       expect result.stderr.ends_with(oversize("P1 is 504 x 1231")) == (width == 1206)
@@ -1279,7 +1373,8 @@ test "a part that's longer than its sheet keeps its margin that way, with a note
       "P1,1,teak,18,604,304,600,300,rectangle,bottom right top left,,,,shelf",
       "P2,1,teak,18,2510,1220,2500,1220,rectangle,,,,,bulkhead",
     ])
-    expect run_on_sheets([rectangle("shelf", 600.0, 300.0), unlipped("bulkhead", 2500.0, 1220.0)])
+    panels = [rectangle("shelf", 600.0, 300.0), unlipped("bulkhead", 2500.0, 1220.0)]
+    expect run_on(stacked(panels), "- --margin 5", timber_yard)
       == CommandResult { ..list, stderr: oversize("P2 is 2510 x 1220") }
   })
 }
@@ -1290,7 +1385,8 @@ test "a line gets one note if any of its panels is too large" with scenarios {
     list = listed([
       "P1,2,teak,18,1504,1231,1500,1226,rectangle,bottom right top left,,,,port leaf | starboard leaf",
     ])
-    expect run_on_sheets(leaves) == CommandResult { ..list, stderr: oversize("P1 is 1504 x 1231") }
+    expect run_on(stacked(leaves), "- --margin 5", timber_yard)
+      == CommandResult { ..list, stderr: oversize("P1 is 1504 x 1231") }
   })
 }
 
@@ -1301,7 +1397,8 @@ test "a blank isn't turned to fit its sheet" with scenarios {
       "P1,1,teak,18,1494,994,1500,1000,rectangle,bottom right top left,,,,door",
       "P2,1,teak,18,994,1494,1000,1500,rectangle,bottom right top left,,,,wide front",
     ])
-    expect run_on_sheets([door, Panel { ..door, id: "wide front", grain: [0.0, 1.0, 0.0] }], "-")
+    panels = [door, Panel { ..door, id: "wide front", grain: [0.0, 1.0, 0.0] }]
+    expect run_on(stacked(panels), "-", timber_yard)
       == CommandResult { ..list, stderr: oversize("P2 is 994 x 1494") }
   })
 }
@@ -1311,8 +1408,8 @@ test "a blank that's too large both ways gets one note, with any table" with sce
     worktop = pierced(rectangle("worktop", 2600.0, 1300.0), box((200.0, 600.0), (100.0, 400.0)))
     stderr = oversize("P1 is 2594 x 1294")
     table = cutout_rows(["P1,worktop,1,rectangle,200,100,400,300,197,97,406,306"])
-    expect run_on_sheets([worktop], "- --cutouts") == CommandResult { ..table, stderr }
-    expect run_on_sheets([worktop], "- --edges")
+    expect run_on([worktop], "- --cutouts", timber_yard) == CommandResult { ..table, stderr }
+    expect run_on([worktop], "- --edges", timber_yard)
       == CommandResult { ..run_on([worktop], "- --edges"), stderr }
   })
 }
@@ -1320,14 +1417,14 @@ test "a blank that's too large both ways gets one note, with any table" with sce
 test "oversize notes come in the list's order, after the bevels and warnings" with scenarios {
   with_tool(() => {
     // A hull edge gets a warning in place of its bevel.
-    on_hull = beveled_shelf(300).replace(`"id": "shelf"`, `"hull_edges": [1], "id": "shelf"`)
+    on_hull = beveled_shelf(300, hull_edges: [1])
     for (panels, width, kind) in [(beveled_shelf(300), 315, "bevel"), (on_hull, 317, "check")] {
-      without = run_command("-", input: model_of(panels))
+      without = run_on(panels)
       expect without.stderr.starts_with("cutlist: {kind}: P1")
       notes = ["P1 is 494 x {width}", "P2 is 494 x 560"].map(
         line => "cutlist: oversize: {line}, but a sheet of \"teak\" is 500 x 300\n"
       )
-      expect run_command("-", input: with_sheet(model_of(panels), "[500, 300]"))
+      expect run_on(panels, materials: teak(sheet: [500, 300]))
         == CommandResult { ..without, stderr: without.stderr + notes.join("") }
     }
   })
@@ -1335,8 +1432,9 @@ test "oversize notes come in the list's order, after the bevels and warnings" wi
 
 test "a material's name can't break its note over two lines" with scenarios {
   with_tool(() => {
-    input = with_sheet(model_of(shelf), "[500, 300]").replace("teak", `a \"b\"\nc`)
-    expect run_command("-", input: input).stderr
+    name = "a \"b\"\nc"
+    materials: Materials = [(name, Material { good_faces: 1, trim: 3.0, sheet: [500, 300] })]
+    expect run_on([Panel { ..shelf, material: name }], "-", materials).stderr
       == `cutlist: oversize: P1 is 594 x 294, but a sheet of "a \"b\"\nc" is 500 x 300` + "\n"
   })
 }
@@ -1376,9 +1474,7 @@ test "a sheet takes only margin, and every blank that's still larger has a note"
       }
     }
 
-    material = Material { good_faces: 1, trim: 3.0, sheet: [sheet[0], sheet[1]] }
-    cabinet = Model { materials: Map.of_pairs([("teak", material)]), panels }
-    result = run_command(arguments, input: json.encode(cabinet))
+    result = run_on(panels, arguments, teak(sheet: [sheet[0], sheet[1]]))
     expect (result.exit_code, cells_of(result), result.stderr) == (0, rows, stderr)
   })
 }
@@ -1396,17 +1492,17 @@ test "the bulkheads are listed as the README shows" with scenarios {
 }
 
 // A shelf between two ends that have these corners, as (y, z), and in front of a back.
-fn locker_with(back: Str, end: [(Int, Int)]) -> List<Text> {
-  ends = [("aft", 0, 1), ("fwd", 600, -1)].map(((id, x, facing)) => {
-    teak(id, 18, "[{facing},0,0]", "[0,0,1]", end.map(((y, z)) => "[{x},{y},{z}]").join(", "))
+fn locker_with(back: Panel, end: [(F64, F64)]) -> List<Panel> {
+  ends = [("aft", 0.0, 1.0), ("fwd", 600.0, -1.0)].map(((id, x, facing)) => {
+    modeled(id, 18, [facing, 0, 0], [0, 0, 1], end.map(((y, z)) => [x, y, z]))
   })
 
   [shelf, back, ends[0], ends[1]]
 }
 
 test "a shelf's ends are hidden where its bevel takes off what would stick out" with scenarios {
-  outline = "[-18,200,-200], [618,200,-200], [618,400,200], [-18,400,200]"
-  back = teak("back", 6, "[0,-2,1]", "[1,0,0]", outline)
+  outline: List<Triple> = [[-18, 200, -200], [618, 200, -200], [618, 400, 200], [-18, 400, 200]]
+  back = modeled("back", 6, [0, -2, 1], [1, 0, 0], outline)
   expect_joint(
     locker_with(back, [(0, -200), (200, -200), (400, 200), (0, 200)]),
     [
@@ -1423,8 +1519,8 @@ test "a shelf's ends are hidden where its bevel takes off what would stick out" 
 }
 
 test "a shelf's ends show where its bevel runs past the panels that cover them" with scenarios {
-  outline = "[-18,500,-200], [618,500,-200], [618,100,200], [-18,100,200]"
-  back = teak("back", 12, "[0,-1,-1]", "[1,0,0]", outline)
+  outline: List<Triple> = [[-18, 500, -200], [618, 500, -200], [618, 100, 200], [-18, 100, 200]]
+  back = modeled("back", 12, [0, -1, -1], [1, 0, 0], outline)
   expect_joint(
     locker_with(back, [(0, -400), (300, -400), (300, 0), (0, 0)]),
     [
@@ -1441,14 +1537,20 @@ test "a shelf's ends show where its bevel runs past the panels that cover them" 
 
 test "a corner cupboard's mitered sides are hidden by a flush top and base" with scenarios {
   panels = [
-    teak("a", 18, "[0,-1,0]", "[0,0,1]", "[0,0,0], [400,0,0], [400,0,700], [0,0,700]"),
-    teak("b", 18, "[1,1,0]", "[0,0,1]", "[400,0,0], [0,400,0], [0,400,700], [400,0,700]"),
-    teak("c", 18, "[-1,0,0]", "[0,0,1]", "[0,400,0], [0,0,0], [0,0,700], [0,400,700]"),
-    teak("top", 18, "[0,0,1]", "[1,0,0]", "[0,0,718], [400,0,718], [0,400,718]"),
-    teak("base", 18, "[0,0,-1]", "[1,0,0]", "[0,0,-18], [400,0,-18], [0,400,-18]"),
+    modeled("a", 18, [0, -1, 0], [0, 0, 1], [[0, 0, 0], [400, 0, 0], [400, 0, 700], [0, 0, 700]]),
+    modeled(
+      "b",
+      18,
+      [1, 1, 0],
+      [0, 0, 1],
+      [[400, 0, 0], [0, 400, 0], [0, 400, 700], [400, 0, 700]],
+    ),
+    modeled("c", 18, [-1, 0, 0], [0, 0, 1], [[0, 400, 0], [0, 0, 0], [0, 0, 700], [0, 400, 700]]),
+    modeled("top", 18, [0, 0, 1], [1, 0, 0], [[0, 0, 718], [400, 0, 718], [0, 400, 718]]),
+    modeled("base", 18, [0, 0, -1], [1, 0, 0], [[0, 0, -18], [400, 0, -18], [0, 400, -18]]),
   ]
   with_tool(() => {
-    result = run_command("-", input: model_of(panels.join(", ")))
+    result = run_on(panels)
     expect CommandResult { ..result, stderr: "" } == listed([
       "P1,1,teak,18,700,400,700,400,rectangle,,,bottom top,P3,a",
       "P2,1,teak,18,700,566,700,565.7,rectangle,,,bottom top,,b",
@@ -1460,12 +1562,8 @@ test "a corner cupboard's mitered sides are hidden by a flush top and base" with
   })
 }
 
-fn whole_corners(corners: [(Int, Int)]) -> List<(F64, F64)> {
-  corners.map(((x, y)) => (F64(x), F64(y)))
-}
-
 test "a deeply notched left and right get a line each, and so do a U and a C" with scenarios {
-  port_side = whole_corners([
+  port_side: List<(F64, F64)> = [
     (0, 0),
     (500, 0),
     (500, 200),
@@ -1478,8 +1576,8 @@ test "a deeply notched left and right get a line each, and so do a U and a C" wi
     (100, 400),
     (100, 200),
     (0, 200),
-  ])
-  u = whole_corners([
+  ]
+  u: List<(F64, F64)> = [
     (0, 0),
     (1200, 0),
     (1200, 600),
@@ -1488,8 +1586,8 @@ test "a deeply notched left and right get a line each, and so do a U and a C" wi
     (600, 300),
     (600, 600),
     (0, 600),
-  ])
-  c = whole_corners([
+  ]
+  c: List<(F64, F64)> = [
     (0, 0),
     (1200, 0),
     (1200, 300),
@@ -1498,7 +1596,7 @@ test "a deeply notched left and right get a line each, and so do a U and a C" wi
     (1200, 450),
     (1200, 600),
     (0, 600),
-  ])
+  ]
   panels = [
     level("port", port_side),
     level("starboard", port_side.map(((x, y)) => (500.0 - x, y))),
@@ -1517,18 +1615,31 @@ test "a deeply notched left and right get a line each, and so do a U and a C" wi
 }
 
 test "an opening or a notch that ends level with a mitered top gets no miter" with scenarios {
-  tops = [("top", 0), ("lintel", 1000)].map(((id, y)) => {
-    corners = "[0,{y},500], [600,{y},500], [600,{y + 400},500], [0,{y + 400},500]"
-    teak(id, 18, "[0,0,1]", "[1,0,0]", corners)
+  tops = [("top", 0.0), ("lintel", 1000.0)].map(((id, y)) => {
+    moved(rectangle(id, 600.0, 400.0), vec3(0.0, y, 500.0))
   })
 
   front = with_cutout(
-    teak("front", 18, "[0,-1,0]", "[1,0,0]", "[0,0,0], [600,0,0], [600,0,500], [0,0,500]"),
-    "[100,0,100], [500,0,100], [500,0,482], [100,0,482]",
+    modeled(
+      "front",
+      18,
+      [0, -1, 0],
+      [1, 0, 0],
+      [[0, 0, 0], [600, 0, 0], [600, 0, 500], [0, 0, 500]],
+    ),
+    [[100, 0, 100], [500, 0, 100], [500, 0, 482], [100, 0, 482]],
   )
-  notched = "[0,1000,0], [100,1000,0], [100,1000,482], [500,1000,482], [500,1000,0], "
-    + "[600,1000,0], [600,1000,500], [0,1000,500]"
-  panels = [tops[0], front, tops[1], teak("doorway", 18, "[0,-1,0]", "[1,0,0]", notched)]
+  notched: List<Triple> = [
+    [0, 1000, 0],
+    [100, 1000, 0],
+    [100, 1000, 482],
+    [500, 1000, 482],
+    [500, 1000, 0],
+    [600, 1000, 0],
+    [600, 1000, 500],
+    [0, 1000, 500],
+  ]
+  panels = [tops[0], front, tops[1], modeled("doorway", 18, [0, -1, 0], [1, 0, 0], notched)]
   miters = [
     `P1 "top" edge 1 is mitered to "front"`,
     `P1 "lintel" edge 1 is mitered to "doorway"`,
@@ -1543,21 +1654,12 @@ test "an opening or a notch that ends level with a mitered top gets no miter" wi
       "P2,1,teak,18,594,497,600,500,rectangle with 1 cutout,bottom right left cutout,,top,,front",
       "P3,1,teak,18,594,497,600,500,shaped,bottom right left,,top,,doorway",
     ],
-    notes.map(note => note[..]),
+    notes,
   )
   with_tool(() => {
-    expect run_command("- --cutouts", input: model_of(panels.join(", "))).stdout
+    expect run_on(panels, "- --cutouts").stdout
       == cutout_rows(["P2,front,1,rectangle,100,100,400,382,97,97,406,388"]).stdout
   })
-}
-
-// Runs the command on panels of teak and of iroko, which has a wider trim.
-fn run_with_iroko(panels: [Panel], arguments: Str) -> CommandResult {
-  materials = Map<Text, Material>.of_pairs([
-    ("teak", Material { good_faces: 1, trim: 3.0, sheet: [2440, 1220] }),
-    ("iroko", Material { good_faces: 1, trim: 20.0, sheet: [2440, 1220] }),
-  ])
-  run_command(arguments, input: json.encode(Model { materials, panels: stacked(panels) }))
 }
 
 // The edges between these corners are on the hull, and the rest are hidden.
@@ -1589,7 +1691,7 @@ test "short edges near a corner don't make a blank larger than its sheet" with s
     Panel { ..level("worktop", rounded), material: "iroko" },
   ]
   with_tool(() => {
-    expect run_with_iroko(panels, "- --margin 5") == listed([
+    expect run_on(stacked(panels), "- --margin 5", timber_yard) == listed([
       "P1,1,teak,18,1859,1220,1820,1220,shaped,,bottom,,,straight",
       "P2,1,teak,18,1335,1220,1304.2,1220,shaped,,bottom right,,,curved",
       "P3,1,iroko,18,1970,1220,2000,1260,shaped,bottom right top left,,,,worktop",
@@ -1598,24 +1700,24 @@ test "short edges near a corner don't make a blank larger than its sheet" with s
 }
 
 test "an extra corner doesn't widen a lipped rectangle's blank" with scenarios {
-  split = level("split", whole_corners([(0, 0), (2000, 0), (2000, 5), (2000, 1260), (0, 1260)]))
-  panels = [split, rectangle("plain", 2000.0, 1260.0)]
+  split = level("split", [(0, 0), (2000, 0), (2000, 5), (2000, 1260), (0, 1260)])
+  panels =
+    [split, rectangle("plain", 2000.0, 1260.0)].map(panel => Panel { ..panel, material: "iroko" })
   with_tool(() => {
-    expect run_with_iroko(panels.map(panel => Panel { ..panel, material: "iroko" }), "-")
-      == listed([
-        "P1,2,iroko,18,1960,1220,2000,1260,rectangle,bottom right top left,,,,split | plain",
-      ])
+    expect run_on(stacked(panels), "-", timber_yard) == listed([
+      "P1,2,iroko,18,1960,1220,2000,1260,rectangle,bottom right top left,,,,split | plain",
+    ])
   })
 }
 
 test "shelves against a lining of three boards share a line" with scenarios {
-  shelves = [("a", 0), ("b", 700), ("c", 1400)].map(((id, x)) => {
-    teak(id, 18, "[0,0,1]", "[1,0,0]", "[{x},0,0], [{x + 600},0,0], [{x + 600},300,0], [{x},300,0]")
+  shelves = [("a", 0.0), ("b", 700.0), ("c", 1400.0)].map(((id, x)) => {
+    Panel { ..moved(shelf, vec3(x, 0.0, 0.0)), id }
   })
 
-  boards = [(1, 0, 400), (2, 400, 1600), (3, 1600, 2000)].map(((number, from, to)) => {
-    corners = "[{from},200,-100], [{to},200,-100], [{to},400,100], [{from},400,100]"
-    teak("lining {number}", 12, "[0,-1,1]", "[1,0,0]", corners)
+  boards = [(1, 0.0, 400.0), (2, 400.0, 1600.0), (3, 1600.0, 2000.0)].map(((number, from, to)) => {
+    corners: List<Triple> = [[from, 200, -100], [to, 200, -100], [to, 400, 100], [from, 400, 100]]
+    modeled("lining {number}", 12, [0, -1, 1], [1, 0, 0], corners)
   })
 
   notes = [
@@ -1637,6 +1739,6 @@ test "shelves against a lining of three boards share a line" with scenarios {
       "P3,1,teak,12,1200,277,1200,282.8,rectangle,bottom top,,,,lining 2",
       "P4,1,teak,12,397,277,400,282.8,rectangle,bottom right top,,,P2,lining 3",
     ],
-    notes.map(note => note[..]),
+    notes,
   )
 }
