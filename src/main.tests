@@ -1,47 +1,22 @@
-// These tests run the real main on a simulated machine.
+// Starting the command, and the examples. Its other tests are in command/, by subject.
 import csv
-import json
 import math { tau }
 import random
 import vectors { vec3 }
 import server/scenarios { CommandResult, run_command, write_file }
 import ./edges { Treatment }
 import ./fixtures {
-  Materials, Placement, any_star, block, box, leaning, level, mirrored, model_of, modeled, moved,
-  pierced, rectangle, shelf, stacked, teak, turned, with_cutout,
+  Materials, Placement, any_star, block, box, leaning, level, mirrored, modeled, moved, pierced,
+  rectangle, shelf, stacked, teak, turned, with_cutout,
 }
 import ./model { Material, Panel, Triple }
 import ./slab { Slab, spatial }
-
-// The shelf's model as it's written, for the mistakes that a Panel can't hold.
-const shelf_json = `{"materials": {"teak": {"good_faces": 1, "trim": 3}}, "panels": [` + """
-  \{"id": "shelf", "material": "teak", "thickness": 18, "facing": [0, 0, 1], "grain": [1, 0, 0],
-   "outline": [[0, 0, 0], [600, 0, 0], [600, 300, 0], [0, 300, 0]]}]}
-  """
+import ./command/helpers { listed, locker_front, run_on, shelf_json, with_tool }
 
 const bulkheads: [u8] = embed "../examples/bulkheads.json"
 const locker: [u8] = embed "../examples/locker.json"
 const galley: [u8] = embed "../examples/galley.json"
 const step: [u8] = embed "../examples/step.json"
-
-fn listed(rows: [Str]) -> CommandResult {
-  header = "label,quantity,material,thickness,blank_length,blank_width,finished_length,"
-    + "finished_width,shape,shown_edges,hull_edges,beveled_edges,mirror_of,panels\n"
-  CommandResult { stdout: header + rows.map(row => "{row}\n").join("") }
-}
-
-fn with_tool(scene: fn()) {
-  scenarios.run(main, autostart: false, files: [("shelf.json", shelf_json)], scene)
-}
-
-fn refusal(message: Str) -> CommandResult {
-  CommandResult { exit_code: 1, stderr: "cutlist: {message}\n" }
-}
-
-// Runs the command on the shelf, with one piece of its text replaced.
-fn run_changed(from: Str, to: Str) -> CommandResult {
-  run_command("-", input: shelf_json.replace(from, to))
-}
 
 test "a model is read from a file or from standard input" with scenarios {
   with_tool(() => {
@@ -59,63 +34,7 @@ test "a missing file or a wrong option exits with 2" with scenarios {
   })
 }
 
-test "a mistake in the model is named, and nothing is listed" with scenarios {
-  with_tool(() => {
-    expect run_on([shelf, shelf]) == refusal(`panel "shelf": another panel has the same id`)
-    expect run_on([Panel { ..shelf, material: "oak" }])
-      == refusal(`panel "shelf": its material, "oak", isn't in materials`)
-    expect run_changed("18", "0") == refusal(`"panels[0].thickness": must be from 0.01 to 1000`)
-    expect run_changed("shelf", "a|b") == refusal(`"panels[0].id": can't be blank or contain |`)
-    expect run_changed("600", "1e300")
-      == refusal(`"panels[0].outline[1][0]": must be from -1000000 to 1000000`)
-    expect run_changed(`"grain": [1, 0, 0],`, "") == refusal(`"panels[0].grain": is needed`)
-    expect run_changed(`"id"`, `"hull": [1], "id"`) == refusal(
-      `"panels[0]": line 1: the name at column 67 isn't allowed here. Did you mean hull_edges?`
-    )
-  })
-}
-
 const no_trim: Materials = teak(trim: 0.0)
-
-fn run_on(panels: [Panel], arguments: Str = "-", materials: Materials = teak()) -> CommandResult {
-  run_command(arguments, input: json.encode(model_of(panels, materials)))
-}
-
-test "a panel that can't be cut is named, with the reason" with scenarios {
-  with_tool(() => {
-    plain = rectangle("a", 600.0, 300.0)
-    var warped = copy plain
-    warped.outline[2][2] = 5.0
-    door = pierced(plain, box((50.0, 100.0), (50.0, 100.0)))
-    sunk = Panel { ..door, cutouts: moved(door, vec3(0.0, 0.0, -1.0)).cutouts }
-    for (panel, reason) in [
-      (level("a", []), "its outline encloses no area, or crosses itself"),
-      (warped, "its corners aren't in one plane"),
-      (level("a", [(0.0, 0.0), (9.0, 0.0), (9.0, 0.0), (0.0, 9.0)]), "edge 2 has no length"),
-      (
-        level("a", [(0.0, 0.0), (9.0, 0.0), (0.0, 5.0), (5.0, 5.0)]),
-        "its outline crosses or touches itself",
-      ),
-      (Panel { ..plain, facing: [1.0, 0.0, 0.0] }, "facing has to point out of one of its faces"),
-      (Panel { ..plain, grain: [0.0, 0.0, 1.0] }, "grain has to run along its face"),
-      (Panel { ..plain, hull_edges: [5] }, "it has no edge 5"),
-      (rectangle("a", 600.0, 5.0), "its trim leaves no wood"),
-      (pierced(plain, []), "cutout 1: its outline encloses no area, or crosses itself"),
-      (sunk, "cutout 1: it's over 0.5 mm off the good face"),
-      (Panel { ..door, hull_edges: [6] }, "cutout 1: its edge 6 can't be in hull_edges"),
-      (
-        pierced(door, box((500.0, 700.0), (50.0, 100.0))),
-        "cutout 2: it isn't inside the panel's outline",
-      ),
-      (
-        pierced(door, box((20.0, 200.0), (20.0, 200.0))),
-        "cutout 2: it touches or overlaps an earlier cutout, or one is within the other",
-      ),
-    ] {
-      expect run_on([rectangle("good", 90.0, 90.0), panel]) == refusal("panel \"a\": {reason}")
-    }
-  })
-}
 
 test "one sloping side makes a part shaped, whichever it is" with scenarios {
   with_tool(() => {
@@ -994,12 +913,6 @@ test "--edges lists a cutout's edges, which a divider or a mark can hide" with s
 
 const with_ply: Materials = teak() + [("ply", Material { good_faces: 2, trim: 2.0 })]
 
-fn locker_front(id: Str, material: Str, openings: [List<(F64, F64)>]) -> Panel {
-  var front = Panel { ..rectangle(id, 900.0, 500.0), material, thickness: 12.0 }
-  for corners in openings { front = pierced(front, corners) }
-  front
-}
-
 test "openings make port and starboard fronts a mirrored pair" with scenarios {
   (port, starboard) = (box((60.0, 460.0), (80.0, 440.0)), box((840.0, 440.0), (80.0, 440.0)))
   fronts = [
@@ -1034,42 +947,6 @@ test "a cutout changes no blank, and is named only for edges that it has" with s
     expect run_on([sink]) == listed(["P1,1,teak,18,800,600,800,600,shaped with 1 cutout,,,,,a"])
     expect run_on([pierced(sink, box((300.0, 320.0), (50.0, 70.0)))])
       == listed(["P1,1,teak,18,800,600,800,600,shaped with 2 cutouts,cutout,,,,a"])
-  })
-}
-
-test "a cutout that crosses a notch is refused" with scenarios {
-  end = level("end", [
-    (0.0, 0.0),
-    (600.0, 0.0),
-    (600.0, 200.0),
-    (300.0, 200.0),
-    (300.0, 500.0),
-    (0.0, 500.0),
-  ])
-  with_tool(() => {
-    expect run_on([pierced(end, [(100.0, 100.0), (500.0, 100.0), (250.0, 450.0)])])
-      == refusal(`panel "end": cutout 1: it isn't inside the panel's outline`)
-  })
-}
-
-test "a stile that would be all lipping is refused" with scenarios {
-  openings = [box((60.0, 460.0), (80.0, 440.0)), box((466.5, 840.0), (80.0, 440.0))]
-  with_tool(() => {
-    expect run_on([locker_front("front", "teak", openings)])
-      == refusal(`panel "front": cutout 2: it leaves under 1 mm of wood between edges 7 and 12`)
-  })
-}
-
-test "a cutout that can't be read is named too" with scenarios {
-  sound = `{"outline": [[50, 50, 0], [90, 50, 0], [50, 90, 0]]}`
-  with_tool(() => {
-    for (cutout, reason) in [
-      (sound.replace("90", "1e7"), `.outline[1][0]": must be from -1000000 to 1000000`),
-      (`{"hidden": true}`, `.outline": is needed`),
-    ] {
-      expect run_changed(`"id"`, `"cutouts": [` + "{sound}, {cutout}" + `], "id"`)
-        == refusal(`panel "shelf": cutout 2: "panels[0].cutouts[1]` + reason)
-    }
   })
 }
 
@@ -1268,31 +1145,6 @@ test "the galley is listed as the README shows" with scenarios {
       "P1,worktop,1,rectangle,200,100,400,300,200,100,400,300",
       "P2,front,1,rectangle,60,100,400,500,57,97,406,506",
     ])
-  })
-}
-
-test "a sheet is two whole numbers from 1 to 100000, and nothing else" with scenarios {
-  with_tool(() => {
-    for (length, width) in [(1, 100000), (100000, 1)] {
-      expect run_on([], materials: teak(sheet: [length, width])) == listed([])
-    }
-
-    for (sheet, mistake) in [
-      ("[2440, 1219.5]", `sheet[1]": must be a whole number`),
-      ("[2440.0, 1220]", `sheet[0]": must be a whole number, without a point`),
-      (`["2440", 1220]`, `sheet[0]": must be a whole number`),
-      ("[0, 1220]", `sheet[0]": must be from 1 to 100000`),
-      ("[2440, -1220]", `sheet[1]": must be from 1 to 100000`),
-      ("[2440, 100001]", `sheet[1]": must be from 1 to 100000`),
-      ("[]", `sheet": has the wrong number of items`),
-      ("[2440]", `sheet": has the wrong number of items`),
-      ("[2440, 1220, 18]", `sheet[2]": has the wrong number of items`),
-      ("2440", `sheet": must be a list`),
-      ("null", `sheet": is null`),
-    ] {
-      expect run_changed(`"trim": 3`, `"trim": 3, "sheet": ` + sheet)
-        == refusal(`"materials.*.` + mistake)
-    }
   })
 }
 

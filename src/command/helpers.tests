@@ -1,0 +1,36 @@
+// Runs the real main on a simulated machine, for this folder's tests and for main's own.
+import json
+import server/scenarios { CommandResult, run_command }
+import ../fixtures { Materials, model_of, pierced, rectangle, teak }
+import ../main
+import ../model { Panel }
+
+// The shelf's model as it's written, for the mistakes that a Panel can't hold.
+pub const shelf_json = `{"materials": {"teak": {"good_faces": 1, "trim": 3}}, "panels": [` + """
+  \{"id": "shelf", "material": "teak", "thickness": 18, "facing": [0, 0, 1], "grain": [1, 0, 0],
+   "outline": [[0, 0, 0], [600, 0, 0], [600, 300, 0], [0, 300, 0]]}]}
+  """
+
+pub fn listed(rows: [Str]) -> CommandResult {
+  header = "label,quantity,material,thickness,blank_length,blank_width,finished_length,"
+    + "finished_width,shape,shown_edges,hull_edges,beveled_edges,mirror_of,panels\n"
+  CommandResult { stdout: header + rows.map(row => "{row}\n").join("") }
+}
+
+pub fn with_tool(scene: fn()) {
+  scenarios.run(main.main, autostart: false, files: [("shelf.json", shelf_json)], scene)
+}
+
+pub fn run_on(
+  panels: [Panel],
+  arguments: Str = "-",
+  materials: Materials = teak(),
+) -> CommandResult {
+  run_command(arguments, input: json.encode(model_of(panels, materials)))
+}
+
+pub fn locker_front(id: Str, material: Str, openings: [List<(F64, F64)>]) -> Panel {
+  var front = Panel { ..rectangle(id, 900.0, 500.0), material, thickness: 12.0 }
+  for corners in openings { front = pierced(front, corners) }
+  front
+}
