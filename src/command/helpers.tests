@@ -34,3 +34,18 @@ pub fn locker_front(id: Str, material: Str, openings: [List<(F64, F64)>]) -> Pan
   for corners in openings { front = pierced(front, corners) }
   front
 }
+
+pub fn expect_joint(panels: [Panel], rows: [Str], notes: [Text], checks: [Text] = []) {
+  stderr = notes.map(note => "cutlist: bevel: {note}\n").join("")
+    + checks
+      .map(check => "cutlist: check: {check} across its thickness, but has no bevel\n")
+      .join("")
+  with_tool(() => {
+    expect run_on(panels) == CommandResult { ..listed(rows), stderr }
+  })
+}
+
+pub fn cutout_rows(rows: [Str]) -> CommandResult {
+  header = "label,panel,cutout,shape,x,y,length,width,sawn_x,sawn_y,sawn_length,sawn_width\n"
+  CommandResult { stdout: header + rows.map(row => "{row}\n").join("") }
+}
