@@ -4,15 +4,14 @@ import math { tau }
 import random
 import vectors { vec3 }
 import server/scenarios { CommandResult, run_command, write_file }
-import ./edges { Treatment }
 import ./fixtures {
-  Materials, Placement, any_star, block, box, leaning, level, mirrored, modeled, moved, pierced,
-  rectangle, shelf, stacked, teak, turned, with_cutout,
+  Materials, Placement, any_star, block, box, level, mirrored, modeled, moved, pierced, rectangle,
+  shelf, stacked, teak, turned, with_cutout,
 }
 import ./model { Material, Panel, Triple }
-import ./slab { Slab, spatial }
+import ./slab { spatial }
 import ./command/helpers {
-  cutout_rows, expect_joint, listed, locker_front, run_on, shelf_json, with_tool,
+  any_end, cutout_rows, expect_joint, listed, locker_front, no_trim, run_on, shelf_json, with_tool,
 }
 
 const bulkheads: [u8] = embed "../examples/bulkheads.json"
@@ -35,8 +34,6 @@ test "a missing file or a wrong option exits with 2" with scenarios {
     expect run_command("shelf.json --turn").exit_code == 2
   })
 }
-
-const no_trim: Materials = teak(trim: 0.0)
 
 test "one sloping side makes a part shaped, whichever it is" with scenarios {
   with_tool(() => {
@@ -114,157 +111,6 @@ test "a top's edge that's mitered to a door shows" with scenarios {
         + "with the good face 18 mm longer",
     ],
   )
-}
-
-fn level_board(id: Str) -> Panel {
-  modeled(id, 18, [0, 0, 1], [1, 0, 0], [[0, 0, 18], [500, 0, 18], [500, 300, 18], [0, 300, 18]])
-}
-
-test "a shelf that's drawn 2 mm out of line with a lining gets a warning" with scenarios {
-  expect_joint(
-    [
-      modeled(
-        "lining",
-        12,
-        [0, 1, 1],
-        [1, 0, 0],
-        [[0, 200, -200], [500, 200, -200], [500, -200, 200], [0, -200, 200]],
-      ),
-      modeled(
-        "shelf",
-        18,
-        [0, 0, 1],
-        [1, 0, 0],
-        [[0, 0, 18], [500, 2, 18], [500, 300, 18], [0, 300, 18]],
-      ),
-    ],
-    [
-      "P1,1,teak,12,494,560,500,565.7,rectangle,bottom right top left,,,,lining",
-      "P2,1,teak,18,494,294,500,300,shaped,bottom right top left,,,,shelf",
-    ],
-    [],
-    [`P2 "shelf" edge 1 meets "lining" at 45 degrees from square, a slope of 18 mm`],
-  )
-}
-
-test "a lining that reaches only 3 mm up a shelf's edge gets a warning" with scenarios {
-  expect_joint(
-    [
-      modeled(
-        "lining",
-        12,
-        [0, 1, 1],
-        [1, 0, 0],
-        [[0, 200, -200], [500, 200, -200], [500, -3, 3], [0, -3, 3]],
-      ),
-      level_board("shelf"),
-    ],
-    [
-      "P1,1,teak,12,494,282,500,287.1,rectangle,bottom right top left,,,,lining",
-      "P2,1,teak,18,494,294,500,300,rectangle,bottom right top left,,,,shelf",
-    ],
-    [],
-    [`P2 "shelf" edge 1 meets "lining" at 45 degrees from square, a slope of 18 mm`],
-  )
-}
-
-test "a back that's centered on a seat's edge at a slant gets a warning on both" with scenarios {
-  expect_joint(
-    [
-      modeled(
-        "back",
-        12,
-        [0, 0.5, 0.866025],
-        [1, 0, 0],
-        [[0, 3, 14.196], [500, 3, 14.196], [500, -343.41, 214.196], [0, -343.41, 214.196]],
-      ),
-      level_board("seat"),
-    ],
-    [
-      "P1,1,teak,12,494,394,500,400,rectangle,bottom right top left,,,,back",
-      "P2,1,teak,18,494,294,500,300,rectangle,bottom right top left,,,,seat",
-    ],
-    [],
-    [
-      `P1 "back" edge 1 meets "seat" at 60 degrees from square, a slope of 20.8 mm`,
-      `P2 "seat" edge 1 meets "back" at 60 degrees from square, a slope of 31.2 mm`,
-    ],
-  )
-}
-
-test "a front that's drawn 1 mm too far into a flush top gets a warning on both" with scenarios {
-  expect_joint(
-    [
-      modeled(
-        "front",
-        12,
-        [0, -0.866025, -0.5],
-        [1, 0, 0],
-        [[0, 200, -346.41], [500, 200, -346.41], [500, -0.5, 0.866], [0, -0.5, 0.866]],
-      ),
-      level_board("top"),
-    ],
-    [
-      "P1,1,teak,12,494,395,500,401,rectangle,bottom right top left,,,,front",
-      "P2,1,teak,18,494,294,500,300,rectangle,bottom right top left,,,,top",
-    ],
-    [],
-    [
-      `P1 "front" edge 3 meets "top" at 30 degrees from square, a slope of 6.9 mm`,
-      `P2 "top" edge 1 meets "front" at 30 degrees from square, a slope of 10.4 mm`,
-    ],
-  )
-}
-
-test "a hull edge against a sloping lining gets its allowance and a warning" with scenarios {
-  expect_joint(
-    [
-      modeled(
-        "lining",
-        12,
-        [0, 0.5, 0.866025],
-        [1, 0, 0],
-        [[0, 173.205, -100], [500, 173.205, -100], [500, -173.205, 100], [0, -173.205, 100]],
-      ),
-      Panel { ..level_board("shelf"), hull_edges: [1] },
-    ],
-    [
-      "P1,1,teak,12,494,394,500,400,rectangle,bottom right top left,,,,lining",
-      "P2,1,teak,18,494,317,500,300,rectangle,right top left,bottom,,,shelf",
-    ],
-    [],
-    [`P2 "shelf" edge 1 meets "lining" at 60 degrees from square, a slope of 31.2 mm`],
-  )
-}
-
-test "warnings follow the bevels, by line, panel, edge and then the other panel" with scenarios {
-  with_tool(() => {
-    // The walls are a millimeter clear, apart from "exact". The shelves' outlines run clockwise.
-    plain = rectangle("a", 600.0, 300.0)
-    first = Panel { ..plain, outline: plain.outline.reversed() }
-    clear = vec3(1.0, 0.0, 0.0)
-    panels = [
-      first,
-      Panel { ..moved(first, vec3(0.0, 1000.0, 0.0)), id: "thin", thickness: 9.0 },
-      Panel { ..moved(first, vec3(0.0, 2000.0, 0.0)), id: "b\n" },
-      moved(leaning(30.0, "z", ys: (200.0, 2300.0)), clear),
-      moved(leaning(45.0, "y", ys: (0.0, 100.0)), clear),
-      moved(mirrored(leaning(15.0, "x", ys: (0.0, 300.0)), clear), vec3(599.0, 0.0, 0.0)),
-      moved(Panel { ..first, id: "last" }, vec3(0.0, 3000.0, 0.0)),
-      leaning(45.0, "exact", ys: (3000.0, 3300.0)),
-    ]
-
-    notes = run_on(panels, each("-", "- --edges")).stderr.lines()
-    expect notes.map(note => note.cut_text(" at ").0).join("\n")
-      == [
-        `cutlist: bevel: P6 "last" edge 2 butts against "exact"`,
-        `cutlist: check: P1 "a" edge 2 meets "z"`,
-        `cutlist: check: P1 "a" edge 2 meets "y"`,
-        `cutlist: check: P1 "a" edge 4 meets "x"`,
-        `cutlist: check: P1 "b\n" edge 2 meets "z"`,
-        `cutlist: check: P2 "thin" edge 2 meets "z"`,
-      ].join("\n")
-  })
 }
 
 test "--edges gives each edge as the model numbers it, seen from the good face" with scenarios {
@@ -408,116 +254,6 @@ fn rows_for(panels: [Panel], materials: Materials) -> List<Row> {
 }
 
 fn whole(text: Str) -> Int { text.to_int() else panic("it's a whole number") }
-
-// Half of the time this is 0, so that many joints are drawn exactly.
-fn any_slip(edit rng: random.Rng, most: F64) -> F64 {
-  if rng.below(2) == 0 { 0.0 } else { most * (2.0 * rng.float() - 1.0) }
-}
-
-// A level panel that ends near the y axis, in up to three bays that may step, slope or run past it.
-fn any_end(edit rng: random.Rng, id: Str) -> Panel {
-  var corners: List<(F64, F64)> = [(-400.0, 0.0)], y = 0.0
-  for _ in 0..1 + rng.below(3) {
-    reach = any_slip(edit rng, 4.0) + if rng.below(4) == 0 { 40.0 * rng.float() } else { 0.0 }
-    if (corners[corners.size - 1].0 - reach).abs() > 0.1 { corners.push((reach, y)) }
-    y += 5.0 + 30.0 * rng.float()
-    corners.push((reach + any_slip(edit rng, 3.0), y))
-  }
-
-  corners.push((-400.0, y))
-  thickness = 3.0 + 15.0 * rng.float()
-  panel = Panel {
-    ..level(id, corners),
-    thickness,
-    facing: [0.0, 0.0, if rng.below(2) == 0 { 1.0 } else { -1.0 }],
-    hull_edges: if rng.below(6) == 0 { [2] } else { [] },
-    hidden_edges: if rng.below(6) == 0 { [2] } else { [] },
-    opens: rng.below(6) == 0,
-  }
-
-  moved(panel, vec3(0.0, any_slip(edit rng, 20.0), any_slip(edit rng, thickness)))
-}
-
-// Whether the edge or the other slab has a bevel this far along the joint.
-fn is_beveled_at(
-  own: Slab,
-  index: Size,
-  distance: F64,
-  other: Slab,
-  found: [List<Treatment>],
-) -> Bool {
-  joint = own.facing.cross(other.facing)
-  side = own.sides[index]
-  here = own.point_in_space(side.start + side.direction() * distance, 0.0).dot(joint)
-  for at, theirs in other.sides {
-    for bevel in found[1][at].bevels {
-      ends = [bevel.stretch.from, bevel.stretch.to].map(along => {
-        other.point_in_space(theirs.start + theirs.direction() * along, 0.0).dot(joint)
-      })
-
-      if min(ends[0], ends[1]) <= here <= max(ends[0], ends[1]) { return true }
-    }
-  }
-
-  found[0][index].bevels.any(bevel => bevel.stretch.from <= distance <= bevel.stretch.to)
-}
-
-// The rule for a warning, tried every quarter of a millimeter along an edge. `found` has this
-// slab's treatments and then the other's. Returns none if it's too close to call.
-fn needs_warning(own: Slab, index: Size, other: Slab, found: [List<Treatment>]) -> Bool? {
-  side = own.sides[index]
-  from_square = own.facing.dot(other.facing).abs().asin().to_degrees()
-  from_parallel =
-    own.direction_in_space(side.direction()).dot(other.facing).abs().asin().to_degrees()
-  spare = min(min(from_square - 0.5, 85.0 - from_square), 5.0 - from_parallel)
-  if spare < -0.01 { return false }
-  if spare < 0.01 { return none }
-
-  var surely = 0.0, maybe = 0.0, distance = 0.125
-  while distance < side.length() {
-    gap = fixtures.distance_through(other, own, side.start + side.direction() * distance)
-    if gap <= 1.55 and not is_beveled_at(own, index, distance, other, found) {
-      maybe += 0.25
-      if gap <= 1.5 { surely += 0.25 }
-    }
-
-    distance += 0.25 * max((4.0 * (gap - 1.6)).floor(), 1.0)
-  }
-
-  if surely > 10.75 { true } else if maybe < 9.25 { false } else { none }
-}
-
-test "an edge gets a warning just where it meets a panel at a slant with no bevel" (
-  seed: u32,
-  placement: Placement,
-) with scenarios {
-  var rng = random.new(seed)
-  with_tool(() => {
-    for _ in 0..10 {
-      fold = if rng.below(8) == 0 { 90.0 + any_slip(edit rng, 1.0) } else { 360.0 * rng.float() }
-      folded = turned(any_end(edit rng, "b"), vec3(0.0, 1.0, 0.0), fold)
-      skew = if rng.below(4) == 0 { 8.0 * rng.float() } else { 0.0 }
-      pair = [any_end(edit rng, "a"), turned(folded, vec3(0.0, 0.0, 1.0), skew)].map(panel => {
-        placement.of(panel)
-      })
-
-      result = run_on(pair, materials: no_trim)  // Trim would leave nothing of the narrowest.
-      expect result.exit_code == 0
-      expect run_on(pair.reversed(), materials: no_trim).stderr.count("check:")
-        == result.stderr.count("check:")
-      slabs = pair.map(panel => slab.lay_flat(panel))
-      found = edges.survey(slabs)
-      for (own, other) in [(0, 1), (1, 0)] {
-        for index in 0..slabs[own].sides.size {
-          is_needed =
-            needs_warning(slabs[own], index, slabs[other], [found[own], found[other]]) else continue
-          warning = "\"{pair[own].id}\" edge {slabs[own].edge_number(index)} meets "
-          expect result.stderr.count(warning) == if is_needed { 1 } else { 0 }
-        }
-      }
-    }
-  })
-}
 
 test "--edges lists a cutout's edges, which a divider or a mark can hide" with scenarios {
   slotted = pierced(rectangle("top", 800.0, 500.0), box((100.0, 118.0), (100.0, 400.0)))

@@ -1,7 +1,9 @@
 // Runs the real main on a simulated machine, for this folder's tests and for main's own.
 import json
+import random
+import vectors { vec3 }
 import server/scenarios { CommandResult, run_command }
-import ../fixtures { Materials, model_of, pierced, rectangle, teak }
+import ../fixtures { Materials, level, model_of, moved, pierced, rectangle, teak }
 import ../main
 import ../model { Panel }
 
@@ -48,4 +50,35 @@ pub fn expect_joint(panels: [Panel], rows: [Str], notes: [Text], checks: [Text] 
 pub fn cutout_rows(rows: [Str]) -> CommandResult {
   header = "label,panel,cutout,shape,x,y,length,width,sawn_x,sawn_y,sawn_length,sawn_width\n"
   CommandResult { stdout: header + rows.map(row => "{row}\n").join("") }
+}
+
+pub const no_trim: Materials = teak(trim: 0.0)
+
+// Half of the time this is 0, so that many joints are drawn exactly.
+pub fn any_slip(edit rng: random.Rng, most: F64) -> F64 {
+  if rng.below(2) == 0 { 0.0 } else { most * (2.0 * rng.float() - 1.0) }
+}
+
+// A level panel that ends near the y axis, in up to three bays that may step, slope or run past it.
+pub fn any_end(edit rng: random.Rng, id: Str) -> Panel {
+  var corners: List<(F64, F64)> = [(-400.0, 0.0)], y = 0.0
+  for _ in 0..1 + rng.below(3) {
+    reach = any_slip(edit rng, 4.0) + if rng.below(4) == 0 { 40.0 * rng.float() } else { 0.0 }
+    if (corners[corners.size - 1].0 - reach).abs() > 0.1 { corners.push((reach, y)) }
+    y += 5.0 + 30.0 * rng.float()
+    corners.push((reach + any_slip(edit rng, 3.0), y))
+  }
+
+  corners.push((-400.0, y))
+  thickness = 3.0 + 15.0 * rng.float()
+  panel = Panel {
+    ..level(id, corners),
+    thickness,
+    facing: [0.0, 0.0, if rng.below(2) == 0 { 1.0 } else { -1.0 }],
+    hull_edges: if rng.below(6) == 0 { [2] } else { [] },
+    hidden_edges: if rng.below(6) == 0 { [2] } else { [] },
+    opens: rng.below(6) == 0,
+  }
+
+  moved(panel, vec3(0.0, any_slip(edit rng, 20.0), any_slip(edit rng, thickness)))
 }
