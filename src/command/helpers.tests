@@ -5,7 +5,7 @@ import vectors { vec3 }
 import server/scenarios { CommandResult, run_command }
 import ../fixtures { Materials, level, model_of, moved, pierced, rectangle, teak }
 import ../main
-import ../model { Panel }
+import ../model { Material, Panel }
 
 // The shelf's model as it's written, for the mistakes that a Panel can't hold.
 pub const shelf_json = `{"materials": {"teak": {"good_faces": 1, "trim": 3}}, "panels": [` + """
@@ -82,3 +82,5 @@ pub fn any_end(edit rng: random.Rng, id: Str) -> Panel {
 
   moved(panel, vec3(0.0, any_slip(edit rng, 20.0), any_slip(edit rng, thickness)))
 }
+
+pub const with_ply: Materials = teak() + [("ply", Material { good_faces: 2, trim: 2.0 })]
