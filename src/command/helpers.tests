@@ -1,9 +1,10 @@
 // Runs the real main on a simulated machine, for this folder's tests and for main's own.
 import json
+import math { tau }
 import random
 import vectors { vec3 }
 import server/scenarios { CommandResult, run_command }
-import ../fixtures { Materials, level, model_of, moved, pierced, rectangle, teak }
+import ../fixtures { Materials, any_star, level, model_of, moved, pierced, rectangle, teak }
 import ../main
 import ../model { Material, Panel }
 
@@ -84,3 +85,18 @@ pub fn any_end(edit rng: random.Rng, id: Str) -> Panel {
 }
 
 pub const with_ply: Materials = teak() + [("ply", Material { good_faces: 2, trim: 2.0 })]
+
+// A lopsided star of up to a meter, with its grain at any angle and one edge hidden.
+pub fn any_design(edit rng: random.Rng) -> Panel {
+  count = 4 + rng.below(6)
+  corners = any_star(edit rng, count, 100.0, 500.0)
+  grain = tau * rng.float()
+  Panel {
+    ..level("design", corners),
+    material: if rng.below(2) == 0 { "one face" } else { "two faces" },
+    grain: [grain.cos(), grain.sin(), 0.0],
+    hidden_edges: [1 + rng.below(count)],
+  }
+}
+
+pub fn whole(text: Str) -> Int { text.to_int() else panic("it's a whole number") }
