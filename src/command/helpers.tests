@@ -100,3 +100,7 @@ pub fn any_design(edit rng: random.Rng) -> Panel {
 }
 
 pub fn whole(text: Str) -> Int { text.to_int() else panic("it's a whole number") }
+
+pub fn oversize(line: Str) -> Text {
+  "cutlist: oversize: {line}, but a sheet of \"teak\" is 2440 x 1220\n"
+}
