@@ -4,7 +4,9 @@ import random
 import server/scenarios { CommandResult, run_command }
 import ../fixtures { Materials, box, level, modeled, pierced, rectangle, shelf, stacked, teak }
 import ../model { Material, Panel, Triple }
-import ./helpers { any_design, cutout_rows, listed, oversize, run_on, whole, with_tool }
+import ./helpers {
+  any_design, cutout_rows, listed, oversize, run_on, timber_yard, whole, with_tool,
+}
 
 test "the options set the allowances" with scenarios {
   with_tool(() => {
@@ -15,12 +17,42 @@ test "the options set the allowances" with scenarios {
   })
 }
 
-// All but the ply come in sheets.
-const timber_yard: Materials = teak(sheet: [2440, 1220]) + [
-  ("okoume", Material { good_faces: 2, trim: 2.0, sheet: [3100, 1530] }),
-  ("iroko", Material { good_faces: 1, trim: 20.0, sheet: [2440, 1220] }),
-  ("ply", Material { good_faces: 2, trim: 0.0 }),
-]
+fn unlipped(id: Str, length: F64, width: F64) -> Panel {
+  Panel { ..rectangle(id, length, width), hidden_edges: [1, 2, 3, 4] }
+}
+
+test "the allowances go on a skewed grain and a sharp tip too" with scenarios {
+  panels = [
+    Panel { ..shelf, hull_edges: [3] },
+    Panel { ..unlipped("brace", 1000.0, 100.0), grain: [4, 3, 0] },
+    Panel {
+      ..level("bow shelf", [(0, 0), (600, 0), (0, 340)]),
+      hull_edges: [1],
+      hidden_edges: [2, 3],
+    },
+  ]
+  with_tool(() => {
+    expect run_on(stacked(panels), "- --hull-allowance 35 --margin 2.5") == listed([
+      "P1,1,teak,18,599,337,600,300,rectangle,bottom right left,top,,,shelf",
+      "P2,1,teak,18,865,685,860,680,shaped,,,,,brace",
+      "P3,1,teak,18,640,380,600,340,shaped,,bottom,,,bow shelf",
+    ])
+  })
+}
+
+test "a tab near a corner keeps its hull allowance" with scenarios {
+  tab: List<(F64, F64)> = [(580, 0), (580, -25), (590, -25), (590, 0)]
+  panel = Panel {
+    ..level("bulkhead", [(0.0, 0.0)] + tab + [(600.0, 0.0), (1000.0, 300.0), (0.0, 300.0)]),
+    hull_edges: [1, 2, 3, 4, 5],
+    hidden_edges: [6, 7, 8],
+  }
+
+  with_tool(() => {
+    expect run_on([panel])
+      == listed(["P1,1,teak,18,1000,345,1000,325,shaped,,bottom right left,,,bulkhead"])
+  })
+}
 
 test "an extra corner doesn't widen a lipped rectangle's blank" with scenarios {
   split = level("split", [(0, 0), (2000, 0), (2000, 5), (2000, 1260), (0, 1260)])
@@ -68,10 +100,6 @@ test "short edges near a corner don't make a blank larger than its sheet" with s
       "P3,1,iroko,18,1970,1220,2000,1260,shaped,bottom right top left,,,,worktop",
     ])
   })
-}
-
-fn unlipped(id: Str, length: F64, width: F64) -> Panel {
-  Panel { ..rectangle(id, length, width), hidden_edges: [1, 2, 3, 4] }
 }
 
 test "a blank gives up as much of its margin as its sheet has no room for" with scenarios {

@@ -1,7 +1,7 @@
 // Which edges the command lists as hidden or shown, and the table that --edges writes.
 import vectors { vec3 }
 import server/scenarios { CommandResult }
-import ../fixtures { block, box, modeled, moved, pierced, rectangle, shelf, with_cutout }
+import ../fixtures { block, box, level, modeled, moved, pierced, rectangle, shelf, with_cutout }
 import ../model { Panel, Triple }
 import ./helpers { expect_joint, listed, run_on, with_tool }
 
@@ -16,6 +16,27 @@ test "--edges gives each edge as the model numbers it, seen from the good face" 
       P1,shelf,4,0,0,0,300,shown,no
 
       """
+    expect run_on([soffit], "- --edges") == CommandResult { stdout }
+  })
+}
+
+test "--edges leaves out a repeated corner, and a hull mark outranks a hidden one" with scenarios {
+  soffit = Panel {
+    ..level("soffit", [(0, 0), (600, 0), (600, 300), (0, 200), (0, 0)]),
+    facing: [0, 0, -1],
+    hull_edges: [3],
+    hidden_edges: [1, 3],
+  }
+
+  stdout = """
+    label,panel,edge,from_x,from_y,to_x,to_y,finish,beveled
+    P1,soffit,1,0,300,600,300,hidden,no
+    P1,soffit,2,600,300,600,0,shown,no
+    P1,soffit,3,600,0,0,100,hull,no
+    P1,soffit,4,0,100,0,300,shown,no
+
+    """
+  with_tool(() => {
     expect run_on([soffit], "- --edges") == CommandResult { stdout }
   })
 }
@@ -182,4 +203,37 @@ test "a corner cupboard's mitered sides are hidden by a flush top and base" with
     ])
     expect (result.stderr.lines().size, result.stderr.count("67.5 degrees")) == (6, 4)
   })
+}
+
+test "a panel covers an edge as it's drawn, even with wood that its miter removes" with scenarios {
+  expect_joint(
+    [
+      Panel { ..moved(shelf, vec3(0.0, 0.0, 400.0)), id: "top", thickness: 12.0 },
+      modeled(
+        "side",
+        25,
+        [-1, 0, 0],
+        [0, 0, 1],
+        [[0, 0, 0], [0, 300, 0], [0, 300, 400], [0, 0, 400]],
+      ),
+      modeled(
+        "back",
+        6,
+        [0, -1, 0],
+        [1, 0, 0],
+        [[25, 280, 0], [600, 280, 0], [600, 280, 388], [25, 280, 388]],
+      ),
+    ],
+    [
+      "P1,1,teak,12,597,294,600,300,rectangle,bottom right top,,left,,top",
+      "P2,1,teak,25,397,294,400,300,rectangle,bottom right top left,,right,,side",
+      "P3,1,teak,6,572,385,575,388,rectangle,bottom right,,,,back",
+    ],
+    [
+      `P1 "top" edge 4 is mitered to "side" at 45 degrees from square, `
+        + "with the good face 12 mm longer",
+      `P2 "side" edge 3 is mitered to "top" at 45 degrees from square, `
+        + "with the good face 25 mm longer",
+    ],
+  )
 }

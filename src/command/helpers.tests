@@ -32,6 +32,16 @@ pub fn run_on(
   run_command(arguments, input: json.encode(model_of(panels, materials)))
 }
 
+pub const no_trim: Materials = teak(trim: 0.0)
+pub const with_ply: Materials = teak() + [("ply", Material { good_faces: 2, trim: 2.0 })]
+
+// All but the ply come in sheets.
+pub const timber_yard: Materials = teak(sheet: [2440, 1220]) + [
+  ("okoume", Material { good_faces: 2, trim: 2.0, sheet: [3100, 1530] }),
+  ("iroko", Material { good_faces: 1, trim: 20.0, sheet: [2440, 1220] }),
+  ("ply", Material { good_faces: 2, trim: 0.0 }),
+]
+
 pub fn locker_front(id: Str, material: Str, openings: [List<(F64, F64)>]) -> Panel {
   var front = Panel { ..rectangle(id, 900.0, 500.0), material, thickness: 12.0 }
   for corners in openings { front = pierced(front, corners) }
@@ -52,8 +62,6 @@ pub fn cutout_rows(rows: [Str]) -> CommandResult {
   header = "label,panel,cutout,shape,x,y,length,width,sawn_x,sawn_y,sawn_length,sawn_width\n"
   CommandResult { stdout: header + rows.map(row => "{row}\n").join("") }
 }
-
-pub const no_trim: Materials = teak(trim: 0.0)
 
 // Half of the time this is 0, so that many joints are drawn exactly.
 pub fn any_slip(edit rng: random.Rng, most: F64) -> F64 {
@@ -83,8 +91,6 @@ pub fn any_end(edit rng: random.Rng, id: Str) -> Panel {
 
   moved(panel, vec3(0.0, any_slip(edit rng, 20.0), any_slip(edit rng, thickness)))
 }
-
-pub const with_ply: Materials = teak() + [("ply", Material { good_faces: 2, trim: 2.0 })]
 
 // A lopsided star of up to a meter, with its grain at any angle and one edge hidden.
 pub fn any_design(edit rng: random.Rng) -> Panel {

@@ -9,7 +9,7 @@ import ../fixtures {
 import ../model { Material, Panel, Triple }
 import ../slab { spatial }
 import ./helpers {
-  any_design, expect_joint, listed, locker_front, run_on, whole, with_ply, with_tool,
+  any_design, expect_joint, listed, locker_front, run_on, timber_yard, whole, with_ply, with_tool,
 }
 
 test "one sloping side makes a part shaped, whichever it is" with scenarios {
@@ -103,14 +103,19 @@ test "openings make port and starboard fronts a mirrored pair" with scenarios {
   })
 }
 
+// It leans at 45 degrees against a shelf's edge 3, and runs between two xs.
+fn lining_board(id: Str, from: F64, to: F64) -> Panel {
+  corners: List<Triple> = [[from, 200, -100], [to, 200, -100], [to, 400, 100], [from, 400, 100]]
+  modeled(id, 12, [0, -1, 1], [1, 0, 0], corners)
+}
+
 test "shelves against a lining of three boards share a line" with scenarios {
   shelves = [("a", 0.0), ("b", 700.0), ("c", 1400.0)].map(((id, x)) => {
     Panel { ..moved(shelf, vec3(x, 0.0, 0.0)), id }
   })
 
   boards = [(1, 0.0, 400.0), (2, 400.0, 1600.0), (3, 1600.0, 2000.0)].map(((number, from, to)) => {
-    corners: List<Triple> = [[from, 200, -100], [to, 200, -100], [to, 400, 100], [from, 400, 100]]
-    modeled("lining {number}", 12, [0, -1, 1], [1, 0, 0], corners)
+    lining_board("lining {number}", from, to)
   })
 
   notes = [
@@ -134,6 +139,63 @@ test "shelves against a lining of three boards share a line" with scenarios {
     ],
     notes,
   )
+}
+
+test "a hairline gap in a lining doesn't split a line, and one of 2 mm does" with scenarios {
+  shelves = [("a", 0.0), ("b", 1000.0), ("c", 2000.0)].map(((id, x)) => {
+    Panel { ..moved(shelf, vec3(x, 0.0, 0.0)), id }
+  })
+
+  boards = [
+    ("whole", 0.0, 600.0),
+    ("close 1", 1000.0, 1299.8),
+    ("close 2", 1300.2, 1600.0),
+    ("open 1", 2000.0, 2299.0),
+    ("open 2", 2301.0, 2600.0),
+  ].map(((id, from, to)) => Panel { ..lining_board(id, from, to), material: "ply" })
+  with_tool(() => {
+    result = run_on(shelves + boards, "-", timber_yard)
+    expect CommandResult { ..result, stderr: "" } == listed([
+      "P1,2,teak,18,594,297,600,300,rectangle,bottom right left,,top,,a | b",
+      "P2,1,teak,18,594,297,600,300,rectangle,bottom right top left,,top,,c",
+      "P3,1,ply,12,600,283,600,282.8,rectangle,bottom right top left,,,,whole",
+      "P4,2,ply,12,300,283,299.8,282.8,rectangle,bottom top left,,,,close 1 | close 2",
+      "P5,2,ply,12,299,283,299,282.8,rectangle,bottom right top left,,,,open 1 | open 2",
+    ])
+    expect result.stderr.contains(
+      `P1 "b" edge 3 butts against "close 1" at 45 degrees from square, from 300.2 to 600 mm`
+    )
+  })
+}
+
+test "with two good faces, only beveled mirror images get a line each" with scenarios {
+  shelves = [("port", 0.0), ("starboard", 1000.0)].map(((hand, x)) => {
+    moved(Panel { ..shelf, id: "{hand} shelf" }, vec3(x, 0.0, 0.0))
+  })
+
+  linings = [("port", 0.0, 200.0), ("starboard", 1400.0, 1600.0)].map(((hand, from, to)) => {
+    corners: List<Triple> = [[from, -100, -100], [to, -100, -100], [to, 100, 100], [from, 100, 100]]
+    modeled("{hand} lining", 12, [0, 1, -1], [1, 0, 0], corners)
+  })
+
+  knees = [
+    level("port knee", [(0, 0), (500, 0), (0, 200)]),
+    level("starboard knee", [(1600, 0), (1100, 0), (1600, 200)]),
+  ].map(knee => moved(knee, vec3(0.0, 0.0, 500.0)))
+  panels = (shelves + linings + knees).map(panel => Panel { ..panel, material: "ply" })
+  with_tool(() => {
+    result = run_on(panels, "-", timber_yard)
+    expect CommandResult { ..result, stderr: "" } == listed([
+      "P1,1,ply,18,600,318,600,300,rectangle,bottom right top left,,bottom,P2,port shelf",
+      "P2,1,ply,18,600,318,600,300,rectangle,bottom right top left,,bottom,P1,starboard shelf",
+      "P3,2,ply,12,200,283,200,282.8,rectangle,bottom right top left,,,,port lining | starboard lining",
+      "P4,2,ply,18,500,200,500,200,shaped,bottom top left,,,,port knee | starboard knee",
+    ])
+    expect result.stderr.contains(
+      `P2 "starboard shelf" edge 1 butts against "starboard lining" at 45 degrees from square, `
+        + "from 400 to 600 mm along it"
+    )
+  })
 }
 
 // How far a panel's corners spread in a direction.

@@ -1,7 +1,7 @@
 // Mistakes in a model, and how the command names them.
 import vectors { vec3 }
 import server/scenarios { CommandResult, run_command }
-import ../fixtures { box, level, moved, pierced, rectangle, shelf, teak }
+import ../fixtures { box, level, moved, pierced, rectangle, shelf, stacked, teak }
 import ../model { Panel }
 import ./helpers { listed, locker_front, run_on, shelf_json, with_tool }
 
@@ -63,6 +63,13 @@ test "a panel that can't be cut is named, with the reason" with scenarios {
     ] {
       expect run_on([rectangle("good", 90.0, 90.0), panel]) == refusal("panel \"a\": {reason}")
     }
+  })
+}
+
+test "a fiddle that's just twice as wide as its trim is refused" with scenarios {
+  with_tool(() => {
+    expect run_on(stacked([shelf, rectangle("fiddle", 600.0, 6.0)]))
+      == refusal(`panel "fiddle": its trim leaves no wood`)
   })
 }
 
