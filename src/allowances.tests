@@ -76,6 +76,15 @@ test "a part that would be all trim is refused" {
   expect blank_for(rectangle("a", 600.0, 7.0), all_shown) == (594, 1)
 }
 
+// How far out a square edge has to move.
+fn owed_to(finish: Finish, allowed: Allowances) -> F64 {
+  match finish {
+    :shown => -allowed.trim
+    :hidden => 0.0
+    :hull => allowed.hull
+  }
+}
+
 // How far a point is along a side, and how far outside it.
 fn relative_to(side: Segment, point: Flat) -> (F64, F64) {
   ((point - side.start).dot(side.direction()), (point - side.start).dot(side.outward()))
@@ -146,13 +155,7 @@ test "a convex part's wood is what sawing along its moved edges leaves" (seed: u
     var sheet: List<Flat> = [vec2(-1e4, -1e4), vec2(1e4, -1e4), vec2(1e4, 1e4), vec2(-1e4, 1e4)]
     var is_any_shallow = false
     for at, side in flat.sides {
-      offset = match finishes[at] {
-        :shown => -3.0
-        :hidden => 0.0
-        :hull => 20.0
-      }
-
-      sheet = cut_along(sheet, side.start, side.end, offset)
+      sheet = cut_along(sheet, side.start, side.end, owed_to(finishes[at], usual))
       if side.direction().dot(flat.sides[(at + 1) % count].direction()) > 0.86 {
         is_any_shallow = true
       }
@@ -277,13 +280,7 @@ test "however finely a convex part is drawn, its wood is just what sawing leaves
     drawn = any_convex_shape(edit rng)
     var sheet: List<Flat> = [vec2(-1e4, -1e4), vec2(1e4, -1e4), vec2(1e4, 1e4), vec2(-1e4, 1e4)]
     for at, (corner, finish) in drawn {
-      offset = match finish {
-        :shown => -20.0
-        :hidden => 0.0
-        :hull => 20.0
-      }
-
-      sheet = cut_along(sheet, corner, drawn[(at + 1) % drawn.size].0, offset)
+      sheet = cut_along(sheet, corner, drawn[(at + 1) % drawn.size].0, owed_to(finish, wide))
     }
 
     expect is_near(box_of(drawn), outline.bounds(sheet), 0.01)
@@ -366,4 +363,82 @@ test "a fine hull curve stops at the next edges, though its corners are rounded 
   for edit edge in drawn[drawn.size - 2..] { edge.1 = :hidden }
   found = box_of(drawn)
   expect found.low.y.abs() < 0.001 and (found.high.y - 1220.0).abs() < 0.001
+}
+
+// Each side may have a tab, a notch or a step close to either end, and may end in a nipped corner.
+// A few edges have another finish than the rest of their side.
+fn any_fretted_shape(edit rng: random.Rng) -> Drawn {
+  (count, phase) = (4 + rng.below(9), tau * rng.float())
+  tips = List.filled_by(count, at => {
+    angle = phase + tau * (F64(at) + 0.3 * rng.float()) / F64(count)
+    vec2(angle.cos(), angle.sin()) * (800.0 + 400.0 * rng.float())
+  })
+
+  var drawn = Drawn()
+  for side in outline.sides_through(tips) {
+    // These are distances along the side, and out from it.
+    first = any_fret(edit rng)
+    last = any_fret(edit rng).reversed().map(((along, out)) => (side.length() - along, out))
+    start: List<(F64, F64)> = if first.is_empty() or rng.below(4) > 0 { [(0.0, 0.0)] } else { [] }
+    finish = Finish.all[rng.below(3)]
+    for (along, out) in start + first + last {
+      own = if rng.below(8) == 0 { Finish.all[rng.below(3)] } else { finish }
+      drawn.push((side.at(along) + side.outward() * out, own))
+    }
+  }
+
+  drawn
+}
+
+fn any_fret(edit rng: random.Rng) -> List<(F64, F64)> {
+  (from, width) = (2.0 + 28.0 * rng.float(), 2.0 + 28.0 * rng.float())
+  (to, taper) = (from + width, width * [0.0, 0.4 * rng.float()][rng.below(2)])
+  out = [-1.0, 1.0, 1.0][rng.below(3)] * (1.0 + 29.0 * rng.float())
+  match rng.below(4) {
+    0 => [(from, 0.0), (from + taper, out), (to - taper, out), (to, 0.0)]
+    1 => [(from, out), (to, out), (to + taper, 0.0)]
+    else => []
+  }
+}
+
+// The ends and the middle of each edge as it's moved. An edge may lose such a point only to one
+// within 80 mm that it's drawn behind, so a tab loses nothing to the side that it stands out from.
+fn needed_wood(sides: [Segment], offsets: [F64]) -> List<Flat> {
+  var needed = List<Flat>()
+  for at, side in sides {
+    for on_edge in [0.0, 0.5, 1.0].map(share => side.start.mix(side.end, share)) {
+      point = on_edge + side.outward() * offsets[at]
+      var is_lost = false
+      for index, other in sides {
+        (along, outside) = relative_to(other, on_edge)
+        is_behind = -80.0 <= along <= other.length() + 80.0 and -80.0 <= outside <= 0.001
+        if is_behind and relative_to(other, point).1 > offsets[index] + 0.0001 { is_lost = true }
+      }
+
+      if not is_lost { needed.push(point) }
+    }
+  }
+
+  needed
+}
+
+test "a concave part with short edges has enough wood, whichever way its grain runs" (seed: u32) {
+  var rng = random.new(seed)
+  for _ in 0..10 {
+    (drawn, allowed) = (any_fretted_shape(edit rng), [usual, wide][rng.below(2)])
+    if outline.meets_itself(outline.sides_through(drawn.map(edge => edge.0))) { continue }
+
+    (panel, finishes) = (panel_of(drawn), drawn.map(edge => edge.1))
+    flat = slab.lay_flat(panel)
+    wood = allowed.wood_for(flat, square(finishes))
+    needed = needed_wood(flat.sides, finishes.map(finish => owed_to(finish, allowed)))
+    for degrees in 0..360 by 5 {
+      way = vec2(F64(degrees).to_radians().cos(), F64(degrees).to_radians().sin())
+      expect reach_of(wood, way) >= reach_of(needed, way) - 0.001
+    }
+  }
+}
+
+fn reach_of(points: [Flat], way: Flat) -> F64 {
+  points.map(point => point.dot(way)).max() else panic("there are points")
 }
