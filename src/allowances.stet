@@ -55,13 +55,16 @@ fn Allowances.edges_for(self, slab: Slab, treatments: [Treatment]) -> List<Move>
   }
 
   count = slab.outline.to
-  moves.joined(
-    List.filled_by(count, at => Move { side: slab.sides[at], offset: @offset(treatments[at]) }),
-    List.filled_by(
-      count,
-      at => treatments[at].finish == treatments[(at + count - 1) % count].finish,
-    ),
-  )
+  var changes_of_finish = Set<Size>()
+  for at in 0..count {
+    if treatments[at].finish != treatments[(at + count - 1) % count].finish {
+      changes_of_finish.add(at)
+    }
+  }
+
+  pieces =
+    List.filled_by(count, at => Move { side: slab.sides[at], offset: @offset(treatments[at]) })
+  moves.joined(pieces, changes_of_finish)
 }
 
 // Where each of an outline's corners goes, if its edges are long.

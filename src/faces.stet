@@ -1,10 +1,10 @@
 // Finds the faces of a slab's edges, as they are once its bevels are cut. A bevel that runs out at
 // a corner moves that corner, so the edge next to it is longer or shorter at each depth.
 import ./bevels { Bevel }
-import ./moves { Move }
 import ./outline { Flat, Segment }
 import ./probe { Probe, Stretch }
 import ./slab { Ring, Slab, Spatial, touch }
+import ./straights
 
 // The plane that a side is cut in. It's `front` beyond the side at the good face, and `slope` more
 // with each millimeter of depth.
@@ -95,9 +95,13 @@ fn steadied(slab: Slab, ring: Ring) -> List<Segment> {
   proved require slab.is_sound(), ring.from <= ring.to <= slab.sides.size
 
   sides = slab.sides_of(ring)
-  edges = moves.joined(sides.map(side => Move { side, offset: 0.0 }), List.filled(sides.size, true))
+  var directions = sides.map(side => side.direction())
+  for straight in straights.find(sides) {
+    for at in straight.pieces { directions[at] = straight.side.direction() }
+  }
+
   List.filled_by(sides.size, at => {
-    Segment { ..sides[at], end: sides[at].start + edges[at].side.direction() * sides[at].length() }
+    Segment { ..sides[at], end: sides[at].start + directions[at] * sides[at].length() }
   })
 }
 
