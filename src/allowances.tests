@@ -5,6 +5,7 @@ import ./blank { Blank }
 import ./edges { Finish }
 import ./fixtures { Placement, any_star, cut_along, is_near, level, rectangle }
 import ./model { BadPanel, Panel }
+import ./outline { Segment }
 import ./part
 
 const usual = Allowances { trim: 3.0, hull: 20.0 }

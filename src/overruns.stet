@@ -1,12 +1,13 @@
 // Short edges near a corner can be swallowed when an outline's edges move. The edges to either side
 // then meet each other, and the wood has to stop there.
-import ./moves { Corner, Move }
-import ./outline { Flat, nearly_parallel, negligible }
-import ./probe { Stretch }
+part of moves
+
+// Whether a point is outside this edge, once that's moved.
+fn Move.cuts_off(self, point: Flat) -> Bool { @side.side_of(point) > @offset + negligible }
 
 // `points` has where each corner goes if its edges are long. Wood that a short edge would carry
 // past another edge stops at that edge.
-pub fn stopped(corners: [Corner], points: [List<Flat>]) -> List<List<Flat>> {
+fn stopped(corners: [Corner], points: [List<Flat>]) -> List<List<Flat>> {
   proved require points.size == corners.size
   claim result.size == corners.size
   claim every at, corner in corners { keeps(result[at], points[at], corner, corners) }
@@ -48,7 +49,8 @@ fn is_through_tip(point: Flat, corner: Corner, corners: [Corner], edges: [Edge])
 
   (incoming, outgoing) = (corner.before.side.direction(), corner.after.side.direction())
   for at, edge in edges {
-    if (is_tip(incoming, edge.direction) or is_tip(outgoing, edge.direction))
+    if (turn_between(incoming, edge.direction).is_sharp()
+          or turn_between(outgoing, edge.direction).is_sharp())
         and edge.is_crossed(corner.after.side.start, point)
         and corners[at].after.cuts_off(point) {
       return true
@@ -71,7 +73,7 @@ fn find_meetings(edges: [Edge], most_length: F64) -> (List<Meeting?>, Bool) {
     var most: Size = 0, length = 0.0
     loop {
       edge = edges[(first + most) % edges.size]
-      if is_tip(before.direction, edge.direction) { has_tip = true }
+      if turn_between(before.direction, edge.direction).is_sharp() { has_tip = true }
       length += edge.length
       if length >= most_length or most + 3 >= edges.size { break }
       most += 1
@@ -119,8 +121,8 @@ fn edge_after(at: Size, corners: [Corner], points: [List<Flat>]) -> Edge {
     length: side.length(),
     offset,
     span,
-    runs_on_at_start: is_outside_corner(corners[at].before.side.direction(), direction),
-    runs_on_at_end: is_outside_corner(direction, corners[next].after.side.direction()),
+    runs_on_at_start: turn_between(corners[at].before.side.direction(), direction).kind() == :plain,
+    runs_on_at_end: turn_between(direction, corners[next].after.side.direction()).kind() == :plain,
   }
 }
 
@@ -135,14 +137,6 @@ fn Edge.is_crossed(self, from: Flat, to: Flat) -> Bool {
       <= @length + negligible
 }
 
-// Whether it turns by 30 to 150 degrees, so that its edges run on until they meet.
-fn is_outside_corner(incoming: Flat, outgoing: Flat) -> Bool {
-  incoming.cross(outgoing) > 0.0 and incoming.dot(outgoing).abs() <= nearly_parallel
-}
-
-// Whether it turns by over 150 degrees.
-fn is_tip(incoming: Flat, outgoing: Flat) -> Bool { incoming.dot(outgoing) < -nearly_parallel }
-
 // A lipped edge that's shorter than this many times its trim is taken to be part of a curve.
 const curve_piece = 4.0
 
@@ -150,17 +144,18 @@ const curve_piece = 4.0
 fn meeting_point(edges: [Edge], first: Size, count: Size) -> Flat? {
   before = edges[(first + edges.size - 1) % edges.size]
   after = edges[(first + count) % edges.size]
-  (sin, cos) = (before.direction.cross(after.direction), before.direction.dot(after.direction))
-  if sin <= 0.0 or cos < -nearly_parallel { return none }
+  turn = turn_between(before.direction, after.direction)
+  if turn.kind() is :inside | :tip { return none }
 
   // Two long edges each keep their square end at a shallow corner, and so do any that aren't
   // lipped.
   is_lipped = before.offset < 0.0 and after.offset < 0.0
-  if cos > nearly_parallel and not is_lipped { return none }
+  if turn.is_shallow() and not is_lipped { return none }
   if count == 0 and min(before.length, after.length) >= curve_piece * -before.offset { return none }
 
   apart = after.start - before.start
-  (on_before, on_after) = (apart.cross(after.direction) / sin, apart.cross(before.direction) / sin)
+  (on_before, on_after) =
+    (apart.cross(after.direction) / turn.sin, apart.cross(before.direction) / turn.sin)
   is_on_both = on_before >= before.span.from - negligible
     and (before.runs_on_at_end or on_before <= before.span.to + negligible)
     and (after.runs_on_at_start or on_after >= after.span.from - negligible)
@@ -171,7 +166,7 @@ fn meeting_point(edges: [Edge], first: Size, count: Size) -> Flat? {
   var previous = before.direction
   for step in 0..=count {
     edge = edges[(first + step) % edges.size]
-    if is_tip(previous, edge.direction) { return none }
+    if turn_between(previous, edge.direction).is_sharp() { return none }
     if step < count and not edge.is_swallowed_by(before, after) { return none }
     previous = edge.direction
   }
@@ -189,16 +184,14 @@ fn Edge.is_swallowed_by(self, before: Edge, after: Edge) -> Bool {
   var left: Stretch? = Stretch { from: 0.0, to: @length }
   for (other, way) in [(before, 1.0), (after, -1.0)] {
     // At a shallow corner, the edge that moves farther out keeps its wood. So does a tab.
-    sin = other.direction.cross(@direction)
-    is_shallow = other.direction.dot(@direction) > nearly_parallel
-    if (is_shallow and @offset > other.offset) or (not is_shallow and sin * way < 0.0) {
-      return false
-    }
+    turn = turn_between(other.direction, @direction)
+    has_own_wood = if turn.is_shallow() { @offset > other.offset } else { turn.sin * way < 0.0 }
+    if has_own_wood { return false }
 
-    is_same_curve = is_curve_at_corner and is_shallow and @offset == other.offset
+    is_same_curve = is_curve_at_corner and turn.is_shallow() and @offset == other.offset
     slack = if is_same_curve { most_scatter } else { negligible }
     inside = other.direction.cross(@start - other.start) - slack
-    if left is some(stretch) { left = stretch.where_positive(inside, sin) }
+    if left is some(stretch) { left = stretch.where_positive(inside, turn.sin) }
   }
 
   left is none
@@ -208,7 +201,7 @@ fn Edge.is_swallowed_by(self, before: Edge, after: Edge) -> Bool {
 
 // The wood has each of the points that the corner would have between long edges. One may be missing
 // only if the corner has a short edge, and the point is outside some edge as that's moved.
-pub spec fn keeps(wood: [Flat], points: [Flat], corner: Corner, corners: [Corner]) -> Bool {
+spec fn keeps(wood: [Flat], points: [Flat], corner: Corner, corners: [Corner]) -> Bool {
   opaque
 
   every point in points {

@@ -3,7 +3,6 @@ import ./allowances { Allowances }
 import ./edges { Treatment }
 import ./moves { Move }
 import ./outline { Bounds, Flat, Segment, nearly_parallel, negligible }
-import ./overruns
 import ./probe { Stretch }
 import ./slab { Ring, Slab }
 
@@ -30,9 +29,7 @@ fn widened(sides: [Segment], trims: [F64]) -> List<Segment> {
   proved require every trim in trims { trim.abs() <= 2e4 }
 
   edges = List.filled_by(sides.size, at => Move { side: sides[at].reflected(), offset: trims[at] })
-  corners = moves.corners_of(edges)
-  points = overruns.stopped(corners, allowances.moved_corners(corners))
-  outline.sides_through(points.join([])).map(side => side.reflected())
+  outline.sides_through(moves.apply(edges).points).map(side => side.reflected())
 }
 
 // The side of a line that `outward` points away from.

@@ -1,5 +1,5 @@
 // Lemmas about the rounding in moving a corner, one for each way to move it.
-part of allowances
+part of moves
 
 import vectors { vec2 }
 
@@ -73,10 +73,10 @@ proof fn more_wood_keeps(
   corner: Corner,
   corners: [Corner],
 ) {
-  require overruns.keeps(wood, points, corner, corners)
+  require keeps(wood, points, corner, corners)
   require every point in wood {
     any other in more { identical(point, other) }
   }
 
-  claim overruns.keeps(more, points, corner, corners)
+  claim keeps(more, points, corner, corners)
 }
