@@ -20,83 +20,14 @@ fn stopped(corners: [Corner], points: [List<Flat>]) -> List<List<Flat>> {
   // Nothing longer is swallowed, even at a corner that's nearly a sharp tip.
   long = 10.0 * (corners.map(corner => corner.after.offset.abs()).max() else 0.0)
   edges = List.filled_by(corners.size, at => edge_after(at, corners, points))
-  (meetings, has_tip) = find_meetings(edges, long)
-  List.filled_by(corners.size, at => {
-    corner = corners[at]
-    is_short = corner.before.side.length() < long or corner.after.side.length() < long
-    points[at].map(point => {
-      if not is_short { return point }
-      met = stop_at(meetings[at], point, corners)
-      if has_tip and is_through_tip(met, corner, corners, edges) {
-        corner.after.side.start
-      } else {
-        met
-      }
-    })
-  })
-}
-
-fn stop_at(around: Meeting?, point: Flat, corners: [Corner]) -> Flat {
-  meeting = around else return point
-  is_cut_off =
-    corners[meeting.first].before.cuts_off(point) or corners[meeting.last].after.cuts_off(point)
-  if is_cut_off { meeting.point } else { point }
-}
-
-// Near a sharp tip, trim can move a corner right through the other side. None comes off there.
-fn is_through_tip(point: Flat, corner: Corner, corners: [Corner], edges: [Edge]) -> Bool {
-  if corner.before.offset > 0.0 or corner.after.offset > 0.0 { return false }
-
-  (incoming, outgoing) = (corner.before.side.direction(), corner.after.side.direction())
-  for at, edge in edges {
-    if (turn_between(incoming, edge.direction).is_sharp()
-          or turn_between(outgoing, edge.direction).is_sharp())
-        and edge.is_crossed(corner.after.side.start, point)
-        and corners[at].after.cuts_off(point) {
-      return true
-    }
-  }
-
-  false
-}
-
-// The edge before the corner `first`, and the edge after the corner `last`, meet at `point` once
-// they're moved. There are `count` edges between them.
-data Meeting { first: Size, last: Size, count: Size, point: Flat }
-
-// Looks across each run of edges that's shorter than `most_length`. Returns the widest meeting that
-// each corner is within, and whether the outline has a tip, which may be a blunt one.
-fn find_meetings(edges: [Edge], most_length: F64) -> (List<Meeting?>, Bool) {
-  var found: List<Meeting?> = List.filled(edges.size, none), has_tip = false
-  for first in 0..edges.size {
-    before = edges[(first + edges.size - 1) % edges.size]
-    var most: Size = 0, length = 0.0
-    loop {
-      edge = edges[(first + most) % edges.size]
-      if turn_between(before.direction, edge.direction).is_sharp() { has_tip = true }
-      length += edge.length
-      if length >= most_length or most + 3 >= edges.size { break }
-      most += 1
-    }
-
-    for count in reverse 0..=most {
-      point = meeting_point(edges, first, count) else continue
-      meeting = Meeting { first, last: (first + count) % edges.size, count, point }
-      for step in 0..=count {
-        edit widest = found[(first + step) % edges.size]
-        if not (widest is some(other) and other.count >= count) { widest = meeting }
-      }
-
-      break
-    }
-  }
-
-  (found, has_tip)
+  runs = List.filled_by(edges.size, first => short_run_from(first, edges, long))
+  met = stopped_at_meetings(points, corners, find_meetings(edges, runs), long)
+  if has_tip(edges, runs) { stopped_at_tips(met, corners, edges, long) } else { met }
 }
 
 // An edge once it's moved. `span` is how far along it the corners at its ends reach. At a corner
 // where it runs on to meet the next edge, it can run on to meet a later one too.
-data Edge {
+data MovedEdge {
   start: Flat,
   direction: Flat,
   length: F64,
@@ -106,7 +37,7 @@ data Edge {
   runs_on_at_end: Bool,
 }
 
-fn edge_after(at: Size, corners: [Corner], points: [List<Flat>]) -> Edge {
+fn edge_after(at: Size, corners: [Corner], points: [List<Flat>]) -> MovedEdge {
   (next, Move { side, offset }) = ((at + 1) % corners.size, corners[at].after)
   direction = side.direction()
   var span = Stretch { from: F64.infinity(), to: -F64.infinity() }
@@ -115,7 +46,7 @@ fn edge_after(at: Size, corners: [Corner], points: [List<Flat>]) -> Edge {
   }
 
   for point in points[next] { span.to = max(span.to, (point - side.start).dot(direction)) }
-  Edge {
+  MovedEdge {
     start: side.start + side.outward() * offset,
     direction,
     length: side.length(),
@@ -126,22 +57,74 @@ fn edge_after(at: Size, corners: [Corner], points: [List<Flat>]) -> Edge {
   }
 }
 
-// Whether the way from one point to another leads out through this edge, as it's drawn.
-fn Edge.is_crossed(self, from: Flat, to: Flat) -> Bool {
-  (near, far) =
-    ((from - @start).cross(@direction) + @offset, (to - @start).cross(@direction) + @offset)
-  near < -negligible
-    and far > negligible
-    and -negligible
-      <= (from.mix(to, near / (near - far)) - @start).dot(@direction)
-      <= @length + negligible
+fn Corner.has_edge_under(self, length: F64) -> Bool {
+  @before.side.length() < length or @after.side.length() < length
+}
+
+// How many edges, from this one on, are under `long` in all. They leave three for an outline.
+fn short_run_from(first: Size, edges: [MovedEdge], long: F64) -> Size {
+  var count: Size = 0, length = 0.0
+  while count + 3 < edges.size {
+    length += edges[(first + count) % edges.size].length
+    if length >= long { break }
+    count += 1
+  }
+
+  count
+}
+
+// The edge before the corner `first`, and the edge after the corner `last`, meet at `point` once
+// they're moved. There are `count` edges between them.
+data Meeting { first: Size, last: Size, count: Size, point: Flat }
+
+fn stopped_at_meetings(
+  points: [List<Flat>],
+  corners: [Corner],
+  meetings: [Meeting?],
+  long: F64,
+) -> List<List<Flat>> {
+  List.filled_by(corners.size, at => points[at].map(point => {
+    meeting = meetings[at] else return point
+    if corners[at].has_edge_under(long) and meeting.cuts_off(point, corners) {
+      meeting.point
+    } else {
+      point
+    }
+  }))
+}
+
+fn Meeting.cuts_off(self, point: Flat, corners: [Corner]) -> Bool {
+  corners[@first].before.cuts_off(point) or corners[@last].after.cuts_off(point)
+}
+
+// The widest meeting that each corner is within. `runs` has the short run from each edge.
+fn find_meetings(edges: [MovedEdge], runs: [Size]) -> List<Meeting?> {
+  var found: List<Meeting?> = List.filled(edges.size, none)
+  for first, most in runs {
+    meeting = widest_meeting(edges, first, most) else continue
+    for step in 0..=meeting.count {
+      edit widest = found[(first + step) % edges.size]
+      if not (widest is some(other) and other.count >= meeting.count) { widest = meeting }
+    }
+  }
+
+  found
+}
+
+fn widest_meeting(edges: [MovedEdge], first: Size, most: Size) -> Meeting? {
+  for count in reverse 0..=most {
+    point = meeting_point(edges, first, count) else continue
+    return Meeting { first, last: (first + count) % edges.size, count, point }
+  }
+
+  none
 }
 
 // A lipped edge that's shorter than this many times its trim is taken to be part of a curve.
 const curve_piece = 4.0
 
 // Where the edges to either side of `count` others meet, if those are swallowed.
-fn meeting_point(edges: [Edge], first: Size, count: Size) -> Flat? {
+fn meeting_point(edges: [MovedEdge], first: Size, count: Size) -> Flat? {
   before = edges[(first + edges.size - 1) % edges.size]
   after = edges[(first + count) % edges.size]
   turn = turn_between(before.direction, after.direction)
@@ -179,7 +162,7 @@ fn meeting_point(edges: [Edge], first: Size, count: Size) -> Flat? {
 const most_scatter = 0.2
 
 // Whether none of this edge is left inside the other two, and it has no wood of its own to keep.
-fn Edge.is_swallowed_by(self, before: Edge, after: Edge) -> Bool {
+fn MovedEdge.is_swallowed_by(self, before: MovedEdge, after: MovedEdge) -> Bool {
   is_curve_at_corner = before.runs_on_at_end or after.runs_on_at_start
   var left: Stretch? = Stretch { from: 0.0, to: @length }
   for (other, way) in [(before, 1.0), (after, -1.0)] {
@@ -195,6 +178,60 @@ fn Edge.is_swallowed_by(self, before: Edge, after: Edge) -> Bool {
   }
 
   left is none
+}
+
+// Whether the outline turns right back, at one corner or across the short edges of a blunt tip.
+fn has_tip(edges: [MovedEdge], runs: [Size]) -> Bool {
+  for first, count in runs {
+    before = edges[(first + edges.size - 1) % edges.size]
+    for step in 0..=count {
+      after = edges[(first + step) % edges.size]
+      if turn_between(before.direction, after.direction).is_sharp() { return true }
+    }
+  }
+
+  false
+}
+
+// Near a sharp tip, trim can move a corner right through the other side. None comes off there.
+fn stopped_at_tips(
+  points: [List<Flat>],
+  corners: [Corner],
+  edges: [MovedEdge],
+  long: F64,
+) -> List<List<Flat>> {
+  List.filled_by(corners.size, at => points[at].map(point => {
+    corner = corners[at]
+    is_stopped = corner.has_edge_under(long) and is_through_tip(point, corner, corners, edges)
+    if is_stopped { corner.after.side.start } else { point }
+  }))
+}
+
+fn is_through_tip(point: Flat, corner: Corner, corners: [Corner], edges: [MovedEdge]) -> Bool {
+  if corner.before.offset > 0.0 or corner.after.offset > 0.0 { return false }
+
+  ways = [corner.before.side.direction(), corner.after.side.direction()]
+  for at, edge in edges {
+    is_opposite = ways.any(way => turn_between(way, edge.direction).is_sharp())
+    if is_opposite
+        and edge.is_crossed(corner.after.side.start, point)
+        and corners[at].after.cuts_off(point) {
+      return true
+    }
+  }
+
+  false
+}
+
+// Whether the way from one point to another leads out through this edge, as it's drawn.
+fn MovedEdge.is_crossed(self, from: Flat, to: Flat) -> Bool {
+  (near, far) =
+    ((from - @start).cross(@direction) + @offset, (to - @start).cross(@direction) + @offset)
+  near < -negligible
+    and far > negligible
+    and -negligible
+      <= (from.mix(to, near / (near - far)) - @start).dot(@direction)
+      <= @length + negligible
 }
 
 // The rest of this file says which of a corner's points may be given up.
