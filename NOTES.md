@@ -88,7 +88,8 @@ The rules above stop short in these places, so check such a part by hand.
 - An allowance is measured square to its edge, and a hull edge gets no trim. Where the outline turns
   by under 30 degrees, each edge keeps its wood to its very end, even if that's past the other.
 - A short edge that moves farther out than one that's within 30 degrees of in line with it keeps its
-  wood, even past the next corner.
+  wood, even past the next corner. So does a tab, a bump or a flare that's drawn standing out beyond
+  the edge that would cut it off.
 - A corner that splits a straight edge, to within 0.02 mm and with the same finish on both sides,
   never changes a blank. So a bevel on one of the pieces moves them all.
 - Where a curve in short edges comes to a corner, its wood stops at the next edge as that's moved.

@@ -349,6 +349,12 @@ test "a lipped corner that's rounded, nipped or notched is cut as a square one i
   expect is_near(box_of(corners.map(point => (point, Finish.shown))), square_cut, 0.001)
 }
 
+test "a lipped side that flares out after a small step keeps its wood, nipped or not" {
+  end: List<(F64, F64)> = each([(600, -40)], [(595, -38), (600, -33)])
+  corners = [(0.0, 0.0), (500.0, 0.0), (500.0, 1.0)] + end + [(600.0, 300.0), (0.0, 300.0)]
+  expect blank_for(level("a", corners), List.filled(corners.size, Finish.shown), wide) == (560, 291)
+}
+
 type Pieces = Int where 100 <= it <= 1000
 
 test "a fine hull curve stops at the next edges, though its corners are rounded off" (
@@ -404,6 +410,7 @@ fn any_fret(edit rng: random.Rng) -> List<(F64, F64)> {
 
 // The ends and the middle of each edge as it's moved. An edge may lose such a point only to one
 // within 80 mm that it's drawn behind, so a tab loses nothing to the side that it stands out from.
+// A corner that's within 0.02 mm of an edge's line is on that edge.
 fn needed_wood(sides: [Segment], offsets: [F64]) -> List<Flat> {
   var needed = List<Flat>()
   for at, side in sides {
@@ -412,7 +419,7 @@ fn needed_wood(sides: [Segment], offsets: [F64]) -> List<Flat> {
       var is_lost = false
       for index, other in sides {
         (along, outside) = relative_to(other, on_edge)
-        is_behind = -80.0 <= along <= other.length() + 80.0 and -80.0 <= outside <= 0.001
+        is_behind = -80.0 <= along <= other.length() + 80.0 and -80.0 <= outside <= 0.02
         if is_behind and relative_to(other, point).1 > offsets[index] + 0.0001 { is_lost = true }
       }
 
@@ -423,6 +430,7 @@ fn needed_wood(sides: [Segment], offsets: [F64]) -> List<Flat> {
   needed
 }
 
+// Joining the pieces of a straight edge may lose 0.02 mm.
 test "a concave part with short edges has enough wood, whichever way its grain runs" (seed: u32) {
   var rng = random.new(seed)
   for _ in 0..10 {
@@ -435,7 +443,7 @@ test "a concave part with short edges has enough wood, whichever way its grain r
     needed = needed_wood(flat.sides, finishes.map(finish => owed_to(finish, allowed)))
     for degrees in 0..360 by 5 {
       way = vec2(F64(degrees).to_radians().cos(), F64(degrees).to_radians().sin())
-      expect reach_of(wood, way) >= reach_of(needed, way) - 0.001
+      expect reach_of(wood, way) >= reach_of(needed, way) - 0.02
     }
   }
 }

@@ -5,6 +5,10 @@ part of moves
 // Whether a point is outside this edge, once that's moved.
 fn Move.cuts_off(self, point: Flat) -> Bool { @side.side_of(point) > @offset + negligible }
 
+// Rounding turns a fine curve's pieces a little, so that they stray this far from one another's
+// lines, and move past one another.
+const most_scatter = 0.2
+
 // `points` has where each corner goes if its edges are long. Wood that a short edge would carry
 // past another edge stops at that edge.
 fn stopped(corners: [Corner], points: [List<Flat>]) -> List<List<Flat>> {
@@ -21,8 +25,16 @@ fn stopped(corners: [Corner], points: [List<Flat>]) -> List<List<Flat>> {
   long = 10.0 * (corners.map(corner => corner.after.offset.abs()).max() else 0.0)
   edges = List.filled_by(corners.size, at => edge_after(at, corners, points))
   runs = List.filled_by(edges.size, first => short_run_from(first, edges, long))
-  met = stopped_at_meetings(points, corners, find_meetings(edges, runs), long)
-  if has_tip(edges, runs) { stopped_at_tips(met, corners, edges, long) } else { met }
+  meetings = find_meetings(edges, runs)
+  var kept = stopped_at_meetings(points, corners, meetings, long)
+  if has_tip(edges, runs) { kept = stopped_at_tips(kept, corners, edges, long) }
+  for at, meeting in meetings {
+    if meeting is some(around) and around.passes_over_flare(at, corners) {
+      kept[at].append(ends_of_flare(at, corners, edges, long))
+    }
+  }
+
+  kept
 }
 
 // An edge once it's moved. `span` is how far along it the corners at its ends reach. At a corner
@@ -157,10 +169,6 @@ fn meeting_point(edges: [MovedEdge], first: Size, count: Size) -> Flat? {
   before.start + before.direction * on_before
 }
 
-// Rounding turns a fine curve's pieces a little, so that they move past one another. Where it comes
-// to a corner, one that's only this far inside another is no reason for that one not to stop.
-const most_scatter = 0.2
-
 // Whether none of this edge is left inside the other two, and it has no wood of its own to keep.
 fn MovedEdge.is_swallowed_by(self, before: MovedEdge, after: MovedEdge) -> Bool {
   is_curve_at_corner = before.runs_on_at_end or after.runs_on_at_start
@@ -171,13 +179,50 @@ fn MovedEdge.is_swallowed_by(self, before: MovedEdge, after: MovedEdge) -> Bool 
     has_own_wood = if turn.is_shallow() { @offset > other.offset } else { turn.sin * way < 0.0 }
     if has_own_wood { return false }
 
+    // Where a curve comes to a corner, its scatter is no reason for it not to stop.
     is_same_curve = is_curve_at_corner and turn.is_shallow() and @offset == other.offset
     slack = if is_same_curve { most_scatter } else { negligible }
-    inside = other.direction.cross(@start - other.start) - slack
-    if left is some(stretch) { left = stretch.where_positive(inside, turn.sin) }
+    if left is some(stretch) { left = @part_inside(other, stretch, slack) }
   }
 
   left is none
+}
+
+// The part of a stretch of this edge that's at least `slack` inside the other.
+fn MovedEdge.part_inside(self, other: MovedEdge, stretch: Stretch, slack: F64) -> Stretch? {
+  inside = other.direction.cross(@start - other.start) - slack
+  stretch.where_positive(inside, other.direction.cross(@direction))
+}
+
+// A flare is a swallowed edge that's drawn standing out beyond one of the two that meet, as a low
+// bump's edges may be. That one has no right to its wood.
+fn Meeting.passes_over_flare(self, at: Size, corners: [Corner]) -> Bool {
+  edge = corners[at].after
+  at != @last
+    and not (edge.is_behind(corners[@first].before) and edge.is_behind(corners[@last].after))
+}
+
+// Whether all of it is behind the other's line, as they're drawn.
+fn Move.is_behind(self, other: Move) -> Bool {
+  max(other.side.side_of(@side.start), other.side.side_of(@side.end)) <= most_scatter
+}
+
+// The ends of what's left of a flare, once it's cut by each edge close by that it's behind.
+fn ends_of_flare(at: Size, corners: [Corner], edges: [MovedEdge], long: F64) -> List<Flat> {
+  (flare, drawn) = (edges[at], corners[at].after)
+  var left = flare.span
+  if left.length() <= 0.0 { return [] }
+
+  // The next edges come first, since they often leave nothing.
+  for step in 1..edges.size {
+    index = (at + step) % edges.size
+    other = corners[index].after
+    if drawn.is_behind(other) and other.side.distance_to(drawn.side) < long {
+      left = flare.part_inside(edges[index], left, slack: -negligible) else return []
+    }
+  }
+
+  [left.from, left.to].map(distance => flare.start + flare.direction * distance)
 }
 
 // Whether the outline turns right back, at one corner or across the short edges of a blunt tip.
