@@ -51,9 +51,9 @@ pub fn apply(edges: [Move]) -> Moved {
 
   kept = stopped(corners, unstopped)
   points = kept.flat_map(each => each)
-  prove every at, corner in corners { gives_corner(points, corner, corners) } by {
+  prove every at in 0..corners.size { gives_corner(points, at, corners) } by {
     joined_has_each(kept, at)
-    more_wood_keeps(kept[at], points, unstopped[at], corner, corners)
+    more_wood_keeps(kept[at], points, unstopped[at], at, corners)
   }
 
   Moved { corners, unstopped, points }
@@ -186,17 +186,17 @@ pub spec fn reaches_every_corner(wood: [Flat], edges: [Move]) -> Bool {
   opaque
 
   corners = corners_of(edges)
-  every corner in corners { gives_corner(wood, corner, corners) }
+  every at in 0..corners.size { gives_corner(wood, at, corners) }
 }
 
-spec fn gives_corner(wood: [Flat], corner: Corner, corners: [Corner]) -> Bool {
+spec fn gives_corner(wood: [Flat], at: Int, corners: [Corner]) -> Bool {
   opaque
 
-  Corner { before, after } = corner
+  Corner { before, after } = corners.get(at) else return false
   before.is_sound() and after.is_sound() and {
     points = moved_corner(before.side, before.offset, after.side, after.offset)
     clears_corner(points, before.side, before.offset, after.side, after.offset)
-      and keeps(wood, points, corner, corners)
+      and keeps(wood, points, at, corners)
   }
 }
 

@@ -1,4 +1,4 @@
-// Lemmas about the rounding in moving a corner, one for each way to move it.
+// Lemmas about the rounding in moving a corner, one for each way to move it, and about stopping it.
 part of moves
 
 import vectors { vec2 }
@@ -66,17 +66,111 @@ proof fn joined_has_each(lists: [List<Flat>], at: Size) {
   }
 }
 
-proof fn more_wood_keeps(
-  wood: [Flat],
-  more: [Flat],
-  points: [Flat],
-  corner: Corner,
-  corners: [Corner],
-) {
-  require keeps(wood, points, corner, corners)
+proof fn more_wood_keeps(wood: [Flat], more: [Flat], points: [Flat], at: Int, corners: [Corner]) {
+  require keeps(wood, points, at, corners)
   require every point in wood {
     any other in more { identical(point, other) }
   }
 
-  claim keeps(more, points, corner, corners)
+  claim keeps(more, points, at, corners)
+}
+
+// These say what each step of stopping an outline knows from the ones before.
+
+spec fn are_sound(corners: [Corner]) -> Bool {
+  every corner in corners { corner.before.is_sound() and corner.after.is_sound() }
+}
+
+spec fn are_edges_after(edges: [MovedEdge], corners: [Corner]) -> Bool {
+  edges.size == corners.size
+    and every at, edge in edges { identical(edge.drawn, corners[at].after) }
+}
+
+spec fn is_long(long: F64, corners: [Corner]) -> Bool {
+  any other in corners { long <= 10.0 * other.after.offset.abs() }
+}
+
+spec fn is_run_under(long: F64, first: Int, count: Int, edges: [MovedEdge]) -> Bool {
+  0 <= first < edges.size
+    and count < edges.size
+    and every step in 0..count { edges[on_from(first, step, edges.size)].length < long }
+}
+
+spec fn is_meeting_point(point: Flat, first: Int, count: Int, edges: [MovedEdge]) -> Bool {
+  opaque
+
+  0 <= first < edges.size and 0 <= count < edges.size and {
+    before = edges[on_from(first, edges.size - 1, edges.size)].drawn
+    after = edges[on_from(first, count, edges.size)].drawn
+    identical(point, crossing(before, after)) and every step in 0..count {
+      has_no_wood_beyond(edges[on_from(first, step, edges.size)].drawn, before, after)
+    }
+  }
+}
+
+spec fn Meeting.is_between(self, edges: [MovedEdge]) -> Bool {
+  @last == on_from(@first, @count, edges.size) and is_meeting_point(@point, @first, @count, edges)
+}
+
+spec fn are_found_in(meetings: [Meeting?], edges: [MovedEdge], runs: [Size]) -> Bool {
+  meetings.size == edges.size == runs.size and every at, found in meetings {
+    if found is some(meeting) {
+      meeting.first < runs.size
+        and meeting.count <= runs[meeting.first]
+        and meeting.is_between(edges)
+        and meeting.has(at, edges.size)
+    }
+  }
+}
+
+spec fn are_around(meetings: [Meeting?], corners: [Corner]) -> Bool {
+  meetings.size == corners.size and every at, found in meetings {
+    if found is some(meeting) {
+      meeting.has(at, corners.size) and meeting.is_of_next_edges(corners)
+    }
+  }
+}
+
+spec fn all_replace(kept: [List<Flat>], points: [List<Flat>], corners: [Corner]) -> Bool {
+  kept.size == points.size == corners.size and every at in 0..corners.size {
+    kept[at].size == points[at].size
+      and every index, point in points[at] { may_replace(kept[at][index], point, at, corners) }
+  }
+}
+
+spec fn is_stopped_at_tip(kept: Flat, point: Flat, corner: Corner, corners: [Corner]) -> Bool {
+  (is_short(corner.before, corners) or is_short(corner.after, corners))
+    and is_cut_off(point, corners)
+    and is_untrimmed(kept, corner)
+}
+
+proof fn meetings_are_around(
+  meetings: [Meeting?],
+  edges: [MovedEdge],
+  runs: [Size],
+  long: F64,
+  corners: [Corner],
+) {
+  require are_edges_after(edges, corners),
+    is_long(long, corners),
+    are_found_in(meetings, edges, runs)
+  require every first, count in runs { is_run_under(long, first, count, edges) }
+  claim are_around(meetings, corners)
+
+  prove every found in meetings {
+    if found is some(meeting) { meeting.is_of_next_edges(corners) }
+  } by {
+    if found is some(meeting) { meeting_is_of_next_edges(meeting, edges, long, corners) }
+  }
+}
+
+proof fn meeting_is_of_next_edges(
+  meeting: Meeting,
+  edges: [MovedEdge],
+  long: F64,
+  corners: [Corner],
+) {
+  require are_edges_after(edges, corners), is_long(long, corners), meeting.is_between(edges)
+  require is_run_under(long, meeting.first, meeting.count, edges)
+  claim meeting.is_of_next_edges(corners)
 }
