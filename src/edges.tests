@@ -3,6 +3,7 @@ import random
 import vectors { vec2, vec3 }
 import ./fixtures { Placement, block, box, level, moved, pierced, rectangle, shelf, triple, turned }
 import ./outline { Flat, Segment }
+import ./slab { Spatial }
 
 // The finishes of the first panel's edges, by their numbers in the model.
 fn finishes(panels: [Panel]) -> List<Finish> {
@@ -123,7 +124,7 @@ test "blocks on a grid hide what counting cells says" (seed: u32, placement: Pla
 
   placed = panels.map(panel => placement.of(panel))
   slabs = placed.map(panel => slab.lay_flat(panel))
-  neighbors = find_neighbors(slabs)
+  neighbors = proximity.neighbors_of(slabs)
   uncut = slabs.map(each => faces.of(each, List.filled(4, List<Bevel>())))
   square = Assembly { slabs, neighbors, faces: uncut }
   expect List.filled_by(4, index => square.finish_of(0, index)) == expected
@@ -157,27 +158,6 @@ test "a flush butt joint is square and hides one edge, however thin either panel
   found = survey(panels.map(panel => slab.lay_flat(panel))).join([])
   expect found.all(edge => edge.bevels.is_empty())
   expect found[1].finish == :hidden and found.count(edge => edge.finish == :hidden) == 1
-}
-
-// A boat full of square carcasses would be slow if each panel were compared with many others.
-test "a square joint doesn't make neighbors of panels that are well clear of it" {
-  panels = [shelf, full_upright(600.0), full_upright(700.0)]
-  expect find_neighbors(panels.map(panel => slab.lay_flat(panel))) == [[1], [0], []]
-}
-
-// The corners are on a small grid, so that many regions only just meet.
-test "sweeping finds the regions that comparing every pair does" (seed: u32) {
-  var rng = random.new(seed)
-  regions = List.filled_by(rng.below(30), _ => {
-    low = vec3(F64(rng.below(8)), F64(rng.below(8)), F64(rng.below(8)))
-    Region { low, high: low + vec3(F64(rng.below(5)), F64(rng.below(5)), F64(rng.below(5))) }
-  })
-
-  for at, found in meeting(regions) {
-    expect found == List
-      .filled_by(regions.size, other => other)
-      .filter(other => other != at and regions[at].meets(regions[other]))
-  }
 }
 
 // A wall whose face starts at the top of the shelf's edge 2, and folds down from the shelf's by

@@ -5,6 +5,7 @@ import ./contact
 import ./edges { Treatment }
 import ./outline { Segment, negligible }
 import ./probe { Stretch }
+import ./proximity
 import ./slab { Slab, Spatial, touch }
 
 // A side meets the other slab with their faces this many degrees from square.
@@ -26,7 +27,7 @@ data Assembly { slabs: [Slab], treatments: [List<Treatment>] }
 // Returns each slab's slants, in the model's order of its edges and then of the other slabs.
 pub fn find(slabs: [Slab], treatments: [List<Treatment>]) -> List<List<Slant>> {
   assembly = Assembly { slabs, treatments }
-  nearby = edges.slabs_within(most_gap, slabs)
+  nearby = proximity.slabs_within(most_gap, slabs)
   List.filled_by(slabs.size, at => {
     slanted = nearby[at]
       .map(other => (other, angle_to(slabs[other], slabs[at].facing)))
