@@ -1,6 +1,7 @@
 // Decides which edges show, by looking at what each one stands against.
-import ./bevels { Bevel, Candidate, Miter }
+import ./bevels { Bevel, Candidate }
 import ./faces { Beveled, Face, Faces }
+import ./miters { Miter }
 import ./model { Panel }
 import ./outline { negligible }
 import ./probe { Probe, Stretch }
@@ -29,10 +30,10 @@ pub fn survey(slabs: [Slab]) -> List<List<Treatment>> {
   neighbors = proximity.neighbors_of(slabs)
 
   // Bevels come first, since they change the edges next to them, and what those can hide.
-  miters = List.filled_by(slabs.size, at => bevels.miters_of(at, slabs, neighbors))
+  mitered = List.filled_by(slabs.size, at => miters.of(at, slabs, neighbors))
   candidates =
-    List.filled_by(slabs.size, at => bevels.candidates_of(at, slabs, neighbors, miters[at]))
-  found = List.filled_by(slabs.size, at => bevels_of(at, miters[at], slabs, candidates))
+    List.filled_by(slabs.size, at => bevels.candidates_of(at, slabs, neighbors, mitered[at]))
+  found = List.filled_by(slabs.size, at => bevels_of(at, mitered[at], slabs, candidates))
   cut = faces.of_all(slabs, found)
   assembly = Assembly { slabs, neighbors, faces: cut }
   List.filled_by(slabs.size, at => {
