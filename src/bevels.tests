@@ -269,7 +269,7 @@ test "a probe is in a bevel's wedge just where its points are" (seed: u32) {
     })
 
     length = (ends[1] - ends[0]).length()
-    line = Probe { start: ends[0], direction: (ends[1] - ends[0]) / length, length }
+    line = probe.Probe { start: ends[0], direction: (ends[1] - ends[0]) / length, length }
     found = faces.wedges_along(line, flat, cut).first()
     for step in 1..20 {
       distance = length * F64(step) / 20.0

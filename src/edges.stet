@@ -1,7 +1,6 @@
 // Decides which edges show, by looking at what each one stands against.
-import ./bevels { Bevel, Candidate }
+import ./bevels { Bevel }
 import ./faces { Beveled, Face, Faces }
-import ./miters { Miter }
 import ./model { Panel }
 import ./outline { negligible }
 import ./probe { Probe, Stretch }
@@ -30,10 +29,7 @@ pub fn survey(slabs: [Slab]) -> List<List<Treatment>> {
   neighbors = proximity.neighbors_of(slabs)
 
   // Bevels come first, since they change the edges next to them, and what those can hide.
-  mitered = List.filled_by(slabs.size, at => miters.of(at, slabs, neighbors))
-  candidates =
-    List.filled_by(slabs.size, at => bevels.candidates_of(at, slabs, neighbors, mitered[at]))
-  found = List.filled_by(slabs.size, at => bevels_of(at, mitered[at], slabs, candidates))
+  found = bevels.find(slabs, neighbors)
   cut = faces.of_all(slabs, found)
   assembly = Assembly { slabs, neighbors, faces: cut }
   List.filled_by(slabs.size, at => {
@@ -71,23 +67,6 @@ spec fn keeps_marks_around(
       treatment.finish == :shown or (treatment.finish == :hidden and not panel.opens)
     }
   }
-}
-
-// An edge that meets the hull takes its shape and its angle from the boat.
-fn bevels_of(
-  at: Size,
-  miters: [List<Miter>],
-  slabs: [Slab],
-  candidates: [List<Candidate>],
-) -> List<List<Bevel>> {
-  slab = slabs[at]
-  List.filled_by(slab.sides.size, index => {
-    if slab.is_on_hull(index) {
-      List<Bevel>()
-    } else {
-      bevels.find(at, index, miters[index], slabs, candidates)
-    }
-  })
 }
 
 fn Assembly.finish_of(self, at: Size, index: Size) -> Finish {
