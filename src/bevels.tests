@@ -1,30 +1,13 @@
 import random
 import vectors { vec2, vec3 }
-import ./blank
-import ./cut_list
 import ./edges { Finish }
 import ./faces
-import ./fixtures {
-  Placement, block, from_behind, leaning, level, mirrored, model_of, moved, rectangle, shelf, teak,
-  turned,
-}
+import ./fixtures { Placement, block, leaning, level, mirrored, moved, rectangle, shelf, turned }
+import ./joints { Drawing, Lean, Slant, edge_of, first_item, first_length, folded }
 import ./matching
 import ./model { Panel }
 import ./part
-import ./takeoff
-
-// The finish of one edge of one panel, and its bevels' angles in whole degrees.
-fn edge_of(panels: [Panel], at: Size, index: Size) -> (Finish, List<F64>) {
-  slabs = panels.map(panel => slab.lay_flat(panel))
-  treatment = edges.survey(slabs)[at][index]
-  (treatment.finish, treatment.bevels.map(bevel => bevel.angle(slabs[at]).round()))
-}
-
-fn first_item(panels: [Panel]) -> cut_list.Item {
-  takeoff.of(model_of(panels, teak(good_faces: 2, trim: 0.0)), 20.0).items[0]
-}
-
-fn first_length(panels: [Panel]) -> Int { blank.around(first_item(panels).wood, 0).length }
+import ./probe
 
 fn first_part(panels: [Panel]) -> part.Part { first_item(panels).part }
 
@@ -116,59 +99,6 @@ test "beveled mirror images are a pair, even with two good faces" {
   expect not matching.is_identical(first_part(panels), image)
 }
 
-// The shelf's surface carries on from its edge 2, folded down by this angle.
-fn folded(degrees: F64) -> Panel {
-  moved(
-    turned(rectangle("fold", 200.0, 300.0), vec3(0.0, 1.0, 0.0), degrees),
-    vec3(600.0, 0.0, 0.0),
-  )
-}
-
-test "outlines that meet at a corner are mitered at half its angle" (placement: Placement) {
-  degrees = each(-120.0, -90.0, -30.0, 4.0, 30.0, 90.0, 120.0)
-  panels = [shelf, folded(degrees)].map(panel => placement.of(panel))
-  expect edge_of(panels, 0, 1) == (:hidden, [-degrees / 2.0])
-  expect edge_of(panels, 1, 3) == (:hidden, [-degrees / 2.0])
-  for index in [0, 2, 3] { expect edge_of(panels, 0, index) == (:shown, []) }
-}
-
-test "an inside miter needs more wood, and an outside one doesn't" {
-  expect first_length([shelf, folded(90.0)]) == 600
-  expect first_length([shelf, folded(-90.0)]) == 618
-}
-
-test "panels that overlap at a corner are mitered, whichever face is the good one" {
-  expect edge_of([shelf, from_behind(folded(90.0))], 0, 1) == (:hidden, [-45.0])
-  expect edge_of([from_behind(shelf), folded(90.0)], 0, 2) == (:hidden, [45.0])
-}
-
-test "a flush butt joint isn't a miter, whichever face is the good one" (placement: Placement) {
-  side = block("side", vec3(600.0, 0.0, -200.0), vec3(618.0, 300.0, 0.0), 0)
-  panels = [each(shelf, from_behind(shelf)), each(side, from_behind(side))].map(
-    panel => placement.of(panel)
-  )
-  treatments = edges.survey(panels.map(panel => slab.lay_flat(panel))).join([])
-  expect treatments.all(treatment => treatment.bevels.is_empty())
-  expect treatments.count(treatment => treatment.finish == :hidden) == 1
-}
-
-test "panels in one plane, glued face to face or joined by a post aren't mitered" {
-  expect edge_of([shelf, folded(0.0)], 0, 1) == (:hidden, [])
-  expect edge_of([shelf, moved(shelf, vec3(0.0, 0.0, 18.0))], 0, 1) == (:shown, [])
-  post = block("post", vec3(600.0, 0.0, -18.0), vec3(618.0, 300.0, 0.0), 2)
-  expect edge_of([shelf, folded(-90.0), post], 0, 1) == (:hidden, [])
-}
-
-test "panels that leave a V open between their good faces are mitered" (placement: Placement) {
-  panels = [shelf, folded(-30.0)].map(panel => placement.of(from_behind(panel)))
-  expect edge_of(panels, 0, 2) == (:hidden, [-15.0])
-  expect first_length(panels) == 605  // 18 mm of thickness at 15 degrees adds 4.8 mm.
-}
-
-test "a back face that only touches another panel's corner at a right angle isn't mitered" {
-  expect edge_of([shelf, from_behind(folded(-90.0))], 0, 1) == (:shown, [])
-}
-
 // A leaning wall whose face crosses the middle of the shelf's edge, and runs between these heights.
 fn leaning_between(degrees: F64, low: F64, high: F64) -> Panel {
   leaning(degrees, crossing: -9.0, heights: (low, high))
@@ -186,13 +116,6 @@ test "a beveled edge shows if the wall stops partway through its thickness" (pla
   expect edge_of(panels, 0, 1) == (finish, [degrees])
 }
 
-test "a miter shows where it's wider than its partner" (placement: Placement) {
-  degrees = each(-90.0, -30.0, 30.0, 90.0)
-  panels = [shelf, Panel { ..folded(degrees), thickness: 6.0 }].map(panel => placement.of(panel))
-  expect edge_of(panels, 0, 1) == (:shown, [-degrees / 2.0])
-  expect edge_of(panels, 1, 3) == (:hidden, [-degrees / 2.0])
-}
-
 test "a bevel is found though the middle of the edge meets a seam" (placement: Placement) {
   degrees = each(-15.0, 15.0)
   (below, above) = (leaning_between(degrees, -200.0, -9.1), leaning_between(degrees, -8.9, 200.0))
@@ -203,11 +126,6 @@ test "a bevel is found though the middle of the edge meets a seam" (placement: P
 test "a bevel is found against a wall that meets a third of the edge's thickness" {
   (degrees, low, high) = each((-15.0, -200.0, -12.0), (15.0, -6.0, 200.0))
   expect edge_of([shelf, leaning_between(degrees, low, high)], 0, 1) == (:shown, [degrees])
-}
-
-test "a miter's partner may be up to half a millimeter thinner" {
-  (thickness, finish) = each((17.6, Finish.hidden), (17.4, Finish.shown))
-  expect edge_of([shelf, Panel { ..folded(30.0), thickness }], 0, 1) == (finish, [-15.0])
 }
 
 test "a wall that the edge doesn't run along gives it no bevel" {
@@ -229,31 +147,6 @@ test "a leaning wall as thin as a veneer still bevels and hides an edge" {
 test "bevels are in order along their edge, and may be a millimeter long" {
   far = leaning(30.0, ys: (200.0, 300.0))
   expect edge_of([shelf, far, leaning(15.0, ys: (0.0, 1.0))], 0, 1) == (:shown, [15.0, 30.0])
-}
-
-test "outlines make a miter only if they're within half a millimeter" {
-  expect edge_of([shelf, moved(folded(30.0), vec3(0.4, 0.0, 0.0))], 0, 1).1 == [-15.0]
-  expect edge_of([shelf, moved(folded(30.0), vec3(0.0, 0.0, 0.7))], 0, 1).1 == []
-}
-
-test "back faces that touch at a sharp inside corner are mitered" {
-  expect edge_of([from_behind(shelf), from_behind(folded(-120.0))], 0, 2) == (:hidden, [-60.0])
-}
-
-test "only a fixed panel that fills most of the notch takes a miter's place" {
-  post = block("post", vec3(600.0, 0.0, -18.0), vec3(618.0, 300.0, 0.0), 2)
-  third = each(
-    Panel { ..post, opens: true },
-    block("short post", vec3(600.0, 0.0, -18.0), vec3(618.0, 100.0, 0.0), 2),
-    moved(shelf, vec3(0.0, 0.0, -18.0)),
-  )
-  expect edge_of([shelf, folded(-90.0), third], 0, 1).1 == [45.0]
-}
-
-test "a post that's a millimeter clear of one panel still takes the miter's place on both" {
-  post = block("post", vec3(601.0, 0.0, -18.0), vec3(619.0, 300.0, 0.0), 2)
-  expect edge_of([shelf, folded(-90.0), post], 0, 1) == (:shown, [])
-  expect edge_of([shelf, folded(-90.0), post], 1, 3).1 == []
 }
 
 // The wedge is on the shelf's edge 2, so the model can test a point in the model's own axes.
@@ -314,55 +207,9 @@ fn stepped(id: Str, thickness: F64, reaches: [F64]) -> Panel {
   Panel { ..level(id, corners), thickness }
 }
 
-// The ways to model two panels that make no difference to the joint.
-data Drawing { placement: Placement, is_behind: [Bool; 2], is_swapped: Bool }
-
-data Surveyed { slab: Slab, treatments: List<edges.Treatment> }
-
-// Gives `check` the first panel and then the second, whichever order they were modeled in.
-fn Drawing.survey(self, pair: [Panel], check: fn(Surveyed, Surveyed)) {
-  drawn = List.filled_by(2, at => {
-    @placement.of(if @is_behind[at] { from_behind(pair[at]) } else { pair[at] })
-  })
-
-  panels = if @is_swapped { drawn.reversed() } else { drawn }
-  slabs = panels.map(panel => slab.lay_flat(panel))
-  treatments = edges.survey(slabs)
-  found = List.filled_by(2, at => Surveyed { slab: slabs[at], treatments: treatments[at] })
-  if @is_swapped { check(found[1], found[0]) } else { check(found[0], found[1]) }
-}
-
-fn Surveyed.bevels(self) -> List<Bevel> { @treatments.flat_map(edge => edge.bevels) }
-
-// Where a bevel is along the corner, and where its whole edge is, as ranges of y.
-data Span { bevel: Stretch, edge: Stretch }
-
-fn Surveyed.spans(self, drawing: Drawing) -> List<Span> {
-  ruler = drawing.placement.of(level("ruler", [(0.0, 0.0), (0.0, 1e4)])).outline
-  (zero, axis) = (slab.spatial(ruler[0]), (slab.spatial(ruler[1]) - slab.spatial(ruler[0])) / 1e4)
-  var spans = List<Span>()
-  for index, side in @slab.sides {
-    for bevel in @treatments[index].bevels {
-      ranges = [bevel.stretch, Stretch { from: 0.0, to: side.length() }].map(stretch => {
-        ends = [stretch.from, stretch.to].map(distance => {
-          (@slab.point_in_space(side.start + side.direction() * distance, 0.0) - zero).dot(axis)
-        })
-
-        Stretch { from: min(ends[0], ends[1]), to: max(ends[0], ends[1]) }
-      })
-
-      spans.push(Span { bevel: ranges[0], edge: ranges[1] })
-    }
-  }
-
-  spans
-}
-
 fn is_in_bay(stretch: Stretch, bay: Int) -> Bool {
   stretch.from < 100.0 * F64(bay) + 50.0 < stretch.to
 }
-
-type Slant = Int where 1 <= it <= 84
 
 test "only the panel that stops at the other's face is beveled" (
   slant: Slant,
@@ -714,40 +561,6 @@ test "a shelf isn't mitered to a wall that has a seam or a kink level with its t
   expect first_length(panels) == 605
 }
 
-test "a miter is cut on both of its panels or on neither" (seed: u32) {
-  var rng = random.new(seed)
-  for _ in 0..20 {
-    // They all have an edge on or near the line of the shelf's edge 2.
-    others = List.filled_by(2 + rng.below(2), at => {
-      panel = Panel {
-        ..folded(360.0 * rng.float()),
-        id: "{at}",
-        thickness: 3.0 + 22.0 * rng.float(),
-      }
-
-      offset = vec3(2.0 * rng.float() - 1.0, 400.0 * rng.float() - 200.0, 0.0)
-      hinged = if rng.below(2) == 0 {
-        panel
-      } else {
-        moved(panel, slab.spatial(panel.facing) * panel.thickness)
-      }
-
-      if at == 0 or rng.below(2) == 0 { hinged } else { moved(hinged, offset) }
-    })
-
-    partners = edges.survey(([shelf] + others).map(panel => slab.lay_flat(panel))).map(found => {
-      found
-        .flat_map(edge => edge.bevels)
-        .filter(bevel => bevel.joint == :miter)
-        .map(miter => miter.other)
-    })
-
-    for at, own in partners { expect own.all(other => partners[other].has(at)) }
-  }
-}
-
-type Lean = Int where 1 <= it <= 60
-
 test "a shelf at a wall's seam or kink stops at the boards below, and is mitered to nothing" (
   lower: Lean,
   upper: Lean,
@@ -873,54 +686,6 @@ test "a leaning wall bevels an edge wherever both of its own ends touch that edg
   expect (found[0].front - max(near, far)).abs() < 0.05
 }
 
-// Its edge 2 runs up to y = 300, and its edge 3 then slopes away by this angle.
-fn shouldered(degrees: F64) -> Panel {
-  (x, y) = (600.0 - 200.0 * degrees.to_radians().sin(), 300.0 + 200.0 * degrees.to_radians().cos())
-  level("shelf", [(0.0, 0.0), (600.0, 0.0), (600.0, 300.0), (x, y), (0.0, y)])
-}
-
-test "a sloping side isn't mitered where its tip grazes the end of a miter" {
-  expect edge_of([shouldered(20.0), moved(folded(-90.0), vec3(0.0, 0.7, 0.0))], 0, 2)
-    == (:shown, [])
-}
-
-type Overshoot = Int where 0 <= it <= 200  // In tenths of a millimeter.
-
-test "only the edges that run along a corner are mitered" (
-  shoulder: Slant,
-  fold: Slant,
-  overshoot: Overshoot,
-  drawing: Drawing,
-) {
-  partner =
-    moved(folded(each(-2.0, 2.0) * (F64(fold) + 0.5)), vec3(0.0, F64(overshoot) / 10.0, 0.0))
-  drawing.survey([shouldered(F64(shoulder)), partner], (first, second) => {
-    for each_panel in [first, second] {
-      miters = each_panel.bevels().filter(bevel => bevel.joint == :miter)
-      expect miters.map(miter => (miter.stretch.length() * 10.0).round()) == [F64(3000 - overshoot)]
-    }
-  })
-}
-
-test "a miter gets no butt beside it where its partner only slopes away" (
-  shoulder: Lean,
-  fold: Lean,
-  drawing: Drawing,
-) {
-  wider = moved(
-    turned(rectangle("fold", 200.0, 400.0), vec3(0.0, 1.0, 0.0), F64(fold) + 5.0),
-    vec3(600.0, 0.0, 0.0),
-  )
-  pair = [
-    Panel { ..shouldered(F64(shoulder)), thickness: 12.0 },
-    Panel { ..wider, thickness: 25.0 },
-  ]
-  drawing.survey(pair, (first, second) => {
-    expect (first.bevels() + second.bevels()).map(bevel => bevel.joint)
-      == [Joint.miter, Joint.miter]
-  })
-}
-
 // Two facets of a lining, whose faces meet level with the shelf's underside, at its edge 2. The
 // shelf is drawn to touch the upper one with its top, so it pokes into that.
 fn kinked_lining(lower: F64, upper: F64) -> List<Panel> {
@@ -960,19 +725,6 @@ test "a narrow strip isn't beveled against a face that's clear of its other edge
   expect edge_of(panels, 0, 1) == (:shown, [])
 }
 
-test "thin panels whose faces both meet at a slight fold are both mitered" {
-  // The good face of one carries on as the back of the other, and their other faces meet too.
-  thin = Panel { ..shelf, thickness: 4.0 }
-  fold = from_behind(Panel { ..folded(6.0), thickness: 4.0 })
-  upright = block("upright", vec3(599.0, 0.0, -100.0), vec3(617.0, 300.0, 0.0), 0)
-  found = edges.survey([thin, fold, upright].map(panel => slab.lay_flat(panel)))
-  for (own, other) in [(0, 1), (1, 0)] {
-    expect found[own]
-      .flat_map(edge => edge.bevels)
-      .any(bevel => bevel.other == other and bevel.joint == :miter)
-  }
-}
-
 test "each of several panels along one edge gives its own stretch its own joint" (
   joints: [(Joint, Lean); 3],
   placement: Placement,
@@ -1006,65 +758,6 @@ test "bevels run from 0.5 to 85 degrees, for butts and for miters" (placement: P
   degrees = each(-size, size)
   other = each(leaning(degrees), folded(2.0 * degrees))
   expect edge_of([placement.of(shelf), placement.of(other)], 0, 1).1.size == count
-}
-
-// A 300 mm wide panel whose edge 2 is at x = 600. Behind a rail of this width along that edge, it
-// has a cutout or a notch. It may also have an ear that runs past that edge, beside the joint.
-fn railed(id: Str, rail: F64, edit rng: random.Rng) -> Panel {
-  (from, to, end) = (10.0 + 100.0 * rng.float(), 290.0 - 100.0 * rng.float(), 600.0 - rail)
-  ear: List<(F64, F64)> = [(600.0, 300.0), (1500.0, 300.0), (1500.0, 400.0), (0.0, 400.0)]
-  around = [(0.0, 0.0), (600.0, 0.0)]
-    + if rng.below(3) == 0 { ear } else { [(600.0, 300.0), (0.0, 300.0)] }
-  match rng.below(3) {
-    0 => level(id, around)
-    1 => fixtures.pierced(level(id, around), fixtures.box((100.0, end), (from, to)))
-    else => level(id, around + [(0.0, to), (end, to), (end, from), (0.0, from)])
-  }
-}
-
-// The rails end just where the inner faces meet.
-test "two panels are mitered once along a corner, whatever other edges end there" (
-  seed: u32,
-  drawing: Drawing,
-) {
-  var rng = random.new(seed)
-  degrees = each(90.0, 89.0, 60.0, 120.0)
-  rail = 18.0 * (degrees / 2.0).to_radians().tan()
-  first = railed("first", rail, edit rng)
-  hinged = moved(railed("second", rail, edit rng), vec3(-600.0, 0.0, 0.0))
-  second = moved(
-    turned(mirrored(hinged, vec3(1.0, 0.0, 0.0)), vec3(0.0, 1.0, 0.0), degrees),
-    vec3(600.0, 0.0, 0.0),
-  )
-
-  drawing.survey([first, second], (one, other) => {
-    for found in [one, other] {
-      edge = found.slab.sides_in_model_order()[1]
-      miters = found.bevels().filter(bevel => bevel.joint == :miter)
-      expect miters.map(miter => miter.stretch.length().round()) == [300.0]
-      expect found.treatments[edge] == edges.Treatment { finish: :hidden, bevels: miters }
-    }
-  })
-}
-
-test "a top that's narrower than a front's opening is mitered at the front's edge" (
-  drawing: Drawing,
-) {
-  opening = fixtures.box((18.0, 400.0), (-50.0, 350.0))
-  front = fixtures.pierced(level("front", fixtures.box((0.0, 500.0), (-100.0, 400.0))), opening)
-  hung = moved(turned(front, vec3(0.0, 1.0, 0.0), 90.0), vec3(600.0, 0.0, 0.0))
-  drawing.survey([shelf, hung], (top, found) => {
-    expect (top.bevels().size, found.bevels().size) == (1, 1)
-    expect found.treatments[4..].all(edge => edge.finish == :shown and edge.bevels.is_empty())
-  })
-}
-
-test "a strip that only fills a corner is mitered at the good faces" (placement: Placement) {
-  strip = turned(rectangle("strip", 18.0, 300.0), vec3(0.0, 1.0, 0.0), 90.0)
-  named = Panel { ..moved(strip, vec3(600.0, 0.0, 0.0)), id: each("apron", "strip") }
-  panels = [shelf, named].map(panel => placement.of(panel))
-  expect edge_of(panels, 0, 1) == (:hidden, [-45.0])
-  expect (edge_of(panels, 1, 3).1, edge_of(panels, 1, 1).1) == ([-45.0], [])
 }
 
 // The shelf against a lining whose boards each run between two ys, at an angle. It has an extra
@@ -1114,18 +807,4 @@ test "parts match by how their bevels are cut, whatever they're cut against" (
     other = against_boards(boards + [last], splits, there)
     expect not matching.is_identical(whole, other) and not matching.is_identical(other, whole)
   }
-}
-
-test "a very short piece of an edge isn't mitered to an edge that passes through its face" {
-  split = level("shelf", [(0.0, 0.0), (600.0, 0.0), (600.0, 299.4), (600.0, 300.0), (0.0, 300.0)])
-
-  // The wall is square to the shelf, and its sloping edge crosses the middle of that piece.
-  corners: List<model.Triple> = [
-    [600.0, 0.0, -100.0],
-    [600.0, 199.7, -100.0],
-    [600.0, 399.7, 100.0],
-    [600.0, 0.0, 100.0],
-  ]
-  wall = Panel { ..leaning(0.0), outline: corners, facing: [-1.0, 0.0, 0.0] }
-  expect edge_of([split, wall], 0, 2).1 == []
 }
