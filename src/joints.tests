@@ -1,10 +1,12 @@
 // Joints, and ways to read their bevels, for the tests of bevels, butts and miters.
 import vectors { vec3 }
-import ./bevels { Bevel }
+import ./bevels { Bevel, Joint }
 import ./blank
 import ./cut_list
 import ./edges { Finish }
-import ./fixtures { Placement, from_behind, level, model_of, moved, rectangle, teak, turned }
+import ./fixtures {
+  Placement, from_behind, leaning, level, model_of, moved, rectangle, shelf, teak, turned,
+}
 import ./model { Panel }
 import ./probe { Stretch }
 import ./slab { Slab }
@@ -78,3 +80,49 @@ pub fn Surveyed.spans(self, drawing: Drawing) -> List<Span> {
 pub type Slant = Int where 1 <= it <= 84
 
 pub type Lean = Int where 1 <= it <= 60
+
+// A leaning wall whose face crosses the middle of the shelf's edge, and runs between these heights.
+pub fn leaning_between(degrees: F64, low: F64, high: F64) -> Panel {
+  leaning(degrees, crossing: -9.0, heights: (low, high))
+}
+
+pub fn is_in_bay(stretch: Stretch, bay: Int) -> Bool {
+  stretch.from < 100.0 * F64(bay) + 50.0 < stretch.to
+}
+
+// A leaning wall in two pieces, with a seam at this height. Its face crosses the shelf's edge at
+// the height `crossing`.
+pub fn seamed_wall(degrees: F64, seam: F64, crossing: F64) -> List<Panel> {
+  [
+    leaning(degrees, "below", crossing: crossing, heights: (-200.0, seam)),
+    leaning(degrees, "above", crossing: crossing, heights: (seam, 200.0)),
+  ]
+}
+
+// A wall like `leaning`'s, whose face crosses the shelf's edge at a height of `crossing`. In each
+// 100 mm of the edge, it runs between one pair of heights.
+pub fn stepped_wall(degrees: F64, crossing: F64, heights: [(F64, F64)]) -> Panel {
+  var (foot, top) = (List<(F64, F64)>(), List<(F64, F64)>())
+  for bay, (low, high) in heights {
+    for y in [100.0 * F64(bay), 100.0 * F64(bay + 1)] {
+      foot.push((y, low))
+      top.push((y, high))
+    }
+  }
+
+  var corners = foot + top.reversed()
+  corners.dedup()
+  lean = degrees.to_radians().tan()
+  Panel {
+    ..leaning(degrees),
+    outline: corners.map(((y, z)) => [600.0 - (z - crossing) * lean, y, z]),
+    facing: [-1.0, 0.0, -lean],
+  }
+}
+
+// The joint and the whole millimeters of each bevel on the shelf's edge 2.
+pub fn stretches_against(wall: Panel) -> List<(Joint, F64, F64)> {
+  edges.survey([shelf, wall].map(panel => slab.lay_flat(panel)))[0][1].bevels.map(bevel => {
+    (bevel.joint, bevel.stretch.from.round(), bevel.stretch.to.round())
+  })
+}
