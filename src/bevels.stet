@@ -24,6 +24,10 @@ pub data Bevel {
 pub const least_angle = 0.5
 pub const most_angle = 85.0
 
+// In degrees. An edge that's farther than this from parallel to a face doesn't run along it, but
+// passes through it. They make no joint there, so there's nothing to miter or to warn of.
+pub const most_skew = 5.0
+
 // In degrees from square. It's positive if the back face is the longer one.
 pub fn Bevel.angle(self, slab: Slab) -> F64 {
   (@back - @front).atan2(slab.thickness()).to_degrees()

@@ -9,13 +9,15 @@ import ./slab { Ring, Slab }
 pub fn check_places(slab: Slab) {
   boxes = boxes_of(slab)
   for at, ring in slab.cutouts {
-    if touch(slab, ring, slab.outline) or not encloses(slab, slab.outline, ring) {
+    if are_touching(slab, ring, slab.outline) or not is_around(slab, slab.outline, ring) {
       slab.panel.refuse_cutout(at, :not_inside)
     }
 
     for earlier, other in slab.cutouts[..at] {
       if not boxes[at].is_within(negligible, boxes[earlier]) { continue }
-      if touch(slab, ring, other) or encloses(slab, ring, other) or encloses(slab, other, ring) {
+      if are_touching(slab, ring, other)
+          or is_around(slab, ring, other)
+          or is_around(slab, other, ring) {
         slab.panel.refuse_cutout(at, :overlaps)
       }
     }
@@ -53,12 +55,12 @@ fn boxes_of(slab: Slab) -> List<Bounds> {
   slab.cutouts.map(ring => outline.bounds_of(slab.sides_of(ring)))
 }
 
-fn touch(slab: Slab, ring: Ring, other: Ring) -> Bool {
+fn are_touching(slab: Slab, ring: Ring, other: Ring) -> Bool {
   find_sides_within(negligible, slab, ring, other, (_, _, _) => true) is not none
 }
 
 // The two mustn't touch, so that one corner can answer for all.
-fn encloses(slab: Slab, outer: Ring, inner: Ring) -> Bool {
+fn is_around(slab: Slab, outer: Ring, inner: Ring) -> Bool {
   probe.encloses(slab.sides_of(outer), slab.sides[inner.from].start)
 }
 

@@ -15,17 +15,17 @@ fn Plane.reach(self, depth: F64) -> F64 { @front + @slope * depth }
 fn Plane.is_square(self) -> Bool { @slope == 0.0 }
 
 // The plane of another edge, where a face ends.
-data Limit { plane: Plane, is_inside_corner: Bool }
+data Cutoff { plane: Plane, is_inside_corner: Bool }
 
-// How far a point is from the limit. It's negative where a face is cut away.
-fn Limit.clearance(self, point: Flat, depth: F64) -> F64 {
+// How far a point is from the cutoff. It's negative where a face is cut away.
+fn Cutoff.clearance(self, point: Flat, depth: F64) -> F64 {
   beyond = (point - @plane.side.start).dot(@plane.side.outward()) - @plane.reach(depth)
   if @is_inside_corner { beyond } else { -beyond }
 }
 
-// `stretch` is along the plane's side, and holds all of the face. At any one depth, the limits may
+// `stretch` is along the plane's side, and holds all of the face. At any one depth, the cutoffs may
 // cut some of it away.
-pub type Face { plane: Plane, pub readonly stretch: Stretch, limits: List<Limit> = [] }
+pub type Face { plane: Plane, pub readonly stretch: Stretch, cutoffs: List<Cutoff> = [] }
 
 // A side has a face for each of its bevels, and a square one for the rest.
 pub data Faces { square: Face, beveled: List<Beveled> }
@@ -78,8 +78,8 @@ pub fn of(slab: Slab, bevels: [List<Bevel>]) -> List<Faces> {
       if before.turn(0).abs() < least_turn { continue }
 
       (all_before, all_after) = (before.ends(faces), after.ends(faces))
-      ending = before.meeting(all_before, all_after)
-      starting = after.meeting(all_after, all_before)
+      ending = before.ends_at_corner(all_before, all_after)
+      starting = after.ends_at_corner(all_after, all_before)
       if (ending + starting).all(end => end.bevel is none) { continue }
       before.run_out(edit faces, ending, starting)
       after.run_out(edit faces, starting, ending)
@@ -125,7 +125,7 @@ const least_turn = 0.0872
 
 // A bevel may stop this far short of a corner and still run out there. Its wall needs only to touch
 // the corner, and the last piece of its edge may be too short to get a bevel of its own.
-const most_gap = 2.0 * touch
+const most_shortfall = 2.0 * touch
 
 // The sides that lead away from a corner, one way around a ring.
 data Arm { slab: read Slab, sides: [Segment], ring: Ring, first: Size, step: Int }
@@ -170,10 +170,10 @@ fn Arm.ends(self, faces: [Faces]) -> List<End> {
 
 // Which of this arm's ends make the corner: its bevels that run out there, or else its square face.
 // A wall may be cut to fit the finished corner, so it's enough to reach that at one face.
-fn Arm.meeting(self, own: [End], others: [End]) -> List<End> {
+fn Arm.ends_at_corner(self, own: [End], others: [End]) -> List<End> {
   bevels = own[1..].filter(end => others.any(other => {
-    end.gap <= most_gap - @run_on(end.plane, other.plane).from
-      and other.gap <= most_gap - @run_on(other.plane, end.plane).from
+    end.gap <= most_shortfall - @run_on(end.plane, other.plane).from
+      and other.gap <= most_shortfall - @run_on(other.plane, end.plane).from
   }))
 
   if bevels.is_empty() { [own[0]] } else { bevels }
@@ -198,7 +198,7 @@ fn Arm.run_out(self, edit faces: List<Faces>, own: [End], others: [End]) {
     reach = max(reach, max(end.plane.front.abs(), end.plane.reach(@slab.thickness()).abs()))
   }
 
-  for other in others { @limit(edit faces, other.plane, reach) }
+  for other in others { @cut_off(edit faces, other.plane, reach) }
 }
 
 // Carries a face to the corner, over any short sides on the way, and this far past it.
@@ -226,18 +226,20 @@ fn Arm.lengthen(self, edit faces: List<Faces>, end: End, run_on: F64) {
 
 // Cuts off this arm's faces at a plane, through as many of its sides as that passes. No face is
 // more than `reach` from its side.
-fn Arm.limit(self, edit faces: List<Faces>, plane: Plane, reach: F64) {
-  limit = Limit { plane, is_inside_corner: @turn(0) < 0.0 }
+fn Arm.cut_off(self, edit faces: List<Faces>, plane: Plane, reach: F64) {
+  cutoff = Cutoff { plane, is_inside_corner: @turn(0) < 0.0 }
   for count in 0..@ring.to - @ring.from {
     is_leading_away = @turn(count) * @turn(0) > 0.0 and @turn(count).abs() >= least_turn
     if not is_leading_away { break }
 
     edit own = faces[@index(count)]
-    own.square.limits.push(limit)
-    for edit each in own.beveled { each.face.limits.push(limit) }
+    own.square.cutoffs.push(cutoff)
+    for edit each in own.beveled { each.face.cutoffs.push(cutoff) }
 
     far_end = if @step > 0 { @side(count).end } else { @side(count).start }
-    if [0.0, @slab.thickness()].all(depth => limit.clearance(far_end, depth) > reach + most_gap) {
+    if [0.0, @slab.thickness()].all(
+      depth => cutoff.clearance(far_end, depth) > reach + most_shortfall
+    ) {
       break
     }
   }
@@ -246,7 +248,7 @@ fn Arm.limit(self, edit faces: List<Faces>, plane: Plane, reach: F64) {
 pub fn Face.is_square(self) -> Bool { @plane.is_square() }
 
 // Whether another edge's bevel runs out into this face.
-pub fn Face.is_next_to_bevel(self) -> Bool { @limits.any(limit => not limit.plane.is_square()) }
+pub fn Face.is_next_to_bevel(self) -> Bool { @cutoffs.any(cutoff => not cutoff.plane.is_square()) }
 
 // A probe that runs `distance` clear of all of this face's stretch, opposite the given depth.
 pub fn Face.probe(self, slab: Slab, distance: F64, depth: F64) -> Probe {
@@ -262,10 +264,10 @@ pub fn Face.along_probe(self, stretch: Stretch) -> Stretch {
 
 // The parts of this face's probes that have no face opposite them, at a depth.
 pub fn Face.cut_away(self, depth: F64) -> List<Stretch> {
-  @limits.filter_map(limit => {
+  @cutoffs.filter_map(cutoff => {
     start = @plane.side.start + @plane.side.outward() * @plane.reach(depth)
-    clearance = limit.clearance(start, depth)
-    rate = limit.clearance(start + @plane.side.direction(), depth) - clearance
+    clearance = cutoff.clearance(start, depth)
+    rate = cutoff.clearance(start + @plane.side.direction(), depth) - clearance
     @along_probe(try @stretch.where_positive(-clearance, -rate))
   })
 }
@@ -295,10 +297,10 @@ fn Face.wedge_along(self, start: Spatial, rate: Spatial, stretch: Stretch) -> St
   inside = try inside.where_positive(@plane.reach(start.z) - out, @plane.slope * rate.z - out_rate)
 
   // Past an inside corner, the wedge is in the slab's own wood.
-  for limit in @limits {
-    if limit.is_inside_corner { continue }
-    clearance = limit.clearance(start.xy(), start.z)
-    ahead = limit.clearance(start.xy() + rate.xy(), start.z + rate.z)
+  for cutoff in @cutoffs {
+    if cutoff.is_inside_corner { continue }
+    clearance = cutoff.clearance(start.xy(), start.z)
+    ahead = cutoff.clearance(start.xy() + rate.xy(), start.z + rate.z)
     inside = try inside.where_positive(clearance, ahead - clearance)
   }
 

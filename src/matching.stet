@@ -14,7 +14,7 @@ table Pose        | reverses_x: Bool | reverses_y: Bool {
 data Laid { part: read Part, edges: [Edge], reverses_x: Bool, reverses_y: Bool }
 
 // A straight line as it's laid, in tenths of a millimeter. It's tried in equal steps.
-data Line { x: Extent, y: Extent, run: Extent, rise: Extent }
+data Stroke { x: Extent, y: Extent, run: Extent, rise: Extent }
 type Extent = Int where -400_000_000 <= it <= 400_000_000
 
 // Where a point is laid.
@@ -124,8 +124,8 @@ fn Laid.follows(self, other: Laid) -> Bool {
 
   var near: Size = 0
   for edge in @edges {
-    near = other.trace(@line(edge.start, edge.end), edge.finish, near) else return false
-    if not edge.bevels.all(slope => other.has_bevel(@line(slope.start, slope.end), slope)) {
+    near = other.trace(@stroke(edge.start, edge.end), edge.finish, near) else return false
+    if not edge.bevels.all(slope => other.has_bevel(@stroke(slope.start, slope.end), slope)) {
       return false
     }
   }
@@ -133,64 +133,65 @@ fn Laid.follows(self, other: Laid) -> Bool {
   true
 }
 
-// Follows a line from end to end along edges with this finish, and returns the last of them.
-fn Laid.trace(self, line: Line, finish: Finish, near: Size) -> Size? {
-  claim (result is not none) == lies_along(line, self, finish)
+// Follows a stroke from end to end along edges with this finish, and returns the last of them.
+fn Laid.trace(self, stroke: Stroke, finish: Finish, near: Size) -> Size? {
+  claim (result is not none) == lies_along(stroke, self, finish)
 
   // One edge usually has all of it, and it's the one at its middle.
-  steps = line.steps()
-  var at = try @find_edge(line, steps / 2, finish, near)
-  if @line(@edges[at].start, @edges[at].end) == line {
-    proof passes_along_itself(line)
+  steps = stroke.steps()
+  var at = try @find_edge(stroke, steps / 2, finish, near)
+  if @stroke(@edges[at].start, @edges[at].end) == stroke {
+    proof passes_along_itself(stroke)
     return at
   }
 
   var step = 0
   while step <= steps {
     // No step is skipped unless one edge passes those to either side of it.
-    invariant 0 <= step and every done in 0..step { has_edge_by_step(self, line, done, finish) }
+    invariant 0 <= step and every done in 0..step { has_edge_by_step(self, stroke, done, finish) }
     decreases steps + 1 - step
 
-    at = try @find_edge(line, step, finish, at)
-    edge = @line(@edges[at].start, @edges[at].end)
+    at = try @find_edge(stroke, step, finish, at)
+    edge = @stroke(@edges[at].start, @edges[at].end)
     var last = steps
-    while not edge.passes(line, last) {
+    while not edge.passes(stroke, last) {
       decreases last
 
       last = (step + last) / 2
     }
 
-    proof is_by_steps_between(edge, line, step, last)
+    proof is_by_steps_between(edge, stroke, step, last)
     step = last + 1
   }
 
   at
 }
 
-// An edge with this finish that passes a step along the line. It's quickest if it's next to `near`.
-fn Laid.find_edge(self, line: Line, step: Int, finish: Finish, near: Size) -> Size? {
-  proved require 0 <= step <= steps_in(line)
-  claim (result is not none) == has_edge_by_step(self, line, step, finish)
+// An edge with this finish that passes a step along the stroke. It's quickest if it's next to
+// `near`.
+fn Laid.find_edge(self, stroke: Stroke, step: Int, finish: Finish, near: Size) -> Size? {
+  proved require 0 <= step <= steps_in(stroke)
+  claim (result is not none) == has_edge_by_step(self, stroke, step, finish)
   claim if result is some(at) {
     at < @edges.size
       and @edges[at].finish == finish
-      and is_by_step(line_of(self, @edges[at].start, @edges[at].end), line, step)
+      and is_by_step(stroke_of(self, @edges[at].start, @edges[at].end), stroke, step)
   }
 
   for at in [near, near + 1, near - 1] {
     edge = @edges.get(at) else continue
-    if edge.finish == finish and @line(edge.start, edge.end).passes(line, step) { return at }
+    if edge.finish == finish and @stroke(edge.start, edge.end).passes(stroke, step) { return at }
   }
 
   @edges.find_where(edge => {
-    edge.finish == finish and @line(edge.start, edge.end).passes(line, step)
+    edge.finish == finish and @stroke(edge.start, edge.end).passes(stroke, step)
   })
 }
 
-fn Line.steps(self) -> Int { 2 * max(max(@run.abs(), @rise.abs()), 1) }
+fn Stroke.steps(self) -> Int { 2 * max(max(@run.abs(), @rise.abs()), 1) }
 
-// Whether this comes within the tolerance of a step along the other line.
-fn Line.passes(self, other: Line, step: Int) -> Bool {
+// Whether this comes within the tolerance of a step along the other stroke.
+fn Stroke.passes(self, other: Stroke, step: Int) -> Bool {
   proved require 0 <= step <= steps_in(other)
   claim result == is_by_step(self, other, step)
 
@@ -203,9 +204,9 @@ fn Line.passes(self, other: Line, step: Int) -> Bool {
       <= i128(tolerance * steps * (@run.abs() + @rise.abs()))
 }
 
-// Whether all of a line is beveled as this slope is, in however many stretches.
-fn Laid.has_bevel(self, line: Line, slope: Slope) -> Bool {
-  claim result == is_beveled_along(line, self, slope)
+// Whether all of a stroke is beveled as this slope is, in however many stretches.
+fn Laid.has_bevel(self, stroke: Stroke, slope: Slope) -> Bool {
+  claim result == is_beveled_along(stroke, self, slope)
 
   // The stretches are traced as if each were an edge, and they all had one finish.
   stretches = @edges
@@ -213,18 +214,18 @@ fn Laid.has_bevel(self, line: Line, slope: Slope) -> Bool {
     .filter(own => is_near(own.front, slope.front) and is_near(own.back, slope.back))
     .map(own => Edge { start: own.start, end: own.end, finish: :hidden, bevels: [] })
   beveled = Laid { ..self, edges: stretches }
-  prove every step in 0..=steps_in(line) {
-    has_edge_by_step(beveled, line, step, :hidden) == has_slope_by_step(self, line, step, slope)
+  prove every step in 0..=steps_in(stroke) {
+    has_edge_by_step(beveled, stroke, step, :hidden) == has_slope_by_step(self, stroke, step, slope)
   }
 
-  beveled.trace(line, :hidden, 0) is not none
+  beveled.trace(stroke, :hidden, 0) is not none
 }
 
-fn Laid.line(self, start: Point, end: Point) -> Line {
-  claim result == line_of(self, start, end)
+fn Laid.stroke(self, start: Point, end: Point) -> Stroke {
+  claim result == stroke_of(self, start, end)
 
   (from, to) = (@spot(start), @spot(end))
-  Line { x: from.x, y: from.y, run: to.x - from.x, rise: to.y - from.y }
+  Stroke { x: from.x, y: from.y, run: to.x - from.x, rise: to.y - from.y }
 }
 
 fn Laid.spot(self, point: Point) -> Spot {
@@ -304,37 +305,37 @@ spec fn is_traced_by(laid: Laid, other: Laid) -> Bool {
 
 // All of it is on the other's edges of the same finish, and the other has its bevels.
 spec fn edge_lies_on(laid: Laid, edge: Edge, other: Laid) -> Bool {
-  lies_along(line_of(laid, edge.start, edge.end), other, edge.finish)
+  lies_along(stroke_of(laid, edge.start, edge.end), other, edge.finish)
     and every slope in edge.bevels {
-      is_beveled_along(line_of(laid, slope.start, slope.end), other, slope)
+      is_beveled_along(stroke_of(laid, slope.start, slope.end), other, slope)
     }
 }
 
-// From one end to the other, the line is on edges that have this finish.
-spec fn lies_along(line: Line, laid: Laid, finish: Finish) -> Bool {
+// From one end to the other, the stroke is on edges that have this finish.
+spec fn lies_along(stroke: Stroke, laid: Laid, finish: Finish) -> Bool {
   opaque
 
-  every step in 0..=steps_in(line) { has_edge_by_step(laid, line, step, finish) }
+  every step in 0..=steps_in(stroke) { has_edge_by_step(laid, stroke, step, finish) }
 }
 
 // No step is longer than 0.05 mm either way.
-spec fn steps_in(line: Line) -> Int { 2 * max(max(line.run.abs(), line.rise.abs()), 1) }
+spec fn steps_in(stroke: Stroke) -> Int { 2 * max(max(stroke.run.abs(), stroke.rise.abs()), 1) }
 
-spec fn has_edge_by_step(laid: Laid, line: Line, step: Int, finish: Finish) -> Bool {
+spec fn has_edge_by_step(laid: Laid, stroke: Stroke, step: Int, finish: Finish) -> Bool {
   any edge in laid.edges {
-    edge.finish == finish and is_by_step(line_of(laid, edge.start, edge.end), line, step)
+    edge.finish == finish and is_by_step(stroke_of(laid, edge.start, edge.end), stroke, step)
   }
 }
 
-// The edge meets the square that reaches 0.2 mm each way from this step along the line. It would
+// The edge meets the square that reaches 0.2 mm each way from this step along the stroke. It would
 // miss only if it were wholly beyond one of the square's sides, or had all four of its corners to
 // one side. Lengths are multiplied by the number of steps, so that nothing is rounded.
-spec fn is_by_step(edge: Line, line: Line, step: Int) -> Bool {
+spec fn is_by_step(edge: Stroke, stroke: Stroke, step: Int) -> Bool {
   opaque
 
-  (steps, half) = (steps_in(line), 2 * steps_in(line))
-  start_x = (edge.x - line.x) * steps - line.run * step
-  start_y = (edge.y - line.y) * steps - line.rise * step
+  (steps, half) = (steps_in(stroke), 2 * steps_in(stroke))
+  start_x = (edge.x - stroke.x) * steps - stroke.run * step
+  start_y = (edge.y - stroke.y) * steps - stroke.rise * step
   (end_x, end_y) = (start_x + edge.run * steps, start_y + edge.rise * steps)
   is_beyond = min(start_x, end_x) > half
     or max(start_x, end_x) < -half
@@ -347,24 +348,24 @@ spec fn is_by_step(edge: Line, line: Line, step: Int) -> Bool {
     and center + min(min(a, b), min(-a, -b)) <= 0 <= center + max(max(a, b), max(-a, -b))
 }
 
-spec fn line_of(laid: Laid, start: Point, end: Point) -> Line {
+spec fn stroke_of(laid: Laid, start: Point, end: Point) -> Stroke {
   (x, y) = (x_of(laid, start), y_of(laid, start))
-  Line { x, y, run: x_of(laid, end) - x, rise: y_of(laid, end) - y }
+  Stroke { x, y, run: x_of(laid, end) - x, rise: y_of(laid, end) - y }
 }
 
-// From one end to the other, the line is on stretches that have this slope to within 0.2 mm.
-spec fn is_beveled_along(line: Line, laid: Laid, slope: Slope) -> Bool {
+// From one end to the other, the stroke is on stretches that have this slope to within 0.2 mm.
+spec fn is_beveled_along(stroke: Stroke, laid: Laid, slope: Slope) -> Bool {
   opaque
 
-  every step in 0..=steps_in(line) { has_slope_by_step(laid, line, step, slope) }
+  every step in 0..=steps_in(stroke) { has_slope_by_step(laid, stroke, step, slope) }
 }
 
-spec fn has_slope_by_step(laid: Laid, line: Line, step: Int, slope: Slope) -> Bool {
+spec fn has_slope_by_step(laid: Laid, stroke: Stroke, step: Int, slope: Slope) -> Bool {
   any edge in laid.edges {
     any own in edge.bevels {
       (own.front - slope.front).abs() <= 2
         and (own.back - slope.back).abs() <= 2
-        and is_by_step(line_of(laid, own.start, own.end), line, step)
+        and is_by_step(stroke_of(laid, own.start, own.end), stroke, step)
     }
   }
 }
@@ -458,58 +459,58 @@ proof fn image_lies_on(first: Laid, at: Size, second: Laid, across: Size) {
   claim edge_lies_on(first, edge, second) and edge_lies_on(second, image, first)
 
   spec (own, theirs) =
-    (line_of(first, edge.start, edge.end), line_of(second, image.start, image.end))
+    (stroke_of(first, edge.start, edge.end), stroke_of(second, image.start, image.end))
   passes_along_reverse(own, theirs)
   passes_along_reverse(theirs, own)
 
   spec count = edge.bevels.size
   prove every index in 0..count {
     (slope, mirrored) = (edge.bevels[index], image.bevels[count - 1 - index])
-    is_beveled_along(line_of(first, slope.start, slope.end), second, slope)
-      and is_beveled_along(line_of(second, mirrored.start, mirrored.end), first, mirrored)
+    is_beveled_along(stroke_of(first, slope.start, slope.end), second, slope)
+      and is_beveled_along(stroke_of(second, mirrored.start, mirrored.end), first, mirrored)
   } by {
     spec (slope, mirrored) = (edge.bevels[index], image.bevels[count - 1 - index])
     spec (a, b) =
-      (line_of(first, slope.start, slope.end), line_of(second, mirrored.start, mirrored.end))
+      (stroke_of(first, slope.start, slope.end), stroke_of(second, mirrored.start, mirrored.end))
     passes_along_reverse(a, b)
     passes_along_reverse(b, a)
   }
 }
 
-proof fn passes_along_itself(line: Line) {
-  claim every step in 0..=steps_in(line) { is_by_step(line, line, step) }
+proof fn passes_along_itself(stroke: Stroke) {
+  claim every step in 0..=steps_in(stroke) { is_by_step(stroke, stroke, step) }
 }
 
-proof fn passes_along_reverse(line: Line, back: Line) {
-  require is_reverse_of(back, line)
-  claim every step in 0..=steps_in(line) { is_by_step(back, line, step) }
+proof fn passes_along_reverse(stroke: Stroke, back: Stroke) {
+  require is_reverse_of(back, stroke)
+  claim every step in 0..=steps_in(stroke) { is_by_step(back, stroke, step) }
 }
 
-spec fn is_reverse_of(back: Line, line: Line) -> Bool {
+spec fn is_reverse_of(back: Stroke, stroke: Stroke) -> Bool {
   (back.x, back.y, back.run, back.rise)
-    == (line.x + line.run, line.y + line.rise, -line.run, -line.rise)
+    == (stroke.x + stroke.run, stroke.y + stroke.rise, -stroke.run, -stroke.rise)
 }
 
-// An edge is straight, so it can't leave a line and come back.
-proof fn is_by_steps_between(edge: Line, line: Line, first: Int, last: Int) {
-  require is_by_step(edge, line, first), is_by_step(edge, line, last)
-  claim every step in first..=last { is_by_step(edge, line, step) } by {
-    is_by_step_between(edge, line, first, step, last)
+// An edge is straight, so it can't leave a stroke and come back.
+proof fn is_by_steps_between(edge: Stroke, stroke: Stroke, first: Int, last: Int) {
+  require is_by_step(edge, stroke, first), is_by_step(edge, stroke, last)
+  claim every step in first..=last { is_by_step(edge, stroke, step) } by {
+    is_by_step_between(edge, stroke, first, step, last)
   }
 }
 
-proof fn is_by_step_between(edge: Line, line: Line, first: Int, step: Int, last: Int) {
-  require is_by_step(edge, line, first), is_by_step(edge, line, last), first <= step <= last
-  claim is_by_step(edge, line, step)
+proof fn is_by_step_between(edge: Stroke, stroke: Stroke, first: Int, step: Int, last: Int) {
+  require is_by_step(edge, stroke, first), is_by_step(edge, stroke, last), first <= step <= last
+  claim is_by_step(edge, stroke, step)
 
-  spec rate = edge.run * line.rise - edge.rise * line.run
+  spec rate = edge.run * stroke.rise - edge.rise * stroke.run
   prove min(rate * first, rate * last) <= rate * step <= max(rate * first, rate * last)
-  prove min(line.run * first, line.run * last)
-    <= line.run * step
-    <= max(line.run * first, line.run * last)
-  prove min(line.rise * first, line.rise * last)
-    <= line.rise * step
-    <= max(line.rise * first, line.rise * last)
+  prove min(stroke.run * first, stroke.run * last)
+    <= stroke.run * step
+    <= max(stroke.run * first, stroke.run * last)
+  prove min(stroke.rise * first, stroke.rise * last)
+    <= stroke.rise * step
+    <= max(stroke.rise * first, stroke.rise * last)
 }
 
 spec fn is_reflection(image: [Edge], edges: [Edge], whole: Part, is_end_for_end: Bool) -> Bool {

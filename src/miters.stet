@@ -1,5 +1,5 @@
 // Finds the corners where two slabs fold into each other, and neither runs past.
-import ./bevels { Bevel, least_angle, most_angle }
+import ./bevels { Bevel, least_angle, most_angle, most_skew }
 import ./outline { Segment }
 import ./probe { Probe, Stretch }
 import ./slab { Slab, Spatial, most_bend, touch }
@@ -178,11 +178,11 @@ fn Arris.shared_with(self, other: Arris) -> Stretch? {
   if shared.length() > touch and not is_crossing and not is_through { shared } else { none }
 }
 
-// Whether this line leaves the other's face by over 5 degrees. A short enough piece of an edge is
+// Whether this line is too skewed to run along the other's face. A short enough piece of an edge is
 // close to it all the same.
 fn Arris.passes_through(self, other: Arris) -> Bool {
   rise = (@end - @start).dot(other.normal).abs()
-  rise > 2.0 * touch and rise > (@end - @start).length() * most_angle.to_radians().cos()
+  rise > 2.0 * touch and rise > (@end - @start).length() * (90.0 - most_skew).to_radians().cos()
 }
 
 // The angle in radians through which this face folds to become the other. It's positive around an

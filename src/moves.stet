@@ -44,7 +44,7 @@ pub fn apply(edges: [Move]) -> Moved {
   proved require every edge in edges { edge.is_sound() }
   claim reaches_every_corner(result.points, edges)
 
-  corners = corners_of(edges)
+  corners = corners_between(edges)
   unstopped = corners.map(corner => {
     moved_corner(corner.before.side, corner.before.offset, corner.after.side, corner.after.offset)
   })
@@ -76,7 +76,7 @@ pub fn Moved.is_used_up(self, size: Flat) -> Bool {
 }
 
 // The corners between an outline's edges, given the edge that each of its pieces is in.
-fn corners_of(edges: [Move]) -> List<Corner> {
+fn corners_between(edges: [Move]) -> List<Corner> {
   claim every at, after in edges {
     before = edges[if at == 0 { edges.size - 1 } else { at - 1 }]
     before == after or any corner in result { identical(corner, Corner { before, after }) }
@@ -185,7 +185,7 @@ pub spec fn Move.stands_for(self, piece: Move) -> Bool {
 pub spec fn reaches_every_corner(wood: [Flat], edges: [Move]) -> Bool {
   opaque
 
-  corners = corners_of(edges)
+  corners = corners_between(edges)
   every at in 0..corners.size { gives_corner(wood, at, corners) }
 }
 

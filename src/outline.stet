@@ -103,14 +103,14 @@ pub spec fn Bounds.is_around(self, points: [Flat]) -> Bool {
 
 fn Segment.touches(self, point: Flat) -> Bool {
   along = (point - @start).dot(@direction())
-  -negligible <= along <= @length() + negligible and @side_of(point).abs() <= negligible
+  -negligible <= along <= @length() + negligible and @distance_outside(point).abs() <= negligible
 }
 
 // How far a point is outside the line through this segment. It's negative on the inside.
-pub fn Segment.side_of(self, point: Flat) -> F64 { (point - @start).dot(@outward()) }
+pub fn Segment.distance_outside(self, point: Flat) -> F64 { (point - @start).dot(@outward()) }
 
 fn Segment.separates_ends_of(self, other: Segment) -> Bool {
-  (a, b) = (@side_of(other.start), @side_of(other.end))
+  (a, b) = (@distance_outside(other.start), @distance_outside(other.end))
   min(a, b) < -negligible and max(a, b) > negligible
 }
 

@@ -3,7 +3,7 @@
 part of moves
 
 // Whether a point is outside this edge, once that's moved.
-fn Move.cuts_off(self, point: Flat) -> Bool { @side.side_of(point) > @offset + negligible }
+fn Move.cuts_off(self, point: Flat) -> Bool { @side.distance_outside(point) > @offset + negligible }
 
 // Rounding turns a fine curve's pieces a little, so that they stray this far from one another's
 // lines, and move past one another.
@@ -113,7 +113,9 @@ fn stopped_at_meetings(
   meetings: [Meeting?],
   long: F64,
 ) -> List<List<Flat>> {
-  proved require points.size == corners.size, are_around(meetings, corners), is_long(long, corners)
+  proved require points.size == corners.size,
+    are_around(meetings, corners),
+    bounds_short_edges(long, corners)
   claim all_replace(result, points, corners)
 
   List.filled_by(corners.size, at => points[at].map(point => {
@@ -254,7 +256,8 @@ fn Meeting.passes_over_flare(self, at: Size, corners: [Corner]) -> Bool {
 
 // Whether all of it is behind the other's line, as they're drawn.
 fn Move.is_behind(self, other: Move) -> Bool {
-  max(other.side.side_of(@side.start), other.side.side_of(@side.end)) <= most_scatter
+  max(other.side.distance_outside(@side.start), other.side.distance_outside(@side.end))
+    <= most_scatter
 }
 
 // The ends of what's left of a flare, once it's cut by each edge close by that it's behind.
@@ -298,7 +301,7 @@ fn stopped_at_tips(
   proved require points.size == corners.size,
     are_edges_after(edges, corners),
     are_sound(corners),
-    is_long(long, corners)
+    bounds_short_edges(long, corners)
   claim result.size == corners.size
   claim every at in 0..corners.size {
     result[at].size == points[at].size and every index, point in points[at] {

@@ -240,7 +240,7 @@ fn shape_of(measured: Part) -> Text {
 fn shape_within(low: Point, high: Point, edges: [Edge]) -> Text {
   is_rectangle = edges.all(edge => {
     (start, end) = (edge.start, edge.end)
-    match side_of(edge) {
+    match side_faced_by(edge) {
       :bottom => max(start.y, end.y) <= low.y + part.tolerance
       :right => min(start.x, end.x) >= high.x - part.tolerance
       :top => min(start.y, end.y) >= high.y - part.tolerance
@@ -252,7 +252,7 @@ fn shape_within(low: Point, high: Point, edges: [Edge]) -> Text {
 }
 
 // The side that an edge most nearly faces.
-fn side_of(edge: Edge) -> Side {
+fn side_faced_by(edge: Edge) -> Side {
   (x, y) = (edge.end.x - edge.start.x, edge.end.y - edge.start.y)
   if x.abs() >= y.abs() {
     if x > 0 { :bottom } else { :top }
@@ -264,7 +264,7 @@ fn side_of(edge: Edge) -> Side {
 fn sides_where(measured: Part, is_wanted: fn(Edge) -> Bool) -> Text {
   sides = measured.edges
     .filter(edge => edge.start != edge.end and is_wanted(edge))
-    .map(edge => side_of(edge))
+    .map(edge => side_faced_by(edge))
   var names = Side.all.filter(side => sides.has(side)).map(side => side.name)
   if measured.cutouts.any(edges => edges.any(edge => is_wanted(edge))) { names.push("cutout") }
   names.join(" ")

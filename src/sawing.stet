@@ -33,10 +33,10 @@ fn widened(sides: [Segment], trims: [F64]) -> List<Segment> {
 }
 
 // The side of a line that `outward` points away from.
-data Limit { point: Flat, outward: Flat }
+data HalfPlane { point: Flat, outward: Flat }
 
 // The wood that's left for a bevel, seen from the face. `front` is where it's sawn.
-data Wedge { front: Segment, limits: [Limit; 4] }
+data Wedge { front: Segment, borders: [HalfPlane; 4] }
 
 fn wedges_of(sides: [Segment], offsets: [F64]) -> List<Wedge> {
   var wedges = List<Wedge>()
@@ -45,9 +45,9 @@ fn wedges_of(sides: [Segment], offsets: [F64]) -> List<Wedge> {
     reach = side.outward() * offsets[at]
     wedges.push(Wedge {
       front: Segment { start: side.start + reach, end: side.end + reach },
-      limits: [
-        Limit { point: side.start, outward: -side.outward() },
-        Limit { point: side.start + reach, outward: side.outward() },
+      borders: [
+        HalfPlane { point: side.start, outward: -side.outward() },
+        HalfPlane { point: side.start + reach, outward: side.outward() },
         wedge_end(sides, offsets, at, is_at_end: false),
         wedge_end(sides, offsets, at, is_at_end: true),
       ],
@@ -58,7 +58,7 @@ fn wedges_of(sides: [Segment], offsets: [F64]) -> List<Wedge> {
 }
 
 // Where a side's wedge stops, at its end or else at its start.
-fn wedge_end(sides: [Segment], offsets: [F64], at: Size, is_at_end: Bool) -> Limit {
+fn wedge_end(sides: [Segment], offsets: [F64], at: Size, is_at_end: Bool) -> HalfPlane {
   (side, step) = (sides[at], if is_at_end { 1 } else { -1 })
   (corner, onward) = (if is_at_end { side.end } else { side.start }, side.direction() * F64(step))
   next = (at + step).floor_mod(sides.size)
@@ -69,7 +69,7 @@ fn wedge_end(sides: [Segment], offsets: [F64], at: Size, is_at_end: Bool) -> Lim
   if sin > 0.0 or cos > nearly_parallel {
     share = (sin.atan2(cos) / 2.0).tan().clamp(0.0, 1.0)
     run_on = max(min(offsets[at], offsets[next]), 0.0) * share
-    return Limit { point: corner + onward * run_on, outward: onward }
+    return HalfPlane { point: corner + onward * run_on, outward: onward }
   }
 
   // In a corner of the opening, it runs on to meet the next side. That may be drawn in pieces that
@@ -86,15 +86,15 @@ fn wedge_end(sides: [Segment], offsets: [F64], at: Size, is_at_end: Bool) -> Lim
     }
   }
 
-  Limit { point: corner + away * farthest, outward: away }
+  HalfPlane { point: corner + away * farthest, outward: away }
 }
 
 // The part of a stretch of a line that's in the wedge, or on its border.
 fn Wedge.along(self, start: Flat, direction: Flat, stretch: Stretch) -> Stretch? {
   var inside = stretch
-  for limit in @limits {
-    spare = negligible - (start - limit.point).dot(limit.outward)
-    inside = try inside.where_positive(spare, -direction.dot(limit.outward))
+  for border in @borders {
+    spare = negligible - (start - border.point).dot(border.outward)
+    inside = try inside.where_positive(spare, -direction.dot(border.outward))
   }
 
   inside

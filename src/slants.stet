@@ -1,6 +1,6 @@
 // Finds the slanted joints that got no bevel. The model can't settle what was meant there, so they
 // only get a warning.
-import ./bevels { Joint, least_angle, most_angle }
+import ./bevels { Joint, least_angle, most_angle, most_skew }
 import ./contact
 import ./edges { Treatment }
 import ./outline { Segment, negligible }
@@ -14,19 +14,19 @@ pub data Slant { index: Size, other: Size, degrees: F64 }
 // How much longer one face would be than the other, if the edge were beveled.
 pub fn Slant.slope(self, slab: Slab) -> F64 { slab.thickness() * @degrees.to_radians().tan() }
 
-// A side meets a slab that it runs along to within `most_skew` degrees, and comes within `most_gap`
-// millimeters of, for more than `least_length`. Each has a hair to spare, so that a joint that's
-// drawn right at a limit stays on the same side of it when the model is turned.
-const most_skew = 5.0 + negligible
+// A side meets a slab that it runs along to within `skew_limit` degrees, and comes within
+// `most_gap` millimeters of, for more than `least_length`. Each has a hair to spare, so that a
+// joint that's drawn right at a limit stays on the same side of it when the model is turned.
+const skew_limit = most_skew + negligible
 const most_gap = 1.5 + negligible
 const least_length = 10.0 + 10.0 * negligible
 
 // The lists have an entry for each slab, and `treatments` then has one for each of its sides.
-data Assembly { slabs: [Slab], treatments: [List<Treatment>] }
+data Joinery { slabs: [Slab], treatments: [List<Treatment>] }
 
 // Returns each slab's slants, in the model's order of its edges and then of the other slabs.
 pub fn find(slabs: [Slab], treatments: [List<Treatment>]) -> List<List<Slant>> {
-  assembly = Assembly { slabs, treatments }
+  joinery = Joinery { slabs, treatments }
   nearby = proximity.slabs_within(most_gap, slabs)
   List.filled_by(slabs.size, at => {
     slanted = nearby[at]
@@ -35,7 +35,7 @@ pub fn find(slabs: [Slab], treatments: [List<Treatment>]) -> List<List<Slant>> {
     var found = List<Slant>()
     for index in slabs[at].sides_in_model_order() {
       for (other, degrees) in slanted {
-        if assembly.lacks_bevel(at, index, other) { found.push(Slant { index, other, degrees }) }
+        if joinery.lacks_bevel(at, index, other) { found.push(Slant { index, other, degrees }) }
       }
     }
 
@@ -54,20 +54,20 @@ fn is_slanted(degrees: F64) -> Bool {
 }
 
 // Where a side runs along the other slab's face, inside that slab or close to it.
-fn meeting(slab: Slab, side: Segment, other: Slab) -> List<Stretch> {
-  if angle_to(other, slab.direction_in_space(side.direction())) > most_skew { return [] }
+fn stretches_near(slab: Slab, side: Segment, other: Slab) -> List<Stretch> {
+  if angle_to(other, slab.direction_in_space(side.direction())) > skew_limit { return [] }
   contact.within(most_gap, slab, side, other)
 }
 
 // Whether a side meets the other slab for long enough, where neither has a bevel at that joint.
-fn Assembly.lacks_bevel(self, at: Size, index: Size, other: Size) -> Bool {
+fn Joinery.lacks_bevel(self, at: Size, index: Size, other: Size) -> Bool {
   side = @slabs[at].sides[index]
   own = @treatments[at][index].bevels.map(bevel => bevel.stretch)
 
   // This saves measuring a beveled edge, or each short piece of a curve.
   if not is_long(probe.without([Stretch { from: 0.0, to: side.length() }], own)) { return false }
 
-  met = meeting(@slabs[at], side, @slabs[other])
+  met = stretches_near(@slabs[at], side, @slabs[other])
   if not is_long(met) { return false }
   cut = own + @cut_elsewhere(at, side, other)
 
@@ -81,7 +81,7 @@ fn Assembly.lacks_bevel(self, at: Size, index: Size, other: Size) -> Bool {
 fn is_long(stretches: [Stretch]) -> Bool { stretches.sum(each => each.length()) > least_length }
 
 // The stretches of a side where another side of either slab has a bevel at their joint.
-fn Assembly.cut_elsewhere(self, at: Size, side: Segment, other: Size) -> List<Stretch> {
+fn Joinery.cut_elsewhere(self, at: Size, side: Segment, other: Size) -> List<Stretch> {
   slab = @slabs[at]
   joint = slab.facing.cross(@slabs[other].facing)
   edge = probe.beside(slab, side, 0.0, 0.0)
@@ -118,7 +118,7 @@ fn shared_with(third: Slab, joint: Joint, slab: Slab, side: Segment) -> List<Str
   // A kink in a wall that the bevel stops at. A miter would be a kink in the wall that this side
   // stops at, which leaves this side still to be cut.
   if is_slanted(degrees) {
-    return if joint == :butt { meeting(slab, side, third) } else { [] }
+    return if joint == :butt { stretches_near(slab, side, third) } else { [] }
   }
 
   // The side stands square against the third slab, as it's meant to.

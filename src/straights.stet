@@ -25,7 +25,7 @@ pub fn find(sides: [Segment], breaks: Set<Size> = Set()) -> List<Straight> {
 fn is_straight_into(sides: [Segment], at: Size, stray: F64) -> Bool {
   (before, after) = (sides[(at + sides.size - 1) % sides.size], sides[at])
   before.direction().dot(after.direction()) > nearly_parallel
-    and Segment { start: before.start, end: after.end }.side_of(after.start).abs() <= stray
+    and Segment { start: before.start, end: after.end }.distance_outside(after.start).abs() <= stray
 }
 
 // The runs of positions around a ring, in which each carries on from the one before.
@@ -53,7 +53,7 @@ fn between_kinks(sides: [Segment], run: [Size]) -> List<List<Size>> {
   if run.size < 2 { return [] }
 
   chord = Segment { start: sides[run[0]].start, end: sides[run[run.size - 1]].end }
-  strays = run.map(at => chord.side_of(sides[at].start).abs())
+  strays = run.map(at => chord.distance_outside(sides[at].start).abs())
   least_kink = if chord.length() < curve_bit { least_kink_in_curve } else { most_stray }
   if strays.find_max_by(stray => stray) is some(at) and strays[at] > least_kink {
     between_kinks(sides, run[..at]) + between_kinks(sides, run[at..])
@@ -70,7 +70,8 @@ fn whole_of(sides: [Segment], run: [Size]) -> Straight? {
   own = run.map(at => sides[at])
   side = Segment { start: (try own.first()).start, end: (try own.last()).end }
   is_straight = side.length() >= 0.001 and own.all(piece => {
-    side.side_of(piece.start).abs() <= most_stray and side.side_of(piece.end).abs() <= most_stray
+    side.distance_outside(piece.start).abs() <= most_stray
+      and side.distance_outside(piece.end).abs() <= most_stray
   })
 
   if is_straight { Straight { side, pieces: copy run } } else { none }

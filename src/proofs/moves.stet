@@ -86,7 +86,7 @@ spec fn are_edges_after(edges: [MovedEdge], corners: [Corner]) -> Bool {
     and every at, edge in edges { identical(edge.drawn, corners[at].after) }
 }
 
-spec fn is_long(long: F64, corners: [Corner]) -> Bool {
+spec fn bounds_short_edges(long: F64, corners: [Corner]) -> Bool {
   any other in corners { long <= 10.0 * other.after.offset.abs() }
 }
 
@@ -152,7 +152,7 @@ proof fn meetings_are_around(
   corners: [Corner],
 ) {
   require are_edges_after(edges, corners),
-    is_long(long, corners),
+    bounds_short_edges(long, corners),
     are_found_in(meetings, edges, runs)
   require every first, count in runs { is_run_under(long, first, count, edges) }
   claim are_around(meetings, corners)
@@ -170,7 +170,9 @@ proof fn meeting_is_of_next_edges(
   long: F64,
   corners: [Corner],
 ) {
-  require are_edges_after(edges, corners), is_long(long, corners), meeting.is_between(edges)
+  require are_edges_after(edges, corners),
+    bounds_short_edges(long, corners),
+    meeting.is_between(edges)
   require is_run_under(long, meeting.first, meeting.count, edges)
   claim meeting.is_of_next_edges(corners)
 }
