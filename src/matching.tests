@@ -221,7 +221,7 @@ test "an outline and its cutouts have to match lying the same way" {
   expect not is_mirror_image(part_of(marked, 1), part_of(other, 1))
 }
 
-// The ends and the middle of every edge of either pair are on an edge of the other pair.
+// Both pairs fill the same box, and each opening shares a part of its outline with the other pair.
 test "two openings side by side don't match two that are one above the other" {
   [whole, first, second] = [(50.0, 250.0), (50.0, 150.0), (180.0, 250.0)]
   expect not are_identical(
@@ -231,7 +231,7 @@ test "two openings side by side don't match two that are one above the other" {
   )
 }
 
-// The same goes for these two.
+// These fill the same box, and differ only in the side that the notch is in.
 test "a U-shaped opening doesn't match a C-shaped one" {
   upright = box((50.0, 250.0), (50.0, 250.0))[..3]
     + [(200.0, 250.0), (200.0, 150.0), (150.0, 150.0), (150.0, 250.0), (50.0, 250.0)]
