@@ -126,8 +126,8 @@ fn Laid.follows(self, other: Laid) -> Bool {
 
   var near: Size = 0
   for edge in @edges {
-    near = other.trace(@stroke(edge.start, edge.end), edge.finish, near) else return false
-    if not edge.bevels.all(slope => other.has_bevel(@stroke(slope.start, slope.end), slope)) {
+    near = other.trace_edges(@stroke(edge.start, edge.end), edge.finish, near) else return false
+    if not edge.bevels.all(slope => other.slopes_along(@stroke(slope.start, slope.end), slope)) {
       return false
     }
   }
@@ -135,59 +135,112 @@ fn Laid.follows(self, other: Laid) -> Bool {
   true
 }
 
-// Follows a stroke from end to end along edges with this finish, and returns the last of them.
-fn Laid.trace(self, stroke: Stroke, finish: Finish, near: Size) -> Size? {
+// Follows a stroke along edges with this finish, and returns the last of them.
+fn Laid.trace_edges(self, stroke: Stroke, finish: Finish, near: Size) -> Size? {
   claim (result is not none) == lies_along(stroke, self, finish)
 
-  // One edge usually has all of it, and it's the one at its middle.
+  trail = EdgeTrail { laid: self, finish }
+  prove every step in 0..=steps_in(stroke) {
+    has_piece_by_step(trail, stroke, step) == has_edge_by_step(self, stroke, step, finish)
+  }
+
+  trace_along(trail, stroke, near)
+}
+
+// Whether all of a stroke is beveled as this slope is, in however many stretches.
+fn Laid.slopes_along(self, stroke: Stroke, slope: Slope) -> Bool {
+  claim result == is_beveled_along(stroke, self, slope)
+
+  stretches = @edges
+    .flat_map(edge => edge.bevels)
+    .filter(own => is_near(own.front, slope.front) and is_near(own.back, slope.back))
+    .map(own => @stroke(own.start, own.end))
+  trail = SlopeTrail { stretches }
+  prove every step in 0..=steps_in(stroke) {
+    has_piece_by_step(trail, stroke, step) == has_slope_by_step(self, stroke, step, slope)
+  }
+
+  trace_along(trail, stroke, 0) is not none
+}
+
+// The pieces that a stroke may be traced along. There's none at a position that's off either end.
+trait Trail {
+  size(self) -> Size
+  piece(self, at: Int) -> Stroke?
+}
+
+// The edges that have one finish. The others leave gaps among the positions.
+data EdgeTrail { laid: Laid, finish: Finish }
+
+EdgeTrail is Trail {
+  fn size(self) -> Size { @laid.edges.size }
+
+  fn piece(self, at: Int) -> Stroke? {
+    edge = try @laid.edges.get(at)
+    if edge.finish == @finish { @laid.stroke(edge.start, edge.end) } else { none }
+  }
+}
+
+// The stretches that have one bevel.
+data SlopeTrail { stretches: List<Stroke> }
+
+SlopeTrail is Trail {
+  fn size(self) -> Size { @stretches.size }
+
+  fn piece(self, at: Int) -> Stroke? { @stretches.get(at) }
+}
+
+// Follows a stroke from end to end, and returns the position of the last piece that it's on.
+fn trace_along<T: Trail>(trail: T, stroke: Stroke, near: Size) -> Size? {
+  claim (result is not none)
+    == every step in 0..=steps_in(stroke) { has_piece_by_step(trail, stroke, step) }
+
+  // One piece usually has all of it, and it's the one at its middle.
   steps = stroke.steps()
-  var at = try @find_edge(stroke, steps / 2, finish, near)
-  if @stroke(@edges[at].start, @edges[at].end) == stroke {
+  var (at, piece) = try find_piece(trail, stroke, steps / 2, near)
+  if piece == stroke {
     proof passes_along_itself(stroke)
     return at
   }
 
   var step = 0
   while step <= steps {
-    // No step is skipped unless one edge passes those to either side of it.
-    invariant 0 <= step and every done in 0..step { has_edge_by_step(self, stroke, done, finish) }
+    // No step is skipped unless one piece passes those to either side of it.
+    invariant 0 <= step and every done in 0..step { has_piece_by_step(trail, stroke, done) }
     decreases steps + 1 - step
 
-    at = try @find_edge(stroke, step, finish, at)
-    edge = @stroke(@edges[at].start, @edges[at].end)
+    (at, piece) = try find_piece(trail, stroke, step, at)
     var last = steps
-    while not edge.passes(stroke, last) {
+    while not piece.passes(stroke, last) {
       decreases last
 
       last = (step + last) / 2
     }
 
-    proof is_by_steps_between(edge, stroke, step, last)
+    proof is_by_steps_between(piece, stroke, step, last)
     step = last + 1
   }
 
   at
 }
 
-// An edge with this finish that passes a step along the stroke. It's quickest if it's next to
-// `near`.
-fn Laid.find_edge(self, stroke: Stroke, step: Int, finish: Finish, near: Size) -> Size? {
+// A piece that passes a step along the stroke, and its position. It's quickest if that's by `near`.
+fn find_piece<T: Trail>(trail: T, stroke: Stroke, step: Int, near: Size) -> (Size, Stroke)? {
   proved require 0 <= step <= steps_in(stroke)
-  claim (result is not none) == has_edge_by_step(self, stroke, step, finish)
-  claim if result is some(at) {
-    at < @edges.size
-      and @edges[at].finish == finish
-      and is_by_step(stroke_of(self, @edges[at].start, @edges[at].end), stroke, step)
+  claim (result is not none) == has_piece_by_step(trail, stroke, step)
+  claim if result is some((at, piece)) {
+    at < trail.size() and trail.piece(at) == piece and is_by_step(piece, stroke, step)
   }
 
   for at in [near, near + 1, near - 1] {
-    edge = @edges.get(at) else continue
-    if edge.finish == finish and @stroke(edge.start, edge.end).passes(stroke, step) { return at }
+    if trail.piece(at) is some(piece) and piece.passes(stroke, step) { return (at, piece) }
   }
 
-  @edges.find_where(edge => {
-    edge.finish == finish and @stroke(edge.start, edge.end).passes(stroke, step)
-  })
+  for at in 0..trail.size() {
+    if trail.piece(at) is some(piece) and piece.passes(stroke, step) { return (at, piece) }
+  }
+
+  none
 }
 
 fn Stroke.steps(self) -> Int { 2 * max(max(@run.abs(), @rise.abs()), 1) }
@@ -204,23 +257,6 @@ fn Stroke.passes(self, other: Stroke, step: Int) -> Bool {
     and (min(@rise, 0) - tolerance) * steps <= y <= (max(@rise, 0) + tolerance) * steps
     and (i128(@run) * i128(y) - i128(@rise) * i128(x)).abs()
       <= i128(tolerance * steps * (@run.abs() + @rise.abs()))
-}
-
-// Whether all of a stroke is beveled as this slope is, in however many stretches.
-fn Laid.has_bevel(self, stroke: Stroke, slope: Slope) -> Bool {
-  claim result == is_beveled_along(stroke, self, slope)
-
-  // The stretches are traced as if each were an edge, and they all had one finish.
-  stretches = @edges
-    .flat_map(edge => edge.bevels)
-    .filter(own => is_near(own.front, slope.front) and is_near(own.back, slope.back))
-    .map(own => Edge { start: own.start, end: own.end, finish: :hidden, bevels: [] })
-  beveled = Laid { ..self, edges: stretches }
-  prove every step in 0..=steps_in(stroke) {
-    has_edge_by_step(beveled, stroke, step, :hidden) == has_slope_by_step(self, stroke, step, slope)
-  }
-
-  beveled.trace(stroke, :hidden, 0) is not none
 }
 
 fn Laid.stroke(self, start: Point, end: Point) -> Stroke {

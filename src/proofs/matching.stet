@@ -100,6 +100,12 @@ proof fn image_lies_on(first: Laid, at: Size, second: Laid, across: Size) {
   }
 }
 
+spec fn has_piece_by_step<T: Trail>(trail: T, stroke: Stroke, step: Int) -> Bool {
+  any at in 0..trail.size() {
+    trail.piece(at) is some(piece) and is_by_step(piece, stroke, step)
+  }
+}
+
 proof fn passes_along_itself(stroke: Stroke) {
   claim every step in 0..=steps_in(stroke) { is_by_step(stroke, stroke, step) }
 }
