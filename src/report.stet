@@ -47,6 +47,16 @@ pub fn list(items: [Item], lines: [Line]) -> Text {
   writer.take_text()
 }
 
+// Each panel's line, and its position in the model, in the order that the list names them.
+fn panels_in_order(lines: [Line]) -> List<(Size, Size)> {
+  var panels = List<(Size, Size)>()
+  for at, line in lines {
+    for member in line.members { panels.push((at, member)) }
+  }
+
+  panels
+}
+
 const edge_columns: List<Text> = [
   "label", "panel", "edge", "from_x", "from_y", "to_x", "to_y", "finish", "beveled",
 ]
@@ -55,30 +65,28 @@ const edge_columns: List<Text> = [
 pub fn edge_table(found: Takeoff, lines: [Line]) -> Text {
   var writer = new_writer()
   writer.write_row(edge_columns)
-  for at, line in lines {
-    for member in line.members {
-      slab = found.slabs[member]
-      for index in slab.sides_in_model_order() {
-        side = slab.sides[index]
-        (from, to) = if slab.is_reversed(index) {
-          (side.end, side.start)
-        } else {
-          (side.start, side.end)
-        }
-
-        treatment = found.treatments[member][index]
-        writer.write_row([
-          label(at),
-          slab.panel.id,
-          "{slab.edge_number(index)}",
-          rounded(from.x),
-          rounded(from.y),
-          rounded(to.x),
-          rounded(to.y),
-          treatment.finish.name,
-          if treatment.bevels.is_empty() { "no" } else { "yes" },
-        ])
+  for (line, member) in panels_in_order(lines) {
+    slab = found.slabs[member]
+    for index in slab.sides_in_model_order() {
+      side = slab.sides[index]
+      (from, to) = if slab.is_reversed(index) {
+        (side.end, side.start)
+      } else {
+        (side.start, side.end)
       }
+
+      treatment = found.treatments[member][index]
+      writer.write_row([
+        label(line),
+        slab.panel.id,
+        "{slab.edge_number(index)}",
+        rounded(from.x),
+        rounded(from.y),
+        rounded(to.x),
+        rounded(to.y),
+        treatment.finish.name,
+        if treatment.bevels.is_empty() { "no" } else { "yes" },
+      ])
     }
   }
 
@@ -94,21 +102,19 @@ const cutout_columns: List<Text> = [
 pub fn cutout_table(found: Takeoff, lines: [Line]) -> Text {
   var writer = new_writer()
   writer.write_row(cutout_columns)
-  for at, line in lines {
-    for member in line.members {
-      slab = found.slabs[member]
-      for position, ring in slab.cutouts {
-        finished = outline.bounds_of(slab.sides_of(ring))
+  for (line, member) in panels_in_order(lines) {
+    slab = found.slabs[member]
+    for position, ring in slab.cutouts {
+      finished = outline.bounds_of(slab.sides_of(ring))
 
-        // A cutout's edges run clockwise, so they're turned around to be judged as an outline's.
-        edges = found.items[member].part.cutouts[position].map(edge => {
-          Edge { ..edge, start: edge.end, end: edge.start }
-        })
+      // A cutout's edges run clockwise, so they're turned around to be judged as an outline's.
+      edges = found.items[member].part.cutouts[position].map(edge => {
+        Edge { ..edge, start: edge.end, end: edge.start }
+      })
 
-        shape = shape_within(part.point(finished.low), part.point(finished.high), edges)
-        names: List<Text> = [label(at), slab.panel.id, "{position + 1}", shape]
-        writer.write_row(names + box_cells(finished) + box_cells(found.sawn[member][position]))
-      }
+      shape = shape_within(part.point(finished.low), part.point(finished.high), edges)
+      names: List<Text> = [label(line), slab.panel.id, "{position + 1}", shape]
+      writer.write_row(names + box_cells(finished) + box_cells(found.sawn[member][position]))
     }
   }
 
@@ -123,12 +129,10 @@ fn box_cells(box: Bounds?) -> List<Text> {
 // The list gives every edge as square, so this has a sentence for each bevel.
 pub fn bevel_notes(found: Takeoff, lines: [Line]) -> List<Text> {
   var notes = List<Text>()
-  for at, line in lines {
-    for member in line.members {
-      for index in found.slabs[member].sides_in_model_order() {
-        for bevel in found.treatments[member][index].bevels {
-          notes.push("{label(at)} {describe_bevel(found, member, index, bevel)}")
-        }
+  for (line, member) in panels_in_order(lines) {
+    for index in found.slabs[member].sides_in_model_order() {
+      for bevel in found.treatments[member][index].bevels {
+        notes.push("{label(line)} {describe_bevel(found, member, index, bevel)}")
       }
     }
   }
@@ -167,17 +171,15 @@ fn describe_bevel(found: Takeoff, at: Size, index: Size, bevel: Bevel) -> Text {
 // A sentence for each slanted joint that may need a bevel, but didn't get one.
 pub fn warnings(found: Takeoff, lines: [Line]) -> List<Text> {
   var notes = List<Text>()
-  for at, line in lines {
-    for member in line.members {
-      slab = found.slabs[member]
-      for slant in found.slants[member] {
-        (id, other) = (json.quote(slab.panel.id), json.quote(found.slabs[slant.other].panel.id))
-        notes.push(
-          "{label(at)} {id} edge {slab.edge_number(slant.index)} meets {other} "
-            + "at {rounded(slant.degrees)} degrees from square, "
-            + "a slope of {rounded(slant.slope(slab))} mm across its thickness, but has no bevel"
-        )
-      }
+  for (line, member) in panels_in_order(lines) {
+    slab = found.slabs[member]
+    for slant in found.slants[member] {
+      (id, other) = (json.quote(slab.panel.id), json.quote(found.slabs[slant.other].panel.id))
+      notes.push(
+        "{label(line)} {id} edge {slab.edge_number(slant.index)} meets {other} "
+          + "at {rounded(slant.degrees)} degrees from square, "
+          + "a slope of {rounded(slant.slope(slab))} mm across its thickness, but has no bevel"
+      )
     }
   }
 
