@@ -44,21 +44,21 @@ pub fn of(cabinet: Model, hull_allowance: Allowance) -> Takeoff {
   var items = List<Item>(), sawn = List<List<Bounds?>>()
   for at, panel in cabinet.panels {
     (flat, material) = (slabs[at], cabinet.material_of(panel))
-    items.push(item_of(flat, treatments[at], material, hull_allowance))
     allowed = Allowances { trim: material.trim, hull: hull_allowance }
+    items.push(item_of(flat, treatments[at], material, allowed))
     sawn.push(flat.cutouts.map(ring => sawing.box_for(flat, ring, treatments[at], allowed)))
   }
 
   Takeoff { slants: slants.find(slabs, treatments), slabs, treatments, items, sawn }
 }
 
-fn item_of(flat: Slab, treatments: [Treatment], material: Material, hull: Allowance) -> Item {
+fn item_of(flat: Slab, treatments: [Treatment], material: Material, allowed: Allowances) -> Item {
   proved require flat.is_sound(), treatments.size == flat.sides.size
+  proved require identical(allowed.trim, material.trim)
   claim if succeeds {
-    result.id == flat.panel.id and is_taken_from(result, flat, treatments, material, hull)
+    result.id == flat.panel.id and is_taken_from(result, flat, treatments, material, allowed.hull)
   }
 
-  allowed = Allowances { trim: material.trim, hull }
   cutouts.check_wood(flat, treatments, allowed)
   wood = allowed.wood_for(flat, treatments)
   Item {
