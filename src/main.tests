@@ -4,6 +4,7 @@ import ./fixtures { shelf }
 import ./model { Panel }
 import ./command/helpers { cutout_rows, listed, oversize, run_on, shelf_json, with_tool }
 
+const readme: [u8] = embed "../README.md"
 const bulkheads: [u8] = embed "../examples/bulkheads.json"
 const locker: [u8] = embed "../examples/locker.json"
 const galley: [u8] = embed "../examples/galley.json"
@@ -35,6 +36,14 @@ test "the locker has a mirrored pair, two identical pairs and a top" with scenar
       "P4,2,okoume ply,12,764,274,764,280,rectangle,bottom top,,,,lower shelf | upper shelf",
       "P5,2,teak ply,18,587,393,593,399,rectangle,bottom right top left,,,,aft door | forward door",
     ])
+  })
+}
+
+test "the README's example runs as it's shown" with scenarios {
+  with_tool(() => {
+    write_file("locker.json", locker)
+    expect readme.contains(concat(["```json\n", locker, "```"]))
+    expect readme.contains("```\n{run_command("locker.json").stdout}```")
   })
 }
 
