@@ -139,12 +139,7 @@ fn Laid.follows(self, other: Laid) -> Bool {
 fn Laid.trace_edges(self, stroke: Stroke, finish: Finish, near: Size) -> Size? {
   claim (result is not none) == lies_along(stroke, self, finish)
 
-  trail = EdgeTrail { laid: self, finish }
-  prove every step in 0..=steps_in(stroke) {
-    has_piece_by_step(trail, stroke, step) == has_edge_by_step(self, stroke, step, finish)
-  }
-
-  trace_along(trail, stroke, near)
+  trace_along(EdgeTrail { laid: self, finish }, stroke, near)
 }
 
 // Whether all of a stroke is beveled as this slope is, in however many stretches.

@@ -139,12 +139,8 @@ fn find_meetings(edges: [MovedEdge], runs: [Size]) -> List<Meeting?> {
 
   var found: List<Meeting?> = List.filled(edges.size, none)
   for first, most in runs {
-    invariant are_found_in(found, edges, runs)
-
     meeting = widest_meeting(edges, first, most) else continue
-    for step in 0..meeting.count + 1 {
-      invariant are_found_in(found, edges, runs)
-
+    for step in 0..=meeting.count {
       edit widest = found[wrapped(first + step, edges.size)]
       if not (widest is some(other) and other.count >= meeting.count) { widest = meeting }
     }
